@@ -1,0 +1,71 @@
+import ./floor { Shape, Spot, Stance, squared_up }
+
+// These are in the order of their home places.
+pub table Dancer | couple: Int | is_boy: Bool {
+  boy_1          | 1           | true
+  girl_1         | 1           | false
+  boy_2          | 2           | true
+  girl_2         | 2           | false
+  boy_3          | 3           | true
+  girl_3         | 3           | false
+  boy_4          | 4           | true
+  girl_4         | 4           | false
+}
+
+// Every formation holds all eight dancers, on separate spots.
+pub type Formation { stances: List<Stance>, pub readonly shape: Shape }
+  claim @stances.size == 8
+  claim every later in 0..8 {
+    every earlier in 0..later { @stances[earlier].spot != @stances[later].spot }
+  }
+
+// Takes a stance for each of `Dancer.all`. Returns none unless they fill one of the shapes.
+pub fn Formation.from(take stances: List<Stance>) -> Formation? {
+  claim if result is some(formation) { formation.stances == stances }
+
+  if stances.size != 8 or is_crowded(stances) { return none }
+  shape = try Shape.all.first_where(shape => stances.all(it => shape.place(it.spot) is not none))
+  Formation { stances, shape }
+}
+
+fn is_crowded(stances: [Stance]) -> Bool {
+  for later in 0..stances.size {
+    for earlier in 0..later {
+      if stances[earlier].spot == stances[later].spot { return true }
+    }
+  }
+
+  false
+}
+
+// The squared set that every script starts from.
+pub const home: Formation =
+  Formation.from(List.filled_by(8, place => squared_up(place))) else panic("home is a square")
+
+pub fn Formation.stance(self, dancer: Dancer) -> Stance { @stances[Int(dancer)] }
+
+pub fn Formation.dancer_at(self, spot: Spot) -> Dancer? {
+  Dancer.all[try @stances.find_where(stance => stance.spot == spot)]
+}
+
+pub fn Formation.place(self, dancer: Dancer) -> Int {
+  @shape.place(@stance(dancer).spot) else panic("everyone stands on the shape")
+}
+
+// Returns whoever is so many places counterclockwise around the set.
+pub fn Formation.neighbor(self, dancer: Dancer, places: Int) -> Dancer {
+  @dancer_at(@shape.spot(@place(dancer) + places)) else panic("eight dancers fill eight places")
+}
+
+// Whether a dancer stands shoulder to shoulder in a row of four, and not in a column or the square.
+pub fn Formation.is_in_line(self, dancer: Dancer) -> Bool {
+  match @shape {
+    :square => false
+    :wide => @stance(dancer).facing is :north | :south
+    :tall => @stance(dancer).facing is :east | :west
+  }
+}
+
+pub proof fn nobody_shares_a_spot(formation: Formation, one: Dancer, other: Dancer) {
+  claim one == other or formation.stance(one).spot != formation.stance(other).spot
+}
