@@ -1,0 +1,55 @@
+import ./floor { Stance }
+
+// One dancer's part in a call, in spots and quarter turns to the right from where they begin.
+// In a couple, the dancer on the left is the beau, and the one on the right is the belle.
+pub table Walk          | right: Int | forward: Int | turn: Int {
+  forward_and_back      | 0          | 0            | 0
+  dosado                | 0          | 0            | 0
+  pass                  | 0          | 1            | 0
+  turn_back             | 0          | 0            | 2
+  trade_beau            | 1          | 0            | 2
+  trade_belle           | -1         | 0            | -2
+  sashay                | 1          | 0            | 0
+  roll_across           | -1         | 0            | -4
+  star_boy              | 0          | 1            | 1
+  star_girl             | 0          | 1            | -1
+  cross_beau            | 1          | 1            | -2
+  cross_belle           | -1         | 1            | -2
+  chain_boy             | 0          | 0            | -4
+  chain_girl            | -1         | 1            | -2
+  square_2_beau         | 1          | 1            | 1
+  square_2_belle        | -1         | 1            | -1
+  square_3_beau         | 1          | 0            | 2
+  square_3_belle        | -1         | 0            | -2
+  square_4_beau         | 0          | 0            | 3
+  square_4_belle        | 0          | 0            | -3
+  lead_beau             | 1          | 1            | 1
+  lead_belle            | 0          | 0            | 1
+  line_up_beau          | 2          | 0            | 2
+  line_up_belle         | 0          | 0            | 2
+  line_up_outside_beau  | 1          | 1            | 4
+  line_up_outside_belle | 1          | 1            | 0
+  bend_out_beau         | 1          | 1            | 1
+  bend_out_belle        | -1         | 1            | -1
+  bend_in_beau          | 1          | 0            | 1
+  bend_in_belle         | -1         | 0            | -1
+  pivot_beau            | 0          | 0            | -1
+  pivot_belle           | 0          | 0            | 1
+  back_up_beau          | 0          | -1           | -1
+  back_up_belle         | 0          | -1           | 1
+  dive                  | 0          | 1            | 0
+  arch_beau             | 1          | 1            | 2
+  arch_belle            | -1         | 1            | -2
+}
+
+pub type Move = stand | walk(Walk)
+
+pub fn Move.end(self, start: Stance) -> Stance {
+  match self {
+    :stand => start
+    :walk(walk) => Stance {
+      spot: start.toward(right: walk.right, forward: walk.forward),
+      facing: start.facing.turned(walk.turn),
+    }
+  }
+}

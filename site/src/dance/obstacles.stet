@@ -1,0 +1,16 @@
+// Why the dancers can't do a call from where they stand.
+pub table Obstacle    | reason: Str {
+  not_face_to_face    | "Each dancer needs someone face to face."
+  not_side_by_side    | "Each dancer needs a partner alongside, facing the same way."
+  not_boy_and_girl    | "It takes a boy and a girl."
+  girl_not_on_right   | "Each girl has to be on a boy’s right."
+  facing_out          | "They’re facing out of the square."
+  all_four_cross      | "All four couples would meet in the middle. Name the heads or the sides."
+  no_centers          | "A square has no centers or ends."
+  takes_all_eight     | "It takes all eight dancers."
+  not_in_lines        | "They aren’t in lines of four."
+  not_facing_outsides | "Each center couple has to face an outside couple."
+  not_trade_by        | "The centers have to face each other, with the ends facing out."
+  odd_amount          | "This page can only follow the whole of that call."
+  collision           | "They would run into each other."
+}

@@ -1,0 +1,62 @@
+import ./calls { Step, can_shorten }
+import ./figures
+import ./formation { Dancer, Formation }
+import ./group { Group, gather }
+import ./moves { Move }
+import ./obstacles { Obstacle }
+
+const beats_to_step_in = 2
+
+// A step that has been danced. Each of `Dancer.all` has a move, which begins from `ready`.
+pub data Performance {
+  step: Step,
+  before: Formation,
+  ready: Formation,
+  moves: List<Move>,
+  after: Formation,
+  beats: Int,
+}
+
+pub fn perform(before: Formation, step: Step) -> Performance fails Obstacle {
+  claim if succeeds { result.before == before and result.step == step }
+
+  if not can_shorten(step.call, step.quarters) { fail Obstacle.odd_amount }
+  if step.call.reach == :whole_set and step.who != :everybody { fail Obstacle.takes_all_eight }
+  dancing = gather(before, step)
+  moves = Dancer.all.map(dancer => move_for(dancing, dancer, step))
+  beats = step.beats() + if dancing.formation == before { 0 } else { beats_to_step_in }
+  Performance {
+    step,
+    before,
+    ready: dancing.formation,
+    after: finish(dancing, moves),
+    moves,
+    beats,
+  }
+}
+
+fn move_for(dancing: Group, dancer: Dancer, step: Step) -> Move {
+  if dancing.members.has(dancer) { figures.part(dancing, dancer, step) } else { :stand }
+}
+
+fn finish(dancing: Group, moves: [Move]) -> Formation {
+  var stances = Dancer.all.map(dancer => moves[Int(dancer)].end(dancing.formation.stance(dancer)))
+  reached = Formation.from(stances) else fail Obstacle.collision
+  if not rejoins_square(reached, dancing.members) { return reached }
+  for dancer in dancing.members {
+    edit stance = stances[Int(dancer)]
+    stance.spot = stance.toward(forward: if stance.faces_in() { -1 } else { 1 })
+  }
+
+  Formation.from(stances) else fail Obstacle.collision
+}
+
+// Four who have danced in the middle step out to the empty sides of the square, unless they're in
+// a column with the others. So heads who pass thru go all the way across, but after a star thru
+// they stay where they are.
+fn rejoins_square(reached: Formation, members: [Dancer]) -> Bool {
+  reached.shape != :square and Dancer.all.all(dancer => {
+    is_center = reached.stance(dancer).spot.is_center()
+    members.has(dancer) == is_center and reached.is_in_line(dancer) == is_center
+  })
+}
