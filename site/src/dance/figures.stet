@@ -5,15 +5,23 @@ import ./formation { Dancer }
 import ./group { Group }
 import ./moves { Move, Walk }
 import ./obstacles { Obstacle }
+import ./ring
 
 pub fn part(group: Group, dancer: Dancer, step: Step) -> Move fails Obstacle {
-  if group.formation.shape == :square and step.who == :everybody and step.call.reach == :across {
-    fail Obstacle.all_four_cross
+  set = group.formation
+  if set.shape == :square and step.who == :everybody {
+    if step.call is :dosado | :dosado_corner {
+      return ring.dosado(set, dancer, is_with_corner: step.call == :dosado_corner)
+    }
+
+    if step.call.reach == :across { fail Obstacle.all_four_cross }
   }
 
   match step.call {
+    :circle_left => ring.circle(group, dancer, step, :left)
+    :circle_right => ring.circle(group, dancer, step, :right)
     :forward_and_back => :walk(:forward_and_back)
-    :dosado => face_to_face(group, dancer, :dosado)
+    :dosado | :dosado_corner => face_to_face(group, dancer, :dosado)
     :pass_thru => face_to_face(group, dancer, :pass)
     :partner_trade => as_couple(group, dancer, :trade_beau, :trade_belle)
     :u_turn_back => :walk(:turn_back)
@@ -28,6 +36,12 @@ pub fn part(group: Group, dancer: Dancer, step: Step) -> Move fails Obstacle {
     :bend_the_line => bend_the_line(group, dancer)
     :dive_thru => dive_thru(group, dancer)
     :trade_by => trade_by(group, dancer)
+    :four_ladies_chain => ring.four_ladies_chain(group, dancer)
+    :swing_partner => ring.swing_partner(set, dancer, step)
+    :swing_corner => ring.swing_corner(set, dancer)
+    :allemande_left => ring.allemande_left(set, dancer)
+    :right_and_left_grand => ring.right_and_left_grand(set, dancer)
+    :promenade => ring.promenade(group, dancer, step)
   }
 }
 

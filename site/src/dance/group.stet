@@ -11,9 +11,8 @@ pub fn gather(formation: Formation, step: Step) -> Group fails Obstacle {
   members = Dancer.all.filter(dancer => is_named(formation, dancer, step.who))
   if formation.shape != :square { return Group { formation, members } }
   if step.who is :centers | :ends { fail Obstacle.no_centers }
-  if step.call.reach != :across or step.who is not (:heads | :sides) {
-    return Group { formation, members }
-  }
+  needs_middle = step.call.reach == :across or step.call.is_circle()
+  if not needs_middle or step.who is not (:heads | :sides) { return Group { formation, members } }
 
   var stances = Dancer.all.map(dancer => formation.stance(dancer))
   for dancer in members {

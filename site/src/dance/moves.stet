@@ -1,4 +1,5 @@
-import ./floor { Stance }
+import ./floor { Spot, Stance, squared_up }
+import ./formation { Dancer }
 
 // One dancer's part in a call, in spots and quarter turns to the right from where they begin.
 // In a couple, the dancer on the left is the beau, and the one on the right is the belle.
@@ -42,7 +43,18 @@ pub table Walk          | right: Int | forward: Int | turn: Int {
   arch_belle            | -1         | 1            | -2
 }
 
-pub type Move = stand | walk(Walk)
+// The ways to travel around the set, and the ways for two dancers to go around each other.
+pub type Track = circle | promenade | weave | star
+pub type Hold = left_arm | swing | back_to_back
+
+// `from` and `to` are places, which count on past 7 for someone who goes a long way round.
+// Places and quarters both count counterclockwise.
+pub type Move =
+  | stand
+  | walk(Walk)
+  | circle_four(quarters: Int)
+  | round(track: Track, from: Int, to: Int)
+  | turn(hold: Hold, mate: Dancer, to: Int)
 
 pub fn Move.end(self, start: Stance) -> Stance {
   match self {
@@ -51,5 +63,13 @@ pub fn Move.end(self, start: Stance) -> Stance {
       spot: start.toward(right: walk.right, forward: walk.forward),
       facing: start.facing.turned(walk.turn),
     }
+    :circle_four(quarters) => circled(start, quarters)
+    :round(_, _, to) | :turn(_, _, to) => squared_up(to)
   }
+}
+
+fn circled(start: Stance, quarters: Int) -> Stance {
+  var spot = start.spot
+  for _ in 0..quarters.floor_mod(4) { spot = Spot { x: -spot.y, y: spot.x } }
+  Stance { spot, facing: start.facing.turned(-quarters) }
 }

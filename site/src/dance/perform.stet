@@ -24,14 +24,19 @@ pub fn perform(before: Formation, step: Step) -> Performance fails Obstacle {
   if step.call.reach == :whole_set and step.who != :everybody { fail Obstacle.takes_all_eight }
   dancing = gather(before, step)
   moves = Dancer.all.map(dancer => move_for(dancing, dancer, step))
-  beats = step.beats() + if dancing.formation == before { 0 } else { beats_to_step_in }
-  Performance {
-    step,
-    before,
-    ready: dancing.formation,
-    after: finish(dancing, moves),
-    moves,
-    beats,
+  ready = dancing.formation
+  after = finish(dancing, moves)
+  beats = beats_for(step, moves) + if ready == before { 0 } else { beats_to_step_in }
+  Performance { step, before, ready, moves, after, beats }
+}
+
+// A circle of four is half as far around as a circle of eight, and a promenade takes as long as
+// its distance.
+fn beats_for(step: Step, moves: [Move]) -> Int {
+  match moves.first_where(move => move != :stand) {
+    some(:circle_four(_)) => step.call.beats * step.quarters / 8
+    some(:round(:promenade, from, to)) => step.call.beats * (to - from) / 8
+    else => step.call.beats * step.quarters / 4
   }
 }
 

@@ -100,3 +100,77 @@ test "it takes two more beats to dance across the square" {
   expect perform(dance(to_lines), Step { call: :square_thru, quarters: 3 }).beats == 6
   expect perform(home, heads(:partner_trade)).beats == 4
 }
+
+test "a circle goes as far as it's told, and left is clockwise" {
+  expect dance([all(:circle_left)]) == home
+  expect after([Step { call: :circle_left, quarters: 1 }])
+    == "G4v B4v / B1> G3< / G1> B3< / B2^ G2^"
+  expect dance([Step { call: :circle_right, quarters: 3 }])
+    == dance([Step { call: :circle_left, quarters: 1 }])
+  expect after([Step { ..heads(:circle_left), quarters: 1 }]) == "B4> B1> G3< G2< / G4> G1> B3< B2<"
+  expect dance(to_lines + [all(:circle_left)]) == home
+}
+
+test "four ladies chain to the boy opposite" {
+  expect after([all(:four_ladies_chain)]) == "G1v B3v / B4> G4< / G2> B2< / B1^ G3^"
+}
+
+test "an allemande left works from each formation that callers use it from" {
+  three_hands = Step { call: :square_thru, quarters: 3 }
+  expect dance([all(:allemande_left)]) == home
+  expect dance(to_box + [all(:allemande_left)]) == home
+  expect dance(to_lines + [all(:allemande_left)]) == home
+  expect dance(to_lines + [all(:star_thru), three_hands, all(:allemande_left), all(:promenade)])
+    == home
+}
+
+test "a right and left grand ends across the square, and a promenade comes back" {
+  expect after([all(:right_and_left_grand)]) == "G1v B1v / B2> G4< / G2> B4< / B3^ G3^"
+  expect dance([all(:right_and_left_grand), all(:promenade)]) == home
+  expect dance([Step { ..heads(:promenade), quarters: 2 }]) == dance([heads(:right_and_left_thru)])
+}
+
+test "a swing leaves the girl on the boy's right, so a corner becomes a partner" {
+  expect after([all(:swing_corner)]) == "G2v B3v / B4> G1< / G3> B2< / B1^ G4^"
+  expect after(to_box + [all(:swing_corner), all(:promenade)]) == after([all(:swing_corner)])
+  expect dance([heads(:rollaway), all(:swing_partner)]) == home
+  expect dance([all(:dosado), all(:dosado_corner)]) == home
+}
+
+test "a call around the set says what's missing" {
+  expect dance([heads(:pass_thru), all(:circle_left)]) fails Obstacle.facing_out
+  expect dance([heads(:star_thru), all(:circle_left)]) fails Obstacle.no_circle
+  expect dance([heads(:star_thru), all(:allemande_left)]) fails Obstacle.no_corner
+  expect dance(to_box + [all(:rollaway), all(:allemande_left)]) fails Obstacle.no_corner
+  expect dance(to_box + [all(:right_and_left_grand)]) fails Obstacle.no_partner
+  expect dance([heads(:right_and_left_thru), all(:promenade)]) fails Obstacle.out_of_order
+  expect dance([all(:rollaway), all(:promenade)]) fails Obstacle.girl_not_on_right
+  expect dance(to_lines + [centers(:promenade)]) fails Obstacle.not_in_square
+  expect dance(to_lines + [all(:four_ladies_chain)]) fails Obstacle.not_in_square
+}
+
+test "circles and promenades are timed by their distance" {
+  expect perform(home, Step { call: :circle_left, quarters: 3 }).beats == 12
+  expect perform(home, heads(:circle_left)).beats == 10
+  expect perform(home, all(:promenade)).beats == 16
+  expect perform(dance([all(:right_and_left_grand)]), all(:promenade)).beats == 8
+}
+
+test "in any dance, only those who are named move, and opposites mirror each other" (
+  steps: List<Step>,
+) {
+  var now = home
+  for step in steps {
+    done = perform(now, step) catch _ { continue }
+    for dancer in Dancer.all {
+      stance = done.after.stance(dancer)
+      opposite = done.after.stance(Dancer.all[(Int(dancer) + 4) % 8])
+      expect (opposite.spot.x, opposite.spot.y) == (-stance.spot.x, -stance.spot.y)
+      expect opposite.facing == stance.facing.turned(2)
+      expect group.is_named(now, dancer, step.who) or stance == now.stance(dancer)
+    }
+
+    expect done.beats > 0
+    now = done.after
+  }
+}
