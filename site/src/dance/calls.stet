@@ -24,6 +24,7 @@ pub table Call         | title: Str             | reach: Reach | beats: Int {
   dive_thru            | "dive thru"            | :whole_set   | 6
   trade_by             | "trade by"             | :whole_set   | 4
   four_ladies_chain    | "four ladies chain"    | :whole_set   | 8
+  dosado_partner       | "dosado your partner"  | :whole_set   | 6
   dosado_corner        | "dosado your corner"   | :whole_set   | 6
   swing_partner        | "swing your partner"   | :around      | 8
   swing_corner         | "swing your corner"    | :whole_set   | 8

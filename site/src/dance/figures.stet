@@ -10,7 +10,7 @@ import ./ring
 pub fn part(group: Group, dancer: Dancer, step: Step) -> Move fails Obstacle {
   set = group.formation
   if set.shape == :square and step.who == :everybody {
-    if step.call is :dosado | :dosado_corner {
+    if step.call is :dosado | :dosado_partner | :dosado_corner {
       return ring.dosado(set, dancer, is_with_corner: step.call == :dosado_corner)
     }
 
@@ -21,7 +21,7 @@ pub fn part(group: Group, dancer: Dancer, step: Step) -> Move fails Obstacle {
     :circle_left => ring.circle(group, dancer, step, :left)
     :circle_right => ring.circle(group, dancer, step, :right)
     :forward_and_back => :walk(:forward_and_back)
-    :dosado | :dosado_corner => face_to_face(group, dancer, :dosado)
+    :dosado | :dosado_partner | :dosado_corner => face_to_face(group, dancer, :dosado)
     :pass_thru => face_to_face(group, dancer, :pass)
     :partner_trade => as_couple(group, dancer, :trade_beau, :trade_belle)
     :u_turn_back => :walk(:turn_back)

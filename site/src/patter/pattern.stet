@@ -1,0 +1,58 @@
+import ./words { Word }
+
+data Slot { choices: List<Text>, is_optional: Bool }
+
+// The ways to say one phrase. In "circle to? the? left", the words with a "?" may be left out, and
+// "thru|through" stands for either word.
+pub type Pattern { slots: List<Slot> }
+
+pub fn Pattern.new(text: Str) -> Pattern {
+  var slots = List<Slot>()
+  for slot in text.split(' ') {
+    choices = (slot.strip_suffix("?") else slot).split('|').list().map(choice => Text(choice))
+    slots.push(Slot { choices, is_optional: slot.ends_with("?") })
+  }
+
+  Pattern { slots }
+}
+
+// Returns how many of the first words spell the phrase, which is 0 if they don't.
+pub fn Pattern.measure(self, words: [Word]) -> Size {
+  claim result <= words.size
+
+  var used = 0
+  for slot in @slots {
+    if used < words.size and slot.choices.has(words[used].text) {
+      used += 1
+    } else if not slot.is_optional {
+      return 0
+    }
+  }
+
+  used
+}
+
+pub data Phrase<T> { pattern: Pattern, meaning: T }
+
+pub fn phrases<T: Copy>(rows: [(Str, T)]) -> List<Phrase<T>> {
+  rows.map(((text, meaning)) => Phrase { pattern: Pattern(text), meaning })
+}
+
+// Returns the meaning and the size of the longest phrase that the words begin with.
+pub fn longest<T: Copy>(known: [Phrase<T>], words: [Word]) -> (T, Size)? {
+  claim (result is none) == (every phrase in known { phrase.pattern.measure(words) == 0 })
+
+  var best: (T, Size)? = none, most = 0
+  for at, phrase in known {
+    invariant (best is none) == (most == 0) and most >= 0
+    invariant (most == 0) == (every tried in known[..at] { tried.pattern.measure(words) == 0 })
+
+    size = phrase.pattern.measure(words)
+    if size > most {
+      best = (phrase.meaning, size)
+      most = size
+    }
+  }
+
+  best
+}

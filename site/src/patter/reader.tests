@@ -1,0 +1,98 @@
+fn orders(line: Str) -> List<Order?> { find_cues(line).map(cue => cue.order) }
+fn marked(line: Str) -> List<Text> { find_cues(line).map(cue => Text(line[cue.start..cue.end])) }
+
+fn only(line: Str) -> Order {
+  [some(order)] = orders(line) else panic("expected one call")
+  order
+}
+
+test "calls are found in the chatter, however they're spelled" {
+  line = "Well now, HEADS pass through and don’t be slow — partner trade & do-si-do!"
+  expect marked(line) == ["HEADS pass through", "partner trade", "do-si-do"]
+  expect orders(line) == [
+    Order { who: :heads, call: :pass_thru },
+    Order { call: :partner_trade },
+    Order { call: :dosado },
+  ]
+  expect only("Right ’n’ left thru").call == :right_and_left_thru
+  expect only("right & left grand").call == :right_and_left_grand
+}
+
+test "every call is known by its title" {
+  for call in Call.all { expect only(call.title) == Order { call } }
+}
+
+test "the longest phrase wins" {
+  expect only("circle left to a line").call == :circle_to_a_line
+  expect only("all four ladies chain").call == :four_ladies_chain
+  expect only("dosado your corner").call == :dosado_corner
+}
+
+test "a name counts only right before its call" {
+  expect only("Heads, now you go forward and back").who == :heads
+  expect only("side two couples star thru").who == :sides
+  expect only("head ladies chain") == Order { who: :heads, call: :ladies_chain }
+  expect only("boys U-turn back").who == :boys
+  expect only("Ladies and gents circle left").who == :everybody
+}
+
+test "talk that only sounds like a name doesn't choose the dancers" {
+  line = each(
+    "Two heads are better than one, circle left",
+    "Hats on your heads, now circle left",
+    "Come on boys, promenade",
+    "Side by side promenade",
+    "I call heads. Circle left",
+  )
+  expect only(line).who is none
+}
+
+test "fractions and hands shorten a call" {
+  expect only("circle left halfway").quarters == 2
+  expect only("circle right ¾").quarters == 3
+  expect only("promenade, go halfway round").quarters == 2
+  expect only("square thru 3").quarters == 3
+  expect only("square thru, two hands round").quarters == 2
+}
+
+test "talk that only sounds like a fraction doesn't" {
+  line = each(
+    "promenade two by two",
+    "circle left half the night",
+    "circle left, halfway to Tulsa",
+    "square thru one more time",
+  )
+  expect only(line).quarters == 4
+}
+
+test "talk that only sounds like a call is filler" {
+  line = each(
+    "",
+    "Let it pass. Through the door",
+    "My partner, trade him for a mule",
+    "Chicken in the bread pan pickin' out dough",
+    "The compass through the semicircle left",
+    "Heads and sides, left and right",
+  )
+  expect find_cues(line).is_empty()
+}
+
+test "a real call that the page can't follow is never taken for filler, or for another call" {
+  line = each(
+    "swing thru",
+    "double pass thru",
+    "left square thru",
+    "square thru five",
+    "head boys U-turn back",
+    "first couple partner trade",
+    "heads flutterwheel",
+  )
+  expect find_cues(line) == [Cue { start: 0, end: line.size, order: none }]
+}
+
+test "cues are in order and lie on whole characters, in any text" (before: Text, between: Text) {
+  line = "{before}. pass thru .{between}. star thru"
+  expect marked(line).has("pass thru") and marked(line).last() == "star thru"
+  cues = find_cues(line)
+  for i in 1..cues.size { expect cues[i - 1].end <= cues[i].start }
+}

@@ -1,0 +1,131 @@
+// Every word that means something to the dancers. Any other word is filler.
+import ../dance/calls { Call, Quarters, Who }
+import ./pattern { Phrase, phrases }
+
+// A phrase that means none is a real call that this page can't follow. Reading one as filler, or as
+// the shorter call inside it, would make every later formation wrong without anyone knowing.
+pub const call_names: List<Phrase<Call?>> = phrases<Call?>([
+  ("circle up? eight|four? to? the? left", :circle_left),
+  ("circle up? eight|four? to? the? right", :circle_right),
+  ("forward up? eight? and|n you? come|fall|go? on|right? back", :forward_and_back),
+  ("up|go|in to the middle|center and|n you? come|fall? on|right? back", :forward_and_back),
+  ("dosado|dosido", :dosado),
+  ("do|dos si|sa|a do|dos", :dosado),
+  ("dosado|dosido with? your|the|that corner|corners", :dosado_corner),
+  ("do|dos si|sa|a do|dos with? your|the|that corner|corners", :dosado_corner),
+  ("dosado|dosido with? your|that partner|partners|own", :dosado_partner),
+  ("do|dos si|sa|a do|dos with? your|that partner|partners|own", :dosado_partner),
+  ("pass right? on? thru|through", :pass_thru),
+  ("partner|partners trade", :partner_trade),
+  ("u turn back", :u_turn_back),
+  ("california twirl", :california_twirl),
+  ("rollaway", :rollaway),
+  ("rollaway with|to? a? half sashay", :rollaway),
+  ("roll|whirl away with|to? a? half sashay", :rollaway),
+  ("half sashay", :rollaway),
+  ("star thru|through", :star_thru),
+  ("right and|n? left thru|through", :right_and_left_thru),
+  ("two|2? ladies|girls chain", :ladies_chain),
+  ("four|4 ladies|girls chain", :four_ladies_chain),
+  ("square thru|through", :square_thru),
+  ("lead on? out? to? the? right", :lead_right),
+  ("circle up? four|left? to a line", :circle_to_a_line),
+  ("circle up? four|left? and make a line", :circle_to_a_line),
+  ("bend the|that|your|those line|lines", :bend_the_line),
+  ("dive thru|through", :dive_thru),
+  ("trade by", :trade_by),
+  ("swing your|that partner|partners|own|honey|girl|gal|lady|sweetheart", :swing_partner),
+  ("swing your|the|that corner|corners", :swing_corner),
+  ("allemande|alamand|alaman|allemand left", :allemande_left),
+  ("left allemande", :allemande_left),
+  ("right and|n? left grand", :right_and_left_grand),
+  ("grand old? right and|n left", :right_and_left_grand),
+  ("weave the|that ring", :right_and_left_grand),
+  ("promenade home?", :promenade),
+  ("double pass thru|through", none),
+  ("left|half|split square thru|through", none),
+  ("swing|slide|turn thru|through", none),
+  ("eight chain thru|through|two|three|four", none),
+  ("pass the ocean", none),
+  ("pass to the center", none),
+  ("wheel and|n deal", none),
+  ("wheel around", none),
+  ("ferris|flutter wheel", none),
+  ("reverse? flutterwheel|cloverleaf|circulate|recycle", none),
+  ("box the gnat", none),
+  ("grand square", none),
+  ("spin the top", none),
+  ("tag the line", none),
+  ("scoot back", none),
+  ("cast off", none),
+  ("do paso", none),
+  ("chain down the line", none),
+  ("touch|sweep a|one? quarter|1/4|¼", none),
+  ("veer to? the? left|right", none),
+  ("lead on? out? to? the? left", none),
+  ("left|right hand star", none),
+  ("single|wrong file|way promenade", none),
+  ("promenade single|wrong file|way", none),
+  ("boys|girls|gents|ladies|centers|ends|heads|sides|couples run|trade|fold|hinge", none),
+])
+
+// A name counts only right before a call. As above, none is one that this page can't follow.
+// "Boys," with its comma is just someone being spoken to, as in "Come on boys, promenade".
+pub const dancer_names: List<Phrase<Who?>> = phrases<Who?>([
+  ("everybody|everyone ,?", :everybody),
+  ("all four couples ,?", :everybody),
+  ("all eight?", :everybody),
+  ("ladies|gents|boys|girls and|n ladies|gents|gentlemen|boys|girls", :everybody),
+  ("heads and|n sides ,?", :everybody),
+  ("heads ,?", :heads),
+  ("head two? couples ,?", :heads),
+  ("couples? one|first and three|third couples?", :heads),
+  ("sides ,?", :sides),
+  ("side two? couples ,?", :sides),
+  ("couples? two|second and four|fourth couples?", :sides),
+  ("centers|centres|insides ,?", :centers),
+  ("center four|couples ,?", :centers),
+  ("ends|outsides", :ends),
+  ("boys|gents|men", :boys),
+  ("girls|gals|ladies", :girls),
+  ("head|side|center|end boys|gents|men|girls|gals|ladies", none),
+  ("first|second|third|fourth old? couple ,?", none),
+  ("couple number? one|two|three|four|1|2|3|4 ,?", none),
+])
+
+// These are names only before "ladies chain", and not in "side by side promenade".
+pub const ladies_names: List<Phrase<Who>> = phrases<Who>([("head", :heads), ("side", :sides)])
+
+// These are filler, though they have a name or a fraction inside.
+pub const idioms: List<Phrase<()>> =
+  phrases<()>([("your|their|our|my|both heads|sides|ends", ()), ("half the|a|an|of|my|your", ())])
+
+// These may come between a name and its call, as in "Heads, now you go forward and back".
+pub const links: List<Text> = ["now", "you", "all", "go", "will", "gonna", "just", "do", "a", "an"]
+
+// These shorten the call that they follow. After a comma it takes more to be sure, since
+// "Circle left, halfway to Tulsa" is only talk.
+pub const fractions: List<Phrase<Quarters>> = phrases<Quarters>([
+  ("go? just|about? a|one quarter", 1),
+  ("go? just|about? 1/4|¼", 1),
+  ("go? just|about? half|halfway|1/2|½ way?", 2),
+  ("go? just|about? three|3 quarters|fourths", 3),
+  ("go? just|about? 3/4|¾", 3),
+  (", go? just|about? a|one quarter round|around", 1),
+  (", go? just|about? half|halfway way? round|around", 2),
+  (", go just|about? half|halfway way?", 2),
+  (", go? just|about? three|3 quarters round|around", 3),
+])
+
+// Only a square thru takes a count, or "promenade two by two" would stop halfway.
+pub const hands: List<Phrase<Quarters?>> = phrases<Quarters?>([
+  ("one|1 hand", 1),
+  ("two|2 hands?", 2),
+  ("three|3 hands|quarters?", 3),
+  ("four|4 hands?", 4),
+  ("five|six|5|6 hands?", none),
+  (", go|count? em? two|2 hands", 2),
+  (", go|count? em? three|3 hands", 3),
+  (", go|count? em? four|4 hands", 4),
+  (", go|count? em? five|six|5|6 hands", none),
+])

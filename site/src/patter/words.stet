@@ -1,0 +1,40 @@
+import unicode
+
+// A word in lower case, with the bytes of its line that it came from. Punctuation is a word too, so
+// that no call is read across it: a comma is "," and any other mark is ".".
+pub data Word { text: Text, start: Size, end: Size }
+
+pub fn split(line: Str) -> List<Word> {
+  var words = List<Word>(), start = 0, is_in_word = false
+  for letter in line.chars {
+    end = start + "{letter}".size
+    if is_part_of_word(letter) {
+      if not is_in_word { words.push(Word { text: "", start, end }) }
+      edit word = words[words.size - 1]
+      word.text.push_char(unicode.lower_char(letter))
+      word.end = end
+    } else if not is_gap(letter) {
+      words.push(Word { text: mark(letter), start, end })
+    }
+
+    is_in_word = is_part_of_word(letter)
+    start = end
+  }
+
+  words
+}
+
+fn is_part_of_word(letter: Char) -> Bool {
+  unicode.is_letter(letter) or letter is '0'..='9' | '/' | '¼' | '½' | '¾'
+}
+
+// Hyphens and quotation marks only part words, as in "do-si-do" and "right 'n' left".
+fn is_gap(letter: Char) -> Bool {
+  letter.is_space() or letter is '\u{a0}' | '-' | '\u{2011}' | '\'' | '‘' | '’' | '"' | '“' | '”'
+}
+
+table mark(letter: Char) -> Str {
+  ','  => ","
+  '&'  => "and"
+  else => "."
+}
