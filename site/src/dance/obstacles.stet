@@ -17,5 +17,6 @@ pub table Obstacle    | reason: Str {
   no_partner          | "Not every boy has a girl for a partner, where they can see each other."
   out_of_order        | "The couples are out of order, and would have to pass each other."
   odd_amount          | "This page can’t follow that fraction of the call."
+  unknown_call        | "This page doesn’t know that call, so it can’t follow the dancers."
   collision           | "They would run into each other."
 }

@@ -1,0 +1,68 @@
+// Follows the dancers through a script, a line at a time.
+import ../dance/formation { Formation, home }
+import ../dance/obstacles { Obstacle }
+import ../dance/perform { Performance, perform }
+import ./reader { Cue, find_cues, is_filler }
+import ./standing { Standing, start }
+
+// A call is `unreached` if one before it was refused.
+pub type Outcome = danced(Performance) | refused(Obstacle) | unreached
+
+// What came of the call at these bytes of a line.
+pub data Entry { start: Size, end: Size, outcome: Outcome }
+
+// `after` is what's drawn beside the line.
+pub data Line { text: Text, entries: List<Entry>, after: Standing? }
+
+pub fn Line.has_refusal(self) -> Bool { @entries.any(entry => entry.outcome is :refused(_)) }
+
+pub fn Line.performances(self) -> List<Performance> {
+  @entries.filter_map(entry => if entry.outcome is :danced(done) { some(done) } else { none })
+}
+
+pub fn Line.beats(self) -> Int {
+  @entries.sum(entry => if entry.outcome is :danced(done) { done.beats } else { 0 })
+}
+
+pub fn follow(script: Str) -> List<Line> {
+  // A line of filler leaves everyone where they were.
+  claim every i in 0..result.size {
+    if is_filler(result[i].text) { identical(result[i].after, standing_after(result[..i])) }
+  }
+
+  // A line has a formation unless it, or a line above it, has an impossible call.
+  claim every i in 0..result.size {
+    (result[i].after is none) == (any above in 0..=i { result[above].has_refusal() })
+  }
+
+  var lines = List<Line>()
+  for text in script.split('\n') { lines.push(follow_line(text, standing_after(lines))) }
+  lines
+}
+
+// Returns where these lines leave the dancers, or none if they're stuck.
+pub fn standing_after(lines: [Line]) -> Standing? {
+  if lines.last() is some(line) { line.after } else { start }
+}
+
+fn follow_line(text: Str, before: Standing?) -> Line {
+  claim result.text == text
+  claim if is_filler(text) { identical(result.after, before) }
+  claim (result.after is none) == (before is none or result.has_refusal())
+
+  var now = before, entries = List<Entry>()
+  for cue in find_cues(text) {
+    outcome = if now is some(known) { attempt(known, cue) } else { Outcome.unreached }
+    now = if outcome is :danced(done) { Standing.after(done) } else { none }
+    entries.push(Entry { start: cue.start, end: cue.end, outcome })
+  }
+
+  Line { text, entries, after: now }
+}
+
+fn attempt(now: Standing, cue: Cue) -> Outcome {
+  claim result is not :unreached
+
+  order = cue.order else return :refused(:unknown_call)
+  :danced(perform(now.formation, now.step_for(order)) catch obstacle { return :refused(obstacle) })
+}

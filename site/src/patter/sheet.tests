@@ -1,0 +1,60 @@
+import ../dance/calls { Call, Who }
+import ../dance/formation { home }
+import ../dance/sketch { sketch }
+
+fn drawn(script: Str) -> List<Text> {
+  follow(script).map(line => line.after.map(it => sketch(it.formation)) else "nothing")
+}
+
+fn danced(script: Str) -> List<Performance> { follow(script).flat_map(line => line.performances()) }
+fn dancers(script: Str) -> List<Who> { danced(script).map(done => done.step.who) }
+
+test "each line has the formation that it ends in, and its beats" {
+  script = "Howdy folks\nHeads pass through\nPartner trade and circle left halfway"
+  expect drawn(script) == [
+    sketch(home),
+    "B1^ G1^ / B4> G2< / G4> B2< / G3v B3v",
+    "G3v B3v / B2> G4< / G2> B4< / B1^ G1^",
+  ]
+  expect follow(script).map(line => line.beats()) == [0, 4, 12]
+}
+
+test "an empty script is one line, at home" { expect drawn("") == [sketch(home)] }
+
+test "named couples keep working until they meet the others" {
+  expect dancers("heads pass thru\npartner trade\ncircle left") == [:heads, :heads, :everybody]
+  expect dancers("sides promenade halfway, square thru, dosado") == [:sides, :sides, :everybody]
+  expect dancers("heads star thru, pass thru, star thru") == [:heads, :centers, :everybody]
+  expect dancers("heads pass thru, everybody partner trade") == [:heads, :everybody]
+  expect dancers("boys U-turn back, U-turn back") == [:boys, :everybody]
+}
+
+test "nothing is drawn or counted past an impossible call" {
+  script = "heads star thru\npass thru, bend the line, star thru\nyee haw\ncircle left"
+  expect drawn(script)[1..] == ["nothing", "nothing", "nothing"]
+  lines = follow(script)
+  expect lines[1].entries.map(it => it.outcome) is [:danced(_), :refused(:not_in_lines), :unreached]
+  expect lines[3].entries.map(it => it.outcome) is [:unreached]
+  expect lines.map(line => line.beats()) == [6, 2, 0, 0]
+}
+
+test "a call that the page doesn't know stops the dancers too" {
+  expect drawn("heads square thru, swing thru") == ["nothing"]
+}
+
+const chatter: List<Text> = [
+  "hurry up", "yee-haw!", "left foot up, right foot down", "don’t be slow", "🎻", "to the barn",
+  "hold your heads high", "pass the gravy", "round the square", "half the night", "(grin)",
+]
+
+test "chatter around the calls changes nothing" (calls: List<(Who, Call, u8, Bool)>) {
+  var bare = "", chatty = ""
+  for (who, call, pick, ends_line) in calls {
+    said = "{who.name} {call.title}"
+    if standing_after(follow("{bare}{said}")) is none { continue }
+    bare.add("{said}\n")
+    chatty.add("{said} {chatter[pick % chatter.size]}{if ends_line { "\n" } else { " " }}")
+  }
+
+  expect danced(chatty) == danced(bare)
+}

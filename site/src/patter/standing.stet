@@ -1,0 +1,40 @@
+import ../dance/calls { Step, Who }
+import ../dance/formation { Dancer, Formation, home }
+import ../dance/perform { Performance }
+import ./reader { Order }
+
+// Where the dancers stand between calls, and who is `working`: those who take the next call if it
+// names nobody, as the heads do in "Heads pass thru, partner trade".
+pub data Standing { formation: Formation, working: Who }
+
+pub const start = Standing { formation: home, working: :everybody }
+
+// Decides who an order is for. A call around the set is for everybody unless it says otherwise.
+pub fn Standing.step_for(self, order: Order) -> Step {
+  unnamed = if order.call.reach is :across | :in_place { @working } else { Who.everybody }
+  Step { who: order.who else unnamed, call: order.call, quarters: order.quarters }
+}
+
+pub fn Standing.after(done: Performance) -> Standing {
+  Standing { formation: done.after, working: still_working(done) }
+}
+
+// Two couples who are named keep working until they come face to face with the other two.
+fn still_working(done: Performance) -> Who {
+  if done.step.who is not (:heads | :sides | :centers) { return :everybody }
+  moved = Dancer.all.filter(dancer => done.moves[Int(dancer)] != :stand)
+  stances = moved.map(dancer => done.after.stance(dancer))
+  if done.after.shape == :square {
+    return if stances.all(stance => stance.spot.y.abs() == 3) { :heads } else { :sides }
+  }
+
+  has_met_others = moved.any(dancer => {
+    not done.after.is_in_line(dancer) and not done.after.stance(dancer).faces_in()
+  })
+
+  if stances.all(stance => stance.spot.is_center()) and not has_met_others {
+    :centers
+  } else {
+    :everybody
+  }
+}
