@@ -52,9 +52,13 @@ pub fn Formation.place(self, dancer: Dancer) -> Int {
   @shape.place(@stance(dancer).spot) else panic("everyone stands on the shape")
 }
 
+pub fn Formation.dancer_in(self, place: Int) -> Dancer {
+  @dancer_at(@shape.spot(place)) else panic("eight dancers fill eight places")
+}
+
 // Returns whoever is so many places counterclockwise around the set.
 pub fn Formation.neighbor(self, dancer: Dancer, places: Int) -> Dancer {
-  @dancer_at(@shape.spot(@place(dancer) + places)) else panic("eight dancers fill eight places")
+  @dancer_in(@place(dancer) + places)
 }
 
 // Whether a dancer stands shoulder to shoulder in a row of four, and not in a column or the square.
@@ -68,4 +72,18 @@ pub fn Formation.is_in_line(self, dancer: Dancer) -> Bool {
 
 pub proof fn nobody_shares_a_spot(formation: Formation, one: Dancer, other: Dancer) {
   claim one == other or formation.stance(one).spot != formation.stance(other).spot
+}
+
+// Everyone is on their starting spot and faces in, and each boy has his own girl on his right.
+pub fn Formation.is_home(self) -> Bool {
+  claim result == (every dancer: Dancer { @stance(dancer) == squared_up(Int(dancer)) })
+  claim every boy: Dancer {
+    every girl: Dancer {
+      if result and boy.is_boy and not girl.is_boy and boy.couple == girl.couple {
+        @stance(girl).spot == @stance(boy).toward(right: 1)
+      }
+    }
+  }
+
+  Dancer.all.all(dancer => @stance(dancer) == squared_up(Int(dancer)))
 }

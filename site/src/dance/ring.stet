@@ -53,6 +53,7 @@ pub fn swing_corner(set: Formation, dancer: Dancer) -> Move {
 }
 
 pub fn swing_partner(set: Formation, dancer: Dancer, step: Step) -> Move {
+  if step.who is :boys | :girls { fail Obstacle.not_boy_and_girl }
   if set.shape == :square { return swing(set, dancer, beside(set, dancer)) }
   if step.who != :everybody { fail Obstacle.takes_all_eight }
   swing(set, dancer, partner(set, dancer))

@@ -29,6 +29,10 @@ test "named couples keep working until they meet the others" {
   expect dancers("boys U-turn back, U-turn back") == [:boys, :everybody]
 }
 
+test "boys who are told to swing bring their partners" {
+  expect dancers("gents swing your corner, ladies rollaway") == [:everybody, :everybody]
+}
+
 test "nothing is drawn or counted past an impossible call" {
   script = "heads star thru\npass thru, bend the line, star thru\nyee haw\ncircle left"
   expect drawn(script)[1..] == ["nothing", "nothing", "nothing"]

@@ -12,7 +12,15 @@ pub const start = Standing { formation: home, working: :everybody }
 // Decides who an order is for. A call around the set is for everybody unless it says otherwise.
 pub fn Standing.step_for(self, order: Order) -> Step {
   unnamed = if order.call.reach is :across | :in_place { @working } else { Who.everybody }
-  Step { who: order.who else unnamed, call: order.call, quarters: order.quarters }
+  who = if brings_partners(order) { unnamed } else { order.who else unnamed }
+  Step { who, call: order.call, quarters: order.quarters }
+}
+
+// "Gents swing your corner" is said to the boys, but they don't swing alone.
+fn brings_partners(order: Order) -> Bool {
+  order.who is some(:boys | :girls)
+    and order.call is :swing_partner | :swing_corner | :allemande_left | :dosado_partner
+      | :dosado_corner | :rollaway
 }
 
 pub fn Standing.after(done: Performance) -> Standing {
