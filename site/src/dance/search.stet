@@ -9,7 +9,7 @@ const most_ways = 3
 const patience = 60
 
 // Of two ways that are equally short, the one whose calls come first here is offered first.
-const repertoire: List<Step> = list_repertoire()
+pub const repertoire: List<Step> = list_repertoire()
 
 fn list_repertoire() -> List<Step> {
   var steps = [Who.everybody, Who.heads, Who.sides, Who.centers].flat_map(who => basics(who))
@@ -24,7 +24,12 @@ fn list_repertoire() -> List<Step> {
 fn basics(who: Who) -> List<Step> {
   var steps = steps_for(who, [:right_and_left_thru, :star_thru, :pass_thru, :ladies_chain])
   for quarters in 2..=4 { steps.push(Step { who, call: :square_thru, quarters }) }
-  steps + steps_for(who, [:partner_trade, :rollaway])
+  steps.push(Step { who, call: :partner_trade })
+
+  // Dancers take "girls rollaway" to be with their partners, so it can't be asked of the girls
+  // alone.
+  if who is not (:boys | :girls) { steps.push(Step { who, call: :rollaway }) }
+  steps
 }
 
 fn steps_for(who: Who, calls: [Call]) -> List<Step> { calls.map(call => Step { who, call }) }
