@@ -1,0 +1,104 @@
+.editor {
+  --row: 5.5rem;
+  --margin: 3rem;
+  --beats: 3.25rem;
+  --picture: calc(var(--row) + 0.25rem);
+  --type: 1.2rem;
+  position: relative;
+}
+
+ol { margin: 0; padding: 0; list-style: none }
+
+.line {
+  display: grid;
+  grid-template-columns: var(--margin) minmax(0, 1fr) var(--beats) var(--picture);
+  margin: 0;
+  /* A border would add height, and put the rows out of step with the textarea. */
+  box-shadow: inset 0 -1px var(--rule);
+}
+
+.line.stuck { background: color-mix(in srgb, var(--wrong) 8%, transparent) }
+
+/* These two have to break their lines at the same places, so they share every rule for text. */
+textarea, .words {
+  margin: 0;
+  padding: 0;
+  border: 0;
+  font: 400 var(--type) / var(--row) var(--font-patter);
+  font-kerning: none;
+  font-variant-ligatures: none;
+  letter-spacing: 0;
+  white-space: pre-wrap;
+  overflow-wrap: break-word;
+  text-wrap: wrap;
+  tab-size: 4;
+}
+
+textarea {
+  position: absolute;
+  z-index: 1;
+  top: 0;
+  left: var(--margin);
+  width: calc(100% - var(--margin) - var(--beats) - var(--picture));
+  height: 100%;
+  min-height: 0;
+  max-height: none;
+  field-sizing: fixed;
+  overflow: hidden;
+  resize: none;
+  outline: 0;
+  border-radius: 0;
+  box-shadow: none;
+  background: none;
+  color: transparent;
+  caret-color: var(--foreground);
+}
+
+textarea::selection { background: #e0a52e55; color: transparent }
+
+.verse { position: relative }
+.words { min-height: var(--row) }
+
+mark { padding: 0.1em 0; border-radius: 3px; background: none; color: inherit }
+mark.danced { background: var(--highlight); box-shadow: 0 0 0 2px var(--highlight) }
+mark.unreached { background: var(--rule); color: var(--muted-foreground) }
+
+mark.refused {
+  color: var(--wrong);
+  text-decoration: underline wavy 1.5px;
+  text-decoration-skip-ink: none;
+  text-underline-offset: 4px;
+}
+
+.gloss {
+  position: absolute;
+  inset: calc(100% - var(--row) / 2 + var(--type) * 0.9) 0 auto;
+  margin: 0;
+  overflow: hidden;
+  color: var(--muted-foreground);
+  font-size: 0.75rem;
+  line-height: 1.3;
+  text-overflow: ellipsis;
+  white-space: nowrap;
+}
+
+.stuck .gloss, .stuck .picture { color: var(--wrong) }
+
+.line-number {
+  color: var(--muted-foreground);
+  font-size: 0.75rem;
+  line-height: var(--row);
+  text-align: center;
+}
+
+.beats { display: grid; margin: 0; place-content: center; line-height: 1.2; text-align: center }
+.beats b { font: 700 1.1rem var(--font-heading) }
+.beats small { color: var(--muted-foreground); font-size: 0.7rem }
+
+.picture { display: grid; place-items: center; padding-right: 0.625rem; font-size: 1.6rem }
+
+@media (width < 40rem) {
+  .editor { --row: 4rem; --margin: 1.6rem; --beats: 2rem; --type: 1rem }
+  .picture { padding-right: 0.4rem }
+  .gloss { font-size: 0.68rem }
+}

@@ -1,0 +1,74 @@
+// The editor is one textarea with clear text, laid over rows that wrap just as it does. The rows
+// show the words with their marks, and typing, selecting and pasting stay the browser's own.
+import icons { Icon }
+import ../patter/sheet { Line, Outcome }
+import ../patter/wording
+import ../state/script
+import ./dancers { Diagram }
+
+pub view Editor() {
+  <div class="editor">
+    <textarea
+      id="patter"
+      aria-label="Patter"
+      spellcheck="false"
+      placeholder="Heads pass thru, that’s what you do…"
+      value={script.patter}
+      on.input={script.write(value)}
+    ></textarea>
+    <ol>
+      for index, line in script.lines key index {
+        <Row index={index} line={line} beats_so_far={script.lines[..=index].sum(it => it.beats())}/>
+      }
+    </ol>
+  </div>
+}
+
+view Row(index: Size, line: Line, beats_so_far: Int) {
+  <li id="line-{index + 1}" class="line" class.stuck={line.has_refusal()}>
+    <span class="line-number" aria-hidden="true">"{index + 1}"</span>
+    <div class="verse">
+      <Words line={line}/>
+      <p class="gloss">{gloss(line)}</p>
+    </div>
+    <p class="beats">
+      if line.beats() > 0 {
+        <b>"{line.beats()}"</b>
+        <span class="sr-only">" beats, making "</span>
+        <small>"{beats_so_far}"</small>
+      }
+    </p>
+    <div class="picture">
+      if line.after is some(after) {
+        <Diagram formation={after.formation}/>
+      } else if line.has_refusal() {
+        <Icon name={icons.octagon_x}/>
+      }
+    </div>
+  </li>
+}
+
+view Words(line: Line) {
+  <p class="words" aria-hidden="true">
+    for i, entry in line.entries key i {
+      {line.text[(if i == 0 { 0 } else { line.entries[i - 1].end })..entry.start]}
+      <mark class={tone(entry.outcome)}>{line.text[entry.start..entry.end]}</mark>
+    }
+    {line.text[(line.entries.last()?.end else 0)..]}
+  </p>
+}
+
+table tone(outcome: Outcome) -> Literal {
+  :danced(_)  => "danced"
+  :refused(_) => "refused"
+  :unreached  => "unreached"
+}
+
+// Says how a line was understood, or why it can't be danced.
+fn gloss(line: Line) -> Text {
+  for entry in line.entries {
+    if entry.outcome is :refused(obstacle) { return obstacle.reason }
+  }
+
+  line.performances().map(done => wording.title(done.step)).join(" · ")
+}
