@@ -29,7 +29,7 @@ pub table Walk          | right: Int | forward: Int | turn: Int {
   line_up_beau          | 2          | 0            | 2
   line_up_belle         | 0          | 0            | 2
   line_up_outside_beau  | 1          | 1            | 4
-  line_up_outside_belle | 1          | 1            | 0
+  line_up_outside_belle | 1          | 1            | 4
   bend_out_beau         | 1          | 1            | 1
   bend_out_belle        | -1         | 1            | -1
   bend_in_beau          | 1          | 0            | 1

@@ -1,0 +1,51 @@
+import ../dance/calls { Call }
+import ../patter/sheet { follow }
+import ./curve { along }
+
+const every_call = """
+  circle left, circle right 1/4, circle left 1/4, forward and back, dosado your corner
+  dosado your partner, allemande left, right and left grand, swing your partner, promenade
+  four ladies chain, rollaway, rollaway, heads promenade halfway, right and left thru
+  heads circle left halfway, pass thru, partner trade, ladies chain, square thru three, U-turn back
+  rollaway, lead right, dosado, dive thru, centers pass thru, pass thru, trade by, circle to a line
+  bend the line, pass thru, bend the line, star thru, square thru, California twirl, square thru two
+  trade by, swing your corner
+  """
+
+fn performances() -> List<Performance> { follow(every_call).flat_map(line => line.performances()) }
+
+fn distance(a: Pose, b: Pose) -> F64 { (a.x - b.x).hypot(a.y - b.y) }
+
+fn is_same(a: Pose, b: Pose) -> Bool {
+  distance(a, b) < 0.001 and (a.heading - b.heading) % 4.0 == 0.0
+}
+
+test "in every call, each dancer is drawn going from where they were to where the rules put them" {
+  expect Set.of(performances().map(done => done.step.call)).size == Call.all.size
+  for done in performances() {
+    for dancer in Dancer.all {
+      expect is_same(along(route(done, dancer), 0.0), Pose.from(done.before.stance(dancer)))
+      expect is_same(along(route(done, dancer), 1.0), Pose.from(done.after.stance(dancer)))
+    }
+  }
+}
+
+// Returns how near any two dancers come to each other. A dancer is about 1 wide.
+fn closest(done: Performance) -> F64 {
+  var least = 9.0
+  for moment in 0..=50 {
+    poses = Dancer.all.map(dancer => along(route(done, dancer), F64(moment) / 50.0))
+    for i, pose in poses {
+      for other in poses[..i] { least = min(least, distance(pose, other)) }
+    }
+  }
+
+  least
+}
+
+test "nobody walks through anybody else" {
+  expect performances()
+      .filter(done => closest(done) < 0.7)
+      .map(done => (done.step.call, closest(done)))
+    == []
+}
