@@ -19,6 +19,7 @@
 .couple-3 { --couple: #235aa6 }
 .couple-4 { --couple: #85409c }
 
+h2, h3 { font-family: var(--font-heading) }
 body { background: var(--hall) }
 
 .masthead {
@@ -61,3 +62,5 @@ main {
   background: var(--paper);
   box-shadow: 0 1px 2px #3a200c33, 0 8px 24px #3a200c14;
 }
+
+aside { position: sticky; top: 1rem; display: grid; gap: 1rem }

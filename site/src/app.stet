@@ -1,3 +1,5 @@
+import widgets/tooltips
+import ./views/dance_floor { DanceFloor }
 import ./views/editor { Editor }
 
 view Page() {
@@ -12,6 +14,10 @@ view Page() {
       <section class="paper" aria-label="Script">
         <Editor/>
       </section>
+      <aside>
+        <DanceFloor/>
+      </aside>
     </main>
+    <tooltips.Tooltips/>
   </div>
 }

@@ -17,6 +17,15 @@ ol { margin: 0; padding: 0; list-style: none }
   box-shadow: inset 0 -1px var(--rule);
 }
 
+.line[aria-current="true"] {
+  background: color-mix(in srgb, var(--highlight) 22%, transparent);
+  box-shadow: inset 0 -1px var(--rule), inset 4px 0 #e0a52e;
+}
+
+.editor:has(textarea:focus) .line[aria-current="true"] {
+  box-shadow: inset 0 -1px var(--rule), inset 4px 0 var(--primary);
+}
+
 .line.stuck { background: color-mix(in srgb, var(--wrong) 8%, transparent) }
 
 /* These two have to break their lines at the same places, so they share every rule for text. */
@@ -61,6 +70,7 @@ textarea::selection { background: #e0a52e55; color: transparent }
 
 mark { padding: 0.1em 0; border-radius: 3px; background: none; color: inherit }
 mark.danced { background: var(--highlight); box-shadow: 0 0 0 2px var(--highlight) }
+mark.dancing { background: var(--barn); box-shadow: 0 0 0 2px var(--barn); color: white }
 mark.unreached { background: var(--rule); color: var(--muted-foreground) }
 
 mark.refused {
@@ -96,6 +106,8 @@ mark.refused {
 .beats small { color: var(--muted-foreground); font-size: 0.7rem }
 
 .picture { display: grid; place-items: center; padding-right: 0.625rem; font-size: 1.6rem }
+.picture button { width: 100%; padding: 0; border-radius: 8px }
+.picture button:hover { box-shadow: 0 0 0 2px #e0a52e }
 
 @media (width < 40rem) {
   .editor { --row: 4rem; --margin: 1.6rem; --beats: 2rem; --type: 1rem }

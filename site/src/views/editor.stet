@@ -1,6 +1,9 @@
 // The editor is one textarea with clear text, laid over rows that wrap just as it does. The rows
 // show the words with their marks, and typing, selecting and pasting stay the browser's own.
 import icons { Icon }
+import ../dance/names { name_of }
+import ../state/playback
+import ./caret { show_line_at_caret }
 import ../patter/sheet { Line, Outcome }
 import ../patter/wording
 import ../state/script
@@ -14,33 +17,56 @@ pub view Editor() {
       spellcheck="false"
       placeholder="Heads pass thru, that’s what you do…"
       value={script.patter}
-      on.input={script.write(value)}
+      on.input={
+        script.write(value)
+        show_line_at_caret()
+      }
+      on.click={show_line_at_caret()}
+      on.keyup={show_line_at_caret()}
     ></textarea>
     <ol>
       for index, line in script.lines key index {
-        <Row index={index} line={line} beats_so_far={script.lines[..=index].sum(it => it.beats())}/>
+        <Row index={index} line={line}/>
       }
     </ol>
   </div>
 }
 
-view Row(index: Size, line: Line, beats_so_far: Int) {
-  <li id="line-{index + 1}" class="line" class.stuck={line.has_refusal()}>
+view Row(index: Size, line: Line) {
+  live dancing = if playback.is_playing and playback.stretch is some(now) and now.line == index {
+    some(now.entry)
+  } else {
+    none
+  }
+
+  <li
+    id="line-{index + 1}"
+    class="line"
+    aria-current={playback.line == index}
+    class.stuck={line.has_refusal()}
+  >
     <span class="line-number" aria-hidden="true">"{index + 1}"</span>
     <div class="verse">
-      <Words line={line}/>
+      <Words line={line} dancing={@dancing}/>
       <p class="gloss">{gloss(line)}</p>
     </div>
     <p class="beats">
       if line.beats() > 0 {
         <b>"{line.beats()}"</b>
         <span class="sr-only">" beats, making "</span>
-        <small>"{beats_so_far}"</small>
+        <small>"{script.timeline.line_ends[index]}"</small>
       }
     </p>
     <div class="picture">
       if line.after is some(after) {
-        <Diagram formation={after.formation}/>
+        <button
+          class="plain"
+          aria-label="Line {index + 1}: {name_of(after.formation)}"
+          data-tip={name_of(after.formation)}
+          on.click={playback.play_line(index)}
+        >
+          <Diagram formation={after.formation}/>
+        </button>
       } else if line.has_refusal() {
         <Icon name={icons.octagon_x}/>
       }
@@ -48,11 +74,13 @@ view Row(index: Size, line: Line, beats_so_far: Int) {
   </li>
 }
 
-view Words(line: Line) {
+view Words(line: Line, dancing: Size?) {
   <p class="words" aria-hidden="true">
     for i, entry in line.entries key i {
       {line.text[(if i == 0 { 0 } else { line.entries[i - 1].end })..entry.start]}
-      <mark class={tone(entry.outcome)}>{line.text[entry.start..entry.end]}</mark>
+      <mark class={tone(entry.outcome)} class.dancing={dancing == i}>
+        {line.text[entry.start..entry.end]}
+      </mark>
     }
     {line.text[(line.entries.last()?.end else 0)..]}
   </p>
