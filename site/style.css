@@ -64,3 +64,7 @@ main {
 }
 
 aside { position: sticky; top: 1rem; display: grid; gap: 1rem }
+
+dialog { background: var(--paper) }
+dialog.broad { width: fit-content; max-width: min(64rem, 100vw - 1.5rem) }
+dialog.broad > header { display: flex; flex-wrap: nowrap; gap: 1rem; align-items: start; justify-content: space-between }

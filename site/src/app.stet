@@ -1,6 +1,7 @@
 import widgets/tooltips
 import ./views/dance_floor { DanceFloor }
 import ./views/editor { Editor }
+import ./views/summary { Summary }
 
 view Page() {
   <div class="hall">
@@ -16,6 +17,7 @@ view Page() {
       </section>
       <aside>
         <DanceFloor/>
+        <Summary/>
       </aside>
     </main>
     <tooltips.Tooltips/>

@@ -16,6 +16,14 @@ pub data Line { text: Text, entries: List<Entry>, after: Standing? }
 
 pub fn Line.has_refusal(self) -> Bool { @entries.any(entry => entry.outcome is :refused(_)) }
 
+pub fn Line.refusal(self) -> (Entry, Obstacle)? {
+  for entry in @entries {
+    if entry.outcome is :refused(obstacle) { return (entry, obstacle) }
+  }
+
+  none
+}
+
 pub fn Line.performances(self) -> List<Performance> {
   @entries.filter_map(entry => if entry.outcome is :danced(done) { some(done) } else { none })
 }

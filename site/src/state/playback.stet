@@ -39,11 +39,11 @@ pub fn seek(to: F64) {
   @position = :at_beat(to)
 }
 
-pub fn play_line(index: Size) {
-  show_line(index)
-  if script.lines[index].beats() == 0 { return }
-  @position = :at_beat(end_of(index) - F64(script.lines[index].beats()))
-  @goal = index
+pub fn play_lines(first: Size, last: Size) {
+  start = end_of(first) - F64(script.lines[first].beats())
+  if start == end_of(last) { return show_line(last) }
+  @position = :at_beat(start)
+  @goal = last
 }
 
 pub fn play_or_pause() {

@@ -8,6 +8,7 @@ import ../patter/sheet { Line, Outcome }
 import ../patter/wording
 import ../state/script
 import ./dancers { Diagram }
+import ./marked_line { MarkedLine }
 
 pub view Editor() {
   <div class="editor">
@@ -47,7 +48,7 @@ view Row(index: Size, line: Line) {
   >
     <span class="line-number" aria-hidden="true">"{index + 1}"</span>
     <div class="verse">
-      <Words line={line} dancing={@dancing}/>
+      <p class="words" aria-hidden="true"><MarkedLine line={line} dancing={@dancing}/></p>
       <p class="gloss">{gloss(line)}</p>
     </div>
     <p class="beats">
@@ -63,7 +64,7 @@ view Row(index: Size, line: Line) {
           class="plain"
           aria-label="Line {index + 1}: {name_of(after.formation)}"
           data-tip={name_of(after.formation)}
-          on.click={playback.play_line(index)}
+          on.click={playback.play_lines(index, index)}
         >
           <Diagram formation={after.formation}/>
         </button>
@@ -74,29 +75,8 @@ view Row(index: Size, line: Line) {
   </li>
 }
 
-view Words(line: Line, dancing: Size?) {
-  <p class="words" aria-hidden="true">
-    for i, entry in line.entries key i {
-      {line.text[(if i == 0 { 0 } else { line.entries[i - 1].end })..entry.start]}
-      <mark class={tone(entry.outcome)} class.dancing={dancing == i}>
-        {line.text[entry.start..entry.end]}
-      </mark>
-    }
-    {line.text[(line.entries.last()?.end else 0)..]}
-  </p>
-}
-
-table tone(outcome: Outcome) -> Literal {
-  :danced(_)  => "danced"
-  :refused(_) => "refused"
-  :unreached  => "unreached"
-}
-
 // Says how a line was understood, or why it can't be danced.
 fn gloss(line: Line) -> Text {
-  for entry in line.entries {
-    if entry.outcome is :refused(obstacle) { return obstacle.reason }
-  }
-
+  if line.refusal() is some((_, obstacle)) { return obstacle.reason }
   line.performances().map(done => wording.title(done.step)).join(" · ")
 }
