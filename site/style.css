@@ -47,6 +47,10 @@ body { background: var(--hall) }
 .masthead h1 { font-size: 1.45rem; font-weight: 700 }
 .masthead p { margin: 0; color: #f3d5b0; font: italic 1rem var(--font-patter) }
 
+.signboard { border: 1px solid #fff3da55; background: #0003; color: #fff3da }
+.signboard:hover { background: #0006 }
+.signboard:focus-visible { outline-color: #fff3da }
+
 main {
   display: grid;
   grid-template-columns: minmax(0, 1fr) minmax(20rem, 26rem);

@@ -1,7 +1,9 @@
+import widgets/toasts
 import widgets/tooltips
 import ./views/dance_floor { DanceFloor }
 import ./views/editor { Editor }
 import ./views/summary { Summary }
+import ./views/toolbar { ScriptPicker, Toolbar }
 
 view Page() {
   <div class="hall">
@@ -10,9 +12,13 @@ view Page() {
         <h1>"Square Dance Patter Writer"</h1>
         <p>"You do the talkin’. We’ll keep track of the dancers."</p>
       </hgroup>
+      <div class="row">
+        <ScriptPicker/>
+      </div>
     </header>
     <main>
       <section class="paper" aria-label="Script">
+        <Toolbar/>
         <Editor/>
       </section>
       <aside>
@@ -20,6 +26,7 @@ view Page() {
         <Summary/>
       </aside>
     </main>
+    <toasts.ToastList/>
     <tooltips.Tooltips/>
   </div>
 }

@@ -1,11 +1,81 @@
-// The script that's being written, and what comes of it.
+// The saved scripts, the one that's open, and what comes of it.
+import storage
+import extra/undo
 import ../motion/timeline { Timeline }
-import ../patter/samples { Sample }
 import ../patter/sheet { follow }
+import ../patter/shelf { Script, Shelf }
 
-pub var patter = Sample.saturday_night.patter()
+// Typing with no longer a pause than this is undone all at once.
+const typing_pause = 1s
+
+live shelf = storage.slot("scripts", Shelf(), area: :unsent, on.outside_change: forget_history())
+
+// Each tab has its own script open, and a new tab starts with the one that was opened last.
+var open_id = Storage.get(:local, "last-opened")?.to_int() else 0
+var history = undo.History<Text>.new(max_steps: 200)
+var last_typed: Moment? = none
+
+pub live all = @shelf.value.scripts
+pub live current = @shelf.value.find(@open_id)
+pub live patter = @current.patter
 pub live lines = follow(@patter)
 pub live timeline = Timeline(@lines)
 pub live stuck_line = @lines.find_where(line => line.has_refusal())
+pub live can_undo = @history.can_undo()
+pub live can_redo = @history.can_redo()
 
-pub fn write(text: Str) { @patter = text }
+pub fn open(id: Int) {
+  @open_id = id
+  _ = Storage.set(:local, "last-opened", "{id}")
+  forget_history()
+}
+
+pub fn create() { open(@shelf.change(it => it.add("", ""))) }
+
+pub fn delete() {
+  id = @current.id
+  @shelf.change(it => it.remove(id))
+  open(@current.id)
+}
+
+pub fn restore(deleted: Script) {
+  save(deleted)
+  open(deleted.id)
+}
+
+pub fn rename(title: Str) { save(Script { ..@current, title }) }
+
+// Makes a change that's undone by itself.
+pub fn write(text: Str) {
+  @history.record(@patter)
+  set_patter(text)
+}
+
+pub fn type_in(text: Str) {
+  now = Clock.now()
+  is_same_burst = @last_typed is some(last) and now - last <= typing_pause
+  if is_same_burst { set_patter(text) } else { write(text) }
+  @last_typed = now
+}
+
+pub fn step_back() {
+  var text = copy @patter
+  if @history.undo(edit text) { set_patter(text) }
+}
+
+pub fn step_forward() {
+  var text = copy @patter
+  if @history.redo(edit text) { set_patter(text) }
+}
+
+fn set_patter(text: Str) {
+  @last_typed = none
+  save(Script { ..@current, patter: text })
+}
+
+fn save(changed: Script) { @shelf.change(it => it.save(changed)) }
+
+fn forget_history() {
+  @history.clear()
+  @last_typed = none
+}

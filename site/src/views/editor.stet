@@ -19,10 +19,11 @@ pub view Editor() {
       placeholder="Heads pass thru, that’s what you do…"
       value={script.patter}
       on.input={
-        script.write(value)
+        script.type_in(value)
         show_line_at_caret()
       }
-      on.click={show_line_at_caret()}
+      on.mouseup={show_line_at_caret()}
+      on.keydown={undo_by_key(event)}
       on.keyup={show_line_at_caret()}
     ></textarea>
     <ol>
@@ -31,6 +32,18 @@ pub view Editor() {
       }
     </ol>
   </div>
+}
+
+// The browser's own Undo doesn't know about lines that the page has added.
+fn undo_by_key(event: KeyEvent) {
+  if not (event.ctrl or event.meta) or event.alt { return }
+  match event.key.lower_ascii() {
+    "z" if not event.shift => caret.undo()
+    "z" | "y" => caret.redo()
+    else => return
+  }
+
+  event.prevent_default()
 }
 
 view Row(index: Size, line: Line) {

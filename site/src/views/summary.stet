@@ -4,6 +4,7 @@ import ../dance/names { name_of }
 import ../patter/sheet { Line, standing_after }
 import ../state/playback
 import ../state/script
+import ./caret
 import ./way_home { WayHome }
 
 pub view Summary() {
@@ -50,9 +51,7 @@ fn go_to_refusal(index: Size) {
   (entry, _) = script.lines[index].refusal() else return
   above = script.lines[..index].map(line => "{line.text}\n").join("")
   Window.focus("patter")
-  Window.place_caret("patter", above + script.lines[index].text[..entry.end])
-  Window.scroll_into_view("line-{index + 1}")
-  playback.show_line(index)
+  caret.move_after(above + script.lines[index].text[..entry.end])
 }
 
 fn duration(beats: Int, tempo: Int) -> Text {

@@ -1,0 +1,84 @@
+import browser
+import icons { Icon }
+import widgets/menus
+import widgets/toasts
+import ../state/playback
+import ../state/script
+import ./caret
+
+pub view Toolbar() {
+  <header class="toolbar">
+    <input
+      id="title"
+      aria-label="Title"
+      placeholder="Untitled"
+      key={script.current.id}
+      value={script.current.title}
+      on.input={script.rename(value)}
+      on.keydown.enter.prevent={Window.focus("patter")}
+    />
+    <button
+      class="ghost icon"
+      aria-label="Undo typing"
+      data-tip="Undo"
+      disabled={not script.can_undo}
+      on.click={caret.undo()}
+    >
+      <Icon name={icons.undo_2}/>
+    </button>
+    <button
+      class="ghost icon"
+      aria-label="Redo typing"
+      data-tip="Redo"
+      disabled={not script.can_redo}
+      on.click={caret.redo()}
+    >
+      <Icon name={icons.redo_2}/>
+    </button>
+    <menus.Menu class="ghost icon" aria-label="More">
+      view label() { <Icon name={icons.ellipsis}/> }
+      <menus.MenuItem on.click={Window.print()}><Icon name={icons.printer}/>"Print"</menus.MenuItem>
+      <menus.MenuItem on.click={download()}><Icon name={icons.download}/>"Download"</menus.MenuItem>
+      <menus.MenuItem on.click={delete()}><Icon name={icons.trash_2}/>"Delete"</menus.MenuItem>
+    </menus.Menu>
+  </header>
+}
+
+pub view ScriptPicker() {
+  <menus.Menu class="signboard">
+    view label() { <Icon name={icons.folder_open}/>"Scripts" }
+    for saved in script.all {
+      <menus.RadioItem checked={saved.id == script.current.id} on.click={open(saved.id)}>
+        {saved.name()}
+      </menus.RadioItem>
+    }
+  </menus.Menu>
+  <button class="signboard" on.click={create()}><Icon name={icons.plus}/>"New"</button>
+}
+
+fn open(id: Int) {
+  script.open(id)
+  playback.show_line(0)
+}
+
+fn create() {
+  script.create()
+  playback.show_line(0)
+  Window.focus("patter")
+}
+
+fn download() {
+  Files.download(File([script.patter], "{script.current.name()}.txt"))
+}
+
+action delete() {
+  overlap if running
+
+  deleted = copy script.current
+  script.delete()
+  playback.show_line(0)
+  if await toasts.show_with_button("Deleted “{deleted.name()}”", "Undo") {
+    script.restore(deleted)
+    playback.show_line(0)
+  }
+}

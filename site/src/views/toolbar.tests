@@ -1,0 +1,82 @@
+import test_tabs { css, open_tab, wait }
+import ../helpers { open_with }
+
+with test_tabs
+
+test "a new script is kept beside the others, and is still open after a reload" {
+  tab = open_with("Circle left")
+  tab.click("New")
+  expect tab.value("Patter") == "" and tab.is_disabled("Undo typing")
+  tab.type("Title", "Enid")
+  tab.type("Patter", "Heads star thru")
+  tab.reload()
+  expect tab.value("Title") == "Enid" and tab.value("Patter") == "Heads star thru"
+  tab.click("Scripts")
+  tab.click("Tulsa Saturday Night")
+  expect tab.value("Patter") == "Circle left"
+}
+
+test "a burst of typing is undone at once, and so is an ending" {
+  tab = open_with("Heads")
+  wait(2s)
+  tab.type("Patter", "Heads square")
+  tab.type("Patter", "Heads square thru")
+  tab.click("Find a way home")
+  tab.click("Use ending 1")
+  tab.click("Undo typing")
+  expect tab.value("Patter") == "Heads square thru" and tab.is_visible("Dance")
+  tab.press_in("Patter", "ctrl+z")
+  expect tab.value("Patter") == "Heads"
+  tab.press_in("Patter", "ctrl+shift+z")
+  tab.click("Redo typing")
+  expect tab.is_visible("Everybody’s home") and tab.count(css(".line")) == 3
+}
+
+test "a deleted script can be brought back" {
+  tab = open_with("Circle left")
+  tab.click("More")
+  tab.click("Delete")
+  expect tab.value("Title") == "The Chicken Plucker"
+  tab.click("Undo")
+  expect tab.value("Title") == "Tulsa Saturday Night" and tab.value("Patter") == "Circle left"
+}
+
+test "deleting every script leaves a blank one" {
+  tab = open_tab("/")
+  for _ in 0..4 {
+    tab.click("More")
+    tab.click("Delete")
+  }
+
+  tab.click("Scripts")
+  expect tab.texts(css("[role=menuitemradio]")) == ["Untitled"] and tab.value("Patter") == ""
+}
+
+test "two tabs keep each other's work" {
+  first = open_with("Circle left")
+  second = open_tab("/")
+  second.click("New")
+  second.type("Patter", "Promenade")
+  first.type("Patter", "Circle right")
+  expect second.value("Patter") == "Promenade"
+  second.click("Scripts")
+  second.click("Tulsa Saturday Night")
+  expect second.value("Patter") == "Circle right"
+  second.type("Patter", "Dosado")
+  expect first.value("Patter") == "Dosado" and first.is_disabled("Undo typing")
+}
+
+test "someone can go on writing when the browser has no room to save" {
+  tab = open_tab("/")
+  tab.set_storage_full(true)
+  tab.type("Patter", "Heads star thru")
+  expect tab.texts(css("mark")) == ["Heads star thru"]
+}
+
+test "a script downloads as plain text" {
+  tab = open_with("Circle left")
+  tab.click("More")
+  tab.click("Download")
+  expect tab.downloads().map(file => (file.name, file.text()))
+    == [("Tulsa Saturday Night.txt", "Circle left")]
+}
