@@ -45,7 +45,7 @@ body { background: var(--hall) }
 }
 
 .masthead h1 { font-size: 1.45rem; font-weight: 700 }
-.masthead p { margin: 0; color: #f3d5b0; font: italic 1rem var(--font-patter) }
+.masthead > hgroup p { margin: 0; color: #f3d5b0; font: italic 1rem var(--font-patter) }
 
 .signboard { border: 1px solid #fff3da55; background: #0003; color: #fff3da }
 .signboard:hover { background: #0006 }
@@ -70,5 +70,5 @@ main {
 aside { position: sticky; top: 1rem; display: grid; gap: 1rem }
 
 dialog { background: var(--paper) }
-dialog.broad { width: fit-content; max-width: min(64rem, 100vw - 1.5rem) }
+dialog.broad { width: max-content; max-width: min(64rem, 100vw - 1.5rem) }
 dialog.broad > header { display: flex; flex-wrap: nowrap; gap: 1rem; align-items: start; justify-content: space-between }

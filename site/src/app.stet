@@ -1,7 +1,9 @@
 import widgets/toasts
 import widgets/tooltips
+import ./views/book { CallBook }
 import ./views/dance_floor { DanceFloor }
 import ./views/editor { Editor }
+import ./views/next_calls { NextCalls }
 import ./views/summary { Summary }
 import ./views/toolbar { ScriptPicker, Toolbar }
 
@@ -14,12 +16,14 @@ view Page() {
       </hgroup>
       <div class="row">
         <ScriptPicker/>
+        <CallBook/>
       </div>
     </header>
     <main>
       <section class="paper" aria-label="Script">
         <Toolbar/>
         <Editor/>
+        <NextCalls/>
       </section>
       <aside>
         <DanceFloor/>

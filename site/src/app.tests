@@ -25,3 +25,25 @@ test "an impossible call is underlined, and nothing is drawn from there on until
   tab.type("Patter", "Heads pass thru\nPartner trade, circle left\nYee haw")
   expect tab.count(css("mark.refused")) == 0 and tab.count(css(".line .diagram")) == 3
 }
+
+test "only the calls that will work are offered next, and choosing one adds a rhyming line" {
+  tab = open_with("Heads lead right, circle to a line, pass thru")
+  expect tab.texts(css(".choices button")) == [
+    "Forward and back", "Partner trade", "U-turn back", "California twirl", "Rollaway",
+    "Bend the line", "Swing your corner", "Allemande left",
+  ]
+  tab.click("Bend the line")
+  expect tab.texts(css("#line-2 .words")) == ["Bend the line, you’re doin’ fine"]
+
+  tab.type("Patter", "Bend the line")
+  expect tab.count(css(".choices button")) == 0
+}
+
+test "the call book shows what each call does" {
+  tab = open_with("")
+  tab.click("Call book")
+  expect tab.count(css(".pages article")) == 26
+  expect tab.texts(css("#book-star_thru .example")) == ["heads star thru 6 beats"]
+  expect drawing(tab, "#book-star_thru .diagram:first-child") == at_home
+  expect drawing(tab, "#book-star_thru .diagram:last-child") == "B4> B1> G1< G2< / G4> G3> B3< B2<"
+}

@@ -1,8 +1,7 @@
-import icons { Icon }
-import widgets/dialog
 import ../patter/endings { Ending, suggest }
 import ../state/playback
 import ../state/script
+import ./broad_dialog { BroadDialog }
 import ./dancers { Diagram }
 import ./marked_line { MarkedLine }
 
@@ -16,16 +15,11 @@ pub view WayHome(on.close) {
     playback.play_lines(script.lines.size - ending.lines.size, script.lines.size - 1)
   }
 
-  <dialog.Dialog class="broad" aria-label="Ways home" on.close={on.close()}>
-    <header>
-      <hgroup>
-        <h2>"Ways home"</h2>
-        <p>"Each one brings all eight back to their own spots and partners."</p>
-      </hgroup>
-      <button class="ghost icon" aria-label="Close" on.click={on.close()}>
-        <Icon name={icons.x}/>
-      </button>
-    </header>
+  <BroadDialog
+    title="Ways home"
+    subtitle="Each one brings all eight back to their own spots and partners."
+    on.close={on.close()}
+  >
     if @found.is_empty() {
       <p class="empty">"There’s no ending to add to this script."</p>
     }
@@ -34,7 +28,7 @@ pub view WayHome(on.close) {
         <Offer number={i + 1} ending={ending} on.accept={accept(ending)}/>
       }
     </div>
-  </dialog.Dialog>
+  </BroadDialog>
 }
 
 view Offer(number: Int, ending: Ending, on.accept) {

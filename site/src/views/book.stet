@@ -1,0 +1,57 @@
+import icons { Icon }
+import ../dance/calls { Call }
+import ../patter/call_book
+import ../patter/wording
+import ./broad_dialog { BroadDialog }
+import ./dancers { Diagram }
+import ./marked_line { MarkedLine }
+
+pub view CallBook() {
+  var is_open = false
+
+  <button class="signboard" on.click={@is_open = true}>
+    <Icon name={icons.book_open}/>"Call book"
+  </button>
+  if @is_open {
+    <BroadDialog
+      title="The call book"
+      subtitle="Write these anywhere in a line. Every other word is just for fun."
+      on.close={@is_open = false}
+    >
+      <ul class="customs">
+        <li>
+          "To choose who dances, say "
+          <b>"heads, sides, centers, ends, boys, girls"</b>
+          " or "
+          <b>"everybody"</b>
+          " right before a call."
+        </li>
+        <li>
+          "Two couples that you’ve named keep dancing until they meet the others, or you give a call for the whole ring."
+        </li>
+        <li>
+          "Couples 1 and 3 start as the heads. Boys are squares, girls are circles, and a nose shows which way each one faces."
+        </li>
+      </ul>
+      <div class="pages">
+        for call in Call.all { <Definition call={call}/> }
+      </div>
+    </BroadDialog>
+  }
+}
+
+view Definition(call: Call) {
+  line = call_book.example(call)
+  done = line.performances().first() else return
+
+  <article id="book-{call.name}">
+    <h3>{wording.capitalized(call.title)}</h3>
+    <p class="meaning">{call_book.meaning(call)}</p>
+    <div class="change">
+      <Diagram formation={done.before}/>
+      <Icon name={icons.move_right}/>
+      <Diagram formation={done.after}/>
+    </div>
+    <p class="example"><MarkedLine line={line}/>" "<small>"{done.beats} beats"</small></p>
+  </article>
+}
