@@ -72,3 +72,15 @@ aside { position: sticky; top: 1rem; display: grid; gap: 1rem }
 dialog { background: var(--paper) }
 dialog.broad { width: max-content; max-width: min(64rem, 100vw - 1.5rem) }
 dialog.broad > header { display: flex; flex-wrap: nowrap; gap: 1rem; align-items: start; justify-content: space-between }
+
+@media (width < 56rem) {
+  .masthead h1 { font-size: 1.2rem }
+  main { grid-template-columns: minmax(0, 1fr); gap: 0.75rem; padding: 1.25rem 0.5rem 2rem }
+  aside { display: contents }
+}
+
+@media print {
+  body, .paper { background: none; box-shadow: none }
+  main { display: block; padding: 0 }
+  .masthead, aside { display: none }
+}

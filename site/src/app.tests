@@ -47,3 +47,24 @@ test "the call book shows what each call does" {
   expect drawing(tab, "#book-star_thru .diagram:first-child") == at_home
   expect drawing(tab, "#book-star_thru .diagram:last-child") == "B4> B1> G1< G2< / G4> G3> B3< B2<"
 }
+
+test "on a phone the page fits, and the rows wrap in step with the text that's typed" {
+  tab = open_with(
+    "Heads pass thru and don’t be slow, chicken in the bread pan pickin’ out dough\n\nPartner trade"
+  )
+  tab.resize(360, 740)
+  expect not tab.overflows_horizontally(css("html"))
+  below_top = tab.bounding_box(css("#line-3")).y - tab.bounding_box("Patter").y
+  expect below_top > 2.5 * tab.bounding_box(css("#line-2")).height
+  tab.type("Beat", "0")
+  tab.point_at("Patter", 10.0, below_top - 20.0)
+  tab.pointer_down()
+  tab.pointer_up()
+  expect tab.texts(css("[aria-current=true] .line-number")) == ["2"]
+}
+
+test "nothing that's clicked or typed at random breaks the page" {
+  set_time_limit(3m)
+  tab = open_with("Heads square thru\nDosado")
+  tab.run_random_steps(80)
+}

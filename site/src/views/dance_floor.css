@@ -3,7 +3,7 @@
 
 #floor {
   width: 100%;
-  max-height: 46dvh;
+  max-height: max(12rem, 100dvh - 28rem);
   background:
     radial-gradient(circle at 50% 48%, #fff6d855 30%, #6b3a1044 100%),
     repeating-linear-gradient(#0000 0 29px, #7a4a1c38 29px 30px),
@@ -29,3 +29,29 @@
 .transport, .tempo { display: grid; grid-template-columns: 7.5rem 1fr; gap: 0.75rem; align-items: center }
 .tempo { color: var(--muted-foreground); font-size: 0.8rem }
 input { width: 100%; min-width: 0 }
+
+@media (width < 56rem) {
+  .dance-floor {
+    position: sticky;
+    z-index: 2;
+    top: 0;
+    grid-template-columns: 9.5rem minmax(0, 1fr);
+    gap: 0;
+    align-items: center;
+    order: -1;
+    padding: 0;
+  }
+
+  .dance-floor > :not(svg) { margin: 0 0.6rem }
+  #floor { grid-row: span 3; height: 100%; min-height: 9rem; max-height: none }
+  .caption { text-align: left }
+  .caption h2, .caption p { overflow: hidden; text-overflow: ellipsis; white-space: nowrap }
+  .caption h2 { font-size: 0.85rem }
+  .caption p, .tempo { font-size: 0.7rem }
+  .transport, .tempo { grid-template-columns: 6rem 1fr; gap: 0.5rem }
+}
+
+/* With a phone on its side, a floor that stayed put would leave no room to write. */
+@media (width < 56rem) and (height < 30rem) {
+  .dance-floor { position: static }
+}

@@ -1,4 +1,4 @@
-.editor {
+.editor, .headings {
   --row: 5.5rem;
   --margin: 3rem;
   --beats: 3.25rem;
@@ -7,12 +7,26 @@
   position: relative;
 }
 
+.headings {
+  display: grid;
+  grid-template-columns: 1fr var(--beats) var(--picture);
+  margin: 0;
+  padding: 0.25rem 0 0.25rem var(--margin);
+  border-bottom: 1px solid var(--rule);
+  color: var(--muted-foreground);
+  font-size: 0.7rem;
+}
+
+.headings span + span { text-align: center }
+.headings span:last-child { padding-right: 0.5rem }
+
 ol { margin: 0; padding: 0; list-style: none }
 
 .line {
   display: grid;
   grid-template-columns: var(--margin) minmax(0, 1fr) var(--beats) var(--picture);
   margin: 0;
+  scroll-margin-bottom: 1rem;
   /* A border would add height, and put the rows out of step with the textarea. */
   box-shadow: inset 0 -1px var(--rule);
 }
@@ -98,7 +112,19 @@ textarea::selection { background: #e0a52e55; color: transparent }
 .picture button:hover { box-shadow: 0 0 0 2px #e0a52e }
 
 @media (width < 40rem) {
-  .editor { --row: 4rem; --margin: 1.6rem; --beats: 2rem; --type: 1rem }
+  .editor, .headings { --row: 4rem; --margin: 1.6rem; --beats: 2rem; --picture: 4rem; --type: 1rem }
   .picture { padding-right: 0.4rem }
   .gloss { font-size: 0.68rem }
+}
+
+/* The dance floor covers the top of a narrow window. */
+@media screen and (width < 56rem) {
+  .line { scroll-margin-top: 11rem }
+}
+
+@media print {
+  .editor, .headings { --row: 4.5rem }
+  textarea { display: none }
+  .editor .line[aria-current] { background: none; box-shadow: inset 0 -1px var(--rule) }
+  .line { break-inside: avoid; print-color-adjust: exact }
 }

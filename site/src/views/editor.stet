@@ -11,6 +11,9 @@ import ./dancers { Diagram }
 import ./marked_line { MarkedLine }
 
 pub view Editor() {
+  <p class="headings" aria-hidden="true">
+    <span>"Patter"</span><span>"Beats"</span><span>"Formation"</span>
+  </p>
   <div class="editor">
     <textarea
       id="patter"
@@ -18,10 +21,7 @@ pub view Editor() {
       spellcheck="false"
       placeholder="Heads pass thru, that’s what you do…"
       value={script.patter}
-      on.input={
-        script.type_in(value)
-        show_line_at_caret()
-      }
+      on.input={type_in(value)}
       on.mouseup={show_line_at_caret()}
       on.keydown={undo_by_key(event)}
       on.keyup={show_line_at_caret()}
@@ -32,6 +32,14 @@ pub view Editor() {
       }
     </ol>
   </div>
+}
+
+fn type_in(text: Str) {
+  script.type_in(text)
+  show_line_at_caret()
+
+  // The browser scrolled to the caret before a new line had a row, so that may be out of sight.
+  Window.scroll_into_view("line-{playback.line + 1}")
 }
 
 // The browser's own Undo doesn't know about lines that the page has added.

@@ -4,7 +4,7 @@
   gap: 0.125rem;
   align-items: center;
   padding: 0.6rem 0.625rem 0.6rem 2.5rem;
-  border-bottom: 3px double var(--rule);
+  border-bottom: 1px solid var(--rule);
 }
 
 #title {
@@ -20,3 +20,12 @@
 }
 
 #title:hover { border-color: var(--rule) }
+
+@media (width < 40rem) {
+  .toolbar { padding: 0.3rem 0.25rem 0.3rem 1.1rem }
+  #title { font-size: 1rem }
+}
+
+@media print {
+  .toolbar :global(button) { display: none }
+}
