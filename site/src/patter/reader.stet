@@ -20,11 +20,13 @@ pub fn find_cues(line: Str) -> List<Cue> {
   said = split(line)
   var cues = List<Cue>(), at = 0
   while at < said.size {
-    if order_at(said, at) is some((order, next)) {
+    if longest(vocabulary.idioms, said[at..]) is some((_, size)) {
+      at += size
+    } else if order_at(said, at) is some((order, next)) {
       cues.push(Cue { start: said[at].start, end: said[next - 1].end, order })
       at = next
     } else {
-      at += longest(vocabulary.idioms, said[at..])?.1 else 1
+      at += 1
     }
   }
 
@@ -48,8 +50,36 @@ fn name_at(said: [Word], start: Size) -> (Who?, Size)? {
 
   (who, size) = try longest(vocabulary.dancer_names, said[start..])
   var next = start + size
+  if who is some(:heads | :sides | :centers | :everybody) and opens_clause(said, start) {
+    return (who, skip_chatter(said, next))
+  }
+
   while next < said.size and vocabulary.links.has(said[next].text) { next += 1 }
   (who, next)
+}
+
+// "All" opens too many other clauses, such as "All around the barn".
+fn opens_clause(said: [Word], at: Size) -> Bool {
+  if said[at].text == "all" { return false }
+  first = if at > 0 and said[at - 1].text is "the" | "you" { at - 1 } else { at }
+  first == 0 or vocabulary.lead_ins.has(said[first - 1].text)
+}
+
+// Dancers who are spoken to, as in "Heads, hurry up and pass thru", wait for their call until the
+// sentence ends or someone else is named.
+fn skip_chatter(said: [Word], start: Size) -> Size {
+  for at in start..said.size {
+    is_over = at > start and said[at].text == "."
+    if is_over or call_at(said, at) is not none or names_others(said, at) { return at }
+  }
+
+  said.size
+}
+
+// The "all" in "Heads, y'all pass thru" is still the heads.
+fn names_others(said: [Word], at: Size) -> Bool {
+  if longest(vocabulary.idioms, said[at - 1..]) is not none { return false }
+  said[at].text != "all" and longest(vocabulary.dancer_names, said[at..]) is not none
 }
 
 fn call_at(said: [Word], start: Size) -> (Order?, Size)? {

@@ -28,7 +28,7 @@ test "the longest phrase wins" {
   expect only("dosado your corner").call == :dosado_corner
 }
 
-test "a name counts only right before its call" {
+test "a name before a call chooses the dancers" {
   expect only("Heads, now you go forward and back").who == :heads
   expect only("side two couples star thru").who == :sides
   expect only("head ladies chain") == Order { who: :heads, call: :ladies_chain }
@@ -36,10 +36,22 @@ test "a name counts only right before its call" {
   expect only("Ladies and gents circle left").who == :everybody
 }
 
+test "chatter after a name doesn't hand its call to anyone else" {
+  expect only("Heads, hurry up and partner trade").who == :heads
+  expect only("Now the sides, y’all hold your heads high and pass thru").who == :sides
+  expect only("Heads! Pass thru").who == :heads
+  expect only("Heads stand still while sides pass thru").who == :sides
+  expect only("Heads stand still while the side ladies chain").who == :sides
+}
+
 test "talk that only sounds like a name doesn't choose the dancers" {
   line = each(
     "Two heads are better than one, circle left",
     "Hats on your heads, now circle left",
+    "Heads or tails, circle left",
+    "Heads are spinning. Circle left",
+    "Paint the sides of the barn and circle left",
+    "All around the barn, pass thru",
     "Come on boys, promenade",
     "Side by side promenade",
     "I call heads. Circle left",

@@ -69,7 +69,7 @@ pub const call_names: List<Phrase<Call?>> = phrases<Call?>([
   ("boys|girls|gents|ladies|centers|ends|heads|sides|couples run|trade|fold|hinge", none),
 ])
 
-// A name counts only right before a call. As above, none is one that this page can't follow.
+// As above, none is a name that this page can't follow.
 // "Boys," with its comma is just someone being spoken to, as in "Come on boys, promenade".
 pub const dancer_names: List<Phrase<Who?>> = phrases<Who?>([
   ("everybody|everyone ,?", :everybody),
@@ -97,10 +97,17 @@ pub const dancer_names: List<Phrase<Who?>> = phrases<Who?>([
 pub const ladies_names: List<Phrase<Who>> = phrases<Who>([("head", :heads), ("side", :sides)])
 
 // These are filler, though they have a name or a fraction inside.
-pub const idioms: List<Phrase<()>> =
-  phrases<()>([("your|their|our|my|both heads|sides|ends", ()), ("half the|a|an|of|my|your", ())])
+pub const idioms: List<Phrase<()>> = phrases<()>([
+  ("your|their|our|my heads|sides|ends", ()),
+  ("heads or tails", ()),
+  ("heads up ,|.", ()),
+  ("half the|a|an|of|my|your", ()),
+])
 
-// These may come between a name and its call, as in "Heads, now you go forward and back".
+// After one of these, a name is taken to be addressing the dancers.
+pub const lead_ins: List<Text> = [",", ".", "and", "now", "then", "well", "so"]
+
+// These may come between any name and its call, as in "Boys do a U-turn back".
 pub const links: List<Text> = ["now", "you", "all", "go", "will", "gonna", "just", "do", "a", "an"]
 
 // These shorten the call that they follow. After a comma it takes more to be sure, since

@@ -24,7 +24,7 @@ pub view CallBook() {
           <b>"heads, sides, centers, ends, boys, girls"</b>
           " or "
           <b>"everybody"</b>
-          " right before a call."
+          " before a call."
         </li>
         <li>
           "Two couples that you’ve named keep dancing until they meet the others, or you give a call for the whole ring."

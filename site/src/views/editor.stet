@@ -2,11 +2,11 @@
 // show the words with their marks, and typing, selecting and pasting stay the browser's own.
 import icons { Icon }
 import ../dance/names { name_of }
-import ../state/playback
-import ./caret { show_line_at_caret }
-import ../patter/sheet { Line, Outcome }
+import ../patter/sheet { Line }
 import ../patter/wording
+import ../state/playback
 import ../state/script
+import ./caret { show_line_at_caret }
 import ./dancers { Diagram }
 import ./marked_line { MarkedLine }
 
