@@ -14,6 +14,7 @@ pub fn ends_at_home(script: Str) -> Bool {
 // on the end, leaves everyone at home.
 pub fn suggest(script: Str) -> List<Ending> {
   claim every ending in result { ends_at_home(ending.script) }
+  claim every ending in result { ending.script.starts_with(script) }
 
   end = standing_after(follow(script)) else return []
   drafts = ways_home(end.formation).map(way => draft(script, way))
@@ -21,8 +22,15 @@ pub fn suggest(script: Str) -> List<Ending> {
 }
 
 fn draft(script: Str, way: [Step]) -> Ending {
+  claim result.script.starts_with(script)
+
   var whole = Text(script)
-  for step in way { whole = with_verse(whole, step) }
+  for step in way {
+    invariant whole.starts_with(script)
+
+    whole = with_verse(whole, step)
+  }
+
   lines = follow(whole)
   Ending { lines: lines[lines.size - way.size..], script: whole }
 }
