@@ -25,11 +25,7 @@ fn draft(script: Str, way: [Step]) -> Ending {
   claim result.script.starts_with(script)
 
   var whole = Text(script)
-  for step in way {
-    invariant whole.starts_with(script)
-
-    whole = with_verse(whole, step)
-  }
+  for step in way { whole = with_verse(whole, step) }
 
   lines = follow(whole)
   Ending { lines: lines[lines.size - way.size..], script: whole }

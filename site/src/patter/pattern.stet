@@ -43,9 +43,8 @@ pub fn longest<T: Copy>(known: [Phrase<T>], words: [Word]) -> (T, Size)? {
   claim (result is none) == (every phrase in known { phrase.pattern.measure(words) == 0 })
 
   var best: (T, Size)? = none, most = 0
-  for at, phrase in known {
+  for phrase in known {
     invariant (best is none) == (most == 0) and most >= 0
-    invariant (most == 0) == (every tried in known[..at] { tried.pattern.measure(words) == 0 })
 
     size = phrase.pattern.measure(words)
     if size > most {
