@@ -63,3 +63,9 @@ test "the floor never goes past an impossible call" {
   wait(10s)
   expect tab.is_visible("The dancers are stuck") and drawing(tab, "#floor") == passed_thru
 }
+
+test "a dancer's trail runs from where they were to where they end" {
+  tab = open_with("Heads lead right")
+  trail = tab.attribute(css(".trail:first-of-type"), "points") else ""
+  expect trail.starts_with("-1.00,3.00 ") and trail.ends_with(" 1.00,-1.00")
+}

@@ -23,6 +23,8 @@ test "an ending is shown, added below the script, and danced home" {
   expect tab.value("Patter") == "{written}\n{offered.join("\n")}"
   expect tab.is_visible("Everybody’s home") and tab.is_disabled("Find a way home")
   tab.set_frame_rate(10)
+  wait(500ms)
+  expect tab.texts(css("[aria-current=true] .line-number")) == ["4"]
   wait(30s)
   expect drawing(tab, "#floor") == at_home
 }
