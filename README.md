@@ -19,8 +19,8 @@ A script editor for square dance callers. Write your patter, and the page finds 
 
 The brief leaves these open, so the page decides them.
 
-- A call is never read across punctuation or a line break. Capitals, hyphens and "thru" or "through" make no difference.
-- "Heads", "sides", "centers" or "everybody" at the start of a clause takes the sentence's next call, whatever chatter comes between. Anywhere else, and for "ends", "boys" and "girls", the name has to come right before the call. The small print under a line shows how it was understood.
+- A call's own words are never read across punctuation or a line break. Capitals, hyphens and "thru" or "through" make no difference.
+- "Heads", "sides", "centers" or "everybody" at the start of a clause takes the sentence's next call, whatever chatter comes between. Anywhere else, and for "ends", "boys" and "girls", the name has to come right before the call. Talk that's worded just like a name or a call is taken for one, so the highlight and the small print under each line show how it was understood.
 - Two couples who are named take the following calls too, as in "Heads pass thru, partner trade". That lasts until they face the other two, someone else is named, or a call is for the whole ring.
 - In the square, the heads are whoever stands in the head positions. Elsewhere they're couples 1 and 3.
 - A circle goes all the way around, and a square thru is four hands, unless you say otherwise.
