@@ -62,3 +62,34 @@ test "chatter around the calls changes nothing" (calls: List<(Who, Call, u8, Boo
 
   expect danced(chatty) == danced(bare)
 }
+
+fn beats(script: Str) -> List<Int> { follow(script).map(line => line.beats()) }
+
+// Returns the words that are underlined, and why.
+fn underlined(script: Str) -> List<(Text, Obstacle)> {
+  follow(script).filter_map(line => {
+    line.refusal().map(((entry, obstacle)) => (Text(line.text[entry.start..entry.end]), obstacle))
+  })
+}
+
+const to_the_dive = "Heads square thru, right and left thru, dive thru"
+
+test "after a dive thru, the centers pass thru without being named" {
+  script = "{to_the_dive}, pass thru"
+  expect drawn(script) == ["B4> G1< B1> G2< / G4> B3< G3> B2<"]
+  expect danced(script).last() is some(done) and done.step.who == :centers and done.beats == 2
+  again = "Right and left thru, dive thru, pass thru, allemande left, promenade"
+  expect drawn("{script}\n{again}")[1] == sketch(home)
+}
+
+test "after a dive thru, the centers square thru or star thru just as if they'd been named" {
+  script = "{to_the_dive}, square thru three, allemande left, promenade"
+  expect drawn(script) == [sketch(home)] and beats(script) == [52]
+  expect dancers("{to_the_dive}, star thru, partner trade")[3..] == [:centers, :heads]
+}
+
+test "after a dive thru, everybody can't pass thru" {
+  script = "Heads square thru, dive thru, everybody pass thru"
+  expect underlined(script) == [("everybody pass thru", :not_face_to_face)]
+  expect drawn(script) == ["nothing"]
+}
