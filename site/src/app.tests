@@ -39,6 +39,13 @@ test "only the calls that will work are offered next, and choosing one adds a rh
   expect tab.count(css(".choices button")) == 0
 }
 
+test "after a dive thru, the centers' calls are offered, and the small print names the centers" {
+  tab = open_with("Heads square thru, dive thru")
+  expect tab.is_visible("Centers pass thru") and tab.is_visible("Centers star thru")
+  tab.type("Patter", "Heads square thru\nDive thru, pass thru")
+  expect tab.texts(css("#line-2 .gloss")) == ["Dive thru · Centers pass thru"]
+}
+
 test "the call book shows what each call does" {
   tab = open_with("")
   tab.click("Call book")

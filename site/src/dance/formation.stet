@@ -70,6 +70,15 @@ pub fn Formation.is_in_line(self, dancer: Dancer) -> Bool {
   }
 }
 
+// Whether the centers are face to face with each other, and nobody else is with anyone.
+pub fn Formation.only_centers_face(self) -> Bool {
+  @shape != :square and @stances.all(it => @is_face_to_face(it) == it.spot.is_center())
+}
+
+fn Formation.is_face_to_face(self, stance: Stance) -> Bool {
+  @stances.has(Stance { spot: stance.toward(forward: 1), facing: stance.facing.turned(2) })
+}
+
 pub proof fn nobody_shares_a_spot(formation: Formation, one: Dancer, other: Dancer) {
   claim one == other or formation.stance(one).spot != formation.stance(other).spot
 }

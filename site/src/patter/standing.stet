@@ -1,4 +1,4 @@
-import ../dance/calls { Step, Who }
+import ../dance/calls { Call, Step, Who }
 import ../dance/formation { Dancer, Formation, home }
 import ../dance/perform { Performance }
 import ./reader { Order }
@@ -9,11 +9,20 @@ pub data Standing { formation: Formation, working: Who }
 
 pub const start = Standing { formation: home, working: :everybody }
 
-// Decides who an order is for. A call around the set is for everybody unless it says otherwise.
+// Decides who an order is for.
 pub fn Standing.step_for(self, order: Order) -> Step {
-  unnamed = if order.call.reach is :across | :in_place { @working } else { Who.everybody }
+  unnamed = @takers(order.call)
   who = if brings_partners(order) { unnamed } else { order.who else unnamed }
   Step { who, call: order.call, quarters: order.quarters }
+}
+
+// Returns who takes a call that names nobody.
+fn Standing.takers(self, call: Call) -> Who {
+  match call.reach {
+    :across if @formation.only_centers_face() => :centers
+    :across | :in_place => @working
+    :around | :whole_set => :everybody
+  }
 }
 
 // "Gents swing your corner" is said to the boys, but they don't swing alone.

@@ -30,6 +30,9 @@ pub view CallBook() {
           "Two couples that you’ve named keep dancing until they meet the others, or you give a call for the whole ring."
         </li>
         <li>
+          "When only the centers are face to face, as after a dive thru, a call that’s danced with those you face is theirs unless you name someone."
+        </li>
+        <li>
           "Couples 1 and 3 start as the heads. Boys are squares, girls are circles, and a nose shows which way each one faces."
         </li>
       </ul>
