@@ -93,3 +93,24 @@ test "after a dive thru, everybody can't pass thru" {
   expect underlined(script) == [("everybody pass thru", :not_face_to_face)]
   expect drawn(script) == ["nothing"]
 }
+
+test "a name waits past the comma at the end of its line" {
+  couplet = "Head two couples, here we go,\nPass thru and don't be slow"
+  expect drawn(couplet) == [sketch(home), "B1^ G1^ / B4> G2< / G4> B2< / G3v B3v"]
+  expect beats(couplet) == [0, 4] and dancers(couplet) == [:heads]
+  expect drawn("Heads, listen up now,\nPartner trade")[1] == "B3^ G3^ / B4> G2< / G4> B2< / G1v B1v"
+}
+
+test "any other line ending, or a blank line, ends the wait" {
+  above = each(
+    "Heads, take a bow.",
+    "Heads, take a bow",
+    "Heads",
+    "Heads!",
+    "Heads, take a bow;",
+    "Heads, take a bow,\n",
+    "Heads, take a bow,\n  ",
+    "Heads, take a bow,\nand milk the cow",
+  )
+  expect dancers("{above}\nPartner trade") == [:everybody]
+}
