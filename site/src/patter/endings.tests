@@ -1,5 +1,7 @@
 import ../dance/calls { Who }
+import ../dance/perform { perform }
 import ../dance/search { repertoire }
+import ./call_book { possible_steps }
 import ./reader { find_cues }
 import ./standing { Standing, start }
 
@@ -37,4 +39,38 @@ test "dancers who are thoroughly scrambled still get home" {
     "swing your corner. heads square thru 2. heads pass thru. sides star thru. centers circle left 1/4",
   )
   expect suggest(script).first() is some(best) and best.lines.size <= 9
+}
+
+const last_words: List<Text> = [
+  "Heads, listen up now,",
+  "Sides,\n",
+  "Come on centers, ",
+  "First couple,",
+  "Everybody,",
+  "Sides, listen up,\nand don’t be slow,\n",
+  "Heads,\n\n",
+]
+
+test "an ending is offered, and gets home, whoever was spoken to last" {
+  figure = each("Heads square thru", "Four ladies chain", "Heads pass thru", "Sides star thru")
+  for words in last_words {
+    script = "{figure}\n{words}"
+    endings = suggest(script)
+    expect endings.size == suggest(figure).size and not endings.is_empty()
+    for ending in endings {
+      verses = ending.lines.map(line => line.text).join("\n")
+      expect ends_at_home("{script.strip_suffix("\n") else script}\n{verses}")
+    }
+  }
+}
+
+test "a verse is danced as the step that was asked for, whoever was spoken to last" {
+  figure = each("", "Heads pass thru", "Heads square thru", "Heads square thru, dive thru")
+  end = standing_after(follow(figure)) else panic("it can be danced")
+  for step in possible_steps(end) + repertoire {
+    wanted = perform(end.formation, step) catch _ { continue }
+    for words in last_words {
+      expect follow(with_verse("{figure}\n{words}", step)).last()?.performances() == [wanted]
+    }
+  }
 }

@@ -114,3 +114,45 @@ test "any other line ending, or a blank line, ends the wait" {
   )
   expect dancers("{above}\nPartner trade") == [:everybody]
 }
+
+fn outcomes(script: Str) -> List<Outcome> {
+  follow(script).flat_map(line => line.entries.map(entry => entry.outcome))
+}
+
+const names: List<Text> = [
+  "heads",
+  "side two couples",
+  "centers",
+  "everybody",
+  "all four couples",
+  "ladies and gents",
+  "all",
+  "couples one and three",
+  "boys",
+  "ends",
+  "first couple",
+  "head ladies",
+  "heads up",
+]
+
+const asides: List<Text> = [
+  "", "now you", "hurry up,", "hurry up, don’t be slow, and", "hold your heads high,", "y’all", "—",
+  "hurry up, —", "take a bow. Well,", "(grin)", "sides,", "come on boys,", "heads or tails,",
+  "U-turn back,", "swing thru,", ",",
+]
+
+test "a sentence is danced the same whether or not its lines break at its commas" {
+  opening = each("", "Come on", "Now the", "Forward and back")
+  mark = each("", ",", "!")
+  for name in names {
+    for aside in asides {
+      script = "Heads star thru. {opening} {name}{mark} {aside} U-turn back, forward and back"
+      expect outcomes(script.replace(",", ", \n")) == outcomes(script)
+    }
+  }
+}
+
+test "heads and sides who are named together aren't parted by a line break" {
+  opening = each("", "Come on")
+  expect dancers("{opening} heads and sides,\nHurry up, partner trade") == [:everybody]
+}
