@@ -46,6 +46,18 @@ test "after a dive thru, the centers' calls are offered, and the small print nam
   expect tab.texts(css("#line-2 .gloss")) == ["Dive thru · Centers pass thru"]
 }
 
+test "a couplet's name takes the call on its second line, but not one that's chosen for everybody" {
+  tab = open_with("Head two couples, here we go,\nNow pass thru and don't be slow")
+  expect tab.texts(css("mark")) == ["pass thru"] and tab.texts(css(".beats b")) == ["4"]
+  expect tab.texts(css("#line-2 .gloss")) == ["Heads pass thru"]
+  expect drawing(tab, "#line-1") == at_home
+  expect drawing(tab, "#line-2") == "B1^ G1^ / B4> G2< / G4> B2< / G3v B3v"
+
+  tab.type("Patter", "Head two couples, here we go,")
+  tab.click("Allemande left")
+  expect tab.texts(css("mark.danced")) == ["Everybody allemande left"]
+}
+
 test "the call book shows what each call does" {
   tab = open_with("")
   tab.click("Call book")

@@ -1,6 +1,6 @@
 import ../dance/calls { Step }
 import ../dance/search { ways_home }
-import ./sheet { Line, follow, standing_after }
+import ./sheet { Line, follow, standing_after, waiting_after }
 import ./wording
 
 // `script` is the whole script with this ending on it, and `lines` are the ones that it adds.
@@ -38,5 +38,8 @@ pub fn with_verse(script: Str, step: Step) -> Text {
   above = if script.is_empty() or script.ends_with("\n") { Text(script) } else { "{script}\n" }
   lines = follow(above)
   working = standing_after(lines)?.working else :everybody
-  above + wording.verse(step, working, lines.size)
+
+  // The last of these lines is the empty one that the verse goes on.
+  is_name_waiting = waiting_after(lines[..lines.size - 1]) is not none
+  above + wording.verse(step, working, lines.size, must_name: is_name_waiting)
 }

@@ -2,7 +2,7 @@ import ../dance/calls { Who }
 import ../dance/perform { perform }
 import ../dance/search { repertoire }
 import ./call_book { possible_steps }
-import ./reader { find_cues }
+import ./reader { read_line }
 import ./standing { Standing, start }
 
 test "an ending rhymes, and goes below what's written" {
@@ -27,7 +27,7 @@ test "every verse that the search can ask for reads back as its step, whoever wa
   working = each(Who.everybody, Who.heads, Who.sides, Who.centers)
   for step in repertoire {
     for number in 0..5 {
-      orders = find_cues(wording.verse(step, working, number)).map(cue => cue.order)
+      orders = read_line(wording.verse(step, working, number)).cues.map(cue => cue.order)
       expect orders is [some(order)] and Standing { ..start, working }.step_for(order) == step
     }
   }

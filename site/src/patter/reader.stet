@@ -9,53 +9,96 @@ pub data Order { who: Who? = none, call: Call, quarters: Quarters = 4 }
 // The bytes of a line that give a call. `order` is none if this page can't follow it.
 pub data Cue { start: Size, end: Size, order: Order? }
 
+// A name that hasn't had its call yet. `who` is none if this page can't follow it. Only one that
+// `is_addressed` waits through chatter, and it `is_just_said` until some has come.
+pub type Name { who: Who?, is_addressed: Bool = false, is_just_said: Bool = true }
+
+// A line that ends in a comma can leave a name `waiting` for a call on the next line.
+pub data Reading { cues: List<Cue>, waiting: Name? }
+
 // Whether a line has no call's name anywhere in it.
 pub spec fn is_filler(line: Str) -> Bool {
   every at in 0..=split(line).size { longest(vocabulary.call_names, split(line)[at..]) is none }
 }
 
-pub fn find_cues(line: Str) -> List<Cue> {
-  claim if is_filler(line) { result.is_empty() }
+// `carried` is the name that the line above left waiting.
+pub fn read_line(line: Str, carried: Name? = none) -> Reading {
+  claim if is_filler(line) { result.cues.is_empty() }
 
   said = split(line)
-  var cues = List<Cue>(), at = 0
+  carries_on = said.last()?.text == ","
+  var cues = List<Cue>(), waiting: Name? = none, at = 0
+  if carried is some(name) {
+    start = name.due_at(said, 0)
+    if call_at(said, start) is some((order, next)) {
+      cues.push(Cue { start: said[start].start, end: said[next - 1].end, order: name.give(order) })
+      at = next
+    } else if carries_on {
+      waiting = name.outlasting(said, 0)
+    }
+  }
+
   while at < said.size {
     if longest(vocabulary.idioms, said[at..]) is some((_, size)) {
       at += size
     } else if order_at(said, at) is some((order, next)) {
       cues.push(Cue { start: said[at].start, end: said[next - 1].end, order })
+      waiting = none
       at = next
     } else {
+      if carries_on and waiting is none and name_at(said, at) is some((name, next)) {
+        waiting = name.outlasting(said, next)
+      }
+
       at += 1
     }
   }
 
-  cues
+  Reading { cues, waiting }
 }
 
 // Reads a name, a call and a fraction, and returns them with the position of the next word.
 fn order_at(said: [Word], start: Size) -> (Order?, Size)? {
   if call_at(said, start) is some(found) { return found }
   (name, after_name) = try name_at(said, start)
-  (order, next) = try call_at(said, after_name)
-  if name is some(who) and order is some(unnamed) { return (Order { ..unnamed, who }, next) }
-  (none, next)
+  (order, next) = try call_at(said, name.due_at(said, after_name))
+  (name.give(order), next)
 }
 
-fn name_at(said: [Word], start: Size) -> (Who?, Size)? {
+fn name_at(said: [Word], start: Size) -> (Name, Size)? {
   if longest(vocabulary.ladies_names, said[start..]) is some((who, size))
       and longest(vocabulary.call_names, said[start + size..]) is some((some(:ladies_chain), _)) {
-    return (who, start + size)
+    return (Name { who }, start + size)
   }
 
   (who, size) = try longest(vocabulary.dancer_names, said[start..])
-  var next = start + size
-  if who is some(:heads | :sides | :centers | :everybody) and opens_clause(said, start) {
-    return (who, skip_chatter(said, next))
+  is_addressed = who is some(:heads | :sides | :centers | :everybody) and opens_clause(said, start)
+  (Name { who, is_addressed }, start + size)
+}
+
+fn Name.give(self, order: Order?) -> Order? {
+  who = try @who
+  unnamed = try order
+  Order { ..unnamed, who }
+}
+
+// Returns where this name's call has to begin, if the name is waiting at `start`.
+fn Name.due_at(self, said: [Word], start: Size) -> Size {
+  if @is_addressed {
+    // The mark in "Heads! Pass thru" doesn't end the sentence.
+    has_mark = @is_just_said and said.get(start)?.text == "."
+    return skip_chatter(said, if has_mark { start + 1 } else { start })
   }
 
+  var next = start
   while next < said.size and vocabulary.links.has(said[next].text) { next += 1 }
-  (who, next)
+  next
+}
+
+// Returns the name if it's still waiting after all the words from `start` on.
+fn Name.outlasting(self, said: [Word], start: Size) -> Name? {
+  if @due_at(said, start) < said.size { return none }
+  Name { ..self, is_just_said: start == said.size }
 }
 
 // "All" opens too many other clauses, such as "All around the barn".
@@ -69,7 +112,7 @@ fn opens_clause(said: [Word], at: Size) -> Bool {
 // sentence ends or someone else is named.
 fn skip_chatter(said: [Word], start: Size) -> Size {
   for at in start..said.size {
-    is_over = at > start and said[at].text == "."
+    is_over = said[at].text == "."
     if is_over or call_at(said, at) is not none or names_others(said, at) { return at }
   }
 
@@ -78,7 +121,7 @@ fn skip_chatter(said: [Word], start: Size) -> Size {
 
 // The "all" in "Heads, y'all pass thru" is still the heads.
 fn names_others(said: [Word], at: Size) -> Bool {
-  if longest(vocabulary.idioms, said[at - 1..]) is not none { return false }
+  if at > 0 and longest(vocabulary.idioms, said[at - 1..]) is not none { return false }
   said[at].text != "all" and longest(vocabulary.dancer_names, said[at..]) is not none
 }
 

@@ -1,3 +1,4 @@
+fn find_cues(line: Str) -> List<Cue> { read_line(line).cues }
 fn orders(line: Str) -> List<Order?> { find_cues(line).map(cue => cue.order) }
 fn marked(line: Str) -> List<Text> { find_cues(line).map(cue => Text(line[cue.start..cue.end])) }
 

@@ -2,7 +2,7 @@
 import ../dance/formation { Formation, home }
 import ../dance/obstacles { Obstacle }
 import ../dance/perform { Performance, perform }
-import ./reader { Cue, find_cues, is_filler }
+import ./reader { Cue, Name, is_filler, read_line }
 import ./standing { Standing, start }
 
 // A call is `unreached` if one before it was refused.
@@ -11,8 +11,8 @@ pub type Outcome = danced(Performance) | refused(Obstacle) | unreached
 // What came of the call at these bytes of a line.
 pub data Entry { start: Size, end: Size, outcome: Outcome }
 
-// `after` is what's drawn beside the line.
-pub data Line { text: Text, entries: List<Entry>, after: Standing? }
+// `after` is what's drawn beside the line, and `waiting` is a name that it carries on to the next.
+pub data Line { text: Text, entries: List<Entry>, after: Standing?, waiting: Name? }
 
 pub fn Line.has_refusal(self) -> Bool { @entries.any(entry => entry.outcome is :refused(_)) }
 
@@ -44,7 +44,10 @@ pub fn follow(script: Str) -> List<Line> {
   }
 
   var lines = List<Line>()
-  for text in script.split('\n') { lines.push(follow_line(text, standing_after(lines))) }
+  for text in script.split('\n') {
+    lines.push(follow_line(text, standing_after(lines), waiting_after(lines)))
+  }
+
   lines
 }
 
@@ -53,19 +56,22 @@ pub fn standing_after(lines: [Line]) -> Standing? {
   if lines.last() is some(line) { line.after } else { start }
 }
 
-fn follow_line(text: Str, before: Standing?) -> Line {
+pub fn waiting_after(lines: [Line]) -> Name? { (try lines.last()).waiting }
+
+fn follow_line(text: Str, before: Standing?, carried: Name?) -> Line {
   claim result.text == text
   claim if is_filler(text) { identical(result.after, before) }
   claim (result.after is none) == (before is none or result.has_refusal())
 
+  reading = read_line(text, carried: carried)
   var now = before, entries = List<Entry>()
-  for cue in find_cues(text) {
+  for cue in reading.cues {
     outcome = if now is some(known) { attempt(known, cue) } else { Outcome.unreached }
     now = if outcome is :danced(done) { Standing.after(done) } else { none }
     entries.push(Entry { start: cue.start, end: cue.end, outcome })
   }
 
-  Line { text, entries, after: now }
+  Line { text, entries, after: now, waiting: reading.waiting }
 }
 
 fn attempt(now: Standing, cue: Cue) -> Outcome {

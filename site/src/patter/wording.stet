@@ -2,9 +2,10 @@
 import ../dance/calls { Call, Quarters, Step, Who }
 
 // Returns a title such as "Heads square thru three". Everybody goes unnamed, unless they're taking
-// over from some who were `working` alone.
-pub fn title(step: Step, working: Who = :everybody) -> Text {
-  capitalized("{name(step, working)}{step.call.title}{amount(step.call, step.quarters)}")
+// over from some who were `working` alone, or it `must_name` them to end another name's wait.
+pub fn title(step: Step, working: Who = :everybody, must_name: Bool = false) -> Text {
+  dancers = if must_name and step.who == :everybody { "everybody " } else { name(step, working) }
+  capitalized("{dancers}{step.call.title}{amount(step.call, step.quarters)}")
 }
 
 fn name(step: Step, working: Who) -> Text {
@@ -33,8 +34,8 @@ pub fn capitalized(text: Str) -> Text {
 }
 
 // Returns a line of patter for a step. Lines with different numbers get different rhymes.
-pub fn verse(step: Step, working: Who, number: Size) -> Text {
-  said = title(step, working: working)
+pub fn verse(step: Step, working: Who, number: Size, must_name: Bool = false) -> Text {
+  said = title(step, working: working, must_name: must_name)
   line = if step == Step { call: :promenade } { "{said} home" } else { said }
   tags = rhymes(line.cut_last(' ').1 else line)
   if tags.is_empty() { line } else { "{line}{tags[number % tags.size]}" }
