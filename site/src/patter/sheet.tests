@@ -156,3 +156,21 @@ test "heads and sides who are named together aren't parted by a line break" {
   opening = each("", "Come on")
   expect dancers("{opening} heads and sides,\nHurry up, partner trade") == [:everybody]
 }
+
+test "a promenade outside stops halfway if it's told to" {
+  script = "Heads promenade outside halfway round\nRight and left thru"
+  expect drawn(script) == ["G1v B1v / B4> G2< / G4> B2< / B3^ G3^", sketch(home)]
+  expect beats(script)[0] == 8
+}
+
+test "a chain to the right stops the dancers" {
+  script = "Head ladies chain to the right"
+  expect underlined(script) == [("Head ladies chain to the right", :unknown_call)]
+  expect drawn(script) == ["nothing"]
+}
+
+test "a dosado to a wave stops the dancers" {
+  script = "Heads square thru\nDosado to a wave"
+  expect underlined(script) == [("Dosado to a wave", :unknown_call)]
+  expect drawn(script)[1] == "nothing"
+}
