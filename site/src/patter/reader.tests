@@ -109,3 +109,34 @@ test "cues are in order and lie on whole characters, in any text" (before: Text,
   cues = find_cues(line)
   for i in 1..cues.size { expect cues[i - 1].end <= cues[i].start }
 }
+
+test "whatever follows a promenade means the same after the outside" {
+  outside = each("outside", "the outside", "the outside ring")
+  rests: List<Text> = [
+    "", "half", "half way", "just halfway round", "1/2", "a quarter", "three quarters", "¾",
+    ", go halfway", ", halfway round", ", halfway to Tulsa", "half the night", "half sashay",
+    "two by two",
+  ]
+  for rest in rests {
+    expect orders("sides promenade {outside} {rest}") == orders("sides promenade {rest}")
+  }
+}
+
+fn is_unknown(line: Str) -> Bool {
+  find_cues(line) == [Cue { start: 0, end: line.size, order: none }]
+}
+
+test "however a ladies chain is said, it isn't followed to the right or left" {
+  name = each("", "two ", "head ", "side two ", "heads, ", "centers ", "four ", "all 4 ")
+  chain = "{name}{each("ladies", "girls")} chain"
+  expect is_unknown("{chain} to the right") and is_unknown("{chain} to the left")
+  expect only("{chain} to the fiddle") == only(chain)
+  expect orders("{chain} right and left thru") == [only(chain), only("right and left thru")]
+}
+
+test "however a dosado is said, it isn't followed to a wave" {
+  mate = each("", " your corner", " with the corner", " corner", " your partner", " your own")
+  dosado = "{each("", "heads ")}{each("dosado", "dosido", "do-si-do", "dos a dos")}{mate}"
+  expect is_unknown("{dosado} to a wave") and is_unknown("{dosado} to an ocean wave")
+  expect only("{dosado} to a tune and wave") == only(dosado)
+}
