@@ -41,7 +41,7 @@ pub table meaning(call: Call) -> Str {
   :circle_left          => "Join hands and go clockwise, all the way around unless you say how far."
   :circle_right         => "Join hands and go counterclockwise."
   :forward_and_back     => "Three steps in and touch, three steps out and touch."
-  :dosado               => "Go back to back around the one you face, and return."
+  :dosado               => "Go back to back around the one you face, and return. Not “to a wave”."
   :pass_thru            => "Pass right shoulders with the one you face, and don’t turn around."
   :partner_trade        => "Change places with the one beside you, and face the other way."
   :u_turn_back          => "Turn halfway around where you stand."
@@ -49,7 +49,7 @@ pub table meaning(call: Call) -> Str {
   :rollaway             => "The one on the right rolls across to the left. Also “half sashay”."
   :star_thru            => "A boy and a girl pass. He turns right, and she turns left."
   :right_and_left_thru  => "Facing couples pull by, then wheel around to face again."
-  :ladies_chain         => "Two girls cross over, and the boys turn them to face back in."
+  :ladies_chain         => "Two girls cross straight over, and the boys turn them to face back in."
   :square_thru          => "Pull by, turn in, and repeat. It’s four hands unless you say two or three."
   :lead_right           => "Facing couples each wheel out to their right."
   :circle_to_a_line     => "Two couples circle, and the inside one lets go to open into a line."
@@ -63,5 +63,5 @@ pub table meaning(call: Call) -> Str {
   :swing_corner         => "Turn with your corner, who becomes your new partner."
   :allemande_left       => "Turn your corner by the left arm, and go back to your partner."
   :right_and_left_grand => "Go hand over hand until you meet again. Also “weave the ring”."
-  :promenade            => "Walk as couples to the boy’s home, or say “halfway”."
+  :promenade            => "Walk as couples to the boy’s home, or say “halfway” or “outside halfway”."
 }

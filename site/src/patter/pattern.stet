@@ -3,25 +3,36 @@ import ./words { Word }
 data Slot { choices: List<Text>, is_optional: Bool }
 
 // The ways to say one phrase. In "circle to? the? left", the words with a "?" may be left out, and
-// "thru|through" stands for either word.
-pub type Pattern { slots: List<Slot> }
+// "thru|through" stands for either word. Any words after "unless" are ones that mustn't come next.
+pub type Pattern { slots: List<Slot>, unless: List<Slot> }
 
 pub fn Pattern.new(text: Str) -> Pattern {
+  (phrase, unless) = text.cut_text(" unless ")
+  Pattern { slots: parse_slots(phrase), unless: unless.map(parse_slots) else [] }
+}
+
+fn parse_slots(text: Str) -> List<Slot> {
   var slots = List<Slot>()
   for slot in text.split(' ') {
     choices = (slot.strip_suffix("?") else slot).split('|').list().map(choice => Text(choice))
     slots.push(Slot { choices, is_optional: slot.ends_with("?") })
   }
 
-  Pattern { slots }
+  slots
 }
 
 // Returns how many of the first words spell the phrase, which is 0 if they don't.
 pub fn Pattern.measure(self, words: [Word]) -> Size {
   claim result <= words.size
 
+  size = fill(@slots, words)
+  if size > 0 and fill(@unless, words[size..]) > 0 { 0 } else { size }
+}
+
+// Returns how many of the first words fill the slots, which is 0 if they don't.
+fn fill(slots: [Slot], words: [Word]) -> Size {
   var used = 0
-  for slot in @slots {
+  for slot in slots {
     if used < words.size and slot.choices.has(words[used].text) {
       used += 1
     } else if not slot.is_optional {

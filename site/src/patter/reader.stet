@@ -67,7 +67,7 @@ fn order_at(said: [Word], start: Size) -> (Order?, Size)? {
 
 fn name_at(said: [Word], start: Size) -> (Name, Size)? {
   if longest(vocabulary.ladies_names, said[start..]) is some((who, size))
-      and longest(vocabulary.call_names, said[start + size..]) is some((some(:ladies_chain), _)) {
+      and vocabulary.ladies_chain.measure(said[start + size..]) > 0 {
     return (Name { who }, start + size)
   }
 

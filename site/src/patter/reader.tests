@@ -132,6 +132,7 @@ test "however a ladies chain is said, it isn't followed to the right or left" {
   expect is_unknown("{chain} to the right") and is_unknown("{chain} to the left")
   expect only("{chain} to the fiddle") == only(chain)
   expect orders("{chain} right and left thru") == [only(chain), only("right and left thru")]
+  expect orders("{chain} to the right and left grand") == [only(chain), only("weave the ring")]
 }
 
 test "however a dosado is said, it isn't followed to a wave" {

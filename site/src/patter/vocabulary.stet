@@ -1,6 +1,8 @@
 // Every word that means something to the dancers. Any other word is filler.
 import ../dance/calls { Call, Quarters, Who }
-import ./pattern { Phrase, phrases }
+import ./pattern { Pattern, Phrase, phrases }
+
+const to_a_wave = "with? your|the|that? corner|corners|partner|partners|own? to a|an ocean? wave"
 
 // A phrase that means none is a real call that this page can't follow. Reading one as filler, or as
 // the shorter call inside it, would make every later formation wrong without anyone knowing.
@@ -42,6 +44,12 @@ pub const call_names: List<Phrase<Call?>> = phrases<Call?>([
   ("grand old? right and|n left", :right_and_left_grand),
   ("weave the|that ring", :right_and_left_grand),
   ("promenade home?", :promenade),
+  ("promenade outside", :promenade),
+  ("promenade the outside ring?", :promenade),
+  ("two|2|four|4? ladies|girls chain to the right unless and|n? left thru|through|grand", none),
+  ("two|2|four|4? ladies|girls chain to the left", none),
+  ("dosado|dosido {to_a_wave}", none),
+  ("do|dos si|sa|a do|dos {to_a_wave}", none),
   ("double pass thru|through", none),
   ("left|half|split square thru|through", none),
   ("swing|slide|turn thru|through", none),
@@ -95,6 +103,7 @@ pub const dancer_names: List<Phrase<Who?>> = phrases<Who?>([
 
 // These are names only before "ladies chain", and not in "side by side promenade".
 pub const ladies_names: List<Phrase<Who>> = phrases<Who>([("head", :heads), ("side", :sides)])
+pub const ladies_chain = Pattern("two|2? ladies|girls chain")
 
 // These are filler, though they have a name or a fraction inside.
 pub const idioms: List<Phrase<()>> = phrases<()>([

@@ -15,7 +15,7 @@ pub view CallBook() {
   if @is_open {
     <BroadDialog
       title="The call book"
-      subtitle="Write these anywhere in a line. Every other word is just for fun."
+      subtitle="Write these anywhere in a line. The talk around them is just for fun."
       on.close={@is_open = false}
     >
       <ul class="customs">
@@ -31,6 +31,9 @@ pub view CallBook() {
         </li>
         <li>
           "When only the centers are face to face, as after a dive thru, a call that’s danced with those you face is theirs unless you name someone."
+        </li>
+        <li>
+          "Some calls that aren’t in this book stop the dancers, such as “swing thru”, a ladies chain “to the right” or “to the left”, and a dosado “to a wave” or “to an ocean wave”."
         </li>
         <li>
           "Couples 1 and 3 start as the heads. Boys are squares, girls are circles, and a nose shows which way each one faces."
