@@ -174,3 +174,8 @@ test "a dosado to a wave stops the dancers" {
   expect underlined(script) == [("Dosado to a wave", :unknown_call)]
   expect drawn(script)[1] == "nothing"
 }
+
+test "swing corner is a call" {
+  expect drawn("Heads square thru, swing corner, promenade")
+    == ["G2v B3v / B4> G1< / G3> B2< / B1^ G4^"]
+}
