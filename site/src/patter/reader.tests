@@ -141,3 +141,18 @@ test "however a dosado is said, it isn't followed to a wave" {
   expect is_unknown("{dosado} to a wave") and is_unknown("{dosado} to an ocean wave")
   expect only("{dosado} to a tune and wave") == only(dosado)
 }
+
+test "a corner or a partner is the same with or without the word your" {
+  verb = each("swing", "dosado", "dosido", "do-si-do", "dos a dos", "dosado with", "do sa do with")
+  mate = each("corner", "corners", "partner", "partners")
+  line = "{each("", "gents ")}{verb} your {mate}{each("", " to a wave", " and promenade")}"
+  expect not orders(line).is_empty()
+  expect orders(line.replace("your ", "")) == orders(line)
+}
+
+test "a partner trade keeps its first word, and no other word makes a swing a call" {
+  expect only("swing partner trade").call == :partner_trade
+  expect marked("dosado partner trade do-si-do partners trade")
+    == ["dosado", "partner trade", "do-si-do", "partners trade"]
+  expect find_cues("Swing, partner, swing honey, swing girl, swing. Corner store").is_empty()
+}
