@@ -27,6 +27,7 @@ The brief leaves these open, so the page decides them.
 - In the square, the heads are whoever stands in the head positions. Elsewhere they're couples 1 and 3.
 - A circle goes all the way around, and a square thru is four hands, unless you say otherwise.
 - A promenade goes all the way or halfway, and any other fraction is refused. "Outside", "the outside" or "the outside ring" may come before the fraction. After other talk, as in "promenade outside the ring halfway", the fraction is filler.
+- After "swing" or "dosado", "corner" and "partner" mean the same with or without "your". But without it, "partner trade" is always a trade, as in "dosado partner trade". Other words, such as "honey", still need "your" or "that".
 - "Partner" and "corner" go by where dancers stand now. A call around the set ends with the couples squared up on the nearest side. A promenade ends at the boy's home, and is refused if the couples are out of order.
 - Beats are a usual timing for each call, plus two to step in from the square. Filler takes none, since it's said over the dancing.
 - Some common calls that the page can't dance, such as "swing thru", stop the dancers as an impossible call does. So does any ladies chain "to the right" or "to the left", and any dosado "to a wave" or "to an ocean wave", if those words come straight after the call. "Four ladies chain to the right and left grand" is two calls. Any other call or change to a call that it doesn't know is read as filler, and isn't highlighted.

@@ -13,10 +13,12 @@ pub const call_names: List<Phrase<Call?>> = phrases<Call?>([
   ("up|go|in to the middle|center and|n you? come|fall? on|right? back", :forward_and_back),
   ("dosado|dosido", :dosado),
   ("do|dos si|sa|a do|dos", :dosado),
-  ("dosado|dosido with? your|the|that corner|corners", :dosado_corner),
-  ("do|dos si|sa|a do|dos with? your|the|that corner|corners", :dosado_corner),
+  ("dosado|dosido with? your|the|that? corner|corners", :dosado_corner),
+  ("do|dos si|sa|a do|dos with? your|the|that? corner|corners", :dosado_corner),
   ("dosado|dosido with? your|that partner|partners|own", :dosado_partner),
   ("do|dos si|sa|a do|dos with? your|that partner|partners|own", :dosado_partner),
+  ("dosado|dosido with? partner|partners unless trade", :dosado_partner),
+  ("do|dos si|sa|a do|dos with? partner|partners unless trade", :dosado_partner),
   ("pass right? on? thru|through", :pass_thru),
   ("partner|partners trade", :partner_trade),
   ("u turn back", :u_turn_back),
@@ -37,7 +39,8 @@ pub const call_names: List<Phrase<Call?>> = phrases<Call?>([
   ("dive thru|through", :dive_thru),
   ("trade by", :trade_by),
   ("swing your|that partner|partners|own|honey|girl|gal|lady|sweetheart", :swing_partner),
-  ("swing your|the|that corner|corners", :swing_corner),
+  ("swing partner|partners unless trade", :swing_partner),
+  ("swing your|the|that? corner|corners", :swing_corner),
   ("allemande|alamand|alaman|allemand left", :allemande_left),
   ("left allemande", :allemande_left),
   ("right and|n? left grand", :right_and_left_grand),

@@ -32,6 +32,7 @@ pub view CallBook() {
         <li>
           "When only the centers are face to face, as after a dive thru, a call that’s danced with those you face is theirs unless you name someone."
         </li>
+        <li>"In a swing or a dosado, “your” can be left out before “corner” or “partner”."</li>
         <li>
           "Some calls that aren’t in this book stop the dancers, such as “swing thru”, a ladies chain “to the right” or “to the left”, and a dosado “to a wave” or “to an ocean wave”."
         </li>
