@@ -26,43 +26,47 @@ pub fn read_line(line: Str, carried: Name? = none) -> Reading {
   claim if is_filler(line) { result.cues.is_empty() }
 
   said = split(line)
-  carries_on = said.last()?.text == ","
   var cues = List<Cue>(), waiting: Name? = none, at = 0
   if carried is some(name) {
-    start = name.due_at(said, 0)
-    if call_at(said, start) is some((order, next)) {
-      cues.push(Cue { start: said[start].start, end: said[next - 1].end, order: name.give(order) })
-      at = next
-    } else if carries_on {
-      waiting = name.outlasting(said, 0)
+    match name.listen(said, 0) {
+      :order(order, next) => {
+        cues.push(Cue { start: said[name.due_at(said, 0)].start, end: said[next - 1].end, order })
+        at = next
+      }
+      :waiting(still) => waiting = still
+      :nothing => {}
     }
   }
 
   while at < said.size {
     if longest(vocabulary.idioms, said[at..]) is some((_, size)) {
       at += size
-    } else if order_at(said, at) is some((order, next)) {
+      continue
+    }
+
+    heard = heard_at(said, at)
+    if heard is :order(order, next) {
       cues.push(Cue { start: said[at].start, end: said[next - 1].end, order })
       waiting = none
       at = next
     } else {
-      if carries_on and waiting is none and name_at(said, at) is some((name, next)) {
-        waiting = name.outlasting(said, next)
-      }
-
+      // The first name counts, and not the "sides" inside "heads and sides".
+      if waiting is none and heard is :waiting(name) { waiting = name }
       at += 1
     }
   }
 
-  Reading { cues, waiting }
+  Reading { cues, waiting: if said.last()?.text == "," { waiting } else { none } }
 }
 
-// Reads a name, a call and a fraction, and returns them with the position of the next word.
-fn order_at(said: [Word], start: Size) -> (Order?, Size)? {
-  if call_at(said, start) is some(found) { return found }
-  (name, after_name) = try name_at(said, start)
-  (order, next) = try call_at(said, name.due_at(said, after_name))
-  (name.give(order), next)
+// An order comes with the position of the next word. A name is `waiting` if the line ends first.
+type Heard = order(Order?, Size) | waiting(Name) | nothing
+
+// Reads a name, a call and a fraction.
+fn heard_at(said: [Word], start: Size) -> Heard {
+  if call_at(said, start) is some((order, next)) { return :order(order, next) }
+  (name, after_name) = name_at(said, start) else return :nothing
+  name.listen(said, after_name)
 }
 
 fn name_at(said: [Word], start: Size) -> (Name, Size)? {
@@ -76,10 +80,15 @@ fn name_at(said: [Word], start: Size) -> (Name, Size)? {
   (Name { who, is_addressed }, start + size)
 }
 
-fn Name.give(self, order: Order?) -> Order? {
-  who = try @who
-  unnamed = try order
-  Order { ..unnamed, who }
+fn Name.listen(self, said: [Word], start: Size) -> Heard {
+  due = @due_at(said, start)
+  if due == said.size {
+    return :waiting(Name { ..self, is_just_said: start == said.size })
+  }
+
+  (order, next) = call_at(said, due) else return :nothing
+  if @who is some(who) and order is some(unnamed) { return :order(Order { ..unnamed, who }, next) }
+  :order(none, next)
 }
 
 // Returns where this name's call has to begin, if the name is waiting at `start`.
@@ -93,12 +102,6 @@ fn Name.due_at(self, said: [Word], start: Size) -> Size {
   var next = start
   while next < said.size and vocabulary.links.has(said[next].text) { next += 1 }
   next
-}
-
-// Returns the name if it's still waiting after all the words from `start` on.
-fn Name.outlasting(self, said: [Word], start: Size) -> Name? {
-  if @due_at(said, start) < said.size { return none }
-  Name { ..self, is_just_said: start == said.size }
 }
 
 // "All" opens too many other clauses, such as "All around the barn".
