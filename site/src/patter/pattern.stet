@@ -4,11 +4,14 @@ data Slot { choices: List<Text>, is_optional: Bool }
 
 // The ways to say one phrase. In "circle to? the? left", the words with a "?" may be left out, and
 // "thru|through" stands for either word. Any words after "unless" are ones that mustn't come next.
-pub type Pattern { slots: List<Slot>, unless: List<Slot> }
+pub type Pattern { openers: List<Text>, slots: List<Slot>, unless: List<Slot> }
 
 pub fn Pattern.new(text: Str) -> Pattern {
   (phrase, unless) = text.cut_text(" unless ")
-  Pattern { slots: parse_slots(phrase), unless: unless.map(parse_slots) else [] }
+  slots = parse_slots(phrase)
+  required = slots.find_where(slot => not slot.is_optional) else panic("a phrase needs a word")
+  openers = slots[..required + 1].flat_map(slot => slot.choices)
+  Pattern { openers, slots, unless: unless.map(parse_slots) else [] }
 }
 
 fn parse_slots(text: Str) -> List<Slot> {
@@ -25,6 +28,8 @@ fn parse_slots(text: Str) -> List<Slot> {
 pub fn Pattern.measure(self, words: [Word]) -> Size {
   claim result <= words.size
 
+  // Every phrase is tried at every word on each keystroke, and nearly all of them stop here.
+  if words.is_empty() or not @openers.has(words[0].text) { return 0 }
   size = fill(@slots, words)
   if size > 0 and fill(@unless, words[size..]) > 0 { 0 } else { size }
 }
