@@ -21,7 +21,7 @@ The brief leaves these open, so the page decides them.
 
 - A call's own words are never read across punctuation or a line break. Capitals, hyphens and "thru" or "through" make no difference.
 - "Heads", "sides", "centers" or "everybody" at the start of a clause takes the sentence's next call, whatever chatter comes between. Anywhere else, and for "ends", "boys" and "girls", the name has to come right before the call. Talk that's worded just like a name or a call is taken for one, so the highlight and the small print under each line show how it was understood.
-- A line that ends in a comma carries its sentence on, so a name that's still waiting takes its call on the next line, by those same rules. Any other line ending, or a blank line, ends the wait. Only names are carried, so a fraction has to be on its call's line. A line that the page adds below a waiting name says who it's for, even if that's everybody.
+- A line that ends in a comma carries its sentence on, so a name that's still waiting takes its call on the next line, by those same rules. Any other line ending, or a blank line, ends the wait. "Ends", "boys" and "girls" never wait past a comma. Only names are carried, so a fraction has to be on its call's line. A line that the page adds below a waiting name says who it's for, even if that's everybody.
 - Two couples who are named take the following calls too, as in "Heads pass thru, partner trade". That lasts until they face the other two, someone else is named, or a call is for the whole ring.
 - When the centers are face to face with each other, and none of the other four is with anyone, a call that names nobody goes to the centers if it's danced with those you face, as in "Dive thru, pass thru". It's then just as if "centers" had been said. Those calls are dosado (but not with a corner or partner), pass thru, star thru, right and left thru, ladies chain, square thru and lead right. "Everybody pass thru" there is refused.
 - In the square, the heads are whoever stands in the head positions. Elsewhere they're couples 1 and 3.
@@ -41,7 +41,7 @@ The brief leaves these open, so the page decides them.
 | No formations are drawn past an impossible call. | Proved: a line has a formation exactly when neither it nor any line above has a refused call. Which calls are refused, and the drawing, are only tested. |
 | Any suggested ending returns each dancer to their starting place and partner. | Checked for each ending, by reading the whole script again with those words on it. It's proved that none is offered without passing, that "home" means each dancer's own spot with their own partner alongside, and that an ending keeps what you wrote. That an ending is found at all is only tested. |
 
-Where each call takes the dancers is only tested, against formations worked out by hand and figures that callers know come out even. So are the beats, the animation and saving. No caller has reviewed the page.
+Where each call takes the dancers is only tested, against formations worked out by hand and figures that callers know come out even. So are who takes each call, the beats, the animation and saving. No caller has reviewed the page.
 
 ## The code
 

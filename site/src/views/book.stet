@@ -24,7 +24,7 @@ pub view CallBook() {
           <b>"heads, sides, centers, ends, boys, girls"</b>
           " or "
           <b>"everybody"</b>
-          " before a call. If the line ends in a comma, the name waits for its call on the next line."
+          " before a call. A line that ends in a comma carries its sentence on, so after “Heads, here we go,” the heads take the call on the next line."
         </li>
         <li>
           "Two couples that you’ve named keep dancing until they meet the others, or you give a call for the whole ring."
