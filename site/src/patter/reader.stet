@@ -1,5 +1,5 @@
 import ../dance/calls { Call, Quarters, Who }
-import ./pattern { longest }
+import ./pattern { has_any, longest }
 import ./vocabulary
 import ./words { Word, split }
 
@@ -17,9 +17,7 @@ pub type Name { who: Who?, is_addressed: Bool = false, is_just_said: Bool = true
 pub data Reading { cues: List<Cue>, waiting: Name? }
 
 // Whether a line has no call's name anywhere in it.
-pub spec fn is_filler(line: Str) -> Bool {
-  every at in 0..=split(line).size { longest(vocabulary.call_names, split(line)[at..]) is none }
-}
+pub spec fn is_filler(line: Str) -> Bool { not has_any(vocabulary.call_names, split(line)) }
 
 // `carried` is the name that the line above left waiting.
 pub fn read_line(line: Str, carried: Name? = none) -> Reading {

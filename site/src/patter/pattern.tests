@@ -1,0 +1,33 @@
+import ./words { split }
+
+// Returns every way to say the phrase.
+pub fn spellings(pattern: Pattern) -> List<Text> {
+  var found: List<Text> = [""]
+  for slot in pattern.slots {
+    longer = found.flat_map(start => slot.choices.map(choice => Text("{start} {choice}".trim())))
+    found = if slot.is_optional { found + longer } else { longer }
+  }
+
+  found
+}
+
+fn measured(pattern: Str, line: Str) -> Size { Pattern(pattern).measure(split(line)) }
+
+test "a pattern stands for each of its choices, with and without its optional words" {
+  expect spellings(Pattern("two|2? ladies chain unless down"))
+    == ["ladies chain", "two ladies chain", "2 ladies chain"]
+  expect spellings(Pattern("promenade home?")) == ["promenade", "promenade home"]
+}
+
+test measured {
+  "head? two? ladies chain", "head two ladies chain"                 => 4
+  "head? two? ladies chain", "two ladies chain across"               => 3
+  "head? two? ladies chain", "ladies chain"                          => 2
+  "head? two? ladies chain", "two head ladies chain"                 => 0
+  "head? two? ladies chain", "two ladies"                            => 0
+  "head? two? ladies chain", ""                                      => 0
+  "swing partner unless and? trade by", "swing partner and trade by" => 0
+  "swing partner unless and? trade by", "swing partner trade by"     => 0
+  "swing partner unless and? trade by", "swing partner and trade"    => 2
+  "swing partner unless and? trade by", "swing partner, trade by"    => 2
+}
