@@ -30,7 +30,8 @@ fn is_part_of_word(letter: Char) -> Bool {
 
 // Hyphens and quotation marks only part words, as in "do-si-do" and "right 'n' left".
 fn is_gap(letter: Char) -> Bool {
-  letter.is_space() or letter is '\u{a0}' | '-' | '\u{2011}' | '\'' | '‘' | '’' | '"' | '“' | '”'
+  is_hyphen = letter is '-' | '\u{2010}' | '\u{2011}'
+  is_hyphen or letter.is_space() or letter is '\u{a0}' | '\'' | '‘' | '’' | '"' | '“' | '”'
 }
 
 table mark(letter: Char) -> Str {
