@@ -97,9 +97,16 @@ fn Name.due_at(self, said: [Word], start: Size) -> Size {
     return skip_chatter(said, if has_mark { start + 1 } else { start })
   }
 
-  var next = start
-  while next < said.size and vocabulary.links.has(said[next].text) { next += 1 }
-  next
+  skip_links(said, start)
+}
+
+// The "do" in "Boys do a U-turn back" is a link, but not the one in "Boys do-si-do".
+fn skip_links(said: [Word], start: Size) -> Size {
+  for at in start..said.size {
+    if not vocabulary.links.has(said[at].text) or call_at(said, at) is not none { return at }
+  }
+
+  said.size
 }
 
 // "All" opens too many other clauses, such as "All around the barn".

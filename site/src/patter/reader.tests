@@ -1,3 +1,5 @@
+import ./vocabulary { sayings }
+
 fn find_cues(line: Str) -> List<Cue> { read_line(line).cues }
 fn orders(line: Str) -> List<Order?> { find_cues(line).map(cue => cue.order) }
 fn marked(line: Str) -> List<Text> { find_cues(line).map(cue => Text(line[cue.start..cue.end])) }
@@ -155,4 +157,17 @@ test "a partner trade keeps its first word, and no other word makes a swing a ca
   expect marked("dosado partner trade do-si-do partners trade")
     == ["dosado", "partner trade", "do-si-do", "partners trade"]
   expect find_cues("Swing, partner, swing honey, swing girl, swing. Corner store").is_empty()
+}
+
+const every_call = sayings(vocabulary.call_names)
+
+fn order_for(who: Who?, call: Call?) -> Order? { Order { who: try who, call: try call } }
+
+test "a name right before a call takes it, however the call is said" {
+  (name, who) = each(("ends", some(Who.ends)), ("ends now", some(Who.ends)), ("couple one", none))
+  for (said, call) in every_call {
+    // "Ends trade" is a call of its own, which the page can't follow.
+    line = "{name} {said}"
+    expect orders(line) == [if line == "ends trade by" { none } else { order_for(who, call) }]
+  }
 }
