@@ -129,8 +129,14 @@ fn skip_chatter(said: [Word], start: Size) -> Size {
 
 // The "all" in "Heads, y'all pass thru" is still the heads.
 fn names_others(said: [Word], at: Size) -> Bool {
-  if at > 0 and longest(vocabulary.idioms, said[at - 1..]) is not none { return false }
-  said[at].text != "all" and longest(vocabulary.dancer_names, said[at..]) is not none
+  name_size(said, at) > if said[at].text == "all" { 1 } else { 0 }
+}
+
+// Returns how many words the name at `at` has. That's 0 if there's none, or it's part of an idiom.
+fn name_size(said: [Word], at: Size) -> Size {
+  (_, size) = longest(vocabulary.dancer_names, said[at..]) else return 0
+  if at > 0 and longest(vocabulary.idioms, said[at - 1..]) is not none { return 0 }
+  if longest(vocabulary.idioms, said[at..]) is none { size } else { 0 }
 }
 
 fn call_at(said: [Word], start: Size) -> (Order?, Size)? {

@@ -171,3 +171,19 @@ test "a name right before a call takes it, however the call is said" {
     expect orders(line) == [if line == "ends trade by" { none } else { order_for(who, call) }]
   }
 }
+
+const every_name = sayings(vocabulary.dancer_names)
+
+test "a name waits through any idiom" {
+  for (idiom, _) in sayings(vocabulary.idioms) {
+    who = if idiom.ends_with(".") { none } else { some(Who.sides) }
+    expect only("Sides, {idiom} partner trade").who == who
+  }
+}
+
+test "any other name ends the wait, but for a bare all" {
+  for (name, who) in every_name {
+    expected = order_for(if name == "all" { some(Who.heads) } else { who }, :circle_left)
+    expect orders("Heads take a bow, {name} circle left") == [expected]
+  }
+}
