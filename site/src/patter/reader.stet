@@ -64,7 +64,18 @@ type Heard = order(Order?, Size) | waiting(Name) | nothing
 fn heard_at(said: [Word], start: Size) -> Heard {
   if call_at(said, start) is some((order, next)) { return :order(order, next) }
   (name, after_name) = name_at(said, start) else return :nothing
+  if hides_call(said, start, after_name) { return :nothing }
   name.listen(said, after_name)
+}
+
+// In "Head couples trade", the name's last word begins the call. In "Head couples trade by" it
+// needn't.
+fn hides_call(said: [Word], start: Size, after_name: Size) -> Bool {
+  for at in start + 1..after_name {
+    if call_at(said, at) is not none { return call_at(said, after_name) is none }
+  }
+
+  false
 }
 
 fn name_at(said: [Word], start: Size) -> (Name, Size)? {
@@ -109,9 +120,10 @@ fn skip_links(said: [Word], start: Size) -> Size {
   said.size
 }
 
-// "All" opens too many other clauses, such as "All around the barn".
+// "All" opens too many other clauses, such as "All around the barn". The "and" inside "heads and
+// sides" doesn't begin one.
 fn opens_clause(said: [Word], at: Size) -> Bool {
-  if said[at].text == "all" { return false }
+  if said[at].text == "all" or (at >= 2 and name_size(said, at - 2) > 2) { return false }
   first = if at > 0 and said[at - 1].text is "the" | "you" { at - 1 } else { at }
   first == 0 or vocabulary.lead_ins.has(said[first - 1].text)
 }

@@ -187,3 +187,20 @@ test "any other name ends the wait, but for a bare all" {
     expect orders("Heads take a bow, {name} circle left") == [expected]
   }
 }
+
+test "a name in the middle of a clause never takes a call through chatter" {
+  for (name, _) in every_name {
+    expect only("Come on {name} hurry up, partner trade").who is none
+  }
+}
+
+test "a call that begins inside a name isn't lost when another follows" {
+  for (name, _) in every_name {
+    for rest in ["trade", "run", "chain", "chain thru", "ladies chain", "square thru"] {
+      line = "{name} {rest}"
+      expect orders("{line}, pass thru").size == orders(line).size + 1
+    }
+  }
+
+  expect orders("Head couples trade, pass thru") == [none, Order { call: :pass_thru }]
+}
