@@ -1,5 +1,5 @@
 import ../dance/calls { Call, Quarters, Who }
-import ./pattern { has_any, longest }
+import ./pattern { begins_with_any, has_any, longest, means }
 import ./vocabulary
 import ./words { Word, split }
 
@@ -19,11 +19,73 @@ pub data Reading { cues: List<Cue>, waiting: Name? }
 // Whether a line has no call's name anywhere in it.
 pub spec fn is_filler(line: Str) -> Bool { not has_any(vocabulary.call_names, split(line)) }
 
+// Whether these words name those dancers anywhere.
+pub spec fn names(said: [Word], who: Who?) -> Bool {
+  any at in 0..said.size { begins_with_name(said[at..], who) }
+}
+
+spec fn begins_with_name(said: [Word], who: Who?) -> Bool {
+  any size in 1..=said.size {
+    means(vocabulary.dancer_names, said, size, who)
+      or (who is some(ladies)
+        and means(vocabulary.ladies_names, said, size, ladies)
+        and any more in 1..=said.size - size {
+          vocabulary.ladies_chain.is_said(said[size..], more)
+        })
+  }
+}
+
+// Whether the words begin with this order's call, and then with its fraction if it has one.
+spec fn begins_with_order(said: [Word], call: Call, quarters: Quarters) -> Bool {
+  any size in 1..=said.size {
+    means(vocabulary.call_names, said, size, some(call))
+      and (quarters == 4 or begins_with_amount(said[size..], quarters))
+  }
+}
+
+spec fn begins_with_amount(said: [Word], quarters: Quarters) -> Bool {
+  any size in 1..=said.size {
+    means(vocabulary.fractions, said, size, quarters)
+      or means(vocabulary.hands, said, size, some(quarters))
+  }
+}
+
+spec fn calls_for(said: [Word], call: Call, quarters: Quarters) -> Bool {
+  any at in 0..said.size { begins_with_order(said[at..], call, quarters) }
+}
+
 // `carried` is the name that the line above left waiting.
 pub fn read_line(line: Str, carried: Name? = none) -> Reading {
   claim if is_filler(line) { result.cues.is_empty() }
 
-  said = split(line)
+  read_words(split(line), carried)
+}
+
+fn read_words(said: [Word], carried: Name?) -> Reading {
+  // Only a line with a call in it has a cue, and only an idiom can keep it from having one.
+  claim if not has_any(vocabulary.call_names, said) { result.cues.is_empty() }
+  claim if has_any(vocabulary.call_names, said) and not has_any(vocabulary.idioms, said) {
+    not result.cues.is_empty()
+  }
+
+  // No call, fraction or name is made up.
+  claim every cue in result.cues {
+    if cue.order is some(order) { calls_for(said, order.call, order.quarters) }
+  }
+
+  claim every cue in result.cues {
+    if cue.order is some(order) and order.who is not none {
+      names(said, order.who) or (carried is some(name) and name.who == order.who)
+    }
+  }
+
+  // A name waits only after a comma. It was said on this line, or else carried and given no call.
+  claim if result.waiting is not none { said.last()?.text == "," }
+  claim if result.waiting is some(name) {
+    names(said, name.who)
+      or (carried is some(above) and above.who == name.who and result.cues.is_empty())
+  }
+
   var cues = List<Cue>(), waiting: Name? = none, at = 0
   if carried is some(name) {
     match name.listen(said, 0) {
@@ -37,6 +99,11 @@ pub fn read_line(line: Str, carried: Name? = none) -> Reading {
   }
 
   while at < said.size {
+    invariant 0 <= at <= said.size
+    invariant if cues.is_empty() and not has_any(vocabulary.idioms, said) {
+      every passed in 0..at { not begins_with_any(vocabulary.call_names, said[passed..]) }
+    }
+
     if longest(vocabulary.idioms, said[at..]) is some((_, size)) {
       at += size
       continue
@@ -62,6 +129,17 @@ type Heard = order(Order?, Size) | waiting(Name) | nothing
 
 // Reads a name, a call and a fraction.
 fn heard_at(said: [Word], start: Size) -> Heard {
+  claim if result is :order(_, next) {
+    start < next <= said.size and has_any(vocabulary.call_names, said)
+  }
+
+  claim if result is :order(some(order), _) {
+    calls_for(said, order.call, order.quarters) and (order.who is none or names(said, order.who))
+  }
+
+  claim if result is :waiting(name) { names(said, name.who) }
+  claim if begins_with_any(vocabulary.call_names, said[start..]) { result is :order(_, _) }
+
   if call_at(said, start) is some((order, next)) { return :order(order, next) }
   (name, after_name) = name_at(said, start) else return :nothing
   if hides_call(said, start, after_name) { return :nothing }
@@ -79,6 +157,8 @@ fn hides_call(said: [Word], start: Size, after_name: Size) -> Bool {
 }
 
 fn name_at(said: [Word], start: Size) -> (Name, Size)? {
+  claim if result is some((name, next)) { start < next <= said.size and names(said, name.who) }
+
   if longest(vocabulary.ladies_names, said[start..]) is some((who, size))
       and vocabulary.ladies_chain.measure(said[start + size..]) > 0 {
     return (Name { who }, start + size)
@@ -152,6 +232,12 @@ fn name_size(said: [Word], at: Size) -> Size {
 }
 
 fn call_at(said: [Word], start: Size) -> (Order?, Size)? {
+  claim (result is not none) == begins_with_any(vocabulary.call_names, said[start..])
+  claim if result is some((_, next)) { start < next <= said.size }
+  claim if result is some((some(order), _)) {
+    order.who is none and calls_for(said, order.call, order.quarters)
+  }
+
   (known, size) = try longest(vocabulary.call_names, said[start..])
   next = start + size
   call = known else return (none, next)
