@@ -11,7 +11,7 @@ pub data Cue { start: Size, end: Size, order: Order? }
 
 // A name that hasn't had its call yet. `who` is none if this page can't follow it. Only one that
 // `is_addressed` waits through chatter, and it `is_just_said` until some has come.
-pub type Name { who: Who?, is_addressed: Bool = false, is_just_said: Bool = true }
+pub type Name { pub readonly who: Who?, is_addressed: Bool = false, is_just_said: Bool = true }
 
 // A line that ends in a comma can leave a name `waiting` for a call on the next line.
 pub data Reading { cues: List<Cue>, waiting: Name? }
@@ -19,8 +19,13 @@ pub data Reading { cues: List<Cue>, waiting: Name? }
 // Whether a line has no call's name anywhere in it.
 pub spec fn is_filler(line: Str) -> Bool { not has_any(vocabulary.call_names, split(line)) }
 
+// Whether these words have neither a call nor a name in them.
+pub spec fn is_chatter(said: [Word]) -> Bool {
+  not has_any(vocabulary.call_names, said) and every who: Who? { not has_name(said, who) }
+}
+
 // Whether these words name those dancers anywhere.
-pub spec fn names(said: [Word], who: Who?) -> Bool {
+pub spec fn has_name(said: [Word], who: Who?) -> Bool {
   any at in 0..said.size { begins_with_name(said[at..], who) }
 }
 
@@ -75,15 +80,24 @@ fn read_words(said: [Word], carried: Name?) -> Reading {
 
   claim every cue in result.cues {
     if cue.order is some(order) and order.who is not none {
-      names(said, order.who) or (carried is some(name) and name.who == order.who)
+      has_name(said, order.who) or (carried is some(name) and name.who == order.who)
     }
   }
 
   // A name waits only after a comma. It was said on this line, or else carried and given no call.
   claim if result.waiting is not none { said.last()?.text == "," }
   claim if result.waiting is some(name) {
-    names(said, name.who)
+    has_name(said, name.who)
       or (carried is some(above) and above.who == name.who and result.cues.is_empty())
+  }
+
+  // Dancers who were spoken to go on waiting through a line of chatter that ends in a comma.
+  claim if carried is some(above)
+      and above.is_addressed
+      and is_chatter(said)
+      and said.last()?.text == ","
+      and (every word in said { word.text != "." }) {
+    result.waiting is some(name) and name.who == above.who and name.is_addressed
   }
 
   var cues = List<Cue>(), waiting: Name? = none, at = 0
@@ -98,7 +112,9 @@ fn read_words(said: [Word], carried: Name?) -> Reading {
     }
   }
 
+  spec still_waiting = waiting
   while at < said.size {
+    invariant if cues.is_empty() and still_waiting is not none { waiting == still_waiting }
     invariant 0 <= at <= said.size
     invariant if cues.is_empty() and not has_any(vocabulary.idioms, said) {
       every passed in 0..at { not begins_with_any(vocabulary.call_names, said[passed..]) }
@@ -134,10 +150,10 @@ fn heard_at(said: [Word], start: Size) -> Heard {
   }
 
   claim if result is :order(some(order), _) {
-    calls_for(said, order.call, order.quarters) and (order.who is none or names(said, order.who))
+    calls_for(said, order.call, order.quarters) and (order.who is none or has_name(said, order.who))
   }
 
-  claim if result is :waiting(name) { names(said, name.who) }
+  claim if result is :waiting(name) { has_name(said, name.who) }
   claim if begins_with_any(vocabulary.call_names, said[start..]) { result is :order(_, _) }
 
   if call_at(said, start) is some((order, next)) { return :order(order, next) }
@@ -157,7 +173,7 @@ fn hides_call(said: [Word], start: Size, after_name: Size) -> Bool {
 }
 
 fn name_at(said: [Word], start: Size) -> (Name, Size)? {
-  claim if result is some((name, next)) { start < next <= said.size and names(said, name.who) }
+  claim if result is some((name, next)) { start < next <= said.size and has_name(said, name.who) }
 
   if longest(vocabulary.ladies_names, said[start..]) is some((who, size))
       and vocabulary.ladies_chain.measure(said[start + size..]) > 0 {
@@ -211,6 +227,8 @@ fn opens_clause(said: [Word], at: Size) -> Bool {
 // Dancers who are spoken to, as in "Heads, hurry up and pass thru", wait for their call until the
 // sentence ends or someone else is named.
 fn skip_chatter(said: [Word], start: Size) -> Size {
+  claim if is_chatter(said) and (every word in said { word.text != "." }) { result == said.size }
+
   for at in start..said.size {
     is_over = said[at].text == "."
     if is_over or call_at(said, at) is not none or names_others(said, at) { return at }
@@ -226,7 +244,10 @@ fn names_others(said: [Word], at: Size) -> Bool {
 
 // Returns how many words the name at `at` has. That's 0 if there's none, or it's part of an idiom.
 fn name_size(said: [Word], at: Size) -> Size {
-  (_, size) = longest(vocabulary.dancer_names, said[at..]) else return 0
+  claim if result > 0 { not is_chatter(said) }
+
+  (who, size) = longest(vocabulary.dancer_names, said[at..]) else return 0
+  prove has_name(said, who)
   if at > 0 and longest(vocabulary.idioms, said[at - 1..]) is not none { return 0 }
   if longest(vocabulary.idioms, said[at..]) is none { size } else { 0 }
 }

@@ -204,3 +204,18 @@ test "a call that begins inside a name isn't lost when another follows" {
 
   expect orders("Head couples trade, pass thru") == [none, Order { call: :pass_thru }]
 }
+
+test "each name waits past a comma or past chatter by its kind, and none past a stop or its call" {
+  for (name, who) in every_name.filter(saying => not saying.0.ends_with(",")) {
+    is_addressed =
+      who is some(:heads | :sides | :centers | :everybody) and not name.starts_with("all")
+    takes_comma =
+      vocabulary.dancer_names.any(it => it.pattern.measure(split("{name},")) > split(name).size)
+    expect (read_line("{name}, hurry up,").waiting is some(it) and it.who == who) == is_addressed
+    expect (read_line("{name},").waiting is some(it) and it.who == who)
+      == (is_addressed or takes_comma)
+    expect not (takes_comma and who is some(:ends | :boys | :girls))
+    expect read_line("{name} hurry up. Well,").waiting is none
+    expect read_line("{name} pass thru,").waiting is none
+  }
+}

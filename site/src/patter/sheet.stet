@@ -2,8 +2,9 @@
 import ../dance/formation { Formation, home }
 import ../dance/obstacles { Obstacle }
 import ../dance/perform { Performance, perform }
-import ./reader { Cue, Name, is_filler, read_line }
+import ./reader { Cue, Name, has_name, is_chatter, is_filler, read_line }
 import ./standing { Standing, start }
+import ./words { split }
 
 // A call is `unreached` if one before it was refused.
 pub type Outcome = danced(Performance) | refused(Obstacle) | unreached
@@ -43,6 +44,16 @@ pub fn follow(script: Str) -> List<Line> {
     (result[i].after is none) == (any above in 0..=i { result[above].has_refusal() })
   }
 
+  // A name waits only past a comma, and only if it's on that line or was already waiting.
+  claim every i in 0..result.size { result[i].waits_fairly(waiting_after(result[..i])) }
+
+  // So chatter with no name in it never starts a wait.
+  claim every i in 0..result.size {
+    if is_chatter(split(result[i].text)) and waiting_after(result[..i]) is none {
+      result[i].waiting is none
+    }
+  }
+
   var lines = List<Line>()
   for text in script.split('\n') {
     lines.push(follow_line(text, standing_after(lines), waiting_after(lines)))
@@ -58,10 +69,18 @@ pub fn standing_after(lines: [Line]) -> Standing? {
 
 pub fn waiting_after(lines: [Line]) -> Name? { (try lines.last()).waiting }
 
+spec fn Line.waits_fairly(self, carried: Name?) -> Bool {
+  name = @waiting else return true
+  split(@text).last()?.text == ","
+    and (has_name(split(@text), name.who)
+      or (carried is some(above) and above.who == name.who and @entries.is_empty()))
+}
+
 fn follow_line(text: Str, before: Standing?, carried: Name?) -> Line {
   claim result.text == text
   claim if is_filler(text) { identical(result.after, before) }
   claim (result.after is none) == (before is none or result.has_refusal())
+  claim result.waits_fairly(carried)
 
   reading = read_line(text, carried: carried)
   var now = before, entries = List<Entry>()
