@@ -13,7 +13,22 @@ pub type Outcome = danced(Performance) | refused(Obstacle) | unreached
 pub data Entry { start: Size, end: Size, outcome: Outcome }
 
 // `after` is what's drawn beside the line, and `waiting` is a name that it carries on to the next.
-pub data Line { text: Text, entries: List<Entry>, after: Standing?, waiting: Name? }
+pub type Line {
+  pub readonly text: Text,
+  pub readonly entries: List<Entry>,
+  pub readonly after: Standing?,
+  pub readonly waiting: Name?,
+}
+  claim stops_for_good(@entries)
+
+// Once one call isn't danced, none of the rest is even tried.
+spec fn stops_for_good(entries: [Entry]) -> Bool {
+  every later in 0..entries.size {
+    every earlier in 0..later {
+      entries[earlier].outcome is :danced(_) or entries[later].outcome is :unreached
+    }
+  }
+}
 
 pub fn Line.has_refusal(self) -> Bool { @entries.any(entry => entry.outcome is :refused(_)) }
 
@@ -29,8 +44,18 @@ pub fn Line.performances(self) -> List<Performance> {
   @entries.filter_map(entry => if entry.outcome is :danced(done) { some(done) } else { none })
 }
 
+pub fn Entry.beats(self) -> Int {
+  if @outcome is :danced(done) { done.beats } else { 0 }
+}
+
 pub fn Line.beats(self) -> Int {
-  @entries.sum(entry => if entry.outcome is :danced(done) { done.beats } else { 0 })
+  claim result == beats_in([self])
+
+  @entries.sum(entry => entry.beats())
+}
+
+pub spec fn beats_in(lines: [Line]) -> Int {
+  lines.sum(line => line.entries.sum(entry => entry.beats()))
 }
 
 pub fn follow(script: Str) -> List<Line> {
@@ -42,6 +67,11 @@ pub fn follow(script: Str) -> List<Line> {
   // A line has a formation unless it, or a line above it, has an impossible call.
   claim every i in 0..result.size {
     (result[i].after is none) == (any above in 0..=i { result[above].has_refusal() })
+  }
+
+  // No call is tried below a line that has no formation.
+  claim every i in 1..result.size {
+    if result[i - 1].after is none { result[i].is_unreached() }
   }
 
   // A name waits only past a comma, and only if it's on that line or was already waiting.
@@ -69,6 +99,10 @@ pub fn standing_after(lines: [Line]) -> Standing? {
 
 pub fn waiting_after(lines: [Line]) -> Name? { (try lines.last()).waiting }
 
+pub spec fn Line.is_unreached(self) -> Bool {
+  every entry in @entries { entry.outcome is :unreached }
+}
+
 spec fn Line.waits_fairly(self, carried: Name?) -> Bool {
   name = @waiting else return true
   split(@text).last()?.text == ","
@@ -80,11 +114,15 @@ fn follow_line(text: Str, before: Standing?, carried: Name?) -> Line {
   claim result.text == text
   claim if is_filler(text) { identical(result.after, before) }
   claim (result.after is none) == (before is none or result.has_refusal())
+  claim if before is none { result.is_unreached() }
   claim result.waits_fairly(carried)
 
   reading = read_line(text, carried: carried)
   var now = before, entries = List<Entry>()
   for cue in reading.cues {
+    invariant now is none or every entry in entries { entry.outcome is :danced(_) }
+    invariant stops_for_good(entries)
+
     outcome = if now is some(known) { attempt(known, cue) } else { Outcome.unreached }
     now = if outcome is :danced(done) { Standing.after(done) } else { none }
     entries.push(Entry { start: cue.start, end: cue.end, outcome })

@@ -1,4 +1,4 @@
-import test_tabs { css, wait }
+import test_tabs { css, open_tab, wait }
 import ../helpers { at_home, drawing, open_with }
 
 with test_tabs
@@ -68,4 +68,26 @@ test "a dancer's trail runs from where they were to where they end" {
   tab = open_with("Heads lead right")
   trail = tab.attribute(css(".trail:first-of-type"), "points") else ""
   expect trail.starts_with("-1.00,3.00 ") and trail.ends_with(" 1.00,-1.00")
+}
+
+const stuck_mid_line =
+  "Yee haw\nHeads pass thru, circle left, heads partner trade\nHeads U-turn back"
+
+test "the floor, the slider and every count stop at a call that's refused in the middle of a line" {
+  tab = open_with(stuck_mid_line)
+  expect tab.is_visible("The dancers are stuck") and drawing(tab, "#floor") == passed_thru
+  expect tab.attribute("Beat", "max") == "4"
+  expect tab.texts(css(".beats b")) == ["4"] and tab.texts(css(".beats small")) == ["4"]
+  expect tab.texts(css(".totals dd")) == ["1", "4", "0:02"]
+  expect tab.count(css(".line .diagram")) == 1
+}
+
+test "dancers who are past a call go back to it, if another tab makes it impossible" {
+  tab = open_with(patter)
+  tab.type("Beat", "10")
+  if each(false, true) { tab.click("Dance") }
+  open_tab("/").type("Patter", stuck_mid_line)
+  expect drawing(tab, "#floor") == passed_thru
+  wait(5s)
+  expect tab.is_visible("The dancers are stuck") and drawing(tab, "#floor") == passed_thru
 }
