@@ -10,11 +10,25 @@ pub fn ends_at_home(script: Str) -> Bool {
   standing_after(follow(script)) is some(end) and end.formation.is_home()
 }
 
+// An ending's lines are all the words that it puts below the script, as they'll be danced there.
+spec fn Ending.shows_what_it_adds(self, script: Str) -> Bool {
+  danced = follow(@script)
+  @script == with_line_break(script) + @lines.map(line => line.text.bytes).join("\n")
+    and 1 <= @lines.size <= danced.size
+    and identical(@lines[..], danced[danced.size - @lines.size..])
+}
+
 // The search only proposes. An ending is offered if the script, read afresh with those very words
 // on the end, leaves everyone at home.
 pub fn suggest(script: Str) -> List<Ending> {
   claim every ending in result { ends_at_home(ending.script) }
   claim every ending in result { ending.script.starts_with(script) }
+  claim every ending in result { ending.shows_what_it_adds(script) }
+
+  // The last picture that the dialog shows is of home.
+  claim every ending in result {
+    ending.lines.last()?.after is some(last) and last.formation.is_home()
+  }
 
   end = standing_after(follow(script)) else return []
   drafts = ways_home(end.formation).map(way => draft(script, way))
@@ -23,19 +37,47 @@ pub fn suggest(script: Str) -> List<Ending> {
 
 fn draft(script: Str, way: [Step]) -> Ending {
   claim result.script.starts_with(script)
+  claim result.shows_what_it_adds(script)
 
-  var whole = Text(script)
-  for step in way { whole = with_verse(whole, step) }
+  above = with_line_break(script)
+  var whole = above
+  for step in way {
+    invariant whole.starts_with(above)
 
+    whole = with_verse(whole, step)
+  }
+
+  first = above.split('\n').list().size - 1
   lines = follow(whole)
-  Ending { lines: lines[lines.size - way.size..], script: whole }
+  spec added = whole.bytes[above.size..]
+  proof splits_below(above, added)
+  prove whole == above + added
+  prove lines[first..].map(line => line.text.bytes) == added.parts('\n')
+  Ending { lines: lines[first..], script: whole }
+}
+
+proof fn splits_below(above: [u8], added: [u8]) {
+  require above.is_empty() or above.last() == '\n'
+  claim (above + added).parts('\n')[above.parts('\n').size - 1..] == added.parts('\n')
+  claim added.parts('\n').join("\n") == added
+
+  parts_rejoin(added, added.parts('\n'), "\n")
+  if not above.is_empty() {
+    parts_join(above[..above.size - 1], '\n', added)
+    parts_join(above[..above.size - 1], '\n', [])
+  }
+}
+
+// Returns the script with an empty last line to write on.
+fn with_line_break(script: Str) -> Text {
+  if script.is_empty() or script.ends_with("\n") { Text(script) } else { "{script}\n" }
 }
 
 // Returns the script with a rhyming line for one more step.
 pub fn with_verse(script: Str, step: Step) -> Text {
   claim result.starts_with(script)
 
-  above = if script.is_empty() or script.ends_with("\n") { Text(script) } else { "{script}\n" }
+  above = with_line_break(script)
   lines = follow(above)
   working = standing_after(lines)?.working else :everybody
 

@@ -59,6 +59,9 @@ pub spec fn beats_in(lines: [Line]) -> Int {
 }
 
 pub fn follow(script: Str) -> List<Line> {
+  claim result.size == script.parts('\n').size
+  claim every i in 0..result.size { result[i].text == script.parts('\n')[i] }
+
   // A line of filler leaves everyone where they were.
   claim every i in 0..result.size {
     if is_filler(result[i].text) { identical(result[i].after, standing_after(result[..i])) }
