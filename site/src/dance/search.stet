@@ -47,6 +47,12 @@ data Trail { steps: List<Step>, end: Formation }
 
 // Returns a few ways home, with the shortest first.
 pub fn ways_home(start: Formation) -> List<List<Step>> {
+  claim result.size <= 3 and every i in 1..result.size { result[i - 1].size <= result[i].size }
+  claim if start.is_home() { result.is_empty() }
+  claim if not start.is_home() and (any finish in finishes { leads_home(start, finish) }) {
+    not result.is_empty()
+  }
+
   if start.is_home() { return [] }
   var ways = finishes.filter(finish => leads_home(start, finish))
   if ways.is_empty() { ways = explore(start) }
@@ -99,8 +105,8 @@ fn leads_home(start: Formation, steps: [Step]) -> Bool {
   leads_home(done.after, steps[1..])
 }
 
-// Formations get the same number if they differ only in which wall is the front, or in which couple
-// is counted first. A promenade makes up for both, so only one of them has to be explored.
+// Formations get the same number if they differ only in which way their rows run, or in which
+// couple is counted first. A promenade makes up for both, so only one of them has to be explored.
 fn likeness(set: Formation) -> Int {
   quarter = if set.shape == :tall { 1 } else { 0 }
   first = set.dancer_in(2 * quarter)

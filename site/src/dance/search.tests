@@ -1,5 +1,6 @@
 import ./calls { can_shorten }
 import ./formation { home }
+import ./moves { Move }
 
 // Dances each of the steps that can be danced.
 fn wander(steps: [Step]) -> Formation {
@@ -47,24 +48,71 @@ test "one call is enough to undo a chain, and the other ways begin differently" 
   expect Set.of(ways.map(way => way[0])).size == 3
 }
 
-// Returns one formation of each likeness that any script can reach.
-fn reachable() -> List<Formation> {
-  var found: List<Formation> = [home], seen = Set.of([likeness(home)]), at = 0
+// Returns a way to one formation of each kind that these steps can reach.
+fn trails<Kind: Key + Copy + Owned>(steps: [Step], kind: fn(Formation) -> Kind) -> List<Trail> {
+  var found: List<Trail> = [Trail { steps: [], end: home }], seen = Set.of([kind(home)]), at = 0
   while at < found.size {
-    for step in every_step {
-      done = perform(found[at], step) catch obstacle {
+    for step in steps {
+      done = perform(found[at].end, step) catch obstacle {
         // Only a promenade can aim at a taken spot. From any other call, it would be a wrong walk.
         expect obstacle != :collision or step.call == :promenade
         continue
       }
 
-      if seen.add(likeness(done.after)) { found.push(done.after) }
+      // The dance floor couldn't show a call that took no time.
+      expect done.beats > 0
+      if seen.add(kind(done.after)) {
+        found.push(Trail { steps: found[at].steps + [step], end: done.after })
+      }
     }
 
     at += 1
   }
 
   found
+}
+
+// Rows that run both ways have to be followed, since they lead to squares that aren't alike.
+fn trail_to_each_likeness(steps: [Step]) -> List<Trail> {
+  var seen = Set<Int>(), found = List<Trail>()
+  for trail in trails(steps, set => (likeness(set), set.shape)) {
+    if seen.add(likeness(trail.end)) { found.push(trail) }
+  }
+
+  found
+}
+
+// Returns one formation of each likeness that any script can reach.
+fn reachable() -> List<Formation> { trail_to_each_likeness(every_step).map(trail => trail.end) }
+
+// Returns a formation of each likeness, with steps that a script can give to get there.
+pub fn ways_to_each_likeness() -> List<(List<Step>, Formation)> {
+  sayable = every_step.filter(step => not (step.who is :boys | :girls and step.call == :rollaway))
+  found = trail_to_each_likeness(sayable)
+  expect found.size == reachable().size
+  found.map(trail => (trail.steps, trail.end))
+}
+
+// The search tells a square from the same one turned a quarter, which only costs it some time.
+fn likeness_from_any_wall(set: Formation) -> Int {
+  if set.shape != :square { return likeness(set) }
+  stances = Dancer.all.map(dancer => Move.circle_four(1).end(set.stance(dancer)))
+  min(likeness(set), likeness(Formation.from(stances) else panic("it's still a square")))
+}
+
+// Returns whether a finish leads home, and where one call can lead. It leaves out which call, since
+// a quarter turn of the set makes the heads the sides.
+fn prospects(end: Formation) -> (Bool, List<Int>) {
+  next = branches(Trail { steps: [], end }).map(trail => likeness_from_any_wall(trail.end))
+  (finishes.any(finish => leads_home(end, finish)), next.sorted())
+}
+
+test "every formation that a script can reach is just like the others of its likeness" {
+  set_time_limit(5m)
+  known = Map.of(reachable(), set => (likeness(set), prospects(set)))
+  all = trails(every_step, set => Dancer.all.map(dancer => set.stance(dancer)))
+  for trail in all { expect prospects(trail.end) == known[likeness(trail.end)] }
+  expect (all.size, known.size) == (75_264, 10_112)
 }
 
 test "nine of the search's calls lead home from any formation that a script can reach" {
