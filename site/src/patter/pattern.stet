@@ -1,5 +1,7 @@
 import ./words { Word }
 
+part proofs/unknown_words
+
 data Slot { choices: List<Text>, is_optional: Bool }
 
 // The ways to say one phrase. In "circle to? the? left", the words with a "?" may be left out, and
@@ -152,6 +154,17 @@ pub fn longest<T: Copy>(known: [Phrase<T>], words: [Word]) -> (T, Size)? {
   claim if result is some((_, size)) {
     every phrase in known {
       every more in size + 1..=words.size { not phrase.pattern.is_said(words, more) }
+    }
+  }
+
+  // Of two that are as long, the first wins.
+  claim if result is some((meaning, size)) {
+    any at in 0..known.size {
+      identical(known[at].meaning, meaning)
+        and known[at].pattern.measure(words) == size
+        and size > 0
+        and (every earlier in 0..at { known[earlier].pattern.measure(words) < size })
+        and (every other in 0..known.size { known[other].pattern.measure(words) <= size })
     }
   }
 

@@ -1,7 +1,9 @@
 import ../dance/calls { Call, Quarters, Who }
-import ./pattern { begins_with_any, has_any, longest, means }
+import ./pattern { begins_with_any, has_any, longest, longest_stops, means, measure_stops, uses }
 import ./vocabulary
 import ./words { Word, split }
+
+part proofs/plain_words
 
 // A call as it was said. `who` is none if nobody was named.
 pub data Order { who: Who? = none, call: Call, quarters: Quarters = 4 }
@@ -59,12 +61,64 @@ spec fn calls_for(said: [Word], call: Call, quarters: Quarters) -> Bool {
   any at in 0..said.size { begins_with_order(said[at..], call, quarters) }
 }
 
+// Whether a word is nowhere in the vocabulary, as "hurry" and "barn" aren't.
+pub spec fn is_plain(text: Text) -> Bool {
+  not uses(vocabulary.call_names, text)
+    and not uses(vocabulary.dancer_names, text)
+    and not uses(vocabulary.ladies_names, text)
+    and not vocabulary.ladies_chain.has_word(text)
+    and not uses(vocabulary.fractions, text)
+    and not uses(vocabulary.hands, text)
+    and not uses(vocabulary.idioms, text)
+    and not vocabulary.links.has(text)
+    and not vocabulary.lead_ins.has(text)
+    and text is not ("," | "." | "all" | "the" | "you")
+}
+
 // `carried` is the name that the line above left waiting.
 pub fn read_line(line: Str, carried: Name? = none) -> Reading {
   claim if is_filler(line) { result.cues.is_empty() }
 
   read_words(split(line), carried)
 }
+
+// Where a line has plain words, it doesn't matter which or how many, and at its end it doesn't
+// matter whether there are any. The same calls go to the same names, with the same fractions.
+pub proof fn plain_words_change_nothing(
+  one: Str,
+  other: Str,
+  before: Size,
+  after: Size,
+  carried: Name?,
+) {
+  require Pair { one: split(one), other: split(other), before, after }.differs_plainly()
+
+  claim read_line(one, carried: carried).orders() == read_line(other, carried: carried).orders()
+  claim after == 0
+    or read_line(one, carried: carried).waiting == read_line(other, carried: carried).waiting
+
+  same_gist(Pair { one: split(one), other: split(other), before, after }, carried)
+}
+
+// Two lines whose first `before` words and last `after` words are the same.
+spec data Pair { one: [Word], other: [Word], before: Int, after: Int }
+
+// In between, each has some plain words. At the end of a line, the other needn't have any.
+spec fn Pair.differs_plainly(self) -> Bool {
+  max(@one.size, @other.size) <= Size.max_items()
+    and 0 <= @before
+    and 0 <= @after
+    and @before + @after < @one.size
+    and (@before + @after < @other.size or (@after == 0 and @before == @other.size))
+    and (every at in 0..@before { @one[at].text == @other[at].text })
+    and (every at in @one.size - @after..@one.size {
+      @one[at].text == @other[at - @one.size + @other.size].text
+    })
+    and (every at in @before..@one.size - @after { is_plain(@one[at].text) })
+    and (every at in @before..@other.size - @after { is_plain(@other[at].text) })
+}
+
+spec fn Reading.orders(self) -> [Order?] { @cues.map(cue => cue.order) }
 
 fn read_words(said: [Word], carried: Name?) -> Reading {
   // Only a line with a call in it has a cue, and only an idiom can keep it from having one.
@@ -100,6 +154,10 @@ fn read_words(said: [Word], carried: Name?) -> Reading {
     result.waiting is some(name) and name.who == above.who and name.is_addressed
   }
 
+  // These two are for `plain_words_change_nothing`.
+  claim result.orders() == gist(said, carried).orders
+  claim if said.last()?.text == "," { result.waiting == gist(said, carried).waiting }
+
   var cues = List<Cue>(), waiting: Name? = none, at = 0
   if carried is some(name) {
     match name.listen(said, 0) {
@@ -116,6 +174,10 @@ fn read_words(said: [Word], carried: Name?) -> Reading {
   while at < said.size {
     invariant if cues.is_empty() and still_waiting is not none { waiting == still_waiting }
     invariant 0 <= at <= said.size
+    invariant identical(
+      Gist { orders: cues.map(cue => cue.order), waiting }.read_on(said, at),
+      gist(said, carried),
+    )
     invariant if cues.is_empty() and not has_any(vocabulary.idioms, said) {
       every passed in 0..at { not begins_with_any(vocabulary.call_names, said[passed..]) }
     }
@@ -145,6 +207,8 @@ type Heard = order(Order?, Size) | waiting(Name) | nothing
 
 // Reads a name, a call and a fraction.
 fn heard_at(said: [Word], start: Size) -> Heard {
+  proved require start < said.size
+  claim never panics
   claim if result is :order(_, next) {
     start < next <= said.size and has_any(vocabulary.call_names, said)
   }
@@ -165,6 +229,12 @@ fn heard_at(said: [Word], start: Size) -> Heard {
 // In "Head couples trade", the name's last word begins the call. In "Head couples trade by" it
 // needn't.
 fn hides_call(said: [Word], start: Size, after_name: Size) -> Bool {
+  proved require after_name <= said.size
+  claim never panics
+  claim result
+    == (call_at(said, after_name) is none
+      and any at in start + 1..after_name { call_at(said, at) is not none })
+
   for at in start + 1..after_name {
     if call_at(said, at) is not none { return call_at(said, after_name) is none }
   }
@@ -207,13 +277,21 @@ fn Name.due_at(self, said: [Word], start: Size) -> Size {
   skip_links(said, start)
 }
 
-// The "do" in "Boys do a U-turn back" is a link, but not the one in "Boys do-si-do".
 fn skip_links(said: [Word], start: Size) -> Size {
+  claim min(start, said.size) <= result <= said.size
+  claim every at in start..result { is_link(said, at) }
+  claim result == said.size or not is_link(said, result)
+
   for at in start..said.size {
-    if not vocabulary.links.has(said[at].text) or call_at(said, at) is not none { return at }
+    if not is_link(said, at) { return at }
   }
 
   said.size
+}
+
+// The "do" in "Boys do a U-turn back" is a link, but not the one in "Boys do-si-do".
+fn is_link(said: [Word], at: Size) -> Bool {
+  vocabulary.links.has(said[at].text) and call_at(said, at) is none
 }
 
 // "All" opens too many other clauses, such as "All around the barn". The "and" inside "heads and
@@ -228,13 +306,19 @@ fn opens_clause(said: [Word], at: Size) -> Bool {
 // sentence ends or someone else is named.
 fn skip_chatter(said: [Word], start: Size) -> Size {
   claim if is_chatter(said) and (every word in said { word.text != "." }) { result == said.size }
+  claim min(start, said.size) <= result <= said.size
+  claim every at in start..result { not ends_wait(said, at) }
+  claim result == said.size or ends_wait(said, result)
 
   for at in start..said.size {
-    is_over = said[at].text == "."
-    if is_over or call_at(said, at) is not none or names_others(said, at) { return at }
+    if ends_wait(said, at) { return at }
   }
 
   said.size
+}
+
+fn ends_wait(said: [Word], at: Size) -> Bool {
+  said[at].text == "." or call_at(said, at) is not none or names_others(said, at)
 }
 
 // The "all" in "Heads, y'all pass thru" is still the heads.

@@ -219,3 +219,16 @@ test "each name waits past a comma or past chatter by its kind, and none past a 
     expect read_line("{name} pass thru,").waiting is none
   }
 }
+
+test "everyday chatter is what the claim about plain words is about" {
+  line = split("Heads, hurry along folks, pass thru like cowboys")
+  claim Pair {
+    one: line,
+    other: split("Heads, quick, pass thru like cowboys"),
+    before: 2,
+    after: 5,
+  }.differs_plainly()
+
+  claim Pair { one: line, other: line[..8], before: 8, after: 0 }.differs_plainly()
+  claim not Pair { one: line, other: line[..7], before: 7, after: 0 }.differs_plainly()
+}

@@ -1,0 +1,315 @@
+// Follows the reader through two lines at once, a function at a time.
+part of reader
+
+// Whether `i` in one line is the same place as `j` in the other.
+spec fn Pair.aligns(self, i: Int, j: Int) -> Bool {
+  (i == j and 0 <= i <= @before)
+    or (@one.size - i == @other.size - j and 0 <= @one.size - i <= @after)
+}
+
+spec fn Pair.shared_from(self, i: Int) -> Int {
+  if i <= @before { @before - i } else { @one.size - i }
+}
+
+proof fn same_phrase<T: Copy>(known: [pattern.Phrase<T>], pair: Pair, i: Int, j: Int) {
+  require pair.differs_plainly() and pair.aligns(i, j)
+  require every text: Text {
+    if is_plain(text) { not uses(known, text) }
+  }
+
+  claim identical(longest(known, pair.one[i..]), longest(known, pair.other[j..]))
+  claim if longest(known, pair.one[i..]) is some((_, size)) { 0 < size <= pair.shared_from(i) }
+
+  longest_stops(known, pair.one[i..], pair.other[j..], pair.shared_from(i))
+}
+
+proof fn same_call(pair: Pair, i: Size, j: Size) {
+  require pair.differs_plainly() and pair.aligns(i, j)
+  claim match (call_at(pair.one, i), call_at(pair.other, j)) {
+    (some((order, next)), some((other_order, other_next))) =>
+      order == other_order and pair.aligns(next, other_next)
+    (none, none) => true
+    else => false
+  }
+
+  same_phrase(vocabulary.call_names, pair, i, j)
+  (_, size) = longest(vocabulary.call_names, pair.one[i..]) else return
+  same_phrase(vocabulary.call_names, pair, i + size, j + size)
+  same_phrase(vocabulary.idioms, pair, i + size, j + size)
+  same_phrase(vocabulary.hands, pair, i + size, j + size)
+  same_phrase(vocabulary.fractions, pair, i + size, j + size)
+}
+
+// No name that begins at `from` gets past a plain word.
+proof fn stops_at_plain(said: [Word], from: Int, at: Int) {
+  require said.size <= Size.max_items() and 0 <= from <= at < said.size and is_plain(said[at].text)
+  claim if longest(vocabulary.dancer_names, said[from..]) is some((_, size)) {
+    0 < size <= at - from
+  }
+
+  longest_stops(vocabulary.dancer_names, said[from..], said[from..], at - from)
+}
+
+proof fn plain_begins_nothing(said: [Word], at: Size) {
+  require said.size <= Size.max_items() and at < said.size and is_plain(said[at].text)
+  claim longest(vocabulary.idioms, said[at..]) is none
+  claim call_at(said, at) is none and name_size(said, at) == 0 and not names_others(said, at)
+  claim heard_at(said, at) is :nothing
+
+  longest_stops(vocabulary.idioms, said[at..], said[at..], 0)
+  longest_stops(vocabulary.call_names, said[at..], said[at..], 0)
+  longest_stops(vocabulary.dancer_names, said[at..], said[at..], 0)
+  longest_stops(vocabulary.ladies_names, said[at..], said[at..], 0)
+}
+
+spec fn Pair.has_word_at(self, i: Int, j: Int) -> Bool { @aligns(i, j) and @shared_from(i) > 0 }
+
+proof fn same_word(pair: Pair, i: Int, j: Int) {
+  require pair.differs_plainly() and pair.has_word_at(i, j)
+  claim pair.one[i].text == pair.other[j].text and (i == 0) == (j == 0)
+  claim i == 0
+    or pair.has_word_at(i - 1, j - 1)
+    or (is_plain(pair.one[i - 1].text) and is_plain(pair.other[j - 1].text))
+}
+
+proof fn same_name_size(pair: Pair, i: Size, j: Size) {
+  require pair.differs_plainly() and pair.has_word_at(i, j)
+  claim name_size(pair.one, i) == name_size(pair.other, j)
+  claim names_others(pair.one, i) == names_others(pair.other, j)
+
+  same_word(pair, i, j)
+  same_phrase(vocabulary.dancer_names, pair, i, j)
+  same_phrase(vocabulary.idioms, pair, i, j)
+  if pair.has_word_at(i - 1, j - 1) {
+    same_phrase(vocabulary.idioms, pair, i - 1, j - 1)
+  } else if i > 0 {
+    plain_begins_nothing(pair.one, i - 1)
+    plain_begins_nothing(pair.other, j - 1)
+  }
+}
+
+proof fn same_opening(pair: Pair, i: Size, j: Size) {
+  require pair.differs_plainly() and pair.has_word_at(i, j)
+  claim opens_clause(pair.one, i) == opens_clause(pair.other, j)
+
+  same_word(pair, i, j)
+  if not pair.has_word_at(i - 1, j - 1) {
+    if i >= 2 { stops_at_plain(pair.one, i - 2, i - 1) }
+    if j >= 2 { stops_at_plain(pair.other, j - 2, j - 1) }
+    return
+  }
+
+  same_word(pair, i - 1, j - 1)
+  if pair.has_word_at(i - 2, j - 2) {
+    same_word(pair, i - 2, j - 2)
+    same_name_size(pair, i - 2, j - 2)
+  } else if i >= 2 {
+    plain_begins_nothing(pair.one, i - 2)
+    plain_begins_nothing(pair.other, j - 2)
+  }
+}
+
+proof fn same_name(pair: Pair, i: Size, j: Size) {
+  require pair.differs_plainly() and pair.has_word_at(i, j)
+  claim match (name_at(pair.one, i), name_at(pair.other, j)) {
+    (some((name, next)), some((other_name, other_next))) =>
+      name == other_name and next - i == other_next - j and next - i <= pair.shared_from(i)
+    (none, none) => true
+    else => false
+  }
+
+  same_opening(pair, i, j)
+  same_phrase(vocabulary.dancer_names, pair, i, j)
+  same_phrase(vocabulary.ladies_names, pair, i, j)
+  (_, size) = longest(vocabulary.ladies_names, pair.one[i..]) else return
+  measure_stops(
+    vocabulary.ladies_chain,
+    pair.one[i + size..],
+    pair.other[j + size..],
+    pair.shared_from(i + size),
+  )
+}
+
+proof fn same_skip_links(pair: Pair, i: Size, j: Size) {
+  require pair.differs_plainly() and pair.aligns(i, j)
+  claim pair.aligns(skip_links(pair.one, i), skip_links(pair.other, j))
+  decreases pair.one.size - i
+
+  if not pair.has_word_at(i, j) { return }
+  same_word(pair, i, j)
+  same_call(pair, i, j)
+  same_skip_links(pair, i + 1, j + 1)
+}
+
+proof fn same_skip_chatter(pair: Pair, i: Size, j: Size) {
+  require pair.differs_plainly() and pair.aligns(i, j)
+  claim pair.aligns(skip_chatter(pair.one, i), skip_chatter(pair.other, j))
+  decreases pair.one.size - i
+
+  if pair.has_word_at(i, j) {
+    same_word(pair, i, j)
+    same_call(pair, i, j)
+    same_name_size(pair, i, j)
+    same_skip_chatter(pair, i + 1, j + 1)
+  } else if i == pair.before {
+    skips_plain(pair.one, i, pair.one.size - pair.after)
+    skips_plain(pair.other, j, pair.other.size - pair.after)
+    same_skip_chatter(pair, pair.one.size - pair.after, pair.other.size - pair.after)
+  }
+}
+
+proof fn skips_plain(said: [Word], from: Size, to: Size) {
+  require from <= to <= said.size <= Size.max_items()
+  require every at in from..to { is_plain(said[at].text) }
+  claim skip_chatter(said, from) == skip_chatter(said, to)
+  decreases to - from
+
+  if from == to { return }
+  plain_begins_nothing(said, from)
+  skips_plain(said, from + 1, to)
+}
+
+// Chatter at the very end can change whether a name is left waiting, but never an order.
+spec fn Pair.hears_alike(self, one: Heard, other: Heard) -> Bool {
+  match (one, other) {
+    (:order(order, next), :order(other_order, other_next)) =>
+      order == other_order and @aligns(next, other_next)
+    (:order(_, _), _) | (_, :order(_, _)) => false
+    else => @after == 0 or one == other
+  }
+}
+
+proof fn same_listening(pair: Pair, name: Name, i: Size, j: Size) {
+  require pair.differs_plainly() and pair.aligns(i, j)
+  claim pair.hears_alike(name.listen(pair.one, i), name.listen(pair.other, j))
+
+  same_skip_links(pair, i, j)
+  same_skip_chatter(pair, i, j)
+  if pair.has_word_at(i, j) {
+    same_word(pair, i, j)
+    same_skip_chatter(pair, i + 1, j + 1)
+  }
+
+  same_call(pair, name.due_at(pair.one, i), name.due_at(pair.other, j))
+}
+
+proof fn same_hiding(pair: Pair, i: Size, j: Size, size: Size) {
+  require pair.differs_plainly() and pair.aligns(i, j) and size <= pair.shared_from(i)
+  claim hides_call(pair.one, i, i + size) == hides_call(pair.other, j, j + size)
+
+  same_call(pair, i + size, j + size)
+  if size > 0 {
+    same_call(pair, i + 1, j + 1)
+    same_hiding(pair, i + 1, j + 1, size - 1)
+  }
+}
+
+proof fn same_hearing(pair: Pair, i: Size, j: Size) {
+  require pair.differs_plainly() and pair.has_word_at(i, j)
+  claim pair.hears_alike(heard_at(pair.one, i), heard_at(pair.other, j))
+
+  same_call(pair, i, j)
+  same_name(pair, i, j)
+  (name, next) = name_at(pair.one, i) else return
+  same_hiding(pair, i, j, next - i)
+  same_listening(pair, name, next, next - i + j)
+}
+
+// What has been read so far, without the places where it was said.
+spec data Gist { orders: [Order?] = [], waiting: Name? = none }
+
+// `read_words` as a recursion, so that two readings can be compared by induction.
+spec fn gist(said: [Word], carried: Name?) -> Gist {
+  require said.size <= Size.max_items()
+
+  heard = heard_first(said, carried)
+  Gist {}.adding(heard).read_on(said, heard.next_or(0))
+}
+
+spec fn heard_first(said: [Word], carried: Name?) -> Heard {
+  require said.size <= Size.max_items()
+
+  if carried is some(name) { name.listen(said, 0) } else { :nothing }
+}
+
+spec fn Gist.read_on(self, said: [Word], at: Int) -> Gist {
+  require said.size <= Size.max_items() and 0 <= at
+  decreases said.size - at
+
+  if at >= said.size { return self }
+  if longest(vocabulary.idioms, said[at..]) is some((_, size)) { return @read_on(said, at + size) }
+  heard = heard_at(said, at)
+  @adding(heard).read_on(said, heard.next_or(at + 1))
+}
+
+spec fn Gist.adding(self, heard: Heard) -> Gist {
+  match heard {
+    :order(order, _) => Gist { orders: @orders + [order], waiting: none }
+    :waiting(name) if @waiting is none => Gist { orders: @orders, waiting: name }
+    else => self
+  }
+}
+
+spec fn Heard.next_or(self, otherwise: Int) -> Int {
+  if self is :order(_, next) { next } else { otherwise }
+}
+
+spec fn Pair.reads_alike(self, one: Gist, other: Gist) -> Bool {
+  one.orders == other.orders and (@after == 0 or one.waiting == other.waiting)
+}
+
+proof fn reads_past_plain(so_far: Gist, said: [Word], from: Size, to: Size) {
+  require from <= to <= said.size <= Size.max_items()
+  require every at in from..to { is_plain(said[at].text) }
+  claim identical(so_far.read_on(said, from), so_far.read_on(said, to))
+  decreases to - from
+
+  if from == to { return }
+  plain_begins_nothing(said, from)
+  reads_past_plain(so_far, said, from + 1, to)
+}
+
+proof fn same_rest(pair: Pair, i: Size, j: Size, one: Gist, other: Gist) {
+  require pair.differs_plainly() and pair.aligns(i, j) and pair.reads_alike(one, other)
+  claim pair.reads_alike(one.read_on(pair.one, i), other.read_on(pair.other, j))
+  decreases pair.one.size - i
+
+  if i == pair.one.size { return }
+  if i == pair.before {
+    reads_past_plain(one, pair.one, i, pair.one.size - pair.after)
+    reads_past_plain(other, pair.other, j, pair.other.size - pair.after)
+    same_rest(pair, pair.one.size - pair.after, pair.other.size - pair.after, one, other)
+    return
+  }
+
+  same_phrase(vocabulary.idioms, pair, i, j)
+  if longest(vocabulary.idioms, pair.one[i..]) is some((_, size)) {
+    same_rest(pair, i + size, j + size, one, other)
+    return
+  }
+
+  same_hearing(pair, i, j)
+  (heard, other_heard) = (heard_at(pair.one, i), heard_at(pair.other, j))
+  same_rest(
+    pair,
+    heard.next_or(i + 1),
+    other_heard.next_or(j + 1),
+    one.adding(heard),
+    other.adding(other_heard),
+  )
+}
+
+proof fn same_gist(pair: Pair, carried: Name?) {
+  require pair.differs_plainly()
+  claim pair.reads_alike(gist(pair.one, carried), gist(pair.other, carried))
+
+  if carried is some(name) { same_listening(pair, name, 0, 0) }
+  (heard, other_heard) = (heard_first(pair.one, carried), heard_first(pair.other, carried))
+  same_rest(
+    pair,
+    heard.next_or(0),
+    other_heard.next_or(0),
+    Gist {}.adding(heard),
+    Gist {}.adding(other_heard),
+  )
+}
