@@ -1,5 +1,6 @@
 import ../dance/calls { Call, Quarters, Who }
-import ./pattern { begins_with_any, has_any, longest, longest_stops, means, measure_stops, uses }
+import ./pattern { begins_with_any, has_any, longest, longest_stops, measure_stops, uses }
+import ./talk { calls_for, has_name, is_chatter, is_filler, is_plain }
 import ./vocabulary
 import ./words { Word, split }
 
@@ -17,63 +18,6 @@ pub type Name { pub readonly who: Who?, is_addressed: Bool = false, is_just_said
 
 // A line that ends in a comma can leave a name `waiting` for a call on the next line.
 pub data Reading { cues: List<Cue>, waiting: Name? }
-
-// Whether a line has no call's name anywhere in it.
-pub spec fn is_filler(line: Str) -> Bool { not has_any(vocabulary.call_names, split(line)) }
-
-// Whether these words have neither a call nor a name in them.
-pub spec fn is_chatter(said: [Word]) -> Bool {
-  not has_any(vocabulary.call_names, said) and every who: Who? { not has_name(said, who) }
-}
-
-// Whether these words name those dancers anywhere.
-pub spec fn has_name(said: [Word], who: Who?) -> Bool {
-  any at in 0..said.size { begins_with_name(said[at..], who) }
-}
-
-spec fn begins_with_name(said: [Word], who: Who?) -> Bool {
-  any size in 1..=said.size {
-    means(vocabulary.dancer_names, said, size, who)
-      or (who is some(ladies)
-        and means(vocabulary.ladies_names, said, size, ladies)
-        and any more in 1..=said.size - size {
-          vocabulary.ladies_chain.is_said(said[size..], more)
-        })
-  }
-}
-
-// Whether the words begin with this order's call, and then with its fraction if it has one.
-spec fn begins_with_order(said: [Word], call: Call, quarters: Quarters) -> Bool {
-  any size in 1..=said.size {
-    means(vocabulary.call_names, said, size, some(call))
-      and (quarters == 4 or begins_with_amount(said[size..], quarters))
-  }
-}
-
-spec fn begins_with_amount(said: [Word], quarters: Quarters) -> Bool {
-  any size in 1..=said.size {
-    means(vocabulary.fractions, said, size, quarters)
-      or means(vocabulary.hands, said, size, some(quarters))
-  }
-}
-
-spec fn calls_for(said: [Word], call: Call, quarters: Quarters) -> Bool {
-  any at in 0..said.size { begins_with_order(said[at..], call, quarters) }
-}
-
-// Whether a word is nowhere in the vocabulary, as "hurry" and "barn" aren't.
-pub spec fn is_plain(text: Text) -> Bool {
-  not uses(vocabulary.call_names, text)
-    and not uses(vocabulary.dancer_names, text)
-    and not uses(vocabulary.ladies_names, text)
-    and not vocabulary.ladies_chain.has_word(text)
-    and not uses(vocabulary.fractions, text)
-    and not uses(vocabulary.hands, text)
-    and not uses(vocabulary.idioms, text)
-    and not vocabulary.links.has(text)
-    and not vocabulary.lead_ins.has(text)
-    and text is not ("," | "." | "all" | "the" | "you")
-}
 
 // `carried` is the name that the line above left waiting.
 pub fn read_line(line: Str, carried: Name? = none) -> Reading {

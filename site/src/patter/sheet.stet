@@ -2,8 +2,9 @@
 import ../dance/formation { Formation, home }
 import ../dance/obstacles { Obstacle }
 import ../dance/perform { Performance, perform }
-import ./reader { Cue, Name, has_name, is_chatter, is_filler, read_line }
+import ./reader { Cue, Name, read_line }
 import ./standing { Standing, start }
+import ./talk { has_name, is_chatter, is_filler }
 import ./words { split }
 
 // A call is `unreached` if one before it was refused.

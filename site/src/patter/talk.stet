@@ -1,0 +1,63 @@
+// What the claims mean by filler, a name and a call. None of this uses the matcher or the reader.
+import ../dance/calls { Call, Quarters, Who }
+import ./pattern { has_any, means, uses }
+import ./vocabulary
+import ./words { Word, split }
+
+// Whether a line has no call's name anywhere in it.
+pub spec fn is_filler(line: Str) -> Bool { not has_any(vocabulary.call_names, split(line)) }
+
+// Whether these words have neither a call nor a name in them.
+pub spec fn is_chatter(said: [Word]) -> Bool {
+  not has_any(vocabulary.call_names, said) and every who: Who? { not has_name(said, who) }
+}
+
+// Whether these words name those dancers anywhere.
+pub spec fn has_name(said: [Word], who: Who?) -> Bool {
+  any at in 0..said.size { begins_with_name(said[at..], who) }
+}
+
+spec fn begins_with_name(said: [Word], who: Who?) -> Bool {
+  any size in 1..=said.size {
+    means(vocabulary.dancer_names, said, size, who)
+      or (who is some(ladies)
+        and means(vocabulary.ladies_names, said, size, ladies)
+        and any more in 1..=said.size - size {
+          vocabulary.ladies_chain.is_said(said[size..], more)
+        })
+  }
+}
+
+// Whether the words begin with this call, and then with its fraction if it's shortened.
+spec fn begins_with_order(said: [Word], call: Call, quarters: Quarters) -> Bool {
+  any size in 1..=said.size {
+    means(vocabulary.call_names, said, size, some(call))
+      and (quarters == 4 or begins_with_amount(said[size..], quarters))
+  }
+}
+
+spec fn begins_with_amount(said: [Word], quarters: Quarters) -> Bool {
+  any size in 1..=said.size {
+    means(vocabulary.fractions, said, size, quarters)
+      or means(vocabulary.hands, said, size, some(quarters))
+  }
+}
+
+// Whether these words ask for that much of the call anywhere.
+pub spec fn calls_for(said: [Word], call: Call, quarters: Quarters) -> Bool {
+  any at in 0..said.size { begins_with_order(said[at..], call, quarters) }
+}
+
+// Whether a word is nowhere in the vocabulary, as "hurry" and "barn" aren't.
+pub spec fn is_plain(text: Text) -> Bool {
+  not uses(vocabulary.call_names, text)
+    and not uses(vocabulary.dancer_names, text)
+    and not uses(vocabulary.ladies_names, text)
+    and not vocabulary.ladies_chain.has_word(text)
+    and not uses(vocabulary.fractions, text)
+    and not uses(vocabulary.hands, text)
+    and not uses(vocabulary.idioms, text)
+    and not vocabulary.links.has(text)
+    and not vocabulary.lead_ins.has(text)
+    and text is not ("," | "." | "all" | "the" | "you")
+}
