@@ -1,0 +1,102 @@
+// The claims cover swapping one run of plain words for another. These tests put chatter where there
+// was none, and use the vocabulary's own words as chatter.
+import ../dance/calls { Call, Quarters, Who }
+import ./reader { Order, read_line }
+import ./vocabulary { sayings }
+
+const every_call = sayings(vocabulary.call_names)
+
+fn orders(line: Str) -> List<Order?> { read_line(line).cues.map(cue => cue.order) }
+
+test "chatter on either side of any call leaves it as it was" {
+  before = each("", "hurry ", "hurry, ", "hurry! ", "now ", "and ")
+  after = each("", " folks", ", folks", "! folks", " now", " and")
+  for (said, known) in every_call {
+    expect orders("{before}{said}{after}") == [known.map(call => Order { call })]
+  }
+}
+
+// Returns each word that's in any phrase or list, once.
+fn known_words() -> List<Text> {
+  phrases = every_call.map(it => it.0)
+    + sayings(vocabulary.dancer_names).map(it => it.0)
+    + sayings(vocabulary.idioms).map(it => it.0)
+    + sayings(vocabulary.fractions).map(it => it.0)
+    + sayings(vocabulary.hands).map(it => it.0)
+    + vocabulary.links
+    + vocabulary.lead_ins
+  var words = List<Text>()
+  for word in phrases.join(" ").split(' ') {
+    if not words.has(word) { words.push(word) }
+  }
+
+  words.sorted()
+}
+
+fn words_that_change_a_call(line: fn(Str, Str) -> Text) -> Text {
+  known_words()
+    .filter(
+      word => orders(word).is_empty()
+        and Call.all.any(call => orders(line(word, call.title)) != [Order { call }])
+    )
+    .join(" ")
+}
+
+// Each is a name or a fraction, or makes another phrase, as in "circle right and left thru".
+test "only these words change a call that they're next to" {
+  before = """
+    4 all boys center centers centres circle couple couples double ends everybody everyone four
+    gals gents girls grand half head heads insides ladies lead left men outsides partner partners
+    side sides split veer
+    """
+  expect words_that_change_a_call((word, call) => "{word} {call}") == before.replace("\n", " ")
+  expect words_that_change_a_call((word, call) => "{call} {word}")
+    == "1/2 1/4 2 3 3/4 5 6 corner corners five half halfway partner partners six three two ¼ ½ ¾"
+}
+
+test "across a comma, the only word that changes a call is a name before it" {
+  expect words_that_change_a_call((word, call) => "{word}, {call}")
+    == "centers centres everybody everyone heads insides sides"
+  expect words_that_change_a_call((word, call) => "{call}, {word}") == ""
+}
+
+// No run of these is a call, a name or a fraction, though many are part of one.
+const asides: List<Text> = [
+  "hurry", "yee-haw", "don’t", "ñandú", "77", "barn", "the", "and", "now", "you", "with", "come",
+  "fall", "ring", "old", "down", ",",
+]
+
+type Aside = List<u8> where it.size <= 40
+
+fn aside(picks: [u8]) -> Text { picks.map(pick => asides[pick % asides.size]).join(" ") }
+
+type Addressed = nobody | heads | sides | centers | everybody
+
+data Sentence {
+  to: Addressed,
+  between: Aside,
+  spelling: u16,
+  call: Call,
+  quarters: Quarters,
+  after: Aside,
+}
+
+test "a line is read as it was meant, whatever chatter is around its calls" (
+  sentences: List<Sentence>,
+) {
+  var line = "", meant = List<Order?>()
+  for it in sentences {
+    spellings = every_call.filter(saying => saying.1 == it.call)
+    call = spellings[it.spelling % spellings.size].0
+    who = Who.from_name(it.to.name)
+    fraction = ["1/4", "halfway", "three quarters", ""][it.quarters - 1]
+    line.add("{who?.name else ""} {aside(it.between)} {call} {fraction} {aside(it.after)}. ")
+
+    // "Sides trade" is a call of its own, which the page can't follow.
+    is_trade =
+      it.to is :heads | :sides | :centers and it.between.is_empty() and it.call == :trade_by
+    meant.push(if is_trade { none } else { Order { who, call: it.call, quarters: it.quarters } })
+  }
+
+  expect orders(line) == meant
+}
