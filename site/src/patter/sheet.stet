@@ -63,6 +63,10 @@ pub fn follow(script: Str) -> List<Line> {
   claim result.size == script.parts('\n').size
   claim every i in 0..result.size { result[i].text == script.parts('\n')[i] }
 
+  claim every i in 0..result.size {
+    result[i].follows(standing_after(result[..i]), waiting_after(result[..i]))
+  }
+
   // A line of filler leaves everyone where they were.
   claim every i in 0..result.size {
     if is_filler(result[i].text) { identical(result[i].after, standing_after(result[..i])) }
@@ -90,6 +94,10 @@ pub fn follow(script: Str) -> List<Line> {
 
   var lines = List<Line>()
   for text in script.split('\n') {
+    invariant every i in 0..lines.size {
+      lines[i].follows(standing_after(lines[..i]), waiting_after(lines[..i]))
+    }
+
     lines.push(follow_line(text, standing_after(lines), waiting_after(lines)))
   }
 
@@ -107,6 +115,28 @@ pub spec fn Line.is_unreached(self) -> Bool {
   every entry in @entries { entry.outcome is :unreached }
 }
 
+// What a line's words may do, given how the line above it ended.
+spec fn Line.follows(self, before: Standing?, carried: Name?) -> Bool {
+  opaque
+
+  (not is_filler(@text) or identical(@after, before))
+    and @waits_fairly(carried)
+    and answers(@entries, read_line(@text, carried: carried).cues)
+}
+
+spec fn answers(entries: [Entry], cues: [Cue]) -> Bool {
+  entries.size == cues.size and every i in 0..cues.size { obeys(entries[i].outcome, cues[i]) }
+}
+
+// Whatever is danced is what was ordered. Boys or girls who are named may bring their partners.
+spec fn obeys(outcome: Outcome, cue: Cue) -> Bool {
+  :danced(done) = outcome else return true
+  order = cue.order else return false
+  done.step.call == order.call
+    and done.step.quarters == order.quarters
+    and (order.who is none | some(:boys | :girls) or order.who == done.step.who)
+}
+
 spec fn Line.waits_fairly(self, carried: Name?) -> Bool {
   name = @waiting else return true
   split(@text).last()?.text == ","
@@ -116,10 +146,9 @@ spec fn Line.waits_fairly(self, carried: Name?) -> Bool {
 
 fn follow_line(text: Str, before: Standing?, carried: Name?) -> Line {
   claim result.text == text
-  claim if is_filler(text) { identical(result.after, before) }
   claim (result.after is none) == (before is none or result.has_refusal())
   claim if before is none { result.is_unreached() }
-  claim result.waits_fairly(carried)
+  claim result.follows(before, carried)
 
   reading = read_line(text, carried: carried)
   var now = before, entries = List<Entry>()
@@ -137,6 +166,7 @@ fn follow_line(text: Str, before: Standing?, carried: Name?) -> Line {
 
 fn attempt(now: Standing, cue: Cue) -> Outcome {
   claim result is not :unreached
+  claim obeys(result, cue)
 
   order = cue.order else return :refused(:unknown_call)
   :danced(perform(now.formation, now.step_for(order)) catch obstacle { return :refused(obstacle) })
