@@ -25,6 +25,8 @@ pub fn Shelf.find(self, id: Int) -> Script {
 
 // Returns the new script's id.
 pub fn Shelf.add(edit self, title: Str, patter: Str) -> Int {
+  claim @scripts == old @scripts + [Script { id: result, title, patter }]
+
   @scripts.push(Script { id: @next_id, title, patter })
   @next_id += 1
   @next_id - 1
@@ -32,6 +34,9 @@ pub fn Shelf.add(edit self, title: Str, patter: Str) -> Int {
 
 // A script that another tab has just deleted is put back, so that these words aren't lost.
 pub fn Shelf.save(edit self, script: Script) {
+  claim @find(script.id) == script
+  claim every other in old @scripts { other.id == script.id or @scripts.has(other) }
+
   match @scripts.find_where(other => other.id == script.id) {
     some(index) => @scripts[index] = script
     none => @scripts.push(script)
@@ -39,6 +44,8 @@ pub fn Shelf.save(edit self, script: Script) {
 }
 
 pub fn Shelf.remove(edit self, id: Int) {
+  claim every script in old @scripts { @scripts.has(script) == (script.id != id) }
+
   if @scripts.all(script => script.id == id) { _ = @add("", "") }
   @scripts.retain(script => script.id != id)
 }
