@@ -179,3 +179,37 @@ test "swing corner is a call" {
   expect drawn("Heads square thru, swing corner, promenade")
     == ["G2v B3v / B4> G1< / G3> B2< / B1^ G4^"]
 }
+
+test "the heads are those in the head positions of a square, and elsewhere couples 1 and 3" {
+  expect drawn("Circle left a quarter, heads U-turn back")
+    == ["G4^ B4^ / B1> G3< / G1> B3< / B2v G2v"]
+  expect drawn("Heads lead right, circle to a line, heads U-turn back")
+    == ["B3< G2< / G3< B2< / B4> G1> / G4> B1>"]
+}
+
+test "the centers of lines keep working, though they face out" {
+  expect dancers("Heads lead right, circle to a line, centers pass thru, partner trade")[2..]
+    == [:centers, :centers]
+}
+
+test "boys or girls bring their partners to each call that takes two" {
+  call = each(
+    "swing your partner",
+    "swing your corner",
+    "allemande left",
+    "dosado your partner",
+    "dosado your corner",
+    "rollaway",
+  )
+  expect dancers("{each("Boys", "Girls")} {call}") == [:everybody]
+}
+
+test "a promenade of a quarter or three quarters is refused" {
+  script = "Promenade {each("a quarter", "three quarters")}"
+  expect underlined(script) == [(script, :odd_amount)]
+}
+
+test "a promenade goes round again if home is less than a quarter away" {
+  expect beats("Heads lead right, circle to a line\nPromenade")[1] == 14
+  expect beats("Circle left a quarter, sides lead right, circle to a line\nPromenade")[1] == 18
+}

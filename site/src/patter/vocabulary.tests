@@ -43,3 +43,65 @@ test "only these pairs of words move anyone" {
     """
   expect calls_of_size(2, true) == pairs.replace("\n", " ")
 }
+
+// Returns those of the phrases, which are parted by semicolons, that don't have this meaning.
+fn not_meaning<T: Copy + Equal>(known: [Phrase<T>], meaning: T, said: Str) -> List<Text> {
+  all = said.split(';').list().map(text => Text(text))
+  all.filter(text => longest(known, split(text)) != some((meaning, split(text).size)))
+}
+
+test "a call's other names mean that call" {
+  (call, said) = each<(Call, Str)>(
+    (:circle_left, "circle up eight to the left; circle four left"),
+    (:circle_right, "circle up eight to the right"),
+    (:forward_and_back, "forward eight and you fall right back; up to the middle and come on back"),
+    (:dosado_corner, "dosido with the corner; dos a dos your corners"),
+    (:dosado_partner, "dosido your own; do sa do that partner; dosado partners; do si do partner"),
+    (:pass_thru, "pass right on through"),
+    (:rollaway, "rollaway with a half sashay; whirl away to a half sashay; half sashay"),
+    (:lead_right, "lead on out to the right"),
+    (:circle_to_a_line, "circle up four to a line; circle left and make a line"),
+    (:swing_partner, "swing that gal; swing your honey; swing partners"),
+    (:allemande_left, "alamand left; left allemande"),
+    (:right_and_left_grand, "right left grand; grand old right and left; weave that ring"),
+    (:promenade, "promenade home; promenade outside; promenade the outside ring"),
+  )
+  expect not_meaning(call_names, some(call), said) == []
+}
+
+test "these calls stop the dancers" {
+  said = """
+    double pass thru; left square thru; half square thru; split square thru; swing thru; slide thru;
+    turn thru; eight chain four; pass the ocean; pass to the center; wheel and deal; wheel around;
+    ferris wheel; flutter wheel; reverse flutterwheel; box the gnat; grand square; spin the top;
+    tag the line; scoot back; cast off; do paso; chain down the line; touch a quarter; sweep 1/4;
+    veer left; lead to the left; right hand star; single file promenade; promenade wrong way;
+    boys run; girls trade; ends fold; couples hinge
+    """
+  expect not_meaning(call_names, none, said) == []
+}
+
+test "each name means its own dancers" {
+  (who, said) = each<(Who?, Str)>(
+    (:everybody, "everyone; all four couples; all; all eight; boys and girls; heads and sides"),
+    (:heads, "heads; head two couples; couples one and three; first and third"),
+    (:sides, "sides; side couples; two and four; second and fourth couples"),
+    (:centers, "centres; insides; center four"),
+    (:ends, "ends; outsides"),
+    (:boys, "boys; gents; men"),
+    (:girls, "girls; gals; ladies"),
+    (none, "side gents; third old couple; couple number 2"),
+  )
+  expect not_meaning(dancer_names, who, said) == []
+}
+
+test "each fraction and each count of hands means its own number" {
+  expect not_meaning(fractions, 1, "just a quarter; 1/4; ¼; , one quarter round") == []
+  expect not_meaning(fractions, 2, "half way; 1/2; ½; , halfway around; , go half") == []
+  expect not_meaning(fractions, 3, "three fourths; 3/4; ¾; , go three quarters round") == []
+  expect not_meaning(hands, 1, "one hand") == []
+  expect not_meaning(hands, 2, "two; 2 hands; , go two hands") == []
+  expect not_meaning(hands, 3, "3; three quarters; , count ’em three hands") == []
+  expect not_meaning(hands, 4, "four hands; , four hands") == []
+  expect not_meaning(hands, none, "five; 6 hands; , count five hands") == []
+}
