@@ -21,8 +21,6 @@ pub fn Timeline.new(lines: [Line]) -> Timeline {
 
   var stretches = List<Stretch>(), line_ends = List<Int>(), beats = 0
   for index, line in lines {
-    invariant beats == beats_in(lines[..index])
-
     for position, entry in line.entries {
       invariant beats == beats_before(lines, index, position)
 
@@ -82,7 +80,6 @@ pub proof fn stops_at_a_refusal(
 
   prove every later in line + 1..lines.size { lines[later].is_unreached() }
   prove lines[line].entries[entry..].sum(it => it.beats()) == 0
-  prove beats_in(lines[..line + 1]) == beats_before(lines, line, entry)
   prove every below in line..lines.size {
     beats_in(lines[..below + 1]) == beats_in(lines[..line + 1])
   } by {

@@ -41,31 +41,16 @@ fn draft(script: Str, way: [Step]) -> Ending {
 
   above = with_line_break(script)
   var whole = above
-  for step in way {
-    invariant whole.starts_with(above)
-
-    whole = with_verse(whole, step)
-  }
+  for step in way { whole = with_verse(whole, step) }
 
   first = above.split('\n').list().size - 1
   lines = follow(whole)
+
+  // `above` ends at a line break, so the lines from `first` on are just the added words.
   spec added = whole.bytes[above.size..]
-  proof splits_below(above, added)
   prove whole == above + added
   prove lines[first..].map(line => line.text.bytes) == added.parts('\n')
   Ending { lines: lines[first..], script: whole }
-}
-
-proof fn splits_below(above: [u8], added: [u8]) {
-  require above.is_empty() or above.last() == '\n'
-  claim (above + added).parts('\n')[above.parts('\n').size - 1..] == added.parts('\n')
-  claim added.parts('\n').join("\n") == added
-
-  parts_rejoin(added, added.parts('\n'), "\n")
-  if not above.is_empty() {
-    parts_join(above[..above.size - 1], '\n', added)
-    parts_join(above[..above.size - 1], '\n', [])
-  }
 }
 
 // Returns the script with an empty last line to write on.

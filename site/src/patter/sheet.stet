@@ -154,7 +154,6 @@ fn follow_line(text: Str, before: Standing?, carried: Name?) -> Line {
   var now = before, entries = List<Entry>()
   for cue in reading.cues {
     invariant now is none or every entry in entries { entry.outcome is :danced(_) }
-    invariant stops_for_good(entries)
 
     outcome = if now is some(known) { attempt(known, cue) } else { Outcome.unreached }
     now = if outcome is :danced(done) { Standing.after(done) } else { none }

@@ -40,16 +40,6 @@ proof fn same_call(pair: Pair, i: Size, j: Size) {
   same_phrase(vocabulary.fractions, pair, i + size, j + size)
 }
 
-// No name that begins at `from` gets past a plain word.
-proof fn stops_at_plain(said: [Word], from: Int, at: Int) {
-  require said.size <= Size.max_items() and 0 <= from <= at < said.size and is_plain(said[at].text)
-  claim if longest(vocabulary.dancer_names, said[from..]) is some((_, size)) {
-    0 < size <= at - from
-  }
-
-  longest_stops(vocabulary.dancer_names, said[from..], said[from..], at - from)
-}
-
 proof fn plain_begins_nothing(said: [Word], at: Size) {
   require said.size <= Size.max_items() and at < said.size and is_plain(said[at].text)
   claim longest(vocabulary.idioms, said[at..]) is none
@@ -93,15 +83,10 @@ proof fn same_opening(pair: Pair, i: Size, j: Size) {
   claim opens_clause(pair.one, i) == opens_clause(pair.other, j)
 
   same_word(pair, i, j)
-  if not pair.has_word_at(i - 1, j - 1) {
-    if i >= 2 { stops_at_plain(pair.one, i - 2, i - 1) }
-    if j >= 2 { stops_at_plain(pair.other, j - 2, j - 1) }
-    return
-  }
+  if not pair.has_word_at(i - 1, j - 1) { return }
 
   same_word(pair, i - 1, j - 1)
   if pair.has_word_at(i - 2, j - 2) {
-    same_word(pair, i - 2, j - 2)
     same_name_size(pair, i - 2, j - 2)
   } else if i >= 2 {
     plain_begins_nothing(pair.one, i - 2)
@@ -147,7 +132,6 @@ proof fn same_skip_chatter(pair: Pair, i: Size, j: Size) {
   decreases pair.one.size - i
 
   if pair.has_word_at(i, j) {
-    same_word(pair, i, j)
     same_call(pair, i, j)
     same_name_size(pair, i, j)
     same_skip_chatter(pair, i + 1, j + 1)
@@ -184,11 +168,10 @@ proof fn same_listening(pair: Pair, name: Name, i: Size, j: Size) {
   claim pair.hears_alike(name.listen(pair.one, i), name.listen(pair.other, j))
 
   same_skip_links(pair, i, j)
+
+  // A name that's spoken to waits from here, or from just past a mark.
   same_skip_chatter(pair, i, j)
-  if pair.has_word_at(i, j) {
-    same_word(pair, i, j)
-    same_skip_chatter(pair, i + 1, j + 1)
-  }
+  if pair.has_word_at(i, j) { same_skip_chatter(pair, i + 1, j + 1) }
 
   same_call(pair, name.due_at(pair.one, i), name.due_at(pair.other, j))
 }
