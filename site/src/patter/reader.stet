@@ -22,6 +22,9 @@ pub data Reading { cues: List<Cue>, waiting: Name? }
 // `carried` is the name that the line above left waiting.
 pub fn read_line(line: Str, carried: Name? = none) -> Reading {
   claim if is_filler(line) { result.cues.is_empty() }
+  claim every cue in result.cues {
+    if cue.order is some(order) { calls_for(split(line), order.call, order.quarters) }
+  }
 
   read_words(split(line), carried)
 }

@@ -4,7 +4,7 @@ import ../dance/obstacles { Obstacle }
 import ../dance/perform { Performance, perform }
 import ./reader { Cue, Name, read_line }
 import ./standing { Standing, start }
-import ./talk { has_name, is_chatter, is_filler }
+import ./talk { calls_for, has_name, is_chatter, is_filler }
 import ./words { split }
 
 // A call is `unreached` if one before it was refused.
@@ -120,8 +120,17 @@ spec fn Line.follows(self, before: Standing?, carried: Name?) -> Bool {
   opaque
 
   (not is_filler(@text) or identical(@after, before))
+    and @dances_only_what_it_says()
     and @waits_fairly(carried)
     and answers(@entries, read_line(@text, carried: carried).cues)
+}
+
+spec fn Line.dances_only_what_it_says(self) -> Bool {
+  every entry in @entries {
+    if entry.outcome is :danced(done) {
+      calls_for(split(@text), done.step.call, done.step.quarters)
+    }
+  }
 }
 
 spec fn answers(entries: [Entry], cues: [Cue]) -> Bool {
