@@ -80,3 +80,12 @@ test "a script downloads as plain text" {
   expect tab.downloads().map(file => (file.name, file.text()))
     == [("Tulsa Saturday Night.txt", "Circle left")]
 }
+
+test "a verse that's typed over by accident can be brought back" {
+  tab = open_with("Heads")
+  wait(2s)
+  tab.type("Patter", "Heads square thru, that’s what you do")
+  tab.type("Patter", "n")
+  tab.click("Undo typing")
+  expect tab.value("Patter") == "Heads square thru, that’s what you do"
+}
