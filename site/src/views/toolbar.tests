@@ -89,3 +89,31 @@ test "a verse that's typed over by accident can be brought back" {
   tab.click("Undo typing")
   expect tab.value("Patter") == "Heads square thru, that’s what you do"
 }
+
+// Replaces `cut` letters, which end `back` from the end, with `added` new ones.
+data Keystroke { back: u8, cut: u8, added: u8, is_after_pause: Bool }
+type Keystrokes = List<Keystroke> where it.size <= 12
+
+test "Undo can reach every letter that was ever typed" (keystrokes: Keystrokes) {
+  letters = "abcdefghijklmnopqrstuvwxyz"
+  tab = open_with("")
+  var text = "", used = 0
+  for it in keystrokes {
+    end = text.size - Int(it.back) % (text.size + 1)
+    start = end - Int(it.cut) % (end + 1)
+    text = "{text[..start]}{letters[used..used + it.added % 3]}{text[end..]}"
+    used += it.added % 3
+    if it.is_after_pause { wait(2s) }
+    tab.type("Patter", text)
+  }
+
+  var reached = text
+  while not tab.is_disabled("Undo typing") {
+    tab.click("Undo typing")
+
+    // The last step goes back to the sample, which has nearly every letter.
+    if not tab.is_disabled("Undo typing") { reached.add(tab.value("Patter")) }
+  }
+
+  expect letters[..used].bytes.all(letter => reached.bytes.has(letter))
+}
