@@ -2,6 +2,7 @@
 import storage
 import extra/undo
 import ../motion/timeline { Timeline }
+import ../patter/edits { Edit, can_join }
 import ../patter/sheet { follow }
 import ../patter/shelf { Script, Shelf }
 
@@ -13,7 +14,7 @@ live shelf = storage.slot("scripts", Shelf(), area: :unsent, on.outside_change: 
 // Each tab has its own script open, and a new tab starts with the one that was opened last.
 var open_id = Storage.get(:local, "last-opened")?.to_int() else 0
 var history = undo.History<Text>.new(max_steps: 200)
-var last_typed: Moment? = none
+var last_typed: (Moment, Edit)? = none
 
 pub live all = @shelf.value.scripts
 pub live current = @shelf.value.find(@open_id)
@@ -53,9 +54,11 @@ pub fn write(text: Str) {
 
 pub fn type_in(text: Str) {
   now = Clock.now()
-  is_same_burst = @last_typed is some(last) and now - last <= typing_pause
+  change = Edit.between(@patter, text)
+  is_same_burst =
+    @last_typed is some((then, last)) and now - then <= typing_pause and can_join(last, change)
   if is_same_burst { set_patter(text) } else { write(text) }
-  @last_typed = now
+  @last_typed = (now, change)
 }
 
 pub fn step_back() {

@@ -1,5 +1,6 @@
 // Keeps the caret and the dance floor at the same place in the script.
 import browser
+import ../patter/edits { shared_ending }
 import ../state/playback
 import ../state/script
 
@@ -30,11 +31,5 @@ pub fn redo() {
 
 fn move_to_change(before: Str, after: Str) {
   if before == after { return }
-  var shared = 0
-  while shared < min(before.size, after.size)
-      and before[before.size - 1 - shared] == after[after.size - 1 - shared] {
-    shared += 1
-  }
-
-  move_after(after.first_bytes(after.size - shared))
+  move_after(after.first_bytes(after.size - shared_ending(before, after)))
 }

@@ -19,8 +19,8 @@ test "a new script is kept beside the others, and is still open after a reload" 
 test "a burst of typing is undone at once, and so is an ending" {
   tab = open_with("Heads")
   wait(2s)
-  tab.type("Patter", "Heads square")
-  tab.type("Patter", "Heads square thru")
+  tab.paste("Patter", " square")
+  tab.paste("Patter", " thru")
   tab.click("Find a way home")
   tab.click("Use ending 1")
   tab.click("Undo typing")
@@ -90,24 +90,27 @@ test "a verse that's typed over by accident can be brought back" {
   expect tab.value("Patter") == "Heads square thru, that’s what you do"
 }
 
-// Replaces `cut` letters, which end `back` from the end, with `added` new ones.
-data Keystroke { back: u8, cut: u8, added: u8, is_after_pause: Bool }
-type Keystrokes = List<Keystroke> where it.size <= 12
+type Keystroke = letter | backspace | delete | left | select_all | pause
+type Keystrokes = List<Keystroke> where it.size <= 26
 
 test "Undo can reach every letter that was ever typed" (keystrokes: Keystrokes) {
+  set_time_limit(3m)
   letters = "abcdefghijklmnopqrstuvwxyz"
   tab = open_with("")
-  var text = "", used = 0
-  for it in keystrokes {
-    end = text.size - Int(it.back) % (text.size + 1)
-    start = end - Int(it.cut) % (end + 1)
-    text = "{text[..start]}{letters[used..used + it.added % 3]}{text[end..]}"
-    used += it.added % 3
-    if it.is_after_pause { wait(2s) }
-    tab.type("Patter", text)
+  var used = 0
+  for keystroke in keystrokes {
+    match keystroke {
+      :letter => {
+        tab.press(letters[used..used + 1])
+        used += 1
+      }
+      :backspace | :delete | :left => tab.press(keystroke.name)
+      :select_all => tab.press("ctrl+a")
+      :pause => wait(2s)
+    }
   }
 
-  var reached = text
+  var reached = tab.value("Patter")
   while not tab.is_disabled("Undo typing") {
     tab.click("Undo typing")
 
