@@ -120,3 +120,11 @@ test "Undo can reach every letter that was ever typed" (keystrokes: Keystrokes) 
 
   expect letters[..used].bytes.all(letter => reached.bytes.has(letter))
 }
+
+test "Undo outlasts another tab's work on another script" {
+  first = open_with("Circle left")
+  first.type("Patter", "")
+  open_tab("/").click("New")
+  first.press_in("Patter", "ctrl+z")
+  expect first.value("Patter") == "Circle left"
+}
