@@ -128,3 +128,26 @@ test "Undo outlasts another tab's work on another script" {
   first.press_in("Patter", "ctrl+z")
   expect first.value("Patter") == "Circle left"
 }
+
+type Errand = nothing | rename | write | delete | create
+
+test "Undo is emptied just when the words on the page change some other way" {
+  tab = open_with("Circle left")
+  is_elsewhere = each(false, true)
+  errand = Errand.all[each(0..Errand.all.size)]
+  other = if is_elsewhere { open_tab("/") } else { tab }
+  other.click("Scripts")
+  other.click(each("Tulsa Saturday Night", "The Chicken Plucker"))
+  match errand {
+    :nothing => {}
+    :rename => other.type("Title", "Enid")
+    :write => if is_elsewhere { other.type("Patter", "Dosado") }
+    :delete => {
+      other.click("More")
+      other.click("Delete")
+    }
+    :create => other.click("New")
+  }
+
+  expect tab.is_disabled("Undo typing") == (tab.value("Patter") != "Circle left")
+}
