@@ -9,12 +9,15 @@ import ../patter/shelf { Script, Shelf }
 // Typing with no longer a pause than this is undone all at once.
 const typing_pause = 1s
 
-live shelf = storage.slot("scripts", Shelf(), area: :unsent, on.outside_change: forget_history())
+live shelf = storage.slot("scripts", Shelf(), area: :unsent, on.outside_change: check_history())
 
 // Each tab has its own script open, and a new tab starts with the one that was opened last.
 var open_id = Storage.get(:local, "last-opened")?.to_int() else 0
 var history = undo.History<Text>.new(max_steps: 200)
 var last_typed: (Moment, Edit)? = none
+
+// The script's id and the words that the history leads up to.
+var last_written: (Int, Text)? = none
 
 pub live all = @shelf.value.scripts
 pub live current = @shelf.value.find(@open_id)
@@ -28,7 +31,7 @@ pub live can_redo = @history.can_redo()
 pub fn open(id: Int) {
   @open_id = id
   _ = Storage.set(:local, "last-opened", "{id}")
-  forget_history()
+  check_history()
 }
 
 pub fn create() { open(@shelf.change(it => it.add("", ""))) }
@@ -73,12 +76,15 @@ pub fn step_forward() {
 
 fn set_patter(text: Str) {
   @last_typed = none
+  @last_written = (@current.id, Text(text))
   save(Script { ..@current, patter: text })
 }
 
 fn save(changed: Script) { @shelf.change(it => it.save(changed)) }
 
-fn forget_history() {
+// Undo mustn't write over another script, or over another tab's work.
+fn check_history() {
+  if @last_written == some((@current.id, @patter)) { return }
   @history.clear()
   @last_typed = none
 }

@@ -138,6 +138,7 @@ test "Undo is emptied just when the words on the page change some other way" {
   other = if is_elsewhere { open_tab("/") } else { tab }
   other.click("Scripts")
   other.click(each("Tulsa Saturday Night", "The Chicken Plucker"))
+  has_left = tab.value("Patter") != "Circle left"
   match errand {
     :nothing => {}
     :rename => other.type("Title", "Enid")
@@ -149,5 +150,5 @@ test "Undo is emptied just when the words on the page change some other way" {
     :create => other.click("New")
   }
 
-  expect tab.is_disabled("Undo typing") == (tab.value("Patter") != "Circle left")
+  expect tab.is_disabled("Undo typing") == (has_left or tab.value("Patter") != "Circle left")
 }
