@@ -26,6 +26,7 @@ pub fn Shelf.find(self, id: Int) -> Script {
 // Returns the new script's id.
 pub fn Shelf.add(edit self, title: Str, patter: Str) -> Int {
   claim @scripts == old @scripts + [Script { id: result, title, patter }]
+  claim every other in old @scripts { other.id != result }
 
   @scripts.push(Script { id: @next_id, title, patter })
   @next_id += 1
