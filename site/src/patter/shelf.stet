@@ -28,6 +28,8 @@ pub fn Shelf.add(edit self, title: Str, patter: Str) -> Int {
   claim @scripts == old @scripts + [Script { id: result, title, patter }]
   claim every other in old @scripts { other.id != result }
 
+  // A script that was put back may have come from an earlier shelf.
+  while @scripts.any(script => script.id == @next_id) { @next_id += 1 }
   @scripts.push(Script { id: @next_id, title, patter })
   @next_id += 1
   @next_id - 1
