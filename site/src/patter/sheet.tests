@@ -213,3 +213,13 @@ test "a promenade goes round again if home is less than a quarter away" {
   expect beats("Heads lead right, circle to a line\nPromenade")[1] == 14
   expect beats("Circle left a quarter, sides lead right, circle to a line\nPromenade")[1] == 18
 }
+
+test "a dosado with your partner isn't danced with the corner that you face" {
+  expect underlined("Heads square thru, dosado your partner")
+    == [("dosado your partner", :no_partner)]
+}
+
+test "a dosado can be with a corner who's alongside" {
+  script = "Heads square thru, square thru three\nDosado your corner"
+  expect drawn(script)[1] == drawn(script)[0]
+}
