@@ -1,6 +1,7 @@
 // Each sketch here was worked out by hand, from the call's definition.
 import ./calls { Call }
 import ./formation { home }
+import ./search { ways_to_each_likeness }
 import ./sketch { sketch }
 
 fn all(call: Call) -> Step { Step { call } }
@@ -172,5 +173,21 @@ test "in any dance, only those who are named move, and opposites mirror each oth
 
     expect done.beats > 0
     now = done.after
+  }
+}
+
+// Returns who each dancer goes around, or none if the call is refused.
+fn mates(set: Formation, call: Call) -> List<Dancer?>? {
+  done = perform(set, all(call)) catch _ { return none }
+  expect call is :swing_partner | :swing_corner or done.after == set
+  done.moves.map(move => if move is :turn(_, mate, _) { some(mate) } else { none })
+}
+
+test "in any rows, a dosado finds the partner or corner that a swing does, and goes nowhere" {
+  set_time_limit(5m)
+  for (_, set) in ways_to_each_likeness() {
+    if set.shape == :square { continue }
+    expect mates(set, :dosado_partner) == mates(set, :swing_partner)
+    expect mates(set, :dosado_corner) == mates(set, :swing_corner)
   }
 }
