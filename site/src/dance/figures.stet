@@ -10,10 +10,7 @@ import ./ring
 pub fn part(group: Group, dancer: Dancer, step: Step) -> Move fails Obstacle {
   set = group.formation
   if set.shape == :square and step.who == :everybody {
-    if step.call is :dosado | :dosado_partner | :dosado_corner {
-      return ring.dosado(set, dancer, is_with_corner: step.call == :dosado_corner)
-    }
-
+    if step.call == :dosado { return ring.dosado_partner(set, dancer) }
     if step.call.reach == :across { fail Obstacle.all_four_cross }
   }
 
@@ -21,7 +18,7 @@ pub fn part(group: Group, dancer: Dancer, step: Step) -> Move fails Obstacle {
     :circle_left => ring.circle(group, dancer, step, :left)
     :circle_right => ring.circle(group, dancer, step, :right)
     :forward_and_back => :walk(:forward_and_back)
-    :dosado | :dosado_partner | :dosado_corner => face_to_face(group, dancer, :dosado)
+    :dosado => face_to_face(group, dancer, :dosado)
     :pass_thru => face_to_face(group, dancer, :pass)
     :partner_trade => as_couple(group, dancer, :trade_beau, :trade_belle)
     :u_turn_back => :walk(:turn_back)
@@ -37,6 +34,8 @@ pub fn part(group: Group, dancer: Dancer, step: Step) -> Move fails Obstacle {
     :dive_thru => dive_thru(group, dancer)
     :trade_by => trade_by(group, dancer)
     :four_ladies_chain => ring.four_ladies_chain(group, dancer)
+    :dosado_partner => ring.dosado_partner(set, dancer)
+    :dosado_corner => ring.dosado_corner(set, dancer)
     :swing_partner => ring.swing_partner(set, dancer, step)
     :swing_corner => ring.swing_corner(set, dancer)
     :allemande_left => ring.allemande_left(set, dancer)

@@ -58,7 +58,7 @@ pub type Move =
 
 pub fn Move.end(self, start: Stance) -> Stance {
   match self {
-    :stand => start
+    :stand | :turn(:back_to_back, _, _) => start
     :walk(walk) => Stance {
       spot: start.toward(right: walk.right, forward: walk.forward),
       facing: start.facing.turned(walk.turn),

@@ -1,4 +1,4 @@
-// The calls that are danced around the set. All of them end squared up, facing in.
+// The calls that are danced around the set. All but a dosado end squared up, facing in.
 import ./calls { Step }
 import ./formation { Dancer, Formation }
 import ./group { Group }
@@ -36,10 +36,17 @@ pub fn four_ladies_chain(group: Group, dancer: Dancer) -> Move {
   :round(:star, set.place(dancer), set.place(dancer) - 4)
 }
 
-// In the square, a dosado is with the dancer on one side or the other.
-pub fn dosado(set: Formation, dancer: Dancer, is_with_corner: Bool) -> Move {
-  if not set.stance(dancer).faces_in() { fail Obstacle.facing_out }
-  mate = if is_with_corner { corner(set, dancer) } else { beside(set, dancer) }
+pub fn dosado_partner(set: Formation, dancer: Dancer) -> Move {
+  mate = if set.shape == :square { beside(set, dancer) } else { partner(set, dancer) }
+  dosado(set, dancer, mate)
+}
+
+pub fn dosado_corner(set: Formation, dancer: Dancer) -> Move {
+  dosado(set, dancer, corner(set, dancer))
+}
+
+fn dosado(set: Formation, dancer: Dancer, mate: Dancer) -> Move {
+  if set.shape == :square and not set.stance(dancer).faces_in() { fail Obstacle.facing_out }
   :turn(:back_to_back, mate, set.place(dancer))
 }
 

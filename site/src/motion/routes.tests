@@ -8,6 +8,7 @@ const every_call = """
   four ladies chain, rollaway, rollaway, heads promenade halfway, right and left thru
   heads circle left halfway, pass thru, partner trade, ladies chain, square thru three, U-turn back
   rollaway, lead right, dosado, dive thru, centers pass thru, pass thru, trade by, circle to a line
+  dosado your partner, dosado your corner
   bend the line, pass thru, bend the line, star thru, square thru, California twirl, square thru two
   trade by, swing your corner
   """
