@@ -30,7 +30,7 @@ test "only the calls that will work are offered next, and choosing one adds a rh
   tab = open_with("Heads lead right, circle to a line, pass thru")
   expect tab.texts(css(".choices button")) == [
     "Forward and back", "Partner trade", "U-turn back", "California twirl", "Rollaway",
-    "Bend the line", "Swing your corner", "Allemande left",
+    "Bend the line", "Dosado your corner", "Swing your corner", "Allemande left",
   ]
   tab.click("Bend the line")
   expect tab.texts(css("#line-2 .words")) == ["Bend the line, you’re doin’ fine"]
