@@ -6,13 +6,22 @@ import ./sheet { Line, follow }
 import ./standing { Standing }
 
 // Returns each call that can be danced next. One that only some can do is offered for them.
-pub fn possible_steps(now: Standing) -> List<Step> {
+pub fn possible_steps(now: Standing) -> List<Step> { Call.all.flat_map(call => offers(now, call)) }
+
+fn offers(now: Standing, call: Call) -> List<Step> {
+  unnamed = now.step_for(Order { call })
+  if unnamed.who == :everybody and can_dance(now, unnamed) { return [unnamed] }
+
   few: List<Who> = if now.formation.shape == :square { [:heads, :sides] } else { [:centers] }
-  Call.all.flat_map(call => {
-    unnamed = now.step_for(Order { call })
-    if unnamed.who == :everybody and can_dance(now, unnamed) { return [unnamed] }
-    few.map(who => Step { who, call }).filter(step => can_dance(now, step))
-  })
+  usual = those_who_can(now, call, few)
+  if usual.is_empty() { those_who_can(now, call, Who.all) } else { usual }
+}
+
+// Boys or girls who'd bring their partners can't be given a call alone.
+fn those_who_can(now: Standing, call: Call, names: [Who]) -> List<Step> {
+  names
+    .map(who => Step { who, call })
+    .filter(step => now.step_for(Order { who: step.who, call }) == step and can_dance(now, step))
 }
 
 fn can_dance(now: Standing, step: Step) -> Bool {
