@@ -223,3 +223,8 @@ test "a dosado can be with a corner who's alongside" {
   script = "Heads square thru, square thru three\nDosado your corner"
   expect drawn(script)[1] == drawn(script)[0]
 }
+
+test "a name keeps its call across a dash, a colon or a run of marks" {
+  above = each("Heads, listen up —", "Heads, listen up:", "Heads (that’s you)", "Heads...")
+  expect dancers("{above} partner trade") == [:heads]
+}
