@@ -232,3 +232,13 @@ test "everyday chatter is what the claim about plain words is about" {
   claim Pair { one: line, other: line[..8], before: 8, after: 0 }.differs_plainly()
   claim not Pair { one: line, other: line[..7], before: 7, after: 0 }.differs_plainly()
 }
+
+test "only a mark that ends a sentence ends a wait, and none does straight after the name" {
+  for mark in `.!?;…,:()[]{}<>*_~+=#@%|/\-–—♪🎻`.chars {
+    who = if ".!?;…".contains("{mark}") { none } else { some(Who.heads) }
+    for marks in ["{mark}", "{mark}{mark}{mark}"] {
+      expect only("Heads, hurry {marks} partner trade").who == who
+      expect only("Heads {marks} partner trade").who == :heads
+    }
+  }
+}
