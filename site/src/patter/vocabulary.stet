@@ -112,12 +112,12 @@ pub const ladies_chain = Pattern("two|2? ladies|girls chain")
 pub const idioms: List<Phrase<()>> = phrases<()>([
   ("your|their|our|my heads|sides|ends", ()),
   ("heads or tails", ()),
-  ("heads up ,|.", ()),
+  ("heads up ,|.|:", ()),
   ("half the|a|an|of|my|your", ()),
 ])
 
 // After one of these, a name is taken to be addressing the dancers.
-pub const lead_ins: List<Text> = [",", ".", "and", "now", "then", "well", "so"]
+pub const lead_ins: List<Text> = [",", ".", ":", "and", "now", "then", "well", "so"]
 
 // These may come between any name and its call, as in "Boys do a U-turn back".
 pub const links: List<Text> = ["now", "you", "all", "go", "will", "gonna", "just", "do", "a", "an"]

@@ -1,7 +1,8 @@
 import unicode
 
 // A word in lower case, with the bytes of its line that it came from. Punctuation is a word too, so
-// that no call is read across it: a comma is "," and any other mark is ".".
+// that no call is read across it: a comma is ",", the end of a sentence is one ".", however many
+// marks it has, and any other mark is ":".
 pub data Word { text: Text, start: Size, end: Size }
 
 pub fn split(line: Str) -> List<Word> {
@@ -13,7 +14,7 @@ pub fn split(line: Str) -> List<Word> {
       edit word = words[words.size - 1]
       word.text.push_char(unicode.lower_char(letter))
       word.end = end
-    } else if not is_gap(letter) {
+    } else if not is_gap(letter) and not (mark(letter) == "." and words.last()?.text == ".") {
       words.push(Word { text: mark(letter), start, end })
     }
 
@@ -35,7 +36,8 @@ fn is_gap(letter: Char) -> Bool {
 }
 
 table mark(letter: Char) -> Str {
-  ','  => ","
-  '&'  => "and"
-  else => "."
+  ','                             => ","
+  '&'                             => "and"
+  '.' or '!' or '?' or ';' or '…' => "."
+  else                            => ":"
 }

@@ -7,7 +7,8 @@ test spoken {
   "“Right ’n’ left,” y'all"  => "right n left , y all"
   "forward&back"             => "forward and back"
   "3/4 or ¾"                 => "3/4 or ¾"
-  "pass—thru; (star)🎻thru"  => "pass . thru . . star . . thru"
+  "pass—thru; (star)🎻thru"  => "pass : thru . : star : : thru"
+  "Heads?! ... go"           => "heads . go"
   "Épass thrué"              => "épass thrué"
 }
 
@@ -17,7 +18,7 @@ test "each word is what's written at its bytes, and no letter or comma is lost" 
     expect end <= word.start < word.end
     skipped.add(line[end..word.start])
     written = line[word.start..word.end]
-    if word.text == "." {
+    if word.text is "." | ":" {
       expect written.char_count() == 1
       skipped.add(written)
     } else if written.bytes.all(byte => byte < 128) {
