@@ -228,3 +228,7 @@ test "a name keeps its call across a dash, a colon or a run of marks" {
   above = each("Heads, listen up —", "Heads, listen up:", "Heads (that’s you)", "Heads...")
   expect dancers("{above} partner trade") == [:heads]
 }
+
+test "calls with only a slash between them are both danced" {
+  expect dancers("Heads star thru/pass thru") == [:heads, :centers]
+}
