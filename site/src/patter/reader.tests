@@ -242,3 +242,13 @@ test "only a mark that ends a sentence ends a wait, and none does straight after
     }
   }
 }
+
+test "anything but a letter or a digit parts two calls" {
+  for code in 32..127 {
+    mark = Char(u8(code))
+    if mark is 'a'..='z' | 'A'..='Z' | '0'..='9' { continue }
+    for first in ["star thru", "circle left 3/4"] {
+      expect orders("{first}{mark}pass thru") == [only(first), only("pass thru")]
+    }
+  }
+}
