@@ -9,7 +9,8 @@ pub fn split(line: Str) -> List<Word> {
   var words = List<Word>(), start = 0, is_in_word = false
   for letter in line.chars {
     end = start + "{letter}".size
-    if is_part_of_word(letter) {
+    is_letter = is_part_of_word(letter) or is_fraction_bar(line.bytes, start)
+    if is_letter {
       if not is_in_word { words.push(Word { text: "", start, end }) }
       edit word = words[words.size - 1]
       word.text.push_char(unicode.lower_char(letter))
@@ -18,7 +19,7 @@ pub fn split(line: Str) -> List<Word> {
       words.push(Word { text: mark(letter), start, end })
     }
 
-    is_in_word = is_part_of_word(letter)
+    is_in_word = is_letter
     start = end
   }
 
@@ -26,7 +27,11 @@ pub fn split(line: Str) -> List<Word> {
 }
 
 fn is_part_of_word(letter: Char) -> Bool {
-  unicode.is_letter(letter) or letter is '0'..='9' | '/' | '¼' | '½' | '¾'
+  unicode.is_letter(letter) or letter is '0'..='9' | '¼' | '½' | '¾'
+}
+
+fn is_fraction_bar(line: [u8], at: Int) -> Bool {
+  0 < at < line.size - 1 and line[at] == '/' and line[at - 1].is_digit() and line[at + 1].is_digit()
 }
 
 // Hyphens and quotation marks only part words, as in "do-si-do" and "right 'n' left".
