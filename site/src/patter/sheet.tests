@@ -232,3 +232,7 @@ test "a name keeps its call across a dash, a colon or a run of marks" {
 test "calls with only a slash between them are both danced" {
   expect dancers("Heads star thru/pass thru") == [:heads, :centers]
 }
+
+test "a name or a call can be written with digits" {
+  expect dancers("Couples 1 & 3 lead right, circle 4 to a line") == [:heads, :everybody]
+}
