@@ -105,3 +105,17 @@ test "each fraction and each count of hands means its own number" {
   expect not_meaning(hands, 4, "four hands; , four hands") == []
   expect not_meaning(hands, none, "five; 6 hands; , count five hands") == []
 }
+
+const numbers: List<Text> = ["one", "two", "three", "four", "five", "six", "seven", "eight"]
+
+fn misread_in_digits<T: Copy + Equal>(known: [Phrase<T>]) -> List<Text> {
+  sayings(known).flat_map(((text, meaning)) => {
+    said = text.split(' ').list().map(word => numbers.find(word).map(i => "{i + 1}") else word)
+    not_meaning(known, meaning, said.join(" "))
+  })
+}
+
+test "every phrase means the same with digits for its numbers" {
+  expect misread_in_digits(call_names) + misread_in_digits(dancer_names) == []
+  expect misread_in_digits(fractions) + misread_in_digits(hands) == []
+}
