@@ -45,13 +45,13 @@ fn words_that_change_a_call(line: fn(Str, Str) -> Text) -> Text {
 // Each is a name or a fraction, or makes another phrase, as in "circle right and left thru".
 test "only these words change a call that they're next to" {
   before = """
-    4 all boys center centers centres circle couple couples double ends everybody everyone four
+    all boys center centers centres circle couple couples double ends everybody everyone four
     gals gents girls grand half head heads insides ladies lead left men outsides partner partners
     side sides split veer
     """
   expect words_that_change_a_call((word, call) => "{word} {call}") == before.replace("\n", " ")
   expect words_that_change_a_call((word, call) => "{call} {word}")
-    == "1/2 1/4 2 3 3/4 5 6 corner corners five half halfway partner partners six three two ¼ ½ ¾"
+    == "1/2 1/4 3/4 corner corners five half halfway partner partners six three two ¼ ½ ¾"
 }
 
 test "across a comma, the only word that changes a call is a name before it" {

@@ -1,4 +1,5 @@
 // Every word that means something to the dancers. Any other word is filler.
+// A digit is spelled out before it gets here, so "four" also stands for "4".
 import ../dance/calls { Call, Quarters, Who }
 import ./pattern { Pattern, Phrase, phrases }
 
@@ -29,8 +30,8 @@ pub const call_names: List<Phrase<Call?>> = phrases<Call?>([
   ("half sashay", :rollaway),
   ("star thru|through", :star_thru),
   ("right and|n? left thru|through", :right_and_left_thru),
-  ("two|2? ladies|girls chain", :ladies_chain),
-  ("four|4 ladies|girls chain", :four_ladies_chain),
+  ("two? ladies|girls chain", :ladies_chain),
+  ("four ladies|girls chain", :four_ladies_chain),
   ("square thru|through", :square_thru),
   ("lead on? out? to? the? right", :lead_right),
   ("circle up? four|left? to a line", :circle_to_a_line),
@@ -49,8 +50,8 @@ pub const call_names: List<Phrase<Call?>> = phrases<Call?>([
   ("promenade home?", :promenade),
   ("promenade outside", :promenade),
   ("promenade the outside ring?", :promenade),
-  ("two|2|four|4? ladies|girls chain to the right unless and|n? left thru|through|grand", none),
-  ("two|2|four|4? ladies|girls chain to the left", none),
+  ("two|four? ladies|girls chain to the right unless and|n? left thru|through|grand", none),
+  ("two|four? ladies|girls chain to the left", none),
   ("dosado|dosido {to_a_wave}", none),
   ("do|dos si|sa|a do|dos {to_a_wave}", none),
   ("double pass thru|through", none),
@@ -101,12 +102,12 @@ pub const dancer_names: List<Phrase<Who?>> = phrases<Who?>([
   ("girls|gals|ladies", :girls),
   ("head|side|center|end boys|gents|men|girls|gals|ladies", none),
   ("first|second|third|fourth old? couple ,?", none),
-  ("couple number? one|two|three|four|1|2|3|4 ,?", none),
+  ("couple number? one|two|three|four ,?", none),
 ])
 
 // These are names only before "ladies chain", and not in "side by side promenade".
 pub const ladies_names: List<Phrase<Who>> = phrases<Who>([("head", :heads), ("side", :sides)])
-pub const ladies_chain = Pattern("two|2? ladies|girls chain")
+pub const ladies_chain = Pattern("two? ladies|girls chain")
 
 // These are filler, though they have a name or a fraction inside.
 pub const idioms: List<Phrase<()>> = phrases<()>([
@@ -128,23 +129,23 @@ pub const fractions: List<Phrase<Quarters>> = phrases<Quarters>([
   ("go? just|about? a|one quarter", 1),
   ("go? just|about? 1/4|¼", 1),
   ("go? just|about? half|halfway|1/2|½ way?", 2),
-  ("go? just|about? three|3 quarters|fourths", 3),
+  ("go? just|about? three quarters|fourths", 3),
   ("go? just|about? 3/4|¾", 3),
   (", go? just|about? a|one quarter round|around", 1),
   (", go? just|about? half|halfway way? round|around", 2),
   (", go just|about? half|halfway way?", 2),
-  (", go? just|about? three|3 quarters round|around", 3),
+  (", go? just|about? three quarters round|around", 3),
 ])
 
 // Only a square thru takes a count, or "promenade two by two" would stop halfway.
 pub const hands: List<Phrase<Quarters?>> = phrases<Quarters?>([
-  ("one|1 hand", 1),
-  ("two|2 hands?", 2),
-  ("three|3 hands|quarters?", 3),
-  ("four|4 hands?", 4),
-  ("five|six|5|6 hands?", none),
-  (", go|count? em? two|2 hands", 2),
-  (", go|count? em? three|3 hands", 3),
-  (", go|count? em? four|4 hands", 4),
-  (", go|count? em? five|six|5|6 hands", none),
+  ("one hand", 1),
+  ("two hands?", 2),
+  ("three hands|quarters?", 3),
+  ("four hands?", 4),
+  ("five|six hands?", none),
+  (", go|count? em? two hands", 2),
+  (", go|count? em? three hands", 3),
+  (", go|count? em? four hands", 4),
+  (", go|count? em? five|six hands", none),
 ])

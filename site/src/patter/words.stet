@@ -23,6 +23,7 @@ pub fn split(line: Str) -> List<Word> {
     start = end
   }
 
+  for edit word in words { word.text = spelled_out(word.text) }
   words
 }
 
@@ -45,4 +46,18 @@ table mark(letter: Char) -> Str {
   '&'                             => "and"
   '.' or '!' or '?' or ';' or '…' => "."
   else                            => ":"
+}
+
+fn spelled_out(word: Str) -> Text {
+  match word {
+    "1" => "one"
+    "2" => "two"
+    "3" => "three"
+    "4" => "four"
+    "5" => "five"
+    "6" => "six"
+    "7" => "seven"
+    "8" => "eight"
+    else => word
+  }
 }

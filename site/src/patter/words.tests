@@ -6,6 +6,7 @@ test spoken {
   "do-si\u{2010}do\u{2011}o" => "do si do o"
   "“Right ’n’ left,” y'all"  => "right n left , y all"
   "forward&back"             => "forward and back"
+  "1 8 9 12 4th"             => "one eight 9 12 4th"
   "3/4 or ¾"                 => "3/4 or ¾"
   "pass—thru; (star)🎻thru"  => "pass : thru . : star : : thru"
   "Heads?! ... go"           => "heads . go"
@@ -22,7 +23,7 @@ test "each word is what's written at its bytes, and no letter or comma is lost" 
       expect written.char_count() == 1
       skipped.add(written)
     } else if written.bytes.all(byte => byte < 128) {
-      expect word.text == written.lower_ascii().replace("&", "and")
+      expect word.text == spelled_out(written.lower_ascii().replace("&", "and"))
     }
 
     end = word.end
