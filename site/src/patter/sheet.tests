@@ -236,3 +236,13 @@ test "calls with only a slash between them are both danced" {
 test "a name or a call can be written with digits" {
   expect dancers("Couples 1 & 3 lead right, circle 4 to a line") == [:heads, :everybody]
 }
+
+const to_lines = "Heads lead right, circle to a line"
+
+test "a call goes to all of those who are named, and to nobody else" {
+  expect dancers("Sides and heads partner trade") == [:everybody]
+  expect dancers("Heads square thru, outside couples partner trade") == [:heads, :ends]
+  expect dancers("Heads stand still while the side two ladies chain") == [:sides]
+  expect underlined("{to_lines}, center ladies chain")
+    == [("center ladies chain", :girl_not_on_right)]
+}
