@@ -252,3 +252,39 @@ test "anything but a letter or a digit parts two calls" {
     }
   }
 }
+
+test "two halves of the set are everybody, in either order" {
+  (ones, others) = each(
+    ("heads", "sides"),
+    ("head couples", "side couples"),
+    ("centers;centres;insides", "ends;outsides"),
+    ("boys;gents;gentlemen;men", "girls;gals;ladies"),
+  )
+  for one in ones.split(';') {
+    for other in others.split(';') {
+      expect only("{one} and {other} U-turn back").who == :everybody
+      expect only("{other} ’n’ {one} U-turn back").who == :everybody
+      expect only("{one} U-turn back").who is not (none | some(:everybody))
+    }
+  }
+}
+
+test "a place in the set is never dropped from a name" {
+  (place, who) = each<(Str, Who)>(
+    ("head", :heads),
+    ("side", :sides),
+    ("center", :centers),
+    ("centre", :centers),
+    ("inside", :centers),
+    ("end", :ends),
+    ("outside", :ends),
+  )
+  opening = each("", "Everybody wait while the ")
+  for name in ["{opening}{place}", "{opening}{place} two"] {
+    expect only("{name} couples U-turn back").who == who
+    expect only("{name} ladies chain").who == who and only("{name} girls chain").who == who
+    for few in ["couple", "boys", "gents", "gentlemen", "men", "girls", "gals", "ladies"] {
+      expect orders("{name} {few} U-turn back") == [none]
+    }
+  }
+}
