@@ -244,9 +244,16 @@ fn is_link(said: [Word], at: Size) -> Bool {
 // "All" opens too many other clauses, such as "All around the barn". The "and" inside "heads and
 // sides" doesn't begin one.
 fn opens_clause(said: [Word], at: Size) -> Bool {
-  if said[at].text == "all" or (at >= 2 and name_size(said, at - 2) > 2) { return false }
+  if said[at].text == "all" or is_inside_name(said, at, 2) or is_inside_name(said, at, 3) {
+    return false
+  }
+
   first = if at > 0 and said[at - 1].text is "the" | "you" { at - 1 } else { at }
   first == 0 or vocabulary.lead_ins.has(said[first - 1].text)
+}
+
+fn is_inside_name(said: [Word], at: Size, words_before: Size) -> Bool {
+  at >= words_before and name_size(said, at - words_before) > words_before
 }
 
 // Dancers who are spoken to, as in "Heads, hurry up and pass thru", wait for their call until the

@@ -81,32 +81,48 @@ pub const call_names: List<Phrase<Call?>> = phrases<Call?>([
   ("boys|girls|gents|ladies|centers|ends|heads|sides|couples run|trade|fold|hinge", none),
 ])
 
+const boys = "boys|gents|gentlemen|men"
+const girls = "girls|gals|ladies"
+const center = "center|centre|inside"
+const centers = "centers|centres|insides"
+const ends = "ends|outsides"
+
 // As above, none is a name that this page can't follow.
 // "Boys," with its comma is just someone being spoken to, as in "Come on boys, promenade".
 pub const dancer_names: List<Phrase<Who?>> = phrases<Who?>([
   ("everybody|everyone ,?", :everybody),
   ("all four couples ,?", :everybody),
   ("all eight?", :everybody),
-  ("ladies|gents|boys|girls and|n ladies|gents|gentlemen|boys|girls", :everybody),
+  ("{boys} and|n {girls}", :everybody),
+  ("{girls} and|n {boys}", :everybody),
   ("heads and|n sides ,?", :everybody),
+  ("sides and|n heads ,?", :everybody),
+  ("head couples? and|n side couples ,?", :everybody),
+  ("side couples? and|n head couples ,?", :everybody),
+  ("{centers} and|n {ends} ,?", :everybody),
+  ("{ends} and|n {centers} ,?", :everybody),
   ("heads ,?", :heads),
   ("head two? couples ,?", :heads),
   ("couples? one|first and three|third couples?", :heads),
   ("sides ,?", :sides),
   ("side two? couples ,?", :sides),
   ("couples? two|second and four|fourth couples?", :sides),
-  ("centers|centres|insides ,?", :centers),
-  ("center four|couples ,?", :centers),
-  ("ends|outsides", :ends),
-  ("boys|gents|men", :boys),
-  ("girls|gals|ladies", :girls),
-  ("head|side|center|end boys|gents|men|girls|gals|ladies", none),
+  ("{centers} ,?", :centers),
+  ("{center} four ,?", :centers),
+  ("{center} two? couples ,?", :centers),
+  (ends, :ends),
+  ("end|outside two? couples", :ends),
+  (boys, :boys),
+  (girls, :girls),
+  ("head|side|{center}|end|outside two? couple|{boys}|{girls}", none),
   ("first|second|third|fourth old? couple ,?", none),
   ("couple number? one|two|three|four ,?", none),
 ])
 
 // These are names only before "ladies chain", and not in "side by side promenade".
-pub const ladies_names: List<Phrase<Who>> = phrases<Who>([("head", :heads), ("side", :sides)])
+pub const ladies_names: List<Phrase<Who>> =
+  phrases<Who>([("head", :heads), ("side", :sides), (center, :centers), ("end|outside", :ends)])
+
 pub const ladies_chain = Pattern("two? ladies|girls chain")
 
 // These are filler, though they have a name or a fraction inside.
