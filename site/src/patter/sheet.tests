@@ -246,3 +246,7 @@ test "a call goes to all of those who are named, and to nobody else" {
   expect underlined("{to_lines}, center ladies chain")
     == [("center ladies chain", :girl_not_on_right)]
 }
+
+test "a half that belongs to other words doesn't shorten the call before it" {
+  expect beats("Circle left about half the night\nCircle left, go half sashay") == [16, 20]
+}
