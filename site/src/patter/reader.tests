@@ -288,3 +288,17 @@ test "a place in the set is never dropped from a name" {
     }
   }
 }
+
+test "no way of saying a fraction takes the first word of a call, or of talk" {
+  talk: List<Text> = [
+    "half the night", "half a mile", "half an hour", "half of Tulsa", "half my life",
+  ]
+  rests = every_call.map(saying => saying.0) + talk
+  for (fraction, _) in sayings(vocabulary.fractions) {
+    (lead, last) = " {fraction}".cut_last(' ')
+    start = "{last else ""} "
+    for rest in rests.filter(it => it.starts_with(start)) {
+      expect orders("circle left{lead} {rest}") == orders("circle left. {rest}")
+    }
+  }
+}
