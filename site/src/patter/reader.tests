@@ -105,10 +105,19 @@ test "a real call that the page can't follow is never taken for filler, or for a
   expect find_cues(line) == [Cue { start: 0, end: line.size, order: none }]
 }
 
+// A cue that has a name begins at the name.
+fn marks(line: Str, cue: Cue, call: Str) -> Bool {
+  text = line[cue.start..cue.end]
+  if cue.order == only(call) { text == call } else { text.ends_with(call) }
+}
+
+expect marked(". pass thru .heads. star thru") == ["pass thru", "heads. star thru"]
+
 test "cues are in order and lie on whole characters, in any text" (before: Text, between: Text) {
   line = "{before}. pass thru .{between}. star thru"
-  expect marked(line).has("pass thru") and marked(line).last() == "star thru"
   cues = find_cues(line)
+  expect cues.any(cue => marks(line, cue, "pass thru"))
+  expect cues.last() is some(last) and marks(line, last, "star thru")
   for i in 1..cues.size { expect cues[i - 1].end <= cues[i].start }
 }
 
