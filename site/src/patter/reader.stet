@@ -300,16 +300,13 @@ fn call_at(said: [Word], start: Size) -> (Order?, Size)? {
   (known, size) = try longest(vocabulary.call_names, said[start..])
   next = start + size
   call = known else return (none, next)
-  if begins_other_phrase(said[next..]) { return (Order { call }, next) }
+
+  // In "square thru four ladies chain", the "four" is the ladies'.
+  if longest(vocabulary.call_names, said[next..]) is not none { return (Order { call }, next) }
   if call == :square_thru and longest(vocabulary.hands, said[next..]) is some((count, more)) {
     return (count.map(quarters => Order { call, quarters }), next + more)
   }
 
   (quarters, more) = longest(vocabulary.fractions, said[next..]) else return (Order { call }, next)
   (Order { call, quarters }, next + more)
-}
-
-// In "circle left half sashay" or "circle left half the night", "half" isn't the circle's.
-fn begins_other_phrase(rest: [Word]) -> Bool {
-  longest(vocabulary.call_names, rest) is not none or longest(vocabulary.idioms, rest) is not none
 }

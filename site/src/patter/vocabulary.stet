@@ -125,12 +125,11 @@ pub const ladies_names: List<Phrase<Who>> =
 
 pub const ladies_chain = Pattern("two? ladies|girls chain")
 
-// These are filler, though they have a name or a fraction inside.
+// These are filler, though they have a name inside.
 pub const idioms: List<Phrase<()>> = phrases<()>([
   ("your|their|our|my heads|sides|ends", ()),
   ("heads or tails", ()),
   ("heads up ,|.|:", ()),
-  ("half the|a|an|of|my|your", ()),
 ])
 
 // After one of these, a name is taken to be addressing the dancers.
@@ -139,17 +138,24 @@ pub const lead_ins: List<Text> = [",", ".", ":", "and", "now", "then", "well", "
 // These may come between any name and its call, as in "Boys do a U-turn back".
 pub const links: List<Text> = ["now", "you", "all", "go", "will", "gonna", "just", "do", "a", "an"]
 
+// The "half" in "half sashay" or "half the night" isn't a fraction of the call before it.
+const half = "half unless sashay|square|the|a|an|of|my|your"
+
 // These shorten the call that they follow. After a comma it takes more to be sure, since
 // "Circle left, halfway to Tulsa" is only talk.
 pub const fractions: List<Phrase<Quarters>> = phrases<Quarters>([
   ("go? just|about? a|one quarter", 1),
   ("go? just|about? 1/4|¼", 1),
-  ("go? just|about? half|halfway|1/2|½ way?", 2),
+  ("go? just|about? {half}", 2),
+  ("go? just|about? half way", 2),
+  ("go? just|about? halfway|1/2|½ way?", 2),
   ("go? just|about? three quarters|fourths", 3),
   ("go? just|about? 3/4|¾", 3),
   (", go? just|about? a|one quarter round|around", 1),
   (", go? just|about? half|halfway way? round|around", 2),
-  (", go just|about? half|halfway way?", 2),
+  (", go just|about? {half}", 2),
+  (", go just|about? half way", 2),
+  (", go just|about? halfway", 2),
   (", go? just|about? three quarters round|around", 3),
 ])
 

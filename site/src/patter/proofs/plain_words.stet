@@ -35,7 +35,6 @@ proof fn same_call(pair: Pair, i: Size, j: Size) {
   same_phrase(vocabulary.call_names, pair, i, j)
   (_, size) = longest(vocabulary.call_names, pair.one[i..]) else return
   same_phrase(vocabulary.call_names, pair, i + size, j + size)
-  same_phrase(vocabulary.idioms, pair, i + size, j + size)
   same_phrase(vocabulary.hands, pair, i + size, j + size)
   same_phrase(vocabulary.fractions, pair, i + size, j + size)
 }
