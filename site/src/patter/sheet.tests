@@ -250,3 +250,8 @@ test "a call goes to all of those who are named, and to nobody else" {
 test "a half that belongs to other words doesn't shorten the call before it" {
   expect beats("Circle left about half the night\nCircle left, go half sashay") == [16, 20]
 }
+
+test "a promenade stops halfway, in the ways that callers say so" {
+  said = each("outside the ring halfway", "half the way", "one-half", ", 1/2 way round")
+  expect drawn("Heads promenade {said}") == ["G1v B1v / B4> G2< / G4> B2< / B3^ G3^"]
+}
