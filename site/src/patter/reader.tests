@@ -76,6 +76,9 @@ test "talk that only sounds like a fraction doesn't" {
     "circle left half the night",
     "circle left, halfway to Tulsa",
     "square thru one more time",
+    "circle left, go a quarter mile",
+    "promenade a fourth time",
+    "promenade around half the night",
   )
   expect only(line).quarters == 4
 }
@@ -98,6 +101,7 @@ test "a real call that the page can't follow is never taken for filler, or for a
     "double pass thru",
     "left square thru",
     "square thru five",
+    "square thru eight hands",
     "head boys U-turn back",
     "first couple partner trade",
     "heads flutterwheel",
@@ -122,7 +126,16 @@ test "cues are in order and lie on whole characters, in any text" (before: Text,
 }
 
 test "whatever follows a promenade means the same after the outside" {
-  outside = each("outside", "the outside", "the outside ring")
+  outside = each(
+    "outside",
+    "the outside",
+    "the outside ring",
+    "outside the ring",
+    "the ring",
+    "round the outside",
+    "around the set",
+    "around the outside of the ring",
+  )
   rests: List<Text> = [
     "", "half", "half way", "just halfway round", "1/2", "a quarter", "three quarters", "¾",
     ", go halfway", ", halfway round", ", halfway to Tulsa", "half the night", "half sashay",
@@ -309,5 +322,26 @@ test "no way of saying a fraction takes the first word of a call, or of talk" {
     for rest in rests.filter(it => it.starts_with(start)) {
       expect orders("circle left{lead} {rest}") == orders("circle left. {rest}")
     }
+  }
+}
+
+test "each way to say an amount counts wherever the others do" {
+  (quarters, amounts) = each<(Quarters, Str)>(
+    (1, "a quarter;one quarter;one fourth;1/4;¼"),
+    (2, "half;halfway;half way;half the way;half of the way;one half;1/2;½;1/2 way;1/2 the way"),
+    (3, "three quarters;three-quarter;three fourths;3/4;¾"),
+  )
+  for amount in amounts.split(';') {
+    for frame in ["_", "just _", "go about _", "round _", ", _ round", ", go _", "— _ around"] {
+      expect only("circle left {frame.replace("_", amount)}").quarters == quarters
+    }
+
+    expect only("circle left, {amount} to Tulsa").quarters == 4
+  }
+}
+
+test "a half is the same in figures, inside a call too" {
+  for line in ["pass thru half sashay", "pass thru, go half square thru"] {
+    expect orders(line.replace("half", each("1/2", "½"))) == orders(line)
   }
 }
