@@ -3,6 +3,7 @@
 import ../dance/calls { Call, Quarters, Who }
 import ./pattern { Pattern, Phrase, phrases }
 
+const half = "half|1/2|½"
 const to_a_wave = "with? your|the|that? corner|corners|partner|partners|own? to a|an ocean? wave"
 
 // A phrase that means none is a real call that this page can't follow. Reading one as filler, or as
@@ -25,9 +26,9 @@ pub const call_names: List<Phrase<Call?>> = phrases<Call?>([
   ("u turn back", :u_turn_back),
   ("california twirl", :california_twirl),
   ("rollaway", :rollaway),
-  ("rollaway with|to? a? half sashay", :rollaway),
-  ("roll|whirl away with|to? a? half sashay", :rollaway),
-  ("half sashay", :rollaway),
+  ("rollaway with|to? a? {half} sashay", :rollaway),
+  ("roll|whirl away with|to? a? {half} sashay", :rollaway),
+  ("{half} sashay", :rollaway),
   ("star thru|through", :star_thru),
   ("right and|n? left thru|through", :right_and_left_thru),
   ("two? ladies|girls chain", :ladies_chain),
@@ -49,13 +50,15 @@ pub const call_names: List<Phrase<Call?>> = phrases<Call?>([
   ("weave the|that ring", :right_and_left_grand),
   ("promenade home?", :promenade),
   ("promenade outside", :promenade),
-  ("promenade the outside ring?", :promenade),
+  ("promenade round|around? the outside ring?", :promenade),
+  ("promenade round|around|outside? the|that ring|set", :promenade),
+  ("promenade round|around? the? outside of the|that ring|set", :promenade),
   ("two|four? ladies|girls chain to the right unless and|n? left thru|through|grand", none),
   ("two|four? ladies|girls chain to the left", none),
   ("dosado|dosido {to_a_wave}", none),
   ("do|dos si|sa|a do|dos {to_a_wave}", none),
   ("double pass thru|through", none),
-  ("left|half|split square thru|through", none),
+  ("left|{half}|split square thru|through", none),
   ("swing|slide|turn thru|through", none),
   ("eight chain thru|through|two|three|four", none),
   ("pass the ocean", none),
@@ -138,26 +141,26 @@ pub const lead_ins: List<Text> = [",", ".", ":", "and", "now", "then", "well", "
 // These may come between any name and its call, as in "Boys do a U-turn back".
 pub const links: List<Text> = ["now", "you", "all", "go", "will", "gonna", "just", "do", "a", "an"]
 
-// The "half" in "half sashay" or "half the night" isn't a fraction of the call before it.
-const half = "half unless sashay|square|the|a|an|of|my|your"
+// These shorten the call that they follow. The "half" in "half sashay" or "half the night" doesn't.
+pub const fractions: List<Phrase<Quarters>> = amount("a|one quarter unless mile", 1)
+  + amount("one fourth", 1)
+  + amount("1/4|¼", 1)
+  + amount("one? half unless sashay|square|the|a|an|of|my|your|mile", 2)
+  + amount("1/2|½ unless sashay|square", 2)
+  + amount("{half} of? the? way", 2)
+  + amount("halfway", 2)
+  + amount("three quarter|quarters|fourths unless mile", 3)
+  + amount("3/4|¾", 3)
 
-// These shorten the call that they follow. After a comma it takes more to be sure, since
-// "Circle left, halfway to Tulsa" is only talk.
-pub const fractions: List<Phrase<Quarters>> = phrases<Quarters>([
-  ("go? just|about? a|one quarter", 1),
-  ("go? just|about? 1/4|¼", 1),
-  ("go? just|about? {half}", 2),
-  ("go? just|about? half way", 2),
-  ("go? just|about? halfway|1/2|½ way?", 2),
-  ("go? just|about? three quarters|fourths", 3),
-  ("go? just|about? 3/4|¾", 3),
-  (", go? just|about? a|one quarter round|around", 1),
-  (", go? just|about? half|halfway way? round|around", 2),
-  (", go just|about? {half}", 2),
-  (", go just|about? half way", 2),
-  (", go just|about? halfway", 2),
-  (", go? just|about? three quarters round|around", 3),
-])
+// After a pause it takes more to be sure, since "Circle left, halfway to Tulsa" is only talk.
+fn amount(said: Str, quarters: Quarters) -> List<Phrase<Quarters>> {
+  (words, _) = said.cut_text(" unless ")
+  phrases<Quarters>([
+    ("go? round|around? just|about? {said}", quarters),
+    (",|: go just|about? {said}", quarters),
+    (",|: go? just|about? {words} round|around", quarters),
+  ])
+}
 
 // Only a square thru takes a count, or "promenade two by two" would stop halfway.
 pub const hands: List<Phrase<Quarters?>> = phrases<Quarters?>([
@@ -166,8 +169,9 @@ pub const hands: List<Phrase<Quarters?>> = phrases<Quarters?>([
   ("three hands|quarters?", 3),
   ("four hands?", 4),
   ("five|six hands?", none),
-  (", go|count? em? two hands", 2),
-  (", go|count? em? three hands", 3),
-  (", go|count? em? four hands", 4),
-  (", go|count? em? five|six hands", none),
+  ("seven|eight hands", none),
+  (",|: go|count? em? two hands", 2),
+  (",|: go|count? em? three hands", 3),
+  (",|: go|count? em? four hands", 4),
+  (",|: go|count? em? five|six|seven|eight hands", none),
 ])

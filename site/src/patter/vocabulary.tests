@@ -36,10 +36,11 @@ test "only these pairs of words move anyone" {
   pairs = """
     circle left, circle right, dosado corner, dosado corners, dosido corner, dosido corners,
     dosado partner, dosado partners, dosido partner, dosido partners, pass thru, pass through,
-    partner trade, partners trade, california twirl, half sashay, star thru, star through,
-    ladies chain, girls chain, square thru, square through, lead right, dive thru, dive through,
-    trade by, swing partner, swing partners, swing corner, swing corners, allemande left,
-    alamand left, alaman left, allemand left, left allemande, promenade home, promenade outside
+    partner trade, partners trade, california twirl, half sashay, 1/2 sashay, ½ sashay, star thru,
+    star through, ladies chain, girls chain, square thru, square through, lead right, dive thru,
+    dive through, trade by, swing partner, swing partners, swing corner, swing corners,
+    allemande left, alamand left, alaman left, allemand left, left allemande, promenade home,
+    promenade outside
     """
   expect calls_of_size(2, true) == pairs.replace("\n", " ")
 }
