@@ -255,3 +255,7 @@ test "a promenade stops halfway, in the ways that callers say so" {
   said = each("outside the ring halfway", "half the way", "one-half", ", 1/2 way round")
   expect drawn("Heads promenade {said}") == ["G1v B1v / B4> G2< / G4> B2< / B3^ G3^"]
 }
+
+test "a trade by for only some is refused for the right reason" {
+  expect underlined("Sides trade by") == [("Sides trade by", :takes_all_eight)]
+}
