@@ -91,11 +91,7 @@ test "a line is read as it was meant, whatever chatter is around its calls" (
     who = Who.from_name(it.to.name)
     fraction = ["1/4", "halfway", "three quarters", ""][it.quarters - 1]
     line.add("{who?.name else ""} {aside(it.between)} {call} {fraction} {aside(it.after)}. ")
-
-    // "Sides trade" is a call of its own, which the page can't follow.
-    is_trade =
-      it.to is :heads | :sides | :centers and it.between.is_empty() and it.call == :trade_by
-    meant.push(if is_trade { none } else { Order { who, call: it.call, quarters: it.quarters } })
+    meant.push(Order { who, call: it.call, quarters: it.quarters })
   }
 
   expect orders(line) == meant

@@ -187,11 +187,7 @@ fn order_for(who: Who?, call: Call?) -> Order? { Order { who: try who, call: try
 
 test "a name right before a call takes it, however the call is said" {
   (name, who) = each(("ends", some(Who.ends)), ("ends now", some(Who.ends)), ("couple one", none))
-  for (said, call) in every_call {
-    // "Ends trade" is a call of its own, which the page can't follow.
-    line = "{name} {said}"
-    expect orders(line) == [if line == "ends trade by" { none } else { order_for(who, call) }]
-  }
+  for (said, call) in every_call { expect orders("{name} {said}") == [order_for(who, call)] }
 }
 
 const every_name = sayings(vocabulary.dancer_names)
