@@ -81,7 +81,9 @@ pub const call_names: List<Phrase<Call?>> = phrases<Call?>([
   ("left|right hand star", none),
   ("single|wrong file|way promenade", none),
   ("promenade single|wrong file|way", none),
-  ("boys|girls|gents|ladies|centers|ends|heads|sides|couples run|trade|fold|hinge", none),
+  ("boys|girls|gents|ladies|centers|ends|heads|sides|couples run|fold|hinge", none),
+  ("boys|girls|gents|ladies|centers|ends|heads|sides trade unless by", none),
+  ("couples trade", none),
 ])
 
 const boys = "boys|gents|gentlemen|men"
