@@ -259,3 +259,9 @@ test "a promenade stops halfway, in the ways that callers say so" {
 test "a trade by for only some is refused for the right reason" {
   expect underlined("Sides trade by") == [("Sides trade by", :takes_all_eight)]
 }
+
+test "a circle of four isn't danced as a circle of eight" {
+  expect drawn("Heads forward and back, circle four to the left halfway")
+    == ["G1v B1v / B4> G2< / G4> B2< / B3^ G3^"]
+  expect underlined("{to_lines}, circle four left") == [("circle four left", :unknown_call)]
+}
