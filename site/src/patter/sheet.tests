@@ -1,6 +1,7 @@
 import ../dance/calls { Call, Who }
 import ../dance/formation { home }
 import ../dance/sketch { sketch }
+import ./vocabulary { sayings }
 
 fn drawn(script: Str) -> List<Text> {
   follow(script).map(line => line.after.map(it => sketch(it.formation)) else "nothing")
@@ -264,4 +265,14 @@ test "a circle of four isn't danced as a circle of eight" {
   expect drawn("Heads forward and back, circle four to the left halfway")
     == ["G1v B1v / B4> G2< / G4> B2< / B3^ G3^"]
   expect underlined("{to_lines}, circle four left") == [("circle four left", :unknown_call)]
+}
+
+test "however a circle of four is said, just those who'd pass thru dance it, if they're four" {
+  above = each("", "Sides", "Everybody", "Heads dosado,", "{to_lines},", "{to_the_dive},")
+  for (said, call) in sayings(vocabulary.call_names) {
+    if call is not some(:circle_left | :circle_right) or not said.contains("four") { continue }
+    passing = dancers("{above} pass thru")[danced(above).size..]
+    expect dancers("{above} {said}")[danced(above).size..]
+      == passing.filter(who => who != :everybody)
+  }
 }
