@@ -6,8 +6,9 @@ import ./words { Word, split }
 
 part proofs/plain_words
 
-// A call as it was said. `who` is none if nobody was named.
-pub data Order { who: Who? = none, call: Call, quarters: Quarters = 4 }
+// A call as it was said. `who` is none if nobody was named, and a circle may be said to be
+// `of_four`.
+pub data Order { who: Who? = none, call: Call, quarters: Quarters = 4, of_four: Bool = false }
 
 // The bytes of a line that give a call. `order` is none if this page can't follow it.
 pub data Cue { start: Size, end: Size, order: Order? }
@@ -300,13 +301,15 @@ fn call_at(said: [Word], start: Size) -> (Order?, Size)? {
   (known, size) = try longest(vocabulary.call_names, said[start..])
   next = start + size
   call = known else return (none, next)
+  of_four = call.is_circle() and vocabulary.circle_four.measure(said[start..]) > 0
+  whole = Order { call, of_four }
 
   // In "square thru four ladies chain", the "four" is the ladies'.
-  if longest(vocabulary.call_names, said[next..]) is not none { return (Order { call }, next) }
+  if longest(vocabulary.call_names, said[next..]) is not none { return (whole, next) }
   if call == :square_thru and longest(vocabulary.hands, said[next..]) is some((count, more)) {
-    return (count.map(quarters => Order { call, quarters }), next + more)
+    return (count.map(quarters => Order { ..whole, quarters }), next + more)
   }
 
-  (quarters, more) = longest(vocabulary.fractions, said[next..]) else return (Order { call }, next)
-  (Order { call, quarters }, next + more)
+  (quarters, more) = longest(vocabulary.fractions, said[next..]) else return (whole, next)
+  (Order { ..whole, quarters }, next + more)
 }

@@ -1,4 +1,4 @@
-import ./vocabulary { sayings }
+import ./vocabulary { is_circle_of_four, sayings }
 
 fn find_cues(line: Str) -> List<Cue> { read_line(line).cues }
 fn orders(line: Str) -> List<Order?> { find_cues(line).map(cue => cue.order) }
@@ -187,7 +187,10 @@ fn order_for(who: Who?, call: Call?) -> Order? { Order { who: try who, call: try
 
 test "a name right before a call takes it, however the call is said" {
   (name, who) = each(("ends", some(Who.ends)), ("ends now", some(Who.ends)), ("couple one", none))
-  for (said, call) in every_call { expect orders("{name} {said}") == [order_for(who, call)] }
+  for (said, call) in every_call {
+    meant = order_for(who, call).map(order => Order { ..order, of_four: is_circle_of_four(said) })
+    expect orders("{name} {said}") == [meant]
+  }
 }
 
 const every_name = sayings(vocabulary.dancer_names)

@@ -177,5 +177,9 @@ fn attempt(now: Standing, cue: Cue) -> Outcome {
   claim obeys(result, cue)
 
   order = cue.order else return :refused(:unknown_call)
-  :danced(perform(now.formation, now.step_for(order)) catch obstacle { return :refused(obstacle) })
+  step = now.step_for(order)
+
+  // The page can't dance two circles at once.
+  if order.of_four and step.who == :everybody { return :refused(:unknown_call) }
+  :danced(perform(now.formation, step) catch obstacle { return :refused(obstacle) })
 }

@@ -1,4 +1,4 @@
-import ../dance/calls { Call, Step, Who }
+import ../dance/calls { Reach, Step, Who }
 import ../dance/formation { Dancer, Formation, home }
 import ../dance/perform { Performance }
 import ./reader { Order }
@@ -11,14 +11,14 @@ pub const start = Standing { formation: home, working: :everybody }
 
 // Decides who an order is for.
 pub fn Standing.step_for(self, order: Order) -> Step {
-  unnamed = @takers(order.call)
+  unnamed = @takers(if order.of_four { :across } else { order.call.reach })
   who = if brings_partners(order) { unnamed } else { order.who else unnamed }
   Step { who, call: order.call, quarters: order.quarters }
 }
 
 // Returns who takes a call that names nobody.
-fn Standing.takers(self, call: Call) -> Who {
-  match call.reach {
+fn Standing.takers(self, reach: Reach) -> Who {
+  match reach {
     :across if @formation.only_centers_face() => :centers
     :across | :in_place => @working
     :around | :whole_set => :everybody

@@ -130,6 +130,9 @@ pub const ladies_names: List<Phrase<Who>> =
 
 pub const ladies_chain = Pattern("two? ladies|girls chain")
 
+// A circle that begins like this is never one of all eight.
+pub const circle_four = Pattern("circle up? four")
+
 // These are filler, though they have a name inside.
 pub const idioms: List<Phrase<()>> = phrases<()>([
   ("your|their|our|my heads|sides|ends", ()),

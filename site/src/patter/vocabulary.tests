@@ -7,6 +7,10 @@ pub fn sayings<T: Copy>(known: [Phrase<T>]) -> List<(Text, T)> {
   known.flat_map(phrase => spellings(phrase.pattern).map(text => (text, phrase.meaning)))
 }
 
+pub fn is_circle_of_four(said: Str) -> Bool {
+  said.starts_with("circle") and said.contains("four") and not said.ends_with("line")
+}
+
 fn misread<T: Copy + Equal>(known: [Phrase<T>]) -> List<Text> {
   sayings(known)
     .filter(((text, meaning)) => longest(known, split(text)) != some((meaning, split(text).size)))
