@@ -292,6 +292,8 @@ fn name_size(said: [Word], at: Size) -> Size {
 }
 
 fn call_at(said: [Word], start: Size) -> (Order?, Size)? {
+  proved require start <= said.size
+  claim never panics
   claim (result is not none) == begins_with_any(vocabulary.call_names, said[start..])
   claim if result is some((_, next)) { start < next <= said.size }
   claim if result is some((some(order), _)) {

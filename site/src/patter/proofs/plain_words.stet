@@ -33,6 +33,7 @@ proof fn same_call(pair: Pair, i: Size, j: Size) {
   }
 
   same_phrase(vocabulary.call_names, pair, i, j)
+  measure_stops(vocabulary.circle_four, pair.one[i..], pair.other[j..], pair.shared_from(i))
   (_, size) = longest(vocabulary.call_names, pair.one[i..]) else return
   same_phrase(vocabulary.call_names, pair, i + size, j + size)
   same_phrase(vocabulary.hands, pair, i + size, j + size)
@@ -82,15 +83,29 @@ proof fn same_opening(pair: Pair, i: Size, j: Size) {
   claim opens_clause(pair.one, i) == opens_clause(pair.other, j)
 
   same_word(pair, i, j)
-  if not pair.has_word_at(i - 1, j - 1) { return }
+  if pair.has_word_at(i - 1, j - 1) { same_word(pair, i - 1, j - 1) }
+  same_inside(pair, i, j, 2)
+  same_inside(pair, i, j, 3)
+}
 
-  same_word(pair, i - 1, j - 1)
-  if pair.has_word_at(i - 2, j - 2) {
-    same_name_size(pair, i - 2, j - 2)
-  } else if i >= 2 {
-    plain_begins_nothing(pair.one, i - 2)
-    plain_begins_nothing(pair.other, j - 2)
+proof fn same_inside(pair: Pair, i: Size, j: Size, back: Size) {
+  require pair.differs_plainly() and pair.has_word_at(i, j)
+  claim is_inside_name(pair.one, i, back) == is_inside_name(pair.other, j, back)
+
+  if i < pair.before or i - back >= pair.one.size - pair.after {
+    if i >= back { same_name_size(pair, i - back, j - back) }
+    return
   }
+
+  if i >= back { name_stops(pair.one, i - back, pair.one.size - pair.after - 1) }
+  if j >= back { name_stops(pair.other, j - back, pair.other.size - pair.after - 1) }
+}
+
+proof fn name_stops(said: [Word], at: Size, plain: Size) {
+  require said.size <= Size.max_items() and at <= plain < said.size and is_plain(said[plain].text)
+  claim name_size(said, at) <= plain - at
+
+  longest_stops(vocabulary.dancer_names, said[at..], said[at..], plain - at)
 }
 
 proof fn same_name(pair: Pair, i: Size, j: Size) {
