@@ -121,6 +121,7 @@ spec fn Line.follows(self, before: Standing?, carried: Name?) -> Bool {
 
   (not is_filler(@text) or identical(@after, before))
     and @dances_only_what_it_says()
+    and joins_up(before?.formation, @entries, @after?.formation)
     and @waits_fairly(carried)
     and answers(@entries, read_line(@text, carried: carried).cues)
 }
@@ -131,6 +132,18 @@ spec fn Line.dances_only_what_it_says(self) -> Bool {
       calls_for(split(@text), done.step.call, done.step.quarters)
     }
   }
+}
+
+// Each call starts where the last one ended, and `last` is where they all lead.
+spec fn joins_up(first: Formation?, entries: [Entry], last: Formation?) -> Bool {
+  last == formation_after(entries, first) and every i in 0..entries.size {
+    if entries[i].outcome is :danced(done) { formation_after(entries[..i], first) == done.before }
+  }
+}
+
+spec fn formation_after(entries: [Entry], first: Formation?) -> Formation? {
+  last = entries.last() else return first
+  if last.outcome is :danced(done) { done.after } else { none }
 }
 
 spec fn answers(entries: [Entry], cues: [Cue]) -> Bool {
@@ -163,6 +176,7 @@ fn follow_line(text: Str, before: Standing?, carried: Name?) -> Line {
   var now = before, entries = List<Entry>()
   for cue in reading.cues {
     invariant now is none or every entry in entries { entry.outcome is :danced(_) }
+    invariant joins_up(before?.formation, entries, now?.formation)
 
     outcome = if now is some(known) { attempt(known, cue) } else { Outcome.unreached }
     now = if outcome is :danced(done) { Standing.after(done) } else { none }
@@ -175,6 +189,7 @@ fn follow_line(text: Str, before: Standing?, carried: Name?) -> Line {
 fn attempt(now: Standing, cue: Cue) -> Outcome {
   claim result is not :unreached
   claim obeys(result, cue)
+  claim if result is :danced(done) { done.before == now.formation }
 
   order = cue.order else return :refused(:unknown_call)
   step = now.step_for(order)

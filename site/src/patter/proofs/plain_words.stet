@@ -97,8 +97,13 @@ proof fn same_inside(pair: Pair, i: Size, j: Size, back: Size) {
     return
   }
 
-  if i >= back { name_stops(pair.one, i - back, pair.one.size - pair.after - 1) }
-  if j >= back { name_stops(pair.other, j - back, pair.other.size - pair.after - 1) }
+  if i >= back {
+    name_stops(pair.one, i - back, pair.one.size - pair.after - 1)
+  }
+
+  if j >= back {
+    name_stops(pair.other, j - back, pair.other.size - pair.after - 1)
+  }
 }
 
 proof fn name_stops(said: [Word], at: Size, plain: Size) {
