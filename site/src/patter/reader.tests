@@ -115,7 +115,9 @@ fn marks(line: Str, cue: Cue, call: Str) -> Bool {
   if cue.order == only(call) { text == call } else { text.ends_with(call) }
 }
 
-expect marked(". pass thru .heads. star thru") == ["pass thru", "heads. star thru"]
+test "a name is marked with its call across a stop" {
+  expect marked(". pass thru .heads. star thru") == ["pass thru", "heads. star thru"]
+}
 
 test "cues are in order and lie on whole characters, in any text" (before: Text, between: Text) {
   line = "{before}. pass thru .{between}. star thru"
