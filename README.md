@@ -7,28 +7,43 @@ A script editor for square dance callers. Write your patter, and the page finds 
     stet prove          # proves the claims
     stet release        # writes the site to site/dist
 
+## Questions for the owner
+
+In each of these, the picture may not be what the caller meant. The other choice would misread other patter, so the page stays as it is until the owner decides.
+
+1. **Should "boys", "girls", "ends" and "first couple" wait as "heads" does?** "Girls, U-turn back" and "First couple, hurry up and partner trade" move all eight. If they waited, "Come on, boys, promenade" would be underlined.
+2. **Should more unknown calls stop the dancers?** "Separate", "allemande right", "twice", "once and a half" and "a third" are filler, with no warning. So are "circle slowly left", "roll-away" by itself, and the count in "square thru (3)". Reading them would catch more chatter too.
+3. **Is a typed hyphen ever a dash?** "Keep that circle -- left foot up" is a circle left. As a dash, it would also part "Forward - and back".
+4. **Is a call that's said again danced again?** "Rollaway, with a half sashay" is two rollaways.
+5. **Who is meant here?** "Heads pass thru, y'all partner trade" trades all eight, and "Heads and the sides partner trade" only the sides.
+6. **Should heads who are away from home promenade back to where they stand?** They aim for home, so "Circle left a quarter, heads promenade" is underlined as a collision.
+
 ## Using it
 
 - **Write.** Calls are highlighted, with their beats and a running total. One that the dancers can't do is underlined in red, with the reason.
 - **Watch.** The dance floor follows your caret. **Dance** plays the script at your tempo, and a line's picture plays just that line.
 - **Find a way home** offers up to three short endings, in rhyme. They aren't always the shortest possible.
 - **What can they do next?** lists the calls that will work at the end of the script, and the **Call book** shows all 26 that the page knows.
+- **Undo** takes back a run of typing or a run of deleting. It's emptied by opening another script, or when another tab changes these words.
 - Scripts are saved in this browser, and can be printed or downloaded.
 
 ## How it reads and dances
 
 The brief leaves these open, so the page decides them.
 
-- A call's own words are never read across punctuation or a line break. Capitals, hyphens and "thru" or "through" make no difference.
+- A call's own words are never read across punctuation or a line break. A hyphen counts as a space. Capitals, "thru" or "through" and "4" or "four" make no difference.
+- A sentence ends at ".", "!", "?", ";" or "…", unless that comes straight after a name, as in "Heads! Pass thru". Other marks, such as a dash, a colon or a slash, only end a clause.
 - "Heads", "sides", "centers" or "everybody" at the start of a clause takes the sentence's next call, whatever chatter comes between, unless someone else is named first. A bare "all", as in "Heads, y'all pass thru", isn't someone else. Anywhere else, and for "ends", "boys" and "girls", the name has to come right before the call. Talk that's worded just like a name or a call is taken for one, so the highlight and the small print under each line show how it was understood.
+- Two halves of the set that are joined by "and", such as "sides and heads", are everybody. "Inside couples" are the centers, and "outside couples" the ends. A name that the page can't follow, such as "head couple" or "center boys", stops the dancers if a call comes right after it.
 - A line that ends in a comma carries its sentence on, so a name that's still waiting takes its call on the next line, by those same rules. Any other line ending, or a blank line, ends the wait. "Ends", "boys" and "girls" never wait past a comma. Only names are carried, so a fraction has to be on its call's line. A line that the page adds below a waiting name says who it's for, even if that's everybody.
-- Two couples who are named take the following calls too, as in "Heads pass thru, partner trade". That lasts until they face the other two, someone else is named, or a call is for the whole ring.
+- Two couples who are named take the following calls too, as in "Heads pass thru, partner trade". That lasts until they face the other two, someone else is named, or a call is for the whole ring. Outside the square, it holds only for the four in the middle.
 - When the centers are face to face with each other, and none of the other four is with anyone, a call that names nobody goes to the centers if it's danced with those you face, as in "Dive thru, pass thru". It's then just as if "centers" had been said. Those calls are dosado (but not with a corner or partner), pass thru, star thru, right and left thru, ladies chain, square thru and lead right. "Everybody pass thru" there is refused.
 - In the square, the heads are whoever stands in the head positions. Elsewhere they're couples 1 and 3.
-- A circle goes all the way around, and a square thru is four hands, unless you say otherwise.
-- A promenade goes all the way or halfway, and any other fraction is refused. "Outside", "the outside" or "the outside ring" may come before the fraction. After other talk, as in "promenade outside the ring halfway", the fraction is filler.
+- A circle goes all the way around, and a square thru is four hands, unless you say otherwise. After a comma or a dash, a fraction needs "go" before it or "round" after it.
+- "Circle four" goes to whoever would take a pass thru. If that's everybody, it stops the dancers, since the page can't dance two circles at once.
+- A promenade goes all the way or halfway, and a quarter or three quarters is refused. "Outside", "the outside", "the outside ring", "around the ring" and the like may come before the fraction. After other talk, as in "promenade that gal halfway", the fraction is filler.
 - After "swing" or "dosado", "corner" and "partner" mean the same with or without "your". But without it, "partner trade" is always a trade, as in "dosado partner trade". Other words, such as "honey", still need "your" or "that".
-- "Partner" and "corner" go by where dancers stand now. A call around the set ends with the couples squared up on the nearest side. A promenade ends at the boy's home, and is refused if the couples are out of order.
+- "Partner" and "corner" go by where dancers stand now, and can't be behind them. A dosado leaves everyone where they were, and any other call around the set ends with the couples squared up on the nearest side. A promenade ends at the boy's home, and is refused if the couples are out of order.
 - Beats are a usual timing for each call, plus two to step in from the square. Filler takes none, since it's said over the dancing.
 - Some common calls that the page can't dance, such as "swing thru", stop the dancers as an impossible call does. So does any ladies chain "to the right" or "to the left", and any dosado "to a wave" or "to an ocean wave", if those words come straight after the call. "Four ladies chain to the right and left grand" is two calls. Any other call or change to a call that it doesn't know is read as filler, and isn't highlighted.
 
@@ -46,13 +61,13 @@ The brief leaves these open, so the page decides them.
   - A line with no call's phrase in it leaves everyone where they were.
   - A call is danced only if its phrase is on that line, and shortened only if that fraction comes straight after such a phrase. A name is read only if it's on that line or was left waiting.
   - On a call's own line, a run of plain words can be swapped for any other, of any length, or added at the end, and the same calls, names and fractions are read. A plain word is one that's nowhere in the vocabulary, such as "hurry" but not "the".
-  - A line leaves a name waiting only if it ends in a comma, and the name is on that line, or was already waiting and the line has no call marked. So chatter with no name never starts a wait. A name that waits through chatter goes on waiting past a line that has no call, no name and no mark but commas, if it ends in one.
-- **Only tested:** splitting a line into words, what's in the vocabulary, and chatter that's put before or between calls where there was none, or that uses the vocabulary's own words. Those last two can matter, as in "circle slowly left" or "half square thru". It's also only tested that a name does start a wait, and which of a line's calls it takes.
+  - A line leaves a name waiting only if it ends in a comma, and the name is on that line, or was already waiting and the line has no call marked. So chatter with no name never starts a wait. A name that waits through chatter goes on waiting past a line that has no call, no name and no end of a sentence, if it ends in a comma.
+- **Only tested:** splitting a line into words, what's in the vocabulary, and chatter that's put before or between calls where there was none, or that uses the vocabulary's own words. Those last two can matter, as in "circle slowly left" or "half square thru". No claim says that a name or a fraction which is said gets used. So it's also only tested that a name does start a wait, and which of a line's calls it takes.
 
 ### No formations are drawn past an impossible call
 
-- **Proved:** a line has a formation exactly when neither it nor any line above has a refused call. No later call is tried, even on the same line. The timeline that the dance floor plays has no call from there on, and the running and total beats stay at the sum of the calls before it.
-- **Only tested:** which calls are refused, that each call starts where the last one ended, and that the floor, the slider and the totals show that timeline.
+- **Proved:** a line has a formation exactly when neither it nor any line above has a refused call. That formation is where its calls lead, each starting where the last one ended. After a refused call no other is tried, even on the same line. The timeline that the dance floor plays has no call from there on, and the running and total beats stay at the sum of the calls before it.
+- **Only tested:** which calls are refused, and that the floor, the slider and the totals show that timeline.
 
 ### Any suggested ending returns each dancer to their starting place and partner
 
@@ -62,7 +77,7 @@ The brief leaves these open, so the page decides them.
 
 ### The rest
 
-It's proved that adding, saving or deleting a script leaves the others on the list. Keeping that list in the browser is only tested.
+It's proved that adding, saving or deleting a script leaves those with other ids on the list, and that a new script's id isn't in use. Keeping that list in the browser is only tested, and so are Undo and the list of what they can do next.
 
 Where each call takes the dancers is only tested, against formations worked out by hand and figures that callers know come out even. So are who takes a call that names nobody, each call's beats and the animation. The proofs say nothing of a run that panics or never ends. No caller has reviewed the page.
 
@@ -73,7 +88,7 @@ All of it is in site/src. The first three folders have no vars or views.
 | Folder | What it has |
 |-|-|
 | dance/ | The floor, formations, each dancer's part in each call, and the search |
-| patter/ | Reading calls from text, following a script, rhymes, endings and saved scripts. talk.stet defines the words that the claims use, and proofs/ has the longer proofs |
+| patter/ | Reading calls from text, following a script, rhymes, endings, edits and saved scripts. talk.stet defines the words that the claims use, and proofs/ has the longer proofs |
 | motion/ | The paths that dancers are drawn along, and the timeline |
 | state/ | The open script, and playback |
 | views/ | The editor, the dance floor and the dialogs |

@@ -27,7 +27,7 @@ pub view CallBook() {
           " before a call. A line that ends in a comma carries its sentence on, so after “Heads, here we go,” the heads take the call on the next line."
         </li>
         <li>
-          "Two couples that you’ve named keep dancing until they meet the others, or you give a call for the whole ring."
+          "Two couples that you’ve named keep dancing until they meet the others, or you give a call for the whole ring. Outside the square, that’s only so for the four in the middle."
         </li>
         <li>
           "When only the centers are face to face, as after a dive thru, a call that’s danced with those you face is theirs unless you name someone."
