@@ -118,9 +118,7 @@ fn read_words(said: [Word], carried: Name?) -> Reading {
     }
   }
 
-  spec still_waiting = waiting
   while at < said.size {
-    invariant if cues.is_empty() and still_waiting is not none { waiting == still_waiting }
     invariant 0 <= at <= said.size
     invariant identical(
       Gist { orders: cues.map(cue => cue.order), waiting }.read_on(said, at),

@@ -97,6 +97,7 @@ proof fn same_inside(pair: Pair, i: Size, j: Size, back: Size) {
     return
   }
 
+  // In neither line can a name reach here from across the plain words.
   if i >= back {
     name_stops(pair.one, i - back, pair.one.size - pair.after - 1)
   }
@@ -140,7 +141,6 @@ proof fn same_skip_links(pair: Pair, i: Size, j: Size) {
   decreases pair.one.size - i
 
   if not pair.has_word_at(i, j) { return }
-  same_word(pair, i, j)
   same_call(pair, i, j)
   same_skip_links(pair, i + 1, j + 1)
 }
