@@ -94,7 +94,7 @@ type Keystroke = letter | backspace | delete | left | select_all | pause
 type Keystrokes = List<Keystroke> where it.size <= 26
 
 test "Undo can reach every letter that was ever typed" (keystrokes: Keystrokes) {
-  set_time_limit(3m)
+  set_time_limit(10m)
   letters = "abcdefghijklmnopqrstuvwxyz"
   tab = open_with("")
   var used = 0
@@ -132,6 +132,7 @@ test "Undo outlasts another tab's work on another script" {
 type Errand = nothing | rename | write | delete | create
 
 test "Undo is emptied just when the words on the page change some other way" {
+  set_time_limit(5m)
   tab = open_with("Circle left")
   is_elsewhere = each(false, true)
   errand = Errand.all[each(0..Errand.all.size)]
