@@ -276,3 +276,7 @@ test "however a circle of four is said, just those who'd pass thru dance it, if 
       == passing.filter(who => who != :everybody)
   }
 }
+
+test "heads and the sides are everybody" {
+  expect drawn("Heads and the sides partner trade") == ["B3^ G3^ / G4< B2> / B4< G2> / G1v B1v"]
+}
