@@ -276,7 +276,7 @@ test "anything but a letter or a digit parts two calls" {
   }
 }
 
-test "two halves of the set are everybody, in either order" {
+test "two halves of the set are everybody, in either order and with or without a the" {
   (ones, others) = each(
     ("heads", "sides"),
     ("head couples", "side couples"),
@@ -288,6 +288,12 @@ test "two halves of the set are everybody, in either order" {
       expect only("{one} and {other} U-turn back").who == :everybody
       expect only("{other} ’n’ {one} U-turn back").who == :everybody
       expect only("{one} U-turn back").who is not (none | some(:everybody))
+      for both in ["{one} and the {other}", "{other} & the {one}"] {
+        for frame in ["_", "The _, hurry up,", "Come on _ hurry up,", "Sides wait while _"] {
+          line = "{frame.replace("_", both)} U-turn back"
+          expect orders(line) == orders(line.replace(" the ", " "))
+        }
+      }
     }
   }
 }
