@@ -243,12 +243,13 @@ fn is_link(said: [Word], at: Size) -> Bool {
 // "All" opens too many other clauses, such as "All around the barn". The "and" inside "heads and
 // sides" doesn't begin one.
 fn opens_clause(said: [Word], at: Size) -> Bool {
-  if said[at].text == "all" or is_inside_name(said, at, 2) or is_inside_name(said, at, 3) {
-    return false
-  }
-
+  if said[at].text == "all" or is_second_half(said, at) { return false }
   first = if at > 0 and said[at - 1].text is "the" | "you" { at - 1 } else { at }
   first == 0 or vocabulary.lead_ins.has(said[first - 1].text)
+}
+
+fn is_second_half(said: [Word], at: Size) -> Bool {
+  is_inside_name(said, at, 2) or is_inside_name(said, at, 3) or is_inside_name(said, at, 4)
 }
 
 fn is_inside_name(said: [Word], at: Size, words_before: Size) -> Bool {

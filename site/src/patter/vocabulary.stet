@@ -98,14 +98,14 @@ pub const dancer_names: List<Phrase<Who?>> = phrases<Who?>([
   ("everybody|everyone ,?", :everybody),
   ("all four couples ,?", :everybody),
   ("all eight?", :everybody),
-  ("{boys} and|n {girls}", :everybody),
-  ("{girls} and|n {boys}", :everybody),
-  ("heads and|n sides ,?", :everybody),
-  ("sides and|n heads ,?", :everybody),
-  ("head couples? and|n side couples ,?", :everybody),
-  ("side couples? and|n head couples ,?", :everybody),
-  ("{centers} and|n {ends} ,?", :everybody),
-  ("{ends} and|n {centers} ,?", :everybody),
+  ("{boys} and|n the? {girls}", :everybody),
+  ("{girls} and|n the? {boys}", :everybody),
+  ("heads and|n the? sides ,?", :everybody),
+  ("sides and|n the? heads ,?", :everybody),
+  ("head couples? and|n the? side couples ,?", :everybody),
+  ("side couples? and|n the? head couples ,?", :everybody),
+  ("{centers} and|n the? {ends} ,?", :everybody),
+  ("{ends} and|n the? {centers} ,?", :everybody),
   ("heads ,?", :heads),
   ("head two? couples ,?", :heads),
   ("couples? one|first and three|third couples?", :heads),
