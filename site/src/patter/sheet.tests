@@ -280,3 +280,8 @@ test "however a circle of four is said, just those who'd pass thru dance it, if 
 test "heads and the sides are everybody" {
   expect drawn("Heads and the sides partner trade") == ["B3^ G3^ / G4< B2> / B4< G2> / G1v B1v"]
 }
+
+test "two hyphens are a dash" {
+  expect outcomes("Keep that circle -- left foot up") == []
+  expect beats("Forward - and back") == [8]
+}
