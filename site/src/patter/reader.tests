@@ -352,3 +352,17 @@ test "a half is the same in figures, inside a call too" {
     expect orders(line.replace("half", each("1/2", "½"))) == orders(line)
   }
 }
+
+test "wherever they fall, hyphens together read as a dash, and one alone as a space" {
+  hyphen = each("-", "\u{2010}", "\u{2011}")
+  said = "Heads circle left halfway round come on boys do si do square thru 3".split(' ').list()
+  for at in 0..=said.size {
+    (before, after) = (said[..at].join(" "), said[at..].join(" "))
+    for gap in ["", " "] {
+      for count in 1..=4 {
+        typed = "{before}{gap}{hyphen.repeat(count)}{gap}{after}"
+        expect orders(typed) == orders("{before}{if count == 1 { " " } else { "—" }}{after}")
+      }
+    }
+  }
+}
