@@ -6,9 +6,14 @@ import unicode
 pub data Word { text: Text, start: Size, end: Size }
 
 pub fn split(line: Str) -> List<Word> {
-  var words = List<Word>(), start = 0, is_in_word = false
-  for letter in line.chars {
-    end = start + "{letter}".size
+  var words = List<Word>(), start = 0, is_in_word = false, hyphens = 0
+  for typed in line.chars {
+    end = start + "{typed}".size
+
+    // Two or more hyphens together are one dash.
+    hyphens = if is_hyphen(typed) { hyphens + 1 } else { 0 }
+    letter = if hyphens == 2 { '—' } else { typed }
+
     is_letter = is_part_of_word(letter) or is_fraction_bar(line.bytes, start)
     if is_letter {
       if not is_in_word { words.push(Word { text: "", start, end }) }
@@ -35,10 +40,11 @@ fn is_fraction_bar(line: [u8], at: Int) -> Bool {
   0 < at < line.size - 1 and line[at] == '/' and line[at - 1].is_digit() and line[at + 1].is_digit()
 }
 
-// Hyphens and quotation marks only part words, as in "do-si-do" and "right 'n' left".
+fn is_hyphen(letter: Char) -> Bool { letter is '-' | '\u{2010}' | '\u{2011}' }
+
+// A hyphen or a quotation mark only parts words, as in "do-si-do" and "right 'n' left".
 fn is_gap(letter: Char) -> Bool {
-  is_hyphen = letter is '-' | '\u{2010}' | '\u{2011}'
-  is_hyphen or letter.is_space() or letter is '\u{a0}' | '\'' | '‘' | '’' | '"' | '“' | '”'
+  is_hyphen(letter) or letter.is_space() or letter is '\u{a0}' | '\'' | '‘' | '’' | '"' | '“' | '”'
 }
 
 table mark(letter: Char) -> Str {

@@ -5,6 +5,7 @@ test spoken {
   "  Pass\tTHRU\u{a0}now\r"  => "pass thru now"
   "do-si\u{2010}do\u{2011}o" => "do si do o"
   "“Right ’n’ left,” y'all"  => "right n left , y all"
+  "a--b ---- c - - d"        => "a : b : c d"
   "forward&back"             => "forward and back"
   "1 8 9 12 4th"             => "one eight 9 12 4th"
   "3/4 or ¾"                 => "3/4 or ¾"
