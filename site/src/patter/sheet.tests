@@ -285,3 +285,13 @@ test "two hyphens are a dash" {
   expect outcomes("Keep that circle -- left foot up") == []
   expect beats("Forward - and back") == [8]
 }
+
+test "the couple that you dance with isn't given the call" {
+  script =
+    "Heads square thru, {each("with the outside couple", "meet the sides,")} right and left thru"
+  expect underlined(script) == [] and beats(script) == [16]
+  expect drawn(script) == drawn("Heads square thru, right and left thru")
+
+  diving = "Heads square thru, right and left thru with the sides, dive thru"
+  expect dancers(diving) == [:heads, :everybody, :everybody] and beats(diving) == [22]
+}
