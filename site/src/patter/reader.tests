@@ -366,3 +366,29 @@ test "wherever they fall, hyphens together read as a dash, and one alone as a sp
     }
   }
 }
+
+test "any name after with the, meet the or face the reads just as a plain word does" {
+  verb = each("with", "meet", "face")
+  frame = each(
+    "_ pass thru",
+    "_, pass thru",
+    "_ two ladies chain",
+    "_, hurry up and pass thru",
+    "_,",
+    "Heads, _ and pass thru",
+    "Heads, _,",
+  )
+  plain = frame.replace("_", "{verb} the neighbors")
+  for (name, _) in every_name {
+    line = frame.replace("_", "{verb} the {name}")
+    expect orders(line) == orders(plain)
+    expect read_line(line).waiting == read_line(plain).waiting
+  }
+}
+
+test "only the name that's straight after with the is filler" {
+  expect only("with the outside ladies chain") == Order { call: :ladies_chain }
+  expect only("with the sides, heads pass thru").who == :heads
+  expect only("with the sides heads pass thru").who == :heads
+  expect only("to begin with, the heads pass thru").who == :heads
+}
