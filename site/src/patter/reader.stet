@@ -168,8 +168,22 @@ fn heard_at(said: [Word], start: Size) -> Heard {
 
   if call_at(said, start) is some((order, next)) { return :order(order, next) }
   (name, after_name) = name_at(said, start) else return :nothing
-  if hides_call(said, start, after_name) { return :nothing }
+  if is_company(said, start) or hides_call(said, start, after_name) { return :nothing }
   name.listen(said, after_name)
+}
+
+// Whether this is any word of a name that only says who they dance with.
+fn is_company(said: [Word], at: Size) -> Bool {
+  for back in 0..vocabulary.max_name_size {
+    if at >= back and company_size(said, at - back) > back { return true }
+  }
+
+  false
+}
+
+fn company_size(said: [Word], start: Size) -> Size {
+  is_with = start >= 2 and vocabulary.with_the.measure(said[start - 2..]) == 2
+  if is_with { name_size(said, start) } else { 0 }
 }
 
 // In "Head couples trade", the name's last word begins the call. In "Head couples trade by" it
@@ -277,7 +291,7 @@ fn ends_wait(said: [Word], at: Size) -> Bool {
 
 // The "all" in "Heads, y'all pass thru" is still the heads.
 fn names_others(said: [Word], at: Size) -> Bool {
-  name_size(said, at) > if said[at].text == "all" { 1 } else { 0 }
+  name_size(said, at) > (if said[at].text == "all" { 1 } else { 0 }) and not is_company(said, at)
 }
 
 // Returns how many words the name at `at` has. That's 0 if there's none, or it's part of an idiom.

@@ -124,6 +124,12 @@ pub const dancer_names: List<Phrase<Who?>> = phrases<Who?>([
   ("couple number? one|two|three|four ,?", none),
 ])
 
+// No name has more words than "head couples and the side couples,".
+pub const max_name_size = 7
+
+// A name straight after this is company, as in "Dosado with the sides", and so is filler.
+pub const with_the = Pattern("with|meet|face the")
+
 // These are names only before "ladies chain", and not in "side by side promenade".
 pub const ladies_names: List<Phrase<Who>> =
   phrases<Who>([("head", :heads), ("side", :sides), (center, :centers), ("end|outside", :ends)])

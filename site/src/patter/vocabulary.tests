@@ -23,6 +23,8 @@ test "every phrase can be typed, and has only one meaning" {
   expect misread(fractions) + misread(hands) == []
 }
 
+expect sayings(dancer_names).map(saying => split(saying.0).size).max() == max_name_size
+
 // The shorter a phrase is, the likelier it is to turn up in chatter.
 fn calls_of_size(size: Size, is_danced: Bool) -> Text {
   sayings(call_names)
