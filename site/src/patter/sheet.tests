@@ -295,3 +295,9 @@ test "the couple that you dance with isn't given the call" {
   diving = "Heads square thru, right and left thru with the sides, dive thru"
   expect dancers(diving) == [:heads, :everybody, :everybody] and beats(diving) == [22]
 }
+
+test "a name that the page can't follow stops the dancers at the call that it waits for" {
+  script = "First couple, hurry up and partner trade"
+  expect underlined(script) == [(script, :unknown_call)] and drawn(script) == ["nothing"]
+  expect drawn("First couple, hurry up,\nPartner trade") == [sketch(home), "nothing"]
+}
