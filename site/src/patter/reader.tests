@@ -230,8 +230,7 @@ test "a call that begins inside a name isn't lost when another follows" {
 
 test "each name waits past a comma or past chatter by its kind, and none past a stop or its call" {
   for (name, who) in every_name.filter(saying => not saying.0.ends_with(",")) {
-    is_addressed =
-      who is some(:heads | :sides | :centers | :everybody) and not name.starts_with("all")
+    is_addressed = who is not some(:ends | :boys | :girls) and not name.starts_with("all")
     takes_comma =
       vocabulary.dancer_names.any(it => it.pattern.measure(split("{name},")) > split(name).size)
     expect (read_line("{name}, hurry up,").waiting is some(it) and it.who == who) == is_addressed
@@ -391,4 +390,20 @@ test "only the name that's straight after with the is filler" {
   expect only("with the sides, heads pass thru").who == :heads
   expect only("with the sides heads pass thru").who == :heads
   expect only("to begin with, the heads pass thru").who == :heads
+}
+
+test "any name that the page can't follow stops just the calls that the heads would take" {
+  opening = each("", "Now the", "Star thru.")
+  between = each("hurry up and", "! y’all", "— bow.", "wait while sides", "hurry up,")
+  frame = "{opening} _ {between} pass thru, partner trade"
+  meant = orders(frame.replace("_", "heads")).map(it => if it?.who == :heads { none } else { it })
+  for (name, _) in every_name.filter(((said, who)) => who is none and not said.ends_with(",")) {
+    expect orders(frame.replace("_", name)) == meant
+  }
+}
+
+test "couple one isn't left waiting by couple one and three" {
+  couple = each("Couple", "Couple number")
+  expect only("{couple} 1 and 3 pass thru").who == :heads
+  expect only("{couple} 2 and 4 pass thru").who == :sides
 }
