@@ -211,7 +211,7 @@ fn name_at(said: [Word], start: Size) -> (Name, Size)? {
   }
 
   (who, size) = try longest(vocabulary.dancer_names, said[start..])
-  is_addressed = who is some(:heads | :sides | :centers | :everybody) and opens_clause(said, start)
+  is_addressed = who is not some(:boys | :girls | :ends) and opens_clause(said, start)
   (Name { who, is_addressed }, start + size)
 }
 

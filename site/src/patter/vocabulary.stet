@@ -109,9 +109,11 @@ pub const dancer_names: List<Phrase<Who?>> = phrases<Who?>([
   ("heads ,?", :heads),
   ("head two? couples ,?", :heads),
   ("couples? one|first and three|third couples?", :heads),
+  ("couple number? one and three", :heads),
   ("sides ,?", :sides),
   ("side two? couples ,?", :sides),
   ("couples? two|second and four|fourth couples?", :sides),
+  ("couple number? two and four", :sides),
   ("{centers} ,?", :centers),
   ("{center} four ,?", :centers),
   ("{center} two? couples ,?", :centers),
