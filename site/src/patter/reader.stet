@@ -2,7 +2,7 @@ import ../dance/calls { Call, Quarters, Who }
 import ./pattern { begins_with_any, has_any, longest, longest_stops, measure_stops, uses }
 import ./talk { calls_for, has_name, is_chatter, is_filler, is_plain }
 import ./vocabulary
-import ./words { Word, split }
+import ./words { Word, is_stop, split }
 
 part proofs/plain_words
 
@@ -98,7 +98,7 @@ fn read_words(said: [Word], carried: Name?) -> Reading {
       and above.is_addressed
       and is_chatter(said)
       and said.last()?.text == ","
-      and (every word in said { word.text != "." }) {
+      and (every word in said { not is_stop(word.text) }) {
     result.waiting is some(name) and name.who == above.who and name.is_addressed
   }
 
@@ -230,7 +230,7 @@ fn Name.listen(self, said: [Word], start: Size) -> Heard {
 fn Name.due_at(self, said: [Word], start: Size) -> Size {
   if @is_addressed {
     // The mark in "Heads! Pass thru" doesn't end the sentence.
-    has_mark = @is_just_said and said.get(start)?.text == "."
+    has_mark = @is_just_said and start < said.size and is_stop(said[start].text)
     return skip_chatter(said, if has_mark { start + 1 } else { start })
   }
 
@@ -273,7 +273,10 @@ fn is_inside_name(said: [Word], at: Size, words_before: Size) -> Bool {
 // Dancers who are spoken to, as in "Heads, hurry up and pass thru", wait for their call until the
 // sentence ends or someone else is named.
 fn skip_chatter(said: [Word], start: Size) -> Size {
-  claim if is_chatter(said) and (every word in said { word.text != "." }) { result == said.size }
+  claim if is_chatter(said) and (every word in said { not is_stop(word.text) }) {
+    result == said.size
+  }
+
   claim min(start, said.size) <= result <= said.size
   claim every at in start..result { not ends_wait(said, at) }
   claim result == said.size or ends_wait(said, result)
@@ -286,7 +289,7 @@ fn skip_chatter(said: [Word], start: Size) -> Size {
 }
 
 fn ends_wait(said: [Word], at: Size) -> Bool {
-  said[at].text == "." or call_at(said, at) is not none or names_others(said, at)
+  is_stop(said[at].text) or call_at(said, at) is not none or names_others(said, at)
 }
 
 // The "all" in "Heads, y'all pass thru" is still the heads.

@@ -199,7 +199,7 @@ const every_name = sayings(vocabulary.dancer_names)
 
 test "a name waits through any idiom" {
   for (idiom, _) in sayings(vocabulary.idioms) {
-    who = if idiom.ends_with(".") { none } else { some(Who.sides) }
+    who = if idiom.ends_with(".") or idiom.ends_with("!") { none } else { some(Who.sides) }
     expect only("Sides, {idiom} partner trade").who == who
   }
 }

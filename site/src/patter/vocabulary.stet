@@ -3,6 +3,7 @@
 import ../dance/calls { Call, Quarters, Who }
 import ./pattern { Pattern, Phrase, phrases }
 
+const pause = ",|:|—|(|)|*"
 const half = "half|1/2|½"
 const to_a_wave = "with? your|the|that? corner|corners|partner|partners|own? to a|an ocean? wave"
 
@@ -145,11 +146,13 @@ pub const circle_four = Pattern("circle up? four")
 pub const idioms: List<Phrase<()>> = phrases<()>([
   ("your|their|our|my heads|sides|ends", ()),
   ("heads or tails", ()),
-  ("heads up ,|.|:", ()),
+  ("heads up {pause}|.|!", ()),
 ])
 
 // After one of these, a name is taken to be addressing the dancers.
-pub const lead_ins: List<Text> = [",", ".", ":", "and", "now", "then", "well", "so"]
+pub const lead_ins: List<Text> = [
+  ",", ".", "!", ":", "—", "(", ")", "*", "and", "now", "then", "well", "so",
+]
 
 // These may come between any name and its call, as in "Boys do a U-turn back".
 pub const links: List<Text> = ["now", "you", "all", "go", "will", "gonna", "just", "do", "a", "an"]
@@ -170,8 +173,8 @@ fn amount(said: Str, quarters: Quarters) -> List<Phrase<Quarters>> {
   (words, _) = said.cut_text(" unless ")
   phrases<Quarters>([
     ("go? round|around? just|about? {said}", quarters),
-    (",|: go just|about? {said}", quarters),
-    (",|: go? just|about? {words} round|around", quarters),
+    ("{pause} go just|about? {said}", quarters),
+    ("{pause} go? just|about? {words} round|around", quarters),
   ])
 }
 
@@ -183,8 +186,8 @@ pub const hands: List<Phrase<Quarters?>> = phrases<Quarters?>([
   ("four hands?", 4),
   ("five|six hands?", none),
   ("seven|eight hands", none),
-  (",|: go|count? em? two hands", 2),
-  (",|: go|count? em? three hands", 3),
-  (",|: go|count? em? four hands", 4),
-  (",|: go|count? em? five|six|seven|eight hands", none),
+  ("{pause} go|count? em? two hands", 2),
+  ("{pause} go|count? em? three hands", 3),
+  ("{pause} go|count? em? four hands", 4),
+  ("{pause} go|count? em? five|six|seven|eight hands", none),
 ])

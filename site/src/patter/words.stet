@@ -1,8 +1,8 @@
 import unicode
 
 // A word in lower case, with the bytes of its line that it came from. Punctuation is a word too, so
-// that no call is read across it: a comma is ",", the end of a sentence is one ".", however many
-// marks it has, and any other mark is ":".
+// that no call is read across it. `mark` says which, but the end of a sentence that has several
+// marks is one ".".
 pub data Word { text: Text, start: Size, end: Size }
 
 pub fn split(line: Str) -> List<Word> {
@@ -20,7 +20,9 @@ pub fn split(line: Str) -> List<Word> {
       edit word = words[words.size - 1]
       word.text.push_char(unicode.lower_char(letter))
       word.end = end
-    } else if not is_gap(letter) and not (mark(letter) == "." and words.last()?.text == ".") {
+    } else if is_stop(mark(letter)) and words.last() is some(last) and is_stop(last.text) {
+      words[words.size - 1].text = "."
+    } else if not is_gap(letter) {
       words.push(Word { text: mark(letter), start, end })
     }
 
@@ -48,11 +50,19 @@ fn is_gap(letter: Char) -> Bool {
 }
 
 table mark(letter: Char) -> Str {
-  ','                             => ","
-  '&'                             => "and"
-  '.' or '!' or '?' or ';' or '…' => "."
-  else                            => ":"
+  ','                      => ","
+  '&'                      => "and"
+  '!'                      => "!"
+  '.' or '?' or ';' or '…' => "."
+  ':'                      => ":"
+  '‒' or '–' or '—' or '―' => "—"
+  '(' or '[' or '{'        => "("
+  ')' or ']' or '}'        => ")"
+  else                     => "*"
 }
+
+// Whether a word is a mark that ends a sentence.
+pub fn is_stop(text: Str) -> Bool { text is "." | "!" }
 
 fn spelled_out(word: Str) -> Text {
   match word {

@@ -5,11 +5,12 @@ test spoken {
   "  Pass\tTHRU\u{a0}now\r"  => "pass thru now"
   "do-si\u{2010}do\u{2011}o" => "do si do o"
   "“Right ’n’ left,” y'all"  => "right n left , y all"
-  "a--b ---- c - - d"        => "a : b : c d"
+  "a--b ---- c - - d"        => "a — b — c d"
   "forward&back"             => "forward and back"
   "1 8 9 12 4th"             => "one eight 9 12 4th"
   "3/4 or ¾"                 => "3/4 or ¾"
-  "pass—thru; (star)🎻thru"  => "pass : thru . : star : : thru"
+  "pass—thru; (star)🎻thru"  => "pass — thru . ( star ) * thru"
+  "Go! Go!! [Go]: go–go"     => "go ! go . ( go ) : go — go"
   "Heads?! ... go"           => "heads . go"
   "Épass thrué"              => "épass thrué"
 }
@@ -20,7 +21,7 @@ test "each word is what's written at its bytes, and no letter or comma is lost" 
     expect end <= word.start < word.end
     skipped.add(line[end..word.start])
     written = line[word.start..word.end]
-    if word.text is "." | ":" {
+    if word.text is "." | "!" | ":" | "—" | "(" | ")" | "*" {
       expect written.char_count() == 1
       skipped.add(written)
     } else if written.bytes.all(byte => byte < 128) {
