@@ -301,3 +301,17 @@ test "a name that the page can't follow stops the dancers at the call that it wa
   expect underlined(script) == [(script, :unknown_call)] and drawn(script) == ["nothing"]
   expect drawn("First couple, hurry up,\nPartner trade") == [sketch(home), "nothing"]
 }
+
+const girls_facing_out = "G3^ B3v / B4> G2> / G4< B2< / B1^ G1v"
+
+test "girls who begin a sentence take its call across a mark" {
+  script = "Girls{each(",", "!")} U-turn back"
+  expect drawn(script) == [girls_facing_out] and beats(script) == [2]
+  expect dancers("Come on, boys, promenade") == [:everybody]
+  expect beats("Come on, boys, promenade") == [16]
+}
+
+test "ends who begin a line take its call across a comma" {
+  expect drawn("Heads square thru\nEnds, partner trade")
+    == ["B4> G3< B3> G2< / G4> B1< G1> B2<", "G4< G3< B3> B2> / B4< B1< G1> G2>"]
+}
