@@ -56,8 +56,11 @@ test "only these words change a call that they're next to" {
 }
 
 test "across a comma, the only word that changes a call is a name before it" {
-  expect words_that_change_a_call((word, call) => "{word}, {call}")
-    == "centers centres everybody everyone heads insides sides"
+  names = """
+    boys centers centres ends everybody everyone gals gentlemen gents girls heads insides ladies men
+    outsides sides
+    """
+  expect words_that_change_a_call((word, call) => "{word}, {call}") == names.replace("\n", " ")
   expect words_that_change_a_call((word, call) => "{call}, {word}") == ""
 }
 

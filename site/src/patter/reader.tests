@@ -407,3 +407,37 @@ test "couple one isn't left waiting by couple one and three" {
   expect only("{couple} 1 and 3 pass thru").who == :heads
   expect only("{couple} 2 and 4 pass thru").who == :sides
 }
+
+const boys_girls_and_ends =
+  every_name.filter(saying => saying.1 is some(:boys | :girls | :ends)).map(saying => saying.0)
+
+const after_a_name: List<Text> = [
+  "U-turn back", "do-si-do", "you all do a partner trade", "hurry up and partner trade", "trade by",
+  "ladies chain", "chain", "chain to the left", "chain to the right", "trade", "run", "fold",
+  "chain to the right and left grand", "and the boys U-turn back", "and girls U-turn back",
+  "and centers U-turn back", "heads pass thru",
+]
+
+test "one mark makes no difference after boys, girls or ends who begin a sentence" {
+  opening = each("", "(", "Star thru.", "Yee haw! —")
+  mark = each(",", ":", " —", "–", " --", "!")
+  for name in boys_girls_and_ends {
+    for rest in after_a_name {
+      expect orders("{opening} {name}{mark} {rest}") == orders("{opening} {name} {rest}")
+    }
+
+    expect only("{opening} {name}{mark} heads, hurry up and pass thru").who == :heads
+    expect read_line("{opening} {name}{mark}").waiting is none
+    expect read_line("{opening} {name}{mark} now,").waiting is none
+  }
+}
+
+test "any other mark parts them from what follows, and so does any later in a sentence" {
+  frame =
+    each("_.", "_?", "_;", "_…", "_ (", "_/", "_,,", "_!!", "_, —", "Now _,", "Hey, _!", "Hey: _ —")
+  for name in boys_girls_and_ends {
+    for rest in after_a_name {
+      expect orders("{frame.replace("_", name)} {rest}") == orders(rest)
+    }
+  }
+}
