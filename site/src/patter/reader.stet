@@ -1,8 +1,8 @@
 import ../dance/calls { Call, Quarters, Who }
-import ./pattern { begins_with_any, has_any, longest, longest_stops, measure_stops, uses }
-import ./talk { calls_for, has_name, is_chatter, is_filler, is_plain }
+import ./pattern { Phrase, has_any, longest, longest_stops, measure_stops, uses }
+import ./talk { begins_call, calls_for, has_call, has_name, is_chatter, is_filler, is_plain }
 import ./vocabulary
-import ./words { Word, is_stop, split }
+import ./words { Word, is_stop, opens_sentence, split }
 
 part proofs/plain_words
 
@@ -70,10 +70,8 @@ spec fn Reading.orders(self) -> [Order?] { @cues.map(cue => cue.order) }
 
 fn read_words(said: [Word], carried: Name?) -> Reading {
   // Only a line with a call in it has a cue, and only an idiom can keep it from having one.
-  claim if not has_any(vocabulary.call_names, said) { result.cues.is_empty() }
-  claim if has_any(vocabulary.call_names, said) and not has_any(vocabulary.idioms, said) {
-    not result.cues.is_empty()
-  }
+  claim if not has_call(said) { result.cues.is_empty() }
+  claim if has_call(said) and not has_any(vocabulary.idioms, said) { not result.cues.is_empty() }
 
   // No call, fraction or name is made up.
   claim every cue in result.cues {
@@ -125,7 +123,7 @@ fn read_words(said: [Word], carried: Name?) -> Reading {
       gist(said, carried),
     )
     invariant if cues.is_empty() and not has_any(vocabulary.idioms, said) {
-      every passed in 0..at { not begins_with_any(vocabulary.call_names, said[passed..]) }
+      every passed in 0..at { not begins_call(said, passed) }
     }
 
     if longest(vocabulary.idioms, said[at..]) is some((_, size)) {
@@ -155,16 +153,14 @@ type Heard = order(Order?, Size) | waiting(Name) | nothing
 fn heard_at(said: [Word], start: Size) -> Heard {
   proved require start < said.size
   claim never panics
-  claim if result is :order(_, next) {
-    start < next <= said.size and has_any(vocabulary.call_names, said)
-  }
+  claim if result is :order(_, next) { start < next <= said.size and has_call(said) }
 
   claim if result is :order(some(order), _) {
     calls_for(said, order.call, order.quarters) and (order.who is none or has_name(said, order.who))
   }
 
   claim if result is :waiting(name) { has_name(said, name.who) }
-  claim if begins_with_any(vocabulary.call_names, said[start..]) { result is :order(_, _) }
+  claim if begins_call(said, start) { result is :order(_, _) }
 
   if call_at(said, start) is some((order, next)) { return :order(order, next) }
   (name, after_name) = name_at(said, start) else return :nothing
@@ -210,14 +206,16 @@ fn name_at(said: [Word], start: Size) -> (Name, Size)? {
     return (Name { who }, start + size)
   }
 
-  (who, size) = try longest(vocabulary.dancer_names, said[start..])
-  is_addressed = who is not some(:boys | :girls | :ends) and opens_clause(said, start)
+  (who, size) = try phrase_at(vocabulary.dancer_names, vocabulary.opening_names, said, start)
+  is_addressed = can_wait(who) and opens_clause(said, start)
   (Name { who, is_addressed }, start + size)
 }
 
+fn can_wait(who: Who?) -> Bool { who is not some(:boys | :girls | :ends) }
+
 fn Name.listen(self, said: [Word], start: Size) -> Heard {
   due = @due_at(said, start)
-  if due == said.size {
+  if due == said.size and can_wait(@who) {
     return :waiting(Name { ..self, is_just_said: start == said.size })
   }
 
@@ -307,16 +305,27 @@ fn name_size(said: [Word], at: Size) -> Size {
   if longest(vocabulary.idioms, said[at..]) is none { size } else { 0 }
 }
 
+// Returns the meaning and size of the phrase at `start`. An `opening` one has to begin a sentence.
+fn phrase_at<T: Copy>(
+  usual: [Phrase<T>],
+  opening: [Phrase<T>],
+  said: [Word],
+  start: Size,
+) -> (T, Size)? {
+  if longest(opening, said[start..]) is some(found) and opens_sentence(said, start) { return found }
+  longest(usual, said[start..])
+}
+
 fn call_at(said: [Word], start: Size) -> (Order?, Size)? {
   proved require start <= said.size
   claim never panics
-  claim (result is not none) == begins_with_any(vocabulary.call_names, said[start..])
+  claim (result is not none) == begins_call(said, start)
   claim if result is some((_, next)) { start < next <= said.size }
   claim if result is some((some(order), _)) {
     order.who is none and calls_for(said, order.call, order.quarters)
   }
 
-  (known, size) = try longest(vocabulary.call_names, said[start..])
+  (known, size) = try phrase_at(vocabulary.call_names, vocabulary.opening_calls, said, start)
   next = start + size
   call = known else return (none, next)
   of_four = call.is_circle() and vocabulary.circle_four.measure(said[start..]) > 0

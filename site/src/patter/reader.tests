@@ -426,7 +426,8 @@ test "one mark makes no difference after boys, girls or ends who begin a sentenc
       expect orders("{opening} {name}{mark} {rest}") == orders("{opening} {name} {rest}")
     }
 
-    expect only("{opening} {name}{mark} heads, hurry up and pass thru").who == :heads
+    expect orders("{opening} {name}{mark} heads, hurry up and pass thru")
+      == orders("{opening} heads pass thru")
     expect read_line("{opening} {name}{mark}").waiting is none
     expect read_line("{opening} {name}{mark} now,").waiting is none
   }

@@ -148,7 +148,11 @@ test "a sentence is danced the same whether or not its lines break at its commas
   for name in names {
     for aside in asides {
       script = "Heads star thru. {opening} {name}{mark} {aside} U-turn back, forward and back"
-      expect outcomes(script.replace(",", ", \n")) == outcomes(script)
+
+      // But boys or ends who begin it reach past their comma only on their own line.
+      is_cut_off = opening == "" and name is "boys" | "ends" and "{mark}{aside}".starts_with(",")
+      unbroken = if is_cut_off { script.replace("{name}{mark} ", "folks{mark} ") } else { script }
+      expect outcomes(script.replace(",", ", \n")) == outcomes(unbroken)
     }
   }
 }

@@ -1,15 +1,24 @@
 // What the claims mean by filler, a name and a call. None of this uses the matcher or the reader.
 import ../dance/calls { Call, Quarters, Who }
-import ./pattern { has_any, means, uses }
+import ./pattern { Phrase, begins_with_any, means, uses }
 import ./vocabulary
-import ./words { Word, split }
+import ./words { Word, is_first_word, is_pause, is_stop, split }
 
 // Whether a line has no call's name anywhere in it.
-pub spec fn is_filler(line: Str) -> Bool { not has_any(vocabulary.call_names, split(line)) }
+pub spec fn is_filler(line: Str) -> Bool { not has_call(split(line)) }
+
+pub spec fn has_call(said: [Word]) -> Bool {
+  any at in 0..said.size { begins_call(said, at) }
+}
+
+pub spec fn begins_call(said: [Word], at: Int) -> Bool {
+  begins_with_any(vocabulary.call_names, said[at..])
+    or (begins_with_any(vocabulary.opening_calls, said[at..]) and is_first_word(said, at))
+}
 
 // Whether these words have neither a call nor a name in them.
 pub spec fn is_chatter(said: [Word]) -> Bool {
-  not has_any(vocabulary.call_names, said) and every who: Who? { not has_name(said, who) }
+  not has_call(said) and every who: Who? { not has_name(said, who) }
 }
 
 // Whether these words name those dancers anywhere.
@@ -20,6 +29,7 @@ pub spec fn has_name(said: [Word], who: Who?) -> Bool {
 spec fn begins_with_name(said: [Word], who: Who?) -> Bool {
   any size in 1..=said.size {
     means(vocabulary.dancer_names, said, size, who)
+      or means(vocabulary.opening_names, said, size, who)
       or (who is some(ladies)
         and means(vocabulary.ladies_names, said, size, ladies)
         and any more in 1..=said.size - size {
@@ -29,9 +39,9 @@ spec fn begins_with_name(said: [Word], who: Who?) -> Bool {
 }
 
 // Whether the words begin with this call, and then with its fraction if it's shortened.
-spec fn begins_with_order(said: [Word], call: Call, quarters: Quarters) -> Bool {
+spec fn begins_with_order(known: [Phrase<Call?>], said: [Word], call: Call, quarters: Quarters) -> Bool {
   any size in 1..=said.size {
-    means(vocabulary.call_names, said, size, some(call))
+    means(known, said, size, some(call))
       and (quarters == 4 or begins_with_amount(said[size..], quarters))
   }
 }
@@ -45,13 +55,18 @@ spec fn begins_with_amount(said: [Word], quarters: Quarters) -> Bool {
 
 // Whether these words ask for that much of the call anywhere.
 pub spec fn calls_for(said: [Word], call: Call, quarters: Quarters) -> Bool {
-  any at in 0..said.size { begins_with_order(said[at..], call, quarters) }
+  any at in 0..said.size {
+    begins_with_order(vocabulary.call_names, said[at..], call, quarters)
+      or (is_first_word(said, at) and begins_with_order(vocabulary.opening_calls, said[at..], call, quarters))
+  }
 }
 
 // Whether a word is nowhere in the vocabulary, as "hurry" and "barn" aren't.
 pub spec fn is_plain(text: Text) -> Bool {
   not uses(vocabulary.call_names, text)
     and not uses(vocabulary.dancer_names, text)
+    and not uses(vocabulary.opening_calls, text)
+    and not uses(vocabulary.opening_names, text)
     and not uses(vocabulary.ladies_names, text)
     and not vocabulary.ladies_chain.has_word(text)
     and not vocabulary.with_the.has_word(text)
@@ -61,5 +76,7 @@ pub spec fn is_plain(text: Text) -> Bool {
     and not uses(vocabulary.idioms, text)
     and not vocabulary.links.has(text)
     and not vocabulary.lead_ins.has(text)
-    and text is not ("," | "." | "!" | "all" | "the" | "you")
+    and not is_pause(text)
+    and not is_stop(text)
+    and text is not ("all" | "the" | "you")
 }

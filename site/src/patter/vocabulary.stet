@@ -94,7 +94,7 @@ const centers = "centers|centres|insides"
 const ends = "ends|outsides"
 
 // As above, none is a name that this page can't follow.
-// "Boys," with its comma is just someone being spoken to, as in "Come on boys, promenade".
+// Inside a sentence, "boys," is just someone being spoken to, as in "Come on boys, promenade".
 pub const dancer_names: List<Phrase<Who?>> = phrases<Who?>([
   ("everybody|everyone ,?", :everybody),
   ("all four couples ,?", :everybody),
@@ -125,6 +125,29 @@ pub const dancer_names: List<Phrase<Who?>> = phrases<Who?>([
   ("head|side|{center}|end|outside two? couple|{boys}|{girls}", none),
   ("first|second|third|fourth old? couple ,?", none),
   ("couple number? one|two|three|four ,?", none),
+])
+
+// When the boys, girls or ends begin a line or a sentence, one of these marks after them makes no
+// difference. So there, each name or call that begins with them can be written with it too.
+const hail = ",|:|—|!"
+
+pub const opening_names: List<Phrase<Who?>> = phrases<Who?>([
+  ("{boys} {hail}", :boys),
+  ("{girls} {hail}", :girls),
+  ("{ends} {hail}", :ends),
+  ("end|outside two? couples {hail}", :ends),
+  ("{boys} {hail} and|n the? {girls}", :everybody),
+  ("{girls} {hail} and|n the? {boys}", :everybody),
+  ("{ends} {hail} and|n the? {centers} ,?", :everybody),
+])
+
+pub const opening_calls: List<Phrase<Call?>> = phrases<Call?>([
+  ("ladies|girls {hail} chain", :ladies_chain),
+  ("ladies|girls {hail} chain to the right unless and|n? left thru|through|grand", none),
+  ("ladies|girls {hail} chain to the left", none),
+  ("boys|girls|gents|ladies|ends {hail} run|fold|hinge", none),
+  ("boys|girls|gents|ladies|ends {hail} trade unless by", none),
+  ("end|outside two? couples {hail} run|fold|hinge|trade unless by", none),
 ])
 
 // No name has more words than "head couples and the side couples,".

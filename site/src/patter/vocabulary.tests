@@ -18,7 +18,7 @@ fn misread<T: Copy + Equal>(known: [Phrase<T>]) -> List<Text> {
 }
 
 test "every phrase can be typed, and has only one meaning" {
-  expect misread(call_names) == []
+  expect misread(call_names) + misread(opening_calls) + misread(opening_names) == []
   expect misread(dancer_names) + misread(ladies_names) + misread(idioms) == []
   expect misread(fractions) + misread(hands) == []
 }

@@ -64,6 +64,25 @@ table mark(letter: Char) -> Str {
 // Whether a word is a mark that ends a sentence.
 pub fn is_stop(text: Str) -> Bool { text is "." | "!" }
 
+// Whether a word is any other mark.
+pub fn is_pause(text: Str) -> Bool { text is "," | ":" | "—" | "(" | ")" | "*" }
+
+// Whether only marks come before `at` in its line or sentence.
+pub spec fn is_first_word(said: [Word], at: Int) -> Bool {
+  any start in 0..=at {
+    (start == 0 or is_stop(said[start - 1].text))
+      and every between in start..at { is_pause(said[between].text) }
+  }
+}
+
+pub fn opens_sentence(said: [Word], at: Size) -> Bool {
+  proved require at <= said.size
+  claim result == is_first_word(said, at)
+
+  last = said[..at].last_where(word => not is_pause(word.text)) else return true
+  is_stop(last.text)
+}
+
 fn spelled_out(word: Str) -> Text {
   match word {
     "1" => "one"
