@@ -319,3 +319,22 @@ test "ends who begin a line take its call across a comma" {
   expect drawn("Heads square thru\nEnds, partner trade")
     == ["B4> G3< B3> G2< / G4> B1< G1> B2<", "G4< G3< B3> B2> / B4< B1< G1> G2>"]
 }
+
+test "separate stops the dancers, but separate ways doesn't" {
+  script = "Heads pass thru, separate, round one to a line\nYee haw\nForward and back"
+  expect underlined(script) == [("separate", :unknown_call)] and beats(script) == [4, 0, 0]
+  expect drawn(script) == ["nothing", "nothing", "nothing"]
+  expect outcomes("We go our separate ways, so don't turn back") == []
+}
+
+test "sides the same stops the dancers" {
+  script = "Heads right and left thru, sides the same"
+  expect underlined(script) == [("sides the same", :unknown_call)] and beats(script) == [8]
+}
+
+test "circle four stops the dancers, unless it begins a call that the page knows" {
+  script = "Heads lead right, circle four, heads break to a line"
+  expect underlined(script) == [("circle four", :unknown_call)] and beats(script) == [6]
+  known = "Heads lead right, circle four to a line"
+  expect drawn(known) == ["B3> G2< / G3> B2< / B4> G1< / G4> B1<"] and beats(known) == [14]
+}
