@@ -442,3 +442,64 @@ test "any other mark parts them from what follows, and so does any later in a se
     }
   }
 }
+
+const old_time_calls: List<Text> = [
+  "separate",
+  "split two",
+  "split 2",
+  "split that couple",
+  "split the outside",
+  "split the outsides",
+  "round one to a line",
+  "round two to a line",
+  "around 1 to a line",
+  "around two to a line",
+  "cross trail",
+  "cross-trail",
+  "allemande right",
+  "alamand right",
+  "zoom",
+  "chain back",
+  "chain ’em back",
+  "chain them back",
+  "right and left back",
+  "right ’n’ left back",
+  "heads the same",
+  "sides the same",
+  "heads do the same",
+  "sides do the same",
+  "circle four",
+  "circle up 4",
+  "circle half",
+  "circle 1/2",
+  "circle halfway",
+]
+
+test "an old-time call stops the dancers, whatever comes before it" {
+  before =
+    each("", "hurry ", "star thru, ", "star thru ", "promenade, halfway ", "square thru, 3/4 ")
+  for said in old_time_calls {
+    line = "{before}{said} folks"
+    expect orders(line).last() == some(none) and marked(line).last() == said
+    expect is_unknown("Centers, hurry up and {said}")
+  }
+}
+
+test "a call that the page knows keeps its words when back comes after it" {
+  call = each(
+    "ladies chain",
+    "four ladies chain",
+    "head ladies chain",
+    "boys and girls chain",
+    "grand right and left",
+  )
+  for back in ["back", "’em back", "them back"] {
+    expect only("{call} {back}") == only(call)
+    expect only("Sides, hurry, {call} {back}") == only("Sides, hurry, {call}")
+  }
+}
+
+test "a circle doesn't take the first word of a call that the page knows" {
+  call = each("half sashay", "four ladies chain")
+  expect only("Keep that circle {call}") == only(call)
+}
