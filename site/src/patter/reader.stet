@@ -183,19 +183,26 @@ fn company_size(said: [Word], start: Size) -> Size {
 }
 
 // In "Head couples trade", the name's last word begins the call. In "Head couples trade by" it
-// needn't.
+// needn't, and in "Boys and girls chain back" only the call that it begins can be danced.
 fn hides_call(said: [Word], start: Size, after_name: Size) -> Bool {
   proved require after_name <= said.size
   claim never panics
-  claim result
-    == (call_at(said, after_name) is none
-      and any at in start + 1..after_name { call_at(said, at) is not none })
+  claim result == any at in start + 1..after_name { is_better_call(said, at, after_name) }
 
   for at in start + 1..after_name {
-    if call_at(said, at) is not none { return call_at(said, after_name) is none }
+    if is_better_call(said, at, after_name) { return true }
   }
 
   false
+}
+
+// Any call is better than none, and one that the page can follow is better than one that it can't.
+fn is_better_call(said: [Word], one: Size, other: Size) -> Bool {
+  proved require max(one, other) <= said.size
+
+  (order, _) = call_at(said, one) else return false
+  (other_order, _) = call_at(said, other) else return true
+  order is not none and other_order is none
 }
 
 fn name_at(said: [Word], start: Size) -> (Name, Size)? {

@@ -326,7 +326,7 @@ test "no way of saying a fraction takes the first word of a call, or of talk" {
     (lead, last) = " {fraction}".cut_last(' ')
     start = "{last else ""} "
     for rest in rests.filter(it => it.starts_with(start)) {
-      expect orders("circle left{lead} {rest}") == orders("circle left. {rest}")
+      expect orders("circle left{lead} {rest}") == orders("circle left{lead}. {rest}")
     }
   }
 }

@@ -5,6 +5,8 @@ import ./pattern { Pattern, Phrase, phrases }
 
 const pause = ",|:|—|(|)|*"
 const half = "half|1/2|½"
+const allemande = "allemande|alamand|alaman|allemand"
+const to_a_line = "one|two to a line"
 const to_a_wave = "with? your|the|that? corner|corners|partner|partners|own? to a|an ocean? wave"
 
 // A phrase that means none is a real call that this page can't follow. Reading one as filler, or as
@@ -44,7 +46,7 @@ pub const call_names: List<Phrase<Call?>> = phrases<Call?>([
   ("swing your|that partner|partners|own|honey|girl|gal|lady|sweetheart", :swing_partner),
   ("swing partner|partners unless trade", :swing_partner),
   ("swing your|the|that? corner|corners", :swing_corner),
-  ("allemande|alamand|alaman|allemand left", :allemande_left),
+  ("{allemande} left", :allemande_left),
   ("left allemande", :allemande_left),
   ("right and|n? left grand", :right_and_left_grand),
   ("grand old? right and|n left", :right_and_left_grand),
@@ -85,6 +87,19 @@ pub const call_names: List<Phrase<Call?>> = phrases<Call?>([
   ("boys|girls|gents|ladies|centers|ends|heads|sides|couples run|fold|hinge", none),
   ("boys|girls|gents|ladies|centers|ends|heads|sides trade unless by", none),
   ("couples trade", none),
+  ("separate unless ways", none),
+  ("split two", none),
+  ("split that couple", none),
+  ("split the outside|outsides", none),
+  ("round|around {to_a_line}", none),
+  ("cross trail", none),
+  ("{allemande} right", none),
+  ("zoom", none),
+  ("chain em|them? back", none),
+  ("right and|n left back", none),
+  ("heads|sides do? the same", none),
+  ("circle up? four unless ladies|girls chain", none),
+  ("circle {half}|halfway unless sashay", none),
 ])
 
 const boys = "boys|gents|gentlemen|men"
@@ -197,7 +212,7 @@ fn amount(said: Str, quarters: Quarters) -> List<Phrase<Quarters>> {
   phrases<Quarters>([
     ("go? round|around? just|about? {said}", quarters),
     ("{pause} go just|about? {said}", quarters),
-    ("{pause} go? just|about? {words} round|around", quarters),
+    ("{pause} go? just|about? {words} round|around unless {to_a_line}", quarters),
   ])
 }
 

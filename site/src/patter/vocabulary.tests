@@ -35,7 +35,7 @@ fn calls_of_size(size: Size, is_danced: Bool) -> Text {
 
 test "only these words are calls by themselves" {
   expect calls_of_size(1, true) == "dosado, dosido, rollaway, promenade"
-  expect calls_of_size(1, false) == "flutterwheel, cloverleaf, circulate, recycle"
+  expect calls_of_size(1, false) == "flutterwheel, cloverleaf, circulate, recycle, separate, zoom"
 }
 
 test "only these pairs of words move anyone" {
