@@ -338,3 +338,10 @@ test "circle four stops the dancers, unless it begins a call that the page knows
   known = "Heads lead right, circle four to a line"
   expect drawn(known) == ["B3> G2< / G3> B2< / B4> G1< / G4> B1<"] and beats(known) == [14]
 }
+
+test "a call that's to be done twice stops the dancers, unless it's a swing" {
+  script = "Heads star thru twice"
+  expect underlined(script) == [(script, :unknown_call)] and beats(script) == [0]
+  expect danced("Swing your partner twice around") == danced("Swing your partner")
+  expect beats("Swing your partner twice around") == [8]
+}
