@@ -503,3 +503,29 @@ test "a circle doesn't take the first word of a call that the page knows" {
   call = each("half sashay", "four ladies chain")
   expect only("Keep that circle {call}") == only(call)
 }
+
+test "any call but a swing is unknown if it's to be done more than once" {
+  again = each("twice", "once and a half", "once-and-a-half", "once & a ½")
+  for (said, known) in every_call {
+    call = known else continue
+    if call is :swing_partner | :swing_corner {
+      expect find_cues("{said} {again}") == find_cues(said)
+    } else {
+      expect is_unknown("{said} {again}")
+    }
+
+    expect find_cues("{said}, {again}") == find_cues(said)
+    expect find_cues("{said} think {again}") == find_cues(said)
+  }
+}
+
+test "so is a call with any count or fraction" {
+  amounts =
+    sayings(vocabulary.fractions).map(it => it.0) + sayings(vocabulary.hands).map(it => it.0)
+  for amount in amounts { expect is_unknown("square thru {amount} twice") }
+  expect is_unknown("circle left halfway once and a half")
+}
+
+test "the half of a half sashay doesn't make a call once and a half" {
+  expect orders("dosado once and a half sashay") == orders("dosado, rollaway")
+}
