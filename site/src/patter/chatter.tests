@@ -24,6 +24,7 @@ fn known_words() -> List<Text> {
     + sayings(vocabulary.idioms).map(it => it.0)
     + sayings(vocabulary.fractions).map(it => it.0)
     + sayings(vocabulary.hands).map(it => it.0)
+    + sayings(vocabulary.repeats).map(it => it.0)
     + vocabulary.links
     + vocabulary.lead_ins
   var words = List<Text>()
@@ -43,7 +44,7 @@ fn words_that_change_a_call(line: fn(Str, Str) -> Text) -> Text {
     .join(" ")
 }
 
-// Each is a name or a fraction, or makes another phrase, as in "circle right and left thru".
+// Each is a name or an amount, or makes another phrase, as in "circle right and left thru".
 test "only these words change a call that they're next to" {
   before = """
     1/2 alaman alamand all allemand allemande boys center centers centre centres circle couple
@@ -52,7 +53,7 @@ test "only these words change a call that they're next to" {
     """
   expect words_that_change_a_call((word, call) => "{word} {call}") == before.replace("\n", " ")
   expect words_that_change_a_call((word, call) => "{call} {word}")
-    == "1/2 1/4 3/4 corner corners five half halfway partner partners six three two ¼ ½ ¾"
+    == "1/2 1/4 3/4 corner corners five half halfway partner partners six three twice two ¼ ½ ¾"
 }
 
 test "across a comma, the only word that changes a call is a name before it" {

@@ -333,17 +333,32 @@ fn call_at(said: [Word], start: Size) -> (Order?, Size)? {
   }
 
   (known, size) = try phrase_at(vocabulary.call_names, vocabulary.opening_calls, said, start)
-  next = start + size
-  call = known else return (none, next)
+  call = known else return (none, start + size)
   of_four = call.is_circle() and vocabulary.circle_four.measure(said[start..]) > 0
-  whole = Order { call, of_four }
+  with_amount(Order { call, of_four }, said, start + size)
+}
 
-  // In "square thru four ladies chain", the "four" is the ladies'.
-  if longest(vocabulary.call_names, said[next..]) is not none { return (whole, next) }
-  if call == :square_thru and longest(vocabulary.hands, said[next..]) is some((count, more)) {
-    return (count.map(quarters => Order { ..whole, quarters }), next + more)
+// Reads how much of a call to dance from the words after it, and returns where those end.
+fn with_amount(whole: Order, said: [Word], start: Size) -> (Order?, Size) {
+  proved require start <= said.size
+
+  (quarters, size) = amount(whole.call, said[start..])
+  next = start + size
+
+  // However long a swing goes on, it ends the same way.
+  if whole.call is not (:swing_partner | :swing_corner)
+      and longest(vocabulary.repeats, said[next..]) is some((_, more)) {
+    return (none, next + more)
   }
 
-  (quarters, more) = longest(vocabulary.fractions, said[next..]) else return (whole, next)
-  (Order { ..whole, quarters }, next + more)
+  (quarters.map(it => Order { ..whole, quarters: it }), next)
+}
+
+// Returns the count or fraction that the words begin with, and its size.
+fn amount(call: Call, words: [Word]) -> (Quarters?, Size) {
+  // In "square thru four ladies chain", the "four" is the ladies'.
+  if longest(vocabulary.call_names, words) is not none { return (4, 0) }
+  if call == :square_thru and longest(vocabulary.hands, words) is some(count) { return count }
+  (quarters, size) = longest(vocabulary.fractions, words) else return (4, 0)
+  (quarters, size)
 }

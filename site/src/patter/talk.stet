@@ -73,6 +73,7 @@ pub spec fn is_plain(text: Text) -> Bool {
     and not vocabulary.circle_four.has_word(text)
     and not uses(vocabulary.fractions, text)
     and not uses(vocabulary.hands, text)
+    and not uses(vocabulary.repeats, text)
     and not uses(vocabulary.idioms, text)
     and not vocabulary.links.has(text)
     and not vocabulary.lead_ins.has(text)

@@ -5,6 +5,7 @@ import ./pattern { Pattern, Phrase, phrases }
 
 const pause = ",|:|—|(|)|*"
 const half = "half|1/2|½"
+const fourths = "quarter|quarters|fourths"
 const allemande = "allemande|alamand|alaman|allemand"
 const to_a_line = "one|two to a line"
 const to_a_wave = "with? your|the|that? corner|corners|partner|partners|own? to a|an ocean? wave"
@@ -203,7 +204,7 @@ pub const fractions: List<Phrase<Quarters>> = amount("a|one quarter unless mile"
   + amount("1/2|½ unless sashay|square", 2)
   + amount("{half} of? the? way", 2)
   + amount("halfway", 2)
-  + amount("three quarter|quarters|fourths unless mile", 3)
+  + amount("three {fourths} unless mile", 3)
   + amount("3/4|¾", 3)
 
 // After a pause it takes more to be sure, since "Circle left, halfway to Tulsa" is only talk.
@@ -220,7 +221,7 @@ fn amount(said: Str, quarters: Quarters) -> List<Phrase<Quarters>> {
 pub const hands: List<Phrase<Quarters?>> = phrases<Quarters?>([
   ("one hand", 1),
   ("two hands?", 2),
-  ("three hands|quarters?", 3),
+  ("three hands|{fourths}?", 3),
   ("four hands?", 4),
   ("five|six hands?", none),
   ("seven|eight hands", none),
@@ -229,3 +230,7 @@ pub const hands: List<Phrase<Quarters?>> = phrases<Quarters?>([
   ("{pause} go|count? em? four hands", 4),
   ("{pause} go|count? em? five|six|seven|eight hands", none),
 ])
+
+// These ask for more than the whole of the call that they follow.
+pub const repeats: List<Phrase<()>> =
+  phrases<()>([("twice", ()), ("once and|n a {half} unless sashay", ())])
