@@ -345,3 +345,8 @@ test "a call that's to be done twice stops the dancers, unless it's a swing" {
   expect danced("Swing your partner twice around") == danced("Swing your partner")
   expect beats("Swing your partner twice around") == [8]
 }
+
+test "a rollaway with a half sashay is one call, across a comma" {
+  script = "Rollaway, with a half sashay"
+  expect drawn(script) == ["B3v G3v / G4> B2< / B4> G2< / G1^ B1^"] and beats(script) == [4]
+}
