@@ -529,3 +529,21 @@ test "so is a call with any count or fraction" {
 test "the half of a half sashay doesn't make a call once and a half" {
   expect orders("dosado once and a half sashay") == orders("dosado, rollaway")
 }
+
+test "however a rollaway and its sashay are said, a comma or a dash leaves them one call" {
+  roll = each("rollaway", "roll away", "whirl away")
+  sashay = each("with a half sashay", "to a ½ sashay", "half sashay")
+  for mark in ["", ",", " —", " --"] {
+    line = "ends {roll}{mark} {sashay}"
+    expect only(line) == Order { who: :ends, call: :rollaway } and marked(line) == [line]
+  }
+
+  for mark in [".", "!", ":", ", and"] { expect orders("rollaway{mark} {sashay}").size == 2 }
+}
+
+test "any other call that's said again is read again" {
+  mark = each(",", " —")
+  for call in Call.all {
+    expect orders("{call.title}{mark} {call.title}") == [Order { call }, Order { call }]
+  }
+}
