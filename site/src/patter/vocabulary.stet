@@ -30,8 +30,8 @@ pub const call_names: List<Phrase<Call?>> = phrases<Call?>([
   ("u turn back", :u_turn_back),
   ("california twirl", :california_twirl),
   ("rollaway", :rollaway),
-  ("rollaway with|to? a? {half} sashay", :rollaway),
-  ("roll|whirl away with|to? a? {half} sashay", :rollaway),
+  ("rollaway ,|—? with|to? a? {half} sashay", :rollaway),
+  ("roll|whirl away ,|—? with|to? a? {half} sashay", :rollaway),
   ("{half} sashay", :rollaway),
   ("star thru|through", :star_thru),
   ("right and|n? left thru|through", :right_and_left_thru),
