@@ -350,3 +350,8 @@ test "a rollaway with a half sashay is one call, across a comma" {
   script = "Rollaway, with a half sashay"
   expect drawn(script) == ["B3v G3v / G4> B2< / B4> G2< / G1^ B1^"] and beats(script) == [4]
 }
+
+test "a square thru's count can be in brackets, or be three quarters after a comma" {
+  script = "Heads square thru{each(" (3)", ", three quarters")}"
+  expect drawn(script) == drawn("Heads square thru three") and beats(script) == [8]
+}
