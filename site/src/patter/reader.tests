@@ -547,3 +547,28 @@ test "any other call that's said again is read again" {
     expect orders("{call.title}{mark} {call.title}") == [Order { call }, Order { call }]
   }
 }
+
+test "any count that's alone in brackets is the square thru's" {
+  frame = each("(_)", " ( _ )", " [_]", ` {_}`, ", (_)")
+  for count in 1..=8 {
+    hands = count.with_noun("hand", "hands")
+    for said in ["{count}", hands] {
+      line = "square thru{frame.replace("_", said)}"
+      expect orders(line) == orders("square thru {hands}") and marked(line) == [line]
+      expect only("promenade{frame.replace("_", said)}").quarters == 4
+    }
+
+    expect only("square thru{frame.replace("_", "{count} cheers")}").quarters == 4
+  }
+}
+
+test "three quarters after a comma or a dash, or in brackets, shortens only a square thru" {
+  fraction = each("three quarters", "three-quarter", "3 fourths", "3/4", "¾")
+  for said in [", {fraction}", " — {fraction}", " -- {fraction}", " ({fraction})"] {
+    expect only("square thru{said}").quarters == 3
+    expect only("circle left{said}").quarters == 4
+  }
+
+  for mark in [":", ".", " /"] { expect only("square thru{mark} {fraction}").quarters == 4 }
+  expect only("square thru, three quarter mile").quarters == 4
+}
