@@ -56,13 +56,13 @@ test "only these words change a call that they're next to" {
     == "1/2 1/4 3/4 corner corners five half halfway partner partners six three twice two ¼ ½ ¾"
 }
 
-test "across a comma, the only word that changes a call is a name before it" {
+test "across a comma, only a name before a call changes it, or a square thru's three quarters" {
   names = """
     boys centers centres ends everybody everyone gals gentlemen gents girls heads insides ladies men
     outsides sides
     """
   expect words_that_change_a_call((word, call) => "{word}, {call}") == names.replace("\n", " ")
-  expect words_that_change_a_call((word, call) => "{call}, {word}") == ""
+  expect words_that_change_a_call((word, call) => "{call}, {word}") == "3/4 ¾"
 }
 
 // No run of these is a call, a name or a fraction, though many are part of one.

@@ -217,7 +217,8 @@ fn amount(said: Str, quarters: Quarters) -> List<Phrase<Quarters>> {
   ])
 }
 
-// Only a square thru takes a count, or "promenade two by two" would stop halfway.
+// Only a square thru takes a count, or "promenade two by two" would stop halfway. With "round"
+// after it, ", three quarters" is left to be read as a fraction.
 pub const hands: List<Phrase<Quarters?>> = phrases<Quarters?>([
   ("one hand", 1),
   ("two hands?", 2),
@@ -229,6 +230,14 @@ pub const hands: List<Phrase<Quarters?>> = phrases<Quarters?>([
   ("{pause} go|count? em? three hands", 3),
   ("{pause} go|count? em? four hands", 4),
   ("{pause} go|count? em? five|six|seven|eight hands", none),
+  (",|— three {fourths} unless mile|round|around", 3),
+  (",|— 3/4|¾ unless round|around", 3),
+  (",|—? ( one hand? )", 1),
+  (",|—? ( two hands? )", 2),
+  (",|—? ( three hands|{fourths}? )", 3),
+  (",|—? ( 3/4|¾ )", 3),
+  (",|—? ( four hands? )", 4),
+  (",|—? ( five|six|seven|eight hands? )", none),
 ])
 
 // These ask for more than the whole of the call that they follow.
