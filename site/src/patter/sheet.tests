@@ -355,3 +355,10 @@ test "a square thru's count can be in brackets, or be three quarters after a com
   script = "Heads square thru{each(" (3)", ", three quarters")}"
   expect drawn(script) == drawn("Heads square thru three") and beats(script) == [8]
 }
+
+test "roll away and turn back are calls after a name" {
+  expect drawn("Heads roll-away") == ["B3v G3v / B4> G2< / G4> B2< / G1^ B1^"]
+  expect drawn("Girls turn back") == [girls_facing_out]
+  expect beats("Heads roll-away\nGirls turn back") == [4, 2]
+  expect outcomes("Troubles all roll away") == []
+}
