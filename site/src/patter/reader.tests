@@ -572,3 +572,38 @@ test "three quarters after a comma or a dash, or in brackets, shortens only a sq
   for mark in [":", ".", " /"] { expect only("square thru{mark} {fraction}").quarters == 4 }
   expect only("square thru, three quarter mile").quarters == 4
 }
+
+test "straight after any name but a bare all, a short call reads as its full one does" {
+  (short, full) = each(("roll away", "rollaway"), ("turn back", "U-turn back"))
+  for (name, _) in every_name.filter(saying => saying.0 != "all") {
+    for frame in ["{name} _", "Heads wait while {name} _", "{name} _ twice", "{name} _ halfway"] {
+      expect orders(frame.replace("_", short)) == orders(frame.replace("_", full))
+    }
+
+    // A comma is no obstacle to a name that would take the full call, on its line or the next.
+    if name.ends_with(",") { continue }
+    taken = orders("{name}, {full}").filter(order => order != only(full))
+    expect orders("{name}, {short}") == taken
+    carried = read_line("{name},").waiting
+    if carried is none { continue }
+    expect read_line(short, carried: carried).cues.map(cue => cue.order) == taken
+  }
+}
+
+test "anywhere else a short call is filler" {
+  before = each(
+    "",
+    "Don’t",
+    "All",
+    "Heads, y’all",
+    "Heads, don’t",
+    "Girls now",
+    "Heads!",
+    "Come on boys,",
+    "Face the sides",
+    "Let your heads",
+  )
+  short = each("roll away", "turn back")
+  expect find_cues("{before} {short}").is_empty()
+  expect read_line(short, carried: read_line("{before},").waiting).cues.is_empty()
+}
