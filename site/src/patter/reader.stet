@@ -1,6 +1,8 @@
 import ../dance/calls { Call, Quarters, Who }
 import ./pattern { Phrase, has_any, longest, longest_stops, measure_stops, uses }
-import ./talk { begins_call, calls_for, has_call, has_name, is_chatter, is_filler, is_plain }
+import ./talk {
+  begins_call, calls_for, has_call, has_name, has_short_call, is_chatter, is_filler, is_plain,
+}
 import ./vocabulary
 import ./words { Word, is_stop, opens_sentence, split }
 
@@ -17,14 +19,19 @@ pub data Cue { start: Size, end: Size, order: Order? }
 // `is_addressed` waits through chatter, and it `is_just_said` until some has come.
 pub type Name { pub readonly who: Who?, is_addressed: Bool = false, is_just_said: Bool = true }
 
+// Whether the line above ended with a name and its comma.
+pub spec fn is_fresh(carried: Name?) -> Bool { carried is some(name) and name.is_just_said }
+
 // A line that ends in a comma can leave a name `waiting` for a call on the next line.
 pub data Reading { cues: List<Cue>, waiting: Name? }
 
 // `carried` is the name that the line above left waiting.
 pub fn read_line(line: Str, carried: Name? = none) -> Reading {
-  claim if is_filler(line) { result.cues.is_empty() }
+  claim if is_filler(line, is_fresh(carried)) { result.cues.is_empty() }
   claim every cue in result.cues {
-    if cue.order is some(order) { calls_for(split(line), order.call, order.quarters) }
+    if cue.order is some(order) {
+      calls_for(split(line), is_fresh(carried), order.call, order.quarters)
+    }
   }
 
   read_words(split(line), carried)
@@ -70,12 +77,17 @@ spec fn Reading.orders(self) -> [Order?] { @cues.map(cue => cue.order) }
 
 fn read_words(said: [Word], carried: Name?) -> Reading {
   // Only a line with a call in it has a cue, and only an idiom can keep it from having one.
-  claim if not has_call(said) { result.cues.is_empty() }
+  claim if not has_call(said) and not has_short_call(said, is_fresh(carried)) {
+    result.cues.is_empty()
+  }
+
   claim if has_call(said) and not has_any(vocabulary.idioms, said) { not result.cues.is_empty() }
 
   // No call, fraction or name is made up.
   claim every cue in result.cues {
-    if cue.order is some(order) { calls_for(said, order.call, order.quarters) }
+    if cue.order is some(order) {
+      calls_for(said, is_fresh(carried), order.call, order.quarters)
+    }
   }
 
   claim every cue in result.cues {
@@ -95,6 +107,7 @@ fn read_words(said: [Word], carried: Name?) -> Reading {
   claim if carried is some(above)
       and above.is_addressed
       and is_chatter(said)
+      and not has_short_call(said, is_fresh(carried))
       and said.last()?.text == ","
       and (every word in said { not is_stop(word.text) }) {
     result.waiting is some(name) and name.who == above.who and name.is_addressed
@@ -153,10 +166,13 @@ type Heard = order(Order?, Size) | waiting(Name) | nothing
 fn heard_at(said: [Word], start: Size) -> Heard {
   proved require start < said.size
   claim never panics
-  claim if result is :order(_, next) { start < next <= said.size and has_call(said) }
+  claim if result is :order(_, next) {
+    start < next <= said.size and (has_call(said) or has_short_call(said, false))
+  }
 
   claim if result is :order(some(order), _) {
-    calls_for(said, order.call, order.quarters) and (order.who is none or has_name(said, order.who))
+    calls_for(said, false, order.call, order.quarters)
+      and (order.who is none or has_name(said, order.who))
   }
 
   claim if result is :waiting(name) { has_name(said, name.who) }
@@ -215,7 +231,8 @@ fn name_at(said: [Word], start: Size) -> (Name, Size)? {
 
   (who, size) = try phrase_at(vocabulary.dancer_names, vocabulary.opening_names, said, start)
   is_addressed = can_wait(who) and opens_clause(said, start)
-  (Name { who, is_addressed }, start + size)
+  has_comma = is_addressed and said.get(start + size)?.text == ","
+  (Name { who, is_addressed }, if has_comma { start + size + 1 } else { start + size })
 }
 
 fn can_wait(who: Who?) -> Bool { who is not some(:boys | :girls | :ends) }
@@ -226,13 +243,14 @@ fn Name.listen(self, said: [Word], start: Size) -> Heard {
     return :waiting(Name { ..self, is_just_said: start == said.size })
   }
 
-  (order, next) = call_at(said, due) else return :nothing
+  (order, next) = @short_call_at(said, start) else call_at(said, due) else return :nothing
   if @who is some(who) and order is some(unnamed) { return :order(Order { ..unnamed, who }, next) }
   :order(none, next)
 }
 
 // Returns where this name's call has to begin, if the name is waiting at `start`.
 fn Name.due_at(self, said: [Word], start: Size) -> Size {
+  if @short_call_at(said, start) is not none { return start }
   if @is_addressed {
     // The mark in "Heads! Pass thru" doesn't end the sentence.
     has_mark = @is_just_said and start < said.size and is_stop(said[start].text)
@@ -240,6 +258,16 @@ fn Name.due_at(self, said: [Word], start: Size) -> Size {
   }
 
   skip_links(said, start)
+}
+
+// Reads a call that's only one straight after a name. "Troubles all roll away" has no such name.
+fn Name.short_call_at(self, said: [Word], start: Size) -> (Order?, Size)? {
+  proved require start <= said.size
+
+  (known, size) = try longest(vocabulary.short_calls, said[start..])
+  is_after_all = start > 0 and said[start - 1].text == "all"
+  if not @is_just_said or is_after_all or call_at(said, start) is not none { return none }
+  with_amount(Order { call: try known }, said, start + size)
 }
 
 fn skip_links(said: [Word], start: Size) -> Size {
@@ -329,7 +357,7 @@ fn call_at(said: [Word], start: Size) -> (Order?, Size)? {
   claim (result is not none) == begins_call(said, start)
   claim if result is some((_, next)) { start < next <= said.size }
   claim if result is some((some(order), _)) {
-    order.who is none and calls_for(said, order.call, order.quarters)
+    order.who is none and calls_for(said, false, order.call, order.quarters)
   }
 
   (known, size) = try phrase_at(vocabulary.call_names, vocabulary.opening_calls, said, start)

@@ -2,7 +2,7 @@
 import ../dance/formation { Formation, home }
 import ../dance/obstacles { Obstacle }
 import ../dance/perform { Performance, perform }
-import ./reader { Cue, Name, read_line }
+import ./reader { Cue, Name, is_fresh, read_line }
 import ./standing { Standing, start }
 import ./talk { calls_for, has_name, is_chatter, is_filler }
 import ./words { split }
@@ -69,7 +69,9 @@ pub fn follow(script: Str) -> List<Line> {
 
   // A line of filler leaves everyone where they were.
   claim every i in 0..result.size {
-    if is_filler(result[i].text) { identical(result[i].after, standing_after(result[..i])) }
+    if is_filler(result[i].text, is_fresh(waiting_after(result[..i]))) {
+      identical(result[i].after, standing_after(result[..i]))
+    }
   }
 
   // A line has a formation unless it, or a line above it, has an impossible call.
@@ -119,17 +121,17 @@ pub spec fn Line.is_unreached(self) -> Bool {
 spec fn Line.follows(self, before: Standing?, carried: Name?) -> Bool {
   opaque
 
-  (not is_filler(@text) or identical(@after, before))
-    and @dances_only_what_it_says()
+  (not is_filler(@text, is_fresh(carried)) or identical(@after, before))
+    and @dances_only_what_it_says(is_fresh(carried))
     and joins_up(before?.formation, @entries, @after?.formation)
     and @waits_fairly(carried)
     and answers(@entries, read_line(@text, carried: carried).cues)
 }
 
-spec fn Line.dances_only_what_it_says(self) -> Bool {
+spec fn Line.dances_only_what_it_says(self, is_named: Bool) -> Bool {
   every entry in @entries {
     if entry.outcome is :danced(done) {
-      calls_for(split(@text), done.step.call, done.step.quarters)
+      calls_for(split(@text), is_named, done.step.call, done.step.quarters)
     }
   }
 }

@@ -4,8 +4,29 @@ import ./pattern { Phrase, begins_with_any, means, uses }
 import ./vocabulary
 import ./words { Word, is_first_word, is_pause, is_stop, split }
 
-// Whether a line has no call's name anywhere in it.
-pub spec fn is_filler(line: Str) -> Bool { not has_call(split(line)) }
+// Whether a line has no call's name anywhere in it. It `is_named` if the line above ended with a
+// name that's still waiting.
+pub spec fn is_filler(line: Str, is_named: Bool) -> Bool {
+  not has_call(split(line)) and not has_short_call(split(line), is_named)
+}
+
+pub spec fn has_short_call(said: [Word], is_named: Bool) -> Bool {
+  any at in 0..said.size {
+    begins_with_any(vocabulary.short_calls, said[at..]) and follows_name(said, at, is_named)
+  }
+}
+
+// Whether a name comes straight before `at`, with no more than a comma between.
+pub spec fn follows_name(said: [Word], at: Int, is_named: Bool) -> Bool {
+  if at == 0 { return is_named }
+  ends_name(said, at) or (said[at - 1].text == "," and ends_name(said, at - 1))
+}
+
+spec fn ends_name(said: [Word], end: Int) -> Bool {
+  any start in 0..end {
+    any who: Who? { is_name(said[start..], end - start, who) }
+  }
+}
 
 pub spec fn has_call(said: [Word]) -> Bool {
   any at in 0..said.size { begins_call(said, at) }
@@ -27,15 +48,15 @@ pub spec fn has_name(said: [Word], who: Who?) -> Bool {
 }
 
 spec fn begins_with_name(said: [Word], who: Who?) -> Bool {
-  any size in 1..=said.size {
-    means(vocabulary.dancer_names, said, size, who)
-      or means(vocabulary.opening_names, said, size, who)
-      or (who is some(ladies)
-        and means(vocabulary.ladies_names, said, size, ladies)
-        and any more in 1..=said.size - size {
-          vocabulary.ladies_chain.is_said(said[size..], more)
-        })
-  }
+  any size in 1..=said.size { is_name(said, size, who) }
+}
+
+spec fn is_name(said: [Word], size: Int, who: Who?) -> Bool {
+  means(vocabulary.dancer_names, said, size, who)
+    or means(vocabulary.opening_names, said, size, who)
+    or (who is some(ladies)
+      and means(vocabulary.ladies_names, said, size, ladies)
+      and any more in 1..=said.size - size { vocabulary.ladies_chain.is_said(said[size..], more) })
 }
 
 // Whether the words begin with this call, and then with its fraction if it's shortened.
@@ -54,9 +75,11 @@ spec fn begins_with_amount(said: [Word], quarters: Quarters) -> Bool {
 }
 
 // Whether these words ask for that much of the call anywhere.
-pub spec fn calls_for(said: [Word], call: Call, quarters: Quarters) -> Bool {
+pub spec fn calls_for(said: [Word], is_named: Bool, call: Call, quarters: Quarters) -> Bool {
   any at in 0..said.size {
     begins_with_order(vocabulary.call_names, said[at..], call, quarters)
+      or (follows_name(said, at, is_named)
+        and begins_with_order(vocabulary.short_calls, said[at..], call, quarters))
       or (is_first_word(said, at) and begins_with_order(vocabulary.opening_calls, said[at..], call, quarters))
   }
 }
@@ -65,6 +88,7 @@ pub spec fn calls_for(said: [Word], call: Call, quarters: Quarters) -> Bool {
 pub spec fn is_plain(text: Text) -> Bool {
   not uses(vocabulary.call_names, text)
     and not uses(vocabulary.dancer_names, text)
+    and not uses(vocabulary.short_calls, text)
     and not uses(vocabulary.opening_calls, text)
     and not uses(vocabulary.opening_names, text)
     and not uses(vocabulary.ladies_names, text)

@@ -103,6 +103,10 @@ pub const call_names: List<Phrase<Call?>> = phrases<Call?>([
   ("circle {half}|halfway unless sashay", none),
 ])
 
+// These are calls only straight after a name, and not in "don't turn back".
+pub const short_calls: List<Phrase<Call?>> =
+  phrases<Call?>([("roll away", :rollaway), ("turn back", :u_turn_back)])
+
 const boys = "boys|gents|gentlemen|men"
 const girls = "girls|gals|ladies"
 const center = "center|centre|inside"
