@@ -198,8 +198,8 @@ fn company_size(said: [Word], start: Size) -> Size {
   if is_with { name_size(said, start) } else { 0 }
 }
 
-// In "Head couples trade", the name's last word begins the call. In "Head couples trade by" it
-// needn't, and in "Boys and girls chain back" only the call that it begins can be danced.
+// In "Head couples trade", the name's last word begins the call. So it does in "Boys and girls
+// chain back", though "chain back" is a call too.
 fn hides_call(said: [Word], start: Size, after_name: Size) -> Bool {
   proved require after_name <= said.size
   claim never panics

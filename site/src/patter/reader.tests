@@ -607,3 +607,11 @@ test "anywhere else a short call is filler" {
   expect find_cues("{before} {short}").is_empty()
   expect read_line(short, carried: read_line("{before},").waiting).cues.is_empty()
 }
+
+test "a name that's filler leaves any call after it whole" {
+  for name in ["sides", "girls", "outside couple", "outside couples", "side two couples"] {
+    for call in Call.all {
+      expect orders("face the {name} {call.title}") == [Order { call }]
+    }
+  }
+}

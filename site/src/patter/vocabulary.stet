@@ -86,8 +86,7 @@ pub const call_names: List<Phrase<Call?>> = phrases<Call?>([
   ("single|wrong file|way promenade", none),
   ("promenade single|wrong file|way", none),
   ("boys|girls|gents|ladies|centers|ends|heads|sides|couples run|fold|hinge", none),
-  ("boys|girls|gents|ladies|centers|ends|heads|sides trade unless by", none),
-  ("couples trade", none),
+  ("boys|girls|gents|ladies|centers|ends|heads|sides|couples trade unless by", none),
   ("separate unless ways", none),
   ("split two", none),
   ("split that couple", none),
