@@ -1,7 +1,8 @@
 import ../dance/calls { Call, Quarters, Who }
 import ./pattern { Phrase, has_any, longest, longest_stops, measure_stops, uses }
 import ./talk {
-  begins_call, calls_for, has_call, has_name, has_short_call, is_chatter, is_filler, is_plain,
+  begins_call, calls_for, follows_name, has_call, has_name, has_short_call, is_chatter, is_filler,
+  is_plain,
 }
 import ./vocabulary
 import ./words { Word, is_stop, opens_sentence, split }
@@ -18,6 +19,7 @@ pub data Cue { start: Size, end: Size, order: Order? }
 // A name that hasn't had its call yet. `who` is none if this page can't follow it. Only one that
 // `is_addressed` waits through chatter, and it `is_just_said` until some has come.
 pub type Name { pub readonly who: Who?, is_addressed: Bool = false, is_just_said: Bool = true }
+  claim if @is_addressed { can_wait(@who) }
 
 // Whether the line above ended with a name and its comma.
 pub spec fn is_fresh(carried: Name?) -> Bool { carried is some(name) and name.is_just_said }
@@ -103,6 +105,8 @@ fn read_words(said: [Word], carried: Name?) -> Reading {
       or (carried is some(above) and above.who == name.who and result.cues.is_empty())
   }
 
+  claim if result.waiting is some(name) { name.who is not some(:boys | :girls | :ends) }
+
   // Dancers who were spoken to go on waiting through a line of chatter that ends in a comma.
   claim if carried is some(above)
       and above.is_addressed
@@ -129,8 +133,12 @@ fn read_words(said: [Word], carried: Name?) -> Reading {
     }
   }
 
+  spec first_waiting = waiting
+  prove if is_chatter(said) { not has_short_call(said, false) }
   while at < said.size {
     invariant 0 <= at <= said.size
+    invariant if waiting is some(name) { can_wait(name.who) }
+    invariant if is_chatter(said) { waiting == first_waiting }
     invariant identical(
       Gist { orders: cues.map(cue => cue.order), waiting }.read_on(said, at),
       gist(said, carried),
@@ -175,7 +183,7 @@ fn heard_at(said: [Word], start: Size) -> Heard {
       and (order.who is none or has_name(said, order.who))
   }
 
-  claim if result is :waiting(name) { has_name(said, name.who) }
+  claim if result is :waiting(name) { has_name(said, name.who) and can_wait(name.who) }
   claim if begins_call(said, start) { result is :order(_, _) }
 
   if call_at(said, start) is some((order, next)) { return :order(order, next) }
@@ -186,16 +194,22 @@ fn heard_at(said: [Word], start: Size) -> Heard {
 
 // Whether this is any word of a name that only says who they dance with.
 fn is_company(said: [Word], at: Size) -> Bool {
+  proved require at < said.size
+  claim never panics
+  claim result == any back in 0..vocabulary.max_name_size { is_in_company(said, at, back) }
+
   for back in 0..vocabulary.max_name_size {
-    if at >= back and company_size(said, at - back) > back { return true }
+    if is_in_company(said, at, back) { return true }
   }
 
   false
 }
 
-fn company_size(said: [Word], start: Size) -> Size {
-  is_with = start >= 2 and vocabulary.with_the.measure(said[start - 2..]) == 2
-  if is_with { name_size(said, start) } else { 0 }
+fn is_in_company(said: [Word], at: Size, words_before: Size) -> Bool {
+  start = at - words_before
+  start >= 2
+    and vocabulary.with_the.measure(said[start - 2..]) == 2
+    and is_inside_name(said, at, words_before)
 }
 
 // In "Head couples trade", the name's last word begins the call. So it does in "Boys and girls
@@ -222,7 +236,11 @@ fn is_better_call(said: [Word], one: Size, other: Size) -> Bool {
 }
 
 fn name_at(said: [Word], start: Size) -> (Name, Size)? {
-  claim if result is some((name, next)) { start < next <= said.size and has_name(said, name.who) }
+  proved require start < said.size
+  claim never panics
+  claim if result is some((name, next)) {
+    start < next <= said.size and has_name(said, name.who) and follows_name(said, next, false)
+  }
 
   if longest(vocabulary.ladies_names, said[start..]) is some((who, size))
       and vocabulary.ladies_chain.measure(said[start + size..]) > 0 {
@@ -238,6 +256,17 @@ fn name_at(said: [Word], start: Size) -> (Name, Size)? {
 fn can_wait(who: Who?) -> Bool { who is not some(:boys | :girls | :ends) }
 
 fn Name.listen(self, said: [Word], start: Size) -> Heard {
+  proved require start <= said.size
+  claim never panics
+  claim if result is :order(some(order), _) { order.who == @who }
+  claim if result is :waiting(name) { name.who == @who and can_wait(@who) }
+  claim every is_named: Bool {
+    if result is :order(order, _) and (not @is_just_said or follows_name(said, start, is_named)) {
+      (has_call(said) or has_short_call(said, is_named))
+        and if order is some(known) { calls_for(said, is_named, known.call, known.quarters) }
+    }
+  }
+
   due = @due_at(said, start)
   if due == said.size and can_wait(@who) {
     return :waiting(Name { ..self, is_just_said: start == said.size })
@@ -250,6 +279,8 @@ fn Name.listen(self, said: [Word], start: Size) -> Heard {
 
 // Returns where this name's call has to begin, if the name is waiting at `start`.
 fn Name.due_at(self, said: [Word], start: Size) -> Size {
+  proved require start <= said.size
+
   if @short_call_at(said, start) is not none { return start }
   if @is_addressed {
     // The mark in "Heads! Pass thru" doesn't end the sentence.
@@ -263,6 +294,14 @@ fn Name.due_at(self, said: [Word], start: Size) -> Size {
 // Reads a call that's only one straight after a name. "Troubles all roll away" has no such name.
 fn Name.short_call_at(self, said: [Word], start: Size) -> (Order?, Size)? {
   proved require start <= said.size
+  claim never panics
+  claim if result is some((_, next)) { @is_just_said and start < next <= said.size }
+  claim every is_named: Bool {
+    if result is some((order, _)) and follows_name(said, start, is_named) {
+      has_short_call(said, is_named)
+        and if order is some(known) { calls_for(said, is_named, known.call, known.quarters) }
+    }
+  }
 
   (known, size) = try longest(vocabulary.short_calls, said[start..])
   is_after_all = start > 0 and said[start - 1].text == "all"
@@ -369,6 +408,12 @@ fn call_at(said: [Word], start: Size) -> (Order?, Size)? {
 // Reads how much of a call to dance from the words after it, and returns where those end.
 fn with_amount(whole: Order, said: [Word], start: Size) -> (Order?, Size) {
   proved require start <= said.size
+  claim never panics
+  claim start <= result.1 <= said.size
+  claim if result.0 is some(order) {
+    order == Order { ..whole, quarters: order.quarters }
+      and (order.quarters == 4 or talk.begins_with_amount(said[start..], order.quarters))
+  }
 
   (quarters, size) = amount(whole.call, said[start..])
   next = start + size

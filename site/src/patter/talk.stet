@@ -2,7 +2,7 @@
 import ../dance/calls { Call, Quarters, Who }
 import ./pattern { Phrase, begins_with_any, means, uses }
 import ./vocabulary
-import ./words { Word, is_first_word, is_pause, is_stop, split }
+import ./words { Word, is_first_word, split }
 
 // Whether a line has no call's name anywhere in it. It `is_named` if the line above ended with a
 // name that's still waiting.
@@ -60,14 +60,19 @@ spec fn is_name(said: [Word], size: Int, who: Who?) -> Bool {
 }
 
 // Whether the words begin with this call, and then with its fraction if it's shortened.
-spec fn begins_with_order(known: [Phrase<Call?>], said: [Word], call: Call, quarters: Quarters) -> Bool {
+spec fn begins_with_order(
+  known: [Phrase<Call?>],
+  said: [Word],
+  call: Call,
+  quarters: Quarters,
+) -> Bool {
   any size in 1..=said.size {
     means(known, said, size, some(call))
       and (quarters == 4 or begins_with_amount(said[size..], quarters))
   }
 }
 
-spec fn begins_with_amount(said: [Word], quarters: Quarters) -> Bool {
+pub spec fn begins_with_amount(said: [Word], quarters: Quarters) -> Bool {
   any size in 1..=said.size {
     means(vocabulary.fractions, said, size, quarters)
       or means(vocabulary.hands, said, size, some(quarters))
@@ -80,7 +85,8 @@ pub spec fn calls_for(said: [Word], is_named: Bool, call: Call, quarters: Quarte
     begins_with_order(vocabulary.call_names, said[at..], call, quarters)
       or (follows_name(said, at, is_named)
         and begins_with_order(vocabulary.short_calls, said[at..], call, quarters))
-      or (is_first_word(said, at) and begins_with_order(vocabulary.opening_calls, said[at..], call, quarters))
+      or (is_first_word(said, at)
+        and begins_with_order(vocabulary.opening_calls, said[at..], call, quarters))
   }
 }
 
@@ -101,7 +107,5 @@ pub spec fn is_plain(text: Text) -> Bool {
     and not uses(vocabulary.idioms, text)
     and not vocabulary.links.has(text)
     and not vocabulary.lead_ins.has(text)
-    and not is_pause(text)
-    and not is_stop(text)
-    and text is not ("all" | "the" | "you")
+    and text is not ("," | "." | "!" | ":" | "—" | "(" | ")" | "*" | "all" | "the" | "you")
 }

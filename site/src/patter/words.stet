@@ -77,6 +77,7 @@ pub spec fn is_first_word(said: [Word], at: Int) -> Bool {
 
 pub fn opens_sentence(said: [Word], at: Size) -> Bool {
   proved require at <= said.size
+  claim never panics
   claim result == is_first_word(said, at)
 
   last = said[..at].last_where(word => not is_pause(word.text)) else return true

@@ -23,21 +23,91 @@ proof fn same_phrase<T: Copy>(known: [pattern.Phrase<T>], pair: Pair, i: Int, j:
   longest_stops(known, pair.one[i..], pair.other[j..], pair.shared_from(i))
 }
 
-proof fn same_call(pair: Pair, i: Size, j: Size) {
+proof fn same_phrase_at<T: Copy>(
+  usual: [Phrase<T>],
+  opening: [Phrase<T>],
+  pair: Pair,
+  i: Size,
+  j: Size,
+) {
   require pair.differs_plainly() and pair.aligns(i, j)
-  claim match (call_at(pair.one, i), call_at(pair.other, j)) {
+  require max(usual.size, opening.size) <= Size.max_items()
+  require every text: Text {
+    if is_plain(text) { not uses(usual, text) and not uses(opening, text) }
+  }
+
+  claim identical(phrase_at(usual, opening, pair.one, i), phrase_at(usual, opening, pair.other, j))
+  claim if phrase_at(usual, opening, pair.one, i) is some((_, size)) {
+    0 < size <= pair.shared_from(i)
+  }
+
+  same_phrase(usual, pair, i, j)
+  same_phrase(opening, pair, i, j)
+  if pair.has_word_at(i, j) { same_first_word(pair, i, j) }
+}
+
+proof fn same_first_word(pair: Pair, i: Int, j: Int) {
+  require pair.differs_plainly() and pair.has_word_at(i, j)
+  claim words.is_first_word(pair.one, i) == words.is_first_word(pair.other, j)
+  decreases i
+
+  same_word(pair, i, j)
+  first_word_steps_back(pair.one, i)
+  first_word_steps_back(pair.other, j)
+  if pair.has_word_at(i - 1, j - 1) { same_first_word(pair, i - 1, j - 1) }
+}
+
+proof fn first_word_steps_back(said: [Word], at: Int) {
+  require 0 <= at <= said.size
+  claim words.is_first_word(said, at)
+    == (at == 0
+      or is_stop(said[at - 1].text)
+      or (words.is_pause(said[at - 1].text) and words.is_first_word(said, at - 1)))
+}
+
+// Whether both lines have the same order, ending at the same place, or neither has one.
+spec fn Pair.orders_alike(self, one: (Order?, Size)?, other: (Order?, Size)?) -> Bool {
+  match (one, other) {
     (some((order, next)), some((other_order, other_next))) =>
-      order == other_order and pair.aligns(next, other_next)
+      order == other_order and @aligns(next, other_next)
     (none, none) => true
     else => false
   }
+}
+
+proof fn same_amount(pair: Pair, whole: Order, i: Size, j: Size) {
+  require pair.differs_plainly() and pair.aligns(i, j)
+  claim pair.orders_alike(with_amount(whole, pair.one, i), with_amount(whole, pair.other, j))
 
   same_phrase(vocabulary.call_names, pair, i, j)
+  same_phrase(vocabulary.hands, pair, i, j)
+  same_phrase(vocabulary.fractions, pair, i, j)
+  (_, size) = amount(whole.call, pair.one[i..])
+  prove amount(whole.call, pair.one[i..]) == amount(whole.call, pair.other[j..])
+  same_phrase(vocabulary.repeats, pair, i + size, j + size)
+}
+
+proof fn same_short_call(pair: Pair, name: Name, i: Size, j: Size) {
+  require pair.differs_plainly() and pair.aligns(i, j)
+  claim pair.orders_alike(name.short_call_at(pair.one, i), name.short_call_at(pair.other, j))
+
+  same_phrase(vocabulary.short_calls, pair, i, j)
+  (some(call), size) = longest(vocabulary.short_calls, pair.one[i..]) else return
+  same_word(pair, i, j)
+  same_call(pair, i, j)
+  same_amount(pair, Order { call }, i + size, j + size)
+}
+
+proof fn same_call(pair: Pair, i: Size, j: Size) {
+  require pair.differs_plainly() and pair.aligns(i, j)
+  claim pair.orders_alike(call_at(pair.one, i), call_at(pair.other, j))
+
+  same_phrase_at(vocabulary.call_names, vocabulary.opening_calls, pair, i, j)
   measure_stops(vocabulary.circle_four, pair.one[i..], pair.other[j..], pair.shared_from(i))
-  (_, size) = longest(vocabulary.call_names, pair.one[i..]) else return
-  same_phrase(vocabulary.call_names, pair, i + size, j + size)
-  same_phrase(vocabulary.hands, pair, i + size, j + size)
-  same_phrase(vocabulary.fractions, pair, i + size, j + size)
+  (some(call), size) =
+    phrase_at(vocabulary.call_names, vocabulary.opening_calls, pair.one, i) else return
+  of_four = call.is_circle() and vocabulary.circle_four.measure(pair.one[i..]) > 0
+  same_amount(pair, Order { call, of_four }, i + size, j + size)
 }
 
 proof fn plain_begins_nothing(said: [Word], at: Size) {
@@ -50,6 +120,8 @@ proof fn plain_begins_nothing(said: [Word], at: Size) {
   longest_stops(vocabulary.call_names, said[at..], said[at..], 0)
   longest_stops(vocabulary.dancer_names, said[at..], said[at..], 0)
   longest_stops(vocabulary.ladies_names, said[at..], said[at..], 0)
+  longest_stops(vocabulary.opening_calls, said[at..], said[at..], 0)
+  longest_stops(vocabulary.opening_names, said[at..], said[at..], 0)
 }
 
 spec fn Pair.has_word_at(self, i: Int, j: Int) -> Bool { @aligns(i, j) and @shared_from(i) > 0 }
@@ -65,7 +137,6 @@ proof fn same_word(pair: Pair, i: Int, j: Int) {
 proof fn same_name_size(pair: Pair, i: Size, j: Size) {
   require pair.differs_plainly() and pair.has_word_at(i, j)
   claim name_size(pair.one, i) == name_size(pair.other, j)
-  claim names_others(pair.one, i) == names_others(pair.other, j)
 
   same_word(pair, i, j)
   same_phrase(vocabulary.dancer_names, pair, i, j)
@@ -86,6 +157,7 @@ proof fn same_opening(pair: Pair, i: Size, j: Size) {
   if pair.has_word_at(i - 1, j - 1) { same_word(pair, i - 1, j - 1) }
   same_inside(pair, i, j, 2)
   same_inside(pair, i, j, 3)
+  same_inside(pair, i, j, 4)
 }
 
 proof fn same_inside(pair: Pair, i: Size, j: Size, back: Size) {
@@ -124,7 +196,11 @@ proof fn same_name(pair: Pair, i: Size, j: Size) {
   }
 
   same_opening(pair, i, j)
-  same_phrase(vocabulary.dancer_names, pair, i, j)
+  same_phrase_at(vocabulary.dancer_names, vocabulary.opening_names, pair, i, j)
+  if phrase_at(vocabulary.dancer_names, vocabulary.opening_names, pair.one, i) is some((_, size)) {
+    prove (pair.one.get(i + size)?.text == ",") == (pair.other.get(j + size)?.text == ",")
+  }
+
   same_phrase(vocabulary.ladies_names, pair, i, j)
   (_, size) = longest(vocabulary.ladies_names, pair.one[i..]) else return
   measure_stops(
@@ -133,6 +209,49 @@ proof fn same_name(pair: Pair, i: Size, j: Size) {
     pair.other[j + size..],
     pair.shared_from(i + size),
   )
+}
+
+proof fn same_company(pair: Pair, i: Size, j: Size) {
+  require pair.differs_plainly() and pair.has_word_at(i, j)
+  claim is_company(pair.one, i) == is_company(pair.other, j)
+
+  prove every back in 0..vocabulary.max_name_size {
+    is_in_company(pair.one, i, back) == is_in_company(pair.other, j, back)
+  } by {
+    same_in_company(pair, i, j, back)
+  }
+}
+
+proof fn same_in_company(pair: Pair, i: Size, j: Size, back: Size) {
+  require pair.differs_plainly() and pair.has_word_at(i, j)
+  claim is_in_company(pair.one, i, back) == is_in_company(pair.other, j, back)
+
+  same_inside(pair, i, j, back)
+  (from, other_from) = (i - back - 2, j - back - 2)
+  if i < pair.before or from >= pair.one.size - pair.after {
+    if from < 0 { return }
+    measure_stops(
+      vocabulary.with_the,
+      pair.one[from..],
+      pair.other[other_from..],
+      pair.shared_from(from),
+    )
+    return
+  }
+
+  company_stops(pair.one, i, back, pair.one.size - pair.after - 1)
+  company_stops(pair.other, j, back, pair.other.size - pair.after - 1)
+}
+
+proof fn company_stops(said: [Word], at: Size, back: Size, plain: Size) {
+  require said.size <= Size.max_items() and at - back - 2 <= plain < at < said.size
+  require is_plain(said[plain].text)
+  claim not is_in_company(said, at, back)
+
+  from = at - back - 2
+  if from < 0 { return }
+  measure_stops(vocabulary.with_the, said[from..], said[from..], plain - from)
+  if at - back <= plain { name_stops(said, at - back, plain) }
 }
 
 proof fn same_skip_links(pair: Pair, i: Size, j: Size) {
@@ -153,6 +272,8 @@ proof fn same_skip_chatter(pair: Pair, i: Size, j: Size) {
   if pair.has_word_at(i, j) {
     same_call(pair, i, j)
     same_name_size(pair, i, j)
+    same_company(pair, i, j)
+    prove ends_wait(pair.one, i) == ends_wait(pair.other, j)
     same_skip_chatter(pair, i + 1, j + 1)
   } else if i == pair.before {
     skips_plain(pair.one, i, pair.one.size - pair.after)
@@ -186,6 +307,7 @@ proof fn same_listening(pair: Pair, name: Name, i: Size, j: Size) {
   require pair.differs_plainly() and pair.aligns(i, j)
   claim pair.hears_alike(name.listen(pair.one, i), name.listen(pair.other, j))
 
+  same_short_call(pair, name, i, j)
   same_skip_links(pair, i, j)
 
   // A name that's spoken to waits from here, or from just past a mark.
@@ -200,9 +322,14 @@ proof fn same_hiding(pair: Pair, i: Size, j: Size, size: Size) {
   claim hides_call(pair.one, i, i + size) == hides_call(pair.other, j, j + size)
 
   same_call(pair, i + size, j + size)
-  if size > 0 {
-    same_call(pair, i + 1, j + 1)
-    same_hiding(pair, i + 1, j + 1, size - 1)
+  prove every at in i + 1..i + size {
+    is_better_call(pair.one, at, i + size) == is_better_call(pair.other, at - i + j, j + size)
+  } by {
+    same_call(pair, at, at - i + j)
+  }
+
+  prove every at in j + 1..j + size {
+    is_better_call(pair.other, at, j + size) == is_better_call(pair.one, at - j + i, i + size)
   }
 }
 
@@ -212,6 +339,7 @@ proof fn same_hearing(pair: Pair, i: Size, j: Size) {
 
   same_call(pair, i, j)
   same_name(pair, i, j)
+  same_company(pair, i, j)
   (name, next) = name_at(pair.one, i) else return
   same_hiding(pair, i, j, next - i)
   same_listening(pair, name, next, next - i + j)
