@@ -58,6 +58,20 @@ test "a couplet's name takes the call on its second line, but not one that's cho
   expect tab.texts(css("mark.danced")) == ["Everybody allemande left"]
 }
 
+test "a name is marked only with a call that it takes, and twice is underlined with its call" {
+  tab = open_with(
+    "Girls, turn back\nGirls! U-turn back\nHeads square thru (4), meet the sides, dosado\nStar thru twice\nSeparate"
+  )
+  expect tab.texts(css("mark.danced"))
+    == ["Girls, turn back", "Girls! U-turn back", "Heads square thru (4)", "dosado"]
+  expect tab.texts(css("#line-1 .gloss")) == ["Girls U-turn back"]
+  expect drawing(tab, "#line-1") == "G3^ B3v / B4> G2> / G4< B2< / B1^ G1v"
+  expect tab.texts(css("mark.refused")) == ["Star thru twice"]
+  expect tab.texts(css("mark.unreached")) == ["Separate"]
+  expect tab.texts(css(".beats small")) == ["2", "4", "20"]
+  expect tab.count(css(".line .diagram")) == 3
+}
+
 test "the call book shows what each call does" {
   tab = open_with("")
   tab.click("Call book")

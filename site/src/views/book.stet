@@ -27,6 +27,9 @@ pub view CallBook() {
           " before a call. A line that ends in a comma carries its sentence on, so after “Heads, here we go,” the heads take the call on the next line."
         </li>
         <li>
+          "Boys, girls or ends keep their call past a comma only if they begin the line or sentence, as in “Girls, U-turn back”. A name after “with the”, “meet the” or “face the” is just talk."
+        </li>
+        <li>
           "Two couples that you’ve named keep dancing until they meet the others, or you give a call for the whole ring. Outside the square, that’s only so for the four in the middle."
         </li>
         <li>
@@ -34,7 +37,7 @@ pub view CallBook() {
         </li>
         <li>"In a swing or a dosado, “your” can be left out before “corner” or “partner”."</li>
         <li>
-          "Some calls that aren’t in this book stop the dancers, such as “swing thru”, a ladies chain “to the right” or “to the left”, and a dosado “to a wave” or “to an ocean wave”."
+          "Some calls that aren’t in this book stop the dancers, such as “swing thru”, “separate”, a ladies chain “to the right” or “to the left”, and a dosado “to a wave” or “to an ocean wave”. So does “twice” or “once and a half” straight after any call but a swing."
         </li>
         <li>
           "Couples 1 and 3 start as the heads. Boys are squares, girls are circles, and a nose shows which way each one faces."
