@@ -7,17 +7,6 @@ A script editor for square dance callers. Write your patter, and the page finds 
     stet prove          # proves the claims
     stet release        # writes the site to site/dist
 
-## Questions for the owner
-
-In each of these, the picture may not be what the caller meant. The other choice would misread other patter, so the page stays as it is until the owner decides.
-
-1. **Should "boys", "girls", "ends" and "first couple" wait as "heads" does?** "Girls, U-turn back" and "First couple, hurry up and partner trade" move all eight. If they waited, "Come on, boys, promenade" would be underlined.
-2. **Should more unknown calls stop the dancers?** "Separate", "allemande right", "twice", "once and a half" and "a third" are filler, with no warning. So are "circle slowly left", "roll-away" by itself, and the count in "square thru (3)". Reading them would catch more chatter too.
-3. **Is a typed hyphen ever a dash?** "Keep that circle -- left foot up" is a circle left. As a dash, it would also part "Forward - and back".
-4. **Is a call that's said again danced again?** "Rollaway, with a half sashay" is two rollaways.
-5. **Who is meant here?** "Heads pass thru, y'all partner trade" trades all eight, and "Heads and the sides partner trade" only the sides.
-6. **Should heads who are away from home promenade back to where they stand?** They aim for home, so "Circle left a quarter, heads promenade" is underlined as a collision.
-
 ## Using it
 
 - **Write.** Calls are highlighted, with their beats and a running total. One that the dancers can't do is underlined in red, with the reason.
@@ -31,21 +20,41 @@ In each of these, the picture may not be what the caller meant. The other choice
 
 The brief leaves these open, so the page decides them.
 
-- A call's own words are never read across punctuation or a line break. A hyphen counts as a space. Capitals, "thru" or "through" and "4" or "four" make no difference.
+- A call's own words are never read across a line break, nor across punctuation unless a rule below says so. One hyphen counts as a space, and two or more together as a dash. Capitals, "thru" or "through" and "4" or "four" make no difference.
 - A sentence ends at ".", "!", "?", ";" or "…", unless that comes straight after a name, as in "Heads! Pass thru". Other marks, such as a dash, a colon or a slash, only end a clause.
 - "Heads", "sides", "centers" or "everybody" at the start of a clause takes the sentence's next call, whatever chatter comes between, unless someone else is named first. A bare "all", as in "Heads, y'all pass thru", isn't someone else. Anywhere else, and for "ends", "boys" and "girls", the name has to come right before the call. Talk that's worded just like a name or a call is taken for one, so the highlight and the small print under each line show how it was understood.
-- Two halves of the set that are joined by "and", such as "sides and heads", are everybody. "Inside couples" are the centers, and "outside couples" the ends. A name that the page can't follow, such as "head couple" or "center boys", stops the dancers if a call comes right after it.
-- A line that ends in a comma carries its sentence on, so a name that's still waiting takes its call on the next line, by those same rules. Any other line ending, or a blank line, ends the wait. "Ends", "boys" and "girls" never wait past a comma. Only names are carried, so a fraction has to be on its call's line. A line that the page adds below a waiting name says who it's for, even if that's everybody.
+- When "boys", "girls" or "ends", or another name for them, begins its line or sentence, one comma, colon, dash or "!" straight after it makes no difference. So "Girls, U-turn back" turns only the girls, and "Ladies, chain" and "Boys, run" are calls, but "Come on, boys, promenade" is for all eight.
+- A name straight after "with the", "meet the" or "face the" is filler. It takes no call, and neither starts nor ends a wait. Its words still count where they're a call's own, as in "with the outside ladies chain" or "with the sides the same".
+- Two halves of the set that are joined by "and" or "and the", such as "sides and heads", are everybody. "Inside couples" are the centers, and "outside couples" the ends. A name that the page can't follow, such as "head couple" or "center boys", waits as "heads" does, and stops the dancers at the call that it takes.
+- "Roll away" and "turn back" are a rollaway and a U-turn back straight after any name but a bare "all". A name that reaches past its comma does so here too, as in "Heads, turn back".
+- "Rollaway, with a half sashay" is one call, with a comma or a dash, and so is "Rollaway, half sashay". Any other call that's said again is danced again.
+- Boys or girls who are told to swing or roll away bring their partners. An allemande left, or a dosado with a corner or partner, takes all eight in the same way.
+- A line that ends in a comma carries its sentence on, so a name that's still waiting takes its call on the next line, by those same rules. Any other line ending, or a blank line, ends the wait. "Ends", "boys" and "girls" never wait through chatter or past the end of a line. Only names are carried, so a fraction has to be on its call's line. A line that the page adds below a waiting name says who it's for, even if that's everybody.
 - Two couples who are named take the following calls too, as in "Heads pass thru, partner trade". That lasts until they face the other two, someone else is named, or a call is for the whole ring. Outside the square, it holds only for the four in the middle.
 - When the centers are face to face with each other, and none of the other four is with anyone, a call that names nobody goes to the centers if it's danced with those you face, as in "Dive thru, pass thru". It's then just as if "centers" had been said. Those calls are dosado (but not with a corner or partner), pass thru, star thru, right and left thru, ladies chain, square thru and lead right. "Everybody pass thru" there is refused.
 - In the square, the heads are whoever stands in the head positions. Elsewhere they're couples 1 and 3.
-- A circle goes all the way around, and a square thru is four hands, unless you say otherwise. After a comma or a dash, a fraction needs "go" before it or "round" after it.
+- A circle goes all the way around, and a square thru is four hands, unless you say otherwise. After a comma or a dash, a fraction needs "go" before it or "round" after it, but a square thru's "three quarters" or "3/4" needs neither. A count that's alone in brackets, as in "square thru (3)", is the square thru's count.
+- "Twice" or "once and a half" straight after any call but a swing, or after its count or fraction, stops the dancers at that call.
 - "Circle four" goes to whoever would take a pass thru. If that's everybody, it stops the dancers, since the page can't dance two circles at once.
 - A promenade goes all the way or halfway, and a quarter or three quarters is refused. "Outside", "the outside", "the outside ring", "around the ring" and the like may come before the fraction. After other talk, as in "promenade that gal halfway", the fraction is filler.
 - After "swing" or "dosado", "corner" and "partner" mean the same with or without "your". But without it, "partner trade" is always a trade, as in "dosado partner trade". Other words, such as "honey", still need "your" or "that".
 - "Partner" and "corner" go by where dancers stand now, and can't be behind them. A dosado leaves everyone where they were, and any other call around the set ends with the couples squared up on the nearest side. A promenade ends at the boy's home, and is refused if the couples are out of order.
 - Beats are a usual timing for each call, plus two to step in from the square. Filler takes none, since it's said over the dancing.
-- Some common calls that the page can't dance, such as "swing thru", stop the dancers as an impossible call does. So does any ladies chain "to the right" or "to the left", and any dosado "to a wave" or "to an ocean wave", if those words come straight after the call. "Four ladies chain to the right and left grand" is two calls. Any other call or change to a call that it doesn't know is read as filler, and isn't highlighted.
+- Some common calls that the page can't dance, such as "swing thru", stop the dancers as an impossible call does. So does any ladies chain "to the right" or "to the left", and any dosado "to a wave" or "to an ocean wave", if those words come straight after the call. "Four ladies chain to the right and left grand" is two calls. These stop them too:
+  - "separate", but not "separate ways", and "cross trail", "allemande right" and "zoom";
+  - "split two", "split that couple", "split the outside" or "outsides", and "round" or "around" before "one to a line" or "two to a line";
+  - "chain back", "chain 'em back", "chain them back" and "right and left back", unless their words are part of a known call, as in "ladies chain back";
+  - "heads the same" and "sides the same", with or without "do";
+  - "circle four", "circle up four", "circle half" and "circle halfway", unless their words are part of a known call.
+
+### Limits
+
+In each of these the picture may not be what the caller meant.
+
+- Any other call or change to a call that the page doesn't know is read as filler, and isn't highlighted. That includes "circle slowly left" and "a third".
+- A mark or a word in the way makes filler of "Sides, do the same", "Heads! Turn back", and the "twice" in "star thru, twice" or "square thru four hands around twice".
+- "Heads pass thru, y'all partner trade" trades all eight.
+- Heads who promenade all the way aim for home, so "Circle left a quarter, heads promenade" is underlined as a collision.
 
 ## The rules that it keeps
 
@@ -58,11 +67,11 @@ The brief leaves these open, so the page decides them.
 
 - **Proved:**
   - A phrase is matched exactly where its words are said and its "unless" words don't follow. Filler is defined by those words, and not by the matcher.
-  - A line with no call's phrase in it leaves everyone where they were.
+  - A line with no call's phrase in it leaves everyone where they were. "Roll away" and "turn back" count as phrases only after a name or its comma, which may end the line above, and "Ladies, chain" only where it begins a line or sentence.
   - A call is danced only if its phrase is on that line, and shortened only if that fraction comes straight after such a phrase. A name is read only if it's on that line or was left waiting.
   - On a call's own line, a run of plain words can be swapped for any other, of any length, or added at the end, and the same calls, names and fractions are read. A plain word is one that's nowhere in the vocabulary, such as "hurry" but not "the".
-  - A line leaves a name waiting only if it ends in a comma, and the name is on that line, or was already waiting and the line has no call marked. So chatter with no name never starts a wait. A name that waits through chatter goes on waiting past a line that has no call, no name and no end of a sentence, if it ends in a comma.
-- **Only tested:** splitting a line into words, what's in the vocabulary, and chatter that's put before or between calls where there was none, or that uses the vocabulary's own words. Those last two can matter, as in "circle slowly left" or "half square thru". No claim says that a name or a fraction which is said gets used. So it's also only tested that a name does start a wait, and which of a line's calls it takes.
+  - A line leaves a name waiting only if it ends in a comma, and the name is on that line, or was already waiting and the line has no call marked. So chatter with no name never starts a wait. The boys, girls and ends are never left waiting. A name that waits through chatter goes on waiting past a line that has no call, no name and no end of a sentence, if it ends in a comma.
+- **Only tested:** splitting a line into words, what's in the vocabulary, and chatter that's put before or between calls where there was none, or that uses the vocabulary's own words. Those last two can matter, as in "circle slowly left" or "half square thru". No claim says that a name or a fraction which is said gets used. So it's also only tested that a name does start a wait, and which of a line's calls it takes. To the claims, a bare "all" and a name after "with the" are names like any other, so their own rules are only tested too.
 
 ### No formations are drawn past an impossible call
 
