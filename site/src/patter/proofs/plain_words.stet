@@ -52,17 +52,7 @@ proof fn same_first_word(pair: Pair, i: Int, j: Int) {
   decreases i
 
   same_word(pair, i, j)
-  first_word_steps_back(pair.one, i)
-  first_word_steps_back(pair.other, j)
   if pair.has_word_at(i - 1, j - 1) { same_first_word(pair, i - 1, j - 1) }
-}
-
-proof fn first_word_steps_back(said: [Word], at: Int) {
-  require 0 <= at <= said.size
-  claim words.is_first_word(said, at)
-    == (at == 0
-      or is_stop(said[at - 1].text)
-      or (words.is_pause(said[at - 1].text) and words.is_first_word(said, at - 1)))
 }
 
 // Whether both lines have the same order, ending at the same place, or neither has one.
@@ -273,7 +263,6 @@ proof fn same_skip_chatter(pair: Pair, i: Size, j: Size) {
     same_call(pair, i, j)
     same_name_size(pair, i, j)
     same_company(pair, i, j)
-    prove ends_wait(pair.one, i) == ends_wait(pair.other, j)
     same_skip_chatter(pair, i + 1, j + 1)
   } else if i == pair.before {
     skips_plain(pair.one, i, pair.one.size - pair.after)
@@ -326,10 +315,6 @@ proof fn same_hiding(pair: Pair, i: Size, j: Size, size: Size) {
     is_better_call(pair.one, at, i + size) == is_better_call(pair.other, at - i + j, j + size)
   } by {
     same_call(pair, at, at - i + j)
-  }
-
-  prove every at in j + 1..j + size {
-    is_better_call(pair.other, at, j + size) == is_better_call(pair.one, at - j + i, i + size)
   }
 }
 
