@@ -247,6 +247,8 @@ fn name_at(said: [Word], start: Size) -> (Name, Size)? {
 
   (who, size) = try phrase_at(vocabulary.dancer_names, vocabulary.opening_names, said, start)
   is_addressed = can_wait(who) and opens_clause(said, start)
+
+  // Its comma goes with the name, so "turn back" is straight after "Couples one and three,".
   has_comma = is_addressed and said.get(start + size)?.text == ","
   (Name { who, is_addressed }, if has_comma { start + size + 1 } else { start + size })
 }

@@ -362,3 +362,11 @@ test "roll away and turn back are calls after a name" {
   expect beats("Heads roll-away\nGirls turn back") == [4, 2]
   expect outcomes("Troubles all roll away") == []
 }
+
+test "the limits are as README.md gives them" {
+  expect outcomes("Circle slowly left\nSides, do the same\nHeads! Turn back") == []
+  expect danced("Circle left a third") == danced("Circle left")
+  expect danced("Heads square thru four hands around twice") == danced("Heads square thru")
+  expect dancers("Heads pass thru, y'all partner trade") == [:heads, :everybody]
+  expect underlined("Circle left a quarter, heads promenade") == [("heads promenade", :collision)]
+}
