@@ -12,7 +12,7 @@ A script editor for square dance callers. Write your patter, and the page finds 
 - **Write.** Calls are highlighted, with their beats and a running total. One that the dancers can't do is underlined in red, with the reason.
 - **Watch.** The dance floor follows your caret. **Dance** plays the script at your tempo, and a line's picture plays just that line.
 - **Find a way home** offers up to three short endings, in rhyme. They aren't always the shortest possible.
-- **What can they do next?** lists the calls that will work at the end of the script, and the **Call book** shows all 26 that the page knows.
+- **What can they do next?** lists the calls that will work at the end of the script, and the **Call book** shows all 38 that the page knows.
 - **Undo** takes back a run of typing or a run of deleting. It's emptied by opening another script, or when another tab changes these words.
 - Scripts are saved in this browser, and can be printed or downloaded.
 
@@ -23,14 +23,14 @@ The brief leaves these open, so the page decides them.
 - A call's own words are never read across a line break, nor across punctuation unless a rule below says so. One hyphen counts as a space, and two or more together as a dash. Capitals, "thru" or "through" and "4" or "four" make no difference.
 - A sentence ends at ".", "!", "?", ";" or "…", unless that comes straight after a name, as in "Heads! Pass thru". Other marks, such as a dash, a colon or a slash, only end a clause.
 - "Heads", "sides", "centers" or "everybody" at the start of a clause takes the sentence's next call, whatever chatter comes between, unless someone else is named first. A bare "all", as in "Heads, y'all pass thru", isn't someone else. Anywhere else, and for "ends", "boys" and "girls", the name has to come right before the call. Talk that's worded just like a name or a call is taken for one, so the highlight and the small print under each line show how it was understood.
-- When "boys", "girls" or "ends", or another name for them, begins its line or sentence, one comma, colon, dash or "!" straight after it makes no difference. So "Girls, U-turn back" turns only the girls, and "Ladies, chain" and "Boys, run" are calls, but "Come on, boys, promenade" is for all eight.
+- When "boys", "girls" or "ends", or another name for them, begins its line or sentence, one comma, colon, dash or "!" straight after it makes no difference. So "Girls, U-turn back" turns only the girls, and "Ladies, chain" and "Boys, run" are calls, but "Come on, boys, U-turn back" is for all eight. The one exception is "Boys, promenade", which is for all eight with any mark, and by any name for the boys.
 - A name straight after "with the", "meet the" or "face the" is filler. It takes no call, and neither starts nor ends a wait. Its words still count where they're a call's own, as in "with the outside ladies chain" or "with the sides the same".
 - Two halves of the set that are joined by "and" or "and the", such as "sides and heads", are everybody. "Inside couples" are the centers, and "outside couples" the ends. A name that the page can't follow, such as "head couple" or "center boys", waits as "heads" does, and stops the dancers at the call that it takes.
-- "Roll away" and "turn back" are a rollaway and a U-turn back straight after any name but a bare "all". A name that reaches past its comma does so here too, as in "Heads, turn back".
+- "Roll away", "turn back", "run" and "trade" are calls only straight after a name, and not after a bare "all". A name that reaches past its comma does so here too, as in "Heads, turn back". "Run to the middle" or "to the center" is filler even there, and "trade by" is always itself.
 - "Rollaway, with a half sashay" is one call, with a comma or a dash, and so is "Rollaway, half sashay". Any other call that's said again is danced again.
 - Boys or girls who are told to swing or roll away bring their partners. An allemande left, or a dosado with a corner or partner, takes all eight in the same way.
 - A line that ends in a comma carries its sentence on, so a name that's still waiting takes its call on the next line, by those same rules. Any other line ending, or a blank line, ends the wait. "Ends", "boys" and "girls" never wait through chatter or past the end of a line. Only names are carried, so a fraction has to be on its call's line. A line that the page adds below a waiting name says who it's for, even if that's everybody.
-- Two couples who are named take the following calls too, as in "Heads pass thru, partner trade". That lasts until they face the other two, someone else is named, or a call is for the whole ring. Outside the square, it holds only for the four in the middle.
+- Two couples who are named take the following calls too, as in "Heads pass thru, partner trade". That lasts until they face the other two, someone else is named, or a call is for the whole ring. Outside the square, it holds only for the four in the middle. It doesn't hold for the calls under "Waves and two-faced lines".
 - When the centers are face to face with each other, and none of the other four is with anyone, a call that names nobody goes to the centers if it's danced with those you face, as in "Dive thru, pass thru". It's then just as if "centers" had been said. Those calls are dosado (but not with a corner or partner), pass thru, star thru, right and left thru, ladies chain, square thru and lead right. "Everybody pass thru" there is refused.
 - In the square, the heads are whoever stands in the head positions. Elsewhere they're couples 1 and 3.
 - A circle goes all the way around, and a square thru is four hands, unless you say otherwise. After a comma or a dash, a fraction needs "go" before it or "round" after it, but a square thru's "three quarters" or "3/4" needs neither. A count that's alone in brackets, as in "square thru (3)", is the square thru's count.
@@ -40,19 +40,42 @@ The brief leaves these open, so the page decides them.
 - After "swing" or "dosado", "corner" and "partner" mean the same with or without "your". But without it, "partner trade" is always a trade, as in "dosado partner trade". Other words, such as "honey", still need "your" or "that".
 - "Partner" and "corner" go by where dancers stand now, and can't be behind them. A dosado leaves everyone where they were, and any other call around the set ends with the couples squared up on the nearest side. A promenade ends at the boy's home, and is refused if the couples are out of order.
 - Beats are a usual timing for each call, plus two to step in from the square. Filler takes none, since it's said over the dancing.
-- Some common calls that the page can't dance, such as "swing thru", stop the dancers as an impossible call does. So does any ladies chain "to the right" or "to the left", and any dosado "to a wave" or "to an ocean wave", if those words come straight after the call. "Four ladies chain to the right and left grand" is two calls. These stop them too:
+- Some common calls that the page can't dance, such as "spin the top", stop the dancers as an impossible call does. So does any ladies chain "to the right" or "to the left", if those words come straight after the call. "Four ladies chain to the right and left grand" is two calls. These stop them too:
   - "separate", but not "separate ways", and "cross trail", "allemande right" and "zoom";
   - "split two", "split that couple", "split the outside" or "outsides", and "round" or "around" before "one to a line" or "two to a line";
   - "chain back", "chain 'em back", "chain them back" and "right and left back", unless their words are part of a known call, as in "ladies chain back";
+  - "left swing thru", "cross run", and a "split", "box", "half", "reverse" or "cross over" circulate;
+  - "couples trade" and "couples run", even in "head couples trade";
   - "heads the same" and "sides the same", with or without "do";
   - "circle four", "circle up four", "circle half" and "circle halfway", unless their words are part of a known call.
 
+### Waves and two-faced lines
+
+| Call | Beats | Where it's danced from |
+|-|-|-|
+| Step to a wave, or "make a wave" | 2 | Eight chain thru. In waves it moves nobody, and takes no beats |
+| Dosado to a wave | 6 | Eight chain thru. If it's with "your corner" or "your partner", that has to be who they face |
+| Pass the ocean | 4 | Facing lines |
+| Swing thru | 6 | Waves, or eight chain thru, where they step to a wave at no extra beats |
+| Veer left or right | 2 | Eight chain thru |
+| Run | 4 | Lines, facing any way, with exactly one named dancer in each half of a line |
+| Trade | 4 | Lines, facing any way, with exactly two named dancers in each. Outside lines it's their partner trade |
+| Circulate | 4 | Waves or two-faced lines. "Couples circulate" needs two-faced lines, and all eight |
+| Wheel and deal | 4 | Two-faced lines, or lines facing out |
+| Ferris wheel | 6 | Two-faced lines |
+
+- From anywhere else they're underlined, with what the call needs. "An ocean wave" is the same as "a wave".
+- Only run, trade and circulate can be given to half the set, and that name doesn't carry to the next call. Any of these calls that names nobody is for all eight.
+- From right-hand waves, all eight can pass thru, right and left thru, square thru or right and left grand just when they could from the eight chain thru that steps to those waves, with the same result and beats.
+
 ### Limits
+
+A wave of eight, as from a swing thru in facing lines, is good dancing that the page can't draw. So is one wave between waiting couples, as in "Heads pass the ocean". The dancers stop there, with a reason that says so.
 
 In each of these the picture may not be what the caller meant.
 
-- Any other call or change to a call that the page doesn't know is read as filler, and isn't highlighted. That includes "circle slowly left" and "a third".
-- A mark or a word in the way makes filler of "Sides, do the same", "Heads! Turn back", and the "twice" in "star thru, twice" or "square thru four hands around twice".
+- Any other call or change to a call that the page doesn't know is read as filler, and isn't highlighted. That includes "circle slowly left", "a third", "step to a left-hand wave" and the "left" in "boys run left".
+- A mark or a word in the way makes filler of "Sides, do the same", "Heads! Turn back", the "run" in "boys trade and run", and the "twice" in "star thru, twice" or "square thru four hands around twice".
 - "Heads pass thru, y'all partner trade" trades all eight.
 - Heads who promenade all the way aim for home, so "Circle left a quarter, heads promenade" is underlined as a collision.
 
