@@ -37,6 +37,13 @@ pub fn Stance.has_back_to(self, spot: Spot) -> Bool {
 
 pub fn Stance.faces_in(self) -> Bool { not @has_back_to(Spot { x: 0, y: 0 }) }
 
+pub fn Stance.has_middle_on_right(self) -> Bool {
+  Stance { spot: @spot, facing: @facing.turned(1) }.faces_in()
+}
+
+// In a line, a dancer's partner is the other one in their half of it.
+pub fn Stance.has_partner_on_right(self) -> Bool { @has_middle_on_right() != @spot.is_center() }
+
 // Between calls the dancers stand in a square, or in two rows of four that run one way or the
 // other.
 pub type Shape = square | wide | tall

@@ -70,6 +70,8 @@ pub fn Formation.is_in_line(self, dancer: Dancer) -> Bool {
   }
 }
 
+pub fn Formation.is_in_lines(self) -> Bool { Dancer.all.all(dancer => @is_in_line(dancer)) }
+
 // Whether the centers are face to face with each other, and nobody else is with anyone.
 pub fn Formation.only_centers_face(self) -> Bool {
   @shape != :square and @stances.all(it => @is_face_to_face(it) == it.spot.is_center())

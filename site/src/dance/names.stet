@@ -1,9 +1,17 @@
 import ./formation { Dancer, Formation }
+import ./layout { layout_of }
 
 // Returns what a caller would call a formation.
 pub fn name_of(set: Formation) -> Str {
   if set.is_home() { return "Home" }
   if set.shape == :square { return square_name(look(set, Dancer.all)) }
+  match layout_of(set) {
+    :right_hand_waves => return "Right-hand waves"
+    :left_hand_waves => return "Left-hand waves"
+    :two_faced_lines => return "Two-faced lines"
+    else => {}
+  }
+
   centers = look(set, Dancer.all.filter(dancer => set.stance(dancer).spot.is_center()))
   ends = look(set, Dancer.all.filter(dancer => not set.stance(dancer).spot.is_center()))
   rows_name(Dancer.all.count(dancer => set.is_in_line(dancer)), centers, ends)

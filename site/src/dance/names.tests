@@ -11,3 +11,9 @@ test "formations have the names that callers give them" {
   expect names("sides lead right, circle to a line\npass thru\ncenters partner trade\nstar thru")
     == ["Facing lines", "Lines facing out", "Lines, facing both ways", "T-bone"]
 }
+
+test "waves are named by the hand that the ends hold, and two-faced lines either way round" {
+  lines = "{each("heads", "sides")} lead right, circle to a line"
+  expect names("{lines}, girls U-turn back\nU-turn back\ncenters U-turn back\nall U-turn back")
+    == ["Right-hand waves", "Left-hand waves", "Two-faced lines", "Two-faced lines"]
+}
