@@ -31,9 +31,16 @@ pub table Call         | title: Str             | reach: Reach | beats: Int {
   allemande_left       | "allemande left"       | :whole_set   | 8
   right_and_left_grand | "right and left grand" | :whole_set   | 10
   promenade            | "promenade"            | :around      | 16
+  step_to_a_wave       | "step to a wave"       | :whole_set   | 2
+  dosado_to_a_wave     | "dosado to a wave"     | :whole_set   | 6
+  pass_the_ocean       | "pass the ocean"       | :whole_set   | 4
 }
 
 pub fn Call.is_circle(self) -> Bool { self is :circle_left | :circle_right }
+
+pub fn Call.makes_wave(self) -> Bool {
+  self is :step_to_a_wave | :dosado_to_a_wave | :pass_the_ocean
+}
 
 pub type Who = everybody | heads | sides | centers | ends | boys | girls
 

@@ -6,6 +6,7 @@ import ./group { Group }
 import ./moves { Move, Walk }
 import ./obstacles { Obstacle }
 import ./ring
+import ./waves
 
 pub fn part(group: Group, dancer: Dancer, step: Step) -> Move fails Obstacle {
   set = group.formation
@@ -41,6 +42,9 @@ pub fn part(group: Group, dancer: Dancer, step: Step) -> Move fails Obstacle {
     :allemande_left => ring.allemande_left(set, dancer)
     :right_and_left_grand => ring.right_and_left_grand(set, dancer)
     :promenade => ring.promenade(group, dancer, step)
+    :step_to_a_wave => waves.step_to_a_wave(set, dancer)
+    :dosado_to_a_wave => waves.join_right_hands(set, dancer)
+    :pass_the_ocean => waves.pass_the_ocean(set, dancer)
   }
 }
 

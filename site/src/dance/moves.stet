@@ -41,6 +41,14 @@ pub table Walk          | right: Int | forward: Int | turn: Int {
   dive                  | 0          | 1            | 0
   arch_beau             | 1          | 1            | 2
   arch_belle            | -1         | 1            | -2
+  step_beau             | -1         | 0            | 0
+  step_belle            | 0          | 0            | 0
+  step_outside_beau     | -1         | 1            | 0
+  step_outside_belle    | 0          | 1            | 0
+  ocean_center_beau     | 0          | 2            | 1
+  ocean_center_belle    | 0          | 1            | -1
+  ocean_end_beau        | 1          | 2            | 1
+  ocean_end_belle       | -1         | 1            | -1
 }
 
 // The ways to travel around the set, and the ways for two dancers to go around each other.

@@ -21,7 +21,10 @@ pub fn perform(before: Formation, step: Step) -> Performance fails Obstacle {
   claim if succeeds { result.before == before and result.step == step }
 
   if not can_shorten(step.call, step.quarters) { fail Obstacle.odd_amount }
-  if step.call.reach == :whole_set and step.who != :everybody { fail Obstacle.takes_all_eight }
+  if step.call.reach == :whole_set and step.who != :everybody {
+    fail if makes_one_wave(before, step) { Obstacle.one_wave } else { Obstacle.takes_all_eight }
+  }
+
   dancing = gather(before, step)
   moves = Dancer.all.map(dancer => move_for(dancing, dancer, step))
   ready = dancing.formation
@@ -30,10 +33,23 @@ pub fn perform(before: Formation, step: Step) -> Performance fails Obstacle {
   Performance { step, before, ready, moves, after, beats }
 }
 
+// Whether a step has two couples who face across the middle make a wave by themselves.
+fn makes_one_wave(before: Formation, step: Step) -> Bool {
+  if not step.call.makes_wave() { return false }
+
+  // They'd step in from the square as they do to pass thru.
+  four = gather(before, Step { who: step.who, call: :pass_thru }) catch _ { return false }
+  four.members.all(dancer => {
+    _ = four.opposite(dancer) catch _ { return false }
+    four.formation.stance(dancer).spot.is_center()
+  })
+}
+
 // A circle of four is half as far around as a circle of eight, and a promenade takes as long as
 // its distance.
 fn beats_for(step: Step, moves: [Move]) -> Int {
   match moves.first_where(move => move != :stand) {
+    none => 0
     some(:circle_four(_)) => step.call.beats * step.quarters / 8
     some(:round(:promenade, from, to)) => step.call.beats * (to - from) / 8
     else => step.call.beats * step.quarters / 4

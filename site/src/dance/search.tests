@@ -59,8 +59,8 @@ fn trails<Kind: Key + Copy + Owned>(steps: [Step], kind: fn(Formation) -> Kind) 
         continue
       }
 
-      // The dance floor couldn't show a call that took no time.
-      expect done.beats > 0
+      // The dance floor couldn't show anyone moving in no time.
+      expect done.beats > 0 or (step.call == :step_to_a_wave and done.after == done.before)
       if seen.add(kind(done.after)) {
         found.push(Trail { steps: found[at].steps + [step], end: done.after })
       }

@@ -63,6 +63,9 @@ pub fn waypoints(walk: Walk, has_room: Bool) -> List<Waypoint> {
     :dive => [(0.0, 0.5, 0.0), (0.0, 0.9, 0.0), across]
     :arch_beau => [(-0.55, 0.5, 0.0), across, (0.5, 1.35, 1.0)]
     :arch_belle => [(0.55, 0.5, 0.0), across, (-0.5, 0.8, -1.0)]
+    :step_beau | :step_belle | :step_outside_beau | :step_outside_belle => [passing]
+    :ocean_center_beau | :ocean_end_beau => square_beau[..3]
+    :ocean_center_belle | :ocean_end_belle => square_belle[..3]
     :turn_back | :pivot_beau | :pivot_belle | :back_up_beau | :back_up_belle => []
   }
 }

@@ -26,6 +26,8 @@ fn between(done: Performance, dancer: Dancer) -> List<Pose> {
     :stand if done.step.call == :promenade =>
       List.filled(5, middle.out(middle.bearing_to(start), 1.45, start.heading))
     :stand => []
+    :walk(walk) if done.step.call == :dosado_to_a_wave =>
+      walking(start, :dosado) + [start] + walking(start, walk)
     :walk(walk) => walking(start, walk, has_room: done.ready.shape == :square)
     :circle_four(quarters) => circling(start, quarters)
     :round(track, from, to) => going_round(track, from, to, dancer.is_boy)
@@ -43,7 +45,7 @@ fn turn_the_short_way(edit poses: List<Pose>) {
   }
 }
 
-fn walking(start: Pose, walk: Walk, has_room: Bool) -> List<Pose> {
+fn walking(start: Pose, walk: Walk, has_room: Bool = false) -> List<Pose> {
   footwork.waypoints(walk, has_room).map(((right, forward, turn)) => {
     ahead = start.out(start.heading, 2.0 * forward, start.heading)
     ahead.out(start.heading + 1.0, 2.0 * right, start.heading + turn)

@@ -1,5 +1,5 @@
 import ../dance/calls { Call }
-import ../patter/sheet { follow }
+import ../patter/sheet { danced }
 import ./curve { along }
 
 const every_call = """
@@ -13,7 +13,15 @@ const every_call = """
   trade by, swing your corner
   """
 
-fn performances() -> List<Performance> { follow(every_call).flat_map(line => line.performances()) }
+const wave_figures: List<Text> = [
+  "heads square thru, step to a wave",
+  "heads square thru, dosado to a wave, make a wave",
+  "heads lead right, circle to a line, pass the ocean",
+]
+
+fn performances() -> List<Performance> {
+  danced(every_call) + wave_figures.flat_map(figure => danced(figure))
+}
 
 fn distance(a: Pose, b: Pose) -> F64 { (a.x - b.x).hypot(a.y - b.y) }
 

@@ -34,10 +34,12 @@ pub fn example(call: Call) -> Line { follow("{setup(call)}\n{saying(call)}")[1] 
 
 table setup(call: Call) -> Str {
   :circle_to_a_line or :dive_thru or :allemande_left => "heads square thru"
-  :trade_by      => "heads square thru, pass thru"
-  :bend_the_line => "heads lead right, circle to a line, pass thru"
-  :promenade     => "right and left grand"
-  _              => ""
+  :trade_by                            => "heads square thru, pass thru"
+  :bend_the_line                       => "heads lead right, circle to a line, pass thru"
+  :promenade                           => "right and left grand"
+  :step_to_a_wave or :dosado_to_a_wave => "heads square thru"
+  :pass_the_ocean                      => "heads lead right, circle to a line"
+  _                                    => ""
 }
 
 fn saying(call: Call) -> Text {
@@ -50,7 +52,7 @@ pub table meaning(call: Call) -> Str {
   :circle_left          => "Join hands and go clockwise, all the way around unless you say how far."
   :circle_right         => "Join hands and go counterclockwise."
   :forward_and_back     => "Three steps in and touch, three steps out and touch."
-  :dosado               => "Go back to back around the one you face, and return. Not “to a wave”."
+  :dosado               => "Go back to back around the one you face, and return."
   :pass_thru            => "Pass right shoulders with the one you face, and don’t turn around."
   :partner_trade        => "Change places with the one beside you, and face the other way."
   :u_turn_back          => "Turn halfway around where you stand."
@@ -73,4 +75,7 @@ pub table meaning(call: Call) -> Str {
   :allemande_left       => "Turn your corner by the left arm, and go back to your partner."
   :right_and_left_grand => "Go hand over hand until you meet again. Also “weave the ring”."
   :promenade            => "Walk as couples to the boy’s home, or say “halfway” or “outside halfway”."
+  :step_to_a_wave       => "From eight chain thru, join right hands with the one you face. Also “make a wave”."
+  :dosado_to_a_wave     => "From eight chain thru, dosado and go on to join right hands."
+  :pass_the_ocean       => "From facing lines, pass thru, face your partner and step to a wave."
 }

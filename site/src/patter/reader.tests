@@ -161,8 +161,8 @@ test "however a ladies chain is said, it isn't followed to the right or left" {
   expect orders("{chain} to the right and left grand") == [only(chain), only("weave the ring")]
 }
 
-test "however a dosado is said, it isn't followed to a wave" {
-  mate = each("", " your corner", " with the corner", " corner", " your partner", " your own")
+test "a dosado with a corner or a partner isn't followed to a wave" {
+  mate = each(" your corner", " with the corner", " corner", " your partner", " your own")
   dosado = "{each("", "heads ")}{each("dosado", "dosido", "do-si-do", "dos a dos")}{mate}"
   expect is_unknown("{dosado} to a wave") and is_unknown("{dosado} to an ocean wave")
   expect only("{dosado} to a tune and wave") == only(dosado)

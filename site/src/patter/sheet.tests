@@ -3,11 +3,14 @@ import ../dance/formation { home }
 import ../dance/sketch { sketch }
 import ./vocabulary { sayings }
 
-fn drawn(script: Str) -> List<Text> {
+pub fn drawn(script: Str) -> List<Text> {
   follow(script).map(line => line.after.map(it => sketch(it.formation)) else "nothing")
 }
 
-fn danced(script: Str) -> List<Performance> { follow(script).flat_map(line => line.performances()) }
+pub fn danced(script: Str) -> List<Performance> {
+  follow(script).flat_map(line => line.performances())
+}
+
 fn dancers(script: Str) -> List<Who> { danced(script).map(done => done.step.who) }
 
 test "each line has the formation that it ends in, and its beats" {
@@ -64,10 +67,10 @@ test "chatter around the calls changes nothing" (calls: List<(Who, Call, u8, Boo
   expect danced(chatty) == danced(bare)
 }
 
-fn beats(script: Str) -> List<Int> { follow(script).map(line => line.beats()) }
+pub fn beats(script: Str) -> List<Int> { follow(script).map(line => line.beats()) }
 
 // Returns the words that are underlined, and why.
-fn underlined(script: Str) -> List<(Text, Obstacle)> {
+pub fn underlined(script: Str) -> List<(Text, Obstacle)> {
   follow(script).filter_map(line => {
     line.refusal().map(((entry, obstacle)) => (Text(line.text[entry.start..entry.end]), obstacle))
   })
@@ -172,12 +175,6 @@ test "a chain to the right stops the dancers" {
   script = "Head ladies chain to the right"
   expect underlined(script) == [("Head ladies chain to the right", :unknown_call)]
   expect drawn(script) == ["nothing"]
-}
-
-test "a dosado to a wave stops the dancers" {
-  script = "Heads square thru\nDosado to a wave"
-  expect underlined(script) == [("Dosado to a wave", :unknown_call)]
-  expect drawn(script)[1] == "nothing"
 }
 
 test "swing corner is a call" {

@@ -8,7 +8,8 @@ const half = "half|1/2|½"
 const fourths = "quarter|quarters|fourths"
 const allemande = "allemande|alamand|alaman|allemand"
 const to_a_line = "one|two to a line"
-const to_a_wave = "with? your|the|that? corner|corners|partner|partners|own? to a|an ocean? wave"
+const a_wave = "a|an ocean? wave"
+const to_a_wave = "with? your|the|that? corner|corners|partner|partners|own to {a_wave}"
 
 // A phrase that means none is a real call that this page can't follow. Reading one as filler, or as
 // the shorter call inside it, would make every later formation wrong without anyone knowing.
@@ -57,6 +58,11 @@ pub const call_names: List<Phrase<Call?>> = phrases<Call?>([
   ("promenade round|around? the outside ring?", :promenade),
   ("promenade round|around|outside? the|that ring|set", :promenade),
   ("promenade round|around? the? outside of the|that ring|set", :promenade),
+  ("step to {a_wave}", :step_to_a_wave),
+  ("make {a_wave}", :step_to_a_wave),
+  ("dosado|dosido to {a_wave}", :dosado_to_a_wave),
+  ("do|dos si|sa|a do|dos to {a_wave}", :dosado_to_a_wave),
+  ("pass the ocean", :pass_the_ocean),
   ("two|four? ladies|girls chain to the right unless and|n? left thru|through|grand", none),
   ("two|four? ladies|girls chain to the left", none),
   ("dosado|dosido {to_a_wave}", none),
@@ -65,7 +71,6 @@ pub const call_names: List<Phrase<Call?>> = phrases<Call?>([
   ("left|{half}|split square thru|through", none),
   ("swing|slide|turn thru|through", none),
   ("eight chain thru|through|two|three|four", none),
-  ("pass the ocean", none),
   ("pass to the center", none),
   ("wheel and|n deal", none),
   ("wheel around", none),

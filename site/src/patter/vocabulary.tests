@@ -79,7 +79,7 @@ test "a call's other names mean that call" {
 test "these calls stop the dancers" {
   said = """
     double pass thru; left square thru; half square thru; split square thru; swing thru; slide thru;
-    turn thru; eight chain four; pass the ocean; pass to the center; wheel and deal; wheel around;
+    turn thru; eight chain four; pass to the center; wheel and deal; wheel around;
     ferris wheel; flutter wheel; reverse flutterwheel; box the gnat; grand square; spin the top;
     tag the line; scoot back; cast off; do paso; chain down the line; touch a quarter; sweep 1/4;
     veer left; lead to the left; right hand star; single file promenade; promenade wrong way;

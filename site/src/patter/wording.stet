@@ -62,6 +62,8 @@ fn rhymes(last_word: Str) -> List<Text> {
     "left" => [", now quick and deft"]
     "quarter" => [" like you know you oughter"]
     "grand" => [" to the fiddle band", ", go hand over hand"]
+    "wave" => [", and y’all behave", ", now bold and brave"]
+    "ocean" => [" with an easy motion", " if you take a notion"]
     "home" => [", no more to roam", " where the buffalo roam"]
     else => []
   }

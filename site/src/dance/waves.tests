@@ -1,0 +1,50 @@
+// Each picture here is from the ticket, or was worked out by hand from the call's definition.
+import ../patter/sheet { beats, danced, drawn, underlined }
+
+const to_box = "Heads square thru"
+const to_lines = "Heads lead right, circle to a line"
+const to_waves = "Heads square thru, step to a wave"
+const waves = "B4> B3> / G3< G2< / G4> G1> / B1< B2<"
+
+// Returns why a call is underlined after a figure.
+fn refusal(figure: Str, call: Str) -> Obstacle {
+  script = "{figure}\n{call}"
+  [(words, obstacle)] = underlined(script) else panic("expected one refusal")
+  expect words == call and drawn(script)[1] == "nothing"
+  obstacle
+}
+
+test "those who face step to right-hand waves" {
+  script = "{to_box}, {each("step to", "make")} {each("a", "an ocean")} wave"
+  expect drawn(script) == [waves] and beats(script) == [12]
+}
+
+test "a dosado can end in a wave, and then there's no step left to take" {
+  script = "{to_box}, dosado to an ocean wave, make a wave"
+  expect drawn(script) == [waves] and beats(script) == [16] and danced(script).size == 3
+
+  left_handed = "{to_waves}, U-turn back\nStep to a wave"
+  expect drawn(left_handed)[1] == drawn(left_handed)[0] and beats(left_handed) == [14, 0]
+}
+
+test "facing lines pass the ocean into waves that run the other way" {
+  script = "{to_lines}, pass the ocean"
+  expect drawn(script) == ["B2^ G2v G3^ B3v / B1^ G1v G4^ B4v"] and beats(script) == [18]
+}
+
+test "a wave that the page can't draw stops the dancers, and says so" {
+  call = each("step to a wave", "dosado to a wave", "pass the ocean")
+  expect refusal(if call == "pass the ocean" { to_box } else { to_lines }, call) == :wave_of_eight
+  expect refusal("", "Heads {call}") == :one_wave and refusal("", "Sides {call}") == :one_wave
+  expect refusal("Heads star thru", "Centers {call}") == :one_wave
+  expect refusal(to_box, "Centers {call}") == :takes_all_eight
+  expect refusal("", "Boys {call}") == :takes_all_eight
+}
+
+test "a call that makes waves says what it needs" {
+  figure = each("", "Heads star thru", "{to_box}, pass thru", "{to_lines}, pass thru")
+  expect refusal(figure, "step to a wave") == :not_eight_chain_thru
+  expect refusal(figure, "dosado to a wave") == :not_eight_chain_thru
+  expect refusal(figure, "pass the ocean") == :not_facing_lines
+  expect refusal(to_waves, "dosado to a wave") == :not_eight_chain_thru
+}
