@@ -27,6 +27,16 @@ test "a dosado can end in a wave, and then there's no step left to take" {
   expect drawn(left_handed)[1] == drawn(left_handed)[0] and beats(left_handed) == [14, 0]
 }
 
+test "a dosado to a wave with a corner or a partner is danced only if that's who they face" {
+  expect drawn("{to_box}, do-si-do your corner to a wave") == [waves]
+  expect refusal(to_box, "dosado your partner to a wave") == :no_partner
+
+  sashayed = "{to_box}, rollaway"
+  expect drawn("{sashayed}, dosado your partner to a wave")
+    == ["G4> G1> / B1< B2< / B4> B3> / G3< G2<"]
+  expect refusal(sashayed, "dosado your corner to a wave") == :no_corner
+}
+
 test "facing lines pass the ocean into waves that run the other way" {
   script = "{to_lines}, pass the ocean"
   expect drawn(script) == ["B2^ G2v G3^ B3v / B1^ G1v G4^ B4v"] and beats(script) == [18]

@@ -2,7 +2,7 @@
 // was none, and use the vocabulary's own words as chatter.
 import ../dance/calls { Call, Quarters, Who }
 import ./reader { Order, read_line }
-import ./vocabulary { is_circle_of_four, sayings }
+import ./vocabulary { order_meant, sayings }
 
 const every_call = sayings(vocabulary.call_names)
 
@@ -12,8 +12,7 @@ test "chatter on either side of any call leaves it as it was" {
   before = each("", "hurry ", "hurry, ", "hurry! ", "now ", "and ")
   after = each("", " folks", ", folks", "! folks", " now", " and")
   for (said, known) in every_call {
-    of_four = is_circle_of_four(said)
-    expect orders("{before}{said}{after}") == [known.map(call => Order { call, of_four })]
+    expect orders("{before}{said}{after}") == [known.map(call => order_meant(said, call))]
   }
 }
 
@@ -97,12 +96,7 @@ test "a line is read as it was meant, whatever chatter is around its calls" (
     who = Who.from_name(it.to.name)
     fraction = ["1/4", "halfway", "three quarters", ""][it.quarters - 1]
     line.add("{who?.name else ""} {aside(it.between)} {call} {fraction} {aside(it.after)}. ")
-    meant.push(Order {
-      who,
-      call: it.call,
-      quarters: it.quarters,
-      of_four: is_circle_of_four(call),
-    })
+    meant.push(Order { ..order_meant(call, it.call), who, quarters: it.quarters })
   }
 
   expect orders(line) == meant

@@ -10,8 +10,14 @@ import ./words { Word, is_stop, opens_sentence, split }
 part proofs/plain_words
 
 // A call as it was said. `who` is none if nobody was named, and a circle may be said to be
-// `of_four`.
-pub data Order { who: Who? = none, call: Call, quarters: Quarters = 4, of_four: Bool = false }
+// `of_four`. "Dosado your corner to a wave" `begins_with` a dosado with the corner.
+pub data Order {
+  who: Who? = none,
+  call: Call,
+  quarters: Quarters = 4,
+  of_four: Bool = false,
+  begins_with: Call? = none,
+}
 
 // The bytes of a line that give a call. `order` is none if this page can't follow it.
 pub data Cue { start: Size, end: Size, order: Order? }
@@ -402,7 +408,16 @@ fn call_at(said: [Word], start: Size) -> (Order?, Size)? {
   (known, size) = try phrase_at(vocabulary.call_names, vocabulary.opening_calls, said, start)
   call = known else return (none, start + size)
   of_four = call.is_circle() and vocabulary.circle_four.measure(said[start..]) > 0
-  with_amount(Order { call, of_four }, said, start + size)
+  with_amount(
+    Order { call, of_four, begins_with: first_part(call, said[start..]) },
+    said,
+    start + size,
+  )
+}
+
+fn first_part(call: Call, words: [Word]) -> Call? {
+  if call != :dosado_to_a_wave { return none }
+  (try longest(vocabulary.wave_dosados, words)).0
 }
 
 // Reads how much of a call to dance from the words after it, and returns where those end.

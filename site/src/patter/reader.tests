@@ -1,4 +1,4 @@
-import ./vocabulary { is_circle_of_four, sayings }
+import ./vocabulary { order_meant, sayings }
 
 fn find_cues(line: Str) -> List<Cue> { read_line(line).cues }
 fn orders(line: Str) -> List<Order?> { find_cues(line).map(cue => cue.order) }
@@ -161,10 +161,13 @@ test "however a ladies chain is said, it isn't followed to the right or left" {
   expect orders("{chain} to the right and left grand") == [only(chain), only("weave the ring")]
 }
 
-test "a dosado with a corner or a partner isn't followed to a wave" {
-  mate = each(" your corner", " with the corner", " corner", " your partner", " your own")
+test "however a dosado is said, it can be to a wave" {
+  mate = each("", " your corner", " with the corner", " corner", " your partner", " your own")
   dosado = "{each("", "heads ")}{each("dosado", "dosido", "do-si-do", "dos a dos")}{mate}"
-  expect is_unknown("{dosado} to a wave") and is_unknown("{dosado} to an ocean wave")
+  for line in ["{dosado} to a wave", "{dosado} to an ocean wave"] {
+    expect only(line).call == :dosado_to_a_wave and marked(line) == [line]
+  }
+
   expect only("{dosado} to a tune and wave") == only(dosado)
 }
 
@@ -190,7 +193,7 @@ fn order_for(who: Who?, call: Call?) -> Order? { Order { who: try who, call: try
 test "a name right before a call takes it, however the call is said" {
   (name, who) = each(("ends", some(Who.ends)), ("ends now", some(Who.ends)), ("couple one", none))
   for (said, call) in every_call {
-    meant = order_for(who, call).map(order => Order { ..order, of_four: is_circle_of_four(said) })
+    meant = order_for(who, call).map(order => Order { ..order_meant(said, order.call), who })
     expect orders("{name} {said}") == [meant]
   }
 }

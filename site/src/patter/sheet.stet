@@ -1,4 +1,5 @@
 // Follows the dancers through a script, a line at a time.
+import ../dance/calls { Step }
 import ../dance/formation { Formation, home }
 import ../dance/obstacles { Obstacle }
 import ../dance/perform { Performance, perform }
@@ -198,5 +199,10 @@ fn attempt(now: Standing, cue: Cue) -> Outcome {
 
   // The page can't dance two circles at once.
   if order.of_four and step.who == :everybody { return :refused(:unknown_call) }
-  :danced(perform(now.formation, step) catch obstacle { return :refused(obstacle) })
+  done = perform(now.formation, step) catch obstacle { return :refused(obstacle) }
+  if order.begins_with is some(call) {
+    _ = perform(now.formation, Step { call }) catch obstacle { return :refused(obstacle) }
+  }
+
+  :danced(done)
 }

@@ -9,7 +9,7 @@ const fourths = "quarter|quarters|fourths"
 const allemande = "allemande|alamand|alaman|allemand"
 const to_a_line = "one|two to a line"
 const a_wave = "a|an ocean? wave"
-const to_a_wave = "with? your|the|that? corner|corners|partner|partners|own to {a_wave}"
+const mate = "with? your|the|that? corner|corners|partner|partners|own"
 
 // A phrase that means none is a real call that this page can't follow. Reading one as filler, or as
 // the shorter call inside it, would make every later formation wrong without anyone knowing.
@@ -62,11 +62,11 @@ pub const call_names: List<Phrase<Call?>> = phrases<Call?>([
   ("make {a_wave}", :step_to_a_wave),
   ("dosado|dosido to {a_wave}", :dosado_to_a_wave),
   ("do|dos si|sa|a do|dos to {a_wave}", :dosado_to_a_wave),
+  ("dosado|dosido {mate} to {a_wave}", :dosado_to_a_wave),
+  ("do|dos si|sa|a do|dos {mate} to {a_wave}", :dosado_to_a_wave),
   ("pass the ocean", :pass_the_ocean),
   ("two|four? ladies|girls chain to the right unless and|n? left thru|through|grand", none),
   ("two|four? ladies|girls chain to the left", none),
-  ("dosado|dosido {to_a_wave}", none),
-  ("do|dos si|sa|a do|dos {to_a_wave}", none),
   ("double pass thru|through", none),
   ("left|{half}|split square thru|through", none),
   ("swing|slide|turn thru|through", none),
@@ -188,6 +188,15 @@ pub const ladies_chain = Pattern("two? ladies|girls chain")
 
 // A circle that begins like this is never one of all eight.
 pub const circle_four = Pattern("circle up? four")
+
+// A dosado to a wave that begins like this is with a corner or a partner.
+pub const wave_dosados: List<Phrase<Call>> = phrases<Call>([
+  ("dosado|dosido|do|dos si|sa|a? do|dos? with? your|the|that? corner|corners", :dosado_corner),
+  (
+    "dosado|dosido|do|dos si|sa|a? do|dos? with? your|the|that? partner|partners|own",
+    :dosado_partner,
+  ),
+])
 
 // These are filler, though they have a name inside.
 pub const idioms: List<Phrase<()>> = phrases<()>([

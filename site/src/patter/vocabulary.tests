@@ -1,5 +1,6 @@
 // The claims take these tables as given, so it's these tests that notice a careless new phrase.
 import ./pattern { longest, spellings }
+import ./reader { Order }
 import ./words { split }
 
 // Returns every way to say any of the phrases, with its meaning.
@@ -7,8 +8,15 @@ pub fn sayings<T: Copy>(known: [Phrase<T>]) -> List<(Text, T)> {
   known.flat_map(phrase => spellings(phrase.pattern).map(text => (text, phrase.meaning)))
 }
 
-pub fn is_circle_of_four(said: Str) -> Bool {
-  said.starts_with("circle") and said.contains("four") and not said.ends_with("line")
+// Returns the order that one way of saying a call gives.
+pub fn order_meant(said: Str, call: Call) -> Order {
+  of_four = said.starts_with("circle") and said.contains("four") and not said.ends_with("line")
+  Order { call, of_four, begins_with: if said.ends_with("wave") { dosado_in(said) } else { none } }
+}
+
+fn dosado_in(said: Str) -> Call? {
+  if said.contains("corner") { return :dosado_corner }
+  if said.contains("partner") or said.contains("own") { :dosado_partner } else { none }
 }
 
 fn misread<T: Copy + Equal>(known: [Phrase<T>]) -> List<Text> {
