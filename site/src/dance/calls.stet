@@ -34,12 +34,13 @@ pub table Call         | title: Str             | reach: Reach | beats: Int {
   step_to_a_wave       | "step to a wave"       | :whole_set   | 2
   dosado_to_a_wave     | "dosado to a wave"     | :whole_set   | 6
   pass_the_ocean       | "pass the ocean"       | :whole_set   | 4
+  swing_thru           | "swing thru"           | :whole_set   | 6
 }
 
 pub fn Call.is_circle(self) -> Bool { self is :circle_left | :circle_right }
 
 pub fn Call.makes_wave(self) -> Bool {
-  self is :step_to_a_wave | :dosado_to_a_wave | :pass_the_ocean
+  self is :step_to_a_wave | :dosado_to_a_wave | :pass_the_ocean | :swing_thru
 }
 
 pub type Who = everybody | heads | sides | centers | ends | boys | girls

@@ -45,6 +45,7 @@ pub fn part(group: Group, dancer: Dancer, step: Step) -> Move fails Obstacle {
     :step_to_a_wave => waves.step_to_a_wave(set, dancer)
     :dosado_to_a_wave => waves.join_right_hands(set, dancer)
     :pass_the_ocean => waves.pass_the_ocean(set, dancer)
+    :swing_thru => waves.swing_thru(set, dancer)
   }
 }
 

@@ -2,6 +2,7 @@ import ./calls { Step, Who }
 import ./floor { Spot, Stance }
 import ./formation { Dancer, Formation }
 import ./obstacles { Obstacle }
+import ./waves
 
 // The dancers that a call is for, where they stand as it begins. They ignore everyone else.
 pub data Group { formation: Formation, members: List<Dancer> }
@@ -9,6 +10,10 @@ pub data Group { formation: Formation, members: List<Dancer> }
 // Couples who dance across the square step into the middle first.
 pub fn gather(formation: Formation, step: Step) -> Group fails Obstacle {
   members = Dancer.all.filter(dancer => is_named(formation, dancer, step.who))
+  if step.who == :everybody {
+    return Group { formation: waves.ready_for(formation, step.call), members }
+  }
+
   if formation.shape != :square { return Group { formation, members } }
   if step.who is :centers | :ends { fail Obstacle.no_centers }
   needs_middle = step.call.reach == :across or step.call.is_circle()

@@ -49,6 +49,9 @@ pub table Walk          | right: Int | forward: Int | turn: Int {
   ocean_center_belle    | 0          | 1            | -1
   ocean_end_beau        | 1          | 2            | 1
   ocean_end_belle       | -1         | 1            | -1
+  swing_twice           | 2          | 0            | 0
+  swing_first           | 1          | 0            | 2
+  swing_second          | -1         | 0            | -2
 }
 
 // The ways to travel around the set, and the ways for two dancers to go around each other.

@@ -14,6 +14,7 @@ pub table Obstacle     | reason: Str {
   not_in_square        | "They have to be in a square."
   not_eight_chain_thru | "It needs eight chain thru, with each center couple facing an outside couple."
   not_facing_lines     | "It needs facing lines."
+  no_wave_to_swing     | "It needs waves, or eight chain thru."
   wave_of_eight        | "This page can’t draw a wave of eight, though it’s good dancing."
   one_wave             | "This page can’t draw one wave between waiting couples, though it’s good dancing."
   no_circle            | "They can’t make a circle from here."

@@ -29,7 +29,8 @@ pub fn perform(before: Formation, step: Step) -> Performance fails Obstacle {
   moves = Dancer.all.map(dancer => move_for(dancing, dancer, step))
   ready = dancing.formation
   after = finish(dancing, moves)
-  beats = beats_for(step, moves) + if ready == before { 0 } else { beats_to_step_in }
+  steps_in = before.shape == :square and ready != before
+  beats = beats_for(step, moves) + if steps_in { beats_to_step_in } else { 0 }
   Performance { step, before, ready, moves, after, beats }
 }
 

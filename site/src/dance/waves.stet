@@ -1,4 +1,5 @@
 // The calls that make waves and two-faced lines, and those that are danced from them.
+import ./calls { Call }
 import ./floor { Stance }
 import ./formation { Dancer, Formation }
 import ./layout { layout_of }
@@ -37,4 +38,26 @@ pub fn pass_the_ocean(set: Formation, dancer: Dancer) -> Move {
     (false, true) => :walk(:ocean_end_beau)
     (false, false) => :walk(:ocean_end_belle)
   }
+}
+
+// Those joined by right hands trade, and then those joined by left. An end has only one hand
+// joined.
+pub fn swing_thru(set: Formation, dancer: Dancer) -> Move {
+  is_center = set.stance(dancer).spot.is_center()
+  match layout_of(set) {
+    :right_hand_waves => :walk(if is_center { :swing_first } else { :swing_twice })
+    :left_hand_waves => :walk(if is_center { :swing_twice } else { :swing_second })
+    :facing_lines => fail Obstacle.wave_of_eight
+    else => fail Obstacle.no_wave_to_swing
+  }
+}
+
+// Returns where all eight begin a call from. For a swing thru, those who face step to a wave.
+pub fn ready_for(set: Formation, call: Call) -> Formation {
+  if call == :swing_thru and layout_of(set) == :eight_chain_thru { stepped(set) } else { set }
+}
+
+fn stepped(set: Formation) -> Formation {
+  stances = Dancer.all.map(dancer => Move.walk(step_up(set.stance(dancer))).end(set.stance(dancer)))
+  Formation.from(stances) else panic("the rows only run the other way")
 }

@@ -42,8 +42,21 @@ test "facing lines pass the ocean into waves that run the other way" {
   expect drawn(script) == ["B2^ G2v G3^ B3v / B1^ G1v G4^ B4v"] and beats(script) == [18]
 }
 
+test "a swing thru begins with the right hand, whichever way the waves face" {
+  expect drawn("{to_waves}, swing thru") == ["G3> G2> / B1< B2< / B4> B3> / G4< G1<"]
+
+  left_handed = "{to_waves}, U-turn back, swing thru"
+  expect drawn(left_handed) == ["G4< G1< / B4> B3> / B1< B2< / G3> G2>"]
+  expect beats(left_handed) == [20]
+}
+
+test "from eight chain thru, a swing thru steps to a wave at no extra beats" {
+  script = "{to_box}, swing thru"
+  expect drawn(script) == drawn("{to_waves}, swing thru") and beats(script) == [16]
+}
+
 test "a wave that the page can't draw stops the dancers, and says so" {
-  call = each("step to a wave", "dosado to a wave", "pass the ocean")
+  call = each("step to a wave", "dosado to a wave", "pass the ocean", "swing thru")
   expect refusal(if call == "pass the ocean" { to_box } else { to_lines }, call) == :wave_of_eight
   expect refusal("", "Heads {call}") == :one_wave and refusal("", "Sides {call}") == :one_wave
   expect refusal("Heads star thru", "Centers {call}") == :one_wave
@@ -56,5 +69,6 @@ test "a call that makes waves says what it needs" {
   expect refusal(figure, "step to a wave") == :not_eight_chain_thru
   expect refusal(figure, "dosado to a wave") == :not_eight_chain_thru
   expect refusal(figure, "pass the ocean") == :not_facing_lines
+  expect refusal(figure, "swing thru") == :no_wave_to_swing
   expect refusal(to_waves, "dosado to a wave") == :not_eight_chain_thru
 }

@@ -8,6 +8,9 @@ pub type Waypoint = (F64, F64, F64)
 const passing: Waypoint = (-0.25, 0.5, 0.0)
 const across: Waypoint = (0.0, 1.0, 0.0)
 
+// This is halfway through a turn by the right hand.
+const by_the_right: Waypoint = (0.5, 0.28, 1.0)
+
 const square_beau: List<Waypoint> = [
   passing,
   (0.0, 1.0, 0.5),
@@ -66,6 +69,9 @@ pub fn waypoints(walk: Walk, has_room: Bool) -> List<Waypoint> {
     :step_beau | :step_belle | :step_outside_beau | :step_outside_belle => [passing]
     :ocean_center_beau | :ocean_end_beau => square_beau[..3]
     :ocean_center_belle | :ocean_end_belle => square_belle[..3]
+    :swing_twice => [by_the_right, (1.0, 0.0, 2.0), (1.5, -0.28, 1.0)]
+    :swing_first => [by_the_right, (1.0, 0.0, 2.0), (1.0, 0.0, 2.0)]
+    :swing_second => [(0.0, 0.0, 0.0), (0.0, 0.0, 0.0), (-0.5, 0.28, -1.0)]
     :turn_back | :pivot_beau | :pivot_belle | :back_up_beau | :back_up_belle => []
   }
 }

@@ -11,7 +11,7 @@ pub fn route(done: Performance, dancer: Dancer) -> List<Pose> {
   move = done.moves[Int(dancer)]
   ready = done.ready.stance(dancer)
   var poses: List<Pose> = [Pose.from(done.before.stance(dancer))]
-  if ready != done.before.stance(dancer) { poses.push(Pose.from(ready)) }
+  if done.ready != done.before and move != :stand { poses.push(Pose.from(ready)) }
   poses += between(done, dancer)
   if move.end(ready) != done.after.stance(dancer) { poses.push(Pose.from(move.end(ready))) }
   poses.push(Pose.from(done.after.stance(dancer)))

@@ -14,7 +14,8 @@ const every_call = """
   """
 
 const wave_figures: List<Text> = [
-  "heads square thru, step to a wave",
+  "heads square thru, step to a wave, swing thru, U-turn back, swing thru",
+  "heads square thru, swing thru",
   "heads square thru, dosado to a wave, make a wave",
   "heads lead right, circle to a line, pass the ocean",
 ]

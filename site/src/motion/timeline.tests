@@ -5,7 +5,7 @@ import ../patter/wording
 
 test "a beat belongs to the call that it ends, and there's none past a refused call" {
   timeline =
-    Timeline(follow("Heads pass thru\nYee haw\nPartner trade, swing thru, rollaway\nRollaway"))
+    Timeline(follow("Heads pass thru\nYee haw\nPartner trade, spin the top, rollaway\nRollaway"))
   expect timeline.line_ends == [4, 4, 8, 8] and timeline.beats == 8
   expect [0.0, 0.25, 4.0, 4.25, 8.0, 8.25].map(beat => timeline.at(beat)?.line)
     == [none, 0, 0, 2, 2, none]

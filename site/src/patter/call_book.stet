@@ -34,12 +34,12 @@ pub fn example(call: Call) -> Line { follow("{setup(call)}\n{saying(call)}")[1] 
 
 table setup(call: Call) -> Str {
   :circle_to_a_line or :dive_thru or :allemande_left => "heads square thru"
-  :trade_by                            => "heads square thru, pass thru"
-  :bend_the_line                       => "heads lead right, circle to a line, pass thru"
-  :promenade                           => "right and left grand"
-  :step_to_a_wave or :dosado_to_a_wave => "heads square thru"
-  :pass_the_ocean                      => "heads lead right, circle to a line"
-  _                                    => ""
+  :trade_by       => "heads square thru, pass thru"
+  :bend_the_line  => "heads lead right, circle to a line, pass thru"
+  :promenade      => "right and left grand"
+  :step_to_a_wave or :dosado_to_a_wave or :swing_thru => "heads square thru"
+  :pass_the_ocean => "heads lead right, circle to a line"
+  _               => ""
 }
 
 fn saying(call: Call) -> Text {
@@ -78,4 +78,5 @@ pub table meaning(call: Call) -> Str {
   :step_to_a_wave       => "From eight chain thru, join right hands with the one you face. Also “make a wave”."
   :dosado_to_a_wave     => "From eight chain thru, dosado and go on to join right hands."
   :pass_the_ocean       => "From facing lines, pass thru, face your partner and step to a wave."
+  :swing_thru           => "In waves, trade by the right hand, then by the left. Eight chain thru steps up first."
 }

@@ -97,7 +97,7 @@ test "talk that only sounds like a call is filler" {
 
 test "a real call that the page can't follow is never taken for filler, or for another call" {
   line = each(
-    "swing thru",
+    "left swing thru",
     "double pass thru",
     "left square thru",
     "square thru five",

@@ -47,7 +47,7 @@ test "nothing is drawn or counted past an impossible call" {
 }
 
 test "a call that the page doesn't know stops the dancers too" {
-  expect drawn("heads square thru, swing thru") == ["nothing"]
+  expect drawn("heads square thru, spin the top") == ["nothing"]
 }
 
 const chatter: List<Text> = [
@@ -142,7 +142,7 @@ const names: List<Text> = [
 const asides: List<Text> = [
   "", "now you", "hurry up,", "hurry up, don’t be slow, and", "hold your heads high,", "y’all", "—",
   "hurry up, —", "take a bow. Well,", "(grin)", "sides,", "come on boys,", "heads or tails,",
-  "U-turn back,", "swing thru,", ",",
+  "U-turn back,", "spin the top,", ",",
 ]
 
 test "a sentence is danced the same whether or not its lines break at its commas" {

@@ -65,11 +65,13 @@ pub const call_names: List<Phrase<Call?>> = phrases<Call?>([
   ("dosado|dosido {mate} to {a_wave}", :dosado_to_a_wave),
   ("do|dos si|sa|a do|dos {mate} to {a_wave}", :dosado_to_a_wave),
   ("pass the ocean", :pass_the_ocean),
+  ("swing thru|through", :swing_thru),
   ("two|four? ladies|girls chain to the right unless and|n? left thru|through|grand", none),
   ("two|four? ladies|girls chain to the left", none),
   ("double pass thru|through", none),
   ("left|{half}|split square thru|through", none),
-  ("swing|slide|turn thru|through", none),
+  ("slide|turn thru|through", none),
+  ("left hand? swing thru|through", none),
   ("eight chain thru|through|two|three|four", none),
   ("pass to the center", none),
   ("wheel and|n deal", none),
