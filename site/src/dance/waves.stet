@@ -52,12 +52,28 @@ pub fn swing_thru(set: Formation, dancer: Dancer) -> Move {
   }
 }
 
-// Returns where all eight begin a call from. For a swing thru, those who face step to a wave.
+// Returns where all eight begin a call from. For a swing thru, those who face step to a wave, and
+// right-hand waves dance a few calls as if they hadn't stepped up.
 pub fn ready_for(set: Formation, call: Call) -> Formation {
-  if call == :swing_thru and layout_of(set) == :eight_chain_thru { stepped(set) } else { set }
+  match call {
+    :swing_thru if layout_of(set) == :eight_chain_thru => stepped(set, 1)
+    :pass_thru | :right_and_left_thru | :square_thru | :right_and_left_grand
+      if layout_of(set) == :right_hand_waves => stepped(set, -1)
+    else => set
+  }
 }
 
-fn stepped(set: Formation) -> Formation {
-  stances = Dancer.all.map(dancer => Move.walk(step_up(set.stance(dancer))).end(set.stance(dancer)))
+// Takes the step to a wave, or takes it back if `times` is -1. `step_up` gives the same walk from
+// either end of it.
+fn stepped(set: Formation, times: Int) -> Formation {
+  stances = Dancer.all.map(dancer => {
+    stance = set.stance(dancer)
+    walk = step_up(stance)
+    Stance {
+      ..stance,
+      spot: stance.toward(right: times * walk.right, forward: times * walk.forward),
+    }
+  })
+
   Formation.from(stances) else panic("the rows only run the other way")
 }

@@ -1,5 +1,8 @@
 // Each picture here is from the ticket, or was worked out by hand from the call's definition.
 import ../patter/sheet { beats, danced, drawn, underlined }
+import ./calls { Step }
+import ./perform { perform }
+import ./search { ways_to_each_likeness }
 
 const to_box = "Heads square thru"
 const to_lines = "Heads lead right, circle to a line"
@@ -71,4 +74,28 @@ test "a call that makes waves says what it needs" {
   expect refusal(figure, "pass the ocean") == :not_facing_lines
   expect refusal(figure, "swing thru") == :no_wave_to_swing
   expect refusal(to_waves, "dosado to a wave") == :not_eight_chain_thru
+}
+
+fn outcome(set: Formation, step: Step) -> (Formation, Int)? {
+  done = perform(set, step) catch _ { return none }
+  (done.after, done.beats)
+}
+
+test "right-hand waves dance four calls just as the eight chain thru that steps to them does" {
+  set_time_limit(5m)
+  steps = [Call.pass_thru, :right_and_left_thru, :right_and_left_grand].map(call => Step { call })
+    + [1, 2, 3, 4].map(quarters => Step { call: :square_thru, quarters })
+  for (_, set) in ways_to_each_likeness() {
+    if layout_of(set) != :eight_chain_thru { continue }
+    in_waves = perform(set, Step { call: :step_to_a_wave }).after
+    for step in steps { expect outcome(in_waves, step) == outcome(set, step) }
+  }
+}
+
+test "that isn't so for other calls, for half the set or for left-hand waves" {
+  for call in ["star thru", "dosado", "ladies chain", "boys pass thru", "centers pass thru"] {
+    expect refusal(to_waves, call) == :not_face_to_face
+  }
+
+  expect refusal("{to_waves}, U-turn back", "pass thru") == :not_face_to_face
 }

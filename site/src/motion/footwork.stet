@@ -42,7 +42,7 @@ pub fn waypoints(walk: Walk, has_room: Bool) -> List<Waypoint> {
     :trade_beau => [(0.5, 0.4, 1.0)]
     :trade_belle => [(-0.5, -0.15, -1.0)]
     :sashay => [(0.5, -0.3, 0.0)]
-    :roll_across => [(-0.5, 0.4, -2.0)]
+    :roll_across => [(-0.5, 0.3, -2.0)]
     :cross_beau => [passing, across, (0.5, 0.72, -1.0)]
     :cross_belle => [passing, across, (-0.5, 1.28, -1.0)]
     :chain_boy => [(0.4, -0.25, -0.6), (0.8, 0.0, -2.0), (0.5, 0.28, -3.0)]

@@ -11,8 +11,15 @@ pub fn route(done: Performance, dancer: Dancer) -> List<Pose> {
   move = done.moves[Int(dancer)]
   ready = done.ready.stance(dancer)
   var poses: List<Pose> = [Pose.from(done.before.stance(dancer))]
-  if done.ready != done.before and move != :stand { poses.push(Pose.from(ready)) }
-  poses += between(done, dancer)
+  if done.ready == done.before or move == :stand {
+    poses += between(done, dancer)
+  } else if done.before.is_in_lines() {
+    // Waves don't back out to begin, since they're already halfway past each other.
+    poses += between(done, dancer)[1..]
+  } else {
+    poses += [Pose.from(ready)] + between(done, dancer)
+  }
+
   if move.end(ready) != done.after.stance(dancer) { poses.push(Pose.from(move.end(ready))) }
   poses.push(Pose.from(done.after.stance(dancer)))
   turn_the_short_way(edit poses)

@@ -1,5 +1,5 @@
 import ../dance/calls { Call }
-import ../patter/sheet { danced }
+import ../patter/sheet { danced, underlined }
 import ./curve { along }
 
 const every_call = """
@@ -16,6 +16,10 @@ const every_call = """
 const wave_figures: List<Text> = [
   "heads square thru, step to a wave, swing thru, U-turn back, swing thru",
   "heads square thru, swing thru",
+  "heads square thru, make a wave, right and left thru, make a wave, pass thru",
+  "heads square thru, make a wave, square thru three",
+  "heads square thru, rollaway, make a wave, right and left grand",
+  "sides square thru, rollaway, make a wave, right and left grand",
   "heads square thru, dosado to a wave, make a wave",
   "heads lead right, circle to a line, pass the ocean",
 ]
@@ -32,6 +36,7 @@ fn is_same(a: Pose, b: Pose) -> Bool {
 
 test "in every call, each dancer is drawn going from where they were to where the rules put them" {
   expect Set.of(performances().map(done => done.step.call)).size == Call.all.size
+  expect wave_figures.flat_map(figure => underlined(figure)) == []
   for done in performances() {
     for dancer in Dancer.all {
       expect is_same(along(route(done, dancer), 0.0), Pose.from(done.before.stance(dancer)))
