@@ -35,6 +35,10 @@ pub table Call         | title: Str             | reach: Reach | beats: Int {
   dosado_to_a_wave     | "dosado to a wave"     | :whole_set   | 6
   pass_the_ocean       | "pass the ocean"       | :whole_set   | 4
   swing_thru           | "swing thru"           | :whole_set   | 6
+  veer_left            | "veer left"            | :whole_set   | 2
+  veer_right           | "veer right"           | :whole_set   | 2
+  wheel_and_deal       | "wheel and deal"       | :whole_set   | 4
+  ferris_wheel         | "ferris wheel"         | :whole_set   | 6
 }
 
 pub fn Call.is_circle(self) -> Bool { self is :circle_left | :circle_right }

@@ -46,6 +46,10 @@ pub fn part(group: Group, dancer: Dancer, step: Step) -> Move fails Obstacle {
     :dosado_to_a_wave => waves.join_right_hands(set, dancer)
     :pass_the_ocean => waves.pass_the_ocean(set, dancer)
     :swing_thru => waves.swing_thru(set, dancer)
+    :veer_left => waves.veer(set, dancer, to_right: false)
+    :veer_right => waves.veer(set, dancer, to_right: true)
+    :wheel_and_deal => waves.wheel_and_deal(set, dancer)
+    :ferris_wheel => waves.ferris_wheel(set, dancer)
   }
 }
 

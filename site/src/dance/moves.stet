@@ -52,6 +52,12 @@ pub table Walk          | right: Int | forward: Int | turn: Int {
   swing_twice           | 2          | 0            | 0
   swing_first           | 1          | 0            | 2
   swing_second          | -1         | 0            | -2
+  veer                  | 1          | 0            | 0
+  veer_outside          | 1          | 1            | 0
+  wheel_center          | 0          | 0            | 2
+  wheel_end             | 2          | 0            | 2
+  wheel_far_center      | 0          | 1            | 2
+  wheel_far_end         | 2          | 1            | 2
 }
 
 // The ways to travel around the set, and the ways for two dancers to go around each other.
@@ -59,13 +65,19 @@ pub type Track = circle | promenade | weave | star
 pub type Hold = left_arm | swing | back_to_back
 
 // `from` and `to` are places, which count on past 7 for someone who goes a long way round.
-// Places and quarters both count counterclockwise.
+// Places and quarters both count counterclockwise. A `mirrored` walk has left for right.
 pub type Move =
   | stand
   | walk(Walk)
+  | mirrored(Walk)
   | circle_four(quarters: Int)
   | round(track: Track, from: Int, to: Int)
   | turn(hold: Hold, mate: Dancer, to: Int)
+
+// Takes a walk to the right as it is, or makes it one to the left.
+pub fn Walk.going(self, to_right: Bool) -> Move {
+  if to_right { :walk(self) } else { :mirrored(self) }
+}
 
 pub fn Move.end(self, start: Stance) -> Stance {
   match self {
@@ -73,6 +85,10 @@ pub fn Move.end(self, start: Stance) -> Stance {
     :walk(walk) => Stance {
       spot: start.toward(right: walk.right, forward: walk.forward),
       facing: start.facing.turned(walk.turn),
+    }
+    :mirrored(walk) => Stance {
+      spot: start.toward(right: -walk.right, forward: walk.forward),
+      facing: start.facing.turned(-walk.turn),
     }
     :circle_four(quarters) => circled(start, quarters)
     :round(_, _, to) | :turn(_, _, to) => squared_up(to)

@@ -15,6 +15,8 @@ pub table Obstacle     | reason: Str {
   not_eight_chain_thru | "It needs eight chain thru, with each center couple facing an outside couple."
   not_facing_lines     | "It needs facing lines."
   no_wave_to_swing     | "It needs waves, or eight chain thru."
+  not_two_faced        | "It needs two-faced lines."
+  no_line_to_wheel     | "It needs two-faced lines, or lines facing out."
   wave_of_eight        | "This page can’t draw a wave of eight, though it’s good dancing."
   one_wave             | "This page can’t draw one wave between waiting couples, though it’s good dancing."
   no_circle            | "They can’t make a circle from here."

@@ -52,6 +52,38 @@ pub fn swing_thru(set: Formation, dancer: Dancer) -> Move {
   }
 }
 
+pub fn veer(set: Formation, dancer: Dancer, to_right: Bool) -> Move {
+  if layout_of(set) != :eight_chain_thru { fail Obstacle.not_eight_chain_thru }
+  walk: Walk = if set.stance(dancer).spot.is_center() { :veer } else { :veer_outside }
+  walk.going(to_right)
+}
+
+pub fn wheel_and_deal(set: Formation, dancer: Dancer) -> Move {
+  stance = set.stance(dancer)
+  match layout_of(set) {
+    :two_faced_lines => wheel(stance, goes_far: not stance.faces_in())
+    :lines_facing_out => wheel(stance, goes_far: stance.has_middle_on_right())
+    else => fail Obstacle.no_line_to_wheel
+  }
+}
+
+pub fn ferris_wheel(set: Formation, dancer: Dancer) -> Move {
+  if layout_of(set) != :two_faced_lines { fail Obstacle.not_two_faced }
+  wheel(set.stance(dancer), goes_far: true)
+}
+
+// A couple wheels toward the middle of its line. One that `goes_far` takes a step forward first.
+fn wheel(stance: Stance, goes_far: Bool) -> Move {
+  walk: Walk = match (goes_far, stance.spot.is_center()) {
+    (false, true) => :wheel_center
+    (false, false) => :wheel_end
+    (true, true) => :wheel_far_center
+    (true, false) => :wheel_far_end
+  }
+
+  walk.going(stance.has_middle_on_right())
+}
+
 // Returns where all eight begin a call from. For a swing thru, those who face step to a wave, and
 // right-hand waves dance a few calls as if they hadn't stepped up.
 pub fn ready_for(set: Formation, call: Call) -> Formation {

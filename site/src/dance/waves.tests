@@ -8,6 +8,8 @@ const to_box = "Heads square thru"
 const to_lines = "Heads lead right, circle to a line"
 const to_waves = "Heads square thru, step to a wave"
 const waves = "B4> B3> / G3< G2< / G4> G1> / B1< B2<"
+const to_two_faced = "Heads square thru, right and left thru, veer to the left"
+const two_faced = "B1> B2> / G3> G2> / G4< G1< / B4< B3<"
 
 // Returns why a call is underlined after a figure.
 fn refusal(figure: Str, call: Str) -> Obstacle {
@@ -98,4 +100,35 @@ test "that isn't so for other calls, for half the set or for left-hand waves" {
   }
 
   expect refusal("{to_waves}, U-turn back", "pass thru") == :not_face_to_face
+}
+
+test "couples veer either way into two-faced lines" {
+  expect drawn(to_two_faced) == [two_faced] and beats(to_two_faced) == [18]
+  expect drawn("{to_box}, veer right") == ["G3< G2< / B1< B2< / B4> B3> / G4> G1>"]
+}
+
+test "two-faced lines wheel and deal into eight chain thru" {
+  script = "{to_two_faced}, wheel and deal"
+  expect drawn(script) == drawn(to_box) and beats(script) == [22]
+  expect drawn("{to_box}, veer right, wheel ’n’ deal") == drawn("{to_box}, right and left thru")
+}
+
+test "lines facing out wheel and deal with their right-hand couples in the center" {
+  script = "{to_lines}, pass thru, wheel and deal"
+  expect drawn(script) == ["B1> B2> G4< G3< / G1> G2> B4< B3<"] and beats(script) == [20]
+}
+
+test "a ferris wheel puts the couples who faced in face to face in the center" {
+  expect drawn("{to_two_faced}, ferris wheel") == ["B4> B3> G3< G2< / G4> G1> B1< B2<"]
+  expect drawn("{to_box}, veer right, ferris wheel") == ["B1> B2> G4< G1< / G3> G2> B4< B3<"]
+}
+
+test "a veer or a wheel says what it needs, which includes all eight" {
+  figure = each("", "Heads star thru", to_lines, to_waves)
+  expect refusal(figure, "veer left") == :not_eight_chain_thru
+  expect refusal(figure, "wheel and deal") == :no_line_to_wheel
+  expect refusal(figure, "ferris wheel") == :not_two_faced
+  expect refusal("{to_lines}, pass thru", "ferris wheel") == :not_two_faced
+  expect refusal(to_box, "heads veer right") == :takes_all_eight
+  expect refusal(to_two_faced, "heads wheel and deal") == :takes_all_eight
 }

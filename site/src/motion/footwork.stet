@@ -72,6 +72,12 @@ pub fn waypoints(walk: Walk, has_room: Bool) -> List<Waypoint> {
     :swing_twice => [by_the_right, (1.0, 0.0, 2.0), (1.5, -0.28, 1.0)]
     :swing_first => [by_the_right, (1.0, 0.0, 2.0), (1.0, 0.0, 2.0)]
     :swing_second => [(0.0, 0.0, 0.0), (0.0, 0.0, 0.0), (-0.5, 0.28, -1.0)]
+    :veer => [(0.8, 0.2, 0.0)]
+    :veer_outside => [(0.8, 0.3, 0.0)]
+    :wheel_center => [(0.0, 0.1, 0.0), (-0.1, -0.1, 0.5), (0.0, -0.3, 1.0), (0.1, -0.2, 1.5)]
+    :wheel_end => [(0.0, 0.1, 0.0), (0.4, 0.3, 0.5), (1.0, 0.3, 1.0), (1.6, 0.25, 1.5)]
+    :wheel_far_center => [(0.0, 0.5, 0.0), (-0.1, 0.7, 0.5), (0.0, 0.75, 1.0), (0.1, 0.8, 1.5)]
+    :wheel_far_end => [(0.0, 0.5, 0.0), (0.4, 1.15, 0.5), (1.0, 1.3, 1.0), (1.6, 1.25, 1.5)]
     :turn_back | :pivot_beau | :pivot_belle | :back_up_beau | :back_up_belle => []
   }
 }

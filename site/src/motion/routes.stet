@@ -36,6 +36,7 @@ fn between(done: Performance, dancer: Dancer) -> List<Pose> {
     :walk(walk) if done.step.call == :dosado_to_a_wave =>
       walking(start, :dosado) + [start] + walking(start, walk)
     :walk(walk) => walking(start, walk, has_room: done.ready.shape == :square)
+    :mirrored(walk) => walking(start, walk, side: -1.0)
     :circle_four(quarters) => circling(start, quarters)
     :round(track, from, to) => going_round(track, from, to, dancer.is_boy)
     :turn(hold, mate, _) => {
@@ -52,10 +53,11 @@ fn turn_the_short_way(edit poses: List<Pose>) {
   }
 }
 
-fn walking(start: Pose, walk: Walk, has_room: Bool = false) -> List<Pose> {
+// `side` is -1 for a walk that's mirrored.
+fn walking(start: Pose, walk: Walk, has_room: Bool = false, side: F64 = 1.0) -> List<Pose> {
   footwork.waypoints(walk, has_room).map(((right, forward, turn)) => {
     ahead = start.out(start.heading, 2.0 * forward, start.heading)
-    ahead.out(start.heading + 1.0, 2.0 * right, start.heading + turn)
+    ahead.out(start.heading + 1.0, 2.0 * side * right, start.heading + side * turn)
   })
 }
 

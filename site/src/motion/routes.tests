@@ -22,6 +22,9 @@ const wave_figures: List<Text> = [
   "sides square thru, rollaway, make a wave, right and left grand",
   "heads square thru, dosado to a wave, make a wave",
   "heads lead right, circle to a line, pass the ocean",
+  "heads square thru, veer left, wheel and deal, veer right, wheel and deal",
+  "heads square thru, veer left, ferris wheel, pass thru, veer right, ferris wheel",
+  "heads lead right, circle to a line, pass thru, wheel and deal",
 ]
 
 fn performances() -> List<Performance> {

@@ -34,12 +34,14 @@ pub fn example(call: Call) -> Line { follow("{setup(call)}\n{saying(call)}")[1] 
 
 table setup(call: Call) -> Str {
   :circle_to_a_line or :dive_thru or :allemande_left => "heads square thru"
-  :trade_by       => "heads square thru, pass thru"
-  :bend_the_line  => "heads lead right, circle to a line, pass thru"
-  :promenade      => "right and left grand"
+  :trade_by                        => "heads square thru, pass thru"
+  :bend_the_line                   => "heads lead right, circle to a line, pass thru"
+  :promenade                       => "right and left grand"
   :step_to_a_wave or :dosado_to_a_wave or :swing_thru => "heads square thru"
-  :pass_the_ocean => "heads lead right, circle to a line"
-  _               => ""
+  :pass_the_ocean                  => "heads lead right, circle to a line"
+  :veer_left or :veer_right        => "heads square thru"
+  :wheel_and_deal or :ferris_wheel => "heads square thru, veer left"
+  _                                => ""
 }
 
 fn saying(call: Call) -> Text {
@@ -79,4 +81,8 @@ pub table meaning(call: Call) -> Str {
   :dosado_to_a_wave     => "From eight chain thru, dosado and go on to join right hands."
   :pass_the_ocean       => "From facing lines, pass thru, face your partner and step to a wave."
   :swing_thru           => "In waves, trade by the right hand, then by the left. Eight chain thru steps up first."
+  :veer_left            => "From eight chain thru, each couple slides left and forward into a two-faced line."
+  :veer_right           => "From eight chain thru, each couple slides right and forward into a two-faced line."
+  :wheel_and_deal       => "From two-faced lines or lines facing out, each couple wheels toward the other."
+  :ferris_wheel         => "From two-faced lines, wheel and deal, but the couples facing in meet in the middle."
 }

@@ -48,8 +48,9 @@ fn words_that_change_a_call(line: fn(Str, Str) -> Text) -> Text {
 test "only these words change a call that they're next to" {
   before = """
     1/2 alaman alamand all allemand allemande boys center centers centre centres circle couple
-    double end ends everybody everyone four gals gentlemen gents girls grand half head heads
-    inside insides ladies lead left men outside outsides partner partners side sides split veer ½
+    double end ends everybody everyone ferris flutter four gals gentlemen gents girls grand half
+    head heads inside insides ladies lead left men outside outsides partner partners side sides
+    split veer ½
     """
   expect words_that_change_a_call((word, call) => "{word} {call}") == before.replace("\n", " ")
   expect words_that_change_a_call((word, call) => "{call} {word}")

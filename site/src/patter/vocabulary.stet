@@ -66,6 +66,10 @@ pub const call_names: List<Phrase<Call?>> = phrases<Call?>([
   ("do|dos si|sa|a do|dos {mate} to {a_wave}", :dosado_to_a_wave),
   ("pass the ocean", :pass_the_ocean),
   ("swing thru|through", :swing_thru),
+  ("veer to? the? left", :veer_left),
+  ("veer to? the? right", :veer_right),
+  ("wheel and|n deal", :wheel_and_deal),
+  ("ferris wheel", :ferris_wheel),
   ("two|four? ladies|girls chain to the right unless and|n? left thru|through|grand", none),
   ("two|four? ladies|girls chain to the left", none),
   ("double pass thru|through", none),
@@ -74,9 +78,8 @@ pub const call_names: List<Phrase<Call?>> = phrases<Call?>([
   ("left hand? swing thru|through", none),
   ("eight chain thru|through|two|three|four", none),
   ("pass to the center", none),
-  ("wheel and|n deal", none),
   ("wheel around", none),
-  ("ferris|flutter wheel", none),
+  ("flutter wheel", none),
   ("reverse? flutterwheel|cloverleaf|circulate|recycle", none),
   ("box the gnat", none),
   ("grand square", none),
@@ -87,7 +90,6 @@ pub const call_names: List<Phrase<Call?>> = phrases<Call?>([
   ("do paso", none),
   ("chain down the line", none),
   ("touch|sweep a|one? quarter|1/4|¼", none),
-  ("veer to? the? left|right", none),
   ("lead on? out? to? the? left", none),
   ("left|right hand star", none),
   ("single|wrong file|way promenade", none),

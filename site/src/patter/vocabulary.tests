@@ -54,7 +54,7 @@ test "only these pairs of words move anyone" {
     star through, ladies chain, girls chain, square thru, square through, lead right, dive thru,
     dive through, trade by, swing partner, swing partners, swing corner, swing corners,
     allemande left, alamand left, alaman left, allemand left, left allemande, promenade home,
-    promenade outside, swing thru, swing through
+    promenade outside, swing thru, swing through, veer left, veer right, ferris wheel
     """
   expect calls_of_size(2, true) == pairs.replace("\n", " ")
 }
@@ -87,10 +87,10 @@ test "a call's other names mean that call" {
 test "these calls stop the dancers" {
   said = """
     double pass thru; left square thru; half square thru; split square thru; slide thru;
-    turn thru; eight chain four; pass to the center; wheel and deal; wheel around;
-    ferris wheel; flutter wheel; reverse flutterwheel; box the gnat; grand square; spin the top;
+    turn thru; eight chain four; pass to the center; wheel around;
+    flutter wheel; reverse flutterwheel; box the gnat; grand square; spin the top;
     tag the line; scoot back; cast off; do paso; chain down the line; touch a quarter; sweep 1/4;
-    veer left; lead to the left; right hand star; single file promenade; promenade wrong way;
+    lead to the left; right hand star; single file promenade; promenade wrong way;
     left swing thru; boys run; girls trade; ends fold; couples hinge
     """
   expect not_meaning(call_names, none, said) == []

@@ -64,6 +64,7 @@ fn rhymes(last_word: Str) -> List<Text> {
     "grand" => [" to the fiddle band", ", go hand over hand"]
     "wave" => [", and y’all behave", ", now bold and brave"]
     "ocean" => [" with an easy motion", " if you take a notion"]
+    "deal" | "wheel" => [" and kick up your heel", " like a rod and reel"]
     "home" => [", no more to roam", " where the buffalo roam"]
     else => []
   }
