@@ -30,7 +30,10 @@ test "only the calls that will work are offered next, and choosing one adds a rh
   tab = open_with("Heads lead right, circle to a line, pass thru")
   expect tab.texts(css(".choices button")) == [
     "Forward and back", "Partner trade", "U-turn back", "California twirl", "Rollaway",
-    "Bend the line", "Dosado your corner", "Swing your corner", "Allemande left", "Wheel and deal",
+    "Bend the line", "Dosado your corner", "Swing your corner", "Allemande left",
+    "Centers run", "Ends run", "Boys run", "Girls run", "Heads trade", "Sides trade",
+    "Centers trade",
+    "Ends trade", "Boys trade", "Girls trade", "Wheel and deal",
   ]
   tab.click("Bend the line")
   expect tab.texts(css("#line-2 .words")) == ["Bend the line, you’re doin’ fine"]
@@ -75,7 +78,7 @@ test "a name is marked only with a call that it takes, and twice is underlined w
 test "the call book shows what each call does" {
   tab = open_with("")
   tab.click("Call book")
-  expect tab.count(css(".pages article")) == 34
+  expect tab.count(css(".pages article")) == 36
   expect tab.texts(css("#book-star_thru .example")) == ["heads star thru 6 beats"]
   expect drawing(tab, "#book-star_thru .diagram:first-child") == at_home
   expect drawing(tab, "#book-star_thru .diagram:last-child") == "B4> B1> G1< G2< / G4> G3> B3< B2<"

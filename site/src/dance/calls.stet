@@ -1,6 +1,6 @@
-// A call is danced with whoever is `across`, or `in_place`, or `around` the set. Any of those can
-// be given to just some of the dancers, unlike one that takes the `whole_set`.
-pub type Reach = across | in_place | around | whole_set
+// A call is danced with whoever is `across`, or `in_place`, or `around` the set, or `along_lines`.
+// Any of those can be given to just some of the dancers, unlike one that takes the `whole_set`.
+pub type Reach = across | in_place | around | along_lines | whole_set
 
 // `beats` is the usual timing for the whole call. See `beats_for` in perform.stet for what changes
 // it.
@@ -37,6 +37,8 @@ pub table Call         | title: Str             | reach: Reach | beats: Int {
   swing_thru           | "swing thru"           | :whole_set   | 6
   veer_left            | "veer left"            | :whole_set   | 2
   veer_right           | "veer right"           | :whole_set   | 2
+  run                  | "run"                  | :along_lines | 4
+  trade                | "trade"                | :along_lines | 4
   wheel_and_deal       | "wheel and deal"       | :whole_set   | 4
   ferris_wheel         | "ferris wheel"         | :whole_set   | 6
 }
@@ -46,6 +48,9 @@ pub fn Call.is_circle(self) -> Bool { self is :circle_left | :circle_right }
 pub fn Call.makes_wave(self) -> Bool {
   self is :step_to_a_wave | :dosado_to_a_wave | :pass_the_ocean | :swing_thru
 }
+
+// These are everyday words, so they're calls only after a name.
+pub fn Call.needs_name(self) -> Bool { self is :run | :trade }
 
 pub type Who = everybody | heads | sides | centers | ends | boys | girls
 

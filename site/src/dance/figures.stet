@@ -3,6 +3,7 @@
 import ./calls { Quarters, Step }
 import ./formation { Dancer }
 import ./group { Group }
+import ./lines
 import ./moves { Move, Walk }
 import ./obstacles { Obstacle }
 import ./ring
@@ -21,7 +22,8 @@ pub fn part(group: Group, dancer: Dancer, step: Step) -> Move fails Obstacle {
     :forward_and_back => :walk(:forward_and_back)
     :dosado => face_to_face(group, dancer, :dosado)
     :pass_thru => face_to_face(group, dancer, :pass)
-    :partner_trade => as_couple(group, dancer, :trade_beau, :trade_belle)
+    :trade if set.is_in_lines() => lines.trade(group, dancer)
+    :partner_trade | :trade => as_couple(group, dancer, :trade_beau, :trade_belle)
     :u_turn_back => :walk(:turn_back)
     :california_twirl => as_normal_couple(group, dancer, :trade_beau, :trade_belle)
     :rollaway => as_couple(group, dancer, :sashay, :roll_across)
@@ -48,6 +50,7 @@ pub fn part(group: Group, dancer: Dancer, step: Step) -> Move fails Obstacle {
     :swing_thru => waves.swing_thru(set, dancer)
     :veer_left => waves.veer(set, dancer, to_right: false)
     :veer_right => waves.veer(set, dancer, to_right: true)
+    :run => lines.run(group, dancer)
     :wheel_and_deal => waves.wheel_and_deal(set, dancer)
     :ferris_wheel => waves.ferris_wheel(set, dancer)
   }

@@ -47,7 +47,7 @@ fn is_head(formation: Formation, dancer: Dancer) -> Bool {
   dancer.couple is 1 | 3
 }
 
-fn Group.member_at(self, spot: Spot) -> Dancer? {
+pub fn Group.member_at(self, spot: Spot) -> Dancer? {
   @members.first_where(dancer => @formation.stance(dancer).spot == spot)
 }
 

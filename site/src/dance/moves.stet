@@ -58,6 +58,11 @@ pub table Walk          | right: Int | forward: Int | turn: Int {
   wheel_end             | 2          | 0            | 2
   wheel_far_center      | 0          | 1            | 2
   wheel_far_end         | 2          | 1            | 2
+  dodge                 | 1          | 0            | 0
+  arc_2                 | 2          | 0            | 2
+  arc_3                 | 3          | 0            | 2
+  wide_arc_2            | 2          | 0            | 2
+  wide_arc_3            | 3          | 0            | 2
 }
 
 // The ways to travel around the set, and the ways for two dancers to go around each other.

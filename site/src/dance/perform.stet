@@ -58,7 +58,8 @@ fn beats_for(step: Step, moves: [Move]) -> Int {
 }
 
 fn move_for(dancing: Group, dancer: Dancer, step: Step) -> Move {
-  if dancing.members.has(dancer) { figures.part(dancing, dancer, step) } else { :stand }
+  has_part = dancing.members.has(dancer) or step.call == :run
+  if has_part { figures.part(dancing, dancer, step) } else { :stand }
 }
 
 fn finish(dancing: Group, moves: [Move]) -> Formation {

@@ -157,7 +157,7 @@ test "circles and promenades are timed by their distance" {
   expect perform(dance([all(:right_and_left_grand)]), all(:promenade)).beats == 8
 }
 
-test "in any dance, only those who are named move, and opposites mirror each other" (
+test "in any dance, only those who are named or run around move, and opposites mirror each other" (
   steps: List<Step>,
 ) {
   var now = home
@@ -168,10 +168,12 @@ test "in any dance, only those who are named move, and opposites mirror each oth
       opposite = done.after.stance(Dancer.all[(Int(dancer) + 4) % 8])
       expect (opposite.spot.x, opposite.spot.y) == (-stance.spot.x, -stance.spot.y)
       expect opposite.facing == stance.facing.turned(2)
-      expect group.is_named(now, dancer, step.who) or stance == now.stance(dancer)
+      if group.is_named(now, dancer, step.who) { continue }
+      expect stance.facing == now.stance(dancer).facing
+      expect (stance.spot == now.stance(dancer).spot) == (step.call != :run)
     }
 
-    expect done.beats > 0
+    expect done.beats > 0 or (step.call == :step_to_a_wave and done.after == now)
     now = done.after
   }
 }

@@ -4,15 +4,15 @@ import ./calls { Step }
 import ./perform { perform }
 import ./search { ways_to_each_likeness }
 
-const to_box = "Heads square thru"
-const to_lines = "Heads lead right, circle to a line"
-const to_waves = "Heads square thru, step to a wave"
+pub const to_box = "Heads square thru"
+pub const to_lines = "Heads lead right, circle to a line"
+pub const to_waves = "Heads square thru, step to a wave"
 const waves = "B4> B3> / G3< G2< / G4> G1> / B1< B2<"
 const to_two_faced = "Heads square thru, right and left thru, veer to the left"
-const two_faced = "B1> B2> / G3> G2> / G4< G1< / B4< B3<"
+pub const two_faced = "B1> B2> / G3> G2> / G4< G1< / B4< B3<"
 
 // Returns why a call is underlined after a figure.
-fn refusal(figure: Str, call: Str) -> Obstacle {
+pub fn refusal(figure: Str, call: Str) -> Obstacle {
   script = "{figure}\n{call}"
   [(words, obstacle)] = underlined(script) else panic("expected one refusal")
   expect words == call and drawn(script)[1] == "nothing"

@@ -39,8 +39,8 @@ pub fn waypoints(walk: Walk, has_room: Bool) -> List<Waypoint> {
     :dosado => [passing, (0.0, 0.85, 0.0), (0.25, 0.5, 0.0)]
     :pass | :star_boy => [passing]
     :star_girl => [(-0.25, 0.5, -0.4)]
-    :trade_beau => [(0.5, 0.4, 1.0)]
-    :trade_belle => [(-0.5, -0.15, -1.0)]
+    :trade_beau => [by_the_right]
+    :trade_belle => [(-0.5, -0.25, -1.0)]
     :sashay => [(0.5, -0.3, 0.0)]
     :roll_across => [(-0.5, 0.3, -2.0)]
     :cross_beau => [passing, across, (0.5, 0.72, -1.0)]
@@ -78,6 +78,11 @@ pub fn waypoints(walk: Walk, has_room: Bool) -> List<Waypoint> {
     :wheel_end => [(0.0, 0.1, 0.0), (0.4, 0.3, 0.5), (1.0, 0.3, 1.0), (1.6, 0.25, 1.5)]
     :wheel_far_center => [(0.0, 0.5, 0.0), (-0.1, 0.7, 0.5), (0.0, 0.75, 1.0), (0.1, 0.8, 1.5)]
     :wheel_far_end => [(0.0, 0.5, 0.0), (0.4, 1.15, 0.5), (1.0, 1.3, 1.0), (1.6, 1.25, 1.5)]
+    :dodge => [(0.5, 0.2, 0.0)]
+    :arc_2 => [(0.3, 0.35, 0.7), (1.0, 0.42, 1.0), (1.7, 0.35, 1.3)]
+    :arc_3 => [(0.55, 0.4, 0.8), (1.5, 0.42, 1.0), (2.45, 0.4, 1.2)]
+    :wide_arc_2 => [(0.2, 0.6, 0.5), (1.0, 0.85, 1.0), (1.8, 0.6, 1.5)]
+    :wide_arc_3 => [(0.45, 0.65, 0.6), (1.5, 0.85, 1.0), (2.55, 0.65, 1.4)]
     :turn_back | :pivot_beau | :pivot_belle | :back_up_beau | :back_up_belle => []
   }
 }

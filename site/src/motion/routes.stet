@@ -11,7 +11,9 @@ pub fn route(done: Performance, dancer: Dancer) -> List<Pose> {
   move = done.moves[Int(dancer)]
   ready = done.ready.stance(dancer)
   var poses: List<Pose> = [Pose.from(done.before.stance(dancer))]
-  if done.ready == done.before or move == :stand {
+  if needs_room(done) {
+    poses += spread_out(done, dancer)
+  } else if done.ready == done.before or move == :stand {
     poses += between(done, dancer)
   } else if done.before.is_in_lines() {
     // Waves don't back out to begin, since they're already halfway past each other.
@@ -44,6 +46,28 @@ fn between(done: Performance, dancer: Dancer) -> List<Pose> {
       turning(hold, start, Pose.from(done.ready.stance(mate)), leave)
     }
   }
+}
+
+// Whether anyone trades down the middle, past others in their line.
+fn needs_room(done: Performance) -> Bool {
+  done.step.call == :trade and Dancer.all.any(dancer => {
+    done.moves[Int(dancer)] is :walk(walk) | :mirrored(walk)
+      and walk.right > 1
+      and done.before.stance(dancer).faces_in()
+  })
+}
+
+// The lines back away from each other to let the traders through.
+fn spread_out(done: Performance, dancer: Dancer) -> List<Pose> {
+  start = Pose.from(done.before.stance(dancer))
+  (dx, dy) = if done.before.shape == :tall { (start.x, 0.0) } else { (0.0, start.y) }
+  poses = if done.moves[Int(dancer)] == :stand {
+    List.filled(3, start)
+  } else {
+    between(done, dancer)
+  }
+
+  poses.map(pose => Pose { ..pose, x: pose.x + 1.1 * dx, y: pose.y + 1.1 * dy })
 }
 
 fn turn_the_short_way(edit poses: List<Pose>) {

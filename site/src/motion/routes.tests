@@ -1,4 +1,6 @@
-import ../dance/calls { Call }
+import ../dance/calls { Call, Step, Who }
+import ../dance/lines { all_lines }
+import ../dance/perform { perform }
 import ../patter/sheet { danced, underlined }
 import ./curve { along }
 
@@ -15,7 +17,7 @@ const every_call = """
 
 const wave_figures: List<Text> = [
   "heads square thru, step to a wave, swing thru, U-turn back, swing thru",
-  "heads square thru, swing thru",
+  "heads square thru, swing thru, boys run, girls trade",
   "heads square thru, make a wave, right and left thru, make a wave, pass thru",
   "heads square thru, make a wave, square thru three",
   "heads square thru, rollaway, make a wave, right and left grand",
@@ -50,9 +52,10 @@ test "in every call, each dancer is drawn going from where they were to where th
 
 // Returns how near any two dancers come to each other. A dancer is about 1 wide.
 fn closest(done: Performance) -> F64 {
+  routes = Dancer.all.map(dancer => route(done, dancer))
   var least = 9.0
   for moment in 0..=50 {
-    poses = Dancer.all.map(dancer => along(route(done, dancer), F64(moment) / 50.0))
+    poses = routes.map(it => along(it, F64(moment) / 50.0))
     for i, pose in poses {
       for other in poses[..i] { least = min(least, distance(pose, other)) }
     }
@@ -66,4 +69,16 @@ test "nobody walks through anybody else" {
       .filter(done => closest(done) < 0.7)
       .map(done => (done.step.call, closest(done)))
     == []
+}
+
+test "nor do they in a call along lines, whichever way they face and whoever is named" {
+  set_time_limit(5m)
+  for set in all_lines() {
+    for call in Call.all.filter(it => it.reach == :along_lines) {
+      for who in Who.all {
+        done = perform(set, Step { who, call }) catch _ { continue }
+        expect closest(done) >= 0.7
+      }
+    }
+  }
 }

@@ -9,6 +9,11 @@ import ./standing { Standing }
 pub fn possible_steps(now: Standing) -> List<Step> { Call.all.flat_map(call => offers(now, call)) }
 
 fn offers(now: Standing, call: Call) -> List<Step> {
+  // In lines, each name makes a different call of these.
+  if call.reach == :along_lines and now.formation.is_in_lines() {
+    return those_who_can(now, call, Who.all)
+  }
+
   unnamed = now.step_for(Order { call })
   if unnamed.who == :everybody and can_dance(now, unnamed) { return [unnamed] }
 
@@ -40,6 +45,7 @@ table setup(call: Call) -> Str {
   :step_to_a_wave or :dosado_to_a_wave or :swing_thru => "heads square thru"
   :pass_the_ocean                  => "heads lead right, circle to a line"
   :veer_left or :veer_right        => "heads square thru"
+  :run or :trade                   => "heads square thru, swing thru"
   :wheel_and_deal or :ferris_wheel => "heads square thru, veer left"
   _                                => ""
 }
@@ -47,6 +53,7 @@ table setup(call: Call) -> Str {
 fn saying(call: Call) -> Text {
   if call.is_circle() { return "{call.title} a quarter" }
   if call == :ladies_chain { return "head ladies chain" }
+  if call.needs_name() { return "boys {call.title}" }
   if call.reach == :across { "heads {call.title}" } else { call.title }
 }
 
@@ -83,6 +90,8 @@ pub table meaning(call: Call) -> Str {
   :swing_thru           => "In waves, trade by the right hand, then by the left. Eight chain thru steps up first."
   :veer_left            => "From eight chain thru, each couple slides left and forward into a two-faced line."
   :veer_right           => "From eight chain thru, each couple slides right and forward into a two-faced line."
+  :run                  => "In lines, swap spots with the other one in your half. Only the runner turns around."
+  :trade                => "The two named in each line swap spots and turn around. Elsewhere, a partner trade."
   :wheel_and_deal       => "From two-faced lines or lines facing out, each couple wheels toward the other."
   :ferris_wheel         => "From two-faced lines, wheel and deal, but the couples facing in meet in the middle."
 }

@@ -1,7 +1,7 @@
 // The claims cover swapping one run of plain words for another. These tests put chatter where there
 // was none, and use the vocabulary's own words as chatter.
 import ../dance/calls { Call, Quarters, Who }
-import ./reader { Order, read_line }
+import ./reader { Order, nameless_calls, read_line }
 import ./vocabulary { order_meant, sayings }
 
 const every_call = sayings(vocabulary.call_names)
@@ -39,7 +39,7 @@ fn words_that_change_a_call(line: fn(Str, Str) -> Text) -> Text {
   known_words()
     .filter(
       word => orders(word).is_empty()
-        and Call.all.any(call => orders(line(word, call.title)) != [Order { call }])
+        and nameless_calls.any(call => orders(line(word, call.title)) != [Order { call }])
     )
     .join(" ")
 }
@@ -92,6 +92,12 @@ test "a line is read as it was meant, whatever chatter is around its calls" (
 ) {
   var line = "", meant = List<Order?>()
   for it in sentences {
+    if it.call.needs_name() {
+      line.add("{aside(it.between)}. Boys {it.call.title} {aside(it.after)}. ")
+      meant.push(Order { who: :boys, call: it.call })
+      continue
+    }
+
     spellings = every_call.filter(saying => saying.1 == it.call)
     call = spellings[it.spelling % spellings.size].0
     who = Who.from_name(it.to.name)

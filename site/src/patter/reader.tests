@@ -21,8 +21,13 @@ test "calls are found in the chatter, however they're spelled" {
   expect only("right & left grand").call == :right_and_left_grand
 }
 
-test "every call is known by its title" {
-  for call in Call.all { expect only(call.title) == Order { call } }
+pub const nameless_calls = Call.all.filter(call => call is not (:run | :trade))
+
+test "every call is known by its title, though a run or a trade needs a name" {
+  for call in nameless_calls { expect only(call.title) == Order { call } }
+  for call in Call.all {
+    expect only("sides {call.title}") == Order { who: :sides, call }
+  }
 }
 
 test "the longest phrase wins" {
@@ -546,7 +551,7 @@ test "however a rollaway and its sashay are said, a comma or a dash leaves them 
 
 test "any other call that's said again is read again" {
   mark = each(",", " —")
-  for call in Call.all {
+  for call in nameless_calls {
     expect orders("{call.title}{mark} {call.title}") == [Order { call }, Order { call }]
   }
 }
@@ -606,15 +611,35 @@ test "anywhere else a short call is filler" {
     "Face the sides",
     "Let your heads",
   )
-  short = each("roll away", "turn back")
+  short = each("roll away", "turn back", "run", "trade")
   expect find_cues("{before} {short}").is_empty()
   expect read_line(short, carried: read_line("{before},").waiting).cues.is_empty()
 }
 
 test "a name that's filler leaves any call after it whole" {
   for name in ["sides", "girls", "outside couple", "outside couples", "side two couples"] {
-    for call in Call.all {
+    for call in nameless_calls {
       expect orders("face the {name} {call.title}") == [Order { call }]
     }
+  }
+}
+
+test "a run or a trade is read wherever turn back is, unless it's for couples" {
+  call = each(Call.run, Call.trade)
+  frame = each("_ #", "Heads wait while _ #", "_ # twice", "_, #", "_ now #")
+  for (name, who) in every_name {
+    line = frame.replace("_", name)
+    is_for_couples = line.contains("couples #") or (who == :ends and line.contains("couples, #"))
+    meant =
+      orders(line.replace("#", "turn back")).map(it => it.map(order => Order { ..order, call }))
+    expect orders(line.replace("#", call.title)) == if is_for_couples { [none] } else { meant }
+  }
+}
+
+test "a run to the middle is filler after any name, and a trade by is itself" {
+  middle = each("to the middle", "to the center", "into the middle", "up to the middle")
+  for (name, who) in every_name {
+    expect orders("{name} run {middle}") == [] and orders("{name}, run {middle}") == []
+    expect orders("{name} trade by") == [order_for(who, :trade_by)]
   }
 }

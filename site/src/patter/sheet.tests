@@ -11,7 +11,7 @@ pub fn danced(script: Str) -> List<Performance> {
   follow(script).flat_map(line => line.performances())
 }
 
-fn dancers(script: Str) -> List<Who> { danced(script).map(done => done.step.who) }
+pub fn dancers(script: Str) -> List<Who> { danced(script).map(done => done.step.who) }
 
 test "each line has the formation that it ends in, and its beats" {
   script = "Howdy folks\nHeads pass through\nPartner trade and circle left halfway"
@@ -358,6 +358,13 @@ test "roll away and turn back are calls after a name" {
   expect drawn("Girls turn back") == [girls_facing_out]
   expect beats("Heads roll-away\nGirls turn back") == [4, 2]
   expect outcomes("Troubles all roll away") == []
+}
+
+test "run and trade are only talk without a name, and so is a run to the middle" {
+  expect outcomes("Run like a rabbit, trade your mule, and wave goodbye") == []
+  script = "Heads, run to the middle and star thru"
+  expect danced(script) == danced("Heads star thru") and beats(script) == [6]
+  expect danced("Heads, run up to the middle and back") == danced("Heads forward and back")
 }
 
 test "the limits are as README.md gives them" {

@@ -21,7 +21,7 @@ fn Standing.takers(self, reach: Reach) -> Who {
   match reach {
     :across if @formation.only_centers_face() => :centers
     :across | :in_place => @working
-    :around | :whole_set => :everybody
+    :around | :along_lines | :whole_set => :everybody
   }
 }
 
@@ -39,6 +39,7 @@ pub fn Standing.after(done: Performance) -> Standing {
 // Two couples who are named keep working until they come face to face with the other two.
 fn still_working(done: Performance) -> Who {
   if done.step.who is not (:heads | :sides | :centers) { return :everybody }
+  if done.step.call.reach == :along_lines { return :everybody }
   moved = Dancer.all.filter(dancer => done.moves[Int(dancer)] != :stand)
   stances = moved.map(dancer => done.after.stance(dancer))
   if done.after.shape == :square {

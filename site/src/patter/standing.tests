@@ -4,7 +4,7 @@ import ../dance/perform { perform }
 import ./call_book { possible_steps }
 
 // Returns each way that dancers can face in a shape. Opposites mirror each other, as in any script.
-fn every_facing(shape: Shape) -> List<Formation> {
+pub fn every_facing(shape: Shape) -> List<Formation> {
   List.filled_by(256, code => {
     stances = List.filled_by(8, place => {
       turns = (code >> (place % 4 * 2)) + place / 4 * 2

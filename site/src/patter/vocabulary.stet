@@ -8,6 +8,7 @@ const half = "half|1/2|½"
 const fourths = "quarter|quarters|fourths"
 const allemande = "allemande|alamand|alaman|allemand"
 const to_a_line = "one|two to a line"
+const to_the_middle = "up|in? to|into the middle|center|centre"
 const a_wave = "a|an ocean? wave"
 const mate = "with? your|the|that? corner|corners|partner|partners|own"
 
@@ -94,8 +95,10 @@ pub const call_names: List<Phrase<Call?>> = phrases<Call?>([
   ("left|right hand star", none),
   ("single|wrong file|way promenade", none),
   ("promenade single|wrong file|way", none),
-  ("boys|girls|gents|ladies|centers|ends|heads|sides|couples run|fold|hinge", none),
-  ("boys|girls|gents|ladies|centers|ends|heads|sides|couples trade unless by", none),
+  ("boys|girls|gents|ladies|centers|ends|heads|sides|couples fold|hinge", none),
+  ("couples run unless {to_the_middle}", none),
+  ("couples trade unless by", none),
+  ("cross run", none),
   ("separate unless ways", none),
   ("split two", none),
   ("split that couple", none),
@@ -112,8 +115,12 @@ pub const call_names: List<Phrase<Call?>> = phrases<Call?>([
 ])
 
 // These are calls only straight after a name, and not in "don't turn back".
-pub const short_calls: List<Phrase<Call?>> =
-  phrases<Call?>([("roll away", :rollaway), ("turn back", :u_turn_back)])
+pub const short_calls: List<Phrase<Call?>> = phrases<Call?>([
+  ("roll away", :rollaway),
+  ("turn back", :u_turn_back),
+  ("run unless {to_the_middle}", :run),
+  ("trade", :trade),
+])
 
 const boys = "boys|gents|gentlemen|men"
 const girls = "girls|gals|ladies"
@@ -173,9 +180,9 @@ pub const opening_calls: List<Phrase<Call?>> = phrases<Call?>([
   ("ladies|girls {hail} chain", :ladies_chain),
   ("ladies|girls {hail} chain to the right unless and|n? left thru|through|grand", none),
   ("ladies|girls {hail} chain to the left", none),
-  ("boys|girls|gents|ladies|ends {hail} run|fold|hinge", none),
-  ("boys|girls|gents|ladies|ends {hail} trade unless by", none),
-  ("end|outside two? couples {hail} run|fold|hinge|trade unless by", none),
+  ("boys|girls|gents|ladies|ends {hail} fold|hinge", none),
+  ("end|outside two? couples {hail} run unless {to_the_middle}", none),
+  ("end|outside two? couples {hail} fold|hinge|trade unless by", none),
 ])
 
 // No name has more words than "head couples and the side couples,".

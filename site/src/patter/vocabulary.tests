@@ -91,7 +91,7 @@ test "these calls stop the dancers" {
     flutter wheel; reverse flutterwheel; box the gnat; grand square; spin the top;
     tag the line; scoot back; cast off; do paso; chain down the line; touch a quarter; sweep 1/4;
     lead to the left; right hand star; single file promenade; promenade wrong way;
-    left swing thru; boys run; girls trade; ends fold; couples hinge
+    left swing thru; cross run; couples run; couples trade; ends fold; couples hinge
     """
   expect not_meaning(call_names, none, said) == []
 }

@@ -12,7 +12,8 @@ fn name(step: Step, working: Who) -> Text {
   match (step.who, step.call) {
     (:heads, :ladies_chain) => "head "
     (:sides, :ladies_chain) => "side "
-    (:everybody, _) if working == :everybody or step.call.reach is :around | :whole_set => ""
+    (:everybody, _) if step.call.needs_name() => "everybody "
+    (:everybody, _) if working == :everybody or step.call.reach is not (:across | :in_place) => ""
     else => "{step.who.name} "
   }
 }
@@ -64,6 +65,7 @@ fn rhymes(last_word: Str) -> List<Text> {
     "grand" => [" to the fiddle band", ", go hand over hand"]
     "wave" => [", and y’all behave", ", now bold and brave"]
     "ocean" => [" with an easy motion", " if you take a notion"]
+    "run" => [" in the noonday sun", ", now ain’t that fun"]
     "deal" | "wheel" => [" and kick up your heel", " like a rod and reel"]
     "home" => [", no more to roam", " where the buffalo roam"]
     else => []
