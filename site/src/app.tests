@@ -78,7 +78,7 @@ test "a name is marked only with a call that it takes, and twice is underlined w
 test "the call book shows what each call does" {
   tab = open_with("")
   tab.click("Call book")
-  expect tab.count(css(".pages article")) == 36
+  expect tab.count(css(".pages article")) == 38
   expect tab.texts(css("#book-star_thru .example")) == ["heads star thru 6 beats"]
   expect drawing(tab, "#book-star_thru .diagram:first-child") == at_home
   expect drawing(tab, "#book-star_thru .diagram:last-child") == "B4> B1> G1< G2< / G4> G3> B3< B2<"

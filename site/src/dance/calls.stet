@@ -39,6 +39,8 @@ pub table Call         | title: Str             | reach: Reach | beats: Int {
   veer_right           | "veer right"           | :whole_set   | 2
   run                  | "run"                  | :along_lines | 4
   trade                | "trade"                | :along_lines | 4
+  circulate            | "circulate"            | :along_lines | 4
+  couples_circulate    | "couples circulate"    | :whole_set   | 4
   wheel_and_deal       | "wheel and deal"       | :whole_set   | 4
   ferris_wheel         | "ferris wheel"         | :whole_set   | 6
 }

@@ -51,6 +51,8 @@ pub fn part(group: Group, dancer: Dancer, step: Step) -> Move fails Obstacle {
     :veer_left => waves.veer(set, dancer, to_right: false)
     :veer_right => waves.veer(set, dancer, to_right: true)
     :run => lines.run(group, dancer)
+    :circulate => lines.circulate(set, dancer)
+    :couples_circulate => lines.couples_circulate(set, dancer)
     :wheel_and_deal => waves.wheel_and_deal(set, dancer)
     :ferris_wheel => waves.ferris_wheel(set, dancer)
   }

@@ -1,6 +1,7 @@
 // The calls that can be given to half of each line.
-import ./formation { Dancer }
+import ./formation { Dancer, Formation }
 import ./group { Group }
+import ./layout { layout_of }
 import ./moves { Move, Walk }
 import ./obstacles { Obstacle }
 
@@ -38,4 +39,21 @@ table arc(spots: Int, is_wide: Bool) -> Walk {
   2 | true  => :wide_arc_2
   _ | false => :arc_3
   _ | true  => :wide_arc_3
+}
+
+// Those who face in cross to the other line, and the others go round to the far side of their own.
+pub fn circulate(set: Formation, dancer: Dancer) -> Move {
+  if layout_of(set) is not (:right_hand_waves | :left_hand_waves | :two_faced_lines) {
+    fail Obstacle.no_path_to_circulate
+  }
+
+  stance = set.stance(dancer)
+  if stance.faces_in() { return :walk(:cross_over) }
+  walk: Walk = if stance.spot.is_center() { :trade_beau } else { :wide_arc_3 }
+  walk.going(stance.has_middle_on_right())
+}
+
+pub fn couples_circulate(set: Formation, dancer: Dancer) -> Move {
+  if layout_of(set) != :two_faced_lines { fail Obstacle.not_two_faced }
+  circulate(set, dancer)
 }

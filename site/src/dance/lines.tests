@@ -1,10 +1,11 @@
+import ../patter/endings { ends_at_home }
 import ../patter/sheet { beats, danced, dancers, drawn }
 import ../patter/standing { every_facing }
 import ./calls { Call, Step, Who }
 import ./floor { Shape, Spot, Stance }
 import ./formation { Formation }
 import ./perform { perform }
-import ./waves { refusal, to_box, to_lines, to_waves, two_faced }
+import ./waves { refusal, to_box, to_lines, to_two_faced, to_waves, two_faced }
 
 test "a swing thru and a run make two-faced lines, and after a ferris wheel the centers pass thru" {
   script = "Heads square thru, swing thru, boys run\nFerris wheel, pass thru"
@@ -25,6 +26,51 @@ test "a run or a trade says what it needs" {
   expect refusal(to_waves, "everybody trade") == :not_two_traders
   expect refusal(to_box, "boys run") == :not_in_lines
   expect refusal("", "Boys trade") == :not_side_by_side
+}
+
+test "couples circulate, and then wheel and deal" {
+  script = "{to_two_faced}, couples circulate, wheel and deal"
+  expect drawn(script) == ["B3> G4< B2> G3< / G1> B4< G2> B1<"] and beats(script) == [26]
+}
+
+test "waves circulate and trade their way to a right and left grand" {
+  script = "{to_lines}, pass the ocean, swing thru, all eight circulate, girls trade"
+  expect drawn(script) == ["G2^ B2v B1^ G1v / G3^ B3v B4^ G4v"] and beats(script) == [32]
+  expect ends_at_home("{script}, right and left grand, promenade")
+}
+
+test "only those who are named circulate, and the next call is everybody's" {
+  expect drawn("{to_waves}, {each("ends", "boys")} circulate")
+    == ["B1> B4> / G3< G2< / G4> G1> / B2< B3<"]
+  expect drawn("{to_waves}, centers circulate") == ["B4> B3> / G2< G1< / G3> G4> / B1< B2<"]
+  expect dancers("{to_waves}, centers circulate, pass thru")[2..] == [:centers, :everybody]
+}
+
+test "a new call that names nobody is for all eight, even while the centers are working" {
+  call = each("circulate", "couples circulate", "wheel and deal", "ferris wheel")
+  expect dancers("{to_waves}, centers U-turn back, {call}")[2..] == [:centers, :everybody]
+}
+
+test "a circulate says what it needs" {
+  expect refusal(to_waves, "heads circulate") == :collision
+  expect refusal(to_waves, "couples circulate") == :not_two_faced
+  for figure in ["", to_box, to_lines, "{to_lines}, centers U-turn back"] {
+    expect refusal(figure, "circulate") == :no_path_to_circulate
+  }
+}
+
+test "a call that only ends like one of these stops the dancers" {
+  call = each(
+    "split circulate",
+    "box circulate",
+    "half circulate",
+    "cross run",
+    "centers cross run",
+    "left swing thru",
+    "couples trade",
+    "circulate once and a half",
+  )
+  expect refusal(each(to_waves, to_two_faced), call) == :unknown_call
 }
 
 // Returns each way that lines can face, with the boys and the heads in several places.

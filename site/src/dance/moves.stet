@@ -63,6 +63,7 @@ pub table Walk          | right: Int | forward: Int | turn: Int {
   arc_3                 | 3          | 0            | 2
   wide_arc_2            | 2          | 0            | 2
   wide_arc_3            | 3          | 0            | 2
+  cross_over            | 0          | 1            | 0
 }
 
 // The ways to travel around the set, and the ways for two dancers to go around each other.

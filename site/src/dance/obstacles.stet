@@ -17,6 +17,7 @@ pub table Obstacle     | reason: Str {
   no_wave_to_swing     | "It needs waves, or eight chain thru."
   not_two_faced        | "It needs two-faced lines."
   no_line_to_wheel     | "It needs two-faced lines, or lines facing out."
+  no_path_to_circulate | "It needs waves, or two-faced lines."
   not_one_runner       | "Each half of a line needs exactly one dancer who’s named."
   not_two_traders      | "Each line needs exactly two dancers who are named."
   wave_of_eight        | "This page can’t draw a wave of eight, though it’s good dancing."

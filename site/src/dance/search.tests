@@ -54,8 +54,10 @@ fn trails<Kind: Key + Copy + Owned>(steps: [Step], kind: fn(Formation) -> Kind) 
   while at < found.size {
     for step in steps {
       done = perform(found[at].end, step) catch obstacle {
-        // Only a promenade can aim at a taken spot. From any other call, it would be a wrong walk.
-        expect obstacle != :collision or step.call == :promenade
+        // Only these can aim at a taken spot. From any other call, it would be a wrong walk.
+        expect obstacle != :collision
+          or step.call == :promenade
+          or (step.call == :circulate and step.who is :heads | :sides | :boys | :girls)
         continue
       }
 

@@ -8,7 +8,7 @@ pub const to_box = "Heads square thru"
 pub const to_lines = "Heads lead right, circle to a line"
 pub const to_waves = "Heads square thru, step to a wave"
 const waves = "B4> B3> / G3< G2< / G4> G1> / B1< B2<"
-const to_two_faced = "Heads square thru, right and left thru, veer to the left"
+pub const to_two_faced = "Heads square thru, right and left thru, veer to the left"
 pub const two_faced = "B1> B2> / G3> G2> / G4< G1< / B4< B3<"
 
 // Returns why a call is underlined after a figure.

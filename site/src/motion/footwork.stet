@@ -83,6 +83,6 @@ pub fn waypoints(walk: Walk, has_room: Bool) -> List<Waypoint> {
     :arc_3 => [(0.55, 0.4, 0.8), (1.5, 0.42, 1.0), (2.45, 0.4, 1.2)]
     :wide_arc_2 => [(0.2, 0.6, 0.5), (1.0, 0.85, 1.0), (1.8, 0.6, 1.5)]
     :wide_arc_3 => [(0.45, 0.65, 0.6), (1.5, 0.85, 1.0), (2.55, 0.65, 1.4)]
-    :turn_back | :pivot_beau | :pivot_belle | :back_up_beau | :back_up_belle => []
+    :turn_back | :pivot_beau | :pivot_belle | :back_up_beau | :back_up_belle | :cross_over => []
   }
 }

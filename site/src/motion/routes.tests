@@ -17,7 +17,7 @@ const every_call = """
 
 const wave_figures: List<Text> = [
   "heads square thru, step to a wave, swing thru, U-turn back, swing thru",
-  "heads square thru, swing thru, boys run, girls trade",
+  "heads square thru, swing thru, boys run, girls trade, couples circulate, ends circulate",
   "heads square thru, make a wave, right and left thru, make a wave, pass thru",
   "heads square thru, make a wave, square thru three",
   "heads square thru, rollaway, make a wave, right and left grand",

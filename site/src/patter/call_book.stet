@@ -39,15 +39,15 @@ pub fn example(call: Call) -> Line { follow("{setup(call)}\n{saying(call)}")[1] 
 
 table setup(call: Call) -> Str {
   :circle_to_a_line or :dive_thru or :allemande_left => "heads square thru"
-  :trade_by                        => "heads square thru, pass thru"
-  :bend_the_line                   => "heads lead right, circle to a line, pass thru"
-  :promenade                       => "right and left grand"
+  :trade_by                    => "heads square thru, pass thru"
+  :bend_the_line               => "heads lead right, circle to a line, pass thru"
+  :promenade                   => "right and left grand"
   :step_to_a_wave or :dosado_to_a_wave or :swing_thru => "heads square thru"
-  :pass_the_ocean                  => "heads lead right, circle to a line"
-  :veer_left or :veer_right        => "heads square thru"
-  :run or :trade                   => "heads square thru, swing thru"
-  :wheel_and_deal or :ferris_wheel => "heads square thru, veer left"
-  _                                => ""
+  :pass_the_ocean              => "heads lead right, circle to a line"
+  :veer_left or :veer_right    => "heads square thru"
+  :run or :trade or :circulate => "heads square thru, swing thru"
+  :couples_circulate or :wheel_and_deal or :ferris_wheel => "heads square thru, veer left"
+  _                            => ""
 }
 
 fn saying(call: Call) -> Text {
@@ -92,6 +92,8 @@ pub table meaning(call: Call) -> Str {
   :veer_right           => "From eight chain thru, each couple slides right and forward into a two-faced line."
   :run                  => "In lines, swap spots with the other one in your half. Only the runner turns around."
   :trade                => "The two named in each line swap spots and turn around. Elsewhere, a partner trade."
+  :circulate            => "In waves or two-faced lines, go forward one spot. Ends stay ends, and centers centers."
+  :couples_circulate    => "In two-faced lines, each couple goes forward to the next couple’s spots."
   :wheel_and_deal       => "From two-faced lines or lines facing out, each couple wheels toward the other."
   :ferris_wheel         => "From two-faced lines, wheel and deal, but the couples facing in meet in the middle."
 }

@@ -47,10 +47,10 @@ fn words_that_change_a_call(line: fn(Str, Str) -> Text) -> Text {
 // Each is a name or an amount, or makes another phrase, as in "circle right and left thru".
 test "only these words change a call that they're next to" {
   before = """
-    1/2 alaman alamand all allemand allemande boys center centers centre centres circle couple
-    double end ends everybody everyone ferris flutter four gals gentlemen gents girls grand half
-    head heads inside insides ladies lead left men outside outsides partner partners side sides
-    split veer ½
+    1/2 alaman alamand all allemand allemande box boys center centers centre centres circle couple
+    couples crossover double end ends everybody everyone ferris flutter four gals gentlemen gents
+    girls grand half head heads inside insides ladies lead left men outside outsides partner
+    partners reverse side sides split veer ½
     """
   expect words_that_change_a_call((word, call) => "{word} {call}") == before.replace("\n", " ")
   expect words_that_change_a_call((word, call) => "{call} {word}")

@@ -619,7 +619,11 @@ test "anywhere else a short call is filler" {
 test "a name that's filler leaves any call after it whole" {
   for name in ["sides", "girls", "outside couple", "outside couples", "side two couples"] {
     for call in nameless_calls {
-      expect orders("face the {name} {call.title}") == [Order { call }]
+      line = "face the {name} {call.title}"
+
+      // A name's word still counts where it's a call's own.
+      meant = if line.ends_with("couples circulate") { Call.couples_circulate } else { call }
+      expect orders(line) == [Order { call: meant }]
     }
   }
 }

@@ -69,6 +69,8 @@ pub const call_names: List<Phrase<Call?>> = phrases<Call?>([
   ("swing thru|through", :swing_thru),
   ("veer to? the? left", :veer_left),
   ("veer to? the? right", :veer_right),
+  ("circulate", :circulate),
+  ("couples circulate", :couples_circulate),
   ("wheel and|n deal", :wheel_and_deal),
   ("ferris wheel", :ferris_wheel),
   ("two|four? ladies|girls chain to the right unless and|n? left thru|through|grand", none),
@@ -81,7 +83,9 @@ pub const call_names: List<Phrase<Call?>> = phrases<Call?>([
   ("pass to the center", none),
   ("wheel around", none),
   ("flutter wheel", none),
-  ("reverse? flutterwheel|cloverleaf|circulate|recycle", none),
+  ("reverse? flutterwheel|cloverleaf|recycle", none),
+  ("split|box|reverse|crossover|{half} circulate", none),
+  ("cross over circulate", none),
   ("box the gnat", none),
   ("grand square", none),
   ("spin the top", none),
@@ -228,8 +232,8 @@ pub const links: List<Text> = ["now", "you", "all", "go", "will", "gonna", "just
 pub const fractions: List<Phrase<Quarters>> = amount("a|one quarter unless mile", 1)
   + amount("one fourth", 1)
   + amount("1/4|¼", 1)
-  + amount("one? half unless sashay|square|the|a|an|of|my|your|mile", 2)
-  + amount("1/2|½ unless sashay|square", 2)
+  + amount("one? half unless sashay|square|circulate|the|a|an|of|my|your|mile", 2)
+  + amount("1/2|½ unless sashay|square|circulate", 2)
   + amount("{half} of? the? way", 2)
   + amount("halfway", 2)
   + amount("three {fourths} unless mile", 3)

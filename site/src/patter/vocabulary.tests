@@ -42,8 +42,8 @@ fn calls_of_size(size: Size, is_danced: Bool) -> Text {
 }
 
 test "only these words are calls by themselves" {
-  expect calls_of_size(1, true) == "dosado, dosido, rollaway, promenade"
-  expect calls_of_size(1, false) == "flutterwheel, cloverleaf, circulate, recycle, separate, zoom"
+  expect calls_of_size(1, true) == "dosado, dosido, rollaway, promenade, circulate"
+  expect calls_of_size(1, false) == "flutterwheel, cloverleaf, recycle, separate, zoom"
 }
 
 test "only these pairs of words move anyone" {
@@ -54,7 +54,8 @@ test "only these pairs of words move anyone" {
     star through, ladies chain, girls chain, square thru, square through, lead right, dive thru,
     dive through, trade by, swing partner, swing partners, swing corner, swing corners,
     allemande left, alamand left, alaman left, allemand left, left allemande, promenade home,
-    promenade outside, swing thru, swing through, veer left, veer right, ferris wheel
+    promenade outside, swing thru, swing through, veer left, veer right, couples circulate,
+    ferris wheel
     """
   expect calls_of_size(2, true) == pairs.replace("\n", " ")
 }
@@ -91,7 +92,8 @@ test "these calls stop the dancers" {
     flutter wheel; reverse flutterwheel; box the gnat; grand square; spin the top;
     tag the line; scoot back; cast off; do paso; chain down the line; touch a quarter; sweep 1/4;
     lead to the left; right hand star; single file promenade; promenade wrong way;
-    left swing thru; cross run; couples run; couples trade; ends fold; couples hinge
+    left swing thru; cross run; couples run; couples trade; ends fold; couples hinge;
+    split circulate; box circulate; half circulate; reverse circulate; cross-over circulate
     """
   expect not_meaning(call_names, none, said) == []
 }

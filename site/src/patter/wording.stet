@@ -66,6 +66,7 @@ fn rhymes(last_word: Str) -> List<Text> {
     "wave" => [", and y’all behave", ", now bold and brave"]
     "ocean" => [" with an easy motion", " if you take a notion"]
     "run" => [" in the noonday sun", ", now ain’t that fun"]
+    "circulate" => [" by the garden gate", ", and don’t be late"]
     "deal" | "wheel" => [" and kick up your heel", " like a rod and reel"]
     "home" => [", no more to roam", " where the buffalo roam"]
     else => []
