@@ -1,6 +1,7 @@
 // Looks for short ways home, breadth first.
 import ./calls { Call, Step, Who }
 import ./formation { Dancer, Formation }
+import ./layout { layout_of }
 import ./perform { Performance, perform }
 
 const most_ways = 3
@@ -15,6 +16,7 @@ fn list_repertoire() -> List<Step> {
   var steps = [Who.everybody, Who.heads, Who.sides, Who.centers].flat_map(who => basics(who))
   steps += steps_for(:everybody, [:bend_the_line, :trade_by, :dive_thru, :circle_to_a_line])
   steps += steps_for(:everybody, [:four_ladies_chain, :swing_corner])
+  steps += wave_calls()
   steps += Who.all.map(who => Step { who, call: :u_turn_back })
   steps += [Who.ends, Who.boys, Who.girls].flat_map(who => basics(who))
   steps
@@ -30,6 +32,13 @@ fn basics(who: Who) -> List<Step> {
   // alone.
   if who is not (:boys | :girls) { steps.push(Step { who, call: :rollaway }) }
   steps
+}
+
+fn wave_calls() -> List<Step> {
+  steps_for(:everybody, [:swing_thru, :pass_the_ocean, :step_to_a_wave, :veer_left, :veer_right])
+    + steps_for(:everybody, [:wheel_and_deal, :ferris_wheel, :couples_circulate, :circulate])
+    + [Who.boys, Who.girls, Who.centers, Who.ends].flat_map(who => steps_for(who, [:run, :trade]))
+    + [Who.centers, Who.ends].map(who => Step { who, call: :circulate })
 }
 
 fn steps_for(who: Who, calls: [Call]) -> List<Step> { calls.map(call => Step { who, call }) }
@@ -87,7 +96,7 @@ fn explore(start: Formation) -> List<List<Step>> {
 fn branches(trail: Trail) -> List<Trail> {
   repertoire.filter_map(step => {
     done = perform(trail.end, step) catch _ { return none }
-    if is_awkward(done) { return none }
+    if is_awkward(done) or has_usual_name(done) { return none }
     some(Trail { steps: trail.steps + [step], end: done.after })
   })
 }
@@ -97,6 +106,15 @@ fn is_awkward(done: Performance) -> Bool {
   Dancer.all.any(dancer => {
     done.moves[Int(dancer)] == :walk(if dancer.is_boy { :cross_belle } else { :cross_beau })
   })
+}
+
+// Whether this is only a partner trade or a couples circulate, which are tried by those names.
+fn has_usual_name(done: Performance) -> Bool {
+  match done.step.call {
+    :trade => done.moves.has(:walk(:trade_belle))
+    :circulate => done.step.who == :everybody and layout_of(done.before) == :two_faced_lines
+    else => false
+  }
 }
 
 fn leads_home(start: Formation, steps: [Step]) -> Bool {

@@ -1,4 +1,4 @@
-import ../dance/calls { Who }
+import ../dance/calls { Call, Who }
 import ../dance/perform { perform }
 import ../dance/search { repertoire }
 import ./call_book { possible_steps }
@@ -10,6 +10,21 @@ test "an ending rhymes, and goes below what's written" {
   expect best.script
     == "Heads square thru\nAllemande left, now quick and deft\nPromenade home where the buffalo roam"
   expect best.lines.map(line => line.beats()) == [8, 16]
+}
+
+test "an ending from two-faced lines uses their calls, in rhyme" {
+  best = suggest("Heads square thru, swing thru, boys run")[0]
+  expect best.lines.map(line => line.text) == [
+    "Wheel and deal and kick up your heel",
+    "Allemande left, now quick and deft",
+    "Promenade home, no more to roam",
+  ]
+}
+
+test "every call that the search can ask for has a rhyme" {
+  for step in repertoire {
+    expect wording.verse(step, :everybody, 0) != wording.title(step)
+  }
 }
 
 test "there's no ending for dancers who are home, or stuck" {
