@@ -23,8 +23,14 @@ pub data Order {
 pub data Cue { start: Size, end: Size, order: Order? }
 
 // A name that hasn't had its call yet. `who` is none if this page can't follow it. Only one that
-// `is_addressed` waits through chatter, and it `is_just_said` until some has come.
-pub type Name { pub readonly who: Who?, is_addressed: Bool = false, is_just_said: Bool = true }
+// `is_addressed` waits through chatter, and it `is_just_said` until some has come. One that
+// `hails_boys` is a word for the boys that begins a sentence, and the mark after it.
+pub type Name {
+  pub readonly who: Who?,
+  is_addressed: Bool = false,
+  is_just_said: Bool = true,
+  hails_boys: Bool = false,
+}
   claim if @is_addressed { can_wait(@who) }
 
 // Whether the line above ended with a name and its comma.
@@ -256,7 +262,8 @@ fn name_at(said: [Word], start: Size) -> (Name, Size)? {
 
   // Its comma goes with the name, so "turn back" is straight after "Couples one and three,".
   has_comma = is_addressed and said.get(start + size)?.text == ","
-  (Name { who, is_addressed }, if has_comma { start + size + 1 } else { start + size })
+  hails_boys = who == :boys and size > 1
+  (Name { who, is_addressed, hails_boys }, if has_comma { start + size + 1 } else { start + size })
 }
 
 fn can_wait(who: Who?) -> Bool { who is not some(:boys | :girls | :ends) }
@@ -279,6 +286,9 @@ fn Name.listen(self, said: [Word], start: Size) -> Heard {
   }
 
   (order, next) = @short_call_at(said, start) else call_at(said, due) else return :nothing
+
+  // "Boys, promenade that pretty little maid" is for all eight.
+  if @hails_boys and order?.call == :promenade { return :nothing }
   if @who is some(who) and order is some(unnamed) { return :order(Order { ..unnamed, who }, next) }
   :order(none, next)
 }

@@ -441,6 +441,16 @@ test "one mark makes no difference after boys, girls or ends who begin a sentenc
   }
 }
 
+test "but a promenade isn't the boys' across a mark" {
+  opening = each("", "(", "Star thru.")
+  mark = each("", ",", ":", " —", " --", "!")
+  rest = each("promenade", "promenade halfway", "now you promenade home")
+  for (name, who) in every_name.filter(saying => boys_girls_and_ends.has(saying.0)) {
+    meant = Order { ..only(rest), who: if who == :boys and mark != "" { none } else { who } }
+    expect orders("{opening} {name}{mark} {rest}") == orders(opening) + [some(meant)]
+  }
+}
+
 test "any other mark parts them from what follows, and so does any later in a sentence" {
   frame =
     each("_.", "_?", "_;", "_…", "_ (", "_/", "_,,", "_!!", "_, —", "Now _,", "Hey, _!", "Hey: _ —")

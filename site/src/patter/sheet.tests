@@ -312,6 +312,11 @@ test "girls who begin a sentence take its call across a mark" {
   expect beats("Come on, boys, promenade") == [16]
 }
 
+test "boys who are told to promenade after a comma bring their partners" {
+  script = "Boys, promenade that pretty little maid"
+  expect dancers(script) == [:everybody] and beats(script) == [16]
+}
+
 test "ends who begin a line take its call across a comma" {
   expect drawn("Heads square thru\nEnds, partner trade")
     == ["B4> G3< B3> G2< / G4> B1< G1> B2<", "G4< G3< B3> B2> / B4< B1< G1> G2>"]
