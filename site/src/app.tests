@@ -51,7 +51,8 @@ test "after a dive thru, the centers' calls are offered, and the small print nam
 
 test "a couplet's name takes the call on its second line, but not one that's chosen for everybody" {
   tab = open_with("Head two couples, here we go,\nNow pass thru and don't be slow")
-  expect tab.texts(css("mark")) == ["pass thru"] and tab.texts(css(".beats b")) == ["4"]
+  expect tab.texts(css("mark.danced")) == ["Head two couples", "pass thru"]
+  expect tab.texts(css(".beats b")) == ["4"]
   expect tab.texts(css("#line-2 .gloss")) == ["Heads pass thru"]
   expect drawing(tab, "#line-1") == at_home
   expect drawing(tab, "#line-2") == "B1^ G1^ / B4> G2< / G4> B2< / G3v B3v"
@@ -59,6 +60,17 @@ test "a couplet's name takes the call on its second line, but not one that's cho
   tab.type("Patter", "Head two couples, here we go,")
   tab.click("Allemande left")
   expect tab.texts(css("mark.danced")) == ["Everybody allemande left"]
+}
+
+test "a name is marked as the call that it takes further down is, and only while it takes one" {
+  above = "Circle left, now the sides, listen up,\nAnd don’t be slow,"
+  tab = open_with("{above}\nStar thru")
+  expect tab.texts(css("#line-1 mark.danced")) == ["Circle left", "sides"]
+  expect tab.texts(css(".words"))[0] == "Circle left, now the sides, listen up,"
+  tab.type("Patter", "{above}\nBend the line")
+  expect tab.texts(css("mark.refused")) == ["sides", "Bend the line"]
+  tab.type("Patter", "{above}\nHeads star thru")
+  expect tab.texts(css("mark")) == ["Circle left", "Heads star thru"]
 }
 
 test "a name is marked only with a call that it takes, and twice is underlined with its call" {

@@ -36,8 +36,10 @@ pub type Name {
 // Whether the line above ended with a name and its comma.
 pub spec fn is_fresh(carried: Name?) -> Bool { carried is some(name) and name.is_just_said }
 
-// A line that ends in a comma can leave a name `waiting` for a call on the next line.
-pub data Reading { cues: List<Cue>, waiting: Name? }
+// A line that ends in a comma can leave a name `waiting` for a call on the next line. If it was
+// said on this one, `name_bytes` is where. `answers_above` is whether the first cue is the call that
+// a name from above was waiting for.
+pub data Reading { cues: List<Cue>, waiting: Name?, name_bytes: (Size, Size)?, answers_above: Bool }
 
 // `carried` is the name that the line above left waiting.
 pub fn read_line(line: Str, carried: Name? = none) -> Reading {
@@ -145,6 +147,8 @@ fn read_words(said: [Word], carried: Name?) -> Reading {
     }
   }
 
+  answers_above = not cues.is_empty()
+  var named_at: Size? = none
   spec first_waiting = waiting
   prove if is_chatter(said) { not has_short_call(said, false) }
   while at < said.size {
@@ -169,12 +173,25 @@ fn read_words(said: [Word], carried: Name?) -> Reading {
       at = next
     } else {
       // The first name counts, and not the "sides" inside "heads and sides".
-      if waiting is none and heard is :waiting(name) { waiting = name }
+      if waiting is none and heard is :waiting(name) {
+        waiting = name
+        named_at = at
+      }
+
       at += 1
     }
   }
 
-  Reading { cues, waiting: if said.last()?.text == "," { waiting } else { none } }
+  if said.last()?.text != "," { waiting = none }
+  name_bytes = if waiting is some(_) and named_at is some(start) { bytes_of_name(said, start) } else { none }
+  Reading { cues, waiting, name_bytes, answers_above }
+}
+
+// Returns where the name at `start` begins and ends, without its comma.
+fn bytes_of_name(said: [Word], start: Size) -> (Size, Size)? {
+  (_, size) = try phrase_at(vocabulary.dancer_names, vocabulary.opening_names, said, start)
+  last = try said[start..start + size].last_where(word => word.text != ",")
+  (said[start].start, last.end)
 }
 
 // An order comes with the position of the next word. A name is `waiting` if the line ends first.

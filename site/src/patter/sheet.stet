@@ -15,11 +15,14 @@ pub type Outcome = danced(Performance) | refused(Obstacle) | unreached
 pub data Entry { start: Size, end: Size, outcome: Outcome }
 
 // `after` is what's drawn beside the line, and `waiting` is a name that it carries on to the next.
+// The last two fields are as in a `Reading`.
 pub type Line {
   pub readonly text: Text,
   pub readonly entries: List<Entry>,
   pub readonly after: Standing?,
   pub readonly waiting: Name?,
+  name_bytes: (Size, Size)?,
+  answers_above: Bool,
 }
   claim stops_for_good(@entries)
 
@@ -114,6 +117,21 @@ pub fn standing_after(lines: [Line]) -> Standing? {
 
 pub fn waiting_after(lines: [Line]) -> Name? { (try lines.last()).waiting }
 
+// For each line, returns any name on it that takes a call further down, and what came of that call.
+pub fn early_names(lines: [Line]) -> List<Entry?> {
+  var names = List<Entry?>(), latest: (Size, (Size, Size))? = none
+  for index, line in lines {
+    names.push(none)
+    if line.answers_above and latest is some((above, (from, to))) {
+      names[above] = Entry { start: from, end: to, outcome: line.entries[0].outcome }
+    }
+
+    if line.name_bytes is some(bytes) { latest = (index, bytes) }
+  }
+
+  names
+}
+
 pub spec fn Line.is_unreached(self) -> Bool {
   every entry in @entries { entry.outcome is :unreached }
 }
@@ -186,7 +204,14 @@ fn follow_line(text: Str, before: Standing?, carried: Name?) -> Line {
     entries.push(Entry { start: cue.start, end: cue.end, outcome })
   }
 
-  Line { text, entries, after: now, waiting: reading.waiting }
+  Line {
+    text,
+    entries,
+    after: now,
+    waiting: reading.waiting,
+    name_bytes: reading.name_bytes,
+    answers_above: reading.answers_above,
+  }
 }
 
 fn attempt(now: Standing, cue: Cue) -> Outcome {

@@ -1,6 +1,7 @@
 import ../dance/calls { Call, Who }
 import ../dance/formation { home }
 import ../dance/sketch { sketch }
+import ./reader { Order }
 import ./vocabulary { sayings }
 
 pub fn drawn(script: Str) -> List<Text> {
@@ -158,6 +159,29 @@ test "a sentence is danced the same whether or not its lines break at its commas
       expect outcomes(script.replace(",", ", \n")) == outcomes(unbroken)
     }
   }
+}
+
+fn marked_early(script: Str) -> List<Text> {
+  lines = follow(script)
+  List.filled_by(lines.size, i => {
+    early_names(lines)[i].map(name => Text(lines[i].text[name.start..name.end])) else ""
+  })
+}
+
+test "any name is marked, in full, just when it takes a call on a later line" {
+  frame = each("_,", "Now the _, hurry,", "Come on _,", "Come on _ hurry,", "Face the _,", "_")
+  for (name, _) in sayings(vocabulary.dancer_names).filter(it => not it.0.ends_with(",")) {
+    above = frame.replace("_", name)
+    order = read_line("Rollaway", carried: read_line(above).waiting).cues[0].order
+    is_taken = order != Order { call: :rollaway }
+    expect marked_early("{above}\nRollaway") == [if is_taken { name } else { "" }, ""]
+  }
+}
+
+test "a name whose wait is ended isn't marked for a later name's call" {
+  expect marked_early("Heads,\nNo, sides,\nY’all,\nDosado, now heads,\nDosado, and sides,")
+    == ["", "sides", "", "heads", ""]
+  expect marked_early("Heads,\n\nRollaway") == ["", "", ""]
 }
 
 test "heads and sides who are named together aren't parted by a line break" {

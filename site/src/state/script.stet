@@ -23,6 +23,7 @@ pub live all = @shelf.value.scripts
 pub live current = @shelf.value.find(@open_id)
 pub live patter = @current.patter
 pub live lines = follow(@patter)
+pub live early_names = sheet.early_names(@lines)
 pub live timeline = Timeline(@lines)
 pub live stuck_line = @lines.find_where(line => line.has_refusal())
 pub live can_undo = @history.can_undo()

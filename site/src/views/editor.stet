@@ -2,7 +2,7 @@
 // show the words with their marks, and typing, selecting and pasting stay the browser's own.
 import icons { Icon }
 import ../dance/names { name_of }
-import ../patter/sheet { Line }
+import ../patter/sheet { Entry, Line }
 import ../patter/wording
 import ../state/playback
 import ../state/script
@@ -28,7 +28,7 @@ pub view Editor() {
     ></textarea>
     <ol>
       for index, line in script.lines key index {
-        <Row index={index} line={line}/>
+        <Row index={index} line={line} name={script.early_names[index]}/>
       }
     </ol>
   </div>
@@ -54,7 +54,7 @@ fn undo_by_key(event: KeyEvent) {
   event.prevent_default()
 }
 
-view Row(index: Size, line: Line) {
+view Row(index: Size, line: Line, name: Entry?) {
   live dancing = if playback.is_playing and playback.stretch is some(now) and now.line == index {
     some(now.entry)
   } else {
@@ -69,7 +69,7 @@ view Row(index: Size, line: Line) {
   >
     <span class="line-number" aria-hidden="true">"{index + 1}"</span>
     <div class="verse">
-      <p class="words" aria-hidden="true"><MarkedLine line={line} dancing={@dancing}/></p>
+      <p class="words" aria-hidden="true"><MarkedLine line={line} name={name} dancing={@dancing}/></p>
       <p class="gloss">{gloss(line)}</p>
     </div>
     <p class="beats">

@@ -1,14 +1,17 @@
-import ../patter/sheet { Line, Outcome }
+import ../patter/sheet { Entry, Line, Outcome }
 
 // A line's words, with each call marked. `dancing` is the position of the one that's under way.
-pub view MarkedLine(line: Line, dancing: Size? = none) {
-  for i, entry in line.entries key i {
-    {line.text[(if i == 0 { 0 } else { line.entries[i - 1].end })..entry.start]}
+// `name` comes after the calls, and takes one on a later line.
+pub view MarkedLine(line: Line, name: Entry? = none, dancing: Size? = none) {
+  marks = if name is some(early) { line.entries + [early] } else { line.entries }
+
+  for i, entry in marks key i {
+    {line.text[(if i == 0 { 0 } else { marks[i - 1].end })..entry.start]}
     <mark class={tone(entry.outcome)} class.dancing={dancing == i}>
       {line.text[entry.start..entry.end]}
     </mark>
   }
-  {line.text[(line.entries.last()?.end else 0)..]}
+  {line.text[(marks.last()?.end else 0)..]}
 }
 
 table tone(outcome: Outcome) -> Literal {
