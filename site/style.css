@@ -76,7 +76,12 @@ dialog.broad > header { display: flex; flex-wrap: nowrap; gap: 1rem; align-items
 @media (width < 56rem) {
   .masthead h1 { font-size: 1.2rem }
   main { grid-template-columns: minmax(0, 1fr); gap: 0.75rem; padding: 1.25rem 0.5rem 2rem }
-  aside { display: contents }
+  aside, .script { display: contents }
+
+  /* The script's two parts become separate sheets, so that the summary can come between them. */
+  .script > * { border-radius: inherit; background: inherit; box-shadow: inherit }
+  .script > div { padding-bottom: 0.75rem }
+  .script > footer { order: 1 }
 }
 
 @media print {

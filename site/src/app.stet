@@ -20,9 +20,11 @@ view Page() {
       </div>
     </header>
     <main>
-      <section class="paper" aria-label="Script">
-        <Toolbar/>
-        <Editor/>
+      <section class="paper script" aria-label="Script">
+        <div>
+          <Toolbar/>
+          <Editor/>
+        </div>
         <NextCalls/>
       </section>
       <aside>

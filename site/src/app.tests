@@ -111,6 +111,24 @@ test "on a phone the page fits, and the rows wrap in step with the text that's t
   expect tab.texts(css("[aria-current=true] .line-number")) == ["2"]
 }
 
+test "on a phone a wrapped line stays close together, and each row still holds all its parts" {
+  tab = open_with("Heads pass thru and don’t be slow, pickin’ out dough\nPartner trade")
+  tab.resize(360, 740)
+  row = tab.bounding_box(css("#line-2"))
+  expect row.height == 40.0 and tab.bounding_box(css("#line-1")).height == 80.0
+  for part in ["mark", ".gloss", ".diagram"] {
+    box = tab.bounding_box(css("#line-2 {part}"))
+    expect row.y <= box.y and box.y + box.height <= row.y + row.height
+  }
+}
+
+test "on a phone the way home comes between the script and the next calls" {
+  tab = open_with("Heads square thru")
+  tab.resize(360, 740)
+  expect tab.bounding_box("Patter").y < tab.bounding_box("Find a way home").y
+  expect tab.bounding_box("Find a way home").y < tab.bounding_box(css(".next-calls")).y
+}
+
 test "nothing that's clicked or typed at random breaks the page" {
   set_time_limit(3m)
   tab = open_with("Heads square thru\nDosado")

@@ -117,6 +117,17 @@ textarea::selection { background: #e0a52e55; color: transparent }
   .gloss { font-size: 0.68rem }
 }
 
+/* A textarea spaces all its lines alike, so a wrapped line closes up only if every row does. The
+   words move up to leave room for the small print, and a picture shrinks to fit a short row. */
+@media screen and (width < 40rem) {
+  .editor { --row: 2.5rem }
+  textarea, .verse { top: -0.45rem }
+  .line-number { translate: 0 -0.45rem }
+  .gloss { top: calc(100% - var(--row) / 2 + var(--type) * 0.75) }
+  .picture { container-type: size }
+  .picture button { width: min(100%, 100cqh - 2px); min-height: 0 }
+}
+
 /* The dance floor covers the top of a narrow window. */
 @media screen and (width < 56rem) {
   .line { scroll-margin-top: 11rem }
