@@ -1,4 +1,4 @@
-import test_tabs { css }
+import test_tabs { css, wait }
 import ./helpers { at_home, drawing, open_with }
 
 with test_tabs
@@ -87,11 +87,41 @@ test "a name is marked only with a call that it takes, and twice is underlined w
   expect tab.count(css(".line .diagram")) == 3
 }
 
+test "waves and two-faced lines are drawn and named, and their calls are offered" {
+  tab = open_with("Heads square thru, swing thru")
+  expect tab.texts(css(".choices button")) == [
+    "Forward and back", "Pass thru", "U-turn back", "Right and left thru", "Square thru four",
+    "Right and left grand", "Step to a wave",
+    "Swing thru", "Centers run", "Ends run", "Boys run", "Girls run", "Heads trade", "Sides trade",
+    "Centers trade", "Ends trade", "Boys trade", "Girls trade", "Circulate", "Centers circulate",
+    "Ends circulate", "Boys circulate", "Girls circulate",
+  ]
+  tab.click("Step to a wave")
+  tab.click("Boys run")
+  expect tab.is_visible("Line 2: Right-hand waves") and tab.is_visible("Line 3: Two-faced lines")
+  expect tab.texts(css(".beats small")) == ["16", "20"]
+  wait(5s)
+  for picture in ["#line-3", "#floor"] {
+    expect drawing(tab, picture) == "B1> B2> / G3> G2> / G4< G1< / B4< B3<"
+  }
+}
+
+test "a wave that the page can't draw is underlined, and the reason says so" {
+  tab = open_with("Heads pass the ocean")
+  expect tab.texts(css(".gloss"))
+    == ["This page can’t draw one wave between waiting couples, though it’s good dancing."]
+  tab.type("Patter", "Heads lead right, circle to a line, swing thru")
+  expect tab.texts(css(".gloss"))
+    == ["This page can’t draw a wave of eight, though it’s good dancing."]
+  expect tab.texts(css("mark.refused")) == ["swing thru"] and tab.count(css(".line .diagram")) == 0
+}
+
 test "the call book shows what each call does" {
   tab = open_with("")
   tab.click("Call book")
   expect tab.count(css(".pages article")) == 38
   expect tab.texts(css("#book-star_thru .example")) == ["heads star thru 6 beats"]
+  expect tab.texts(css("#book-run .example")) == ["boys run 4 beats"]
   expect drawing(tab, "#book-star_thru .diagram:first-child") == at_home
   expect drawing(tab, "#book-star_thru .diagram:last-child") == "B4> B1> G1< G2< / G4> G3> B3< B2<"
 }

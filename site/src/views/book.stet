@@ -27,7 +27,7 @@ pub view CallBook() {
           " before a call. A line that ends in a comma carries its sentence on, so after “Heads, here we go,” the heads take the call on the next line."
         </li>
         <li>
-          "Boys, girls or ends keep their call past a comma only if they begin the line or sentence, as in “Girls, U-turn back”. A name after “with the”, “meet the” or “face the” is just talk."
+          "Boys, girls or ends keep their call past a comma only if they begin the line or sentence, as in “Girls, U-turn back”. But “Boys, promenade” is for all eight. A name after “with the”, “meet the” or “face the” is just talk."
         </li>
         <li>
           "Two couples that you’ve named keep dancing until they meet the others, or you give a call for the whole ring. Outside the square, that’s only so for the four in the middle."
@@ -35,9 +35,15 @@ pub view CallBook() {
         <li>
           "When only the centers are face to face, as after a dive thru, a call that’s danced with those you face is theirs unless you name someone."
         </li>
+        <li>
+          "The calls from “step to a wave” on are for all eight. Only run, trade and circulate can be given to half the set, and just for that call. “Run” and “trade” are calls only straight after a name."
+        </li>
+        <li>
+          "Right-hand waves can pass thru, right and left thru, square thru or right and left grand. The page can’t draw a wave of eight, or one wave between waiting couples."
+        </li>
         <li>"In a swing or a dosado, “your” can be left out before “corner” or “partner”."</li>
         <li>
-          "Some calls that aren’t in this book stop the dancers, such as “left swing thru”, “separate”, and a ladies chain “to the right” or “to the left”. So does “twice” or “once and a half” straight after any call but a swing."
+          "Some calls that aren’t in this book stop the dancers, such as “left swing thru”, “split circulate”, “couples trade”, “separate”, and a ladies chain “to the right” or “to the left”. So does “twice” or “once and a half” straight after any call but a swing."
         </li>
         <li>
           "Couples 1 and 3 start as the heads. Boys are squares, girls are circles, and a nose shows which way each one faces."
