@@ -82,3 +82,19 @@ test "nor do they in a call along lines, whichever way they face and whoever is 
     }
   }
 }
+
+// Whether a dancer's way through a figure's last call has this place and heading on it.
+fn goes_by(figure: Str, dancer: Dancer, x: F64, y: F64, heading: F64) -> Bool {
+  done = danced(figure).last() else panic("it has a call")
+  route(done, dancer).any(pose => is_same(pose, Pose { x, y, heading }))
+}
+
+test "a call that has several parts is walked through each of them" {
+  expect goes_by("heads square thru, dosado to a wave", :boy_4, -2.0, 0.5, 1.0)
+  for (x, y, heading) in [(-1.0, 3.0, 1.0), (-1.0, 1.0, 3.0), (-1.56, 0.0, 2.0)] {
+    expect goes_by("heads square thru, swing thru", :boy_4, x, y, heading)
+  }
+
+  expect goes_by("heads lead right, circle to a line, pass the ocean", :boy_3, 1.0, 3.0, 1.5)
+  expect goes_by("heads square thru, veer left, ferris wheel", :boy_4, 0.0, 3.0, 1.0)
+}
