@@ -85,6 +85,17 @@ pub proof fn nobody_shares_a_spot(formation: Formation, one: Dancer, other: Danc
   claim one == other or formation.stance(one).spot != formation.stance(other).spot
 }
 
+// The center has only four spots.
+pub proof fn someone_is_outside(formation: Formation) {
+  claim any dancer: Dancer { not formation.stance(dancer).spot.is_center() }
+
+  prove not (formation.stance(:boy_1).spot.is_center()
+    and formation.stance(:girl_1).spot.is_center()
+    and formation.stance(:boy_2).spot.is_center()
+    and formation.stance(:girl_2).spot.is_center()
+    and formation.stance(:boy_3).spot.is_center())
+}
+
 // Everyone is on their starting spot and faces in, and each boy has his own girl on his right.
 pub fn Formation.is_home(self) -> Bool {
   claim result == (every dancer: Dancer { @stance(dancer) == squared_up(Int(dancer)) })

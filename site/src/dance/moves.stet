@@ -85,6 +85,12 @@ pub fn Walk.going(self, to_right: Bool) -> Move {
   if to_right { :walk(self) } else { :mirrored(self) }
 }
 
+// Whether a move ends straight to one side, facing the same way or the opposite one.
+pub spec fn Move.is_sideways(self) -> Bool {
+  self is :stand
+    or (self is :walk(walk) | :mirrored(walk) and walk.forward == 0 and walk.turn % 2 == 0)
+}
+
 pub fn Move.end(self, start: Stance) -> Stance {
   match self {
     :stand | :turn(:back_to_back, _, _) => start

@@ -1,5 +1,6 @@
 import ./calls { Step, can_shorten }
 import ./figures
+import ./floor { Shape, Stance }
 import ./formation { Dancer, Formation }
 import ./group { Group, gather }
 import ./moves { Move }
@@ -20,6 +21,13 @@ pub data Performance {
 pub fn perform(before: Formation, step: Step) -> Performance fails Obstacle {
   claim if succeeds { result.before == before and result.step == step }
 
+  // A run or a trade in lines, or a swing thru from waves, takes nobody out of their own line.
+  claim if succeeds and before.is_in_lines() and step.call is :run | :trade | :swing_thru {
+    every dancer: Dancer {
+      is_same_row(before.shape, before.stance(dancer), result.after.stance(dancer))
+    }
+  }
+
   if not can_shorten(step.call, step.quarters) { fail Obstacle.odd_amount }
   if step.call.reach == :whole_set and step.who != :everybody {
     fail if makes_one_wave(before, step) { Obstacle.one_wave } else { Obstacle.takes_all_eight }
@@ -32,6 +40,10 @@ pub fn perform(before: Formation, step: Step) -> Performance fails Obstacle {
   steps_in = before.shape == :square and ready != before
   beats = beats_for(step, moves) + if steps_in { beats_to_step_in } else { 0 }
   Performance { step, before, ready, moves, after, beats }
+}
+
+spec fn is_same_row(shape: Shape, one: Stance, other: Stance) -> Bool {
+  if shape == :wide { one.spot.y == other.spot.y } else { one.spot.x == other.spot.x }
 }
 
 // Whether a step has two couples who face across the middle make a wave by themselves.
@@ -58,13 +70,30 @@ fn beats_for(step: Step, moves: [Move]) -> Int {
 }
 
 fn move_for(dancing: Group, dancer: Dancer, step: Step) -> Move {
+  claim if succeeds
+      and dancing.formation.is_in_lines()
+      and step.call is :run | :trade | :swing_thru {
+    result.is_sideways()
+  }
+
   has_part = dancing.members.has(dancer) or step.call == :run
   if has_part { figures.part(dancing, dancer, step) } else { :stand }
 }
 
 fn finish(dancing: Group, moves: [Move]) -> Formation {
+  spec set = dancing.formation
+  claim if succeeds and set.is_in_lines() and (every move in moves { move.is_sideways() }) {
+    every dancer: Dancer {
+      is_same_row(set.shape, set.stance(dancer), result.stance(dancer))
+    }
+  }
+
   var stances = Dancer.all.map(dancer => moves[Int(dancer)].end(dancing.formation.stance(dancer)))
   reached = Formation.from(stances) else fail Obstacle.collision
+  prove if set.is_in_lines() and (every move in moves { move.is_sideways() }) {
+    every dancer: Dancer { reached.is_in_line(dancer) == reached.is_in_line(:boy_1) }
+  }
+
   if not rejoins_square(reached, dancing.members) { return reached }
   for dancer in dancing.members {
     edit stance = stances[Int(dancer)]
@@ -78,6 +107,15 @@ fn finish(dancing: Group, moves: [Move]) -> Formation {
 // a column with the others. So heads who pass thru go all the way across, but after a star thru
 // they stay where they are.
 fn rejoins_square(reached: Formation, members: [Dancer]) -> Bool {
+  claim if result {
+    any dancer: Dancer { not reached.is_in_line(dancer) }
+  }
+
+  claim if result {
+    every dancer in members { reached.is_in_line(dancer) }
+  }
+
+  proof formation.someone_is_outside(reached)
   reached.shape != :square and Dancer.all.all(dancer => {
     is_center = reached.stance(dancer).spot.is_center()
     members.has(dancer) == is_center and reached.is_in_line(dancer) == is_center

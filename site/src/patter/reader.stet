@@ -37,8 +37,8 @@ pub type Name {
 pub spec fn is_fresh(carried: Name?) -> Bool { carried is some(name) and name.is_just_said }
 
 // A line that ends in a comma can leave a name `waiting` for a call on the next line. If it was
-// said on this one, `name_bytes` is where. `answers_above` is whether the first cue is the call that
-// a name from above was waiting for.
+// said on this one, `name_bytes` is where. `answers_above` is whether the first cue is the call
+// that a name from above was waiting for.
 pub data Reading { cues: List<Cue>, waiting: Name?, name_bytes: (Size, Size)?, answers_above: Bool }
 
 // `carried` is the name that the line above left waiting.
@@ -183,7 +183,12 @@ fn read_words(said: [Word], carried: Name?) -> Reading {
   }
 
   if said.last()?.text != "," { waiting = none }
-  name_bytes = if waiting is some(_) and named_at is some(start) { bytes_of_name(said, start) } else { none }
+  name_bytes = if waiting is not none and named_at is some(start) {
+    bytes_of_name(said, start)
+  } else {
+    none
+  }
+
   Reading { cues, waiting, name_bytes, answers_above }
 }
 

@@ -69,7 +69,9 @@ view Row(index: Size, line: Line, name: Entry?) {
   >
     <span class="line-number" aria-hidden="true">"{index + 1}"</span>
     <div class="verse">
-      <p class="words" aria-hidden="true"><MarkedLine line={line} name={name} dancing={@dancing}/></p>
+      <p class="words" aria-hidden="true">
+        <MarkedLine line={line} name={name} dancing={@dancing}/>
+      </p>
       <p class="gloss">{gloss(line)}</p>
     </div>
     <p class="beats">

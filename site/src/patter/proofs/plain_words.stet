@@ -97,7 +97,9 @@ proof fn same_call(pair: Pair, i: Size, j: Size) {
   (some(call), size) =
     phrase_at(vocabulary.call_names, vocabulary.opening_calls, pair.one, i) else return
   of_four = call.is_circle() and vocabulary.circle_four.measure(pair.one[i..]) > 0
-  same_amount(pair, Order { call, of_four }, i + size, j + size)
+  same_phrase(vocabulary.wave_dosados, pair, i, j)
+  begins_with = first_part(call, pair.one[i..])
+  same_amount(pair, Order { call, of_four, begins_with }, i + size, j + size)
 }
 
 proof fn plain_begins_nothing(said: [Word], at: Size) {
