@@ -194,6 +194,9 @@ fn read_words(said: [Word], carried: Name?) -> Reading {
 
 // Returns where the name at `start` begins and ends, without its comma.
 fn bytes_of_name(said: [Word], start: Size) -> (Size, Size)? {
+  proved require start < said.size
+  claim never panics
+
   (_, size) = try phrase_at(vocabulary.dancer_names, vocabulary.opening_names, said, start)
   last = try said[start..start + size].last_where(word => word.text != ",")
   (said[start].start, last.end)
@@ -424,6 +427,10 @@ fn phrase_at<T: Copy>(
   said: [Word],
   start: Size,
 ) -> (T, Size)? {
+  proved require start <= said.size
+  claim never panics
+  claim if result is some((_, size)) { 0 < size <= said.size - start }
+
   if longest(opening, said[start..]) is some(found) and opens_sentence(said, start) { return found }
   longest(usual, said[start..])
 }
@@ -476,6 +483,9 @@ fn with_amount(whole: Order, said: [Word], start: Size) -> (Order?, Size) {
 
 // Returns the count or fraction that the words begin with, and its size.
 fn amount(call: Call, words: [Word]) -> (Quarters?, Size) {
+  claim never panics
+  claim result.1 <= words.size
+
   // In "square thru four ladies chain", the "four" is the ladies'.
   if longest(vocabulary.call_names, words) is not none { return (4, 0) }
   if call == :square_thru and longest(vocabulary.hands, words) is some(count) { return count }
