@@ -88,12 +88,6 @@ pub proof fn nobody_shares_a_spot(formation: Formation, one: Dancer, other: Danc
 // The center has only four spots.
 pub proof fn someone_is_outside(formation: Formation) {
   claim any dancer: Dancer { not formation.stance(dancer).spot.is_center() }
-
-  prove not (formation.stance(:boy_1).spot.is_center()
-    and formation.stance(:girl_1).spot.is_center()
-    and formation.stance(:boy_2).spot.is_center()
-    and formation.stance(:girl_2).spot.is_center()
-    and formation.stance(:boy_3).spot.is_center())
 }
 
 // Everyone is on their starting spot and faces in, and each boy has his own girl on his right.

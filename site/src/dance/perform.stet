@@ -115,6 +115,7 @@ fn rejoins_square(reached: Formation, members: [Dancer]) -> Bool {
     every dancer in members { reached.is_in_line(dancer) }
   }
 
+  // Whoever isn't a center is in a column, and there's always someone like that.
   proof formation.someone_is_outside(reached)
   reached.shape != :square and Dancer.all.all(dancer => {
     is_center = reached.stance(dancer).spot.is_center()

@@ -189,9 +189,6 @@ proof fn same_name(pair: Pair, i: Size, j: Size) {
 
   same_opening(pair, i, j)
   same_phrase_at(vocabulary.dancer_names, vocabulary.opening_names, pair, i, j)
-  if phrase_at(vocabulary.dancer_names, vocabulary.opening_names, pair.one, i) is some((_, size)) {
-    prove (pair.one.get(i + size)?.text == ",") == (pair.other.get(j + size)?.text == ",")
-  }
 
   same_phrase(vocabulary.ladies_names, pair, i, j)
   (_, size) = longest(vocabulary.ladies_names, pair.one[i..]) else return
