@@ -3,13 +3,13 @@
 A script editor for square dance callers. Write your patter, and the page finds the calls in it, follows eight dancers through them, and draws the formation beside each line. It runs in the browser with no server. It's written in Stet, whose pages are experimental.
 
     stet run --watch    # serves it on this computer, and prints the address
-    stet test           # runs the tests, some of them in Chromium, in about two minutes
+    stet test           # runs the tests, some of them in Chromium, in about three minutes
     stet prove          # proves the claims
     stet release        # writes the site to site/dist
 
 ## Using it
 
-- **Write.** Calls are highlighted, with their beats and a running total. One that the dancers can't do is underlined in red, with the reason.
+- **Write.** Calls are highlighted, with their beats and a running total. One that the dancers can't do is underlined in red, with the reason. A name that takes a call on a later line is marked as that call is.
 - **Watch.** The dance floor follows your caret. **Dance** plays the script at your tempo, and a line's picture plays just that line.
 - **Find a way home** offers up to three short endings, in rhyme. They aren't always the shortest possible.
 - **What can they do next?** lists the calls that will work at the end of the script, and the **Call book** shows all 38 that the page knows.
@@ -84,13 +84,13 @@ In each of these the picture may not be what the caller meant.
 ### Every formation holds all eight dancers on separate spots
 
 - **Checked** each time a formation is made, and **proved** of every formation, so no code can skip the check.
-- **Tested:** every call is tried from all 75,264 formations that the calls can reach, and none but a promenade is refused for a collision.
+- **Tested:** every call is tried from all 75,264 formations that the calls can reach, and none is refused for a collision but a promenade, or a circulate for the heads, sides, boys or girls.
 
 ### Filler words never move anyone
 
 - **Proved:**
   - A phrase is matched exactly where its words are said and its "unless" words don't follow. Filler is defined by those words, and not by the matcher.
-  - A line with no call's phrase in it leaves everyone where they were. "Roll away" and "turn back" count as phrases only after a name or its comma, which may end the line above, and "Ladies, chain" only where it begins a line or sentence.
+  - A line with no call's phrase in it leaves everyone where they were. "Roll away", "turn back", "run" and "trade" count as phrases only after a name or its comma, which may end the line above, and "Ladies, chain" only where it begins a line or sentence.
   - A call is danced only if its phrase is on that line, and shortened only if that fraction comes straight after such a phrase. A name is read only if it's on that line or was left waiting.
   - On a call's own line, a run of plain words can be swapped for any other, of any length, or added at the end, and the same calls, names and fractions are read. A plain word is one that's nowhere in the vocabulary, such as "hurry" but not "the".
   - A line leaves a name waiting only if it ends in a comma, and the name is on that line, or was already waiting and the line has no call marked. So chatter with no name never starts a wait. The boys, girls and ends are never left waiting. A name that waits through chatter goes on waiting past a line that has no call, no name and no end of a sentence, if it ends in a comma.
@@ -107,9 +107,14 @@ In each of these the picture may not be what the caller meant.
 - **Proved:** none is offered without passing that check, and "home" means each dancer's own spot with their own partner alongside. An ending keeps what you wrote. The lines that the dialog is given are exactly the words that it adds, with the calls, beats and formations that they'll have in the script, and the last is at home.
 - **Only tested:** that an ending is found. A test asks for one from each of 10,112 kinds of formation, except at home, and dances each that's offered. The best never has more than nine calls. Formations of one kind differ only in how the set is turned and which couple is counted first, and another test checks that the search has the same choices from all of them. What the dialog draws is only tested too.
 
+### A run or trade in lines, or a swing thru from waves, keeps everyone in their own line
+
+- **Proved:** whenever one of these is danced from lines that face any way, all eight end in the row that they began in.
+- **Only tested:** where in that row they end, and that the call isn't refused when it can be danced. Run and trade are compared with a plain model of their definitions, for every name and every way that lines can face.
+
 ### The rest
 
-It's proved that adding, saving or deleting a script leaves those with other ids on the list, and that a new script's id isn't in use. Keeping that list in the browser is only tested, and so are Undo and the list of what they can do next.
+It's proved that adding, saving or deleting a script leaves those with other ids on the list, and that a new script's id isn't in use. Keeping that list in the browser is only tested, and so are Undo, the highlights and the list of what they can do next.
 
 Where each call takes the dancers is only tested, against formations worked out by hand and figures that callers know come out even. So are who takes a call that names nobody, each call's beats and the animation. The proofs say nothing of a run that panics or never ends. No caller has reviewed the page.
 
