@@ -106,6 +106,14 @@ test "waves and two-faced lines are drawn and named, and their calls are offered
   }
 }
 
+test "a promenade from two-faced lines is offered next, and is the first way home" {
+  tab = open_with("Heads lead right, swing thru, boys run")
+  expect tab.texts(css(".choices button")).has("Promenade")
+  tab.click("Find a way home")
+  expect tab.texts(css("#ending-1 li p")) == ["Promenade home, no more to roam"]
+  expect drawing(tab, "#ending-1") == at_home
+}
+
 test "a wave that the page can't draw is underlined, and the reason says so" {
   tab = open_with("Heads pass the ocean")
   expect tab.texts(css(".gloss"))
