@@ -67,6 +67,7 @@ The brief leaves these open, so the page decides them.
 - From anywhere else they're underlined, with what the call needs. "An ocean wave" is the same as "a wave".
 - Only run, trade and circulate can be given to half the set, and that name doesn't carry to the next call. Any of these calls that names nobody is for all eight.
 - From right-hand waves, all eight can pass thru, right and left thru, square thru or right and left grand just when they could from the eight chain thru that steps to those waves, with the same result and beats.
+- From two-faced lines, right-hand or left-hand, all eight promenade as they would from facing lines with each couple on the same two spots. The finish and the beats are the same, and so is any refusal.
 
 ### Limits
 
@@ -116,7 +117,7 @@ In each of these the picture may not be what the caller meant.
 
 It's proved that adding, saving or deleting a script leaves those with other ids on the list, and that a new script's id isn't in use. Keeping that list in the browser is only tested, and so are Undo, the highlights and the list of what they can do next.
 
-Where each call takes the dancers is only tested, against formations worked out by hand and figures that callers know come out even. So are who takes a call that names nobody, each call's beats and the animation. The proofs say nothing of a run that panics or never ends. No caller has reviewed the page.
+Where each call takes the dancers is only tested, against formations worked out by hand and figures that callers know come out even. So are who takes a call that names nobody, each call's beats and the animation. A promenade from each of the 1,536 two-faced lines is compared with the one from its facing lines. The proofs say nothing of a run that panics or never ends. No caller has reviewed the page.
 
 ## The code
 

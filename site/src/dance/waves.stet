@@ -84,15 +84,28 @@ fn wheel(stance: Stance, goes_far: Bool) -> Move {
   walk.going(stance.has_middle_on_right())
 }
 
-// Returns where all eight begin a call from. For a swing thru, those who face step to a wave, and
-// right-hand waves dance a few calls as if they hadn't stepped up.
+// Returns where all eight begin a call from. For a swing thru, those who face step to a wave.
+// Right-hand waves dance a few calls as if they hadn't stepped up, and two-faced lines promenade as
+// if they were facing lines.
 pub fn ready_for(set: Formation, call: Call) -> Formation {
   match call {
     :swing_thru if layout_of(set) == :eight_chain_thru => stepped(set, 1)
     :pass_thru | :right_and_left_thru | :square_thru | :right_and_left_grand
       if layout_of(set) == :right_hand_waves => stepped(set, -1)
+    :promenade if layout_of(set) == :two_faced_lines => wheeled_in(set)
     else => set
   }
+}
+
+// Has each couple that faces out wheel around on its own two spots.
+fn wheeled_in(set: Formation) -> Formation {
+  stances = Dancer.all.map(dancer => {
+    stance = set.stance(dancer)
+    if stance.faces_in() { return stance }
+    Walk.trade_beau.going(stance.has_partner_on_right()).end(stance)
+  })
+
+  Formation.from(stances) else panic("partners only change places")
 }
 
 // Takes the step to a wave, or takes it back if `times` is -1. `step_up` gives the same walk from

@@ -13,6 +13,10 @@ pub fn route(done: Performance, dancer: Dancer) -> List<Pose> {
   var poses: List<Pose> = [Pose.from(done.before.stance(dancer))]
   if needs_room(done) {
     poses += spread_out(done, dancer)
+  } else if move is :round(:promenade, from, to) {
+    // A couple that faces out sets off from where it stands, and doesn't stop to wheel around.
+    ahead = done.before.place(dancer) - done.ready.place(dancer)
+    poses += going_round(:promenade, from + (ahead + 4).floor_mod(8) - 4, to, dancer.is_boy)
   } else if done.ready == done.before or move == :stand {
     poses += between(done, dancer)
   } else if done.before.is_in_lines() {

@@ -1,6 +1,7 @@
 import ../dance/calls { Call, Step, Who }
 import ../dance/lines { all_lines }
 import ../dance/perform { perform }
+import ../dance/ring { all_two_faced_lines }
 import ../patter/sheet { danced, underlined }
 import ./curve { along }
 
@@ -27,6 +28,8 @@ const wave_figures: List<Text> = [
   "heads square thru, veer left, wheel and deal, veer right, wheel and deal",
   "heads square thru, veer left, ferris wheel, pass thru, veer right, ferris wheel",
   "heads lead right, circle to a line, pass thru, wheel and deal",
+  "heads lead right, swing thru, boys run, promenade",
+  "heads lead right, veer right, promenade halfway",
 ]
 
 fn performances() -> List<Performance> {
@@ -80,6 +83,25 @@ test "nor do they in a call along lines, whichever way they face and whoever is 
         expect closest(done) >= 0.7
       }
     }
+  }
+}
+
+// Whether a dancer only ever goes counterclockwise, and looks that way by the middle of the call.
+fn goes_promenade_way(poses: [Pose]) -> Bool {
+  bearings = List.filled_by(21, i => middle.bearing_to(along(poses, F64(i) / 20.0)))
+  halfway = along(poses, 0.5)
+  is_onward = (halfway.heading + 1.0 - bearings[10] + 16.5) % 4.0 < 1.0
+  is_onward
+    and List.filled_by(20, i => (bearings[i] - bearings[i + 1] + 4.0) % 4.0).all(it => it < 1.0)
+}
+
+test "couples from any two-faced lines go round in promenade direction, clear of each other" {
+  set_time_limit(2m)
+  quarters = each(2, 4)
+  for (set, _) in all_two_faced_lines() {
+    done = perform(set, Step { call: :promenade, quarters }) catch _ { continue }
+    expect closest(done) >= 0.7
+    for dancer in Dancer.all { expect goes_promenade_way(route(done, dancer)) }
   }
 }
 

@@ -39,7 +39,7 @@ pub view CallBook() {
           "The calls from “step to a wave” on are for all eight. Only run, trade and circulate can be given to half the set, and just for that call. “Run” and “trade” are calls only straight after a name."
         </li>
         <li>
-          "Right-hand waves can pass thru, right and left thru, square thru or right and left grand. The page can’t draw a wave of eight, or one wave between waiting couples."
+          "Right-hand waves can pass thru, right and left thru, square thru or right and left grand. Two-faced lines can promenade. The page can’t draw a wave of eight, or one wave between waiting couples."
         </li>
         <li>"In a swing or a dosado, “your” can be left out before “corner” or “partner”."</li>
         <li>
