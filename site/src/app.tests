@@ -114,6 +114,19 @@ test "a promenade from two-faced lines is offered next, and is the first way hom
   expect drawing(tab, "#ending-1") == at_home
 }
 
+test "the run in a trade and run is highlighted, counted and refused as a call of its own" {
+  tab = open_with("Heads square thru, swing thru\nBoys trade and run")
+  expect tab.texts(css("#line-2 mark.danced")) == ["Boys trade", "and run"]
+  expect tab.texts(css("#line-2 .gloss")) == ["Boys trade · Boys run"]
+  expect tab.texts(css(".totals dd"))[..2] == ["4", "24"]
+  expect drawing(tab, "#line-2") == "B4> B3> / G3> G2> / G4< G1< / B1< B2<"
+
+  tab.type("Patter", "Heads square thru, veer left\nHeads trade and run")
+  expect tab.texts(css("mark.refused")) == ["and run"] and tab.count(css("#line-2 .diagram")) == 0
+  expect tab.texts(css("#line-2 .gloss"))
+    == ["Each half of a line needs exactly one dancer who’s named."]
+}
+
 test "a wave that the page can't draw is underlined, and the reason says so" {
   tab = open_with("Heads pass the ocean")
   expect tab.texts(css(".gloss"))

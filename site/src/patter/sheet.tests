@@ -400,7 +400,7 @@ test "the limits are as README.md gives them" {
   expect outcomes("Circle slowly left\nSides, do the same\nHeads! Turn back") == []
   expect outcomes("Step to a left-hand wave") == []
   expect danced("{to_lines}, boys run left") == danced("{to_lines}, boys run")
-  expect danced("{to_lines}, boys trade and run") == danced("{to_lines}, boys trade")
+  expect danced("{to_lines}, boys trade, and run") == danced("{to_lines}, boys trade")
   expect danced("Circle left a third") == danced("Circle left")
   expect danced("Heads square thru four hands around twice") == danced("Heads square thru")
   expect dancers("Heads pass thru, y'all partner trade") == [:heads, :everybody]
