@@ -657,3 +657,39 @@ test "a run to the middle is filler after any name, and a trade by is itself" {
     expect orders("{name} trade by") == [order_for(who, :trade_by)]
   }
 }
+
+// Reads the second of two lines.
+fn orders_below(above: Str, line: Str) -> List<Order?> {
+  read_line(line, carried: read_line(above).waiting).cues.map(cue => cue.order)
+}
+
+test "wherever a name takes a trade, and run reads as it would with the name said again" {
+  (above, before) =
+    each(("", "_"), ("", "_,"), ("", "Heads wait while _"), ("", "_ now"), ("_,", ""))
+  run = each("and run", "& RUN", "’n’ run")
+  tails = [
+    "", " for the hills", " twice", " halfway", " and run", ", pass thru", " to the middle",
+    " into the center", " up to the middle and back",
+  ]
+  for (name, _) in every_name {
+    (first, trade) = (above.replace("_", name), "{before.replace("_", name)} trade")
+    alone = orders_below(first, trade)
+    for tail in tails {
+      again = if alone is [some(order)] { "{order.who?.name else ""} run" } else { "" }
+      expect orders_below(first, "{trade} {run}{tail}") == alone + orders(". {again}{tail}")
+    }
+  }
+}
+
+test "and run is filler after any other call, or with anything in the way" {
+  for said in every_call.map(saying => saying.0) + ["roll away", "turn back", "run"] {
+    expect find_cues("boys {said} and run") == find_cues("boys {said}")
+  }
+
+  for gap in [",", " —", ".", " now", " halfway", " twice", ", don’t trade"] {
+    expect find_cues("boys trade{gap} and run") == find_cues("boys trade{gap}")
+  }
+
+  expect find_cues("boys trade and, run") == find_cues("boys trade")
+  expect orders_below("Heads trade,", "and run") + orders_below("Heads trade and", "run") == []
+}
