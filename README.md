@@ -27,6 +27,7 @@ The brief leaves these open, so the page decides them.
 - A name straight after "with the", "meet the" or "face the" is filler. It takes no call, and neither starts nor ends a wait. Its words still count where they're a call's own, as in "with the outside ladies chain" or "with the sides the same".
 - Two halves of the set that are joined by "and" or "and the", such as "sides and heads", are everybody. "Inside couples" are the centers, and "outside couples" the ends. A name that the page can't follow, such as "head couple" or "center boys", waits as "heads" does, and stops the dancers at the call that it takes.
 - "Roll away", "turn back", "run" and "trade" are calls only straight after a name, and not after a bare "all". A name that reaches past its comma does so here too, as in "Heads, turn back". "Run to the middle" or "to the center" is filler even there, and "trade by" is always itself.
+- "And run" straight after a named trade, with no mark between, is a run for the same dancers, as in "Boys trade and run". It's filler after a partner trade or any other call, and so is "and run to the middle" or "to the center".
 - "Rollaway, with a half sashay" is one call, with a comma or a dash, and so is "Rollaway, half sashay". Any other call that's said again is danced again.
 - Boys or girls who are told to swing or roll away bring their partners. An allemande left, or a dosado with a corner or partner, takes all eight in the same way.
 - A line that ends in a comma carries its sentence on, so a name that's still waiting takes its call on the next line, by those same rules. Any other line ending, or a blank line, ends the wait. "Ends", "boys" and "girls" never wait through chatter or past the end of a line. Only names are carried, so a fraction has to be on its call's line. A line that the page adds below a waiting name says who it's for, even if that's everybody.
@@ -76,7 +77,7 @@ A wave of eight, as from a swing thru in facing lines, is good dancing that the 
 In each of these the picture may not be what the caller meant.
 
 - Any other call or change to a call that the page doesn't know is read as filler, and isn't highlighted. That includes "circle slowly left", "a third", "step to a left-hand wave" and the "left" in "boys run left".
-- A mark or a word in the way makes filler of "Sides, do the same", "Heads! Turn back", the "run" in "boys trade and run", and the "twice" in "star thru, twice" or "square thru four hands around twice".
+- A mark or a word in the way makes filler of "Sides, do the same", "Heads! Turn back", the "run" in "boys trade, and run", and the "twice" in "star thru, twice" or "square thru four hands around twice".
 - "Heads pass thru, y'all partner trade" trades all eight.
 - Heads who promenade all the way aim for home, so "Circle left a quarter, heads promenade" is underlined as a collision.
 
@@ -91,7 +92,7 @@ In each of these the picture may not be what the caller meant.
 
 - **Proved:**
   - A phrase is matched exactly where its words are said and its "unless" words don't follow. Filler is defined by those words, and not by the matcher.
-  - A line with no call's phrase in it leaves everyone where they were. "Roll away", "turn back", "run" and "trade" count as phrases only after a name or its comma, which may end the line above, and "Ladies, chain" only where it begins a line or sentence.
+  - A line with no call's phrase in it leaves everyone where they were. "Roll away", "turn back", "run" and "trade" count as phrases only after a name or its comma, which may end the line above. "And run" counts only straight after such a trade, and "Ladies, chain" only where it begins a line or sentence.
   - A call is danced only if its phrase is on that line, and shortened only if that fraction comes straight after such a phrase. A name is read only if it's on that line or was left waiting.
   - On a call's own line, a run of plain words can be swapped for any other, of any length, or added at the end, and the same calls, names and fractions are read. A plain word is one that's nowhere in the vocabulary, such as "hurry" but not "the".
   - A line leaves a name waiting only if it ends in a comma, and the name is on that line, or was already waiting and the line has no call marked. So chatter with no name never starts a wait. The boys, girls and ends are never left waiting. A name that waits through chatter goes on waiting past a line that has no call, no name and no end of a sentence, if it ends in a comma.

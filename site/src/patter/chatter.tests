@@ -20,6 +20,7 @@ test "chatter on either side of any call leaves it as it was" {
 fn known_words() -> List<Text> {
   phrases = every_call.map(it => it.0)
     + sayings(vocabulary.short_calls).map(it => it.0)
+    + sayings(vocabulary.trade_sequels).map(it => it.0)
     + sayings(vocabulary.dancer_names).map(it => it.0)
     + sayings(vocabulary.idioms).map(it => it.0)
     + sayings(vocabulary.fractions).map(it => it.0)

@@ -1,8 +1,8 @@
 import ../dance/calls { Call, Quarters, Who }
 import ./pattern { Phrase, has_any, longest, longest_stops, measure_stops, uses }
 import ./talk {
-  begins_call, calls_for, follows_name, has_call, has_name, has_short_call, is_chatter, is_filler,
-  is_plain,
+  begins_call, calls_for, follows_name, follows_trade, has_call, has_name, has_short_call,
+  is_chatter, is_filler, is_plain,
 }
 import ./vocabulary
 import ./words { Word, is_stop, opens_sentence, split }
@@ -140,7 +140,7 @@ fn read_words(said: [Word], carried: Name?) -> Reading {
     match name.listen(said, 0) {
       :order(order, next) => {
         cues.push(Cue { start: said[name.due_at(said, 0)].start, end: said[next - 1].end, order })
-        at = next
+        at = add_sequel(edit cues, order, said, next)
       }
       :waiting(still) => waiting = still
       :nothing => {}
@@ -157,6 +157,12 @@ fn read_words(said: [Word], carried: Name?) -> Reading {
       Gist { orders: cues.map(cue => cue.order), waiting }.read_on(said, at),
       gist(said, carried),
     )
+    invariant every cue in cues {
+      if cue.order is some(order) {
+        calls_for(said, is_fresh(carried), order.call, order.quarters)
+      }
+    }
+
     invariant if cues.is_empty() and not has_any(vocabulary.idioms, said) {
       every passed in 0..at { not begins_call(said, passed) }
     }
@@ -170,7 +176,7 @@ fn read_words(said: [Word], carried: Name?) -> Reading {
     if heard is :order(order, next) {
       cues.push(Cue { start: said[at].start, end: said[next - 1].end, order })
       waiting = none
-      at = next
+      at = add_sequel(edit cues, order, said, next)
     } else {
       // The first name counts, and not the "sides" inside "heads and sides".
       if waiting is none and heard is :waiting(name) {
@@ -191,6 +197,34 @@ fn read_words(said: [Word], carried: Name?) -> Reading {
 
   Reading { cues, waiting, name_bytes, answers_above }
 }
+
+// Adds the cue for any call that goes on from the `first`, and returns where the next word is.
+fn add_sequel(edit cues: List<Cue>, first: Order?, said: [Word], start: Size) -> Size {
+  proved require start <= said.size
+
+  (order, next) = sequel_at(first, said, start) else return start
+  cues.push(Cue { start: said[start].start, end: said[next - 1].end, order })
+  next
+}
+
+// Reads the run in "Boys trade and run", where the `first` call's words end at `start`.
+fn sequel_at(first: Order?, said: [Word], start: Size) -> (Order?, Size)? {
+  proved require start <= said.size
+  claim never panics
+  claim if result is some((_, next)) { is_whole_trade(first) and start < next <= said.size }
+  claim if result is some((some(order), _)) { order.who == first?.who }
+  claim every is_named: Bool {
+    if result is some((some(order), _)) and follows_trade(said, start, is_named) {
+      calls_for(said, is_named, order.call, order.quarters)
+    }
+  }
+
+  if not is_whole_trade(first) { return none }
+  (known, size) = try longest(vocabulary.trade_sequels, said[start..])
+  with_amount(Order { who: first?.who, call: try known }, said, start + size)
+}
+
+fn is_whole_trade(order: Order?) -> Bool { order?.call == :trade and order?.quarters == 4 }
 
 // Returns where the name at `start` begins and ends, without its comma.
 fn bytes_of_name(said: [Word], start: Size) -> (Size, Size)? {
@@ -216,6 +250,12 @@ fn heard_at(said: [Word], start: Size) -> Heard {
   claim if result is :order(some(order), _) {
     calls_for(said, false, order.call, order.quarters)
       and (order.who is none or has_name(said, order.who))
+  }
+
+  claim every is_named: Bool {
+    if result is :order(order, next) and is_whole_trade(order) {
+      follows_trade(said, next, is_named)
+    }
   }
 
   claim if result is :waiting(name) { has_name(said, name.who) and can_wait(name.who) }
@@ -305,6 +345,14 @@ fn Name.listen(self, said: [Word], start: Size) -> Heard {
     }
   }
 
+  claim every is_named: Bool {
+    if result is :order(order, next)
+        and is_whole_trade(order)
+        and (not @is_just_said or follows_name(said, start, is_named)) {
+      follows_trade(said, next, is_named)
+    }
+  }
+
   due = @due_at(said, start)
   if due == said.size and can_wait(@who) {
     return :waiting(Name { ..self, is_just_said: start == said.size })
@@ -338,8 +386,9 @@ fn Name.short_call_at(self, said: [Word], start: Size) -> (Order?, Size)? {
   claim never panics
   claim if result is some((_, next)) { @is_just_said and start < next <= said.size }
   claim every is_named: Bool {
-    if result is some((order, _)) and follows_name(said, start, is_named) {
+    if result is some((order, next)) and follows_name(said, start, is_named) {
       has_short_call(said, is_named)
+        and (not is_whole_trade(order) or follows_trade(said, next, is_named))
         and if order is some(known) { calls_for(said, is_named, known.call, known.quarters) }
     }
   }
@@ -441,9 +490,12 @@ fn call_at(said: [Word], start: Size) -> (Order?, Size)? {
   claim (result is not none) == begins_call(said, start)
   claim if result is some((_, next)) { start < next <= said.size }
   claim if result is some((some(order), _)) {
-    order.who is none and calls_for(said, false, order.call, order.quarters)
+    order.who is none
+      and order.call != :trade
+      and calls_for(said, false, order.call, order.quarters)
   }
 
+  proof vocabulary.trade_needs_a_name()
   (known, size) = try phrase_at(vocabulary.call_names, vocabulary.opening_calls, said, start)
   call = known else return (none, start + size)
   of_four = call.is_circle() and vocabulary.circle_four.measure(said[start..]) > 0
@@ -468,6 +520,8 @@ fn with_amount(whole: Order, said: [Word], start: Size) -> (Order?, Size) {
     order == Order { ..whole, quarters: order.quarters }
       and (order.quarters == 4 or talk.begins_with_amount(said[start..], order.quarters))
   }
+
+  claim if is_whole_trade(result.0) { result.1 == start }
 
   (quarters, size) = amount(whole.call, said[start..])
   next = start + size

@@ -667,16 +667,19 @@ test "wherever a name takes a trade, and run reads as it would with the name sai
   (above, before) =
     each(("", "_"), ("", "_,"), ("", "Heads wait while _"), ("", "_ now"), ("_,", ""))
   run = each("and run", "& RUN", "’n’ run")
-  tails = [
-    "", " for the hills", " twice", " halfway", " and run", ", pass thru", " to the middle",
-    " into the center", " up to the middle and back",
-  ]
+  tails: List<Text> = ["", " for the hills", " twice", " halfway", " and run", ", pass thru"]
+  to_the_middle: List<Text> = [" to the middle", " into the center", " up to the middle and back"]
   for (name, _) in every_name {
     (first, trade) = (above.replace("_", name), "{before.replace("_", name)} trade")
     alone = orders_below(first, trade)
-    for tail in tails {
-      again = if alone is [some(order)] { "{order.who?.name else ""} run" } else { "" }
-      expect orders_below(first, "{trade} {run}{tail}") == alone + orders(". {again}{tail}")
+    for tail in tails + to_the_middle {
+      meant = if alone is [some(order)] and not to_the_middle.has(tail) {
+        alone + orders("{order.who?.name else ""} run{tail}")
+      } else {
+        orders_below(first, "{trade} and hop{tail}")
+      }
+
+      expect orders_below(first, "{trade} {run}{tail}") == meant
     }
   }
 }

@@ -22,6 +22,14 @@ pub spec fn follows_name(said: [Word], at: Int, is_named: Bool) -> Bool {
   ends_name(said, at) or (said[at - 1].text == "," and ends_name(said, at - 1))
 }
 
+// Whether a name and its trade come straight before `at`.
+pub spec fn follows_trade(said: [Word], at: Int, is_named: Bool) -> Bool {
+  any start in 0..at {
+    follows_name(said, start, is_named)
+      and means(vocabulary.short_calls, said[start..], at - start, some(Call.trade))
+  }
+}
+
 spec fn ends_name(said: [Word], end: Int) -> Bool {
   any start in 0..end {
     any who: Who? { is_name(said[start..], end - start, who) }
@@ -85,6 +93,8 @@ pub spec fn calls_for(said: [Word], is_named: Bool, call: Call, quarters: Quarte
     begins_with_order(vocabulary.call_names, said[at..], call, quarters)
       or (follows_name(said, at, is_named)
         and begins_with_order(vocabulary.short_calls, said[at..], call, quarters))
+      or (follows_trade(said, at, is_named)
+        and begins_with_order(vocabulary.trade_sequels, said[at..], call, quarters))
       or (is_first_word(said, at)
         and begins_with_order(vocabulary.opening_calls, said[at..], call, quarters))
   }
@@ -95,6 +105,7 @@ pub spec fn is_plain(text: Text) -> Bool {
   not uses(vocabulary.call_names, text)
     and not uses(vocabulary.dancer_names, text)
     and not uses(vocabulary.short_calls, text)
+    and not uses(vocabulary.trade_sequels, text)
     and not uses(vocabulary.opening_calls, text)
     and not uses(vocabulary.opening_names, text)
     and not uses(vocabulary.ladies_names, text)

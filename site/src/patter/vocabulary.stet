@@ -126,6 +126,15 @@ pub const short_calls: List<Phrase<Call?>> = phrases<Call?>([
   ("trade", :trade),
 ])
 
+pub proof fn trade_needs_a_name() {
+  claim every phrase in call_names { phrase.meaning != :trade }
+  claim every phrase in opening_calls { phrase.meaning != :trade }
+}
+
+// This is a call only straight after a named trade, and is for the same dancers.
+pub const trade_sequels: List<Phrase<Call?>> =
+  phrases<Call?>([("and|n run unless {to_the_middle}", :run)])
+
 const boys = "boys|gents|gentlemen|men"
 const girls = "girls|gals|ladies"
 const center = "center|centre|inside"

@@ -36,7 +36,7 @@ pub view CallBook() {
           "When only the centers are face to face, as after a dive thru, a call that’s danced with those you face is theirs unless you name someone."
         </li>
         <li>
-          "The calls from “step to a wave” on are for all eight. Only run, trade and circulate can be given to half the set, and just for that call. “Run” and “trade” are calls only straight after a name."
+          "The calls from “step to a wave” on are for all eight. Only run, trade and circulate can be given to half the set, and just for that call. “Run” and “trade” are calls only straight after a name, but “Boys trade and run” is both."
         </li>
         <li>
           "Right-hand waves can pass thru, right and left thru, square thru or right and left grand. Two-faced lines can promenade. The page can’t draw a wave of eight, or one wave between waiting couples."

@@ -102,6 +102,15 @@ proof fn same_call(pair: Pair, i: Size, j: Size) {
   same_amount(pair, Order { call, of_four, begins_with }, i + size, j + size)
 }
 
+proof fn same_sequel(pair: Pair, first: Order?, i: Size, j: Size) {
+  require pair.differs_plainly() and pair.aligns(i, j)
+  claim pair.orders_alike(sequel_at(first, pair.one, i), sequel_at(first, pair.other, j))
+
+  same_phrase(vocabulary.trade_sequels, pair, i, j)
+  (some(call), size) = longest(vocabulary.trade_sequels, pair.one[i..]) else return
+  same_amount(pair, Order { who: first?.who, call }, i + size, j + size)
+}
+
 proof fn plain_begins_nothing(said: [Word], at: Size) {
   require said.size <= Size.max_items() and at < said.size and is_plain(said[at].text)
   claim longest(vocabulary.idioms, said[at..]) is none
@@ -337,7 +346,7 @@ spec fn gist(said: [Word], carried: Name?) -> Gist {
   require said.size <= Size.max_items()
 
   heard = heard_first(said, carried)
-  Gist {}.adding(heard).read_on(said, heard.next_or(0))
+  Gist {}.adding(heard, said).read_on(said, heard.next_or(said, 0))
 }
 
 spec fn heard_first(said: [Word], carried: Name?) -> Heard {
@@ -353,19 +362,33 @@ spec fn Gist.read_on(self, said: [Word], at: Int) -> Gist {
   if at >= said.size { return self }
   if longest(vocabulary.idioms, said[at..]) is some((_, size)) { return @read_on(said, at + size) }
   heard = heard_at(said, at)
-  @adding(heard).read_on(said, heard.next_or(at + 1))
+  @adding(heard, said).read_on(said, heard.next_or(said, at + 1))
 }
 
-spec fn Gist.adding(self, heard: Heard) -> Gist {
+spec fn Gist.adding(self, heard: Heard, said: [Word]) -> Gist {
+  require heard.is_within(said)
+
   match heard {
+    :order(order, next) if sequel_at(order, said, next) is some((sequel, _)) => Gist {
+      orders: @orders + [order] + [sequel],
+      waiting: none,
+    }
     :order(order, _) => Gist { orders: @orders + [order], waiting: none }
     :waiting(name) if @waiting is none => Gist { orders: @orders, waiting: name }
     else => self
   }
 }
 
-spec fn Heard.next_or(self, otherwise: Int) -> Int {
-  if self is :order(_, next) { next } else { otherwise }
+spec fn Heard.next_or(self, said: [Word], otherwise: Int) -> Int {
+  require @is_within(said)
+
+  :order(order, next) = self else return otherwise
+  if sequel_at(order, said, next) is some((_, after)) { after } else { next }
+}
+
+spec fn Heard.is_within(self, said: [Word]) -> Bool {
+  said.size <= Size.max_items()
+    and (self is not :order(_, _) or (self is :order(_, next) and next <= said.size))
 }
 
 spec fn Pair.reads_alike(self, one: Gist, other: Gist) -> Bool {
@@ -404,12 +427,16 @@ proof fn same_rest(pair: Pair, i: Size, j: Size, one: Gist, other: Gist) {
 
   same_hearing(pair, i, j)
   (heard, other_heard) = (heard_at(pair.one, i), heard_at(pair.other, j))
+  if heard is :order(order, next) and other_heard is :order(_, other_next) {
+    same_sequel(pair, order, next, other_next)
+  }
+
   same_rest(
     pair,
-    heard.next_or(i + 1),
-    other_heard.next_or(j + 1),
-    one.adding(heard),
-    other.adding(other_heard),
+    heard.next_or(pair.one, i + 1),
+    other_heard.next_or(pair.other, j + 1),
+    one.adding(heard, pair.one),
+    other.adding(other_heard, pair.other),
   )
 }
 
@@ -419,11 +446,15 @@ proof fn same_gist(pair: Pair, carried: Name?) {
 
   if carried is some(name) { same_listening(pair, name, 0, 0) }
   (heard, other_heard) = (heard_first(pair.one, carried), heard_first(pair.other, carried))
+  if heard is :order(order, next) and other_heard is :order(_, other_next) {
+    same_sequel(pair, order, next, other_next)
+  }
+
   same_rest(
     pair,
-    heard.next_or(0),
-    other_heard.next_or(0),
-    Gist {}.adding(heard),
-    Gist {}.adding(other_heard),
+    heard.next_or(pair.one, 0),
+    other_heard.next_or(pair.other, 0),
+    Gist {}.adding(heard, pair.one),
+    Gist {}.adding(other_heard, pair.other),
   )
 }
