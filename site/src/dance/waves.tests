@@ -32,6 +32,22 @@ test "a dosado can end in a wave, and then there's no step left to take" {
   expect drawn(left_handed)[1] == drawn(left_handed)[0] and beats(left_handed) == [14, 0]
 }
 
+test "a wave is made in the other ways that callers ask for it" {
+  (call, total) = each(
+    ("dosado all the way around to an ocean wave", 16),
+    ("step into a wave", 12),
+    ("step to a right-hand wave", 12),
+    ("make a right-hand ocean wave", 12),
+  )
+  expect drawn("{to_box}, {call}") == [waves] and beats("{to_box}, {call}") == [total]
+}
+
+test "a left-hand wave stops the dancers" {
+  call = "{each("step", "dosado")} to a left-hand wave"
+  script = "{to_box}, {call}"
+  expect underlined(script) == [(call, :unknown_call)] and drawn(script) == ["nothing"]
+}
+
 test "a dosado to a wave with a corner or a partner is danced only if that's who they face" {
   expect drawn("{to_box}, do-si-do your corner to a wave") == [waves]
   expect refusal(to_box, "dosado your partner to a wave") == :no_partner

@@ -398,7 +398,8 @@ test "run and trade are only talk without a name, and so is a run to the middle"
 
 test "the limits are as README.md gives them" {
   expect outcomes("Circle slowly left\nSides, do the same\nHeads! Turn back") == []
-  expect outcomes("Step to a left-hand wave") == []
+  expect outcomes("Step up to a wave\nMake a left-handed wave") == []
+  expect danced("Dosado, all the way around to a wave") == danced("Dosado")
   expect danced("{to_lines}, boys run left") == danced("{to_lines}, boys run")
   expect danced("{to_lines}, boys trade, and run") == danced("{to_lines}, boys trade")
   expect danced("Circle left a third") == danced("Circle left")
