@@ -696,3 +696,44 @@ test "and run is filler after any other call, or with anything in the way" {
   expect find_cues("boys trade and, run") == find_cues("boys trade")
   expect orders_below("Heads trade,", "and run") + orders_below("Heads trade and", "run") == []
 }
+
+// Returns each way to begin a call that ends in a wave, with the order that it gives. These are
+// written out, since a wording that the vocabulary lacks can't be drawn from it.
+fn wave_openings() -> List<(Text, Order)> {
+  var openings =
+    ["step to", "step into", "make"].map(it => (Text(it), Order { call: :step_to_a_wave }))
+  mates: List<(Text, Call?)> = [
+    ("", none), (" your corner", :dosado_corner), (" with partner", :dosado_partner),
+  ]
+  for dosado in ["dosado", "dosido", "do-si-do", "dos-a-dos"] {
+    for (mate, begins_with) in mates {
+      for way in ["", " all the way around", " all the way round"] {
+        order = Order { call: :dosado_to_a_wave, begins_with }
+        openings += ["to", "into"].map(to => ("{dosado}{mate}{way} {to}", order))
+      }
+    }
+  }
+
+  openings
+}
+
+test "however a wave is asked for, it's that call, or an unknown one if it's left-hand" {
+  wave = each("wave", "ocean wave")
+  hand = each("", " right-hand", " right hand", " left-hand", " left hand")
+  for (opening, order) in wave_openings() {
+    line = "{opening} {if hand == "" and wave != "wave" { "an" } else { "a" }}{hand} {wave}"
+    expect orders(line) == [if hand.contains("left") { none } else { some(order) }]
+    expect marked(line) == [line]
+  }
+}
+
+test "part of those words, or a mark among them, makes no wave" {
+  rest = each("a right wave", "a left wave", "a hand wave", "a right-hand", "a left, hand wave")
+  for (opening, _) in wave_openings() { expect find_cues("{opening} {rest}") == find_cues(opening) }
+
+  for way in [", all the way around", " all the way around,", " all the way", " around"] {
+    expect only("dosado{way} to a wave").call == :dosado
+  }
+
+  expect find_cues("step all the way around to a wave").is_empty()
+}
