@@ -9,7 +9,6 @@ const fourths = "quarter|quarters|fourths"
 const allemande = "allemande|alamand|alaman|allemand"
 const to_a_line = "one|two to a line"
 const to_the_middle = "up|in? to|into the middle|center|centre"
-const a_wave = "a|an ocean? wave"
 const mate = "with? your|the|that? corner|corners|partner|partners|own"
 
 // A phrase that means none is a real call that this page can't follow. Reading one as filler, or as
@@ -59,12 +58,6 @@ pub const call_names: List<Phrase<Call?>> = phrases<Call?>([
   ("promenade round|around? the outside ring?", :promenade),
   ("promenade round|around|outside? the|that ring|set", :promenade),
   ("promenade round|around? the? outside of the|that ring|set", :promenade),
-  ("step to {a_wave}", :step_to_a_wave),
-  ("make {a_wave}", :step_to_a_wave),
-  ("dosado|dosido to {a_wave}", :dosado_to_a_wave),
-  ("do|dos si|sa|a do|dos to {a_wave}", :dosado_to_a_wave),
-  ("dosado|dosido {mate} to {a_wave}", :dosado_to_a_wave),
-  ("do|dos si|sa|a do|dos {mate} to {a_wave}", :dosado_to_a_wave),
   ("pass the ocean", :pass_the_ocean),
   ("swing thru|through", :swing_thru),
   ("veer to? the? left", :veer_left),
@@ -117,6 +110,26 @@ pub const call_names: List<Phrase<Call?>> = phrases<Call?>([
   ("circle up? four unless ladies|girls chain", none),
   ("circle {half}|halfway unless sashay", none),
 ])
+  + to_a_wave("step to|into", :step_to_a_wave)
+  + to_a_wave("make", :step_to_a_wave)
+  + dosado_to_a_wave("dosado|dosido")
+  + dosado_to_a_wave("do|dos si|sa|a do|dos")
+  + dosado_to_a_wave("dosado|dosido {mate}")
+  + dosado_to_a_wave("do|dos si|sa|a do|dos {mate}")
+
+fn dosado_to_a_wave(dosado: Str) -> List<Phrase<Call?>> {
+  to_a_wave("{dosado} to|into", :dosado_to_a_wave)
+    + to_a_wave("{dosado} all the way around|round to|into", :dosado_to_a_wave)
+}
+
+// These calls join right hands, so the page can't follow one that asks for left.
+fn to_a_wave(opening: Str, call: Call) -> List<Phrase<Call?>> {
+  phrases<Call?>([
+    ("{opening} a|an ocean? wave", call),
+    ("{opening} a|an right hand ocean? wave", call),
+    ("{opening} a|an left hand ocean? wave", none),
+  ])
+}
 
 // These are calls only straight after a name, and not in "don't turn back".
 pub const short_calls: List<Phrase<Call?>> = phrases<Call?>([
