@@ -173,6 +173,19 @@ test "on a phone a wrapped line stays close together, and each row still holds a
   }
 }
 
+test "on a screen of any width, every line's picture is at least 56 px and inside its row" {
+  tab = open_with("Heads pass thru and don’t be slow, pickin’ out dough\n\nPartner trade")
+  for width in [320, 360, 414, 639, 640, 844, 1280] {
+    tab.resize(width, 740)
+    for line in 1..=3 {
+      row = tab.bounding_box(css("#line-{line}"))
+      picture = tab.bounding_box(css("#line-{line} .diagram"))
+      expect min(picture.width, picture.height) >= 56.0
+      expect row.y <= picture.y and picture.y + picture.height <= row.y + row.height
+    }
+  }
+}
+
 test "on a phone the way home comes between the script and the next calls" {
   tab = open_with("Heads square thru")
   tab.resize(360, 740)
