@@ -162,11 +162,11 @@ test "on a phone the page fits, and the rows wrap in step with the text that's t
   expect tab.texts(css("[aria-current=true] .line-number")) == ["2"]
 }
 
-test "on a phone a wrapped line stays close together, and each row still holds all its parts" {
+test "on a phone a row is no taller than its picture needs, and holds all its parts" {
   tab = open_with("Heads pass thru and don’t be slow, pickin’ out dough\nPartner trade")
   tab.resize(360, 740)
   row = tab.bounding_box(css("#line-2"))
-  expect row.height == 40.0 and tab.bounding_box(css("#line-1")).height == 80.0
+  expect row.height == 60.0 and tab.bounding_box(css("#line-1")).height == 120.0
   for part in ["mark", ".gloss", ".diagram"] {
     box = tab.bounding_box(css("#line-2 {part}"))
     expect row.y <= box.y and box.y + box.height <= row.y + row.height

@@ -111,21 +111,12 @@ textarea::selection { background: #e0a52e55; color: transparent }
 .picture button { width: 100%; padding: 0; border-radius: 8px }
 .picture button:hover { box-shadow: 0 0 0 2px #e0a52e }
 
+/* A textarea spaces all its lines alike, so even a wrapped line's are as tall as a picture, whose
+   numbers can't be read below 56px. */
 @media (width < 40rem) {
-  .editor, .headings { --row: 4rem; --margin: 1.6rem; --beats: 2rem; --picture: 4rem; --type: 1rem }
+  .editor, .headings { --row: 3.75rem; --margin: 1.6rem; --beats: 2rem; --picture: 4rem; --type: 1rem }
   .picture { padding-right: 0.4rem }
   .gloss { font-size: 0.68rem }
-}
-
-/* A textarea spaces all its lines alike, so a wrapped line closes up only if every row does. The
-   words move up to leave room for the small print, and a picture shrinks to fit a short row. */
-@media screen and (width < 40rem) {
-  .editor { --row: 2.5rem }
-  textarea, .verse { top: -0.45rem }
-  .line-number { translate: 0 -0.45rem }
-  .gloss { top: calc(100% - var(--row) / 2 + var(--type) * 0.75) }
-  .picture { container-type: size }
-  .picture button { width: min(100%, 100cqh - 2px); min-height: 0 }
 }
 
 /* The dance floor covers the top of a narrow window. */
