@@ -65,7 +65,8 @@ The brief leaves these open, so the page decides them.
 | Wheel and deal | 4 | Two-faced lines, or lines facing out |
 | Ferris wheel | 6 | Two-faced lines |
 
-- From anywhere else they're underlined, with what the call needs. "An ocean wave" is the same as "a wave".
+- From anywhere else they're underlined, with what the call needs.
+- In a step to a wave, "make a wave" or a dosado to a wave, "into" is the same as "to", and "an ocean wave" as "a wave". "Right-hand" may come before "wave" or "ocean wave", and changes nothing. "Left-hand" there stops the dancers, as a call that the page doesn't know. In the dosado, "all the way around" or "all the way round" may come just before the "to", with no mark between.
 - Only run, trade and circulate can be given to half the set, and that name doesn't carry to the next call. Any of these calls that names nobody is for all eight.
 - From right-hand waves, all eight can pass thru, right and left thru, square thru or right and left grand just when they could from the eight chain thru that steps to those waves, with the same result and beats.
 - From two-faced lines, right-hand or left-hand, all eight promenade as they would from facing lines with each couple on the same two spots. The finish and the beats are the same, and so is any refusal.
@@ -76,7 +77,9 @@ A wave of eight, as from a swing thru in facing lines, is good dancing that the 
 
 In each of these the picture may not be what the caller meant.
 
-- Any other call or change to a call that the page doesn't know is read as filler, and isn't highlighted. That includes "circle slowly left", "a third", "step to a left-hand wave" and the "left" in "boys run left".
+- Any other call or change to a call that the page doesn't know is read as filler, and isn't highlighted. That includes "circle slowly left", "a third" and the "left" in "boys run left".
+- No other wording makes a wave. "Step up to a wave" and "make a left-handed wave" are filler, and "dosado, all the way around to a wave" is a plain dosado.
+- Left-hand waves that are told to "step to a right-hand wave" stay as they are.
 - A mark or a word in the way makes filler of "Sides, do the same", "Heads! Turn back", the "run" in "boys trade, and run", and the "twice" in "star thru, twice" or "square thru four hands around twice".
 - "Heads pass thru, y'all partner trade" trades all eight.
 - Heads who promenade all the way aim for home, so "Circle left a quarter, heads promenade" is underlined as a collision.
@@ -96,7 +99,7 @@ In each of these the picture may not be what the caller meant.
   - A call is danced only if its phrase is on that line, and shortened only if that fraction comes straight after such a phrase. A name is read only if it's on that line or was left waiting.
   - On a call's own line, a run of plain words can be swapped for any other, of any length, or added at the end, and the same calls, names and fractions are read. A plain word is one that's nowhere in the vocabulary, such as "hurry" but not "the".
   - A line leaves a name waiting only if it ends in a comma, and the name is on that line, or was already waiting and the line has no call marked. So chatter with no name never starts a wait. The boys, girls and ends are never left waiting. A name that waits through chatter goes on waiting past a line that has no call, no name and no end of a sentence, if it ends in a comma.
-- **Only tested:** splitting a line into words, what's in the vocabulary, and chatter that's put before or between calls where there was none, or that uses the vocabulary's own words. Those last two can matter, as in "circle slowly left" or "half square thru". No claim says that a name or a fraction which is said gets used. So it's also only tested that a name does start a wait, and which of a line's calls it takes. To the claims, a bare "all" and a name after "with the" are names like any other, so their own rules are only tested too.
+- **Only tested:** splitting a line into words, what's in the vocabulary, and chatter that's put before or between calls where there was none, or that uses the vocabulary's own words. Those last two can matter, as in "circle slowly left" or "half square thru". No claim says that a name or a fraction which is said gets used. So it's also only tested that a name does start a wait, which of a line's calls it takes, and that "and run" is heard after every named trade and goes to the same dancers. To the claims, a bare "all" and a name after "with the" are names like any other, so their own rules are only tested too.
 
 ### No formations are drawn past an impossible call
 

@@ -399,6 +399,7 @@ test "run and trade are only talk without a name, and so is a run to the middle"
 test "the limits are as README.md gives them" {
   expect outcomes("Circle slowly left\nSides, do the same\nHeads! Turn back") == []
   expect outcomes("Step up to a wave\nMake a left-handed wave") == []
+  expect beats("Heads square thru, make a wave, U-turn back\nStep to a right-hand wave")[1] == 0
   expect danced("Dosado, all the way around to a wave") == danced("Dosado")
   expect danced("{to_lines}, boys run left") == danced("{to_lines}, boys run")
   expect danced("{to_lines}, boys trade, and run") == danced("{to_lines}, boys trade")

@@ -43,7 +43,7 @@ pub view CallBook() {
         </li>
         <li>"In a swing or a dosado, “your” can be left out before “corner” or “partner”."</li>
         <li>
-          "Some calls that aren’t in this book stop the dancers, such as “left swing thru”, “split circulate”, “couples trade”, “separate”, and a ladies chain “to the right” or “to the left”. So does “twice” or “once and a half” straight after any call but a swing."
+          "Some calls that aren’t in this book stop the dancers, such as “left swing thru”, “step to a left-hand wave”, “split circulate”, “couples trade”, “separate”, and a ladies chain “to the right” or “to the left”. So does “twice” or “once and a half” straight after any call but a swing."
         </li>
         <li>
           "Couples 1 and 3 start as the heads. Boys are squares, girls are circles, and a nose shows which way each one faces."
