@@ -139,6 +139,7 @@ pub const short_calls: List<Phrase<Call?>> = phrases<Call?>([
   ("trade", :trade),
 ])
 
+// A trade is only ever a short call, so any that's read had a name straight before it.
 pub proof fn trade_needs_a_name() {
   claim every phrase in call_names { phrase.meaning != :trade }
   claim every phrase in opening_calls { phrase.meaning != :trade }
