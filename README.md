@@ -10,6 +10,7 @@ A script editor for square dance callers. Write your patter, and the page finds 
 ## Using it
 
 - **Write.** Calls are highlighted, with their beats and a running total. One that the dancers can't do is underlined in red, with the reason. A name that takes a call on a later line is marked as that call is.
+- **Leave yourself notes** in square brackets. They're gray, and nobody dances them.
 - **Watch.** The dance floor follows your caret. **Dance** plays the script at your tempo, and a line's picture plays just that line.
 - **Find a way home** offers up to three short endings, in rhyme. They aren't always the shortest possible.
 - **What can they do next?** lists the calls that will work at the end of the script, and the **Call book** shows all 38 that the page knows.
@@ -34,7 +35,7 @@ The brief leaves these open, so the page decides them.
 - Two couples who are named take the following calls too, as in "Heads pass thru, partner trade". That lasts until they face the other two, someone else is named, or a call is for the whole ring. Outside the square, it holds only for the four in the middle. It doesn't hold for the calls under "Waves and two-faced lines".
 - When the centers are face to face with each other, and none of the other four is with anyone, a call that names nobody goes to the centers if it's danced with those you face, as in "Dive thru, pass thru". It's then just as if "centers" had been said. Those calls are dosado (but not with a corner or partner), pass thru, star thru, right and left thru, ladies chain, square thru and lead right. "Everybody pass thru" there is refused.
 - In the square, the heads are whoever stands in the head positions. Elsewhere they're couples 1 and 3.
-- A circle goes all the way around, and a square thru is four hands, unless you say otherwise. After a comma or a dash, a fraction needs "go" before it or "round" after it, but a square thru's "three quarters" or "3/4" needs neither. A count that's alone in brackets, as in "square thru (3)", is the square thru's count.
+- A circle goes all the way around, and a square thru is four hands, unless you say otherwise. After a comma or a dash, a fraction needs "go" before it or "round" after it, but a square thru's "three quarters" or "3/4" needs neither. A count that's alone in round or curly brackets, as in "square thru (3)", is the square thru's count.
 - "Twice" or "once and a half" straight after any call but a swing, or after its count or fraction, stops the dancers at that call.
 - "Circle four" goes to whoever would take a pass thru. If that's everybody, it stops the dancers, since the page can't dance two circles at once.
 - A promenade goes all the way or halfway, and a quarter or three quarters is refused. "Outside", "the outside", "the outside ring", "around the ring" and the like may come before the fraction. After other talk, as in "promenade that gal halfway", the fraction is filler.
@@ -49,6 +50,15 @@ The brief leaves these open, so the page decides them.
   - "couples trade" and "couples run", even in "head couples trade";
   - "heads the same" and "sides the same", with or without "do";
   - "circle four", "circle up four", "circle half" and "circle halfway", unless their words are part of a known call.
+
+### Notes
+
+- A note begins at "[" and ends at the next "]", on that line or a later one. If there's none, it runs to the end of the script. Another "[" inside it is just part of the note.
+- Nothing in a note is a call, a name, a count or a fraction. It's never highlighted or underlined, even in the middle of a call that is.
+- The rest is read as if the note, with its brackets, were spaces. Its line breaks still count, so a line that's all note is like a blank line, and ends a name's wait.
+- A note is shown in gray. It's saved, printed and downloaded as it was typed.
+- Round and curly brackets don't make a note, and a "]" outside a note is read as ")" is. So "square thru (3)" is three hands, but "square thru [3]" is four.
+- If the script ends in a note that's still open, the page closes it with a "]" before it adds an ending or a next call. Those go below the note, where they're danced.
 
 ### Waves and two-faced lines
 
