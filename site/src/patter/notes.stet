@@ -1,0 +1,47 @@
+// Finds the notes that a caller writes in square brackets.
+
+// `spans` has the bytes of each note on a line, with its brackets. `spoken` is the line with a
+// space for each of those bytes, so its words stay where they were typed. The last note `is_open`
+// if it goes on past the end of the line.
+pub data Notes { spans: List<(Size, Size)>, spoken: Text, is_open: Bool }
+
+// A line `starts_open` if the one above it ended inside a note.
+pub fn Notes.new(line: Str, starts_open: Bool) -> Notes {
+  claim result.describes(line, starts_open)
+
+  var spans = List<(Size, Size)>(), spoken = List<u8>()
+  var opened_at: Size? = if starts_open { 0 } else { none }
+  for at, byte in line.bytes {
+    if byte == '[' and opened_at is none { opened_at = at }
+    spoken.push(if opened_at is none { byte } else { ' ' })
+    if byte == ']' and opened_at is some(start) {
+      spans.push((start, at + 1))
+      opened_at = none
+    }
+  }
+
+  if opened_at is some(start) { spans.push((start, line.size)) }
+  Notes {
+    spans,
+    spoken: spoken.utf8() else panic("a note holds whole characters"),
+    is_open: opened_at is not none,
+  }
+}
+
+// Every byte of a note is blanked and has a span, and no other byte is or does.
+pub spec fn Notes.describes(self, line: Str, starts_open: Bool) -> Bool {
+  @is_open == is_open_at(line, line.size, starts_open)
+    and @spoken.size == line.size
+    and every at in 0..line.size {
+      is_noted = line[at] == '[' or is_open_at(line, at, starts_open)
+      @spoken[at] == (if is_noted { ' ' } else { line[at] })
+        and is_noted == any (start, end) in @spans { start <= at < end }
+    }
+}
+
+// Whether a note began before `at`, and no "]" has come since.
+spec fn is_open_at(text: Str, at: Int, starts_open: Bool) -> Bool {
+  (starts_open and every between in 0..at { text[between] != ']' }) or any start in 0..at {
+    text[start] == '[' and every between in start..at { text[between] != ']' }
+  }
+}
