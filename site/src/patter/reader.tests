@@ -566,8 +566,8 @@ test "any other call that's said again is read again" {
   }
 }
 
-test "any count that's alone in brackets is the square thru's" {
-  frame = each("(_)", " ( _ )", " [_]", ` {_}`, ", (_)")
+test "any count that's alone in round or curly brackets is the square thru's" {
+  frame = each("(_)", " ( _ )", " (_]", ` {_}`, ", (_)")
   for count in 1..=8 {
     hands = count.with_noun("hand", "hands")
     for said in ["{count}", hands] {

@@ -3,6 +3,7 @@ import ../dance/calls { Step }
 import ../dance/formation { Formation, home }
 import ../dance/obstacles { Obstacle }
 import ../dance/perform { Performance, perform }
+import ./notes { Notes }
 import ./reader { Cue, Name, is_fresh, read_line }
 import ./standing { Standing, start }
 import ./talk { calls_for, has_name, is_chatter, is_filler }
@@ -14,10 +15,12 @@ pub type Outcome = danced(Performance) | refused(Obstacle) | unreached
 // What came of the call at these bytes of a line.
 pub data Entry { start: Size, end: Size, outcome: Outcome }
 
-// `after` is what's drawn beside the line, and `waiting` is a name that it carries on to the next.
-// The last two fields are as in a `Reading`.
+// `text` is the line as it was typed, and only what's `spoken` of it is read. `after` is what's
+// drawn beside the line, and `waiting` is a name that it carries on to the next. The last two
+// fields are as in a `Reading`.
 pub type Line {
   pub readonly text: Text,
+  pub readonly notes: Notes,
   pub readonly entries: List<Entry>,
   pub readonly after: Standing?,
   pub readonly waiting: Name?,
@@ -34,6 +37,8 @@ spec fn stops_for_good(entries: [Entry]) -> Bool {
     }
   }
 }
+
+pub fn Line.spoken(self) -> Str { @notes.spoken }
 
 pub fn Line.has_refusal(self) -> Bool { @entries.any(entry => entry.outcome is :refused(_)) }
 
@@ -67,13 +72,18 @@ pub fn follow(script: Str) -> List<Line> {
   claim result.size == script.parts('\n').size
   claim every i in 0..result.size { result[i].text == script.parts('\n')[i] }
 
+  // Each line is read with its notes blanked out, including one that began on a line above.
+  claim every i in 0..result.size {
+    result[i].notes.describes(result[i].text, is_in_note_after(result[..i]))
+  }
+
   claim every i in 0..result.size {
     result[i].follows(standing_after(result[..i]), waiting_after(result[..i]))
   }
 
   // A line of filler leaves everyone where they were.
   claim every i in 0..result.size {
-    if is_filler(result[i].text, is_fresh(waiting_after(result[..i]))) {
+    if is_filler(result[i].spoken(), is_fresh(waiting_after(result[..i]))) {
       identical(result[i].after, standing_after(result[..i]))
     }
   }
@@ -93,7 +103,7 @@ pub fn follow(script: Str) -> List<Line> {
 
   // So chatter with no name in it never starts a wait.
   claim every i in 0..result.size {
-    if is_chatter(split(result[i].text)) and waiting_after(result[..i]) is none {
+    if is_chatter(split(result[i].spoken())) and waiting_after(result[..i]) is none {
       result[i].waiting is none
     }
   }
@@ -104,7 +114,8 @@ pub fn follow(script: Str) -> List<Line> {
       lines[i].follows(standing_after(lines[..i]), waiting_after(lines[..i]))
     }
 
-    lines.push(follow_line(text, standing_after(lines), waiting_after(lines)))
+    notes = Notes(text, is_in_note_after(lines))
+    lines.push(follow_line(text, notes, standing_after(lines), waiting_after(lines)))
   }
 
   lines
@@ -116,6 +127,8 @@ pub fn standing_after(lines: [Line]) -> Standing? {
 }
 
 pub fn waiting_after(lines: [Line]) -> Name? { (try lines.last()).waiting }
+
+fn is_in_note_after(lines: [Line]) -> Bool { lines.last() is some(line) and line.notes.is_open }
 
 // For each line, returns any name on it that takes a call further down, and what came of that call.
 pub fn early_names(lines: [Line]) -> List<Entry?> {
@@ -140,17 +153,17 @@ pub spec fn Line.is_unreached(self) -> Bool {
 spec fn Line.follows(self, before: Standing?, carried: Name?) -> Bool {
   opaque
 
-  (not is_filler(@text, is_fresh(carried)) or identical(@after, before))
+  (not is_filler(@spoken(), is_fresh(carried)) or identical(@after, before))
     and @dances_only_what_it_says(is_fresh(carried))
     and joins_up(before?.formation, @entries, @after?.formation)
     and @waits_fairly(carried)
-    and answers(@entries, read_line(@text, carried: carried).cues)
+    and answers(@entries, read_line(@spoken(), carried: carried).cues)
 }
 
 spec fn Line.dances_only_what_it_says(self, is_named: Bool) -> Bool {
   every entry in @entries {
     if entry.outcome is :danced(done) {
-      calls_for(split(@text), is_named, done.step.call, done.step.quarters)
+      calls_for(split(@spoken()), is_named, done.step.call, done.step.quarters)
     }
   }
 }
@@ -182,18 +195,18 @@ spec fn obeys(outcome: Outcome, cue: Cue) -> Bool {
 
 spec fn Line.waits_fairly(self, carried: Name?) -> Bool {
   name = @waiting else return true
-  split(@text).last()?.text == ","
-    and (has_name(split(@text), name.who)
+  split(@spoken()).last()?.text == ","
+    and (has_name(split(@spoken()), name.who)
       or (carried is some(above) and above.who == name.who and @entries.is_empty()))
 }
 
-fn follow_line(text: Str, before: Standing?, carried: Name?) -> Line {
-  claim result.text == text
+fn follow_line(text: Str, take notes: Notes, before: Standing?, carried: Name?) -> Line {
+  claim result.text == text and result.notes == old notes
   claim (result.after is none) == (before is none or result.has_refusal())
   claim if before is none { result.is_unreached() }
   claim result.follows(before, carried)
 
-  reading = read_line(text, carried: carried)
+  reading = read_line(notes.spoken, carried: carried)
   var now = before, entries = List<Entry>()
   for cue in reading.cues {
     invariant now is none or every entry in entries { entry.outcome is :danced(_) }
@@ -206,6 +219,7 @@ fn follow_line(text: Str, before: Standing?, carried: Name?) -> Line {
 
   Line {
     text,
+    notes,
     entries,
     after: now,
     waiting: reading.waiting,

@@ -120,7 +120,7 @@ test "any other line ending, or a blank line, ends the wait" {
   expect dancers("{above}\nPartner trade") == [:everybody]
 }
 
-fn outcomes(script: Str) -> List<Outcome> {
+pub fn outcomes(script: Str) -> List<Outcome> {
   follow(script).flat_map(line => line.entries.map(entry => entry.outcome))
 }
 

@@ -56,7 +56,7 @@ table mark(letter: Char) -> Str {
   '.' or '?' or ';' or '…' => "."
   ':'                      => ":"
   '‒' or '–' or '—' or '―' => "—"
-  '(' or '[' or '{'        => "("
+  '(' or '{'               => "("
   ')' or ']' or '}'        => ")"
   else                     => "*"
 }

@@ -10,7 +10,7 @@ test spoken {
   "1 8 9 12 4th"             => "one eight 9 12 4th"
   "3/4 or ¾"                 => "3/4 or ¾"
   "pass—thru; (star)🎻thru"  => "pass — thru . ( star ) * thru"
-  "Go! Go!! [Go]: go–go"     => "go ! go . ( go ) : go — go"
+  "Go! Go!! \{Go]: go–go"    => "go ! go . ( go ) : go — go"
   "Heads?! ... go"           => "heads . go"
   "Épass thrué"              => "épass thrué"
 }
