@@ -1,5 +1,6 @@
 import ../dance/calls { Step }
 import ../dance/search { ways_home }
+import ./notes { with_note_closed }
 import ./sheet { Line, follow, standing_after, waiting_after }
 import ./wording
 
@@ -13,7 +14,7 @@ pub fn ends_at_home(script: Str) -> Bool {
 // An ending's lines are all the words that it puts below the script, as they'll be danced there.
 spec fn Ending.shows_what_it_adds(self, script: Str) -> Bool {
   danced = follow(@script)
-  @script == with_line_break(script) + @lines.map(line => line.text.bytes).join("\n")
+  @script == with_fresh_line(script) + @lines.map(line => line.text.bytes).join("\n")
     and 1 <= @lines.size <= danced.size
     and identical(@lines[..], danced[danced.size - @lines.size..])
 }
@@ -39,7 +40,7 @@ fn draft(script: Str, way: [Step]) -> Ending {
   claim result.script.starts_with(script)
   claim result.shows_what_it_adds(script)
 
-  above = with_line_break(script)
+  above = with_fresh_line(script)
   var whole = above
   for step in way { whole = with_verse(whole, step) }
 
@@ -53,16 +54,17 @@ fn draft(script: Str, way: [Step]) -> Ending {
   Ending { lines: lines[first..], script: whole }
 }
 
-// Returns the script with an empty last line to write on.
-fn with_line_break(script: Str) -> Text {
-  if script.is_empty() or script.ends_with("\n") { Text(script) } else { "{script}\n" }
+// Returns the script with an empty last line to write on, outside any note.
+fn with_fresh_line(script: Str) -> Text {
+  closed = with_note_closed(script)
+  if closed.is_empty() or closed.ends_with("\n") { closed } else { "{closed}\n" }
 }
 
 // Returns the script with a rhyming line for one more step.
 pub fn with_verse(script: Str, step: Step) -> Text {
   claim result.starts_with(script)
 
-  above = with_line_break(script)
+  above = with_fresh_line(script)
   lines = follow(above)
   working = standing_after(lines)?.working else :everybody
 

@@ -12,6 +12,23 @@ test "an ending rhymes, and goes below what's written" {
   expect best.lines.map(line => line.beats()) == [8, 16]
 }
 
+test "a note that's still open is closed before a line is added, and no other is" {
+  step = Step { call: :allemande_left }
+  for (foot, closed) in [
+    ("[Spares:\nBend the line", "[Spares:\nBend the line]\n"),
+    ("[Spares:\n", "[Spares:\n]\n"),
+    ("[one] [two [three", "[one] [two [three]\n"),
+    ("[one [two]", "[one [two]\n"),
+    ("[one]]\n", "[one]]\n"),
+  ] {
+    (script, above) = ("Heads square thru\n{foot}", "Heads square thru\n{closed}")
+    expect with_verse(script, step) == "{above}Allemande left, now quick and deft"
+    best = suggest(script)[0]
+    expect best.script == above + best.lines.map(line => line.text).join("\n")
+    expect best.lines.map(line => line.beats()) == [8, 16]
+  }
+}
+
 test "an ending from two-faced lines uses their calls, in rhyme" {
   best = suggest("Heads square thru, swing thru, boys run")[0]
   expect best.lines.map(line => line.text) == [
@@ -64,6 +81,10 @@ const last_words: List<Text> = [
   "Everybody,",
   "Sides, listen up,\nand don’t be slow,\n",
   "Heads,\n\n",
+  "Sides, [wait]",
+  "Sides, [wait",
+  "Sides, [wait\n",
+  "[Sides,",
 ]
 
 test "an ending is offered, and gets home, whoever was spoken to last" {
@@ -74,7 +95,8 @@ test "an ending is offered, and gets home, whoever was spoken to last" {
     expect endings.size == suggest(figure).size and not endings.is_empty()
     for ending in endings {
       verses = ending.lines.map(line => line.text).join("\n")
-      expect ends_at_home("{script.strip_suffix("\n") else script}\n{verses}")
+      closed = if words.contains("[") and not words.contains("]") { "{script}]" } else { script }
+      expect ends_at_home("{closed.strip_suffix("\n") else closed}\n{verses}")
     }
   }
 }

@@ -28,6 +28,15 @@ pub fn Notes.new(line: Str, starts_open: Bool) -> Notes {
   }
 }
 
+// Returns the script with a "]" on the end if it needs one, so that what's added isn't in a note.
+pub fn with_note_closed(script: Str) -> Text {
+  claim result == if is_open_at(script, script.size, false) { "{script}]" } else { Text(script) }
+  claim not is_open_at(result, result.size, false)
+
+  last_bracket = script.bytes.last_where(byte => byte is '[' | ']')
+  if last_bracket == '[' { "{script}]" } else { Text(script) }
+}
+
 // Every byte of a note is blanked and has a span, and no other byte is or does.
 pub spec fn Notes.describes(self, line: Str, starts_open: Bool) -> Bool {
   @is_open == is_open_at(line, line.size, starts_open)
