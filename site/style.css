@@ -10,6 +10,7 @@
   --rule: light-dark(#eadfc9, #3d3128);
   --highlight: light-dark(#fbe5a6, #5c4415);
   --diagram: light-dark(#f6ebd3, #dcc9a3);
+  --note: light-dark(#6b6b6b, #9e9e9e);
   --wrong: light-dark(#bb1e10, #ff9484);
   --barn: #7e2417;
 }

@@ -1,17 +1,19 @@
+import ../patter/pieces { pieces }
 import ../patter/sheet { Entry, Line, Outcome }
 
-// A line's words, with each call marked. `dancing` is the position of the one that's under way.
-// `name` comes after the calls, and takes one on a later line.
+// A line's words, with each call marked and each note gray. `dancing` is the position of the one
+// that's under way. `name` comes after the calls, and takes one on a later line.
 pub view MarkedLine(line: Line, name: Entry? = none, dancing: Size? = none) {
   marks = if name is some(early) { line.entries + [early] } else { line.entries }
 
-  for i, entry in marks key i {
-    {line.text[(if i == 0 { 0 } else { marks[i - 1].end })..entry.start]}
-    <mark class={tone(entry.outcome)} class.dancing={dancing == i}>
-      {line.text[entry.start..entry.end]}
-    </mark>
+  for position, piece in pieces(line, marks) key position {
+    words = line.text[piece.start..piece.end]
+    match piece.ink {
+      :talk => "{words}"
+      :note => <span class="note">{words}</span>
+      :call(i) => <mark class={tone(marks[i].outcome)} class.dancing={dancing == i}>{words}</mark>
+    }
   }
-  {line.text[(marks.last()?.end else 0)..]}
 }
 
 table tone(outcome: Outcome) -> Literal {

@@ -43,7 +43,7 @@ pub view Summary() {
 view Stuck(index: Size, line: Line) {
   <strong class="danger"><Icon name={icons.octagon_x}/>"Stuck at line {index + 1}"</strong>
   if line.refusal() is some((entry, obstacle)) {
-    <p>"“{line.text[entry.start..entry.end]}”: {obstacle.reason}"</p>
+    <p>"“{line.spoken()[entry.start..entry.end]}”: {obstacle.reason}"</p>
   }
 }
 
