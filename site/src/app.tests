@@ -147,6 +147,12 @@ test "the call book shows what each call does" {
   expect drawing(tab, "#book-star_thru .diagram:last-child") == "B4> B1> G1< G2< / G4> G3> B3< B2<"
 }
 
+test "the call book tells of notes" {
+  tab = open_with("")
+  tab.click("Call book")
+  expect tab.has_text(css(".customs"), "Whatever is in square brackets is a note")
+}
+
 test "on a phone the page fits, and the rows wrap in step with the text that's typed" {
   tab = open_with(
     "Heads pass thru and don’t be slow, chicken in the bread pan pickin’ out dough\n\nPartner trade"

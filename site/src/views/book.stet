@@ -46,6 +46,9 @@ pub view CallBook() {
           "Some calls that aren’t in this book stop the dancers, such as “left swing thru”, “step to a left-hand wave”, “split circulate”, “couples trade”, “separate”, and a ladies chain “to the right” or “to the left”. So does “twice” or “once and a half” straight after any call but a swing."
         </li>
         <li>
+          "Whatever is in square brackets is a note to yourself, [like this], which is shown in gray and never danced. It can cover several lines, and with no “]” it runs to the end of the script."
+        </li>
+        <li>
           "Couples 1 and 3 start as the heads. Boys are squares, girls are circles, and a nose shows which way each one faces."
         </li>
       </ul>
