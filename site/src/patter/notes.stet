@@ -12,6 +12,15 @@ pub fn Notes.new(line: Str, starts_open: Bool) -> Notes {
   var spans = List<(Size, Size)>(), spoken = List<u8>()
   var opened_at: Size? = if starts_open { 0 } else { none }
   for at, byte in line.bytes {
+    invariant (opened_at is not none) == is_open_at(line, at, starts_open)
+    invariant spoken.size == at and (opened_at else at) <= at
+    invariant every (_, end) in spans { end <= at }
+    invariant every done in 0..at {
+      spoken[done] == (if is_noted(line, done, starts_open) { ' ' } else { line[done] })
+        and is_noted(line, done, starts_open)
+          == (done >= (opened_at else at) or covers(spans, done))
+    }
+
     if byte == '[' and opened_at is none { opened_at = at }
     spoken.push(if opened_at is none { byte } else { ' ' })
     if byte == ']' and opened_at is some(start) {
@@ -42,10 +51,17 @@ pub spec fn Notes.describes(self, line: Str, starts_open: Bool) -> Bool {
   @is_open == is_open_at(line, line.size, starts_open)
     and @spoken.size == line.size
     and every at in 0..line.size {
-      is_noted = line[at] == '[' or is_open_at(line, at, starts_open)
-      @spoken[at] == (if is_noted { ' ' } else { line[at] })
-        and is_noted == any (start, end) in @spans { start <= at < end }
+      @spoken[at] == (if is_noted(line, at, starts_open) { ' ' } else { line[at] })
+        and is_noted(line, at, starts_open) == covers(@spans, at)
     }
+}
+
+spec fn covers(spans: [(Size, Size)], at: Int) -> Bool {
+  any (start, end) in spans { start <= at < end }
+}
+
+spec fn is_noted(line: Str, at: Int, starts_open: Bool) -> Bool {
+  line[at] == '[' or is_open_at(line, at, starts_open)
 }
 
 // Whether a note began before `at`, and no "]" has come since.
