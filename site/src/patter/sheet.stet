@@ -81,6 +81,15 @@ pub fn follow(script: Str) -> List<Line> {
     result[i].follows(standing_after(result[..i]), waiting_after(result[..i]))
   }
 
+  claim every i in 0..result.size {
+    result[i].heeds_only_speech(standing_after(result[..i]), waiting_after(result[..i]))
+  }
+
+  // So a script with no "[" is read just as it was typed.
+  claim if not script.has('[') {
+    every line in result { line.spoken() == line.text and not line.notes.is_open }
+  }
+
   // A line of filler leaves everyone where they were.
   claim every i in 0..result.size {
     if is_filler(result[i].spoken(), is_fresh(waiting_after(result[..i]))) {
@@ -121,6 +130,21 @@ pub fn follow(script: Str) -> List<Line> {
   lines
 }
 
+// For as many lines as two scripts differ only inside their notes, they have the same calls, beats
+// and pictures.
+pub proof fn notes_change_nothing(one: Str, other: Str, count: Size) {
+  require count <= min(follow(one).size, follow(other).size)
+  require every i in 0..count { follow(one)[i].spoken() == follow(other)[i].spoken() }
+
+  claim every i in 0..count { follow(one)[i].is_danced_like(follow(other)[i]) }
+
+  if count > 0 { notes_change_nothing(one, other, count - 1) }
+}
+
+spec fn Line.is_danced_like(self, other: Line) -> Bool {
+  identical((@entries, @after, @waiting), (other.entries, other.after, other.waiting))
+}
+
 // Returns where these lines leave the dancers, or none if they're stuck.
 pub fn standing_after(lines: [Line]) -> Standing? {
   if lines.last() is some(line) { line.after } else { start }
@@ -158,6 +182,12 @@ spec fn Line.follows(self, before: Standing?, carried: Name?) -> Bool {
     and joins_up(before?.formation, @entries, @after?.formation)
     and @waits_fairly(carried)
     and answers(@entries, read_line(@spoken(), carried: carried).cues)
+}
+
+// What comes of a line depends on nothing in it but what's spoken.
+spec fn Line.heeds_only_speech(self, before: Standing?, carried: Name?) -> Bool {
+  reading = read_line(@spoken(), carried: carried)
+  identical((@entries, @after), dance(reading.cues, before)) and @waiting == reading.waiting
 }
 
 spec fn Line.dances_only_what_it_says(self, is_named: Bool) -> Bool {
@@ -205,10 +235,25 @@ fn follow_line(text: Str, take notes: Notes, before: Standing?, carried: Name?) 
   claim (result.after is none) == (before is none or result.has_refusal())
   claim if before is none { result.is_unreached() }
   claim result.follows(before, carried)
+  claim result.heeds_only_speech(before, carried)
 
   reading = read_line(notes.spoken, carried: carried)
+  (entries, after) = dance(reading.cues, before)
+  Line {
+    text,
+    notes,
+    entries,
+    after,
+    waiting: reading.waiting,
+    name_bytes: reading.name_bytes,
+    answers_above: reading.answers_above,
+  }
+}
+
+// Returns what comes of each cue, and where they leave the dancers.
+fn dance(cues: [Cue], before: Standing?) -> (List<Entry>, Standing?) {
   var now = before, entries = List<Entry>()
-  for cue in reading.cues {
+  for cue in cues {
     invariant now is none or every entry in entries { entry.outcome is :danced(_) }
     invariant joins_up(before?.formation, entries, now?.formation)
 
@@ -217,15 +262,7 @@ fn follow_line(text: Str, take notes: Notes, before: Standing?, carried: Name?) 
     entries.push(Entry { start: cue.start, end: cue.end, outcome })
   }
 
-  Line {
-    text,
-    notes,
-    entries,
-    after: now,
-    waiting: reading.waiting,
-    name_bytes: reading.name_bytes,
-    answers_above: reading.answers_above,
-  }
+  (entries, now)
 }
 
 fn attempt(now: Standing, cue: Cue) -> Outcome {
