@@ -74,7 +74,12 @@ pub fn follow(script: Str) -> List<Line> {
 
   // Each line is read with its notes blanked out, including one that began on a line above.
   claim every i in 0..result.size {
-    result[i].notes.describes(result[i].text, is_in_note_after(result[..i]))
+    result[i].notes.describes(result[i].text, i > 0 and result[i - 1].notes.is_open)
+  }
+
+  // So a script with no "[" is read just as it was typed.
+  claim if not script.has('[') {
+    every line in result { line.spoken() == line.text and not line.notes.is_open }
   }
 
   claim every i in 0..result.size {
@@ -83,11 +88,6 @@ pub fn follow(script: Str) -> List<Line> {
 
   claim every i in 0..result.size {
     result[i].heeds_only_speech(standing_after(result[..i]), waiting_after(result[..i]))
-  }
-
-  // So a script with no "[" is read just as it was typed.
-  claim if not script.has('[') {
-    every line in result { line.spoken() == line.text and not line.notes.is_open }
   }
 
   // A line of filler leaves everyone where they were.
@@ -123,15 +123,15 @@ pub fn follow(script: Str) -> List<Line> {
       lines[i].follows(standing_after(lines[..i]), waiting_after(lines[..i]))
     }
 
-    notes = Notes(text, is_in_note_after(lines))
+    notes = Notes(text, lines.last() is some(above) and above.notes.is_open)
     lines.push(follow_line(text, notes, standing_after(lines), waiting_after(lines)))
   }
 
   lines
 }
 
-// For as many lines as two scripts differ only inside their notes, they have the same calls, beats
-// and pictures.
+// For as many lines as two scripts are the same with their notes blanked out, they have the same
+// calls, beats and pictures.
 pub proof fn notes_change_nothing(one: Str, other: Str, count: Size) {
   require count <= min(follow(one).size, follow(other).size)
   require every i in 0..count { follow(one)[i].spoken() == follow(other)[i].spoken() }
@@ -151,8 +151,6 @@ pub fn standing_after(lines: [Line]) -> Standing? {
 }
 
 pub fn waiting_after(lines: [Line]) -> Name? { (try lines.last()).waiting }
-
-fn is_in_note_after(lines: [Line]) -> Bool { lines.last() is some(line) and line.notes.is_open }
 
 // For each line, returns any name on it that takes a call further down, and what came of that call.
 pub fn early_names(lines: [Line]) -> List<Entry?> {
