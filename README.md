@@ -101,7 +101,14 @@ In each of these the picture may not be what the caller meant.
 - **Checked** each time a formation is made, and **proved** of every formation, so no code can skip the check.
 - **Tested:** every call is tried from all 75,264 formations that the calls can reach, and none is refused for a collision but a promenade, or a circulate for the heads, sides, boys or girls.
 
+### The words inside a note never change a picture or a beat
+
+- **Proved:** every byte from a "[" to the next "]", on that line or a later one, is turned into a space before a line is read, and no other byte is changed. Two scripts that are then the same have the same calls, beats and pictures. A script with no "[" is read just as it was typed.
+- **Only tested:** that a note's length makes no difference. Generated scripts are compared with the same ones that have a single space for each note. That a note is set apart, and never highlighted or underlined, is only tested too. Its gray was checked by eye.
+
 ### Filler words never move anyone
+
+Here a line means what's left once its notes are spaces.
 
 - **Proved:**
   - A phrase is matched exactly where its words are said and its "unless" words don't follow. Filler is defined by those words, and not by the matcher.
@@ -119,7 +126,7 @@ In each of these the picture may not be what the caller meant.
 ### Any suggested ending returns each dancer to their starting place and partner
 
 - **Checked** for each ending, by reading the whole script again with those words on it.
-- **Proved:** none is offered without passing that check, and "home" means each dancer's own spot with their own partner alongside. An ending keeps what you wrote. The lines that the dialog is given are exactly the words that it adds, with the calls, beats and formations that they'll have in the script, and the last is at home.
+- **Proved:** none is offered without passing that check, and "home" means each dancer's own spot with their own partner alongside. An ending keeps what you wrote. Apart from a "]" to close an open note, the lines that the dialog is given are exactly the words that it adds, with the calls, beats and formations that they'll have in the script, and the last is at home.
 - **Only tested:** that an ending is found. A test asks for one from each of 10,112 kinds of formation, except at home, and dances each that's offered. The best never has more than nine calls. Formations of one kind differ only in how the set is turned and which couple is counted first, and another test checks that the search has the same choices from all of them. What the dialog draws is only tested too.
 
 ### A run or trade in lines, or a swing thru from waves, keeps everyone in their own line
@@ -140,7 +147,7 @@ All of it is in site/src. The first three folders have no vars or views.
 | Folder | What it has |
 |-|-|
 | dance/ | The floor, formations, each dancer's part in each call, and the search |
-| patter/ | Reading calls from text, following a script, rhymes, endings, edits and saved scripts. talk.stet defines the words that the claims use, and proofs/ has the longer proofs |
+| patter/ | Finding notes, reading calls from text, following a script, rhymes, endings, edits and saved scripts. talk.stet defines the words that the claims use, and proofs/ has the longer proofs |
 | motion/ | The paths that dancers are drawn along, and the timeline |
 | state/ | The open script, and playback |
 | views/ | The editor, the dance floor and the dialogs |
