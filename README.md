@@ -103,7 +103,7 @@ In each of these the picture may not be what the caller meant.
 
 ### The words inside a note never change a picture or a beat
 
-- **Proved:** every byte from a "[" to the next "]", on that line or a later one, is turned into a space before a line is read, and no other byte is changed. Two scripts that are then the same have the same calls, beats and pictures. A script with no "[" is read just as it was typed.
+- **Proved:** every byte from a "[" to the next "]", on that line or a later one, is turned into a space before a line is read. Line breaks stay, and no other byte is changed. Two scripts that are then the same have the same calls, beats and pictures. A script with no "[" is read just as it was typed.
 - **Only tested:** that a note's length makes no difference. Generated scripts are compared with the same ones that have a single space for each note. That a note is set apart, and never highlighted or underlined, is only tested too. Its gray was checked by eye.
 
 ### Filler words never move anyone
