@@ -96,49 +96,56 @@ In each of these the picture may not be what the caller meant.
 
 ## The rules that it keeps
 
+What's **proved** holds for every script, unless the page panics or never finishes. What's **only tested** has been tried on examples. These are only tested, and every rule below leans on them:
+
+- **Hearing the calls:** how a line is split into words, which wordings the page knows, and that each call, name and fraction on a line is heard, once and in order. So are when a name starts to wait, and which call it takes.
+- **Dancing them:** which calls are refused, where each takes the dancers, and its beats. So is who takes a call that names nobody, or that names the boys or girls. The tests use formations worked out by hand, and figures that callers know come out even. No caller has reviewed the page.
+- **Showing them:** the pictures, highlights, totals, dance floor and dialogs.
+
+REVIEWS.md has the mistakes that a review found in these.
+
 ### Every formation holds all eight dancers on separate spots
 
 - **Checked** each time a formation is made, and **proved** of every formation, so no code can skip the check.
-- **Tested:** every call is tried from all 75,264 formations that the calls can reach, and none is refused for a collision but a promenade, or a circulate for the heads, sides, boys or girls.
+- **Tested:** every call is tried from all 75,264 formations that the calls can reach. None is refused for a collision but a promenade, or a circulate for the heads, sides, boys or girls.
 
 ### The words inside a note never change a picture or a beat
 
-- **Proved:** every byte from a "[" to the next "]", on that line or a later one, is turned into a space before a line is read. Line breaks stay, and no other byte is changed. Two scripts that are then the same have the same calls, beats and pictures. A script with no "[" is read just as it was typed.
-- **Only tested:** that a note's length makes no difference. Generated scripts are compared with the same ones that have a single space for each note. That a note is set apart, and never highlighted or underlined, is only tested too. Its gray was checked by eye.
+- **Proved:** each note, with its brackets, is turned into spaces before the script is read. Its line breaks stay, and nothing else is changed. Two scripts that are then the same have the same calls, beats and formations. A script with no "[" is read just as it was typed.
+- **Only tested:** that making a note longer or shorter changes nothing, and that a note is never highlighted or underlined. Its gray was checked by eye.
 
 ### Filler words never move anyone
 
-Here a line means what's left once its notes are spaces.
+Filler is whatever isn't a wording that the page knows, so a real call in other words is filler too.
 
 - **Proved:**
-  - A phrase is matched exactly where its words are said and its "unless" words don't follow. Filler is defined by those words, and not by the matcher.
-  - A line with no call's phrase in it leaves everyone where they were. "Roll away", "turn back", "run" and "trade" count as phrases only after a name or its comma, which may end the line above. "And run" counts only straight after such a trade, and "Ladies, chain" only where it begins a line or sentence.
-  - A call is danced only if its phrase is on that line, and shortened only if that fraction comes straight after such a phrase. A name is read only if it's on that line or was left waiting.
-  - On a call's own line, a run of plain words can be swapped for any other, of any length, or added at the end, and the same calls, names and fractions are read. A plain word is one that's nowhere in the vocabulary, such as "hurry" but not "the".
-  - A line leaves a name waiting only if it ends in a comma, and the name is on that line, or was already waiting and the line has no call marked. So chatter with no name never starts a wait. The boys, girls and ends are never left waiting. A name that waits through chatter goes on waiting past a line that has no call, no name and no end of a sentence, if it ends in a comma.
-- **Only tested:** splitting a line into words, what's in the vocabulary, and chatter that's put before or between calls where there was none, or that uses the vocabulary's own words. Those last two can matter, as in "circle slowly left" or "half square thru". No claim says that a name or a fraction which is said gets used. So it's also only tested that a name does start a wait, which of a line's calls it takes, and that "and run" is heard after every named trade and goes to the same dancers. To the claims, a bare "all" and a name after "with the" are names like any other, so their own rules are only tested too.
+  - A line with no call in it leaves everyone where they were. Words such as "run" and "turn back" count as calls only after a name, as "How it reads and dances" says.
+  - A call is danced only if its words are on that line, and is shortened only if the count or fraction comes straight after them. A name is read only if it's on that line, or was left waiting.
+  - Swapping one stretch of plain words for another, or adding some at the end of a line, doesn't change that line's calls, names or fractions. A plain word is one that the page never listens for. "Hurry" is plain, but "the", "and", "go" and punctuation aren't.
+  - A name waits for the next line only if its line ends in a comma. The boys, girls and ends never wait, and chatter with no name never starts a wait.
+  - A name that's already waiting through chatter, as in "Heads, hurry up,", goes on waiting past another line of it. That line has to end in a comma, and have no call, name or end of a sentence.
+- **Other chatter can change the dance,** and is only tested. It can split a call, as in "circle slowly left", or part a call from its name or count. A word after the comma of "Heads," at the end of a line ends their wait, so the next line's call may go to all eight.
 
 ### No formations are drawn past an impossible call
 
-- **Proved:** a line has a formation exactly when neither it nor any line above has a refused call. That formation is where its calls lead, each starting where the last one ended. After a refused call no other is tried, even on the same line. The timeline that the dance floor plays has no call from there on, and the running and total beats stay at the sum of the calls before it.
-- **Only tested:** which calls are refused, and that the floor, the slider and the totals show that timeline.
+- **Proved:** a line has a formation exactly when no call on it, or above it, is refused. That formation is where its calls lead, each starting where the last one ended. After a refused call, no other is danced or counted in the beats, even on the same line.
+- This covers only the calls that the page hears. It goes on drawing past one that it takes for filler.
 
 ### Any suggested ending returns each dancer to their starting place and partner
 
-- **Checked** for each ending, by reading the whole script again with those words on it.
-- **Proved:** none is offered without passing that check, and "home" means each dancer's own spot with their own partner alongside. An ending keeps what you wrote. Apart from a "]" to close an open note, the lines that the dialog is given are exactly the words that it adds, with the calls, beats and formations that they'll have in the script, and the last is at home.
-- **Only tested:** that an ending is found. A test asks for one from each of 10,112 kinds of formation, except at home, and dances each that's offered. The best never has more than nine calls. Formations of one kind differ only in how the set is turned and which couple is counted first, and another test checks that the search has the same choices from all of them. What the dialog draws is only tested too.
+- **Checked** for each ending, by having the page dance the whole script again with the ending on it.
+- **Proved:** no ending is offered without passing that check, and "home" means each dancer's own spot, with their own partner alongside. An ending keeps all that you wrote. The lines that are offered are the last lines of the new script, with the calls, beats and formations that they'll have there.
+- **Only tested:** that nothing else is added but a line break, and a "]" to close an open note. That an ending is found is only tested too. One of nine calls at most is found from each of the 10,112 kinds of formation, except at home. Formations of one kind differ only in how the set is turned, and which couple is counted first.
 
 ### A run or trade in lines, or a swing thru from waves, keeps everyone in their own line
 
-- **Proved:** whenever one of these is danced from lines that face any way, all eight end in the row that they began in.
-- **Only tested:** where in that row they end, and that the call isn't refused when it can be danced. Run and trade are compared with a plain model of their definitions, for every name and every way that lines can face.
+- **Proved:** whenever one of these is danced from lines that face any way, all eight end in the line that they began in.
+- **Only tested:** where in that line they end. Run and trade are compared with a plain model of their definitions, for every name and every way that lines can face.
 
 ### The rest
 
-It's proved that adding, saving or deleting a script leaves those with other ids on the list, and that a new script's id isn't in use. Keeping that list in the browser is only tested, and so are Undo, the highlights and the list of what they can do next.
-
-Where each call takes the dancers is only tested, against formations worked out by hand and figures that callers know come out even. So are who takes a call that names nobody, each call's beats and the animation. A promenade from each of the 1,536 two-faced lines is compared with the one from its facing lines. The proofs say nothing of a run that panics or never ends. No caller has reviewed the page.
+- **Proved:** adding, saving or deleting one script leaves the others on the list as they were, and a new script never takes another's place.
+- **Only tested:** that the page saves or deletes the script that's open, and keeps the list in the browser. So are Undo and "What can they do next?". A promenade from each of the 1,536 two-faced lines is compared with the one from its facing lines.
 
 ## The code
 
