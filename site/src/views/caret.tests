@@ -44,3 +44,75 @@ test "Ctrl+Z goes on from the Undo button, and takes back an ending" {
   tab.press("ctrl+z")
   expect tab.value("Patter") == "Heads square thru\nDosado"
 }
+
+type Past = typed | undone | line_added | retitled | other_opened
+
+// Leaves the page with something to undo, and the browser with ideas of its own about that.
+fn live_through(tab: BrowserTab, past: Past) {
+  tab.type("Patter", "Dosado")
+  wait(2s)
+  tab.press("backspace")
+  match past {
+    :typed => {}
+    :undone => tab.click("Undo typing")
+    :line_added => tab.click("Circle left")
+    :retitled => tab.type("Title", "Enid")
+    :other_opened => open_script(tab, :twister)
+  }
+}
+
+fn writing(tab: BrowserTab) -> (Text, Text, Bool, Bool) {
+  (
+    tab.value("Title"),
+    tab.value("Patter"),
+    tab.is_disabled("Undo typing"),
+    tab.is_disabled("Redo typing"),
+  )
+}
+
+const presses: List<(Text, Text)> = [
+  ("ctrl+y", "Redo typing"),
+  ("ctrl+z", "Undo typing"),
+  ("meta+z", "Undo typing"),
+  ("ctrl+shift+z", "Redo typing"),
+]
+
+test "the keys do just what the buttons do, whatever was done and wherever the last click was" {
+  set_time_limit(5m)
+  past = Past.all[each(0..Past.all.size)]
+  (by_key, by_button) = (first_visit(), first_visit(browser: "other"))
+  for tab in [by_key, by_button] { live_through(tab, past) }
+  for place in [css("h1"), "Tempo", css("#line-1 button"), "Scripts", "Patter"] {
+    by_key.click(place)
+    for (key, button) in presses {
+      by_key.press(key)
+      if by_button.is_enabled(button) { by_button.click(button) }
+      expect writing(by_key) == writing(by_button)
+    }
+
+    by_key.press("escape")
+  }
+}
+
+test "in the title the keys leave the patter alone, and in a dialog the title too" {
+  set_time_limit(5m)
+  tab = first_visit()
+  live_through(tab, Past.all[each(0..Past.all.size)])
+  place = each("Title", "Call book")
+  before = writing(tab)
+  tab.click(place)
+  for key in ["ctrl+z", "ctrl+z", "ctrl+z", "ctrl+y", "ctrl+shift+z"] {
+    tab.press(key)
+    now = writing(tab)
+    expect now == (if place == "Title" { now.0 } else { before.0 }, before.1, before.2, before.3)
+  }
+}
+
+test "in the title, Ctrl+Z takes back what was typed there" {
+  tab = first_visit()
+  tab.press_in("Title", "end")
+  tab.press("s")
+  expect tab.value("Title") == "Tulsa Saturday Nights"
+  tab.press("ctrl+z")
+  expect tab.value("Title") == "Tulsa Saturday Night"
+}
