@@ -14,7 +14,7 @@ A script editor for square dance callers. Write your patter, and the page finds 
 - **Watch.** The dance floor follows your caret. **Dance** plays the script at your tempo, and a line's picture plays just that line.
 - **Find a way home** offers up to three short endings, in rhyme. They aren't always the shortest possible.
 - **What can they do next?** lists the calls that will work at the end of the script, and the **Call book** shows all 38 that the page knows.
-- **Undo** takes back a run of typing or a run of deleting. It's emptied by opening another script, or when another tab changes these words.
+- **Undo** takes back a run of typing or a run of deleting. It's emptied by opening another script, or when another tab changes these words. Ctrl+Z, and Ctrl+Shift+Z or Ctrl+Y, do just what the Undo and Redo buttons do, wherever you last clicked. In the title they're for the title alone, and with a dialog open they do nothing. The browser's own Undo and Redo commands never change the patter.
 - Scripts are saved in this browser, and can be printed or downloaded.
 
 ## How it reads and dances
@@ -163,4 +163,4 @@ The page uses Stet's look, icons, dialog, menus, toasts, tooltips and extra/undo
 
 - extra/code_view's `CodeField`, whose lines don't wrap and have no place for a picture beside them.
 - extra/data_table, since the script's rows lie under one text field, and the call book is a set of pictures.
-- widgets/shortcuts, since the only keys are Undo and Redo in the text field, which it leaves to the browser.
+- widgets/shortcuts, since the only keys are Undo and Redo, which in a text field it leaves to the browser.

@@ -60,16 +60,20 @@ class Tab:
         raise AssertionError("the page never loaded")
 
     def click(self, name):
-        self.run(f"""[...document.querySelectorAll("button, input, textarea")]
-            .filter(it => (it.ariaLabel ?? it.textContent) == {json.dumps(name)})
-            .slice(0, 1).map(it => (it.focus(), it.click(), 1))[0].toString()""")
+        self.run(f"""{{
+            const control = [...document.querySelectorAll("button, textarea")]
+                .find(it => (it.ariaLabel ?? it.textContent) == {json.dumps(name)})
+            control.focus()
+            control.click()
+        }}""")
 
     def type(self, name, text):
         self.click(name)
         self.send("Input.insertText", text=text)
 
     def writing(self):
-        return self.run("""[title.value, patter.value, JSON.stringify(localStorage),
+        return self.run("""[title.value, patter.value,
+            Object.entries(localStorage).find(([key]) => key.endsWith("scripts"))[1],
             ...[...document.querySelectorAll(".toolbar button")].map(it => it.disabled)]""")
 
 

@@ -1,6 +1,7 @@
 import widgets/toasts
 import widgets/tooltips
 import ./views/book { CallBook }
+import ./views/caret { undo_by_key }
 import ./views/dance_floor { DanceFloor }
 import ./views/editor { Editor }
 import ./views/next_calls { NextCalls }
@@ -8,7 +9,7 @@ import ./views/summary { Summary }
 import ./views/toolbar { ScriptPicker, Toolbar }
 
 view Page() {
-  <div class="hall">
+  <div class="hall" on.keydown={undo_by_key(event)}>
     <header class="masthead">
       <hgroup>
         <h1>"Square Dance Patter Writer"</h1>

@@ -29,6 +29,28 @@ pub fn redo() {
   move_to_change(before, script.patter)
 }
 
+// The title keeps these keys for its own typing.
+pub fn undo_by_key(event: KeyEvent) {
+  if not (event.ctrl or event.meta) or event.alt or is_in_title() or has_dialog() { return }
+  match event.key.lower_ascii() {
+    "z" if not event.shift => undo()
+    "z" | "y" => redo()
+    else => return
+  }
+
+  event.prevent_default()
+}
+
+pub fn is_in_title() -> Bool { document.active_element?.id == "title" }
+
+fn has_dialog() -> Bool { document.query_selector("dialog[open]") is not none }
+
+// The browser has one history for all the page's fields, and goes back through it wherever the
+// focus is. It doesn't know which script is open, or about lines that the page has added.
+pub fn is_browser_undo(event: TextEvent) -> Bool {
+  event.input_type is "historyUndo" | "historyRedo"
+}
+
 fn move_to_change(before: Str, after: Str) {
   if before == after { return }
   move_after(after.first_bytes(after.size - shared_ending(before, after)))

@@ -6,7 +6,7 @@ import ../patter/sheet { Entry, Line }
 import ../patter/wording
 import ../state/playback
 import ../state/script
-import ./caret { show_line_at_caret }
+import ./caret { is_browser_undo, show_line_at_caret }
 import ./dancers { Diagram }
 import ./marked_line { MarkedLine }
 
@@ -21,9 +21,9 @@ pub view Editor() {
       spellcheck="false"
       placeholder="Heads pass thru, that’s what you do…"
       value={script.patter}
-      on.input={type_in(value)}
+      on.beforeinput={if is_browser_undo(event) { event.prevent_default() }}
+      on.input={if not is_browser_undo(event) { type_in(value) }}
       on.mouseup={show_line_at_caret()}
-      on.keydown={undo_by_key(event)}
       on.keyup={show_line_at_caret()}
     ></textarea>
     <ol>
@@ -40,18 +40,6 @@ fn type_in(text: Str) {
 
   // The browser scrolled to the caret before a new line had a row, so that may be out of sight.
   Window.scroll_into_view("line-{playback.line + 1}")
-}
-
-// The browser's own Undo doesn't know about lines that the page has added.
-fn undo_by_key(event: KeyEvent) {
-  if not (event.ctrl or event.meta) or event.alt { return }
-  match event.key.lower_ascii() {
-    "z" if not event.shift => caret.undo()
-    "z" | "y" => caret.redo()
-    else => return
-  }
-
-  event.prevent_default()
 }
 
 view Row(index: Size, line: Line, name: Entry?) {

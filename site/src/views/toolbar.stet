@@ -14,6 +14,9 @@ pub view Toolbar() {
       placeholder="Untitled"
       key={script.current.id}
       value={script.current.title}
+      on.beforeinput={
+        if caret.is_browser_undo(event) and not caret.is_in_title() { event.prevent_default() }
+      }
       on.input={script.rename(value)}
       on.keydown.enter.prevent={Window.focus("patter")}
     />
