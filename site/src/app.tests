@@ -1,4 +1,4 @@
-import test_tabs { css, wait }
+import test_tabs { css, open_tab, wait }
 import ./helpers { at_home, drawing, open_with }
 
 with test_tabs
@@ -166,6 +166,21 @@ test "on a phone the page fits, and the rows wrap in step with the text that's t
   tab.pointer_down()
   tab.pointer_up()
   expect tab.texts(css("[aria-current=true] .line-number")) == ["2"]
+}
+
+test "on a narrow phone, typing goes into the line that was tapped" {
+  set_time_limit(2m)
+  tab = open_tab("/")
+  tab.resize(each(320, 344, 360), 2400)
+  var lines = tab.value("Patter").lines().map(line => Text(line))
+  for index in 0..lines.size {
+    below_top = tab.bounding_box(css("#line-{index + 1}")).y - tab.bounding_box("Patter").y
+    tab.finger_down("Patter", 1.0, below_top + 30.0)
+    tab.finger_up()
+    tab.press("@")
+    lines[index] = "@{lines[index]}"
+    expect tab.value("Patter") == lines.join("\n")
+  }
 }
 
 test "on a phone a row is no taller than its picture needs, and holds all its parts" {
