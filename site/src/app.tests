@@ -183,6 +183,18 @@ test "on a narrow phone, typing goes into the line that was tapped" {
   }
 }
 
+// With the same font, that's what makes any words wrap alike in both.
+test "at any width, the text field lies just over the rows' words" {
+  set_time_limit(3m)
+  tab = open_with("Heads pass thru and don’t be slow, pickin’ out dough")
+  for width in List.filled_by(20, i => 320 + 16 * i) + [639, 640, 895, 896, 1280, 2560] {
+    tab.resize(width, 740)
+    (field, words) = (tab.bounding_box("Patter"), tab.bounding_box(css(".words")))
+    expect (field.x, field.y, field.height) == (words.x, words.y, words.height)
+    expect (field.width - words.width).abs() < 0.05
+  }
+}
+
 test "on a phone a row is no taller than its picture needs, and holds all its parts" {
   tab = open_with("Heads pass thru and don’t be slow, pickin’ out dough\nPartner trade")
   tab.resize(360, 740)
