@@ -64,6 +64,7 @@ textarea {
   left: var(--margin);
   width: calc(100% - var(--margin) - var(--beats) - var(--picture));
   height: 100%;
+  min-width: 0;
   min-height: 0;
   max-height: none;
   field-sizing: fixed;
