@@ -377,6 +377,14 @@ test "a rollaway with a half sashay is one call, across a comma" {
   expect drawn(script) == ["B3v G3v / G4> B2< / B4> G2< / G1^ B1^"] and beats(script) == [4]
 }
 
+test "a second ladies rollaway in a circle takes each girl on to the next boy" {
+  twice = "Circle left, ladies rollaway, circle left, ladies rollaway"
+  expect drawn(twice) == ["G4v B2v / B3> G3< / G1> B1< / B4^ G2^"] and beats(twice) == [40]
+  opener = "Four ladies chain, {twice}, circle left, allemande left, promenade"
+  expect drawn(opener) == [sketch(home)]
+  expect drawn("Circle left, rollaway, circle left, rollaway") == [sketch(home)]
+}
+
 test "a square thru's count can be in brackets, or be three quarters after a comma" {
   script = "Heads square thru{each(" (3)", ", three quarters")}"
   expect drawn(script) == drawn("Heads square thru three") and beats(script) == [8]
