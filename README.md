@@ -31,6 +31,7 @@ The brief leaves these open, so the page decides them.
 - "And run" straight after a named trade, with no mark between, is a run for the same dancers, as in "Boys trade and run". It's filler after a partner trade or any other call, and so is "and run to the middle" or "to the center".
 - "Rollaway, with a half sashay" is one call, with a comma or a dash, and so is "Rollaway, half sashay". Any other call that's said again is danced again.
 - Boys or girls who are told to swing or roll away bring their partners. An allemande left, or a dosado with a corner or partner, takes all eight in the same way.
+- When the girls are named for a rollaway of all eight, in a square facing in with every girl on her couple's left, each changes places with the boy on her left, across the corner. So a second "ladies rollaway" in a circle takes her on to the next boy, and its small print names the girls. In any other rollaway, the one on the right of each couple rolls.
 - A line that ends in a comma carries its sentence on, so a name that's still waiting takes its call on the next line, by those same rules. Any other line ending, or a blank line, ends the wait. "Ends", "boys" and "girls" never wait through chatter or past the end of a line. Only names are carried, so a fraction has to be on its call's line. A line that the page adds below a waiting name says who it's for, even if that's everybody.
 - Two couples who are named take the following calls too, as in "Heads pass thru, partner trade". That lasts until they face the other two, someone else is named, or a call is for the whole ring. Outside the square, it holds only for the four in the middle. It doesn't hold for the calls under "Waves and two-faced lines".
 - When the centers are face to face with each other, and none of the other four is with anyone, a call that names nobody goes to the centers if it's danced with those you face, as in "Dive thru, pass thru". It's then just as if "centers" had been said. Those calls are dosado (but not with a corner or partner), pass thru, star thru, right and left thru, ladies chain, square thru and lead right. "Everybody pass thru" there is refused.

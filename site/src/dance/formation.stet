@@ -72,6 +72,13 @@ pub fn Formation.is_in_line(self, dancer: Dancer) -> Bool {
 
 pub fn Formation.is_in_lines(self) -> Bool { Dancer.all.all(dancer => @is_in_line(dancer)) }
 
+// Whether they're in a square, facing in, with every girl on her couple's left.
+pub fn Formation.is_sashayed_square(self) -> Bool {
+  @shape == :square and Dancer.all.all(dancer => {
+    @stance(dancer) == squared_up(@place(dancer)) and dancer.is_boy == (@place(dancer) % 2 == 1)
+  })
+}
+
 // Whether the centers are face to face with each other, and nobody else is with anyone.
 pub fn Formation.only_centers_face(self) -> Bool {
   @shape != :square and @stances.all(it => @is_face_to_face(it) == it.spot.is_center())

@@ -12,6 +12,8 @@ pub table Walk          | right: Int | forward: Int | turn: Int {
   trade_belle           | -1         | 0            | -2
   sashay                | 1          | 0            | 0
   roll_across           | -1         | 0            | -4
+  corner_sashay         | 1          | 1            | -1
+  corner_roll           | -1         | 1            | -3
   star_boy              | 0          | 1            | 1
   star_girl             | 0          | 1            | -1
   cross_beau            | 1          | 1            | -2

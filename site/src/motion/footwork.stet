@@ -43,6 +43,8 @@ pub fn waypoints(walk: Walk, has_room: Bool) -> List<Waypoint> {
     :trade_belle => [(-0.5, -0.25, -1.0)]
     :sashay => [(0.5, -0.3, 0.0)]
     :roll_across => [(-0.5, 0.3, -2.0)]
+    :corner_sashay => [(0.7, 0.3, -0.5)]
+    :corner_roll => [(-0.3, 0.7, -1.5)]
     :cross_beau => [passing, across, (0.5, 0.72, -1.0)]
     :cross_belle => [passing, across, (-0.5, 1.28, -1.0)]
     :chain_boy => [(0.4, -0.25, -0.6), (0.8, 0.0, -2.0), (0.5, 0.28, -3.0)]

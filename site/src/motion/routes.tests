@@ -33,7 +33,9 @@ const wave_figures: List<Text> = [
 ]
 
 fn performances() -> List<Performance> {
-  danced(every_call) + wave_figures.flat_map(figure => danced(figure))
+  danced(every_call)
+    + danced("ladies rollaway, ladies rollaway")
+    + wave_figures.flat_map(figure => danced(figure))
 }
 
 fn distance(a: Pose, b: Pose) -> F64 { (a.x - b.x).hypot(a.y - b.y) }

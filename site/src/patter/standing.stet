@@ -1,5 +1,6 @@
 import ../dance/calls { Reach, Step, Who }
 import ../dance/formation { Dancer, Formation, home }
+import ../dance/group { rolls_across_corners }
 import ../dance/perform { Performance }
 import ./reader { Order }
 
@@ -12,8 +13,9 @@ pub const start = Standing { formation: home, working: :everybody }
 // Decides who an order is for.
 pub fn Standing.step_for(self, order: Order) -> Step {
   unnamed = @takers(if order.of_four { :across } else { order.call.reach })
-  who = if brings_partners(order) { unnamed } else { order.who else unnamed }
-  Step { who, call: order.call, quarters: order.quarters }
+  step = Step { who: order.who else unnamed, call: order.call, quarters: order.quarters }
+  if unnamed == :everybody and rolls_across_corners(@formation, step) { return step }
+  if brings_partners(order) { Step { ..step, who: unnamed } } else { step }
 }
 
 // Returns who takes a call that names nobody.

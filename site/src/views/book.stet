@@ -41,6 +41,9 @@ pub view CallBook() {
         <li>
           "Right-hand waves can pass thru, right and left thru, square thru or right and left grand. Two-faced lines can promenade. The page can’t draw a wave of eight, or one wave between waiting couples."
         </li>
+        <li>
+          "A second “ladies rollaway” in a circle takes each girl on past the boy on her left, across the corner."
+        </li>
         <li>"In a swing or a dosado, “your” can be left out before “corner” or “partner”."</li>
         <li>
           "Some calls that aren’t in this book stop the dancers, such as “left swing thru”, “step to a left-hand wave”, “split circulate”, “couples trade”, “separate”, and a ladies chain “to the right” or “to the left”. So does “twice” or “once and a half” straight after any call but a swing."
