@@ -35,6 +35,10 @@ pub fn rolls_across_corners(formation: Formation, step: Step) -> Bool {
   step.who == :girls and step.call == :rollaway and formation.is_sashayed_square()
 }
 
+pub fn is_for_all(formation: Formation, step: Step) -> Bool {
+  step.who == :everybody or rolls_across_corners(formation, step)
+}
+
 pub fn is_named(formation: Formation, dancer: Dancer, who: Who) -> Bool {
   match who {
     :everybody => true

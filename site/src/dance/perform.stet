@@ -2,7 +2,7 @@ import ./calls { Step, can_shorten }
 import ./figures
 import ./floor { Shape, Stance }
 import ./formation { Dancer, Formation }
-import ./group { Group, gather }
+import ./group { Group, gather, is_for_all, is_named }
 import ./moves { Move }
 import ./obstacles { Obstacle }
 
@@ -25,6 +25,13 @@ pub fn perform(before: Formation, step: Step) -> Performance fails Obstacle {
   claim if succeeds and before.is_in_lines() and step.call is :run | :trade | :swing_thru {
     every dancer: Dancer {
       is_same_row(before.shape, before.stance(dancer), result.after.stance(dancer))
+    }
+  }
+
+  // A square's centers are the four who were the centers before the call, unless all eight took it.
+  claim if succeeds and result.after.shape == :square and not is_for_all(before, step) {
+    every dancer: Dancer {
+      is_named(result.after, dancer, :centers) == is_named(before, dancer, :centers)
     }
   }
 
