@@ -35,7 +35,8 @@ The brief leaves these open, so the page decides them.
 - A line that ends in a comma carries its sentence on, so a name that's still waiting takes its call on the next line, by those same rules. Any other line ending, or a blank line, ends the wait. "Ends", "boys" and "girls" never wait through chatter or past the end of a line. Only names are carried, so a fraction has to be on its call's line. A line that the page adds below a waiting name says who it's for, even if that's everybody.
 - Two couples who are named take the following calls too, as in "Heads pass thru, partner trade". That lasts until they face the other two, someone else is named, or a call is for the whole ring. Outside the square, it holds only for the four in the middle. It doesn't hold for the calls under "Waves and two-faced lines".
 - When the centers are face to face with each other, and none of the other four is with anyone, a call that names nobody goes to the centers if it's danced with those you face, as in "Dive thru, pass thru". It's then just as if "centers" had been said. Those calls are dosado (but not with a corner or partner), pass thru, star thru, right and left thru, ladies chain, square thru and lead right. "Everybody pass thru" there is refused.
-- In the square, the heads are whoever stands in the head positions. Elsewhere they're couples 1 and 3.
+- In the square, the heads are whoever stands in the head positions. Elsewhere they're couples 1 and 3. A square has no centers or ends.
+- But when a call for the four centers ends in a square, as a star thru can, "centers" goes on meaning those four, and "ends" the others. If those four are couples 1 and 3, or 2 and 4, "heads" and "sides" go on by couple number. This lasts until they leave the square or all eight take a call. The small print, next calls and endings name dancers the same way.
 - A circle goes all the way around, and a square thru is four hands, unless you say otherwise. After a comma or a dash, a fraction needs "go" before it or "round" after it, but a square thru's "three quarters" or "3/4" needs neither. A count that's alone in round or curly brackets, as in "square thru (3)", is the square thru's count.
 - "Twice" or "once and a half" straight after any call but a swing, or after its count or fraction, stops the dancers at that call.
 - "Circle four" goes to whoever would take a pass thru. If that's everybody, it stops the dancers, since the page can't dance two circles at once.

@@ -49,6 +49,18 @@ test "after a dive thru, the centers' calls are offered, and the small print nam
   expect tab.texts(css("#line-2 .gloss")) == ["Dive thru · Centers pass thru"]
 }
 
+test "after the centers star thru, the small print, next calls and endings keep their names" {
+  tab = open_with("Heads square thru, dive thru\nSides star thru, pass thru, partner trade")
+  expect tab.texts(css("#line-2 .gloss"))
+    == ["Sides star thru · Sides pass thru · Sides partner trade"]
+  tab.click("Sides right and left thru")
+  tab.click("Heads pass thru")
+  expect drawing(tab, "#line-4") == "G2v B4v / G1< B1> / B3< G3> / B2^ G4^"
+  tab.click("Find a way home")
+  tab.click("Use ending 1")
+  expect tab.is_visible("Everybody’s home")
+}
+
 test "a couplet's name takes the call on its second line, but not one that's chosen for everybody" {
   tab = open_with("Head two couples, here we go,\nNow pass thru and don't be slow")
   expect tab.texts(css("mark.danced")) == ["Head two couples", "pass thru"]

@@ -12,8 +12,13 @@ pub table Dancer | couple: Int | is_boy: Bool {
   girl_4         | 4           | false
 }
 
-// Every formation holds all eight dancers, on separate spots.
-pub type Formation { stances: List<Stance>, pub readonly shape: Shape }
+// Every formation holds all eight dancers, on separate spots. A square that the centers have made
+// by stepping out from the middle has those four as its `kept_centers`.
+pub type Formation {
+  stances: List<Stance>,
+  pub readonly shape: Shape,
+  pub readonly kept_centers: List<Dancer> = [],
+}
   claim @stances.size == 8
   claim every later in 0..8 {
     every earlier in 0..later { @stances[earlier].spot != @stances[later].spot }
@@ -43,6 +48,21 @@ pub const home: Formation =
   Formation.from(List.filled_by(8, place => squared_up(place))) else panic("home is a square")
 
 pub fn Formation.stance(self, dancer: Dancer) -> Stance { @stances[Int(dancer)] }
+
+pub fn Formation.is_center(self, dancer: Dancer) -> Bool {
+  if @shape == :square { @kept_centers.has(dancer) } else { @stance(dancer).spot.is_center() }
+}
+
+// If this is a square, its centers are whoever they were `before`.
+pub fn Formation.keeping_centers(take self, before: Formation) -> Formation {
+  claim result.stances == old @stances and result.shape == old @shape
+  claim if result.shape == :square {
+    every dancer: Dancer { result.is_center(dancer) == before.is_center(dancer) }
+  }
+
+  if @shape != :square { return self }
+  Formation { ..self, kept_centers: Dancer.all.filter(dancer => before.is_center(dancer)) }
+}
 
 pub fn Formation.dancer_at(self, spot: Spot) -> Dancer? {
   Dancer.all[try @stances.find_where(stance => stance.spot == spot)]

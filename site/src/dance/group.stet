@@ -16,9 +16,9 @@ pub fn gather(formation: Formation, step: Step) -> Group fails Obstacle {
   }
 
   if formation.shape != :square { return Group { formation, members } }
-  if step.who is :centers | :ends { fail Obstacle.no_centers }
+  if step.who is :centers | :ends and formation.kept_centers.is_empty() { fail Obstacle.no_centers }
   needs_middle = step.call.reach == :across or step.call.is_circle()
-  if not needs_middle or step.who is not (:heads | :sides) { return Group { formation, members } }
+  if not needs_middle or step.who is :boys | :girls { return Group { formation, members } }
 
   var stances = Dancer.all.map(dancer => formation.stance(dancer))
   for dancer in members {
@@ -44,17 +44,23 @@ pub fn is_named(formation: Formation, dancer: Dancer, who: Who) -> Bool {
     :everybody => true
     :heads => is_head(formation, dancer)
     :sides => not is_head(formation, dancer)
-    :centers => formation.stance(dancer).spot.is_center()
-    :ends => not formation.stance(dancer).spot.is_center()
+    :centers => formation.is_center(dancer)
+    :ends => not formation.is_center(dancer)
     :boys => dancer.is_boy
     :girls => not dancer.is_boy
   }
 }
 
-// In the square, the heads are whoever stands in the head positions.
 fn is_head(formation: Formation, dancer: Dancer) -> Bool {
-  if formation.shape == :square { return formation.stance(dancer).spot.y.abs() == 3 }
-  dancer.couple is 1 | 3
+  if goes_by_number(formation) { return dancer.couple is 1 | 3 }
+  formation.stance(dancer).spot.y.abs() == 3
+}
+
+// In the square, the heads are whoever stands in the head positions, unless couples 1 and 3, or 2
+// and 4, made it as the centers.
+fn goes_by_number(formation: Formation) -> Bool {
+  first = formation.kept_centers.first() else return formation.shape != :square
+  formation.kept_centers.all(dancer => dancer.couple % 2 == first.couple % 2)
 }
 
 pub fn Group.member_at(self, spot: Spot) -> Dancer? {

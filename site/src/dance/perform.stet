@@ -43,7 +43,8 @@ pub fn perform(before: Formation, step: Step) -> Performance fails Obstacle {
   dancing = gather(before, step)
   moves = Dancer.all.map(dancer => move_for(dancing, dancer, step))
   ready = dancing.formation
-  after = finish(dancing, moves)
+  reached = finish(dancing, moves)
+  after = if is_for_all(before, step) { reached } else { reached.keeping_centers(before) }
   steps_in = before.shape == :square and ready != before
   beats = beats_for(step, moves) + if steps_in { beats_to_step_in } else { 0 }
   Performance { step, before, ready, moves, after, beats }

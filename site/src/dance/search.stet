@@ -108,8 +108,10 @@ fn is_awkward(done: Performance) -> Bool {
   })
 }
 
-// Whether this is only a partner trade or a couples circulate, which are tried by those names.
+// Whether this is only a partner trade or a couples circulate, which are tried by those names. So
+// are a square's heads and sides, even if they're its centers and ends too.
 fn has_usual_name(done: Performance) -> Bool {
+  if done.before.shape == :square and done.step.who is :centers | :ends { return true }
   match done.step.call {
     :trade => done.moves.has(:walk(:trade_belle))
     :circulate => done.step.who == :everybody and layout_of(done.before) == :two_faced_lines

@@ -1,5 +1,7 @@
 import ./calls { can_shorten }
+import ./floor { Stance }
 import ./formation { home }
+import ./group { is_named }
 import ./moves { Move }
 
 // Dances each of the steps that can be danced.
@@ -74,17 +76,22 @@ fn trails<Kind: Key + Copy + Owned>(steps: [Step], kind: fn(Formation) -> Kind) 
   found
 }
 
+// Returns the names that the first place of a square answers to, if the centers made that square.
+fn kept_names(set: Formation) -> List<Who> {
+  Who.all.filter(who => not set.kept_centers.is_empty() and is_named(set, set.dancer_in(0), who))
+}
+
 // Rows that run both ways have to be followed, since they lead to squares that aren't alike.
 fn trail_to_each_likeness(steps: [Step]) -> List<Trail> {
-  var seen = Set<Int>(), found = List<Trail>()
-  for trail in trails(steps, set => (likeness(set), set.shape)) {
-    if seen.add(likeness(trail.end)) { found.push(trail) }
+  var seen = Set<(Int, List<Who>)>(), found = List<Trail>()
+  for trail in trails(steps, set => (likeness(set), set.shape, kept_names(set))) {
+    if seen.add((likeness(trail.end), kept_names(trail.end))) { found.push(trail) }
   }
 
   found
 }
 
-// Returns one formation of each likeness that any script can reach.
+// Returns one formation of each likeness that any script can reach, for each way that it's named.
 fn reachable() -> List<Formation> { trail_to_each_likeness(every_step).map(trail => trail.end) }
 
 // Returns a formation of each likeness, with steps that a script can give to get there.
@@ -109,12 +116,14 @@ fn prospects(end: Formation) -> (Bool, List<Int>) {
   (finishes.any(finish => leads_home(end, finish)), next.sorted())
 }
 
+fn stances_in(set: Formation) -> List<Stance> { Dancer.all.map(dancer => set.stance(dancer)) }
+
 test "every formation that a script can reach is just like the others of its likeness" {
   set_time_limit(5m)
   known = Map.of(reachable(), set => (likeness(set), prospects(set)))
-  all = trails(every_step, set => Dancer.all.map(dancer => set.stance(dancer)))
+  all = trails(every_step, set => (stances_in(set), set.kept_centers))
   for trail in all { expect prospects(trail.end) == known[likeness(trail.end)] }
-  expect (all.size, known.size) == (75_264, 10_112)
+  expect (Set.of(all.map(trail => stances_in(trail.end))).size, known.size) == (75_264, 10_112)
 }
 
 test "nine of the search's calls lead home from any formation that a script can reach" {
@@ -126,7 +135,8 @@ test "nine of the search's calls lead home from any formation that a script can 
   })
 
   for _ in 0..9 {
-    for i, code in distance.keys() {
+    for i, set in all {
+      code = likeness(set)
       for other in next[i] { distance[code] = min(distance[code], distance[other] + 1) }
     }
   }
@@ -140,5 +150,5 @@ test "the search finds a short way from the middle of a dance" (picks: [u8; 30])
   opening = steps_for(:heads, [:square_thru]) + picks.map(pick => usual[pick % usual.size])
   ways = ways_home(wander(opening))
   expect ways.is_empty() == wander(opening).is_home()
-  expect ways.all(way => way.size <= 9 and wander(opening + way) == home)
+  expect ways.all(way => way.size <= 9 and wander(opening + way).is_home())
 }

@@ -1,5 +1,5 @@
 // No claim says that an ending is always found, so this asks for one from everywhere. It's slow.
-import ../dance/formation { Formation, home }
+import ../dance/formation { Formation }
 import ../dance/perform { perform }
 import ../dance/search { ways_to_each_likeness }
 import ./endings { Ending, suggest }
@@ -15,7 +15,7 @@ fn dances_home(from: Formation, ending: Ending) -> Bool {
     if line.after?.formation != now { return false }
   }
 
-  now == home
+  now.is_home()
 }
 
 fn has_short_endings(script: Str, end: Formation) -> Bool {
@@ -32,7 +32,7 @@ test "there's an ending of nine calls at most, from every kind of formation but 
   set_time_limit(10m)
   for (steps, end) in ways_to_each_likeness() {
     script = steps.map(step => wording.title(step, must_name: true)).join("\n")
-    expect end == home or has_short_endings(script, end)
+    expect end.is_home() or has_short_endings(script, end)
   }
 }
 

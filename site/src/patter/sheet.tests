@@ -231,6 +231,16 @@ test "a square has centers and ends if the centers made it, but not if the heads
     == [("centers partner trade", :no_centers)]
 }
 
+test "in a square that the centers made, two couples keep working under the name that means them" {
+  squared = "Heads square thru, dive thru, centers star thru"
+  expect dancers("{squared}, pass thru, ends pass thru, partner trade")[3..]
+    == [:sides, :ends, :heads]
+
+  // Each of these center couples has a head and a side in it, so the names go by position.
+  expect dancers("Swing your corner, heads star thru, star thru, pass thru")[2..]
+    == [:centers, :heads]
+}
+
 test "the centers of lines keep working, though they face out" {
   expect dancers("Heads lead right, circle to a line, centers pass thru, partner trade")[2..]
     == [:centers, :centers]

@@ -1,6 +1,6 @@
 import ../dance/calls { Reach, Step, Who }
 import ../dance/formation { Dancer, Formation, home }
-import ../dance/group { rolls_across_corners }
+import ../dance/group { is_named, rolls_across_corners }
 import ../dance/perform { Performance }
 import ./reader { Order }
 
@@ -40,19 +40,18 @@ pub fn Standing.after(done: Performance) -> Standing {
 
 // Two couples who are named keep working until they come face to face with the other two.
 fn still_working(done: Performance) -> Who {
-  if done.step.who is not (:heads | :sides | :centers) { return :everybody }
+  if done.step.who is :everybody | :boys | :girls { return :everybody }
   if done.step.call.reach == :along_lines { return :everybody }
   moved = Dancer.all.filter(dancer => done.moves[Int(dancer)] != :stand)
-  stances = moved.map(dancer => done.after.stance(dancer))
   if done.after.shape == :square {
-    return if stances.all(stance => stance.spot.y.abs() == 3) { :heads } else { :sides }
+    return if moved.all(dancer => is_named(done.after, dancer, :heads)) { :heads } else { :sides }
   }
 
   has_met_others = moved.any(dancer => {
     not done.after.is_in_line(dancer) and not done.after.stance(dancer).faces_in()
   })
 
-  if stances.all(stance => stance.spot.is_center()) and not has_met_others {
+  if moved.all(dancer => done.after.is_center(dancer)) and not has_met_others {
     :centers
   } else {
     :everybody

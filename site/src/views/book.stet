@@ -36,6 +36,9 @@ pub view CallBook() {
           "When only the centers are face to face, as after a dive thru, a call that’s danced with those you face is theirs unless you name someone."
         </li>
         <li>
+          "If the centers make a square, as by a star thru, they’re still the centers until they leave it or all eight take a call. If they were the heads or the sides, they still are."
+        </li>
+        <li>
           "The calls from “step to a wave” on are for all eight. Only run, trade and circulate can be given to half the set, and just for that call. “Run” and “trade” are calls only straight after a name, but “Boys trade and run” is both."
         </li>
         <li>
