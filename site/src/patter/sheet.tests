@@ -334,6 +334,16 @@ test "heads and the sides are everybody" {
   expect drawn("Heads and the sides partner trade") == ["B3^ G3^ / G4< B2> / B4< G2> / G1v B1v"]
 }
 
+test "two halves of the set are everybody, though they're named in different ways" {
+  both = each(
+    "Heads and side couples",
+    "Head couples and the sides",
+    "Couples 1 and 3 and couples 2 and 4",
+  )
+  expect drawn("{both} partner trade") == ["B3^ G3^ / G4< B2> / B4< G2> / G1v B1v"]
+  expect dancers("Heads square thru, inside and outside couples partner trade")[1] == :everybody
+}
+
 test "two hyphens are a dash" {
   expect outcomes("Keep that circle -- left foot up") == []
   expect beats("Forward - and back") == [8]
