@@ -305,6 +305,35 @@ test "two halves of the set are everybody, in either order and with or without a
   }
 }
 
+fn names_for(who: Who) -> List<Text> {
+  every_name.filter(((said, meaning)) => meaning == who and not said.ends_with(",")).map(it => it.0)
+}
+
+const frames_for_a_name: List<Text> = [
+  "_",
+  "_,",
+  "The _, hurry up,",
+  "Come on _ hurry up,",
+  "Sides wait while _",
+  "Heads, face the _ and",
+]
+
+test "any name for half the set, joined to any for the other half, reads as everybody does" {
+  set_time_limit(5m)
+  (first, second) = each<(Who, Who)>((:heads, :sides), (:centers, :ends), (:boys, :girls))
+  link = each("and", "and the")
+  for frame in frames_for_a_name {
+    meant = orders("{frame.replace("_", "everybody")} U-turn back")
+    for one in names_for(first) {
+      for other in names_for(second) {
+        for both in ["{one} {link} {other}", "{other} {link} {one}"] {
+          expect (both, orders("{frame.replace("_", both)} U-turn back")) == (both, meant)
+        }
+      }
+    }
+  }
+}
+
 test "a place in the set is never dropped from a name" {
   (place, who) = each<(Str, Who)>(
     ("head", :heads),
@@ -423,7 +452,7 @@ const after_a_name: List<Text> = [
   "U-turn back", "do-si-do", "you all do a partner trade", "hurry up and partner trade", "trade by",
   "ladies chain", "chain", "chain to the left", "chain to the right", "trade", "run", "fold",
   "chain to the right and left grand", "and the boys U-turn back", "and girls U-turn back",
-  "and centers U-turn back", "heads pass thru",
+  "and centers U-turn back", "and the inside couples U-turn back", "heads pass thru",
 ]
 
 test "one mark makes no difference after boys, girls or ends who begin a sentence" {
