@@ -2,7 +2,7 @@
 // was none, and use the vocabulary's own words as chatter.
 import ../dance/calls { Call, Quarters, Who }
 import ./reader { Order, nameless_calls, read_line }
-import ./vocabulary { order_meant, sayings }
+import ./vocabulary { every_name, order_meant, sayings }
 
 const every_call = sayings(vocabulary.call_names)
 
@@ -21,7 +21,7 @@ fn known_words() -> List<Text> {
   phrases = every_call.map(it => it.0)
     + sayings(vocabulary.short_calls).map(it => it.0)
     + sayings(vocabulary.trade_sequels).map(it => it.0)
-    + sayings(vocabulary.dancer_names).map(it => it.0)
+    + every_name.map(it => it.0)
     + sayings(vocabulary.idioms).map(it => it.0)
     + sayings(vocabulary.fractions).map(it => it.0)
     + sayings(vocabulary.hands).map(it => it.0)

@@ -1,3 +1,4 @@
+import random
 import ./words { split }
 
 // Returns every way to say the phrase.
@@ -9,6 +10,22 @@ pub fn spellings(pattern: Pattern) -> List<Text> {
   }
 
   found
+}
+
+// Where there are too many ways to try, this returns just one of the longest and a few others.
+pub fn some_spellings(pattern: Pattern) -> List<Text> {
+  var ways = 1
+  for slot in pattern.slots {
+    ways *= slot.choices.size + if slot.is_optional { 1 } else { 0 }
+  }
+
+  if ways <= 128 { return spellings(pattern) }
+
+  var chance = random.new(ways)
+  List.filled_by(24, tried => {
+    said = pattern.slots.filter(slot => not slot.is_optional or tried == 0 or chance.below(2) == 0)
+    said.map(slot => slot.choices[chance.below(slot.choices.size)]).join(" ")
+  })
 }
 
 fn measured(pattern: Str, line: Str) -> Size { Pattern(pattern).measure(split(line)) }

@@ -425,7 +425,13 @@ fn opens_clause(said: [Word], at: Size) -> Bool {
 }
 
 fn is_second_half(said: [Word], at: Size) -> Bool {
-  is_inside_name(said, at, 2) or is_inside_name(said, at, 3) or is_inside_name(said, at, 4)
+  claim result == any back in 2..vocabulary.max_name_size { is_inside_name(said, at, back) }
+
+  for back in 2..vocabulary.max_name_size {
+    if is_inside_name(said, at, back) { return true }
+  }
+
+  false
 }
 
 fn is_inside_name(said: [Word], at: Size, words_before: Size) -> Bool {

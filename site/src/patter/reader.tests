@@ -1,4 +1,4 @@
-import ./vocabulary { order_meant, sayings }
+import ./vocabulary { every_name, order_meant, sayings }
 
 fn find_cues(line: Str) -> List<Cue> { read_line(line).cues }
 fn orders(line: Str) -> List<Order?> { find_cues(line).map(cue => cue.order) }
@@ -202,8 +202,6 @@ test "a name right before a call takes it, however the call is said" {
     expect orders("{name} {said}") == [meant]
   }
 }
-
-const every_name = sayings(vocabulary.dancer_names)
 
 test "a name waits through any idiom" {
   for (idiom, _) in sayings(vocabulary.idioms) {

@@ -2,7 +2,7 @@ import ../dance/calls { Call, Who }
 import ../dance/formation { home }
 import ../dance/sketch { sketch }
 import ./reader { Order }
-import ./vocabulary { sayings }
+import ./vocabulary { every_name, sayings }
 
 pub fn drawn(script: Str) -> List<Text> {
   follow(script).map(line => line.after.map(it => sketch(it.formation)) else "nothing")
@@ -170,7 +170,7 @@ fn marked_early(script: Str) -> List<Text> {
 
 test "any name is marked, in full, just when it takes a call on a later line" {
   frame = each("_,", "Now the _, hurry,", "Come on _,", "Come on _ hurry,", "Face the _,", "_")
-  for (name, _) in sayings(vocabulary.dancer_names).filter(it => not it.0.ends_with(",")) {
+  for (name, _) in every_name.filter(it => not it.0.ends_with(",")) {
     above = frame.replace("_", name)
     order = read_line("Rollaway", carried: read_line(above).waiting).cues[0].order
     is_taken = order != Order { call: :rollaway }

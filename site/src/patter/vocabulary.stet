@@ -155,6 +155,21 @@ const center = "center|centre|inside"
 const centers = "centers|centres|insides"
 const ends = "ends|outsides"
 
+const head_words: List<Text> = ["heads", "head two? couples"]
+const side_words: List<Text> = ["sides", "side two? couples"]
+const center_words: List<Text> = [centers, "{center} four", "{center} two? couples"]
+const end_words: List<Text> = [ends, "end|outside two? couples"]
+
+const head_numbers: List<Text> = [
+  "couples? one|first and three|third couples?",
+  "couple number? one and three",
+]
+
+const side_numbers: List<Text> = [
+  "couples? two|second and four|fourth couples?",
+  "couple number? two and four",
+]
+
 // As above, none is a name that this page can't follow.
 // Inside a sentence, "boys," is just someone being spoken to, as in "Come on boys, promenade".
 pub const dancer_names: List<Phrase<Who?>> = phrases<Who?>([
@@ -163,31 +178,34 @@ pub const dancer_names: List<Phrase<Who?>> = phrases<Who?>([
   ("all eight?", :everybody),
   ("{boys} and|n the? {girls}", :everybody),
   ("{girls} and|n the? {boys}", :everybody),
-  ("heads and|n the? sides ,?", :everybody),
-  ("sides and|n the? heads ,?", :everybody),
-  ("head couples? and|n the? side couples ,?", :everybody),
-  ("side couples? and|n the? head couples ,?", :everybody),
-  ("{centers} and|n the? {ends} ,?", :everybody),
-  ("{ends} and|n the? {centers} ,?", :everybody),
-  ("heads ,?", :heads),
-  ("head two? couples ,?", :heads),
-  ("couples? one|first and three|third couples?", :heads),
-  ("couple number? one and three", :heads),
-  ("sides ,?", :sides),
-  ("side two? couples ,?", :sides),
-  ("couples? two|second and four|fourth couples?", :sides),
-  ("couple number? two and four", :sides),
-  ("{centers} ,?", :centers),
-  ("{center} four ,?", :centers),
-  ("{center} two? couples ,?", :centers),
-  (ends, :ends),
-  ("end|outside two? couples", :ends),
+  ("head and|n the? side couples ,?", :everybody),
+  ("side and|n the? head couples ,?", :everybody),
+  ("inside and|n the? outside couples ,?", :everybody),
+  ("outside and|n the? inside couples ,?", :everybody),
   (boys, :boys),
   (girls, :girls),
   ("head|side|{center}|end|outside two? couple|{boys}|{girls}", none),
   ("first|second|third|fourth old? couple ,?", none),
   ("couple number? one|two|three|four ,?", none),
 ])
+  + naming(:heads, followed_by(head_words, ",?") + head_numbers)
+  + naming(:sides, followed_by(side_words, ",?") + side_numbers)
+  + naming(:centers, followed_by(center_words, ",?"))
+  + naming(:ends, end_words)
+  + both_halves(head_words + head_numbers, side_words + side_numbers)
+  + both_halves(side_words + side_numbers, head_words + head_numbers)
+  + both_halves(center_words, end_words)
+  + both_halves(end_words, center_words)
+
+fn naming(who: Who?, names: [Text]) -> List<Phrase<Who?>> {
+  names.map(name => Phrase { pattern: Pattern(name), meaning: who })
+}
+
+fn followed_by(names: [Text], words: Str) -> List<Text> { names.map(name => "{name} {words}") }
+
+fn both_halves(firsts: [Text], seconds: [Text]) -> List<Phrase<Who?>> {
+  naming(:everybody, seconds.flat_map(second => followed_by(firsts, "and|n the? {second} ,?")))
+}
 
 // When the boys, girls or ends begin a line or a sentence, one of these marks after them makes no
 // difference. So there, each name or call that begins with them can be written with it too.
@@ -196,12 +214,11 @@ const hail = ",|:|—|!"
 pub const opening_names: List<Phrase<Who?>> = phrases<Who?>([
   ("{boys} {hail}", :boys),
   ("{girls} {hail}", :girls),
-  ("{ends} {hail}", :ends),
-  ("end|outside two? couples {hail}", :ends),
   ("{boys} {hail} and|n the? {girls}", :everybody),
   ("{girls} {hail} and|n the? {boys}", :everybody),
-  ("{ends} {hail} and|n the? {centers} ,?", :everybody),
 ])
+  + naming(:ends, followed_by(end_words, hail))
+  + both_halves(followed_by(end_words, hail), center_words)
 
 pub const opening_calls: List<Phrase<Call?>> = phrases<Call?>([
   ("ladies|girls {hail} chain", :ladies_chain),
@@ -212,8 +229,9 @@ pub const opening_calls: List<Phrase<Call?>> = phrases<Call?>([
   ("end|outside two? couples {hail} fold|hinge|trade unless by", none),
 ])
 
-// No name has more words than "head couples and the side couples,".
-pub const max_name_size = 7
+// No name has more words than "couples one and three couples and the couples two and four
+// couples,".
+pub const max_name_size = 13
 
 // A name straight after this is company, as in "Dosado with the sides", and so is filler.
 pub const with_the = Pattern("with|meet|face the")

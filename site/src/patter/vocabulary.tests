@@ -1,5 +1,5 @@
 // The claims take these tables as given, so it's these tests that notice a careless new phrase.
-import ./pattern { longest, spellings }
+import ./pattern { longest, some_spellings, spellings }
 import ./reader { Order }
 import ./words { split }
 
@@ -7,6 +7,10 @@ import ./words { split }
 pub fn sayings<T: Copy>(known: [Phrase<T>]) -> List<(Text, T)> {
   known.flat_map(phrase => spellings(phrase.pattern).map(text => (text, phrase.meaning)))
 }
+
+// A name that has too many spellings, as one for two halves of the set can, has only some here.
+pub const every_name: List<(Text, Who?)> =
+  dancer_names.flat_map(name => some_spellings(name.pattern).map(text => (text, name.meaning)))
 
 // Returns the order that one way of saying a call gives.
 pub fn order_meant(said: Str, call: Call) -> Order {
@@ -27,11 +31,12 @@ fn misread<T: Copy + Equal>(known: [Phrase<T>]) -> List<Text> {
 
 test "every phrase can be typed, and has only one meaning" {
   expect misread(call_names) + misread(opening_calls) + misread(opening_names) == []
-  expect misread(dancer_names) + misread(ladies_names) + misread(idioms) == []
+  expect misread(ladies_names) + misread(idioms) == []
+  expect every_name.flat_map(((text, who)) => not_meaning(dancer_names, who, text)) == []
   expect misread(fractions) + misread(hands) == []
 }
 
-expect sayings(dancer_names).map(saying => split(saying.0).size).max() == max_name_size
+expect every_name.map(saying => split(saying.0).size).max() == max_name_size
 
 // The shorter a phrase is, the likelier it is to turn up in chatter.
 fn calls_of_size(size: Size, is_danced: Bool) -> Text {
@@ -125,14 +130,16 @@ test "each fraction and each count of hands means its own number" {
 
 const numbers: List<Text> = ["one", "two", "three", "four", "five", "six", "seven", "eight"]
 
-fn misread_in_digits<T: Copy + Equal>(known: [Phrase<T>]) -> List<Text> {
-  sayings(known).flat_map(((text, meaning)) => {
+fn misread_in_digits<T: Copy + Equal>(known: [Phrase<T>], all: [(Text, T)]) -> List<Text> {
+  all.flat_map(((text, meaning)) => {
     said = text.split(' ').list().map(word => numbers.find(word).map(i => "{i + 1}") else word)
     not_meaning(known, meaning, said.join(" "))
   })
 }
 
 test "every phrase means the same with digits for its numbers" {
-  expect misread_in_digits(call_names) + misread_in_digits(dancer_names) == []
-  expect misread_in_digits(fractions) + misread_in_digits(hands) == []
+  expect misread_in_digits(call_names, sayings(call_names)) == []
+  expect misread_in_digits(dancer_names, every_name) == []
+  expect misread_in_digits(fractions, sayings(fractions)) == []
+  expect misread_in_digits(hands, sayings(hands)) == []
 }
