@@ -344,6 +344,17 @@ test "two halves of the set are everybody, though they're named in different way
   expect dancers("Heads square thru, inside and outside couples partner trade")[1] == :everybody
 }
 
+test "couples' numbers can be ordinals in figures, have a # or come in either order" {
+  heads = each("1st and 3rd couples", "Couples 3 and 1", "Couples #1 and #3")
+  expect drawn("{heads} partner trade") == ["B3^ G3^ / B4> G2< / G4> B2< / G1v B1v"]
+}
+
+test "other couples by number, the other two and a head lady all stop the dancers" {
+  name = each("Couples 1 and 2", "1st couple", "other two couples", "Head lady")
+  call = "{name} partner trade"
+  expect underlined("The {call}") == [(call, :unknown_call)] and drawn(call) == ["nothing"]
+}
+
 test "two hyphens are a dash" {
   expect outcomes("Keep that circle -- left foot up") == []
   expect beats("Forward - and back") == [8]
