@@ -437,6 +437,65 @@ test "any name that the page can't follow stops just the calls that the heads wo
   }
 }
 
+// These are written out, since a name that the vocabulary lacks can't be drawn from it.
+const couple_numbers: List<List<Text>> = [
+  ["one", "1", "#1", "# one", "first", "1st", "#1st"],
+  ["two", "2", "#2", "# two", "second", "2nd", "#2nd"],
+  ["three", "3", "#3", "# three", "third", "3rd", "#3rd"],
+  ["four", "4", "#4", "# four", "fourth", "4th", "#4th"],
+]
+
+fn expect_read_alike(name: Str, plain: Str) {
+  for frame in frames_for_a_name + ["Come on _", "Come on _,"] {
+    expect (name, orders("{frame.replace("_", name)} U-turn back"))
+      == (name, orders("{frame.replace("_", plain)} U-turn back"))
+  }
+}
+
+test "any two couples by number are the heads or the sides, or else read as first couple does" {
+  form = each("couples _", "_ couples", "couple number _", "couples number _")
+  for one in 0..4 {
+    for other in [1, 2, 3].map(further => (one + further) % 4) {
+      plain = match (one % 2, other % 2) {
+        (0, 0) => "couples one and three"
+        (1, 1) => "couples two and four"
+        else => "first couple"
+      }
+
+      for first in couple_numbers[one] {
+        for second in couple_numbers[other] {
+          expect_read_alike(form.replace("_", "{first} and {second}"), plain)
+          expect orders("{first} & {second} U-turn back") == orders("{plain} U-turn back")
+        }
+      }
+    }
+  }
+}
+
+test "so does one couple, one head or side dancer, or the other two couples" {
+  for numbers in couple_numbers {
+    for number in numbers[..4] { expect_read_alike("couple {number}", "first couple") }
+    for ordinal in numbers[4..] { expect_read_alike("{ordinal} couple", "first couple") }
+  }
+
+  for dancer in ["lady", "gent", "girl", "boy"] {
+    for place in ["head", "side"] { expect_read_alike("{place} {dancer}", "first couple") }
+  }
+
+  expect_read_alike("other two couples", "first couple")
+  expect_read_alike(each("1st and 2nd", "fourth and third"), "first couple")
+}
+
+test "counting isn't a name, and outside a name a # is a mark and 4th is talk" {
+  count = each("one and two and three and four,", "1 and 2, 3 and 4,", "one and two and away,")
+  expect orders("{count} pass thru") == orders("pass thru")
+  expect orders("Heads, {count} pass thru") == orders("Heads pass thru")
+  expect only("Keep that one and four ladies chain") == only("four ladies chain")
+  expect only("square thru #3").quarters == 4 and only("circle left one 4th").quarters == 4
+  expect only("square thru #3 hands").quarters == 3
+  expect only("Figure # heads hurry up and pass thru").who == :heads
+}
+
 test "couple one isn't left waiting by couple one and three" {
   couple = each("Couple", "Couple number")
   expect only("{couple} 1 and 3 pass thru").who == :heads
