@@ -26,7 +26,8 @@ The brief leaves these open, so the page decides them.
 - "Heads", "sides", "centers" or "everybody" at the start of a clause takes the sentence's next call, whatever chatter comes between, unless someone else is named first. A bare "all", as in "Heads, y'all pass thru", isn't someone else. Anywhere else, and for "ends", "boys" and "girls", the name has to come right before the call. Talk that's worded just like a name or a call is taken for one, so the highlight and the small print under each line show how it was understood.
 - When "boys", "girls" or "ends", or another name for them, begins its line or sentence, one comma, colon, dash or "!" straight after it makes no difference. So "Girls, U-turn back" turns only the girls, and "Ladies, chain" and "Boys, run" are calls, but "Come on, boys, U-turn back" is for all eight. The one exception is "Boys, promenade", which is for all eight with any mark, and by any name for the boys.
 - A name straight after "with the", "meet the" or "face the" is filler. It takes no call, and neither starts nor ends a wait. Its words still count where they're a call's own, as in "with the outside ladies chain" or "with the sides the same".
-- Any name for half the set, then "and" or "and the", then any name for the other half, is everybody, as in "heads and side couples". So are "head and side couples" and "inside and outside couples", in either order. "Inside couples" are the centers, and "outside couples" the ends. A name that the page can't follow, such as "head couple" or "center boys", waits as "heads" does, and stops the dancers at the call that it takes.
+- Any name for half the set, then "and" or "and the", then any name for the other half, is everybody, as in "heads and side couples". So are "head and side couples" and "inside and outside couples", in either order. "Inside couples" are the centers, and "outside couples" the ends. A name that the page can't follow waits as "heads" does, and stops the dancers at the call that it takes. Such names are "first couple", "head couple", "center boys", "the other two couples", and "head" or "side" before "lady", "gent", "girl" or "boy".
+- "Couples 1 and 3" are the heads, and "couples 2 and 4" the sides. Any other two couples by number are a name that the page can't follow. In a name, "1st" to "4th" are "first" to "fourth", a "#" before a couple's number makes no difference, and two numbers may come in either order. Without the word "couples", "one and two" and the like are only counting if a mark, "and", another number, "ladies" or "girls" comes next.
 - "Roll away", "turn back", "run" and "trade" are calls only straight after a name, and not after a bare "all". A name that reaches past its comma does so here too, as in "Heads, turn back". "Run to the middle" or "to the center" is filler even there, and "trade by" is always itself.
 - "And run" straight after a named trade, with no mark between, is a run for the same dancers, as in "Boys trade and run". It's filler after a partner trade or any other call, and so is "and run to the middle" or "to the center".
 - "Rollaway, with a half sashay" is one call, with a comma or a dash, and so is "Rollaway, half sashay". Any other call that's said again is danced again.

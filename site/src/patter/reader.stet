@@ -417,17 +417,17 @@ fn is_link(said: [Word], at: Size) -> Bool {
 }
 
 // "All" opens too many other clauses, such as "All around the barn". The "and" inside "heads and
-// sides" doesn't begin one.
+// sides" doesn't begin one, and nor does the mark inside "couple #1".
 fn opens_clause(said: [Word], at: Size) -> Bool {
-  if said[at].text == "all" or is_second_half(said, at) { return false }
+  if said[at].text == "all" or continues_name(said, at) { return false }
   first = if at > 0 and said[at - 1].text is "the" | "you" { at - 1 } else { at }
   first == 0 or vocabulary.lead_ins.has(said[first - 1].text)
 }
 
-fn is_second_half(said: [Word], at: Size) -> Bool {
-  claim result == any back in 2..vocabulary.max_name_size { is_inside_name(said, at, back) }
+fn continues_name(said: [Word], at: Size) -> Bool {
+  claim result == any back in 1..vocabulary.max_name_size { is_inside_name(said, at, back) }
 
-  for back in 2..vocabulary.max_name_size {
+  for back in 1..vocabulary.max_name_size {
     if is_inside_name(said, at, back) { return true }
   }
 

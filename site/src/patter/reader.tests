@@ -726,13 +726,13 @@ test "a name that's filler leaves any call after it whole" {
 
 test "a run or a trade is read wherever turn back is, unless it's for couples" {
   call = each(Call.run, Call.trade)
-  frame = each("_ #", "Heads wait while _ #", "_ # twice", "_, #", "_ now #")
+  frame = each("_ %", "Heads wait while _ %", "_ % twice", "_, %", "_ now %")
   for (name, who) in every_name {
     line = frame.replace("_", name)
-    is_for_couples = line.contains("couples #") or (who == :ends and line.contains("couples, #"))
+    is_for_couples = line.contains("couples %") or (who == :ends and line.contains("couples, %"))
     meant =
-      orders(line.replace("#", "turn back")).map(it => it.map(order => Order { ..order, call }))
-    expect orders(line.replace("#", call.title)) == if is_for_couples { [none] } else { meant }
+      orders(line.replace("%", "turn back")).map(it => it.map(order => Order { ..order, call }))
+    expect orders(line.replace("%", call.title)) == if is_for_couples { [none] } else { meant }
   }
 }
 

@@ -119,5 +119,5 @@ pub spec fn is_plain(text: Text) -> Bool {
     and not uses(vocabulary.idioms, text)
     and not vocabulary.links.has(text)
     and not vocabulary.lead_ins.has(text)
-    and text is not ("," | "." | "!" | ":" | "—" | "(" | ")" | "*" | "all" | "the" | "you")
+    and text is not ("," | "." | "!" | ":" | "—" | "(" | ")" | "#" | "*" | "all" | "the" | "you")
 }

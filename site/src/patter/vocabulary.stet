@@ -3,7 +3,7 @@
 import ../dance/calls { Call, Quarters, Who }
 import ./pattern { Pattern, Phrase, phrases }
 
-const pause = ",|:|—|(|)|*"
+const pause = ",|:|—|(|)|#|*"
 const half = "half|1/2|½"
 const fourths = "quarter|quarters|fourths"
 const allemande = "allemande|alamand|alaman|allemand"
@@ -160,15 +160,17 @@ const side_words: List<Text> = ["sides", "side two? couples"]
 const center_words: List<Text> = [centers, "{center} four", "{center} two? couples"]
 const end_words: List<Text> = [ends, "end|outside two? couples"]
 
-const head_numbers: List<Text> = [
-  "couples? one|first and three|third couples?",
-  "couple number? one and three",
-]
+const head_numbers = couples_numbered("one|first|1st", "three|third|3rd")
+const side_numbers = couples_numbered("two|second|2nd", "four|fourth|4th")
 
-const side_numbers: List<Text> = [
-  "couples? two|second and four|fourth couples?",
-  "couple number? two and four",
-]
+fn couples_numbered(one: Str, other: Str) -> List<Text> {
+  [(one, other), (other, one)].map(
+    ((first, second)) => "couple|couples? number? #? {first} and #? {second} couples?"
+  )
+}
+
+const odd_couple = "one|first|1st|three|third|3rd"
+const even_couple = "two|second|2nd|four|fourth|4th"
 
 // As above, none is a name that this page can't follow.
 // Inside a sentence, "boys," is just someone being spoken to, as in "Come on boys, promenade".
@@ -185,9 +187,15 @@ pub const dancer_names: List<Phrase<Who?>> = phrases<Who?>([
   (boys, :boys),
   (girls, :girls),
   ("head|side|{center}|end|outside two? couple|{boys}|{girls}", none),
-  ("first|second|third|fourth old? couple ,?", none),
-  ("couple number? one|two|three|four ,?", none),
+  ("head|side lady|gent|girl|boy ,?", none),
+  ("#? first|second|third|fourth|1st|2nd|3rd|4th old? couple ,?", none),
+  ("couple number? #? one|two|three|four ,?", none),
+  ("other two couples ,?", none),
+  ("#? first|1st|third|3rd and #? second|2nd|fourth|4th ,?", none),
+  ("#? second|2nd|fourth|4th and #? first|1st|third|3rd ,?", none),
 ])
+  + neighbors("#? {odd_couple} and #? {even_couple}")
+  + neighbors("#? {even_couple} and #? {odd_couple}")
   + naming(:heads, followed_by(head_words, ",?") + head_numbers)
   + naming(:sides, followed_by(side_words, ",?") + side_numbers)
   + naming(:centers, followed_by(center_words, ",?"))
@@ -196,6 +204,16 @@ pub const dancer_names: List<Phrase<Who?>> = phrases<Who?>([
   + both_halves(side_words + side_numbers, head_words + head_numbers)
   + both_halves(center_words, end_words)
   + both_halves(end_words, center_words)
+
+// Bare numbers are only counting in "one and two, three and four", and in "that one and four ladies
+// chain" the "four" is the ladies'.
+fn neighbors(numbers: Str) -> List<Phrase<Who?>> {
+  phrases<Who?>([
+    ("couple|couples number? {numbers} couples? ,?", none),
+    ("{numbers} couples ,?", none),
+    ("{numbers} unless {pause}|.|!|and|one|two|three|four|ladies|girls", none),
+  ])
+}
 
 fn naming(who: Who?, names: [Text]) -> List<Phrase<Who?>> {
   names.map(name => Phrase { pattern: Pattern(name), meaning: who })
@@ -229,9 +247,9 @@ pub const opening_calls: List<Phrase<Call?>> = phrases<Call?>([
   ("end|outside two? couples {hail} fold|hinge|trade unless by", none),
 ])
 
-// No name has more words than "couples one and three couples and the couples two and four
-// couples,".
-pub const max_name_size = 13
+// No name has more words than two like "couples number # one and # three couples", with "and the"
+// between them and a comma after.
+pub const max_name_size = 19
 
 // A name straight after this is company, as in "Dosado with the sides", and so is filler.
 pub const with_the = Pattern("with|meet|face the")
@@ -263,7 +281,7 @@ pub const idioms: List<Phrase<()>> = phrases<()>([
 
 // After one of these, a name is taken to be addressing the dancers.
 pub const lead_ins: List<Text> = [
-  ",", ".", "!", ":", "—", "(", ")", "*", "and", "now", "then", "well", "so",
+  ",", ".", "!", ":", "—", "(", ")", "#", "*", "and", "now", "then", "well", "so",
 ]
 
 // These may come between any name and its call, as in "Boys do a U-turn back".

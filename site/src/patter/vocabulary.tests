@@ -8,9 +8,11 @@ pub fn sayings<T: Copy>(known: [Phrase<T>]) -> List<(Text, T)> {
   known.flat_map(phrase => spellings(phrase.pattern).map(text => (text, phrase.meaning)))
 }
 
-// A name that has too many spellings, as one for two halves of the set can, has only some here.
-pub const every_name: List<(Text, Who?)> =
-  dancer_names.flat_map(name => some_spellings(name.pattern).map(text => (text, name.meaning)))
+// A name that has too many spellings has only some here. Bare numbers such as "one and two" are
+// left to tests of their own, since what follows can make them no name at all.
+pub const every_name: List<(Text, Who?)> = dancer_names
+  .flat_map(name => some_spellings(name.pattern).map(text => (text, name.meaning)))
+  .filter(((text, _)) => longest(dancer_names, split("{text} and")) is not none)
 
 // Returns the order that one way of saying a call gives.
 pub fn order_meant(said: Str, call: Call) -> Order {

@@ -53,6 +53,7 @@ table mark(letter: Char) -> Str {
   ','                      => ","
   '&'                      => "and"
   '!'                      => "!"
+  '#'                      => "#"
   '.' or '?' or ';' or '…' => "."
   ':'                      => ":"
   '‒' or '–' or '—' or '―' => "—"
@@ -65,7 +66,7 @@ table mark(letter: Char) -> Str {
 pub fn is_stop(text: Str) -> Bool { text is "." | "!" }
 
 // Whether a word is any other mark.
-pub fn is_pause(text: Str) -> Bool { text is "," | ":" | "—" | "(" | ")" | "*" }
+pub fn is_pause(text: Str) -> Bool { text is "," | ":" | "—" | "(" | ")" | "#" | "*" }
 
 // Whether only marks come before `at` in its line or sentence.
 pub spec fn is_first_word(said: [Word], at: Int) -> Bool {

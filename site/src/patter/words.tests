@@ -21,7 +21,7 @@ test "each word is what's written at its bytes, and no letter or comma is lost" 
     expect end <= word.start < word.end
     skipped.add(line[end..word.start])
     written = line[word.start..word.end]
-    if word.text is "." | "!" | ":" | "—" | "(" | ")" | "*" {
+    if word.text is "." | "!" | ":" | "—" | "(" | ")" | "#" | "*" {
       expect written.char_count() == 1
       skipped.add(written)
     } else if written.bytes.all(byte => byte < 128) {

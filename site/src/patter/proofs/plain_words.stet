@@ -156,7 +156,7 @@ proof fn same_opening(pair: Pair, i: Size, j: Size) {
 
   same_word(pair, i, j)
   if pair.has_word_at(i - 1, j - 1) { same_word(pair, i - 1, j - 1) }
-  prove every back in 2..vocabulary.max_name_size {
+  prove every back in 1..vocabulary.max_name_size {
     is_inside_name(pair.one, i, back) == is_inside_name(pair.other, j, back)
   } by {
     same_inside(pair, i, j, back)
