@@ -355,6 +355,12 @@ test "other couples by number, the other two and a head lady all stop the dancer
   expect underlined("The {call}") == [(call, :unknown_call)] and drawn(call) == ["nothing"]
 }
 
+test "all join hands ends the heads' wait, but y'all join hands doesn't" {
+  script = "Heads go up to the middle, all join hands and circle left"
+  expect dancers(script) == [:everybody] and beats(script) == [16]
+  expect dancers("Heads, y'all join hands and circle left") == [:heads]
+}
+
 test "two hyphens are a dash" {
   expect outcomes("Keep that circle -- left foot up") == []
   expect beats("Forward - and back") == [8]
