@@ -217,6 +217,25 @@ test "any other name ends the wait, but for a bare all" {
   }
 }
 
+// Returns the orders on a line, and on the one below it.
+fn couplet_orders(above: Str, below: Str) -> List<Order?> {
+  orders(above) + orders_below(above, below)
+}
+
+test "all join hands reads as everybody join hands at the start of a clause, and nowhere else" {
+  opening = each("", "Heads go up", "Heads pass thru", "First couple bow", "Come on boys")
+  rest = each(" and circle left", ", pass thru", ", hurry,", ". Pass thru", " sides pass thru")
+  starts = vocabulary.lead_ins.map(lead_in => "{opening} {lead_in}")
+  for start in starts + [Text(opening), "{opening}, y’", "{opening}, you", "{opening}, we"] {
+    meant = if start == "" or starts.has(start) { "everybody" } else { "folks" }
+    expect couplet_orders("{start} all join hands{rest}", "Rollaway")
+      == couplet_orders("{start} {meant} join hands{rest}", "Rollaway")
+  }
+
+  expect orders_below("Heads,", "All join hands{rest}")
+    == orders_below("Heads,", "Everybody join hands{rest}")
+}
+
 test "a name in the middle of a clause never takes a call through chatter" {
   for (name, _) in every_name {
     expect only("Come on {name} hurry up, partner trade").who is none
