@@ -23,7 +23,7 @@ The brief leaves these open, so the page decides them.
 
 - A call's own words are never read across a line break, nor across punctuation unless a rule below says so. One hyphen counts as a space, and two or more together as a dash. Capitals, "thru" or "through" and "4" or "four" make no difference.
 - A sentence ends at ".", "!", "?", ";" or "…", unless that comes straight after a name, as in "Heads! Pass thru". Other marks, such as a dash, a colon or a slash, only end a clause.
-- "Heads", "sides", "centers" or "everybody" at the start of a clause takes the sentence's next call, whatever chatter comes between, unless someone else is named first. A bare "all", as in "Heads, y'all pass thru", isn't someone else. Anywhere else, and for "ends", "boys" and "girls", the name has to come right before the call. Talk that's worded just like a name or a call is taken for one, so the highlight and the small print under each line show how it was understood.
+- "Heads", "sides", "centers" or "everybody" at the start of a clause takes the sentence's next call, whatever chatter comes between, unless someone else is named first. A bare "all", as in "Heads, y'all pass thru", isn't someone else, but "all join hands" at the start of a clause is "everybody join hands". Anywhere else, and for "ends", "boys" and "girls", the name has to come right before the call. Talk that's worded just like a name or a call is taken for one, so the highlight and the small print under each line show how it was understood.
 - When "boys", "girls" or "ends", or another name for them, begins its line or sentence, one comma, colon, dash or "!" straight after it makes no difference. So "Girls, U-turn back" turns only the girls, and "Ladies, chain" and "Boys, run" are calls, but "Come on, boys, U-turn back" is for all eight. The one exception is "Boys, promenade", which is for all eight with any mark, and by any name for the boys.
 - A name straight after "with the", "meet the" or "face the" is filler. It takes no call, and neither starts nor ends a wait. Its words still count where they're a call's own, as in "with the outside ladies chain" or "with the sides the same".
 - Any name for half the set, then "and" or "and the", then any name for the other half, is everybody, as in "heads and side couples". So are "head and side couples" and "inside and outside couples", in either order. "Inside couples" are the centers, and "outside couples" the ends. A name that the page can't follow waits as "heads" does, and stops the dancers at the call that it takes. Such names are "first couple", "head couple", "center boys", "the other two couples", and "head" or "side" before "lady", "gent", "girl" or "boy".

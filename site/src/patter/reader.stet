@@ -416,12 +416,21 @@ fn is_link(said: [Word], at: Size) -> Bool {
   vocabulary.links.has(said[at].text) and call_at(said, at) is none
 }
 
-// "All" opens too many other clauses, such as "All around the barn". The "and" inside "heads and
-// sides" doesn't begin one, and nor does the mark inside "couple #1".
+// The "and" inside "heads and sides" doesn't begin a clause, and nor does the mark in "couple #1".
 fn opens_clause(said: [Word], at: Size) -> Bool {
-  if said[at].text == "all" or continues_name(said, at) { return false }
-  first = if at > 0 and said[at - 1].text is "the" | "you" { at - 1 } else { at }
-  first == 0 or vocabulary.lead_ins.has(said[first - 1].text)
+  if is_loose_all(said, at) or continues_name(said, at) { return false }
+  follows_lead_in(said, if at > 0 and said[at - 1].text is "the" | "you" { at - 1 } else { at })
+}
+
+fn follows_lead_in(said: [Word], at: Size) -> Bool {
+  at == 0 or vocabulary.lead_ins.has(said[at - 1].text)
+}
+
+// "All" opens too many other clauses, such as "All around the barn". But a clause that begins "all
+// join hands" speaks to everybody.
+fn is_loose_all(said: [Word], at: Size) -> Bool {
+  said[at].text == "all"
+    and not (follows_lead_in(said, at) and vocabulary.all_join_hands.measure(said[at..]) > 0)
 }
 
 fn continues_name(said: [Word], at: Size) -> Bool {
@@ -462,7 +471,7 @@ fn ends_wait(said: [Word], at: Size) -> Bool {
 
 // The "all" in "Heads, y'all pass thru" is still the heads.
 fn names_others(said: [Word], at: Size) -> Bool {
-  name_size(said, at) > (if said[at].text == "all" { 1 } else { 0 }) and not is_company(said, at)
+  name_size(said, at) > (if is_loose_all(said, at) { 1 } else { 0 }) and not is_company(said, at)
 }
 
 // Returns how many words the name at `at` has. That's 0 if there's none, or it's part of an idiom.

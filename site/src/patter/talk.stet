@@ -111,6 +111,7 @@ pub spec fn is_plain(text: Text) -> Bool {
     and not uses(vocabulary.ladies_names, text)
     and not vocabulary.ladies_chain.has_word(text)
     and not vocabulary.with_the.has_word(text)
+    and not vocabulary.all_join_hands.has_word(text)
     and not vocabulary.circle_four.has_word(text)
     and not uses(vocabulary.wave_dosados, text)
     and not uses(vocabulary.fractions, text)

@@ -284,6 +284,9 @@ pub const lead_ins: List<Text> = [
   ",", ".", "!", ":", "—", "(", ")", "#", "*", "and", "now", "then", "well", "so",
 ]
 
+// At the start of a clause, this is "everybody join hands".
+pub const all_join_hands = Pattern("all join hands")
+
 // These may come between any name and its call, as in "Boys do a U-turn back".
 pub const links: List<Text> = ["now", "you", "all", "go", "will", "gonna", "just", "do", "a", "an"]
 

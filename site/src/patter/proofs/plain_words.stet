@@ -150,11 +150,20 @@ proof fn same_name_size(pair: Pair, i: Size, j: Size) {
   }
 }
 
+proof fn same_all(pair: Pair, i: Size, j: Size) {
+  require pair.differs_plainly() and pair.has_word_at(i, j)
+  claim is_loose_all(pair.one, i) == is_loose_all(pair.other, j)
+
+  same_word(pair, i, j)
+  measure_stops(vocabulary.all_join_hands, pair.one[i..], pair.other[j..], pair.shared_from(i))
+}
+
 proof fn same_opening(pair: Pair, i: Size, j: Size) {
   require pair.differs_plainly() and pair.has_word_at(i, j)
   claim opens_clause(pair.one, i) == opens_clause(pair.other, j)
 
   same_word(pair, i, j)
+  same_all(pair, i, j)
   if pair.has_word_at(i - 1, j - 1) { same_word(pair, i - 1, j - 1) }
   prove every back in 1..vocabulary.max_name_size {
     is_inside_name(pair.one, i, back) == is_inside_name(pair.other, j, back)
@@ -272,6 +281,7 @@ proof fn same_skip_chatter(pair: Pair, i: Size, j: Size) {
   if pair.has_word_at(i, j) {
     same_call(pair, i, j)
     same_name_size(pair, i, j)
+    same_all(pair, i, j)
     same_company(pair, i, j)
     same_skip_chatter(pair, i + 1, j + 1)
   } else if i == pair.before {
