@@ -76,6 +76,11 @@ test "from eight chain thru, a swing thru steps to a wave at no extra beats" {
   expect drawn(script) == drawn("{to_waves}, swing thru") and beats(script) == [16]
 }
 
+test "a swing thru half by the right is a whole swing thru" {
+  script = "{to_box}, swing thru half by the right"
+  expect drawn(script) == drawn("{to_box}, swing thru") and beats(script) == [16]
+}
+
 test "a wave that the page can't draw stops the dancers, and says so" {
   call = each("step to a wave", "dosado to a wave", "pass the ocean", "swing thru")
   expect refusal(if call == "pass the ocean" { to_box } else { to_lines }, call) == :wave_of_eight
