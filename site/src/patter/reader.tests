@@ -400,6 +400,17 @@ test "each way to say an amount counts wherever the others do" {
   }
 }
 
+test "any half that's by the right or left is filler after a swing thru, and only there" {
+  hand = each("by the right", "by the left", "by the right, half by the left")
+  for (fraction, quarters) in sayings(vocabulary.fractions) {
+    line = "swing thru {fraction} {hand}"
+    expect only(line).quarters == if quarters == 2 { 4 } else { quarters }
+    expect quarters != 2 or marked(line) == ["swing thru"]
+    expect only("swing thru {fraction} by the barn").quarters == quarters
+    expect only("circle left {fraction} {hand}").quarters == quarters
+  }
+}
+
 test "a half is the same in figures, inside a call too" {
   for line in ["pass thru half sashay", "pass thru, go half square thru"] {
     expect orders(line.replace("half", each("1/2", "½"))) == orders(line)
