@@ -559,5 +559,7 @@ fn amount(call: Call, words: [Word]) -> (Quarters?, Size) {
   if longest(vocabulary.call_names, words) is not none { return (4, 0) }
   if call == :square_thru and longest(vocabulary.hands, words) is some(count) { return count }
   (quarters, size) = longest(vocabulary.fractions, words) else return (4, 0)
-  (quarters, size)
+  tells_how =
+    call == :swing_thru and quarters == 2 and vocabulary.by_a_hand.measure(words[size..]) > 0
+  if tells_how { (4, 0) } else { (quarters, size) }
 }

@@ -115,6 +115,7 @@ pub spec fn is_plain(text: Text) -> Bool {
     and not vocabulary.circle_four.has_word(text)
     and not uses(vocabulary.wave_dosados, text)
     and not uses(vocabulary.fractions, text)
+    and not vocabulary.by_a_hand.has_word(text)
     and not uses(vocabulary.hands, text)
     and not uses(vocabulary.repeats, text)
     and not uses(vocabulary.idioms, text)

@@ -311,6 +311,9 @@ fn amount(said: Str, quarters: Quarters) -> List<Phrase<Quarters>> {
   ])
 }
 
+// A half before this doesn't shorten a swing thru, but only tells the dancers how it goes.
+pub const by_a_hand = Pattern("by the right|left")
+
 // Only a square thru takes a count, or "promenade two by two" would stop halfway. With "round"
 // after it, ", three quarters" is left to be read as a fraction.
 pub const hands: List<Phrase<Quarters?>> = phrases<Quarters?>([

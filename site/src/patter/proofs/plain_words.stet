@@ -72,6 +72,15 @@ proof fn same_amount(pair: Pair, whole: Order, i: Size, j: Size) {
   same_phrase(vocabulary.call_names, pair, i, j)
   same_phrase(vocabulary.hands, pair, i, j)
   same_phrase(vocabulary.fractions, pair, i, j)
+  if longest(vocabulary.fractions, pair.one[i..]) is some((_, said)) {
+    measure_stops(
+      vocabulary.by_a_hand,
+      pair.one[i..][said..],
+      pair.other[j..][said..],
+      pair.shared_from(i + said),
+    )
+  }
+
   (_, size) = amount(whole.call, pair.one[i..])
   prove amount(whole.call, pair.one[i..]) == amount(whole.call, pair.other[j..])
   same_phrase(vocabulary.repeats, pair, i + size, j + size)
