@@ -26,6 +26,11 @@ test "boys who trade and run dance both calls" {
   expect dancers(script) == [:heads, :everybody, :boys, :boys]
 }
 
+test "so do boys who trade and then run" {
+  script = "Heads square thru, swing thru half by the right, boys trade and then run"
+  expect drawn(script) == ["B4> B3> / G3> G2> / G4< G1< / B1< B2<"] and beats(script) == [24]
+}
+
 test "a run to the middle is still filler after a trade, and so is a run after a partner trade" {
   script = "Heads square thru, swing thru, boys trade and run to the middle"
   expect drawn(script) == ["G3> G2> / B4< B3< / B1> B2> / G4< G1<"] and beats(script) == [20]
