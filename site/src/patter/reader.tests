@@ -782,7 +782,7 @@ fn orders_below(above: Str, line: Str) -> List<Order?> {
 test "wherever a name takes a trade, and run reads as it would with the name said again" {
   (above, before) =
     each(("", "_"), ("", "_,"), ("", "Heads wait while _"), ("", "_ now"), ("_,", ""))
-  run = each("and run", "& RUN", "’n’ run")
+  run = each("and run", "& RUN", "’n’ run", "and then run")
   tails: List<Text> = ["", " for the hills", " twice", " halfway", " and run", ", pass thru"]
   to_the_middle: List<Text> = [" to the middle", " into the center", " up to the middle and back"]
   for (name, _) in every_name {
@@ -803,6 +803,7 @@ test "wherever a name takes a trade, and run reads as it would with the name sai
 test "and run is filler after any other call, or with anything in the way" {
   for said in every_call.map(saying => saying.0) + ["roll away", "turn back", "run"] {
     expect find_cues("boys {said} and run") == find_cues("boys {said}")
+    expect find_cues("boys {said} and then run") == find_cues("boys {said}")
   }
 
   for gap in [",", " —", ".", " now", " halfway", " twice", ", don’t trade"] {
