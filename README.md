@@ -29,7 +29,7 @@ The brief leaves these open, so the page decides them.
 - Any name for half the set, then "and" or "and the", then any name for the other half, is everybody, as in "heads and side couples". So are "head and side couples" and "inside and outside couples", in either order. "Inside couples" are the centers, and "outside couples" the ends. A name that the page can't follow waits as "heads" does, and stops the dancers at the call that it takes. Such names are "first couple", "head couple", "center boys", "the other two couples", and "head" or "side" before "lady", "gent", "girl" or "boy".
 - "Couples 1 and 3" are the heads, and "couples 2 and 4" the sides. Any other two couples by number are a name that the page can't follow. In a name, "1st" to "4th" are "first" to "fourth", a "#" before a couple's number makes no difference, and two numbers may come in either order. Without the word "couples", "one and two" and the like are only counting if a mark, "and", another number, "ladies" or "girls" comes next.
 - "Roll away", "turn back", "run" and "trade" are calls only straight after a name, and not after a bare "all". A name that reaches past its comma does so here too, as in "Heads, turn back". "Run to the middle" or "to the center" is filler even there, and "trade by" is always itself.
-- "And run" straight after a named trade, with no mark between, is a run for the same dancers, as in "Boys trade and run". It's filler after a partner trade or any other call, and so is "and run to the middle" or "to the center".
+- "And run" or "and then run" straight after a named trade, with no mark between, is a run for the same dancers, as in "Boys trade and run". It's filler after a partner trade or any other call, and so is "and run to the middle" or "to the center".
 - "Rollaway, with a half sashay" is one call, with a comma or a dash, and so is "Rollaway, half sashay". Any other call that's said again is danced again.
 - Boys or girls who are told to swing or roll away bring their partners. An allemande left, or a dosado with a corner or partner, takes all eight in the same way.
 - When the girls are named for a rollaway of all eight, in a square facing in with every girl on her couple's left, each changes places with the boy on her left, across the corner. So a second "ladies rollaway" in a circle takes her on to the next boy, and its small print names the girls. In any other rollaway, the one on the right of each couple rolls.

@@ -147,7 +147,7 @@ pub proof fn trade_needs_a_name() {
 
 // This is a call only straight after a named trade, and is for the same dancers.
 pub const trade_sequels: List<Phrase<Call?>> =
-  phrases<Call?>([("and|n run unless {to_the_middle}", :run)])
+  phrases<Call?>([("and|n then? run unless {to_the_middle}", :run)])
 
 const boys = "boys|gents|gentlemen|men"
 const girls = "girls|gals|ladies"
