@@ -115,6 +115,11 @@ test "right-hand waves dance four calls just as the eight chain thru that steps 
   }
 }
 
+test "right-hand waves swing the corner that they have in hand" {
+  script = "{to_waves}, swing your corner"
+  expect drawn(script) == ["G2v B3v / B4> G1< / G3> B2< / B1^ G4^"] and beats(script) == [20]
+}
+
 test "that isn't so for other calls, for half the set or for left-hand waves" {
   for call in ["star thru", "dosado", "ladies chain", "boys pass thru", "centers pass thru"] {
     expect refusal(to_waves, call) == :not_face_to_face
