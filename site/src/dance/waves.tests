@@ -115,6 +115,19 @@ test "right-hand waves dance four calls just as the eight chain thru that steps 
   }
 }
 
+// A dosado finds the same mate as a swing, but never steps back from a wave to do so.
+test "right-hand waves who can't reach their mates swing just as their eight chain thru does" {
+  set_time_limit(5m)
+  (swing, dosado) =
+    each<(Call, Call)>((:swing_corner, :dosado_corner), (:swing_partner, :dosado_partner))
+  for (_, set) in ways_to_each_likeness() {
+    if layout_of(set) != :eight_chain_thru { continue }
+    in_waves = perform(set, Step { call: :step_to_a_wave }).after
+    if outcome(in_waves, Step { call: dosado }) is not none { continue }
+    expect outcome(in_waves, Step { call: swing }) == outcome(set, Step { call: swing })
+  }
+}
+
 test "right-hand waves swing the corner that they have in hand" {
   script = "{to_waves}, swing your corner"
   expect drawn(script) == ["G2v B3v / B4> G1< / G3> B2< / B1^ G4^"] and beats(script) == [20]
