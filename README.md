@@ -82,7 +82,7 @@ The brief leaves these open, so the page decides them.
 - "Half by the right" or "half by the left" after a swing thru is filler, however the half is said.
 - In a step to a wave, "make a wave" or a dosado to a wave, "into" is the same as "to", and "an ocean wave" as "a wave". "Right-hand" may come before "wave" or "ocean wave", and changes nothing. "Left-hand" there stops the dancers, as a call that the page doesn't know. In the dosado, "all the way around" or "all the way round" may come just before the "to", with no mark between.
 - Only run, trade and circulate can be given to half the set, and that name doesn't carry to the next call, except in "trade and run". Any of these calls that names nobody is for all eight.
-- From right-hand waves, all eight can pass thru, right and left thru, square thru or right and left grand just when they could from the eight chain thru that steps to those waves, with the same result and beats.
+- From right-hand waves, all eight can pass thru, right and left thru, square thru or right and left grand just when they could from the eight chain thru that steps to those waves, with the same result and beats. A swing that can't be danced from those waves is danced as from that eight chain thru, if it can be.
 - From two-faced lines, right-hand or left-hand, all eight promenade as they would from facing lines with each couple on the same two spots. The finish and the beats are the same, and so is any refusal.
 
 ### Limits

@@ -103,7 +103,7 @@ test "waves and two-faced lines are drawn and named, and their calls are offered
   tab = open_with("Heads square thru, swing thru")
   expect tab.texts(css(".choices button")) == [
     "Forward and back", "Pass thru", "U-turn back", "Right and left thru", "Square thru four",
-    "Right and left grand", "Step to a wave",
+    "Swing your partner", "Right and left grand", "Step to a wave",
     "Swing thru", "Centers run", "Ends run", "Boys run", "Girls run", "Heads trade", "Sides trade",
     "Centers trade", "Ends trade", "Boys trade", "Girls trade", "Circulate", "Centers circulate",
     "Ends circulate", "Boys circulate", "Girls circulate",

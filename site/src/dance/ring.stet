@@ -1,5 +1,5 @@
 // The calls that are danced around the set. All but a dosado end squared up, facing in.
-import ./calls { Step }
+import ./calls { Call, Step }
 import ./formation { Dancer, Formation }
 import ./group { Group }
 import ./moves { Hold, Move }
@@ -64,6 +64,17 @@ pub fn swing_partner(set: Formation, dancer: Dancer, step: Step) -> Move {
   if set.shape == :square { return swing(set, dancer, beside(set, dancer)) }
   if step.who != :everybody { fail Obstacle.takes_all_eight }
   swing(set, dancer, partner(set, dancer))
+}
+
+// Whether everyone can find the corner or the partner that a swing is with.
+pub fn can_reach_mates(set: Formation, call: Call) -> Bool {
+  Dancer.all.all(dancer => {
+    _ = (if call == :swing_corner { corner(set, dancer) } else { partner(set, dancer) }) catch _ {
+      return false
+    }
+
+    true
+  })
 }
 
 fn swing(set: Formation, dancer: Dancer, mate: Dancer) -> Move {

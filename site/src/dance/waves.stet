@@ -5,6 +5,7 @@ import ./formation { Dancer, Formation }
 import ./layout { layout_of }
 import ./moves { Move, Walk }
 import ./obstacles { Obstacle }
+import ./ring { can_reach_mates }
 
 pub fn step_to_a_wave(set: Formation, dancer: Dancer) -> Move {
   if layout_of(set) is :right_hand_waves | :left_hand_waves { return :stand }
@@ -92,6 +93,8 @@ pub fn ready_for(set: Formation, call: Call) -> Formation {
     :swing_thru if layout_of(set) == :eight_chain_thru => stepped(set, 1)
     :pass_thru | :right_and_left_thru | :square_thru | :right_and_left_grand
       if layout_of(set) == :right_hand_waves => stepped(set, -1)
+    :swing_partner | :swing_corner
+      if layout_of(set) == :right_hand_waves and not can_reach_mates(set, call) => stepped(set, -1)
     :promenade if layout_of(set) == :two_faced_lines => wheeled_in(set)
     else => set
   }

@@ -23,6 +23,8 @@ const wave_figures: List<Text> = [
   "heads square thru, make a wave, square thru three",
   "heads square thru, rollaway, make a wave, right and left grand",
   "sides square thru, rollaway, make a wave, right and left grand",
+  "heads square thru, make a wave, swing your corner",
+  "sides square thru, rollaway, make a wave, swing your partner",
   "heads square thru, dosado to a wave, make a wave",
   "heads lead right, circle to a line, pass the ocean",
   "heads square thru, veer left, wheel and deal, veer right, wheel and deal",

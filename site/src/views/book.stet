@@ -42,7 +42,7 @@ pub view CallBook() {
           "The calls from “step to a wave” on are for all eight. Only run, trade and circulate can be given to half the set, and just for that call. “Run” and “trade” are calls only straight after a name, but “Boys trade and run” is both."
         </li>
         <li>
-          "Right-hand waves can pass thru, right and left thru, square thru or right and left grand. Two-faced lines can promenade. The page can’t draw a wave of eight, or one wave between waiting couples."
+          "Right-hand waves can pass thru, right and left thru, square thru or right and left grand, and can swing as if they hadn’t stepped to the wave. Two-faced lines can promenade. The page can’t draw a wave of eight, or one wave between waiting couples."
         </li>
         <li>
           "A second “ladies rollaway” in a circle takes each girl on past the boy on her left, across the corner."
