@@ -418,6 +418,9 @@ fn is_link(said: [Word], at: Size) -> Bool {
 
 // The "and" inside "heads and sides" doesn't begin a clause, and nor does the mark in "couple #1".
 fn opens_clause(said: [Word], at: Size) -> Bool {
+  proved require at < said.size
+  claim never panics
+
   if is_loose_all(said, at) or continues_name(said, at) { return false }
   follows_lead_in(said, if at > 0 and said[at - 1].text is "the" | "you" { at - 1 } else { at })
 }
@@ -466,6 +469,9 @@ fn skip_chatter(said: [Word], start: Size) -> Size {
 }
 
 fn ends_wait(said: [Word], at: Size) -> Bool {
+  proved require at < said.size
+  claim never panics
+
   is_stop(said[at].text) or call_at(said, at) is not none or names_others(said, at)
 }
 
