@@ -116,3 +116,13 @@ test "in the title, Ctrl+Z takes back what was typed there" {
   tab.press("ctrl+z")
   expect tab.value("Title") == "Tulsa Saturday Night"
 }
+
+test "but it never brings words from another script's title" {
+  tab = first_visit()
+  for key in ["ctrl+a", "backspace"] { tab.press_in("Title", key) }
+  open_script(tab, :chicken_plucker)
+  for key in ["ctrl+z", "ctrl+y"] {
+    tab.press_in("Title", key)
+    expect tab.value("Title") == Sample.chicken_plucker.title
+  }
+}
