@@ -4,6 +4,7 @@ A script editor for square dance callers. Write your patter, and the page finds 
 
     stet run --watch    # serves it on this computer, and prints the address
     stet test           # runs the tests, some of them in Chromium, in about three minutes
+    stet test --scripts # also gives Chromium's own Undo and Redo commands, which needs Python
     stet prove          # proves the claims
     stet release        # writes the site to site/dist
 
@@ -91,12 +92,25 @@ A wave of eight, as from a swing thru in facing lines, is good dancing that the 
 
 In each of these the picture may not be what the caller meant.
 
-- Any other call or change to a call that the page doesn't know is read as filler, and isn't highlighted. That includes "circle slowly left", "a third" and the "left" in "boys run left".
+- Any other call or change to a call that the page doesn't know is read as filler, and isn't highlighted. Such calls are "courtesy turn", "extend", "hinge", "circle into a line", "circle slowly left" and "four gals chain". Such changes are "a third", "over and back", the "half" in "half swing thru" or "promenade a half", and the "left" in "boys run left".
+- A count in other words is dropped, so "square thru, go three", "square thru 3/4ths" and "3/4 square thru" are four hands.
 - No other wording makes a wave. "Step up to a wave" and "make a left-handed wave" are filler, and "dosado, all the way around to a wave" is a plain dosado.
 - Left-hand waves that are told to "step to a right-hand wave" stay as they are.
-- A mark or a word in the way makes filler of "Sides, do the same", "Heads! Turn back", the "run" in "boys trade, and run", and the "twice" in "star thru, twice" or "square thru four hands around twice".
-- "Heads pass thru, y'all partner trade" trades all eight.
-- Heads who promenade all the way aim for home, so "Circle left a quarter, heads promenade" is underlined as a collision.
+- A mark or a word in the way makes filler of "Sides, do the same", "Heads! Turn back", "Centers: trade", "four ladies, chain", the "run" in "boys trade, and run", and the "twice" in "star thru, twice" or "square thru four hands around twice".
+- A name can be lost, so that all eight dance. That's so in "Boys only U-turn back", "Now girls, U-turn back", "Heads, wave at the girls and partner trade", "Side two partner trade" and the trade of "Heads pass thru, y'all partner trade". A line that's all note ends a name's wait too.
+- Couples' numbers mean the heads or the sides, and go by position when those do. So "Circle left a quarter, couples 1 and 3 pass thru" moves couples 2 and 4.
+- After a rollaway at home, a boy's own girl is both his partner and his corner for a swing, but a right and left grand starts with the girl on his right.
+
+These are good dancing, but are underlined.
+
+- "Circle left a quarter, heads promenade" is a collision, since heads who promenade all the way aim for home.
+- "Right and left grand, go halfway round" is taken for half of that call.
+- After "ends star thru" from facing lines, a partner trade or rollaway is refused for all eight, though the ends and the centers can each be given it.
+
+The page has these limits too.
+
+- Delete doesn't ask first, and its Undo is gone within 15 seconds, or on a reload. If the saved scripts can't be read, the samples appear with no notice.
+- Dance plays from the end of the caret's line, so it skips the first line of a script that's just been opened.
 
 ## The rules that it keeps
 
@@ -106,7 +120,7 @@ What's **proved** holds for every script, unless the page panics or never finish
 - **Dancing them:** which calls are refused, where each takes the dancers, and its beats. So is who takes a call that names nobody, or that names the boys or girls. The tests use formations worked out by hand, and figures that callers know come out even. No caller has reviewed the page.
 - **Showing them:** the pictures, highlights, totals, dance floor and dialogs.
 
-REVIEWS.md has the mistakes that a review found in these.
+REVIEWS.md has what reviews found in these. Whatever of that still holds is under "Limits".
 
 ### Every formation holds all eight dancers on separate spots
 
@@ -139,17 +153,22 @@ Filler is whatever isn't a wording that the page knows, so a real call in other 
 
 - **Checked** for each ending, by having the page dance the whole script again with the ending on it.
 - **Proved:** no ending is offered without passing that check, and "home" means each dancer's own spot, with their own partner alongside. An ending keeps all that you wrote. The lines that are offered are the last lines of the new script, with the calls, beats and formations that they'll have there.
-- **Only tested:** that nothing else is added but a line break, and a "]" to close an open note. That an ending is found is only tested too. One of nine calls at most is found from each of the 10,112 kinds of formation, except at home. Formations of one kind differ only in how the set is turned, and which couple is counted first.
+- **Only tested:** that nothing else is added but a line break, and a "]" to close an open note. That an ending is found is only tested too. One of nine calls at most is found from each of the 10,112 kinds of formation, except at home, and from each way that the centers can have made one that's a square. Formations of one kind differ only in how the set is turned, and which couple is counted first.
 
 ### A run or trade in lines, or a swing thru from waves, keeps everyone in their own line
 
 - **Proved:** whenever one of these is danced from lines that face any way, all eight end in the line that they began in.
 - **Only tested:** where in that line they end. Run and trade are compared with a plain model of their definitions, for every name and every way that lines can face.
 
+### A square keeps its centers
+
+- **Proved:** if a call that isn't for all eight ends in a square, its centers are just those who were the centers before that call.
+- **Only tested,** from every kind of formation: that a call for all eight leaves a square with no centers, who "heads" and "sides" then mean, and that those who are named are the ones who dance.
+
 ### The rest
 
 - **Proved:** adding, saving or deleting one script leaves the others on the list as they were, and a new script never takes another's place.
-- **Only tested:** that the page saves or deletes the script that's open, and keeps the list in the browser. So are Undo and "What can they do next?". A promenade from each of the 1,536 two-faced lines is compared with the one from its facing lines.
+- **Only tested:** that the page saves or deletes the script that's open, and keeps the list in the browser. So are Undo and "What can they do next?". The Undo keys, the browser's own Undo, and that typing goes where the caret is, are tested in Chromium alone. A promenade from each of the 1,536 two-faced lines is compared with the one from its facing lines.
 
 ## The code
 

@@ -472,3 +472,33 @@ test "the limits are as README.md gives them" {
   expect dancers("Heads pass thru, y'all partner trade") == [:heads, :everybody]
   expect underlined("Circle left a quarter, heads promenade") == [("heads promenade", :collision)]
 }
+
+test "so are those that the reviews found" {
+  expect outcomes("Courtesy turn, extend, hinge, circle into a line, four gals chain") == []
+  expect outcomes("Centers: trade. Four ladies, chain") == []
+  for (said, heard) in [
+    ("Head ladies chain over and back", "Head ladies chain"),
+    ("Heads square thru, half swing thru", "Heads square thru, swing thru"),
+    ("Promenade a half", "Promenade"),
+    ("Heads square thru, go three", "Heads square thru"),
+    ("Heads square thru 3/4ths", "Heads square thru"),
+    ("Heads 3/4 square thru", "Heads square thru"),
+    ("Boys only U-turn back", "U-turn back"),
+    ("Now girls, U-turn back", "U-turn back"),
+    ("Heads, wave at the girls and partner trade", "Partner trade"),
+    ("Side two partner trade", "Partner trade"),
+    ("Circle left a quarter, couples 1 and 3 pass thru", "Circle left a quarter, heads pass thru"),
+  ] {
+    expect danced(said) == danced(heard) and underlined(said) == []
+  }
+
+  for mate in ["partner", "corner"] {
+    expect drawn("Rollaway, swing your {mate}")[0].contains("B1^ G1^")
+  }
+
+  expect underlined("Right and left grand, go halfway round") is [(_, :odd_amount)]
+  for call in ["partner trade", "rollaway"] {
+    expect underlined("{to_lines}, ends star thru, everybody {call}") is [(_, :not_side_by_side)]
+    expect underlined("{to_lines}, ends star thru, ends {call}, centers {call}") == []
+  }
+}
