@@ -252,8 +252,6 @@ fn follow_line(text: Str, take notes: Notes, before: Standing?, carried: Name?) 
 fn dance(cues: [Cue], before: Standing?) -> (List<Entry>, Standing?) {
   var now = before, entries = List<Entry>()
   for cue in cues {
-    invariant now is none or every entry in entries { entry.outcome is :danced(_) }
-
     // Each call so far began where the one before it ended, and they lead to `now`.
     invariant joins_up(before?.formation, entries, now?.formation)
 

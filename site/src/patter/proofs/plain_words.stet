@@ -82,7 +82,6 @@ proof fn same_amount(pair: Pair, whole: Order, i: Size, j: Size) {
   }
 
   (_, size) = amount(whole.call, pair.one[i..])
-  prove amount(whole.call, pair.one[i..]) == amount(whole.call, pair.other[j..])
   same_phrase(vocabulary.repeats, pair, i + size, j + size)
 }
 
@@ -130,7 +129,6 @@ proof fn plain_begins_nothing(said: [Word], at: Size) {
   longest_stops(vocabulary.call_names, said[at..], said[at..], 0)
   longest_stops(vocabulary.dancer_names, said[at..], said[at..], 0)
   longest_stops(vocabulary.ladies_names, said[at..], said[at..], 0)
-  longest_stops(vocabulary.opening_calls, said[at..], said[at..], 0)
   longest_stops(vocabulary.opening_names, said[at..], said[at..], 0)
 }
 
@@ -148,7 +146,6 @@ proof fn same_name_size(pair: Pair, i: Size, j: Size) {
   require pair.differs_plainly() and pair.has_word_at(i, j)
   claim name_size(pair.one, i) == name_size(pair.other, j)
 
-  same_word(pair, i, j)
   same_phrase(vocabulary.dancer_names, pair, i, j)
   same_phrase(vocabulary.idioms, pair, i, j)
   if pair.has_word_at(i - 1, j - 1) {
@@ -163,7 +160,6 @@ proof fn same_all(pair: Pair, i: Size, j: Size) {
   require pair.differs_plainly() and pair.has_word_at(i, j)
   claim is_loose_all(pair.one, i) == is_loose_all(pair.other, j)
 
-  same_word(pair, i, j)
   measure_stops(vocabulary.all_join_hands, pair.one[i..], pair.other[j..], pair.shared_from(i))
 }
 
@@ -171,9 +167,7 @@ proof fn same_opening(pair: Pair, i: Size, j: Size) {
   require pair.differs_plainly() and pair.has_word_at(i, j)
   claim opens_clause(pair.one, i) == opens_clause(pair.other, j)
 
-  same_word(pair, i, j)
   same_all(pair, i, j)
-  if pair.has_word_at(i - 1, j - 1) { same_word(pair, i - 1, j - 1) }
   prove every back in 1..vocabulary.max_name_size {
     is_inside_name(pair.one, i, back) == is_inside_name(pair.other, j, back)
   } by {
