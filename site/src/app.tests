@@ -139,6 +139,28 @@ test "the run in a trade and run is highlighted, counted and refused as a call o
     == ["Each half of a line needs exactly one dancer who’s named."]
 }
 
+test "the running total counts both calls of a trade and run that has a note in it" {
+  tab = open_with("Heads square thru, swing thru\nBoys trade [slowly] and then run\nFerris wheel")
+  expect tab.texts(css(".beats small")) == ["16", "24", "30"]
+  expect drawing(tab, "#line-3") == "B1> B2> G3< G2< / G4> G1> B4< B3<"
+}
+
+test "the small print names the girls just when they roll away across the corners" {
+  tab = open_with("Circle left{", ladies rollaway".repeat(4)}")
+  expect tab.texts(css(".gloss"))
+    == ["Circle left · Rollaway · Girls rollaway · Rollaway · Girls rollaway"]
+  expect tab.texts(css(".beats b")) == ["32"]
+  expect drawing(tab, "#line-1") == "G1v B1v / B2> G4< / G2> B4< / B3^ G3^"
+}
+
+test "couples who are named by number are marked without their note, and keep working" {
+  tab = open_with("Couples #2 and #4, [wait for it]\nsquare thru (3)\npartner trade")
+  expect tab.texts(css("mark.danced")) == ["Couples #2 and #4", "square thru (3)", "partner trade"]
+  expect tab.texts(css(".gloss"))[1..] == ["Sides square thru three", "Sides partner trade"]
+  expect tab.texts(css(".beats b")) == ["8", "4"]
+  expect drawing(tab, "#line-3") == at_home and tab.is_visible("Everybody’s home")
+}
+
 test "a wave that the page can't draw is underlined, and the reason says so" {
   tab = open_with("Heads pass the ocean")
   expect tab.texts(css(".gloss"))

@@ -200,3 +200,9 @@ test "in any rows, a dosado finds the partner or corner that a swing does, and g
     }
   }
 }
+
+test "the heads circle right in the middle, and stay there if they end in a column" {
+  three_quarters = Step { ..heads(:circle_right), quarters: 3 }
+  expect after([three_quarters]) == "B4> B1> G3< G2< / G4> G1> B3< B2<"
+  expect perform(home, three_quarters).beats == 8
+}

@@ -133,6 +133,11 @@ test "right-hand waves swing the corner that they have in hand" {
   expect drawn(script) == ["G2v B3v / B4> G1< / G3> B2< / B1^ G4^"] and beats(script) == [20]
 }
 
+test "left-hand waves can't swing a corner who's out of reach" {
+  script = "{to_waves}, U-turn back, swing your corner"
+  expect underlined(script) == [("swing your corner", :no_corner)]
+}
+
 test "that isn't so for other calls, for half the set or for left-hand waves" {
   for call in ["star thru", "dosado", "ladies chain", "boys pass thru", "centers pass thru"] {
     expect refusal(to_waves, call) == :not_face_to_face

@@ -50,3 +50,10 @@ test "a script that's stuck says where, and offers no ending" {
   tab.click("Go to line 2")
   expect tab.is_focused("Patter") and tab.texts(css("[aria-current=true] .line-number")) == ["2"]
 }
+
+test "going to the stuck line puts the caret just after the underlined call" {
+  tab = open_with("Howdy 🎻\nNow bend the line, folks\nCircle left")
+  tab.click("Go to line 2")
+  tab.press("@")
+  expect tab.value("Patter") == "Howdy 🎻\nNow bend the line@, folks\nCircle left"
+}

@@ -81,6 +81,44 @@ test "a script downloads as plain text" {
     == [("Tulsa Saturday Night.txt", "Circle left")]
 }
 
+test "a script whose title is only spaces downloads as Untitled" {
+  tab = open_with("Circle left")
+  tab.type("Title", "   ")
+  tab.click("More")
+  tab.click("Download")
+  expect tab.downloads().map(file => file.name) == ["Untitled.txt"]
+}
+
+test "Enter in the title moves the focus to the patter, and changes none of its words" {
+  tab = open_with("Circle left")
+  tab.press_in("Title", "enter")
+  expect tab.is_focused("Patter") and tab.value("Patter") == "Circle left"
+}
+
+type Switch = reopen | open_another | create | delete | restore
+
+test "however a script is opened, the dancers stop and the floor shows its first line" {
+  tab = open_with("Circle left\nCircle right")
+  switch = Switch.all[each(0..Switch.all.size)]
+  if switch == :restore {
+    tab.click("More")
+    tab.click("Delete")
+  }
+
+  tab.click(css("#line-2 button"))
+  clicks: List<Text> = match switch {
+    :reopen => ["Scripts", "Tulsa Saturday Night"]
+    :open_another => ["Scripts", "The Chicken Plucker"]
+    :create => ["New"]
+    :delete => ["More", "Delete"]
+    :restore => ["Undo"]
+  }
+
+  expect tab.is_visible("Pause")
+  for button in clicks { tab.click(button) }
+  expect tab.is_visible("Dance") and tab.texts(css("[aria-current=true] .line-number")) == ["1"]
+}
+
 test "a verse that's typed over by accident can be brought back" {
   tab = open_with("Heads")
   wait(2s)
