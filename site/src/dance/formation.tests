@@ -1,4 +1,4 @@
-import ./sketch { sketch }
+import ../helpers/sketch { sketch }
 
 test "at home the first couple has its back to the caller, and each girl is on her boy's right" {
   expect sketch(home) == "G3v B3v / B4> G2< / G4> B2< / B1^ G1^"

@@ -1,11 +1,12 @@
+import ../helpers/scripts {
+  beats, danced, dancers, drawn, refusal, to_box, to_lines, to_two_faced, to_waves, two_faced,
+}
 import ../patter/endings { ends_at_home }
-import ../patter/sheet { beats, danced, dancers, drawn }
 import ../patter/standing { every_facing }
 import ./calls { Call, Step, Who }
 import ./floor { Shape, Spot, Stance }
 import ./formation { Formation }
 import ./perform { perform }
-import ./waves { refusal, to_box, to_lines, to_two_faced, to_waves, two_faced }
 
 test "a swing thru and a run make two-faced lines, and after a ferris wheel the centers pass thru" {
   script = "Heads square thru, swing thru, boys run\nFerris wheel, pass thru"

@@ -1,13 +1,16 @@
 // Each sketch here was worked out by hand, from the call's definition.
+import ../helpers/scripts { danced, to_box, to_lines }
+import ../helpers/sketch { sketch }
 import ./calls { Call }
 import ./formation { home }
 import ./layout { layout_of }
 import ./search { ways_to_each_likeness }
-import ./sketch { sketch }
 
 fn all(call: Call) -> Step { Step { call } }
 fn heads(call: Call) -> Step { Step { who: :heads, call } }
 fn centers(call: Call) -> Step { Step { who: :centers, call } }
+
+fn steps_of(figure: Str) -> List<Step> { danced(figure).map(done => done.step) }
 
 fn dance(steps: [Step]) -> Formation {
   var now = home
@@ -16,9 +19,6 @@ fn dance(steps: [Step]) -> Formation {
 }
 
 fn after(steps: [Step]) -> Text { sketch(dance(steps)) }
-
-const to_box: List<Step> = [heads(:square_thru)]
-const to_lines: List<Step> = [heads(:lead_right), all(:circle_to_a_line)]
 
 test "heads who go straight across end in the square" {
   expect after([heads(:pass_thru)]) == "B1^ G1^ / B4> G2< / G4> B2< / G3v B3v"
@@ -34,10 +34,11 @@ test "heads who end in a column with the sides stay in the middle" {
 }
 
 test "a square thru goes as many hands as it's given" {
-  expect after([Step { ..to_box[0], quarters: 1 }]) == after([heads(:pass_thru)])
-  expect after([Step { ..to_box[0], quarters: 2 }]) == "B4> G1< B1> G2< / G4> B3< G3> B2<"
-  expect after([Step { ..to_box[0], quarters: 3 }]) == "B3^ G3^ / B4> G2< / G4> B2< / G1v B1v"
-  expect after(to_box) == "B4> G3< B3> G2< / G4> B1< G1> B2<"
+  expect after([Step { ..heads(:square_thru), quarters: 1 }]) == after([heads(:pass_thru)])
+  expect after([Step { ..heads(:square_thru), quarters: 2 }]) == "B4> G1< B1> G2< / G4> B3< G3> B2<"
+  expect after([Step { ..heads(:square_thru), quarters: 3 }])
+    == "B3^ G3^ / B4> G2< / G4> B2< / G1v B1v"
+  expect after(steps_of(to_box)) == "B4> G3< B3> G2< / G4> B1< G1> B2<"
 }
 
 test "couples trade, twirl, turn back and roll away where they stand" {
@@ -48,32 +49,34 @@ test "couples trade, twirl, turn back and roll away where they stand" {
 }
 
 test "the leading boy breaks to make a line, and is its left end" {
-  expect after(to_lines) == "B3> G2< / G3> B2< / B4> G1< / G4> B1<"
+  expect after(steps_of(to_lines)) == "B3> G2< / G3> B2< / B4> G1< / G4> B1<"
 }
 
 test "lines bend whether they face in or out" {
-  expect after(to_lines + [all(:bend_the_line)]) == "G3v B3v G2v B2v / B4^ G4^ B1^ G1^"
-  expect after(to_lines + [all(:pass_thru), all(:bend_the_line)])
+  expect after(steps_of(to_lines) + [all(:bend_the_line)]) == "G3v B3v G2v B2v / B4^ G4^ B1^ G1^"
+  expect after(steps_of(to_lines) + [all(:pass_thru), all(:bend_the_line)])
     == "G2v B2v G3v B3v / B1^ G1^ B4^ G4^"
 }
 
 test "the centers of a line are partners only when they dance alone" {
-  expect after(to_lines + [all(:partner_trade)]) == "G3< B2> / B3< G2> / G4< B1> / B4< G1>"
-  expect after(to_lines + [centers(:partner_trade)]) == "B3> G2< / B4< G1> / G3< B2> / G4> B1<"
+  expect after(steps_of(to_lines) + [all(:partner_trade)])
+    == "G3< B2> / B3< G2> / G4< B1> / B4< G1>"
+  expect after(steps_of(to_lines) + [centers(:partner_trade)])
+    == "B3> G2< / B4< G1> / G3< B2> / G4> B1<"
 }
 
 test "the outsides dive to the middle, and the others twirl to face in" {
-  expect after(to_box + [all(:dive_thru)]) == "B1> B4> G2< G1< / G3> G4> B2< B3<"
+  expect after(steps_of(to_box) + [all(:dive_thru)]) == "B1> B4> G2< G1< / G3> G4> B2< B3<"
 }
 
 test "figures that callers know as zeros leave everyone where they began" {
   half_plucker = [all(:right_and_left_thru), all(:pass_thru), all(:trade_by)]
-  expect dance(to_box + half_plucker) != dance(to_box)
-  expect dance(to_box + half_plucker + half_plucker) == dance(to_box)
-  expect dance(to_box + [all(:dive_thru), centers(:pass_thru)])
-    == dance(to_box + [all(:pass_thru), all(:trade_by)])
-  expect dance(to_lines + [all(:star_thru), all(:right_and_left_thru), all(:star_thru)])
-    == dance(to_lines)
+  expect dance(steps_of(to_box) + half_plucker) != dance(steps_of(to_box))
+  expect dance(steps_of(to_box) + half_plucker + half_plucker) == dance(steps_of(to_box))
+  expect dance(steps_of(to_box) + [all(:dive_thru), centers(:pass_thru)])
+    == dance(steps_of(to_box) + [all(:pass_thru), all(:trade_by)])
+  expect dance(steps_of(to_lines) + [all(:star_thru), all(:right_and_left_thru), all(:star_thru)])
+    == dance(steps_of(to_lines))
 }
 
 test "a call that can't be done says what's missing" {
@@ -82,13 +85,17 @@ test "a call that can't be done says what's missing" {
   expect dance([centers(:pass_thru)]) fails Obstacle.no_centers
   expect dance([all(:bend_the_line)]) fails Obstacle.not_in_lines
   expect dance([all(:dive_thru)]) fails Obstacle.not_facing_outsides
-  expect dance(to_box + [all(:trade_by)]) fails Obstacle.not_trade_by
-  expect dance(to_lines + [all(:circle_to_a_line)]) fails Obstacle.not_facing_outsides
-  expect dance(to_lines + [heads(:bend_the_line)]) fails Obstacle.takes_all_eight
-  expect dance(to_lines + [all(:pass_thru), all(:star_thru)]) fails Obstacle.not_face_to_face
+  expect dance(steps_of(to_box) + [all(:trade_by)]) fails Obstacle.not_trade_by
+  expect dance(steps_of(to_lines) + [all(:circle_to_a_line)]) fails Obstacle.not_facing_outsides
+  expect dance(steps_of(to_lines) + [heads(:bend_the_line)]) fails Obstacle.takes_all_eight
+  expect dance(
+    steps_of(to_lines) + [all(:pass_thru), all(:star_thru)]
+  ) fails Obstacle.not_face_to_face
   expect dance([heads(:rollaway), heads(:ladies_chain)]) fails Obstacle.girl_not_on_right
   expect dance([heads(:u_turn_back), heads(:california_twirl)]) fails Obstacle.girl_not_on_right
-  expect dance(to_box + [centers(:rollaway), all(:star_thru)]) fails Obstacle.not_boy_and_girl
+  expect dance(
+    steps_of(to_box) + [centers(:rollaway), all(:star_thru)]
+  ) fails Obstacle.not_boy_and_girl
   expect dance([
     Step { who: :boys, call: :u_turn_back },
     all(:partner_trade),
@@ -98,8 +105,8 @@ test "a call that can't be done says what's missing" {
 
 test "it takes two more beats to dance across the square" {
   expect perform(home, heads(:square_thru)).beats == 10
-  expect perform(dance(to_lines), all(:square_thru)).beats == 8
-  expect perform(dance(to_lines), Step { call: :square_thru, quarters: 3 }).beats == 6
+  expect perform(dance(steps_of(to_lines)), all(:square_thru)).beats == 8
+  expect perform(dance(steps_of(to_lines)), Step { call: :square_thru, quarters: 3 }).beats == 6
   expect perform(home, heads(:partner_trade)).beats == 4
 }
 
@@ -110,7 +117,7 @@ test "a circle goes as far as it's told, and left is clockwise" {
   expect dance([Step { call: :circle_right, quarters: 3 }])
     == dance([Step { call: :circle_left, quarters: 1 }])
   expect after([Step { ..heads(:circle_left), quarters: 1 }]) == "B4> B1> G3< G2< / G4> G1> B3< B2<"
-  expect dance(to_lines + [all(:circle_left)]) == home
+  expect dance(steps_of(to_lines) + [all(:circle_left)]) == home
 }
 
 test "four ladies chain to the boy opposite" {
@@ -120,10 +127,11 @@ test "four ladies chain to the boy opposite" {
 test "an allemande left works from each formation that callers use it from" {
   three_hands = Step { call: :square_thru, quarters: 3 }
   expect dance([all(:allemande_left)]) == home
-  expect dance(to_box + [all(:allemande_left)]) == home
-  expect dance(to_lines + [all(:allemande_left)]) == home
-  expect dance(to_lines + [all(:star_thru), three_hands, all(:allemande_left), all(:promenade)])
-    == home
+  expect dance(steps_of(to_box) + [all(:allemande_left)]) == home
+  expect dance(steps_of(to_lines) + [all(:allemande_left)]) == home
+  expect dance(
+    steps_of(to_lines) + [all(:star_thru), three_hands, all(:allemande_left), all(:promenade)]
+  ) == home
 }
 
 test "a right and left grand ends across the square, and a promenade comes back" {
@@ -134,7 +142,8 @@ test "a right and left grand ends across the square, and a promenade comes back"
 
 test "a swing leaves the girl on the boy's right, so a corner becomes a partner" {
   expect after([all(:swing_corner)]) == "G2v B3v / B4> G1< / G3> B2< / B1^ G4^"
-  expect after(to_box + [all(:swing_corner), all(:promenade)]) == after([all(:swing_corner)])
+  expect after(steps_of(to_box) + [all(:swing_corner), all(:promenade)])
+    == after([all(:swing_corner)])
   expect dance([heads(:rollaway), all(:swing_partner)]) == home
   expect dance([all(:dosado), all(:dosado_corner)]) == home
 }
@@ -143,12 +152,12 @@ test "a call around the set says what's missing" {
   expect dance([heads(:pass_thru), all(:circle_left)]) fails Obstacle.facing_out
   expect dance([heads(:star_thru), all(:circle_left)]) fails Obstacle.no_circle
   expect dance([heads(:star_thru), all(:allemande_left)]) fails Obstacle.no_corner
-  expect dance(to_box + [all(:rollaway), all(:allemande_left)]) fails Obstacle.no_corner
-  expect dance(to_box + [all(:right_and_left_grand)]) fails Obstacle.no_partner
+  expect dance(steps_of(to_box) + [all(:rollaway), all(:allemande_left)]) fails Obstacle.no_corner
+  expect dance(steps_of(to_box) + [all(:right_and_left_grand)]) fails Obstacle.no_partner
   expect dance([heads(:right_and_left_thru), all(:promenade)]) fails Obstacle.out_of_order
   expect dance([all(:rollaway), all(:promenade)]) fails Obstacle.girl_not_on_right
-  expect dance(to_lines + [centers(:promenade)]) fails Obstacle.not_in_square
-  expect dance(to_lines + [all(:four_ladies_chain)]) fails Obstacle.not_in_square
+  expect dance(steps_of(to_lines) + [centers(:promenade)]) fails Obstacle.not_in_square
+  expect dance(steps_of(to_lines) + [all(:four_ladies_chain)]) fails Obstacle.not_in_square
 }
 
 test "circles and promenades are timed by their distance" {

@@ -1,12 +1,11 @@
+import ../helpers/scripts { beats, drawn, refusal, to_lines }
 import ../patter/endings { ends_at_home }
-import ../patter/sheet { beats, drawn }
 import ../patter/standing { every_facing }
 import ./calls { Who }
 import ./floor { Facing, Shape, Stance }
 import ./layout { layout_of }
 import ./lines { all_lines }
 import ./perform { perform }
-import ./waves { refusal, to_lines }
 
 const to_right_handed = "Heads lead right, swing thru, boys run"
 const to_left_handed = "Heads lead right, veer right"

@@ -1,23 +1,12 @@
 // Each picture here is from the ticket, or was worked out by hand from the call's definition.
-import ../patter/sheet { beats, danced, drawn, underlined }
+import ../helpers/scripts {
+  beats, danced, drawn, refusal, to_box, to_lines, to_two_faced, to_waves, two_faced, underlined,
+}
 import ./calls { Step }
 import ./perform { perform }
 import ./search { ways_to_each_likeness }
 
-pub const to_box = "Heads square thru"
-pub const to_lines = "Heads lead right, circle to a line"
-pub const to_waves = "Heads square thru, step to a wave"
 const waves = "B4> B3> / G3< G2< / G4> G1> / B1< B2<"
-pub const to_two_faced = "Heads square thru, right and left thru, veer to the left"
-pub const two_faced = "B1> B2> / G3> G2> / G4< G1< / B4< B3<"
-
-// Returns why a call is underlined after a figure.
-pub fn refusal(figure: Str, call: Str) -> Obstacle {
-  script = "{figure}\n{call}"
-  [(words, obstacle)] = underlined(script) else panic("expected one refusal")
-  expect words == call and drawn(script)[1] == "nothing"
-  obstacle
-}
 
 test "those who face step to right-hand waves" {
   script = "{to_box}, {each("step to", "make")} {each("a", "an ocean")} wave"

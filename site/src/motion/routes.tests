@@ -2,7 +2,7 @@ import ../dance/calls { Call, Step, Who }
 import ../dance/lines { all_lines }
 import ../dance/perform { perform }
 import ../dance/ring { all_two_faced_lines }
-import ../patter/sheet { danced, underlined }
+import ../helpers/scripts { danced, underlined }
 import ./curve { along }
 
 const every_call = """

@@ -1,8 +1,9 @@
 // How scripts with notes in them are danced.
 import ../dance/calls { Call }
 import ../dance/formation { home }
-import ../dance/sketch { sketch }
-import ./sheet { beats, danced, dancers, drawn, follow, outcomes, underlined }
+import ../helpers/scripts { beats, danced, dancers, drawn, outcomes, underlined }
+import ../helpers/sketch { sketch }
+import ./sheet { follow }
 
 const squared_thru = "B4> G3< B3> G2< / G4> B1< G1> B2<"
 const traded = "G1v B1v / B4> G2< / G4> B2< / B3^ G3^"

@@ -1,3 +1,4 @@
+import ../helpers/scripts { danced }
 import ./endings { ends_at_home, suggest }
 import ./sheet { follow }
 import ./wording
@@ -10,8 +11,7 @@ test "one sample wants an ending, one is finished, and one needs mending" {
 }
 
 fn steps(sample: Sample) -> Text {
-  danced = follow(sample.patter()).flat_map(line => line.performances())
-  danced.map(done => "{wording.title(done.step)} {done.beats}").join(", ")
+  danced(sample.patter()).map(done => "{wording.title(done.step)} {done.beats}").join(", ")
 }
 
 test "each sample is danced as these calls, in these beats" {

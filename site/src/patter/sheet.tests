@@ -1,18 +1,11 @@
 import ../dance/calls { Call, Who }
 import ../dance/formation { home }
-import ../dance/sketch { sketch }
+import ../helpers/scripts {
+  beats, danced, dancers, drawn, outcomes, to_lines, to_the_dive, underlined,
+}
+import ../helpers/sketch { sketch }
 import ./reader { Order }
 import ./vocabulary { every_name, sayings }
-
-pub fn drawn(script: Str) -> List<Text> {
-  follow(script).map(line => line.after.map(it => sketch(it.formation)) else "nothing")
-}
-
-pub fn danced(script: Str) -> List<Performance> {
-  follow(script).flat_map(line => line.performances())
-}
-
-pub fn dancers(script: Str) -> List<Who> { danced(script).map(done => done.step.who) }
 
 test "each line has the formation that it ends in, and its beats" {
   script = "Howdy folks\nHeads pass through\nPartner trade and circle left halfway"
@@ -68,17 +61,6 @@ test "chatter around the calls changes nothing" (calls: List<(Who, Call, u8, Boo
   expect danced(chatty) == danced(bare)
 }
 
-pub fn beats(script: Str) -> List<Int> { follow(script).map(line => line.beats()) }
-
-// Returns the words that are underlined, and why.
-pub fn underlined(script: Str) -> List<(Text, Obstacle)> {
-  follow(script).filter_map(line => {
-    line.refusal().map(((entry, obstacle)) => (Text(line.text[entry.start..entry.end]), obstacle))
-  })
-}
-
-const to_the_dive = "Heads square thru, right and left thru, dive thru"
-
 test "after a dive thru, the centers pass thru without being named" {
   script = "{to_the_dive}, pass thru"
   expect drawn(script) == ["B4> G1< B1> G2< / G4> B3< G3> B2<"]
@@ -118,10 +100,6 @@ test "any other line ending, or a blank line, ends the wait" {
     "Heads, take a bow,\nand milk the cow",
   )
   expect dancers("{above}\nPartner trade") == [:everybody]
-}
-
-pub fn outcomes(script: Str) -> List<Outcome> {
-  follow(script).flat_map(line => line.entries.map(entry => entry.outcome))
 }
 
 const names: List<Text> = [
@@ -290,8 +268,6 @@ test "calls with only a slash between them are both danced" {
 test "a name or a call can be written with digits" {
   expect dancers("Couples 1 & 3 lead right, circle 4 to a line") == [:heads, :everybody]
 }
-
-const to_lines = "Heads lead right, circle to a line"
 
 test "a call goes to all of those who are named, and to nobody else" {
   expect dancers("Sides and heads partner trade") == [:everybody]

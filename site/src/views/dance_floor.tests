@@ -1,5 +1,5 @@
 import test_tabs { css, open_tab, wait }
-import ../helpers { at_home, drawing, open_with }
+import ../helpers/page { at_home, drawing, open_with }
 
 with test_tabs
 

@@ -1,5 +1,5 @@
 import test_tabs { css, open_tab, wait }
-import ../helpers { open_with }
+import ../helpers/page { open_with }
 
 with test_tabs
 

@@ -1,6 +1,6 @@
 // Helpers that read the page back.
 import test_tabs { BrowserTab, css, open_tab }
-import ./dance/formation { Dancer }
+import ../dance/formation { Dancer }
 
 pub fn open_with(patter: Str) -> BrowserTab {
   tab = open_tab("/")

@@ -1,5 +1,5 @@
-import ./floor { Spot }
-import ./formation { Formation }
+import ../dance/floor { Spot }
+import ../dance/formation { Formation }
 
 // Draws the rows that have dancers, from north to south. "B1^" is the first boy, facing north.
 pub fn sketch(formation: Formation) -> Text {
