@@ -1,6 +1,6 @@
-import ./calls { Call }
+import ../helpers/reachable { ways_to_each_likeness }
+import ../helpers/steps { every_step, verdict }
 import ./perform { perform }
-import ./search { ways_to_each_likeness }
 
 fn named(set: Formation, who: Who) -> List<Dancer> {
   Dancer.all.filter(dancer => is_named(set, dancer, who))
@@ -8,18 +8,10 @@ fn named(set: Formation, who: Who) -> List<Dancer> {
 
 // Returns each step that can be danced and leaves them in a square, with that square.
 fn ways_to_a_square(set: Formation) -> List<(Step, Formation)> {
-  var ways = List<(Step, Formation)>()
-  for who in Who.all {
-    for call in Call.all {
-      for quarters in 1..=4 {
-        step = Step { who, call, quarters }
-        done = perform(set, step) catch _ { continue }
-        if done.after.shape == :square { ways.push((step, done.after)) }
-      }
-    }
-  }
-
-  ways
+  every_step.filter_map(step => {
+    after = try verdict(set, step).formation()
+    if after.shape == :square { some((step, after)) } else { none }
+  })
 }
 
 // Checks who each name means in a square. `four` are its centers, if it has any.

@@ -1,12 +1,11 @@
+import ../helpers/formations { all_lines, every_facing }
 import ../helpers/scripts {
   beats, danced, dancers, drawn, refusal, to_box, to_lines, to_two_faced, to_waves, two_faced,
 }
+import ../helpers/steps { verdict }
 import ../patter/endings { ends_at_home }
-import ../patter/standing { every_facing }
 import ./calls { Call, Step, Who }
-import ./floor { Shape, Spot, Stance }
-import ./formation { Formation }
-import ./perform { perform }
+import ./floor { Shape, Spot }
 
 test "a swing thru and a run make two-faced lines, and after a ferris wheel the centers pass thru" {
   script = "Heads square thru, swing thru, boys run\nFerris wheel, pass thru"
@@ -94,28 +93,13 @@ test "a call that only ends like one of these stops the dancers" {
   expect refusal(each(to_waves, to_two_faced), call) == :unknown_call
 }
 
-// Returns each way that lines can face, with the boys and the heads in several places.
-pub fn all_lines() -> List<Formation> {
-  facing = [Shape.wide, Shape.tall].flat_map(every_facing).filter(set => set.is_in_lines())
-  orders = [[0, 1, 2, 3], [1, 0, 2, 3], [0, 2, 1, 3], [1, 2, 3, 0], [2, 1, 0, 3]]
-  facing.flat_map(set => orders.map(order => {
-    stances = List.filled_by(8, i => set.stance(Dancer.all[order[i % 4] + i / 4 * 4]))
-    Formation.from(stances) else panic("they have the same spots")
-  }))
-}
-
-fn stances_after(set: Formation, step: Step) -> List<Stance>? {
-  done = perform(set, step) catch _ { return none }
-  Dancer.all.map(dancer => done.after.stance(dancer))
-}
-
 // Returns which line a spot is in, and how far along it.
 fn line_and_place(set: Formation, spot: Spot) -> (Int, Int) {
   if set.shape == :wide { (spot.y, spot.x) } else { (spot.x, spot.y) }
 }
 
 // A run or a trade, in the ticket's words.
-fn model(set: Formation, step: Step) -> List<Stance>? {
+fn model(set: Formation, step: Step) -> Formation? {
   var stances = Dancer.all.map(dancer => set.stance(dancer))
   named = Dancer.all.filter(dancer => group.is_named(set, dancer, step.who))
   for dancer in named {
@@ -134,14 +118,14 @@ fn model(set: Formation, step: Step) -> List<Stance>? {
     stances[Int(other)].spot = set.stance(one).spot
   }
 
-  stances
+  Formation.from(stances) else panic("they have the same spots")
 }
 
 test "in lines that face any way, a run or a trade does what its definition says" {
   call = each(Call.run, Call.trade)
   for set in all_lines() {
     for who in Who.all {
-      expect stances_after(set, Step { who, call }) == model(set, Step { who, call })
+      expect verdict(set, Step { who, call }).formation() == model(set, Step { who, call })
     }
   }
 }
@@ -150,9 +134,9 @@ test "outside lines, a trade is a partner trade and a run is refused" {
   for set in every_facing(each(Shape.square, Shape.wide, Shape.tall)) {
     if set.is_in_lines() { continue }
     for who in Who.all {
-      expect stances_after(set, Step { who, call: :trade })
-        == stances_after(set, Step { who, call: :partner_trade })
-      expect stances_after(set, Step { who, call: :run }) is none
+      expect verdict(set, Step { who, call: :trade })
+        == verdict(set, Step { who, call: :partner_trade })
+      expect verdict(set, Step { who, call: :run }) is :refused(_)
     }
   }
 }

@@ -1,10 +1,10 @@
 // Each sketch here was worked out by hand, from the call's definition.
+import ../helpers/reachable { ways_to_each_likeness }
 import ../helpers/scripts { danced, to_box, to_lines }
 import ../helpers/sketch { sketch }
 import ./calls { Call }
 import ./formation { home }
 import ./layout { layout_of }
-import ./search { ways_to_each_likeness }
 
 fn all(call: Call) -> Step { Step { call } }
 fn heads(call: Call) -> Step { Step { who: :heads, call } }

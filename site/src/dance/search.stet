@@ -52,7 +52,7 @@ const finishes: List<List<Step>> = [
   steps_for(:everybody, [:allemande_left, :right_and_left_grand, :promenade]),
 ]
 
-data Trail { steps: List<Step>, end: Formation }
+pub data Trail { steps: List<Step>, end: Formation }
 
 // Returns a few ways home, with the shortest first.
 pub fn ways_home(start: Formation) -> List<List<Step>> {
@@ -127,7 +127,7 @@ fn leads_home(start: Formation, steps: [Step]) -> Bool {
 
 // Formations get the same number if they differ only in which way their rows run, or in which
 // couple is counted first. A promenade makes up for both, so only one of them has to be explored.
-fn likeness(set: Formation) -> Int {
+pub fn likeness(set: Formation) -> Int {
   quarter = if set.shape == :tall { 1 } else { 0 }
   first = set.dancer_in(2 * quarter)
   var code = if set.shape == :square { 1 } else { 0 }

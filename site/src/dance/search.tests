@@ -1,7 +1,7 @@
-import ./calls { can_shorten }
+import ../helpers/reachable { reachable, trails }
+import ../helpers/steps { every_step }
 import ./floor { Stance }
 import ./formation { home }
-import ./group { is_named }
 import ./moves { Move }
 
 // Dances each of the steps that can be danced.
@@ -13,21 +13,6 @@ fn wander(steps: [Step]) -> Formation {
   }
 
   trail[trail.size - 1]
-}
-
-const every_step: List<Step> = list_every_step()
-
-fn list_every_step() -> List<Step> {
-  var steps = List<Step>()
-  for who in Who.all {
-    for call in Call.all {
-      for quarters in 1..=4 {
-        if can_shorten(call, quarters) { steps.push(Step { who, call, quarters }) }
-      }
-    }
-  }
-
-  steps
 }
 
 test "there's nothing to suggest at home" { expect ways_home(home).is_empty() }
@@ -48,58 +33,6 @@ test "one call is enough to undo a chain, and the other ways begin differently" 
   ways = ways_home(wander(chain))
   expect ways[0] == chain
   expect Set.of(ways.map(way => way[0])).size == 3
-}
-
-// Returns a way to one formation of each kind that these steps can reach.
-fn trails<Kind: Key + Copy + Owned>(steps: [Step], kind: fn(Formation) -> Kind) -> List<Trail> {
-  var found: List<Trail> = [Trail { steps: [], end: home }], seen = Set.of([kind(home)]), at = 0
-  while at < found.size {
-    for step in steps {
-      done = perform(found[at].end, step) catch obstacle {
-        // Only these can aim at a taken spot. From any other call, it would be a wrong walk.
-        expect obstacle != :collision
-          or step.call == :promenade
-          or (step.call == :circulate and step.who is :heads | :sides | :boys | :girls)
-        continue
-      }
-
-      // The dance floor couldn't show anyone moving in no time.
-      expect done.beats > 0 or (step.call == :step_to_a_wave and done.after == done.before)
-      if seen.add(kind(done.after)) {
-        found.push(Trail { steps: found[at].steps + [step], end: done.after })
-      }
-    }
-
-    at += 1
-  }
-
-  found
-}
-
-// Returns the names that the first place of a square answers to, if the centers made that square.
-fn kept_names(set: Formation) -> List<Who> {
-  Who.all.filter(who => not set.kept_centers.is_empty() and is_named(set, set.dancer_in(0), who))
-}
-
-// Rows that run both ways have to be followed, since they lead to squares that aren't alike.
-fn trail_to_each_likeness(steps: [Step]) -> List<Trail> {
-  var seen = Set<(Int, List<Who>)>(), found = List<Trail>()
-  for trail in trails(steps, set => (likeness(set), set.shape, kept_names(set))) {
-    if seen.add((likeness(trail.end), kept_names(trail.end))) { found.push(trail) }
-  }
-
-  found
-}
-
-// Returns one formation of each likeness that any script can reach, for each way that it's named.
-fn reachable() -> List<Formation> { trail_to_each_likeness(every_step).map(trail => trail.end) }
-
-// Returns a formation of each likeness, with steps that a script can give to get there.
-pub fn ways_to_each_likeness() -> List<(List<Step>, Formation)> {
-  sayable = every_step.filter(step => not (step.who is :boys | :girls and step.call == :rollaway))
-  found = trail_to_each_likeness(sayable)
-  expect found.size == reachable().size
-  found.map(trail => (trail.steps, trail.end))
 }
 
 // The search tells a square from the same one turned a quarter, which only costs it some time.

@@ -1,10 +1,11 @@
 // Each picture here is from the ticket, or was worked out by hand from the call's definition.
+import ../helpers/reachable { ways_to_each_likeness }
 import ../helpers/scripts {
   beats, danced, drawn, refusal, to_box, to_lines, to_two_faced, to_waves, two_faced, underlined,
 }
+import ../helpers/steps { verdict }
 import ./calls { Step }
 import ./perform { perform }
-import ./search { ways_to_each_likeness }
 
 const waves = "B4> B3> / G3< G2< / G4> G1> / B1< B2<"
 
@@ -88,11 +89,6 @@ test "a call that makes waves says what it needs" {
   expect refusal(to_waves, "dosado to a wave") == :not_eight_chain_thru
 }
 
-fn outcome(set: Formation, step: Step) -> (Formation, Int)? {
-  done = perform(set, step) catch _ { return none }
-  (done.after, done.beats)
-}
-
 test "right-hand waves dance four calls just as the eight chain thru that steps to them does" {
   set_time_limit(5m)
   steps = [Call.pass_thru, :right_and_left_thru, :right_and_left_grand].map(call => Step { call })
@@ -100,7 +96,7 @@ test "right-hand waves dance four calls just as the eight chain thru that steps 
   for (_, set) in ways_to_each_likeness() {
     if layout_of(set) != :eight_chain_thru { continue }
     in_waves = perform(set, Step { call: :step_to_a_wave }).after
-    for step in steps { expect outcome(in_waves, step) == outcome(set, step) }
+    for step in steps { expect verdict(in_waves, step) == verdict(set, step) }
   }
 }
 
@@ -112,8 +108,8 @@ test "right-hand waves who can't reach their mates swing just as their eight cha
   for (_, set) in ways_to_each_likeness() {
     if layout_of(set) != :eight_chain_thru { continue }
     in_waves = perform(set, Step { call: :step_to_a_wave }).after
-    if outcome(in_waves, Step { call: dosado }) is not none { continue }
-    expect outcome(in_waves, Step { call: swing }) == outcome(set, Step { call: swing })
+    if verdict(in_waves, Step { call: dosado }) is :danced(_, _) { continue }
+    expect verdict(in_waves, Step { call: swing }) == verdict(set, Step { call: swing })
   }
 }
 

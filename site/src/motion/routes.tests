@@ -1,7 +1,6 @@
 import ../dance/calls { Call, Step, Who }
-import ../dance/lines { all_lines }
 import ../dance/perform { perform }
-import ../dance/ring { all_two_faced_lines }
+import ../helpers/formations { all_lines, all_two_faced_lines }
 import ../helpers/scripts { danced, underlined }
 import ./curve { along }
 

@@ -1,4 +1,4 @@
-import ../dance/search { ways_to_each_likeness }
+import ../helpers/reachable { ways_to_each_likeness }
 import ./reader { read_line }
 import ./sheet { standing_after }
 import ./wording

@@ -1,7 +1,7 @@
 // No claim says that an ending is always found, so this asks for one from everywhere. It's slow.
 import ../dance/formation { Formation }
 import ../dance/perform { perform }
-import ../dance/search { ways_to_each_likeness }
+import ../helpers/reachable { ways_to_each_likeness }
 import ./endings { Ending, suggest }
 import ./sheet { follow, standing_after }
 import ./wording
