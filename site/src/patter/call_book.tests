@@ -1,5 +1,5 @@
 import ../helpers/reachable { ways_to_each_likeness }
-import ./reader { read_line }
+import ../helpers/readings { only }
 import ./sheet { standing_after }
 import ./wording
 
@@ -27,8 +27,7 @@ test "a call is offered just where someone could be told to dance it, and in wor
       }
 
       for step in offered {
-        cues = read_line(wording.title(step, working: working)).cues
-        expect cues.map(cue => cue.order.map(order => now.step_for(order))) == [step]
+        expect now.step_for(only(wording.title(step, working: working))) == step
         expect can_dance(now, step)
       }
     }

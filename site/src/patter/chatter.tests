@@ -1,12 +1,10 @@
 // The claims cover swapping one run of plain words for another. These tests put chatter where there
 // was none, and use the vocabulary's own words as chatter.
 import ../dance/calls { Call, Quarters, Who }
-import ./reader { Order, nameless_calls, read_line }
-import ./vocabulary { every_name, order_meant, sayings }
-
-const every_call = sayings(vocabulary.call_names)
-
-fn orders(line: Str) -> List<Order?> { read_line(line).cues.map(cue => cue.order) }
+import ../helpers/readings { orders }
+import ../helpers/sayings { every_call, every_name, nameless_calls, order_meant, sayings }
+import ./reader { Order }
+import ./vocabulary
 
 test "chatter on either side of any call leaves it as it was" {
   before = each("", "hurry ", "hurry, ", "hurry! ", "now ", "and ")

@@ -1,8 +1,8 @@
 import ../dance/calls { Call, Who }
 import ../dance/perform { perform }
 import ../dance/search { repertoire }
+import ../helpers/readings { only }
 import ./call_book { possible_steps }
-import ./reader { read_line }
 import ./standing { Standing, start }
 
 test "an ending rhymes, and goes below what's written" {
@@ -59,8 +59,8 @@ test "every verse that the search can ask for reads back as its step, whoever wa
   working = each(Who.everybody, Who.heads, Who.sides, Who.centers)
   for step in repertoire {
     for number in 0..5 {
-      orders = read_line(wording.verse(step, working, number)).cues.map(cue => cue.order)
-      expect orders is [some(order)] and Standing { ..start, working }.step_for(order) == step
+      expect Standing { ..start, working }.step_for(only(wording.verse(step, working, number)))
+        == step
     }
   }
 }

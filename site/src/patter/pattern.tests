@@ -1,7 +1,7 @@
 import random
 import ./words { split }
 
-// Returns every way to say the phrase.
+// Returns every way to say the phrase. This isn't in helpers/, since a pattern's slots are private.
 pub fn spellings(pattern: Pattern) -> List<Text> {
   var found: List<Text> = [""]
   for slot in pattern.slots {

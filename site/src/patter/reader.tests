@@ -1,13 +1,5 @@
-import ./vocabulary { every_name, order_meant, sayings }
-
-fn find_cues(line: Str) -> List<Cue> { read_line(line).cues }
-fn orders(line: Str) -> List<Order?> { find_cues(line).map(cue => cue.order) }
-fn marked(line: Str) -> List<Text> { find_cues(line).map(cue => Text(line[cue.start..cue.end])) }
-
-fn only(line: Str) -> Order {
-  [some(order)] = orders(line) else panic("expected one call")
-  order
-}
+import ../helpers/readings { find_cues, is_unknown, marked, only, order_for, orders, orders_below }
+import ../helpers/sayings { every_call, every_name, nameless_calls, order_meant, sayings }
 
 test "calls are found in the chatter, however they're spelled" {
   line = "Well now, HEADS pass through and don’t be slow — partner trade & do-si-do!"
@@ -20,8 +12,6 @@ test "calls are found in the chatter, however they're spelled" {
   expect only("Right ’n’ left thru").call == :right_and_left_thru
   expect only("right & left grand").call == :right_and_left_grand
 }
-
-pub const nameless_calls = Call.all.filter(call => call is not (:run | :trade))
 
 test "every call is known by its title, though a run or a trade needs a name" {
   for call in nameless_calls { expect only(call.title) == Order { call } }
@@ -153,10 +143,6 @@ test "whatever follows a promenade means the same after the outside" {
   }
 }
 
-fn is_unknown(line: Str) -> Bool {
-  find_cues(line) == [Cue { start: 0, end: line.size, order: none }]
-}
-
 test "however a ladies chain is said, it isn't followed to the right or left" {
   name = each("", "two ", "head ", "side two ", "heads, ", "centers ", "four ", "all 4 ")
   chain = "{name}{each("ladies", "girls")} chain"
@@ -190,10 +176,6 @@ test "a partner trade keeps its first word, and no other word makes a swing a ca
     == ["dosado", "partner trade", "do-si-do", "partners trade"]
   expect find_cues("Swing, partner, swing honey, swing girl, swing. Corner store").is_empty()
 }
-
-const every_call = sayings(vocabulary.call_names)
-
-fn order_for(who: Who?, call: Call?) -> Order? { Order { who: try who, call: try call } }
 
 test "a name right before a call takes it, however the call is said" {
   (name, who) = each(("ends", some(Who.ends)), ("ends now", some(Who.ends)), ("couple one", none))
@@ -772,11 +754,6 @@ test "a run to the middle is filler after any name, and a trade by is itself" {
     expect orders("{name} run {middle}") == [] and orders("{name}, run {middle}") == []
     expect orders("{name} trade by") == [order_for(who, :trade_by)]
   }
-}
-
-// Reads the second of two lines.
-fn orders_below(above: Str, line: Str) -> List<Order?> {
-  read_line(line, carried: read_line(above).waiting).cues.map(cue => cue.order)
 }
 
 test "wherever a name takes a trade, and run reads as it would with the name said again" {

@@ -1,11 +1,12 @@
 import ../dance/calls { Call, Who }
 import ../dance/formation { home }
+import ../helpers/sayings { every_name, sayings }
 import ../helpers/scripts {
   beats, danced, dancers, drawn, outcomes, to_lines, to_the_dive, underlined,
 }
 import ../helpers/sketch { sketch }
 import ./reader { Order }
-import ./vocabulary { every_name, sayings }
+import ./vocabulary
 
 test "each line has the formation that it ends in, and its beats" {
   script = "Howdy folks\nHeads pass through\nPartner trade and circle left halfway"

@@ -1,29 +1,7 @@
 // The claims take these tables as given, so it's these tests that notice a careless new phrase.
-import ./pattern { longest, some_spellings, spellings }
-import ./reader { Order }
+import ../helpers/sayings { every_name, sayings }
+import ./pattern { longest }
 import ./words { split }
-
-// Returns every way to say any of the phrases, with its meaning.
-pub fn sayings<T: Copy>(known: [Phrase<T>]) -> List<(Text, T)> {
-  known.flat_map(phrase => spellings(phrase.pattern).map(text => (text, phrase.meaning)))
-}
-
-// A name that has too many spellings has only some here. Bare numbers such as "one and two" are
-// left to tests of their own, since what follows can make them no name at all.
-pub const every_name: List<(Text, Who?)> = dancer_names
-  .flat_map(name => some_spellings(name.pattern).map(text => (text, name.meaning)))
-  .filter(((text, _)) => longest(dancer_names, split("{text} and")) is not none)
-
-// Returns the order that one way of saying a call gives.
-pub fn order_meant(said: Str, call: Call) -> Order {
-  of_four = said.starts_with("circle") and said.contains("four") and not said.ends_with("line")
-  Order { call, of_four, begins_with: if said.ends_with("wave") { dosado_in(said) } else { none } }
-}
-
-fn dosado_in(said: Str) -> Call? {
-  if said.contains("corner") { return :dosado_corner }
-  if said.contains("partner") or said.contains("own") { :dosado_partner } else { none }
-}
 
 fn misread<T: Copy + Equal>(known: [Phrase<T>]) -> List<Text> {
   sayings(known)
