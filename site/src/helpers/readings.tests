@@ -1,6 +1,6 @@
 // Helpers that read a line, without dancing it.
 import ../dance/calls { Call, Who }
-import ../patter/reader { Cue, Order, read_line }
+import ../reading/reader { Cue, Order, read_line }
 
 pub fn find_cues(line: Str) -> List<Cue> { read_line(line).cues }
 

@@ -1,9 +1,9 @@
 // The ways to say things that the vocabulary knows.
 import ../dance/calls { Call, Who }
-import ../patter/pattern { Phrase, longest, some_spellings, spellings }
-import ../patter/reader { Order }
-import ../patter/vocabulary { call_names, dancer_names }
-import ../patter/words { split }
+import ../reading/pattern { Phrase, longest, some_spellings, spellings }
+import ../reading/reader { Order }
+import ../reading/vocabulary { call_names, dancer_names }
+import ../reading/words { split }
 
 // Returns every way to say any of the phrases, with its meaning.
 pub fn sayings<T: Copy>(known: [Phrase<T>]) -> List<(Text, T)> {

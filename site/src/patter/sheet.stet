@@ -3,11 +3,11 @@ import ../dance/calls { Step }
 import ../dance/formation { Formation, home }
 import ../dance/obstacles { Obstacle }
 import ../dance/perform { Performance, perform }
+import ../reading/reader { Cue, Name, is_fresh, read_line }
+import ../reading/talk { calls_for, has_name, is_chatter, is_filler }
+import ../reading/words { split }
 import ./notes { Notes }
-import ./reader { Cue, Name, is_fresh, read_line }
 import ./standing { Standing, start }
-import ./talk { calls_for, has_name, is_chatter, is_filler }
-import ./words { split }
 
 // A call is `unreached` if one before it was refused.
 pub type Outcome = danced(Performance) | refused(Obstacle) | unreached

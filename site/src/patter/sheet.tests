@@ -5,8 +5,8 @@ import ../helpers/scripts {
   beats, danced, dancers, drawn, outcomes, to_lines, to_the_dive, underlined,
 }
 import ../helpers/sketch { sketch }
-import ./reader { Order }
-import ./vocabulary
+import ../reading/reader { Order }
+import ../reading/vocabulary
 
 test "each line has the formation that it ends in, and its beats" {
   script = "Howdy folks\nHeads pass through\nPartner trade and circle left halfway"
