@@ -1,6 +1,8 @@
 // Helpers that read a line, without dancing it.
 import ../dance/calls { Call, Who }
-import ../reading/reader { Cue, Order, read_line }
+import ../reading/cues { Cue }
+import ../reading/order { Order }
+import ../reading/reader { read_line }
 
 pub fn find_cues(line: Str) -> List<Cue> { read_line(line).cues }
 

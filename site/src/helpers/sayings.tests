@@ -1,7 +1,7 @@
 // The ways to say things that the vocabulary knows.
 import ../dance/calls { Call, Who }
+import ../reading/order { Order }
 import ../reading/pattern { Phrase, longest, some_spellings, spellings }
-import ../reading/reader { Order }
 import ../reading/vocabulary { call_names, dancer_names }
 import ../reading/words { split }
 

@@ -1,7 +1,7 @@
 // What each call means, and which ones will work next.
 import ../dance/calls { Call, Step, Who }
 import ../dance/perform { perform }
-import ../reading/reader { Order }
+import ../reading/order { Order }
 import ./sheet { Line, follow }
 import ./standing { Standing }
 

@@ -3,8 +3,10 @@ import ../dance/calls { Step }
 import ../dance/formation { Formation, home }
 import ../dance/obstacles { Obstacle }
 import ../dance/perform { Performance, perform }
-import ../reading/reader { Cue, Name, is_fresh, read_line }
+import ../reading/cues { Cue }
+import ../reading/reader { read_line }
 import ../reading/talk { calls_for, has_name, is_chatter, is_filler }
+import ../reading/waiting { Name, is_fresh }
 import ../reading/words { split }
 import ./notes { Notes }
 import ./standing { Standing, start }

@@ -5,7 +5,7 @@ import ../helpers/scripts {
   beats, danced, dancers, drawn, outcomes, to_lines, to_the_dive, underlined,
 }
 import ../helpers/sketch { sketch }
-import ../reading/reader { Order }
+import ../reading/order { Order }
 import ../reading/vocabulary
 
 test "each line has the formation that it ends in, and its beats" {

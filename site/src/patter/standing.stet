@@ -2,7 +2,7 @@ import ../dance/calls { Reach, Step, Who }
 import ../dance/formation { Dancer, Formation, home }
 import ../dance/group { is_named, rolls_across_corners }
 import ../dance/perform { Performance }
-import ../reading/reader { Order }
+import ../reading/order { Order }
 
 // Where the dancers stand between calls, and who is `working`: those who take the next call if it
 // names nobody, as the heads do in "Heads pass thru, partner trade".

@@ -1,6 +1,6 @@
 import ../dance/calls { can_shorten }
 import ../helpers/readings { orders }
-import ../reading/reader { Order }
+import ../reading/order { Order }
 
 test "the small print for any step reads back as that step" {
   who = Who.all[each(0..Who.all.size)]

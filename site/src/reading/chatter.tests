@@ -3,8 +3,8 @@
 import ../dance/calls { Call, Quarters, Who }
 import ../helpers/readings { orders }
 import ../helpers/sayings { every_call, every_name, nameless_calls, order_meant, sayings }
-import ../reading/reader { Order }
 import ../reading/vocabulary
+import ./order { Order }
 
 test "chatter on either side of any call leaves it as it was" {
   before = each("", "hurry ", "hurry, ", "hurry! ", "now ", "and ")

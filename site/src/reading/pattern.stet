@@ -1,4 +1,4 @@
-import ./words { Word }
+import ./words { Word, opens_sentence }
 
 part proofs/unknown_words
 
@@ -182,4 +182,19 @@ pub fn longest<T: Copy>(known: [Phrase<T>], words: [Word]) -> (T, Size)? {
   }
 
   best
+}
+
+// Returns the meaning and size of the phrase at `start`. An `opening` one has to begin a sentence.
+pub fn phrase_at<T: Copy>(
+  usual: [Phrase<T>],
+  opening: [Phrase<T>],
+  said: [Word],
+  start: Size,
+) -> (T, Size)? {
+  proved require start <= said.size
+  claim never panics
+  claim if result is some((_, size)) { 0 < size <= said.size - start }
+
+  if longest(opening, said[start..]) is some(found) and opens_sentence(said, start) { return found }
+  longest(usual, said[start..])
 }

@@ -1,3 +1,4 @@
+import ../dance/calls { Call, Quarters, Who }
 import ../helpers/readings { find_cues, is_unknown, marked, only, order_for, orders, orders_below }
 import ../helpers/sayings { every_call, every_name, nameless_calls, order_meant, sayings }
 

@@ -1,5 +1,53 @@
-// Follows the reader through two lines at once, a function at a time.
+// Proves that plain words change nothing, by following the reader through two lines at once, a
+// function at a time.
 part of reader
+
+import ../amounts { amount, with_amount }
+import ../names {
+  is_in_company, is_inside_name, is_loose_all, name_size, names_others, opens_clause,
+}
+import ../order { first_part }
+import ../pattern { Phrase, longest_stops, measure_stops, phrase_at, uses }
+import ../talk { is_plain }
+import ../waiting { skip_chatter, skip_links }
+
+// Where a line has plain words, it doesn't matter which or how many, and at its end it doesn't
+// matter whether there are any. The same calls go to the same names, with the same fractions.
+pub proof fn plain_words_change_nothing(
+  one: Str,
+  other: Str,
+  before: Size,
+  after: Size,
+  carried: Name?,
+) {
+  require Pair { one: split(one), other: split(other), before, after }.differs_plainly()
+
+  claim read_line(one, carried: carried).orders() == read_line(other, carried: carried).orders()
+  claim after == 0
+    or read_line(one, carried: carried).waiting == read_line(other, carried: carried).waiting
+
+  same_gist(Pair { one: split(one), other: split(other), before, after }, carried)
+}
+
+// Two lines whose first `before` words and last `after` words are the same.
+spec data Pair { one: [Word], other: [Word], before: Int, after: Int }
+
+// In between, each has some plain words. At the end of a line, the other needn't have any.
+spec fn Pair.differs_plainly(self) -> Bool {
+  max(@one.size, @other.size) <= Size.max_items()
+    and 0 <= @before
+    and 0 <= @after
+    and @before + @after < @one.size
+    and (@before + @after < @other.size or (@after == 0 and @before == @other.size))
+    and (every at in 0..@before { @one[at].text == @other[at].text })
+    and (every at in @one.size - @after..@one.size {
+      @one[at].text == @other[at - @one.size + @other.size].text
+    })
+    and (every at in @before..@one.size - @after { is_plain(@one[at].text) })
+    and (every at in @before..@other.size - @after { is_plain(@other[at].text) })
+}
+
+spec fn Reading.orders(self) -> [Order?] { @cues.map(cue => cue.order) }
 
 // Whether `i` in one line is the same place as `j` in the other.
 spec fn Pair.aligns(self, i: Int, j: Int) -> Bool {
@@ -361,7 +409,7 @@ spec fn gist(said: [Word], carried: Name?) -> Gist {
   require said.size <= Size.max_items()
 
   heard = heard_first(said, carried)
-  Gist {}.adding(heard, said).read_on(said, heard.next_or(said, 0))
+  Gist {}.adding(heard, said).read_on(said, next_or(heard, said, 0))
 }
 
 spec fn heard_first(said: [Word], carried: Name?) -> Heard {
@@ -377,11 +425,11 @@ spec fn Gist.read_on(self, said: [Word], at: Int) -> Gist {
   if at >= said.size { return self }
   if longest(vocabulary.idioms, said[at..]) is some((_, size)) { return @read_on(said, at + size) }
   heard = heard_at(said, at)
-  @adding(heard, said).read_on(said, heard.next_or(said, at + 1))
+  @adding(heard, said).read_on(said, next_or(heard, said, at + 1))
 }
 
 spec fn Gist.adding(self, heard: Heard, said: [Word]) -> Gist {
-  require heard.is_within(said)
+  require is_within(heard, said)
 
   match heard {
     :order(order, next) if sequel_at(order, said, next) is some((sequel, _)) => Gist {
@@ -394,16 +442,16 @@ spec fn Gist.adding(self, heard: Heard, said: [Word]) -> Gist {
   }
 }
 
-spec fn Heard.next_or(self, said: [Word], otherwise: Int) -> Int {
-  require @is_within(said)
+spec fn next_or(heard: Heard, said: [Word], otherwise: Int) -> Int {
+  require is_within(heard, said)
 
-  :order(order, next) = self else return otherwise
+  :order(order, next) = heard else return otherwise
   if sequel_at(order, said, next) is some((_, after)) { after } else { next }
 }
 
-spec fn Heard.is_within(self, said: [Word]) -> Bool {
+spec fn is_within(heard: Heard, said: [Word]) -> Bool {
   said.size <= Size.max_items()
-    and (self is not :order(_, _) or (self is :order(_, next) and next <= said.size))
+    and (heard is not :order(_, _) or (heard is :order(_, next) and next <= said.size))
 }
 
 spec fn Pair.reads_alike(self, one: Gist, other: Gist) -> Bool {
@@ -448,8 +496,8 @@ proof fn same_rest(pair: Pair, i: Size, j: Size, one: Gist, other: Gist) {
 
   same_rest(
     pair,
-    heard.next_or(pair.one, i + 1),
-    other_heard.next_or(pair.other, j + 1),
+    next_or(heard, pair.one, i + 1),
+    next_or(other_heard, pair.other, j + 1),
     one.adding(heard, pair.one),
     other.adding(other_heard, pair.other),
   )
@@ -467,8 +515,8 @@ proof fn same_gist(pair: Pair, carried: Name?) {
 
   same_rest(
     pair,
-    heard.next_or(pair.one, 0),
-    other_heard.next_or(pair.other, 0),
+    next_or(heard, pair.one, 0),
+    next_or(other_heard, pair.other, 0),
     Gist {}.adding(heard, pair.one),
     Gist {}.adding(other_heard, pair.other),
   )
