@@ -18,9 +18,26 @@ internal fn is_inside_name(said: [Word], at: Size, words_before: Size) -> Bool {
   at >= words_before and name_size(said, at - words_before) > words_before
 }
 
-// The "all" in "Heads, y'all pass thru" is still the heads.
+// How much a name counts for. "All" is in so much talk that a name counts for less if it begins with
+// that. "All around the barn" speaks to nobody, "Heads, y'all pass thru" is still for the heads,
+// and "Troubles all roll away" has no call.
+internal table Weight | can_address: Bool | ends_a_wait: Bool | takes_short_calls: Bool {
+  full           | true  | true  | true
+  all_and_more   | false | true  | true
+  bare_all       | false | false | false
+}
+
+// Weighs the name of `size` words at `at`.
+internal fn weigh(said: [Word], at: Size, size: Size) -> Weight {
+  if said[at].text != "all" { return :full }
+  if follows_lead_in(said, at) and vocabulary.all_join_hands.measure(said[at..]) > 0 { return :full }
+  if size == 1 { :bare_all } else { :all_and_more }
+}
+
+// Whether the name here ends the wait of one that came before it.
 internal fn names_others(said: [Word], at: Size) -> Bool {
-  name_size(said, at) > (if is_loose_all(said, at) { 1 } else { 0 }) and not is_company(said, at)
+  size = name_size(said, at)
+  size > 0 and weigh(said, at, size).ends_a_wait and not is_company(said, at)
 }
 
 // The "and" inside "heads and sides" doesn't begin a clause, and nor does the mark in "couple #1".
@@ -28,7 +45,7 @@ internal fn opens_clause(said: [Word], at: Size) -> Bool {
   proved require at < said.size
   claim never panics
 
-  if is_loose_all(said, at) or continues_name(said, at) { return false }
+  if continues_name(said, at) { return false }
   follows_lead_in(said, if at > 0 and said[at - 1].text is "the" | "you" { at - 1 } else { at })
 }
 
@@ -44,13 +61,6 @@ fn continues_name(said: [Word], at: Size) -> Bool {
   }
 
   false
-}
-
-// "All" opens too many other clauses, such as "All around the barn". But a clause that begins "all
-// join hands" speaks to everybody.
-internal fn is_loose_all(said: [Word], at: Size) -> Bool {
-  said[at].text == "all"
-    and not (follows_lead_in(said, at) and vocabulary.all_join_hands.measure(said[at..]) > 0)
 }
 
 // Whether this is any word of a name that only says who they dance with.

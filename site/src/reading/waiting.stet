@@ -1,20 +1,23 @@
 // Follows a name from where it's said to the call that it takes.
 import ../dance/calls { Who }
 import ./amounts { with_amount }
-import ./names { names_others, opens_clause }
+import ./names { Weight, names_others, opens_clause, weigh }
 import ./order { Order, call_at, is_whole_trade }
 import ./pattern { longest, phrase_at }
 import ./talk { calls_for, follows_name, follows_trade, has_call, has_name, has_short_call, is_chatter }
 import ./vocabulary
-import ./words { Word, is_stop }
+import ./words { Word, is_mark, is_stop }
 
-// A name that hasn't had its call yet. `who` is none if this page can't follow it. Only one that
-// `is_addressed` waits through chatter, and it `is_just_said` until some has come. One that
-// `hails_boys` is a word for the boys that begins a sentence, and the mark after it.
+// A name that hasn't had its call yet.
 pub type Name {
+  // This is none if the page can't follow the name.
   pub readonly who: Who?,
+  weight: Weight = :full,
+  // A name that begins a clause speaks to its dancers, so it waits through chatter.
   internal readonly is_addressed: Bool = false,
+  // This is true until some chatter has come.
   is_just_said: Bool = true,
+  // Whether it's a word for the boys that begins a sentence, with a mark after it, as in "Boys,".
   hails_boys: Bool = false,
 }
   claim if @is_addressed { can_wait(@who) }
@@ -24,6 +27,7 @@ pub spec fn is_fresh(carried: Name?) -> Bool { carried is some(name) and name.is
 
 internal fn can_wait(who: Who?) -> Bool { who is not some(:boys | :girls | :ends) }
 
+// Returns the name that begins at `start`, and where the next word is.
 internal fn name_at(said: [Word], start: Size) -> (Name, Size)? {
   proved require start < said.size
   claim never panics
@@ -37,17 +41,20 @@ internal fn name_at(said: [Word], start: Size) -> (Name, Size)? {
   }
 
   (who, size) = try phrase_at(vocabulary.dancer_names, vocabulary.opening_names, said, start)
-  is_addressed = can_wait(who) and opens_clause(said, start)
+  end = start + size
+  weight = weigh(said, start, size)
+  is_addressed = can_wait(who) and weight.can_address and opens_clause(said, start)
+  hails_boys = who == :boys and is_mark(said[end - 1].text)
 
   // Its comma goes with the name, so "turn back" is straight after "Couples one and three,".
-  has_comma = is_addressed and said.get(start + size)?.text == ","
-  hails_boys = who == :boys and size > 1
-  (Name { who, is_addressed, hails_boys }, if has_comma { start + size + 1 } else { start + size })
+  has_comma = is_addressed and said.get(end)?.text == ","
+  (Name { who, weight, is_addressed, hails_boys }, if has_comma { end + 1 } else { end })
 }
 
 // An order comes with the position of the next word. A name is `waiting` if the line ends first.
 internal type Heard = order(Order?, Size) | waiting(Name) | nothing
 
+// Reads the call that this name takes, if it's waiting at `start`.
 internal fn Name.listen(self, said: [Word], start: Size) -> Heard {
   proved require start <= said.size
   claim never panics
@@ -95,7 +102,7 @@ internal fn Name.due_at(self, said: [Word], start: Size) -> Size {
   skip_links(said, start)
 }
 
-// Reads a call that's only one straight after a name. "Troubles all roll away" has no such name.
+// Reads a call that's only one straight after a name.
 internal fn Name.short_call_at(self, said: [Word], start: Size) -> (Order?, Size)? {
   proved require start <= said.size
   claim never panics
@@ -109,8 +116,7 @@ internal fn Name.short_call_at(self, said: [Word], start: Size) -> (Order?, Size
   }
 
   (known, size) = try longest(vocabulary.short_calls, said[start..])
-  is_after_all = start > 0 and said[start - 1].text == "all"
-  if not @is_just_said or is_after_all or call_at(said, start) is not none { return none }
+  if not (@is_just_said and @weight.takes_short_calls) or call_at(said, start) is not none { return none }
   with_amount(Order { call: try known }, said, start + size)
 }
 

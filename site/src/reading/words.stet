@@ -68,6 +68,8 @@ pub fn is_stop(text: Str) -> Bool { text is "." | "!" }
 // Whether a word is any other mark.
 pub fn is_pause(text: Str) -> Bool { text is "," | ":" | "—" | "(" | ")" | "#" | "*" }
 
+pub fn is_mark(text: Str) -> Bool { is_stop(text) or is_pause(text) }
+
 // Whether only marks come before `at` in its line or sentence.
 pub spec fn is_first_word(said: [Word], at: Int) -> Bool {
   any start in 0..=at {

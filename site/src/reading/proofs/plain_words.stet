@@ -3,9 +3,7 @@
 part of reader
 
 import ../amounts { amount, with_amount }
-import ../names {
-  is_in_company, is_inside_name, is_loose_all, name_size, names_others, opens_clause,
-}
+import ../names { is_in_company, is_inside_name, name_size, names_others, opens_clause, weigh }
 import ../order { first_part }
 import ../pattern { Phrase, longest_stops, measure_stops, phrase_at, uses }
 import ../talk { is_plain }
@@ -204,9 +202,9 @@ proof fn same_name_size(pair: Pair, i: Size, j: Size) {
   }
 }
 
-proof fn same_all(pair: Pair, i: Size, j: Size) {
+proof fn same_weight(pair: Pair, i: Size, j: Size) {
   require pair.differs_plainly() and pair.has_word_at(i, j)
-  claim is_loose_all(pair.one, i) == is_loose_all(pair.other, j)
+  claim every size: Size { weigh(pair.one, i, size) == weigh(pair.other, j, size) }
 
   measure_stops(vocabulary.all_join_hands, pair.one[i..], pair.other[j..], pair.shared_from(i))
 }
@@ -215,7 +213,6 @@ proof fn same_opening(pair: Pair, i: Size, j: Size) {
   require pair.differs_plainly() and pair.has_word_at(i, j)
   claim opens_clause(pair.one, i) == opens_clause(pair.other, j)
 
-  same_all(pair, i, j)
   prove every back in 1..vocabulary.max_name_size {
     is_inside_name(pair.one, i, back) == is_inside_name(pair.other, j, back)
   } by {
@@ -259,6 +256,7 @@ proof fn same_name(pair: Pair, i: Size, j: Size) {
   }
 
   same_opening(pair, i, j)
+  same_weight(pair, i, j)
   same_phrase_at(vocabulary.dancer_names, vocabulary.opening_names, pair, i, j)
 
   same_phrase(vocabulary.ladies_names, pair, i, j)
@@ -332,7 +330,7 @@ proof fn same_skip_chatter(pair: Pair, i: Size, j: Size) {
   if pair.has_word_at(i, j) {
     same_call(pair, i, j)
     same_name_size(pair, i, j)
-    same_all(pair, i, j)
+    same_weight(pair, i, j)
     same_company(pair, i, j)
     same_skip_chatter(pair, i + 1, j + 1)
   } else if i == pair.before {
