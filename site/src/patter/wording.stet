@@ -5,7 +5,7 @@ import ../dance/calls { Call, Quarters, Step, Who }
 // over from some who were `working` alone, or it `must_name` them to end another name's wait.
 pub fn title(step: Step, working: Who = :everybody, must_name: Bool = false) -> Text {
   dancers = if must_name and step.who == :everybody { "everybody " } else { name(step, working) }
-  capitalized("{dancers}{step.call.title}{amount(step.call, step.quarters)}")
+  capitalized("{dancers}{step.call.title}{amount_in_words(step.call, step.quarters)}")
 }
 
 fn name(step: Step, working: Who) -> Text {
@@ -18,7 +18,7 @@ fn name(step: Step, working: Who) -> Text {
   }
 }
 
-table amount(call: Call, quarters: Quarters) -> Str {
+table amount_in_words(call: Call, quarters: Quarters) -> Str {
   :square_thru | 1 => " one hand"
   :square_thru | 2 => " two"
   :square_thru | 3 => " three"

@@ -18,7 +18,7 @@ internal fn with_amount(whole: Order, said: [Word], start: Size) -> (Order?, Siz
 
   claim if is_whole_trade(result.0) { result.1 == start }
 
-  (quarters, size) = amount(whole.call, said[start..])
+  (quarters, size) = leading_amount(whole.call, said[start..])
   next = start + size
 
   // However long a swing goes on, it ends the same way.
@@ -31,7 +31,7 @@ internal fn with_amount(whole: Order, said: [Word], start: Size) -> (Order?, Siz
 }
 
 // Returns the count or fraction that the words begin with, and its size.
-internal fn amount(call: Call, words: [Word]) -> (Quarters?, Size) {
+internal fn leading_amount(call: Call, words: [Word]) -> (Quarters?, Size) {
   claim never panics
   claim result.1 <= words.size
 

@@ -2,7 +2,7 @@
 // function at a time.
 part of reader
 
-import ../amounts { amount, with_amount }
+import ../amounts { leading_amount, with_amount }
 import ../names { is_in_company, is_inside_name, name_size, names_others, opens_clause, weigh }
 import ../order { first_part }
 import ../pattern { Phrase, longest_stops, measure_stops, phrase_at, uses }
@@ -127,7 +127,7 @@ proof fn same_amount(pair: Pair, whole: Order, i: Size, j: Size) {
     )
   }
 
-  (_, size) = amount(whole.call, pair.one[i..])
+  (_, size) = leading_amount(whole.call, pair.one[i..])
   same_phrase(vocabulary.repeats, pair, i + size, j + size)
 }
 
