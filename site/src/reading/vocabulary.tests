@@ -23,24 +23,25 @@ fn calls_of_size(size: Size, is_danced: Bool) -> Text {
   sayings(call_names)
     .filter(((text, call)) => split(text).size == size and (call is not none) == is_danced)
     .map(saying => saying.0)
+    .sorted()
     .join(", ")
 }
 
 test "only these words are calls by themselves" {
-  expect calls_of_size(1, true) == "dosado, dosido, rollaway, promenade, circulate"
-  expect calls_of_size(1, false) == "flutterwheel, cloverleaf, recycle, separate, zoom"
+  expect calls_of_size(1, true) == "circulate, dosado, dosido, promenade, rollaway"
+  expect calls_of_size(1, false) == "cloverleaf, flutterwheel, recycle, separate, zoom"
 }
 
 test "only these pairs of words move anyone" {
   pairs = """
-    circle left, circle right, dosado corner, dosado corners, dosido corner, dosido corners,
-    dosado partner, dosado partners, dosido partner, dosido partners, pass thru, pass through,
-    partner trade, partners trade, california twirl, half sashay, 1/2 sashay, ½ sashay, star thru,
-    star through, ladies chain, girls chain, square thru, square through, lead right, dive thru,
-    dive through, trade by, swing partner, swing partners, swing corner, swing corners,
-    allemande left, alamand left, alaman left, allemand left, left allemande, promenade home,
-    promenade outside, swing thru, swing through, veer left, veer right, couples circulate,
-    ferris wheel
+    1/2 sashay, alaman left, alamand left, allemand left, allemande left, california twirl,
+    circle left, circle right, couples circulate, dive through, dive thru, dosado corner,
+    dosado corners, dosado partner, dosado partners, dosido corner, dosido corners, dosido partner,
+    dosido partners, ferris wheel, girls chain, half sashay, ladies chain, lead right,
+    left allemande, partner trade, partners trade, pass through, pass thru, promenade home,
+    promenade outside, square through, square thru, star through, star thru, swing corner,
+    swing corners, swing partner, swing partners, swing through, swing thru, trade by, veer left,
+    veer right, ½ sashay
     """
   expect calls_of_size(2, true) == pairs.replace("\n", " ")
 }

@@ -62,12 +62,12 @@ table mark(letter: Char) -> Str {
   else                     => "*"
 }
 
-// Whether a word is a mark that ends a sentence.
-pub fn is_stop(text: Str) -> Bool { text is "." | "!" }
+// The words that `mark` gives: those that end a sentence, and those that only end a clause.
+pub const stops: List<Text> = [".", "!"]
+pub const pauses: List<Text> = [",", ":", "—", "(", ")", "#", "*"]
 
-// Whether a word is any other mark.
-pub fn is_pause(text: Str) -> Bool { text is "," | ":" | "—" | "(" | ")" | "#" | "*" }
-
+pub fn is_stop(text: Str) -> Bool { stops.has(text) }
+pub fn is_pause(text: Str) -> Bool { pauses.has(text) }
 pub fn is_mark(text: Str) -> Bool { is_stop(text) or is_pause(text) }
 
 // Whether only marks come before `at` in its line or sentence.

@@ -3,7 +3,11 @@ part of vocabulary
 
 const allemande = "allemande|alamand|alaman|allemand"
 const to_the_middle = "up|in? to|into the middle|center|centre"
-const mate = "with? your|the|that? corner|corners|partner|partners|own"
+
+const dosados: List<Text> = ["dosado|dosido", "do|dos si|sa|a do|dos"]
+const with_corner = "with? your|the|that? corner|corners"
+const with_partner = "with? your|the|that? partner|partners|own"
+const with_either = "with? your|the|that? corner|corners|partner|partners|own"
 
 // A phrase that means none is a real call that this page can't follow. Reading one as filler, or as
 // the shorter call inside it, would make every later formation wrong without anyone knowing.
@@ -12,14 +16,6 @@ pub const call_names: List<Phrase<Call?>> = phrases<Call?>([
   ("circle up? eight|four? to? the? right", :circle_right),
   ("forward up? eight? and|n you? come|fall|go? on|right? back", :forward_and_back),
   ("up|go|in to the middle|center and|n you? come|fall? on|right? back", :forward_and_back),
-  ("dosado|dosido", :dosado),
-  ("do|dos si|sa|a do|dos", :dosado),
-  ("dosado|dosido with? your|the|that? corner|corners", :dosado_corner),
-  ("do|dos si|sa|a do|dos with? your|the|that? corner|corners", :dosado_corner),
-  ("dosado|dosido with? your|that partner|partners|own", :dosado_partner),
-  ("do|dos si|sa|a do|dos with? your|that partner|partners|own", :dosado_partner),
-  ("dosado|dosido with? partner|partners unless trade", :dosado_partner),
-  ("do|dos si|sa|a do|dos with? partner|partners unless trade", :dosado_partner),
   ("pass right? on? thru|through", :pass_thru),
   ("partner|partners trade", :partner_trade),
   ("u turn back", :u_turn_back),
@@ -106,10 +102,18 @@ pub const call_names: List<Phrase<Call?>> = phrases<Call?>([
 ])
   + to_a_wave("step to|into", :step_to_a_wave)
   + to_a_wave("make", :step_to_a_wave)
-  + dosado_to_a_wave("dosado|dosido")
-  + dosado_to_a_wave("do|dos si|sa|a do|dos")
-  + dosado_to_a_wave("dosado|dosido {mate}")
-  + dosado_to_a_wave("do|dos si|sa|a do|dos {mate}")
+  + dosados.flat_map(dosado => dosado_calls(dosado))
+
+fn dosado_calls(dosado: Str) -> List<Phrase<Call?>> {
+  phrases<Call?>([
+    (dosado, :dosado),
+    ("{dosado} {with_corner}", :dosado_corner),
+    ("{dosado} with? your|that partner|partners|own", :dosado_partner),
+    ("{dosado} with? partner|partners unless trade", :dosado_partner),
+  ])
+    + dosado_to_a_wave(dosado)
+    + dosado_to_a_wave("{dosado} {with_either}")
+}
 
 fn dosado_to_a_wave(dosado: Str) -> List<Phrase<Call?>> {
   to_a_wave("{dosado} to|into", :dosado_to_a_wave)
@@ -157,10 +161,7 @@ pub proof fn trade_needs_a_name() {
 pub const circle_four = Pattern("circle up? four")
 
 // A dosado to a wave that begins like this is with a corner or a partner.
-pub const wave_dosados: List<Phrase<Call>> = phrases<Call>([
-  ("dosado|dosido|do|dos si|sa|a? do|dos? with? your|the|that? corner|corners", :dosado_corner),
-  (
-    "dosado|dosido|do|dos si|sa|a? do|dos? with? your|the|that? partner|partners|own",
-    :dosado_partner,
-  ),
-])
+pub const wave_dosados: List<Phrase<Call>> = all_meaning<Call>(
+  :dosado_corner,
+  followed_by(dosados, with_corner),
+) + all_meaning<Call>(:dosado_partner, followed_by(dosados, with_partner))

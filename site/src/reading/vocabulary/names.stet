@@ -1,6 +1,7 @@
 // The words for the dancers, and those that come between a name and its call.
 part of vocabulary
 
+const any_mark = (pauses + stops).join("|")
 const boys = "boys|gents|gentlemen|men"
 const girls = "girls|gals|ladies"
 const center = "center|centre|inside"
@@ -12,19 +13,29 @@ const side_words: List<Text> = ["sides", "side two? couples"]
 const center_words: List<Text> = [centers, "{center} four", "{center} two? couples"]
 const end_words: List<Text> = [ends, "end|outside two? couples"]
 
-const head_numbers = couples_numbered("one|first|1st", "three|third|3rd")
-
-const side_numbers = couples_numbered("two|second|2nd", "four|fourth|4th")
-
-fn couples_numbered(one: Str, other: Str) -> List<Text> {
-  [(one, other), (other, one)].map(
-    ((first, second)) => "couple|couples? number? #? {first} and #? {second} couples?"
-  )
+table Couple | number: Str | ordinal: Str {
+  first      | "one"       | "first|1st"
+  second     | "two"       | "second|2nd"
+  third      | "three"     | "third|3rd"
+  fourth     | "four"      | "fourth|4th"
 }
 
-const odd_couple = "one|first|1st|three|third|3rd"
+const odd_couples: List<Couple> = [:first, :third]
+const even_couples: List<Couple> = [:second, :fourth]
 
-const even_couple = "two|second|2nd|four|fourth|4th"
+// Each of these is one word, for any one of the couples.
+fn number(couples: [Couple]) -> Text { couples.map(it => Text(it.number)).join("|") }
+fn ordinal(couples: [Couple]) -> Text { couples.map(it => Text(it.ordinal)).join("|") }
+fn number_or_ordinal(couples: [Couple]) -> Text { "{number(couples)}|{ordinal(couples)}" }
+
+const head_numbers = in_either_order(:first, :third)
+const side_numbers = in_either_order(:second, :fourth)
+
+fn in_either_order(one: Couple, other: Couple) -> List<Text> {
+  (first, second) = (number_or_ordinal([one]), number_or_ordinal([other]))
+  pairs = ["{first} and #? {second}", "{second} and #? {first}"]
+  pairs.map(pair => "couple|couples? number? #? {pair} couples?")
+}
 
 // A phrase that means none is a name that this page can't follow.
 // Inside a sentence, "boys," is just someone being spoken to, as in "Come on boys, promenade".
@@ -42,35 +53,39 @@ pub const dancer_names: List<Phrase<Who?>> = phrases<Who?>([
   (girls, :girls),
   ("head|side|{center}|end|outside two? couple|{boys}|{girls}", none),
   ("head|side lady|gent|girl|boy ,?", none),
-  ("#? first|second|third|fourth|1st|2nd|3rd|4th old? couple ,?", none),
-  ("couple number? #? one|two|three|four ,?", none),
+  ("#? {ordinal(Couple.all)} old? couple ,?", none),
+  ("couple number? #? {number(Couple.all)} ,?", none),
   ("other two couples ,?", none),
-  ("#? first|1st|third|3rd and #? second|2nd|fourth|4th ,?", none),
-  ("#? second|2nd|fourth|4th and #? first|1st|third|3rd ,?", none),
 ])
-  + neighbors("#? {odd_couple} and #? {even_couple}")
-  + neighbors("#? {even_couple} and #? {odd_couple}")
-  + naming(:heads, followed_by(head_words, ",?") + head_numbers)
-  + naming(:sides, followed_by(side_words, ",?") + side_numbers)
-  + naming(:centers, followed_by(center_words, ",?"))
-  + naming(:ends, end_words)
+  + neighbors(odd_couples, even_couples)
+  + neighbors(even_couples, odd_couples)
+  + all_meaning<Who?>(:heads, followed_by(head_words, ",?") + head_numbers)
+  + all_meaning<Who?>(:sides, followed_by(side_words, ",?") + side_numbers)
+  + all_meaning<Who?>(:centers, followed_by(center_words, ",?"))
+  + all_meaning<Who?>(:ends, end_words)
   + both_halves(head_words + head_numbers, side_words + side_numbers)
   + both_halves(side_words + side_numbers, head_words + head_numbers)
   + both_halves(center_words, end_words)
   + both_halves(end_words, center_words)
 
-// Bare numbers are only counting in "one and two, three and four", and in "that one and four ladies
-// chain" the "four" is the ladies'.
-fn neighbors(numbers: Str) -> List<Phrase<Who?>> {
-  phrases<Who?>([
-    ("couple|couples number? {numbers} couples? ,?", none),
-    ("{numbers} couples ,?", none),
-    ("{numbers} unless {pause}|.|!|and|one|two|three|four|ladies|girls", none),
+// Names a head couple and a side couple together, which the page can't follow. Bare numbers are
+// only counting in "one and two, three and four", and in "that one and four ladies chain" the
+// "four" is the ladies'.
+fn neighbors(ones: [Couple], others: [Couple]) -> List<Phrase<Who?>> {
+  numbers = "#? {number_or_ordinal(ones)} and #? {number_or_ordinal(others)}"
+  all_meaning<Who?>(none, [
+    "#? {ordinal(ones)} and #? {ordinal(others)} ,?",
+    "couple|couples number? {numbers} couples? ,?",
+    "{numbers} couples ,?",
+    "{numbers} unless {any_mark}|and|{number(Couple.all)}|ladies|girls",
   ])
 }
 
 fn both_halves(firsts: [Text], seconds: [Text]) -> List<Phrase<Who?>> {
-  naming(:everybody, seconds.flat_map(second => followed_by(firsts, "and|n the? {second} ,?")))
+  all_meaning<Who?>(
+    :everybody,
+    seconds.flat_map(second => followed_by(firsts, "and|n the? {second} ,?")),
+  )
 }
 
 // These are names only at the start of a line or a sentence.
@@ -80,7 +95,7 @@ pub const opening_names: List<Phrase<Who?>> = phrases<Who?>([
   ("{boys} {hail} and|n the? {girls}", :everybody),
   ("{girls} {hail} and|n the? {boys}", :everybody),
 ])
-  + naming(:ends, followed_by(end_words, hail))
+  + all_meaning<Who?>(:ends, followed_by(end_words, hail))
   + both_halves(followed_by(end_words, hail), center_words)
 
 // No name has more words than two like "couples number # one and # three couples", with "and the"
@@ -100,13 +115,11 @@ pub const with_the = Pattern("with|meet|face the")
 pub const idioms: List<Phrase<()>> = phrases<()>([
   ("your|their|our|my heads|sides|ends", ()),
   ("heads or tails", ()),
-  ("heads up {pause}|.|!", ()),
+  ("heads up {any_mark}", ()),
 ])
 
 // After one of these, a name is taken to be addressing the dancers.
-pub const lead_ins: List<Text> = [
-  ",", ".", "!", ":", "—", "(", ")", "#", "*", "and", "now", "then", "well", "so",
-]
+pub const lead_ins: List<Text> = pauses + stops + ["and", "now", "then", "well", "so"]
 
 // At the start of a clause, this is "everybody join hands".
 pub const all_join_hands = Pattern("all join hands")
