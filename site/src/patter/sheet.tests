@@ -1,12 +1,11 @@
 import ../dance/calls { Call, Who }
 import ../dance/formation { home }
-import ../helpers/sayings { every_name, sayings }
+import ../helpers/sayings { every_call, every_name }
 import ../helpers/scripts {
   beats, danced, dancers, drawn, outcomes, to_lines, to_the_dive, underlined,
 }
 import ../helpers/sketch { sketch }
 import ../reading/order { Order }
-import ../reading/vocabulary
 
 test "each line has the formation that it ends in, and its beats" {
   script = "Howdy folks\nHeads pass through\nPartner trade and circle left halfway"
@@ -299,7 +298,7 @@ test "a circle of four isn't danced as a circle of eight" {
 
 test "however a circle of four is said, just those who'd pass thru dance it, if they're four" {
   above = each("", "Sides", "Everybody", "Heads dosado,", "{to_lines},", "{to_the_dive},")
-  for (said, call) in sayings(vocabulary.call_names) {
+  for (said, call) in every_call {
     if call is not some(:circle_left | :circle_right) or not said.contains("four") { continue }
     passing = dancers("{above} pass thru")[danced(above).size..]
     expect dancers("{above} {said}")[danced(above).size..]

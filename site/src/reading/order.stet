@@ -3,11 +3,11 @@ import ../dance/calls { Call, Quarters, Who }
 import ./amounts { with_amount }
 import ./pattern { longest, phrase_at }
 import ./talk { begins_call, calls_for, follows_trade }
-import ./vocabulary
+import ./vocabulary { Sense }
 import ./words { Word }
 
-// A call as it was said. `who` is none if nobody was named, and a circle may be said to be
-// `of_four`. "Dosado your corner to a wave" `begins_with` a dosado with the corner.
+// A call as it was said. `who` is none if nobody was named. A circle may be said to be `of_four`,
+// and a dosado to a wave `begins_with` the dosado with a corner or a partner if it names one.
 pub data Order {
   who: Who? = none,
   call: Call,
@@ -16,6 +16,8 @@ pub data Order {
   begins_with: Call? = none,
 }
 
+// Reads a call that needs no name, with its amount. Returns its order, which is none if the page
+// can't follow it, and where the next word is.
 internal fn call_at(said: [Word], start: Size) -> (Order?, Size)? {
   proved require start <= said.size
   claim never panics
@@ -29,18 +31,8 @@ internal fn call_at(said: [Word], start: Size) -> (Order?, Size)? {
 
   proof vocabulary.trade_needs_a_name()
   (known, size) = try phrase_at(vocabulary.call_names, vocabulary.opening_calls, said, start)
-  call = known else return (none, start + size)
-  of_four = call.is_circle() and vocabulary.circle_four.measure(said[start..]) > 0
-  with_amount(
-    Order { call, of_four, begins_with: first_part(call, said[start..]) },
-    said,
-    start + size,
-  )
-}
-
-internal fn first_part(call: Call, words: [Word]) -> Call? {
-  if call != :dosado_to_a_wave { return none }
-  (try longest(vocabulary.wave_dosados, words)).0
+  Sense { call, of_four, begins_with } = known else return (none, start + size)
+  with_amount(Order { call, of_four, begins_with }, said, start + size)
 }
 
 // Reads the run in "Boys trade and run", where the `first` call's words end at `start`.
@@ -57,7 +49,7 @@ internal fn sequel_at(first: Order?, said: [Word], start: Size) -> (Order?, Size
 
   if not is_whole_trade(first) { return none }
   (known, size) = try longest(vocabulary.trade_sequels, said[start..])
-  with_amount(Order { who: first?.who, call: try known }, said, start + size)
+  with_amount(Order { who: first?.who, call: try known?.call }, said, start + size)
 }
 
 internal fn is_whole_trade(order: Order?) -> Bool { order?.call == :trade and order?.quarters == 4 }

@@ -6,7 +6,7 @@ import ./pattern { has_any, longest }
 import ./talk {
   begins_call, calls_for, follows_trade, has_call, has_name, has_short_call, is_chatter, is_filler,
 }
-import ./vocabulary
+import ./vocabulary { Sense }
 import ./waiting { Heard, Name, can_wait, is_fresh, name_at }
 import ./words { Word, is_stop, split }
 

@@ -1,7 +1,7 @@
 // What the claims mean by filler, a name and a call. None of this uses the matcher or the reader.
 import ../dance/calls { Call, Quarters, Who }
 import ./pattern { Phrase, begins_with_any, means, uses }
-import ./vocabulary
+import ./vocabulary { Sense }
 import ./words { Word, is_first_word, split }
 
 // Whether a line has no call's name anywhere in it. It `is_named` if the line above ended with a
@@ -26,7 +26,7 @@ pub spec fn follows_name(said: [Word], at: Int, is_named: Bool) -> Bool {
 pub spec fn follows_trade(said: [Word], at: Int, is_named: Bool) -> Bool {
   any start in 0..at {
     follows_name(said, start, is_named)
-      and means(vocabulary.short_calls, said[start..], at - start, some(Call.trade))
+      and is_call(vocabulary.short_calls, said[start..], at - start, :trade)
   }
 }
 
@@ -67,15 +67,20 @@ spec fn is_name(said: [Word], size: Int, who: Who?) -> Bool {
       and any more in 1..=said.size - size { vocabulary.ladies_chain.is_said(said[size..], more) })
 }
 
+// Whether the first `size` words are a phrase for this call.
+spec fn is_call(known: [Phrase<Sense?>], said: [Word], size: Int, call: Call) -> Bool {
+  any phrase in known { phrase.pattern.is_said(said, size) and phrase.meaning?.call == call }
+}
+
 // Whether the words begin with this call, and then with its fraction if it's shortened.
 spec fn begins_with_order(
-  known: [Phrase<Call?>],
+  known: [Phrase<Sense?>],
   said: [Word],
   call: Call,
   quarters: Quarters,
 ) -> Bool {
   any size in 1..=said.size {
-    means(known, said, size, some(call))
+    is_call(known, said, size, call)
       and (quarters == 4 or begins_with_amount(said[size..], quarters))
   }
 }
@@ -112,8 +117,6 @@ pub spec fn is_plain(text: Text) -> Bool {
     and not vocabulary.ladies_chain.has_word(text)
     and not vocabulary.with_the.has_word(text)
     and not vocabulary.all_join_hands.has_word(text)
-    and not vocabulary.circle_four.has_word(text)
-    and not uses(vocabulary.wave_dosados, text)
     and not uses(vocabulary.fractions, text)
     and not vocabulary.by_a_hand.has_word(text)
     and not uses(vocabulary.hands, text)

@@ -54,7 +54,7 @@ fn not_meaning<T: Copy + Equal>(known: [Phrase<T>], meaning: T, said: Str) -> Li
 
 test "a call's other names mean that call" {
   (call, said) = each<(Call, Str)>(
-    (:circle_left, "circle up eight to the left; circle four left"),
+    (:circle_left, "circle up eight to the left"),
     (:circle_right, "circle up eight to the right"),
     (:forward_and_back, "forward eight and you fall right back; up to the middle and come on back"),
     (:dosado_corner, "dosido with the corner; dos a dos your corners"),
@@ -68,7 +68,16 @@ test "a call's other names mean that call" {
     (:right_and_left_grand, "right left grand; grand old right and left; weave that ring"),
     (:promenade, "promenade home; promenade outside; promenade the outside ring"),
   )
-  expect not_meaning(call_names, some(call), said) == []
+  expect not_meaning(call_names, some(Sense { call }), said) == []
+}
+
+test "a call's words can say that it's a circle of four, or who a dosado to a wave is with" {
+  (sense, said) = each<(Sense, Str)>(
+    (Sense { call: :circle_left, of_four: true }, "circle four left; circle up 4 to the left"),
+    (Sense { call: :dosado_to_a_wave, begins_with: :dosado_corner }, "dosido corner to a wave"),
+    (Sense { call: :dosado_to_a_wave, begins_with: :dosado_partner }, "do si do own to a wave"),
+  )
+  expect not_meaning(call_names, some(sense), said) == []
 }
 
 test "these calls stop the dancers" {

@@ -117,7 +117,7 @@ internal fn Name.short_call_at(self, said: [Word], start: Size) -> (Order?, Size
 
   (known, size) = try longest(vocabulary.short_calls, said[start..])
   if not (@is_just_said and @weight.takes_short_calls) or call_at(said, start) is not none { return none }
-  with_amount(Order { call: try known }, said, start + size)
+  with_amount(Order { call: try known?.call }, said, start + size)
 }
 
 internal fn skip_links(said: [Word], start: Size) -> Size {

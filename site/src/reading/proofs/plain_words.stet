@@ -4,7 +4,6 @@ part of reader
 
 import ../amounts { leading_amount, with_amount }
 import ../names { is_in_company, is_inside_name, name_size, names_others, opens_clause, weigh }
-import ../order { first_part }
 import ../pattern { Phrase, longest_stops, measure_stops, phrase_at, uses }
 import ../talk { is_plain }
 import ../waiting { skip_chatter, skip_links }
@@ -136,7 +135,7 @@ proof fn same_short_call(pair: Pair, name: Name, i: Size, j: Size) {
   claim pair.orders_alike(name.short_call_at(pair.one, i), name.short_call_at(pair.other, j))
 
   same_phrase(vocabulary.short_calls, pair, i, j)
-  (some(call), size) = longest(vocabulary.short_calls, pair.one[i..]) else return
+  (some(Sense { call, .. }), size) = longest(vocabulary.short_calls, pair.one[i..]) else return
   same_word(pair, i, j)
   same_call(pair, i, j)
   same_amount(pair, Order { call }, i + size, j + size)
@@ -147,12 +146,8 @@ proof fn same_call(pair: Pair, i: Size, j: Size) {
   claim pair.orders_alike(call_at(pair.one, i), call_at(pair.other, j))
 
   same_phrase_at(vocabulary.call_names, vocabulary.opening_calls, pair, i, j)
-  measure_stops(vocabulary.circle_four, pair.one[i..], pair.other[j..], pair.shared_from(i))
-  (some(call), size) =
+  (some(Sense { call, of_four, begins_with }), size) =
     phrase_at(vocabulary.call_names, vocabulary.opening_calls, pair.one, i) else return
-  of_four = call.is_circle() and vocabulary.circle_four.measure(pair.one[i..]) > 0
-  same_phrase(vocabulary.wave_dosados, pair, i, j)
-  begins_with = first_part(call, pair.one[i..])
   same_amount(pair, Order { call, of_four, begins_with }, i + size, j + size)
 }
 
@@ -161,7 +156,7 @@ proof fn same_sequel(pair: Pair, first: Order?, i: Size, j: Size) {
   claim pair.orders_alike(sequel_at(first, pair.one, i), sequel_at(first, pair.other, j))
 
   same_phrase(vocabulary.trade_sequels, pair, i, j)
-  (some(call), size) = longest(vocabulary.trade_sequels, pair.one[i..]) else return
+  (some(Sense { call, .. }), size) = longest(vocabulary.trade_sequels, pair.one[i..]) else return
   same_amount(pair, Order { who: first?.who, call }, i + size, j + size)
 }
 

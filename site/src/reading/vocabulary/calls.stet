@@ -4,16 +4,28 @@ part of vocabulary
 const allemande = "allemande|alamand|alaman|allemand"
 const to_the_middle = "up|in? to|into the middle|center|centre"
 
-const dosados: List<Text> = ["dosado|dosido", "do|dos si|sa|a do|dos"]
-const with_corner = "with? your|the|that? corner|corners"
-const with_partner = "with? your|the|that? partner|partners|own"
-const with_either = "with? your|the|that? corner|corners|partner|partners|own"
+// What a call's words say. A circle may be said to be `of_four`, and "dosado your corner to a wave"
+// `begins_with` a dosado with the corner.
+pub data Sense { call: Call, of_four: Bool = false, begins_with: Call? = none }
 
 // A phrase that means none is a real call that this page can't follow. Reading one as filler, or as
 // the shorter call inside it, would make every later formation wrong without anyone knowing.
-pub const call_names: List<Phrase<Call?>> = phrases<Call?>([
-  ("circle up? eight|four? to? the? left", :circle_left),
-  ("circle up? eight|four? to? the? right", :circle_right),
+pub const call_names: List<Phrase<Sense?>> = simple_calls
+  + circles_of_four
+  + dosados("dosado|dosido")
+  + dosados("do|dos si|sa|a do|dos")
+  + to_a_wave("step to|into", Sense { call: :step_to_a_wave })
+  + to_a_wave("make", Sense { call: :step_to_a_wave })
+  + unknown_calls
+
+// Makes phrases that say no more than which call it is.
+fn call_phrases(rows: [(Str, Call?)]) -> List<Phrase<Sense?>> {
+  phrases<Sense?>(rows.map(((text, known)) => (text, known.map(call => Sense { call }))))
+}
+
+const simple_calls = call_phrases([
+  ("circle up? eight? to? the? left", :circle_left),
+  ("circle up? eight? to? the? right", :circle_right),
   ("forward up? eight? and|n you? come|fall|go? on|right? back", :forward_and_back),
   ("up|go|in to the middle|center and|n you? come|fall? on|right? back", :forward_and_back),
   ("pass right? on? thru|through", :pass_thru),
@@ -56,81 +68,90 @@ pub const call_names: List<Phrase<Call?>> = phrases<Call?>([
   ("couples circulate", :couples_circulate),
   ("wheel and|n deal", :wheel_and_deal),
   ("ferris wheel", :ferris_wheel),
-  ("two|four? ladies|girls chain to the right unless and|n? left thru|through|grand", none),
-  ("two|four? ladies|girls chain to the left", none),
-  ("double pass thru|through", none),
-  ("left|{half}|split square thru|through", none),
-  ("slide|turn thru|through", none),
-  ("left hand? swing thru|through", none),
-  ("eight chain thru|through|two|three|four", none),
-  ("pass to the center", none),
-  ("wheel around", none),
-  ("flutter wheel", none),
-  ("reverse? flutterwheel|cloverleaf|recycle", none),
-  ("split|box|reverse|crossover|{half} circulate", none),
-  ("cross over circulate", none),
-  ("box the gnat", none),
-  ("grand square", none),
-  ("spin the top", none),
-  ("tag the line", none),
-  ("scoot back", none),
-  ("cast off", none),
-  ("do paso", none),
-  ("chain down the line", none),
-  ("touch|sweep a|one? quarter|1/4|¼", none),
-  ("lead on? out? to? the? left", none),
-  ("left|right hand star", none),
-  ("single|wrong file|way promenade", none),
-  ("promenade single|wrong file|way", none),
-  ("boys|girls|gents|ladies|centers|ends|heads|sides|couples fold|hinge", none),
-  ("couples run unless {to_the_middle}", none),
-  ("couples trade unless by", none),
-  ("cross run", none),
-  ("separate unless ways", none),
-  ("split two", none),
-  ("split that couple", none),
-  ("split the outside|outsides", none),
-  ("round|around {to_a_line}", none),
-  ("cross trail", none),
-  ("{allemande} right", none),
-  ("zoom", none),
-  ("chain em|them? back", none),
-  ("right and|n left back", none),
-  ("heads|sides do? the same", none),
-  ("circle up? four unless ladies|girls chain", none),
-  ("circle {half}|halfway unless sashay", none),
 ])
-  + to_a_wave("step to|into", :step_to_a_wave)
-  + to_a_wave("make", :step_to_a_wave)
-  + dosados.flat_map(dosado => dosado_calls(dosado))
 
-fn dosado_calls(dosado: Str) -> List<Phrase<Call?>> {
-  phrases<Call?>([
+const circles_of_four = phrases<Sense?>([
+  ("circle up? four to? the? left", Sense { call: :circle_left, of_four: true }),
+  ("circle up? four to? the? right", Sense { call: :circle_right, of_four: true }),
+])
+
+// Returns every call that begins with one spelling of the word.
+fn dosados(dosado: Str) -> List<Phrase<Sense?>> {
+  with_corner = "{dosado} with? your|the|that? corner|corners"
+  call_phrases([
     (dosado, :dosado),
-    ("{dosado} {with_corner}", :dosado_corner),
+    (with_corner, :dosado_corner),
     ("{dosado} with? your|that partner|partners|own", :dosado_partner),
     ("{dosado} with? partner|partners unless trade", :dosado_partner),
   ])
-    + dosado_to_a_wave(dosado)
-    + dosado_to_a_wave("{dosado} {with_either}")
+    + dosado_to_a_wave(dosado, none)
+    + dosado_to_a_wave(with_corner, :dosado_corner)
+    + dosado_to_a_wave("{dosado} with? your|the|that? partner|partners|own", :dosado_partner)
 }
 
-fn dosado_to_a_wave(dosado: Str) -> List<Phrase<Call?>> {
-  to_a_wave("{dosado} to|into", :dosado_to_a_wave)
-    + to_a_wave("{dosado} all the way around|round to|into", :dosado_to_a_wave)
+fn dosado_to_a_wave(dosado: Str, begins_with: Call?) -> List<Phrase<Sense?>> {
+  sense = Sense { call: :dosado_to_a_wave, begins_with }
+  to_a_wave("{dosado} to|into", sense)
+    + to_a_wave("{dosado} all the way around|round to|into", sense)
 }
 
 // These calls join right hands, so the page can't follow one that asks for left.
-fn to_a_wave(opening: Str, call: Call) -> List<Phrase<Call?>> {
-  phrases<Call?>([
-    ("{opening} a|an ocean? wave", call),
-    ("{opening} a|an right hand ocean? wave", call),
+fn to_a_wave(opening: Str, sense: Sense) -> List<Phrase<Sense?>> {
+  phrases<Sense?>([
+    ("{opening} a|an ocean? wave", sense),
+    ("{opening} a|an right hand ocean? wave", sense),
     ("{opening} a|an left hand ocean? wave", none),
   ])
 }
 
+const unknown_calls = all_meaning<Sense?>(none, [
+  "two|four? ladies|girls chain to the right unless and|n? left thru|through|grand",
+  "two|four? ladies|girls chain to the left",
+  "double pass thru|through",
+  "left|{half}|split square thru|through",
+  "slide|turn thru|through",
+  "left hand? swing thru|through",
+  "eight chain thru|through|two|three|four",
+  "pass to the center",
+  "wheel around",
+  "flutter wheel",
+  "reverse? flutterwheel|cloverleaf|recycle",
+  "split|box|reverse|crossover|{half} circulate",
+  "cross over circulate",
+  "box the gnat",
+  "grand square",
+  "spin the top",
+  "tag the line",
+  "scoot back",
+  "cast off",
+  "do paso",
+  "chain down the line",
+  "touch|sweep a|one? quarter|1/4|¼",
+  "lead on? out? to? the? left",
+  "left|right hand star",
+  "single|wrong file|way promenade",
+  "promenade single|wrong file|way",
+  "boys|girls|gents|ladies|centers|ends|heads|sides|couples fold|hinge",
+  "couples run unless {to_the_middle}",
+  "couples trade unless by",
+  "cross run",
+  "separate unless ways",
+  "split two",
+  "split that couple",
+  "split the outside|outsides",
+  "round|around {to_a_line}",
+  "cross trail",
+  "{allemande} right",
+  "zoom",
+  "chain em|them? back",
+  "right and|n left back",
+  "heads|sides do? the same",
+  "circle up? four unless ladies|girls chain",
+  "circle {half}|halfway unless sashay",
+])
+
 // These are calls only at the start of a line or a sentence.
-pub const opening_calls: List<Phrase<Call?>> = phrases<Call?>([
+pub const opening_calls: List<Phrase<Sense?>> = call_phrases([
   ("ladies|girls {hail} chain", :ladies_chain),
   ("ladies|girls {hail} chain to the right unless and|n? left thru|through|grand", none),
   ("ladies|girls {hail} chain to the left", none),
@@ -140,7 +161,7 @@ pub const opening_calls: List<Phrase<Call?>> = phrases<Call?>([
 ])
 
 // These are calls only straight after a name, and not in "don't turn back".
-pub const short_calls: List<Phrase<Call?>> = phrases<Call?>([
+pub const short_calls: List<Phrase<Sense?>> = call_phrases([
   ("roll away", :rollaway),
   ("turn back", :u_turn_back),
   ("run unless {to_the_middle}", :run),
@@ -148,20 +169,11 @@ pub const short_calls: List<Phrase<Call?>> = phrases<Call?>([
 ])
 
 // This is a call only straight after a named trade, and is for the same dancers.
-pub const trade_sequels: List<Phrase<Call?>> =
-  phrases<Call?>([("and|n then? run unless {to_the_middle}", :run)])
+pub const trade_sequels: List<Phrase<Sense?>> =
+  call_phrases([("and|n then? run unless {to_the_middle}", :run)])
 
 // A trade is only ever a short call, so any that's read had a name straight before it.
 pub proof fn trade_needs_a_name() {
-  claim every phrase in call_names { phrase.meaning != :trade }
-  claim every phrase in opening_calls { phrase.meaning != :trade }
+  claim every phrase in call_names { phrase.meaning?.call != :trade }
+  claim every phrase in opening_calls { phrase.meaning?.call != :trade }
 }
-
-// A circle that begins like this is never one of all eight.
-pub const circle_four = Pattern("circle up? four")
-
-// A dosado to a wave that begins like this is with a corner or a partner.
-pub const wave_dosados: List<Phrase<Call>> = all_meaning<Call>(
-  :dosado_corner,
-  followed_by(dosados, with_corner),
-) + all_meaning<Call>(:dosado_partner, followed_by(dosados, with_partner))
