@@ -4,7 +4,7 @@ import ../dance/formation { Formation, home }
 import ../dance/obstacles { Obstacle }
 import ../dance/perform { Performance, perform }
 import ../reading/cues { Cue }
-import ../reading/reader { read_line }
+import ../reading/reader { Reading, read_line }
 import ../reading/talk { calls_for, has_name, is_chatter, is_filler }
 import ../reading/waiting { Name, is_fresh }
 import ../reading/words { split }
@@ -17,17 +17,14 @@ pub type Outcome = danced(Performance) | refused(Obstacle) | unreached
 // What came of the call at these bytes of a line.
 pub data Entry { start: Size, end: Size, outcome: Outcome }
 
-// `text` is the line as it was typed, and only what's `spoken` of it is read. `after` is what's
-// drawn beside the line, and `waiting` is a name that it carries on to the next. The last two
-// fields are as in a `Reading`.
+// `text` is the line as it was typed, and only what's `spoken` of it is read. Each cue of that
+// `reading` has one of the `entries`, and `after` is what's drawn beside the line.
 pub type Line {
   pub readonly text: Text,
   pub readonly notes: Notes,
+  pub readonly reading: Reading,
   pub readonly entries: List<Entry>,
   pub readonly after: Standing?,
-  pub readonly waiting: Name?,
-  name_bytes: (Size, Size)?,
-  answers_above: Bool,
 }
   claim stops_for_good(@entries)
 
@@ -115,7 +112,7 @@ pub fn follow(script: Str) -> List<Line> {
   // So chatter with no name in it never starts a wait.
   claim every i in 0..result.size {
     if is_chatter(split(result[i].spoken())) and waiting_after(result[..i]) is none {
-      result[i].waiting is none
+      result[i].reading.waiting is none
     }
   }
 
@@ -144,7 +141,10 @@ pub proof fn notes_change_nothing(one: Str, other: Str, count: Size) {
 }
 
 spec fn Line.is_danced_like(self, other: Line) -> Bool {
-  identical((@entries, @after, @waiting), (other.entries, other.after, other.waiting))
+  identical(
+    (@entries, @after, @reading.waiting),
+    (other.entries, other.after, other.reading.waiting),
+  )
 }
 
 // Returns where these lines leave the dancers, or none if they're stuck.
@@ -152,18 +152,18 @@ pub fn standing_after(lines: [Line]) -> Standing? {
   if lines.last() is some(line) { line.after } else { start }
 }
 
-pub fn waiting_after(lines: [Line]) -> Name? { (try lines.last()).waiting }
+pub fn waiting_after(lines: [Line]) -> Name? { (try lines.last()).reading.waiting }
 
 // For each line, returns any name on it that takes a call further down, and what came of that call.
 pub fn early_names(lines: [Line]) -> List<Entry?> {
   var names = List<Entry?>(), latest: (Size, (Size, Size))? = none
   for index, line in lines {
     names.push(none)
-    if line.answers_above and latest is some((above, (from, to))) {
+    if line.reading.answers_above and latest is some((above, (from, to))) {
       names[above] = Entry { start: from, end: to, outcome: line.entries[0].outcome }
     }
 
-    if line.name_bytes is some(bytes) { latest = (index, bytes) }
+    if line.reading.name_bytes is some(bytes) { latest = (index, bytes) }
   }
 
   names
@@ -187,7 +187,7 @@ spec fn Line.follows(self, before: Standing?, carried: Name?) -> Bool {
 // What comes of a line depends on nothing in it but what's spoken.
 spec fn Line.heeds_only_speech(self, before: Standing?, carried: Name?) -> Bool {
   reading = read_line(@spoken(), carried: carried)
-  identical((@entries, @after), dance(reading.cues, before)) and @waiting == reading.waiting
+  identical((@entries, @after), dance(reading.cues, before)) and @reading.waiting == reading.waiting
 }
 
 spec fn Line.dances_only_what_it_says(self, is_named: Bool) -> Bool {
@@ -224,7 +224,7 @@ spec fn obeys(outcome: Outcome, cue: Cue) -> Bool {
 }
 
 spec fn Line.waits_fairly(self, carried: Name?) -> Bool {
-  name = @waiting else return true
+  name = @reading.waiting else return true
   split(@spoken()).last()?.text == ","
     and (has_name(split(@spoken()), name.who)
       or (carried is some(above) and above.who == name.who and @entries.is_empty()))
@@ -239,15 +239,7 @@ fn follow_line(text: Str, take notes: Notes, before: Standing?, carried: Name?) 
 
   reading = read_line(notes.spoken, carried: carried)
   (entries, after) = dance(reading.cues, before)
-  Line {
-    text,
-    notes,
-    entries,
-    after,
-    waiting: reading.waiting,
-    name_bytes: reading.name_bytes,
-    answers_above: reading.answers_above,
-  }
+  Line { text, notes, reading, entries, after }
 }
 
 // Returns what comes of each cue, and where they leave the dancers.

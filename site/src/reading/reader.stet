@@ -12,10 +12,16 @@ import ./words { Word, is_stop, split }
 
 part proofs/plain_words
 
-// A line that ends in a comma can leave a name `waiting` for a call on the next line. If it was
-// said on this one, `name_bytes` is where. `answers_above` is whether the first cue is the call
-// that a name from above was waiting for.
-pub data Reading { cues: List<Cue>, waiting: Name?, name_bytes: (Size, Size)?, answers_above: Bool }
+// What one line says.
+pub data Reading {
+  cues: List<Cue>,
+  // A line that ends in a comma can leave a name waiting for a call on the next line.
+  waiting: Name?,
+  // Where that name is, if it was said on this line.
+  name_bytes: (Size, Size)?,
+  // Whether the first cue is the call that a name from above was waiting for.
+  answers_above: Bool,
+}
 
 // `carried` is the name that the line above left waiting.
 pub fn read_line(line: Str, carried: Name? = none) -> Reading {
