@@ -2,7 +2,7 @@
 // from any formation that gives them what they need, and otherwise fails with what's missing.
 import ./calls { Quarters, Step }
 import ./formation { Dancer }
-import ./group { Group, rolls_across_corners }
+import ./group { Group }
 import ./lines
 import ./moves { Move, Walk }
 import ./obstacles { Obstacle }
@@ -26,8 +26,7 @@ pub fn part(group: Group, dancer: Dancer, step: Step) -> Move fails Obstacle {
     :partner_trade | :trade => as_couple(group, dancer, :trade_beau, :trade_belle)
     :u_turn_back => :walk(:turn_back)
     :california_twirl => as_normal_couple(group, dancer, :trade_beau, :trade_belle)
-    :rollaway if rolls_across_corners(set, step) =>
-      :walk(if dancer.is_boy { :corner_sashay } else { :corner_roll })
+    :rollaway if step.across_corners => ring.roll_across_corners(set, dancer)
     :rollaway => as_couple(group, dancer, :sashay, :roll_across)
     :star_thru => star_thru(group, dancer)
     :right_and_left_thru => as_facing_couples(group, dancer, :cross_beau, :cross_belle)

@@ -9,7 +9,6 @@ pub data Group { formation: Formation, members: List<Dancer> }
 
 // Couples who dance across the square step into the middle first.
 pub fn gather(formation: Formation, step: Step) -> Group fails Obstacle {
-  if rolls_across_corners(formation, step) { return Group { formation, members: Dancer.all } }
   members = Dancer.all.filter(dancer => is_named(formation, dancer, step.who))
   if step.who == :everybody {
     return Group { formation: waves.ready_for(formation, step.call), members }
@@ -28,15 +27,6 @@ pub fn gather(formation: Formation, step: Step) -> Group fails Obstacle {
   }
 
   Group { formation: Formation.from(stances) else fail Obstacle.collision, members }
-}
-
-// Girls who are already on the left roll on, past the boy across the corner.
-pub fn rolls_across_corners(formation: Formation, step: Step) -> Bool {
-  step.who == :girls and step.call == :rollaway and formation.is_sashayed_square()
-}
-
-pub fn is_for_all(formation: Formation, step: Step) -> Bool {
-  step.who == :everybody or rolls_across_corners(formation, step)
 }
 
 pub fn is_named(formation: Formation, dancer: Dancer, who: Who) -> Bool {

@@ -57,8 +57,7 @@ test "a square that the centers made keeps their names through any call but one 
       made += 1
       if step.who != :centers { continue }
       for (next, after) in ways_to_a_square(square) {
-        takes_all = next.who == :everybody or rolls_across_corners(square, next)
-        expect_names(after, if takes_all { [] } else { four })
+        expect_names(after, if next.who == :everybody { [] } else { four })
       }
     }
   }

@@ -2,7 +2,7 @@ import ./calls { Step, can_shorten }
 import ./figures
 import ./floor { Shape, Stance }
 import ./formation { Dancer, Formation }
-import ./group { Group, gather, is_for_all, is_named }
+import ./group { Group, gather, is_named }
 import ./moves { Move }
 import ./obstacles { Obstacle }
 
@@ -29,7 +29,7 @@ pub fn perform(before: Formation, step: Step) -> Performance fails Obstacle {
   }
 
   // A square's centers are the four who were the centers before the call, unless all eight took it.
-  claim if succeeds and result.after.shape == :square and not is_for_all(before, step) {
+  claim if succeeds and result.after.shape == :square and step.who != :everybody {
     every dancer: Dancer {
       is_named(result.after, dancer, :centers) == is_named(before, dancer, :centers)
     }
@@ -44,7 +44,7 @@ pub fn perform(before: Formation, step: Step) -> Performance fails Obstacle {
   moves = Dancer.all.map(dancer => move_for(dancing, dancer, step))
   ready = dancing.formation
   reached = finish(dancing, moves)
-  after = if is_for_all(before, step) { reached } else { reached.keeping_centers(before) }
+  after = if step.who == :everybody { reached } else { reached.keeping_centers(before) }
   steps_in = before.shape == :square and ready != before
   beats = beats_for(step, moves) + if steps_in { beats_to_step_in } else { 0 }
   Performance { step, before, ready, moves, after, beats }

@@ -178,7 +178,7 @@ test "in any dance, only those who are named or run around move, and opposites m
       opposite = done.after.stance(Dancer.all[(Int(dancer) + 4) % 8])
       expect (opposite.spot.x, opposite.spot.y) == (-stance.spot.x, -stance.spot.y)
       expect opposite.facing == stance.facing.turned(2)
-      if group.is_named(now, dancer, step.who) or group.rolls_across_corners(now, step) { continue }
+      if group.is_named(now, dancer, step.who) { continue }
       expect stance.facing == now.stance(dancer).facing
       expect (stance.spot == now.stance(dancer).spot) == (step.call != :run)
     }

@@ -36,6 +36,12 @@ pub fn four_ladies_chain(group: Group, dancer: Dancer) -> Move {
   :round(:star, set.place(dancer), set.place(dancer) - 4)
 }
 
+// No script is refused this, since anywhere else "girls rollaway" is a step with partners.
+pub fn roll_across_corners(set: Formation, dancer: Dancer) -> Move {
+  if not set.is_sashayed_square() { fail Obstacle.no_corner }
+  :walk(if dancer.is_boy { :corner_sashay } else { :corner_roll })
+}
+
 pub fn dosado_partner(set: Formation, dancer: Dancer) -> Move {
   mate = if set.shape == :square { beside(set, dancer) } else { partner(set, dancer) }
   dosado(set, dancer, mate)

@@ -8,7 +8,11 @@ import ./steps { every_step }
 
 // Returns a formation of each likeness, with steps that a script can give to get there.
 pub fn ways_to_each_likeness() -> List<(List<Step>, Formation)> {
-  sayable = every_step.filter(step => not (step.who is :boys | :girls and step.call == :rollaway))
+  // What "girls rollaway" or "boys rollaway" means depends on who is working.
+  sayable = every_step.filter(step => {
+    not (step.across_corners or (step.who is :boys | :girls and step.call == :rollaway))
+  })
+
   found = trail_to_each_likeness(sayable)
   expect found.size == reachable().size
   found.map(trail => (trail.steps, trail.end))

@@ -7,7 +7,7 @@ import ../dance/perform { perform }
 pub const every_step: List<Step> = list_every_step()
 
 fn list_every_step() -> List<Step> {
-  var steps = List<Step>()
+  var steps: List<Step> = [Step { call: :rollaway, across_corners: true }]
   for who in Who.all {
     for call in Call.all {
       for quarters in 1..=4 {

@@ -411,7 +411,8 @@ test "a rollaway with a half sashay is one call, across a comma" {
 test "a second ladies rollaway in a circle takes each girl on to the next boy" {
   twice = "Circle left, ladies rollaway, circle left, ladies rollaway"
   expect drawn(twice) == ["G4v B2v / B3> G3< / G1> B1< / B4^ G2^"] and beats(twice) == [40]
-  expect dancers(twice) == [:everybody, :everybody, :everybody, :girls]
+  expect dancers(twice) == [:everybody, :everybody, :everybody, :everybody]
+  expect danced(twice).map(done => done.step.across_corners) == [false, false, false, true]
   opener = "Four ladies chain, {twice}, circle left, allemande left, promenade"
   expect drawn(opener) == [sketch(home)]
   expect drawn("Circle left, rollaway, circle left, rollaway") == [sketch(home)]

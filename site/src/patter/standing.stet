@@ -1,6 +1,6 @@
 import ../dance/calls { Reach, Step, Who }
 import ../dance/formation { Dancer, Formation, home }
-import ../dance/group { is_named, rolls_across_corners }
+import ../dance/group { is_named }
 import ../dance/perform { Performance }
 import ../reading/order { Order }
 
@@ -10,12 +10,12 @@ pub data Standing { formation: Formation, working: Who }
 
 pub const start = Standing { formation: home, working: :everybody }
 
-// Decides who an order is for.
+// Decides who an order is for. Nothing else does: from here on, those in the step's `who` dance it.
 pub fn Standing.step_for(self, order: Order) -> Step {
   unnamed = @takers(if order.of_four { :across } else { order.call.reach })
-  step = Step { who: order.who else unnamed, call: order.call, quarters: order.quarters }
-  if unnamed == :everybody and rolls_across_corners(@formation, step) { return step }
-  if brings_partners(order) { Step { ..step, who: unnamed } } else { step }
+  who = if brings_partners(order) { unnamed } else { order.who else unnamed }
+  across_corners = who == :everybody and @rolls_across_corners(order)
+  Step { who, call: order.call, quarters: order.quarters, across_corners }
 }
 
 // Returns who takes a call that names nobody.
@@ -32,6 +32,11 @@ fn brings_partners(order: Order) -> Bool {
   order.who is some(:boys | :girls)
     and order.call is :swing_partner | :swing_corner | :allemande_left | :dosado_partner
       | :dosado_corner | :rollaway
+}
+
+// Girls who are already on the left roll on, past the boy across the corner.
+fn Standing.rolls_across_corners(self, order: Order) -> Bool {
+  order.who == :girls and order.call == :rollaway and @formation.is_sashayed_square()
 }
 
 pub fn Standing.after(done: Performance) -> Standing {

@@ -4,15 +4,17 @@ import ../dance/calls { Call, Quarters, Step, Who }
 // Returns a title such as "Heads square thru three". Everybody goes unnamed, unless they're taking
 // over from some who were `working` alone, or it `must_name` them to end another name's wait.
 pub fn title(step: Step, working: Who = :everybody, must_name: Bool = false) -> Text {
-  dancers = if must_name and step.who == :everybody { "everybody " } else { name(step, working) }
-  capitalized("{dancers}{step.call.title}{amount_in_words(step.call, step.quarters)}")
+  capitalized(
+    "{name(step, working, must_name)}{step.call.title}{amount_in_words(step.call, step.quarters)}"
+  )
 }
 
-fn name(step: Step, working: Who) -> Text {
+fn name(step: Step, working: Who, must_name: Bool) -> Text {
+  if step.across_corners { return "girls " }
   match (step.who, step.call) {
     (:heads, :ladies_chain) => "head "
     (:sides, :ladies_chain) => "side "
-    (:everybody, _) if step.call.needs_name() => "everybody "
+    (:everybody, _) if must_name or step.call.needs_name() => "everybody "
     (:everybody, _) if working == :everybody or step.call.reach is not (:across | :in_place) => ""
     else => "{step.who.name} "
   }

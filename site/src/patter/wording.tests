@@ -12,3 +12,8 @@ test "the small print for any step reads back as that step" {
     }
   }
 }
+
+test "the small print for a rollaway across the corners names the girls, whoever was waiting" {
+  step = Step { call: :rollaway, across_corners: true }
+  expect title(step, must_name: each(false, true)) == "Girls rollaway"
+}
