@@ -102,7 +102,7 @@ type Post = center_in | center_out | end_in | end_out
 
 fn post(group: Group, dancer: Dancer) -> Post {
   stance = group.formation.stance(dancer)
-  match (stance.spot.is_center(), stance.faces_in()) {
+  match (stance.spot.is_in_middle(), stance.faces_in()) {
     (true, true) => :center_in
     (true, false) => :center_out
     (false, true) => :end_in

@@ -18,7 +18,8 @@ pub fn Facing.turned(self, quarters: Int) -> Facing {
 
 pub data Spot { x: Int, y: Int }
 
-pub fn Spot.is_center(self) -> Bool { @x.abs() == 1 and @y.abs() == 1 }
+// Whether this is one of the four spots around the middle of the floor. A square has none of them.
+pub fn Spot.is_in_middle(self) -> Bool { @x.abs() == 1 and @y.abs() == 1 }
 
 // Where someone stands, and which way they look.
 pub data Stance { spot: Spot, facing: Facing }
@@ -42,7 +43,7 @@ pub fn Stance.has_middle_on_right(self) -> Bool {
 }
 
 // In a line, a dancer's partner is the other one in their half of it.
-pub fn Stance.has_partner_on_right(self) -> Bool { @has_middle_on_right() != @spot.is_center() }
+pub fn Stance.has_partner_on_right(self) -> Bool { @has_middle_on_right() != @spot.is_in_middle() }
 
 // Between calls the dancers stand in a square, or in two rows of four that run one way or the
 // other.

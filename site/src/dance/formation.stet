@@ -49,8 +49,10 @@ pub const home: Formation =
 
 pub fn Formation.stance(self, dancer: Dancer) -> Stance { @stances[Int(dancer)] }
 
+// Whether a dancer answers to "centers". In rows that goes by their spot, and in a square by how
+// they came there.
 pub fn Formation.is_center(self, dancer: Dancer) -> Bool {
-  if @shape == :square { @kept_centers.has(dancer) } else { @stance(dancer).spot.is_center() }
+  if @shape == :square { @kept_centers.has(dancer) } else { @stance(dancer).spot.is_in_middle() }
 }
 
 // If this is a square, its centers are whoever they were `before`.
@@ -101,7 +103,7 @@ pub fn Formation.is_sashayed_square(self) -> Bool {
 
 // Whether the centers are face to face with each other, and nobody else is with anyone.
 pub fn Formation.only_centers_face(self) -> Bool {
-  @shape != :square and @stances.all(it => @is_face_to_face(it) == it.spot.is_center())
+  @shape != :square and @stances.all(it => @is_face_to_face(it) == it.spot.is_in_middle())
 }
 
 fn Formation.is_face_to_face(self, stance: Stance) -> Bool {
@@ -112,9 +114,9 @@ pub proof fn nobody_shares_a_spot(formation: Formation, one: Dancer, other: Danc
   claim one == other or formation.stance(one).spot != formation.stance(other).spot
 }
 
-// The center has only four spots.
+// The middle has only four spots.
 pub proof fn someone_is_outside(formation: Formation) {
-  claim any dancer: Dancer { not formation.stance(dancer).spot.is_center() }
+  claim any dancer: Dancer { not formation.stance(dancer).spot.is_in_middle() }
 }
 
 // Everyone is on their starting spot and faces in, and each boy has his own girl on his right.

@@ -41,16 +41,20 @@ pub fn is_named(formation: Formation, dancer: Dancer, who: Who) -> Bool {
   }
 }
 
+// The heads are couples 1 and 3, but in the square they're whoever stands in the head positions.
+// A square that one pair of opposite couples made as the centers still goes by number.
 fn is_head(formation: Formation, dancer: Dancer) -> Bool {
-  if goes_by_number(formation) { return dancer.couple is 1 | 3 }
+  if formation.shape != :square or has_opposite_couples_as_centers(formation) {
+    return dancer.couple is 1 | 3
+  }
+
   formation.stance(dancer).spot.y.abs() == 3
 }
 
-// In the square, the heads are whoever stands in the head positions, unless couples 1 and 3, or 2
-// and 4, made it as the centers.
-fn goes_by_number(formation: Formation) -> Bool {
-  first = formation.kept_centers.first() else return formation.shape != :square
-  formation.kept_centers.all(dancer => dancer.couple % 2 == first.couple % 2)
+// Whether a square has kept couples 1 and 3, or 2 and 4, as its centers.
+fn has_opposite_couples_as_centers(square: Formation) -> Bool {
+  first = square.kept_centers.first() else return false
+  square.kept_centers.all(dancer => dancer.couple % 2 == first.couple % 2)
 }
 
 pub fn Group.member_at(self, spot: Spot) -> Dancer? {

@@ -15,7 +15,11 @@ pub fn layout_of(set: Formation) -> Layout {
   if set.shape == :square { return :other }
   if set.is_in_lines() { return layout_of_lines(set) }
   if Dancer.all.any(dancer => set.is_in_line(dancer)) { return :other }
-  if everyone(set, it => it.faces_in() != it.spot.is_center()) { :eight_chain_thru } else { :other }
+  if everyone(set, it => it.faces_in() != it.spot.is_in_middle()) {
+    :eight_chain_thru
+  } else {
+    :other
+  }
 }
 
 fn layout_of_lines(set: Formation) -> Layout {

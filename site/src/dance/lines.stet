@@ -49,7 +49,7 @@ pub fn circulate(set: Formation, dancer: Dancer) -> Move {
 
   stance = set.stance(dancer)
   if stance.faces_in() { return :walk(:cross_over) }
-  walk: Walk = if stance.spot.is_center() { :trade_beau } else { :wide_arc_3 }
+  walk: Walk = if stance.spot.is_in_middle() { :trade_beau } else { :wide_arc_3 }
   walk.going(stance.has_middle_on_right())
 }
 

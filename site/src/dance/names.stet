@@ -12,8 +12,8 @@ pub fn name_of(set: Formation) -> Str {
     else => {}
   }
 
-  centers = look(set, Dancer.all.filter(dancer => set.stance(dancer).spot.is_center()))
-  ends = look(set, Dancer.all.filter(dancer => not set.stance(dancer).spot.is_center()))
+  centers = look(set, Dancer.all.filter(dancer => set.stance(dancer).spot.is_in_middle()))
+  ends = look(set, Dancer.all.filter(dancer => not set.stance(dancer).spot.is_in_middle()))
   rows_name(Dancer.all.count(dancer => set.is_in_line(dancer)), centers, ends)
 }
 

@@ -62,7 +62,7 @@ fn makes_one_wave(before: Formation, step: Step) -> Bool {
   four = gather(before, Step { who: step.who, call: :pass_thru }) catch _ { return false }
   four.members.all(dancer => {
     _ = four.opposite(dancer) catch _ { return false }
-    four.formation.stance(dancer).spot.is_center()
+    four.formation.stance(dancer).spot.is_in_middle()
   })
 }
 
@@ -126,7 +126,7 @@ fn rejoins_square(reached: Formation, members: [Dancer]) -> Bool {
   // Whoever isn't a center is in a column, and there's always someone like that.
   proof formation.someone_is_outside(reached)
   reached.shape != :square and Dancer.all.all(dancer => {
-    is_center = reached.stance(dancer).spot.is_center()
-    members.has(dancer) == is_center and reached.is_in_line(dancer) == is_center
+    is_inside = reached.stance(dancer).spot.is_in_middle()
+    members.has(dancer) == is_inside and reached.is_in_line(dancer) == is_inside
   })
 }

@@ -15,7 +15,7 @@ pub fn circle(group: Group, dancer: Dancer, step: Step, way: Way) -> Move {
   set = group.formation
   if not set.stance(dancer).faces_in() { fail Obstacle.facing_out }
   if step.who != :everybody {
-    if not set.stance(dancer).spot.is_center() { fail Obstacle.no_circle }
+    if not set.stance(dancer).spot.is_in_middle() { fail Obstacle.no_circle }
     return :circle_four(way.places * step.quarters)
   }
 

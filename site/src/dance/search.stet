@@ -95,10 +95,17 @@ fn explore(start: Formation) -> List<List<Step>> {
 
 fn branches(trail: Trail) -> List<Trail> {
   repertoire.filter_map(step => {
+    if names_centers_or_ends_of_square(trail.end, step) { return none }
     done = perform(trail.end, step) catch _ { return none }
     if is_awkward(done) or has_usual_name(done) { return none }
     some(Trail { steps: trail.steps + [step], end: done.after })
   })
+}
+
+// In a square the same dancers are tried as the heads and the sides, which is what callers say
+// there.
+fn names_centers_or_ends_of_square(set: Formation, step: Step) -> Bool {
+  set.shape == :square and step.who is :centers | :ends
 }
 
 // A right and left thru with a girl on the left can be danced, but would surprise most floors.
@@ -108,10 +115,8 @@ fn is_awkward(done: Performance) -> Bool {
   })
 }
 
-// Whether this is only a partner trade or a couples circulate, which are tried by those names. So
-// are a square's heads and sides, even if they're its centers and ends too.
+// Whether this is only a partner trade or a couples circulate, which are tried by those names.
 fn has_usual_name(done: Performance) -> Bool {
-  if done.before.shape == :square and done.step.who is :centers | :ends { return true }
   match done.step.call {
     :trade => done.moves.has(:walk(:trade_belle))
     :circulate => done.step.who == :everybody and layout_of(done.before) == :two_faced_lines

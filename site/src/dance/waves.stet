@@ -33,7 +33,7 @@ pub fn pass_the_ocean(set: Formation, dancer: Dancer) -> Move {
   if layout_of(set) == :eight_chain_thru { fail Obstacle.wave_of_eight }
   if layout_of(set) != :facing_lines { fail Obstacle.not_facing_lines }
   stance = set.stance(dancer)
-  match (stance.spot.is_center(), stance.has_partner_on_right()) {
+  match (stance.spot.is_in_middle(), stance.has_partner_on_right()) {
     (true, true) => :walk(:ocean_center_beau)
     (true, false) => :walk(:ocean_center_belle)
     (false, true) => :walk(:ocean_end_beau)
@@ -44,7 +44,7 @@ pub fn pass_the_ocean(set: Formation, dancer: Dancer) -> Move {
 // Those joined by right hands trade, and then those joined by left. An end has only one hand
 // joined.
 pub fn swing_thru(set: Formation, dancer: Dancer) -> Move {
-  is_center = set.stance(dancer).spot.is_center()
+  is_center = set.stance(dancer).spot.is_in_middle()
   match layout_of(set) {
     :right_hand_waves => :walk(if is_center { :swing_first } else { :swing_twice })
     :left_hand_waves => :walk(if is_center { :swing_twice } else { :swing_second })
@@ -55,7 +55,7 @@ pub fn swing_thru(set: Formation, dancer: Dancer) -> Move {
 
 pub fn veer(set: Formation, dancer: Dancer, to_right: Bool) -> Move {
   if layout_of(set) != :eight_chain_thru { fail Obstacle.not_eight_chain_thru }
-  walk: Walk = if set.stance(dancer).spot.is_center() { :veer } else { :veer_outside }
+  walk: Walk = if set.stance(dancer).spot.is_in_middle() { :veer } else { :veer_outside }
   walk.going(to_right)
 }
 
@@ -75,7 +75,7 @@ pub fn ferris_wheel(set: Formation, dancer: Dancer) -> Move {
 
 // A couple wheels toward the middle of its line. One that `goes_far` takes a step forward first.
 fn wheel(stance: Stance, goes_far: Bool) -> Move {
-  walk: Walk = match (goes_far, stance.spot.is_center()) {
+  walk: Walk = match (goes_far, stance.spot.is_in_middle()) {
     (false, true) => :wheel_center
     (false, false) => :wheel_end
     (true, true) => :wheel_far_center
