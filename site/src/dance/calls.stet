@@ -62,8 +62,12 @@ pub type Quarters = Int where 1 <= it <= 4
 // A call, with the dancers that it's for. In a rollaway `across_corners`, each girl changes places
 // with the boy on her left, and not with her partner. Only the girls are named for that, but all
 // eight dance it.
-pub data Step { who: Who = :everybody, call: Call, quarters: Quarters = 4, across_corners: Bool = false }
-  where not across_corners or (who == :everybody and call == :rollaway)
+pub data Step {
+  who: Who = :everybody,
+  call: Call,
+  quarters: Quarters = 4,
+  across_corners: Bool = false,
+} where not across_corners or (who == :everybody and call == :rollaway)
 
 // Whether the page knows how to dance this much of the call.
 pub table can_shorten(call: Call, quarters: Quarters) -> Bool {

@@ -8,7 +8,9 @@ pub fn find_cues(line: Str) -> List<Cue> { read_line(line).cues }
 
 pub fn orders(line: Str) -> List<Order?> { find_cues(line).map(cue => cue.order) }
 
-pub fn marked(line: Str) -> List<Text> { find_cues(line).map(cue => Text(line[cue.start..cue.end])) }
+pub fn marked(line: Str) -> List<Text> {
+  find_cues(line).map(cue => Text(line[cue.start..cue.end]))
+}
 
 pub fn only(line: Str) -> Order {
   [some(order)] = orders(line) else panic("expected one call")

@@ -11,7 +11,8 @@ pub fn sayings<T: Copy>(known: [Phrase<T>]) -> List<(Text, T)> {
 }
 
 // Every way to say a call, with that call, or with none if the page can't follow it.
-pub const every_call: List<(Text, Call?)> = sayings(call_names).map(((said, sense)) => (said, sense?.call))
+pub const every_call: List<(Text, Call?)> =
+  sayings(call_names).map(((said, sense)) => (said, sense?.call))
 
 pub const nameless_calls = Call.all.filter(call => call is not (:run | :trade))
 

@@ -18,19 +18,22 @@ internal fn is_inside_name(said: [Word], at: Size, words_before: Size) -> Bool {
   at >= words_before and name_size(said, at - words_before) > words_before
 }
 
-// How much a name counts for. "All" is in so much talk that a name counts for less if it begins with
-// that. "All around the barn" speaks to nobody, "Heads, y'all pass thru" is still for the heads,
-// and "Troubles all roll away" has no call.
+// How much a name counts for. "All" is in so much talk that a name counts for less if it begins
+// with that. "All around the barn" speaks to nobody, "Heads, y'all pass thru" is still for the
+// heads, and "Troubles all roll away" has no call.
 internal table Weight | can_address: Bool | ends_a_wait: Bool | takes_short_calls: Bool {
-  full           | true  | true  | true
-  all_and_more   | false | true  | true
-  bare_all       | false | false | false
+  full                | true              | true              | true
+  all_and_more        | false             | true              | true
+  bare_all            | false             | false             | false
 }
 
 // Weighs the name of `size` words at `at`.
 internal fn weigh(said: [Word], at: Size, size: Size) -> Weight {
   if said[at].text != "all" { return :full }
-  if follows_lead_in(said, at) and vocabulary.all_join_hands.measure(said[at..]) > 0 { return :full }
+  if follows_lead_in(said, at) and vocabulary.all_join_hands.measure(said[at..]) > 0 {
+    return :full
+  }
+
   if size == 1 { :bare_all } else { :all_and_more }
 }
 

@@ -69,7 +69,9 @@ spec fn is_name(said: [Word], size: Int, who: Who?) -> Bool {
 
 // Whether the first `size` words are a phrase for this call.
 spec fn is_call(known: [Phrase<Sense?>], said: [Word], size: Int, call: Call) -> Bool {
-  any phrase in known { phrase.pattern.is_said(said, size) and phrase.meaning?.call == call }
+  any phrase in known {
+    phrase.pattern.is_said(said, size) and phrase.meaning?.call == call
+  }
 }
 
 // Whether the words begin with this call, and then with its fraction if it's shortened.

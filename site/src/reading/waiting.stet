@@ -4,7 +4,9 @@ import ./amounts { with_amount }
 import ./names { Weight, names_others, opens_clause, weigh }
 import ./order { Order, call_at, is_whole_trade }
 import ./pattern { longest, phrase_at }
-import ./talk { calls_for, follows_name, follows_trade, has_call, has_name, has_short_call, is_chatter }
+import ./talk {
+  calls_for, follows_name, follows_trade, has_call, has_name, has_short_call, is_chatter,
+}
 import ./vocabulary
 import ./words { Word, is_mark, is_stop }
 
@@ -116,7 +118,10 @@ internal fn Name.short_call_at(self, said: [Word], start: Size) -> (Order?, Size
   }
 
   (known, size) = try longest(vocabulary.short_calls, said[start..])
-  if not (@is_just_said and @weight.takes_short_calls) or call_at(said, start) is not none { return none }
+  if not (@is_just_said and @weight.takes_short_calls) or call_at(said, start) is not none {
+    return none
+  }
+
   with_amount(Order { call: try known?.call }, said, start + size)
 }
 
