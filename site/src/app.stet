@@ -1,12 +1,12 @@
 import widgets/toasts
 import widgets/tooltips
 import ./views/book { CallBook }
-import ./views/caret { undo_by_key }
 import ./views/dance_floor { DanceFloor }
 import ./views/editor { Editor }
 import ./views/next_calls { NextCalls }
 import ./views/summary { Summary }
 import ./views/toolbar { ScriptPicker, Toolbar }
+import ./views/undoing { undo_by_key }
 
 view Page() {
   <div class="hall" on.keydown={undo_by_key(event)}>

@@ -1,6 +1,6 @@
 // The saved scripts, the one that's open, and what comes of it.
 import storage
-import extra/undo
+import extra/undo { History }
 import ../motion/timeline { Timeline }
 import ../patter/edits { Edit, can_join }
 import ../patter/sheet { follow }
@@ -13,7 +13,7 @@ live shelf = storage.slot("scripts", Shelf(), area: :unsent, on.outside_change: 
 
 // Each tab has its own script open, and a new tab starts with the one that was opened last.
 var open_id = Storage.get(:local, "last-opened")?.to_int() else 0
-var history = undo.History<Text>.new(max_steps: 200)
+var history = History<Text>.new(max_steps: 200)
 var last_typed: (Moment, Edit)? = none
 
 // The script's id and the words that the history leads up to.
@@ -65,12 +65,12 @@ pub fn type_in(text: Str) {
   @last_typed = (now, change)
 }
 
-pub fn step_back() {
+pub fn undo() {
   var text = copy @patter
   if @history.undo(edit text) { set_patter(text) }
 }
 
-pub fn step_forward() {
+pub fn redo() {
   var text = copy @patter
   if @history.redo(edit text) { set_patter(text) }
 }

@@ -6,9 +6,10 @@ import ../patter/sheet { Entry, Line }
 import ../patter/wording
 import ../state/playback
 import ../state/script
-import ./caret { is_browser_undo, show_line_at_caret }
+import ./caret { show_line_at_caret }
 import ./dancers { Diagram }
 import ./marked_line { MarkedLine }
+import ./undoing { guard_patter, is_browser_undo }
 
 pub view Editor() {
   <p class="headings" aria-hidden="true">
@@ -21,7 +22,7 @@ pub view Editor() {
       spellcheck="false"
       placeholder="Heads pass thru, that’s what you do…"
       value={script.patter}
-      on.beforeinput={if is_browser_undo(event) { event.prevent_default() }}
+      on.beforeinput={guard_patter(event)}
       on.input={if not is_browser_undo(event) { type_in(value) }}
       on.mouseup={show_line_at_caret()}
       on.keyup={show_line_at_caret()}

@@ -4,40 +4,23 @@ import widgets/menus
 import widgets/toasts
 import ../state/playback
 import ../state/script
-import ./caret
+import ./undoing { UndoButtons, guard_title }
 
 pub view Toolbar() {
   <header class="toolbar">
+    // The key gives each script a new field, so the browser's Undo has nothing from another's
+    // title.
     <input
       id="title"
       aria-label="Title"
       placeholder="Untitled"
       key={script.current.id}
       value={script.current.title}
-      on.beforeinput={
-        if caret.is_browser_undo(event) and not caret.is_in_title() { event.prevent_default() }
-      }
+      on.beforeinput={guard_title(event)}
       on.input={script.rename(value)}
       on.keydown.enter.prevent={Window.focus("patter")}
     />
-    <button
-      class="ghost icon"
-      aria-label="Undo typing"
-      data-tip="Undo"
-      disabled={not script.can_undo}
-      on.click={caret.undo()}
-    >
-      <Icon name={icons.undo_2}/>
-    </button>
-    <button
-      class="ghost icon"
-      aria-label="Redo typing"
-      data-tip="Redo"
-      disabled={not script.can_redo}
-      on.click={caret.redo()}
-    >
-      <Icon name={icons.redo_2}/>
-    </button>
+    <UndoButtons/>
     <menus.Menu class="ghost icon" aria-label="More">
       view label() { <Icon name={icons.ellipsis}/> }
       <menus.MenuItem on.click={Window.print()}><Icon name={icons.printer}/>"Print"</menus.MenuItem>
