@@ -5,6 +5,7 @@ import ../motion/timeline { Timeline }
 import ../patter/edits { Edit, can_join }
 import ../patter/sheet { follow }
 import ../patter/shelf { Script, Shelf }
+import ./playback
 
 // Typing with no longer a pause than this is undone all at once.
 const typing_pause = 1s
@@ -29,10 +30,12 @@ pub live stuck_line = @lines.find_where(line => line.has_refusal())
 pub live can_undo = @history.can_undo()
 pub live can_redo = @history.can_redo()
 
+// Creating, deleting and restoring a script all end here.
 pub fn open(id: Int) {
   @open_id = id
   _ = Storage.set(:local, "last-opened", "{id}")
   check_history()
+  playback.show_line(0)
 }
 
 pub fn create() { open(@shelf.change(it => it.add("", ""))) }

@@ -2,7 +2,6 @@ import browser
 import icons { Icon }
 import widgets/menus
 import widgets/toasts
-import ../state/playback
 import ../state/script
 import ./undoing { UndoButtons, guard_title }
 
@@ -34,7 +33,7 @@ pub view ScriptPicker() {
   <menus.Menu class="signboard">
     view label() { <Icon name={icons.folder_open}/>"Scripts" }
     for saved in script.all {
-      <menus.RadioItem checked={saved.id == script.current.id} on.click={open(saved.id)}>
+      <menus.RadioItem checked={saved.id == script.current.id} on.click={script.open(saved.id)}>
         {saved.name()}
       </menus.RadioItem>
     }
@@ -42,14 +41,8 @@ pub view ScriptPicker() {
   <button class="signboard" on.click={create()}><Icon name={icons.plus}/>"New"</button>
 }
 
-fn open(id: Int) {
-  script.open(id)
-  playback.show_line(0)
-}
-
 fn create() {
   script.create()
-  playback.show_line(0)
   Window.focus("patter")
 }
 
@@ -62,9 +55,5 @@ action delete() {
 
   deleted = copy script.current
   script.delete()
-  playback.show_line(0)
-  if await toasts.show_with_button("Deleted “{deleted.name()}”", "Undo") {
-    script.restore(deleted)
-    playback.show_line(0)
-  }
+  if await toasts.show_with_button("Deleted “{deleted.name()}”", "Undo") { script.restore(deleted) }
 }
