@@ -11,6 +11,9 @@ pub const to_waves = "Heads square thru, step to a wave"
 pub const to_two_faced = "Heads square thru, right and left thru, veer to the left"
 pub const to_the_dive = "Heads square thru, right and left thru, dive thru"
 
+// The picture after "Girls U-turn back".
+pub const girls_facing_out = "G3^ B3v / B4> G2> / G4< B2< / B1^ G1v"
+
 // The picture after `to_two_faced`.
 pub const two_faced = "B1> B2> / G3> G2> / G4< G1< / B4< B3<"
 

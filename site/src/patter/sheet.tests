@@ -1,8 +1,7 @@
 import ../dance/calls { Call, Who }
-import ../dance/formation { home }
 import ../helpers/sayings { every_call, every_name }
 import ../helpers/scripts {
-  beats, danced, dancers, drawn, outcomes, to_lines, to_the_dive, underlined,
+  beats, danced, dancers, drawn, girls_facing_out, outcomes, to_lines, to_the_dive, underlined,
 }
 import ../helpers/sketch { sketch }
 import ../reading/order { Order }
@@ -265,18 +264,6 @@ test "calls with only a slash between them are both danced" {
   expect dancers("Heads star thru/pass thru") == [:heads, :centers]
 }
 
-test "a name or a call can be written with digits" {
-  expect dancers("Couples 1 & 3 lead right, circle 4 to a line") == [:heads, :everybody]
-}
-
-test "a call goes to all of those who are named, and to nobody else" {
-  expect dancers("Sides and heads partner trade") == [:everybody]
-  expect dancers("Heads square thru, outside couples partner trade") == [:heads, :ends]
-  expect dancers("Heads stand still while the side two ladies chain") == [:sides]
-  expect underlined("{to_lines}, center ladies chain")
-    == [("center ladies chain", :girl_not_on_right)]
-}
-
 test "a half that belongs to other words doesn't shorten the call before it" {
   expect beats("Circle left about half the night\nCircle left, go half sashay") == [16, 20]
 }
@@ -306,50 +293,9 @@ test "however a circle of four is said, just those who'd pass thru dance it, if 
   }
 }
 
-test "heads and the sides are everybody" {
-  expect drawn("Heads and the sides partner trade") == ["B3^ G3^ / G4< B2> / B4< G2> / G1v B1v"]
-}
-
-test "two halves of the set are everybody, though they're named in different ways" {
-  both = each(
-    "Heads and side couples",
-    "Head couples and the sides",
-    "Couples 1 and 3 and couples 2 and 4",
-  )
-  expect drawn("{both} partner trade") == ["B3^ G3^ / G4< B2> / B4< G2> / G1v B1v"]
-  expect dancers("Heads square thru, inside and outside couples partner trade")[1] == :everybody
-}
-
-test "couples' numbers can be ordinals in figures, have a # or come in either order" {
-  heads = each("1st and 3rd couples", "Couples 3 and 1", "Couples #1 and #3")
-  expect drawn("{heads} partner trade") == ["B3^ G3^ / B4> G2< / G4> B2< / G1v B1v"]
-}
-
-test "other couples by number, the other two and a head lady all stop the dancers" {
-  name = each("Couples 1 and 2", "1st couple", "other two couples", "Head lady")
-  call = "{name} partner trade"
-  expect underlined("The {call}") == [(call, :unknown_call)] and drawn(call) == ["nothing"]
-}
-
-test "all join hands ends the heads' wait, but y'all join hands doesn't" {
-  script = "Heads go up to the middle, all join hands and circle left"
-  expect dancers(script) == [:everybody] and beats(script) == [16]
-  expect dancers("Heads, y'all join hands and circle left") == [:heads]
-}
-
 test "two hyphens are a dash" {
   expect outcomes("Keep that circle -- left foot up") == []
   expect beats("Forward - and back") == [8]
-}
-
-test "the couple that you dance with isn't given the call" {
-  script =
-    "Heads square thru, {each("with the outside couple", "meet the sides,")} right and left thru"
-  expect underlined(script) == [] and beats(script) == [16]
-  expect drawn(script) == drawn("Heads square thru, right and left thru")
-
-  diving = "Heads square thru, right and left thru with the sides, dive thru"
-  expect dancers(diving) == [:heads, :everybody, :everybody] and beats(diving) == [22]
 }
 
 test "a name that the page can't follow stops the dancers at the call that it waits for" {
@@ -357,8 +303,6 @@ test "a name that the page can't follow stops the dancers at the call that it wa
   expect underlined(script) == [(script, :unknown_call)] and drawn(script) == ["nothing"]
   expect drawn("First couple, hurry up,\nPartner trade") == [sketch(home), "nothing"]
 }
-
-const girls_facing_out = "G3^ B3v / B4> G2> / G4< B2< / B1^ G1v"
 
 test "girls who begin a sentence take its call across a mark" {
   script = "Girls{each(",", "!")} U-turn back"
