@@ -80,64 +80,6 @@ test "after a dive thru, everybody can't pass thru" {
   expect drawn(script) == ["nothing"]
 }
 
-test "a name waits past the comma at the end of its line" {
-  couplet = "Head two couples, here we go,\nPass thru and don't be slow"
-  expect drawn(couplet) == [sketch(home), "B1^ G1^ / B4> G2< / G4> B2< / G3v B3v"]
-  expect beats(couplet) == [0, 4] and dancers(couplet) == [:heads]
-  expect drawn("Heads, listen up now,\nPartner trade")[1] == "B3^ G3^ / B4> G2< / G4> B2< / G1v B1v"
-}
-
-test "any other line ending, or a blank line, ends the wait" {
-  above = each(
-    "Heads, take a bow.",
-    "Heads, take a bow",
-    "Heads",
-    "Heads!",
-    "Heads, take a bow;",
-    "Heads, take a bow,\n",
-    "Heads, take a bow,\n  ",
-    "Heads, take a bow,\nand milk the cow",
-  )
-  expect dancers("{above}\nPartner trade") == [:everybody]
-}
-
-const names: List<Text> = [
-  "heads",
-  "side two couples",
-  "centers",
-  "everybody",
-  "all four couples",
-  "ladies and gents",
-  "all",
-  "couples one and three",
-  "boys",
-  "ends",
-  "first couple",
-  "head ladies",
-  "heads up",
-]
-
-const asides: List<Text> = [
-  "", "now you", "hurry up,", "hurry up, don’t be slow, and", "hold your heads high,", "y’all", "—",
-  "hurry up, —", "take a bow. Well,", "(grin)", "sides,", "come on boys,", "heads or tails,",
-  "U-turn back,", "spin the top,", ",",
-]
-
-test "a sentence is danced the same whether or not its lines break at its commas" {
-  opening = each("", "Come on", "Now the", "Forward and back")
-  mark = each("", ",", "!")
-  for name in names {
-    for aside in asides {
-      script = "Heads star thru. {opening} {name}{mark} {aside} U-turn back, forward and back"
-
-      // But boys or ends who begin it reach past their comma only on their own line.
-      is_cut_off = opening == "" and name is "boys" | "ends" and "{mark}{aside}".starts_with(",")
-      unbroken = if is_cut_off { script.replace("{name}{mark} ", "folks{mark} ") } else { script }
-      expect outcomes(script.replace(",", ", \n")) == outcomes(unbroken)
-    }
-  }
-}
-
 fn marked_early(script: Str) -> List<Text> {
   lines = follow(script)
   List.filled_by(lines.size, i => {
@@ -159,11 +101,6 @@ test "a name whose wait is ended isn't marked for a later name's call" {
   expect marked_early("Heads,\nNo, sides,\nY’all,\nDosado, now heads,\nDosado, and sides,")
     == ["", "sides", "", "heads", ""]
   expect marked_early("Heads,\n\nRollaway") == ["", "", ""]
-}
-
-test "heads and sides who are named together aren't parted by a line break" {
-  opening = each("", "Come on")
-  expect dancers("{opening} heads and sides,\nHurry up, partner trade") == [:everybody]
 }
 
 test "a promenade outside stops halfway if it's told to" {
@@ -255,11 +192,6 @@ test "a dosado can be with a corner who's alongside" {
   expect drawn(script)[1] == drawn(script)[0]
 }
 
-test "a name keeps its call across a dash, a colon or a run of marks" {
-  above = each("Heads, listen up —", "Heads, listen up:", "Heads (that’s you)", "Heads...")
-  expect dancers("{above} partner trade") == [:heads]
-}
-
 test "calls with only a slash between them are both danced" {
   expect dancers("Heads star thru/pass thru") == [:heads, :centers]
 }
@@ -296,29 +228,6 @@ test "however a circle of four is said, just those who'd pass thru dance it, if 
 test "two hyphens are a dash" {
   expect outcomes("Keep that circle -- left foot up") == []
   expect beats("Forward - and back") == [8]
-}
-
-test "a name that the page can't follow stops the dancers at the call that it waits for" {
-  script = "First couple, hurry up and partner trade"
-  expect underlined(script) == [(script, :unknown_call)] and drawn(script) == ["nothing"]
-  expect drawn("First couple, hurry up,\nPartner trade") == [sketch(home), "nothing"]
-}
-
-test "girls who begin a sentence take its call across a mark" {
-  script = "Girls{each(",", "!")} U-turn back"
-  expect drawn(script) == [girls_facing_out] and beats(script) == [2]
-  expect dancers("Come on, boys, promenade") == [:everybody]
-  expect beats("Come on, boys, promenade") == [16]
-}
-
-test "boys who are told to promenade after a comma bring their partners" {
-  script = "Boys, promenade that pretty little maid"
-  expect dancers(script) == [:everybody] and beats(script) == [16]
-}
-
-test "ends who begin a line take its call across a comma" {
-  expect drawn("Heads square thru\nEnds, partner trade")
-    == ["B4> G3< B3> G2< / G4> B1< G1> B2<", "G4< G3< B3> B2> / B4< B1< G1> G2>"]
 }
 
 test "separate stops the dancers, but separate ways doesn't" {

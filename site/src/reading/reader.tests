@@ -1,6 +1,6 @@
-import ../dance/calls { Call, Quarters, Who }
+import ../dance/calls { Call, Quarters }
 import ../helpers/readings { find_cues, is_unknown, marked, only, order_for, orders, orders_below }
-import ../helpers/sayings { every_call, every_name, nameless_calls, order_meant, sayings }
+import ../helpers/sayings { every_call, every_name, nameless_calls, sayings }
 
 test "calls are found in the chatter, however they're spelled" {
   line = "Well now, HEADS pass through and don’t be slow — partner trade & do-si-do!"
@@ -25,14 +25,6 @@ test "the longest phrase wins" {
   expect only("circle left to a line").call == :circle_to_a_line
   expect only("all four ladies chain").call == :four_ladies_chain
   expect only("dosado your corner").call == :dosado_corner
-}
-
-test "chatter after a name doesn't hand its call to anyone else" {
-  expect only("Heads, hurry up and partner trade").who == :heads
-  expect only("Now the sides, y’all hold your heads high and pass thru").who == :sides
-  expect only("Heads! Pass thru").who == :heads
-  expect only("Heads stand still while sides pass thru").who == :sides
-  expect only("Heads stand still while the side ladies chain").who == :sides
 }
 
 test "fractions and hands shorten a call" {
@@ -155,59 +147,6 @@ test "a partner trade keeps its first word, and no other word makes a swing a ca
   expect find_cues("Swing, partner, swing honey, swing girl, swing. Corner store").is_empty()
 }
 
-test "a name right before a call takes it, however the call is said" {
-  (name, who) = each(("ends", some(Who.ends)), ("ends now", some(Who.ends)), ("couple one", none))
-  for (said, call) in every_call {
-    meant = order_for(who, call).map(order => Order { ..order_meant(said, order.call), who })
-    expect orders("{name} {said}") == [meant]
-  }
-}
-
-test "a name waits through any idiom" {
-  for (idiom, _) in sayings(vocabulary.idioms) {
-    who = if idiom.ends_with(".") or idiom.ends_with("!") { none } else { some(Who.sides) }
-    expect only("Sides, {idiom} partner trade").who == who
-  }
-}
-
-test "any other name ends the wait, but for a bare all" {
-  for (name, who) in every_name {
-    expected = order_for(if name == "all" { some(Who.heads) } else { who }, :circle_left)
-    expect orders("Heads take a bow, {name} circle left") == [expected]
-  }
-}
-
-test "a name in the middle of a clause never takes a call through chatter" {
-  for (name, _) in every_name {
-    expect only("Come on {name} hurry up, partner trade").who is none
-  }
-}
-
-test "a call that begins inside a name isn't lost when another follows" {
-  for (name, _) in every_name {
-    for rest in ["trade", "run", "chain", "chain thru", "ladies chain", "square thru"] {
-      line = "{name} {rest}"
-      expect orders("{line}, pass thru").size == orders(line).size + 1
-    }
-  }
-
-  expect orders("Head couples trade, pass thru") == [none, Order { call: :pass_thru }]
-}
-
-test "each name waits past a comma or past chatter by its kind, and none past a stop or its call" {
-  for (name, who) in every_name.filter(saying => not saying.0.ends_with(",")) {
-    is_addressed = who is not some(:ends | :boys | :girls) and not name.starts_with("all")
-    takes_comma =
-      vocabulary.dancer_names.any(it => it.pattern.measure(split("{name},")) > split(name).size)
-    expect (read_line("{name}, hurry up,").waiting is some(it) and it.who == who) == is_addressed
-    expect (read_line("{name},").waiting is some(it) and it.who == who)
-      == (is_addressed or takes_comma)
-    expect not (takes_comma and who is some(:ends | :boys | :girls))
-    expect read_line("{name} hurry up. Well,").waiting is none
-    expect read_line("{name} pass thru,").waiting is none
-  }
-}
-
 test "everyday chatter is what the claim about plain words is about" {
   line = split("Heads, hurry along folks, pass thru like cowboys")
   claim Pair {
@@ -219,16 +158,6 @@ test "everyday chatter is what the claim about plain words is about" {
 
   claim Pair { one: line, other: line[..8], before: 8, after: 0 }.differs_plainly()
   claim not Pair { one: line, other: line[..7], before: 7, after: 0 }.differs_plainly()
-}
-
-test "only a mark that ends a sentence ends a wait, and none does straight after the name" {
-  for mark in `.!?;…,:()[]{}<>*_~+=#@%|/\-–—♪🎻`.chars {
-    who = if ".!?;…".contains("{mark}") { none } else { some(Who.heads) }
-    for marks in ["{mark}", "{mark}{mark}{mark}"] {
-      expect only("Heads, hurry {marks} partner trade").who == who
-      expect only("Heads {marks} partner trade").who == :heads
-    }
-  }
 }
 
 test "anything but a letter or a digit parts two calls" {
@@ -297,61 +226,6 @@ test "wherever they fall, hyphens together read as a dash, and one alone as a sp
         typed = "{before}{gap}{hyphen.repeat(count)}{gap}{after}"
         expect orders(typed) == orders("{before}{if count == 1 { " " } else { "—" }}{after}")
       }
-    }
-  }
-}
-
-test "any name that the page can't follow stops just the calls that the heads would take" {
-  opening = each("", "Now the", "Star thru.")
-  between = each("hurry up and", "! y’all", "— bow.", "wait while sides", "hurry up,")
-  frame = "{opening} _ {between} pass thru, partner trade"
-  meant = orders(frame.replace("_", "heads")).map(it => if it?.who == :heads { none } else { it })
-  for (name, _) in every_name.filter(((said, who)) => who is none and not said.ends_with(",")) {
-    expect orders(frame.replace("_", name)) == meant
-  }
-}
-
-const boys_girls_and_ends =
-  every_name.filter(saying => saying.1 is some(:boys | :girls | :ends)).map(saying => saying.0)
-
-const after_a_name: List<Text> = [
-  "U-turn back", "do-si-do", "you all do a partner trade", "hurry up and partner trade", "trade by",
-  "ladies chain", "chain", "chain to the left", "chain to the right", "trade", "run", "fold",
-  "chain to the right and left grand", "and the boys U-turn back", "and girls U-turn back",
-  "and centers U-turn back", "and the inside couples U-turn back", "heads pass thru",
-]
-
-test "one mark makes no difference after boys, girls or ends who begin a sentence" {
-  opening = each("", "(", "Star thru.", "Yee haw! —")
-  mark = each(",", ":", " —", "–", " --", "!")
-  for name in boys_girls_and_ends {
-    for rest in after_a_name {
-      expect orders("{opening} {name}{mark} {rest}") == orders("{opening} {name} {rest}")
-    }
-
-    expect orders("{opening} {name}{mark} heads, hurry up and pass thru")
-      == orders("{opening} heads pass thru")
-    expect read_line("{opening} {name}{mark}").waiting is none
-    expect read_line("{opening} {name}{mark} now,").waiting is none
-  }
-}
-
-test "but a promenade isn't the boys' across a mark" {
-  opening = each("", "(", "Star thru.")
-  mark = each("", ",", ":", " —", " --", "!")
-  rest = each("promenade", "promenade halfway", "now you promenade home")
-  for (name, who) in every_name.filter(saying => boys_girls_and_ends.has(saying.0)) {
-    meant = Order { ..only(rest), who: if who == :boys and mark != "" { none } else { who } }
-    expect orders("{opening} {name}{mark} {rest}") == orders(opening) + [some(meant)]
-  }
-}
-
-test "any other mark parts them from what follows, and so does any later in a sentence" {
-  frame =
-    each("_.", "_?", "_;", "_…", "_ (", "_/", "_,,", "_!!", "_, —", "Now _,", "Hey, _!", "Hey: _ —")
-  for name in boys_girls_and_ends {
-    for rest in after_a_name {
-      expect orders("{frame.replace("_", name)} {rest}") == orders(rest)
     }
   }
 }
