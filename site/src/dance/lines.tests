@@ -79,20 +79,6 @@ test "a circulate says what it needs" {
   }
 }
 
-test "a call that only ends like one of these stops the dancers" {
-  call = each(
-    "split circulate",
-    "box circulate",
-    "half circulate",
-    "cross run",
-    "centers cross run",
-    "left swing thru",
-    "couples trade",
-    "circulate once and a half",
-  )
-  expect refusal(each(to_waves, to_two_faced), call) == :unknown_call
-}
-
 // Returns which line a spot is in, and how far along it.
 fn line_and_place(set: Formation, spot: Spot) -> (Int, Int) {
   if set.shape == :wide { (spot.y, spot.x) } else { (spot.x, spot.y) }

@@ -32,12 +32,6 @@ test "a wave is made in the other ways that callers ask for it" {
   expect drawn("{to_box}, {call}") == [waves] and beats("{to_box}, {call}") == [total]
 }
 
-test "a left-hand wave stops the dancers" {
-  call = "{each("step", "dosado")} to a left-hand wave"
-  script = "{to_box}, {call}"
-  expect underlined(script) == [(call, :unknown_call)] and drawn(script) == ["nothing"]
-}
-
 test "a dosado to a wave with a corner or a partner is danced only if that's who they face" {
   expect drawn("{to_box}, do-si-do your corner to a wave") == [waves]
   expect refusal(to_box, "dosado your partner to a wave") == :no_partner

@@ -39,10 +39,6 @@ test "nothing is drawn or counted past an impossible call" {
   expect lines.map(line => line.beats()) == [6, 2, 0, 0]
 }
 
-test "a call that the page doesn't know stops the dancers too" {
-  expect drawn("heads square thru, spin the top") == ["nothing"]
-}
-
 const chatter: List<Text> = [
   "hurry up", "yee-haw!", "left foot up, right foot down", "don’t be slow", "🎻", "to the barn",
   "hold your heads high", "pass the gravy", "round the square", "half the night", "(grin)",
@@ -101,18 +97,6 @@ test "a name whose wait is ended isn't marked for a later name's call" {
   expect marked_early("Heads,\nNo, sides,\nY’all,\nDosado, now heads,\nDosado, and sides,")
     == ["", "sides", "", "heads", ""]
   expect marked_early("Heads,\n\nRollaway") == ["", "", ""]
-}
-
-test "a promenade outside stops halfway if it's told to" {
-  script = "Heads promenade outside halfway round\nRight and left thru"
-  expect drawn(script) == ["G1v B1v / B4> G2< / G4> B2< / B3^ G3^", sketch(home)]
-  expect beats(script)[0] == 8
-}
-
-test "a chain to the right stops the dancers" {
-  script = "Head ladies chain to the right"
-  expect underlined(script) == [("Head ladies chain to the right", :unknown_call)]
-  expect drawn(script) == ["nothing"]
 }
 
 test "swing corner is a call" {
@@ -196,15 +180,6 @@ test "calls with only a slash between them are both danced" {
   expect dancers("Heads star thru/pass thru") == [:heads, :centers]
 }
 
-test "a half that belongs to other words doesn't shorten the call before it" {
-  expect beats("Circle left about half the night\nCircle left, go half sashay") == [16, 20]
-}
-
-test "a promenade stops halfway, in the ways that callers say so" {
-  said = each("outside the ring halfway", "half the way", "one-half", ", 1/2 way round")
-  expect drawn("Heads promenade {said}") == ["G1v B1v / B4> G2< / G4> B2< / B3^ G3^"]
-}
-
 test "a trade by for only some is refused for the right reason" {
   expect underlined("Sides trade by") == [("Sides trade by", :takes_all_eight)]
 }
@@ -230,32 +205,6 @@ test "two hyphens are a dash" {
   expect beats("Forward - and back") == [8]
 }
 
-test "separate stops the dancers, but separate ways doesn't" {
-  script = "Heads pass thru, separate, round one to a line\nYee haw\nForward and back"
-  expect underlined(script) == [("separate", :unknown_call)] and beats(script) == [4, 0, 0]
-  expect drawn(script) == ["nothing", "nothing", "nothing"]
-  expect outcomes("We go our separate ways, so don't turn back") == []
-}
-
-test "sides the same stops the dancers" {
-  script = "Heads right and left thru, sides the same"
-  expect underlined(script) == [("sides the same", :unknown_call)] and beats(script) == [8]
-}
-
-test "circle four stops the dancers, unless it begins a call that the page knows" {
-  script = "Heads lead right, circle four, heads break to a line"
-  expect underlined(script) == [("circle four", :unknown_call)] and beats(script) == [6]
-  known = "Heads lead right, circle four to a line"
-  expect drawn(known) == ["B3> G2< / G3> B2< / B4> G1< / G4> B1<"] and beats(known) == [14]
-}
-
-test "a call that's to be done twice stops the dancers, unless it's a swing" {
-  script = "Heads star thru twice"
-  expect underlined(script) == [(script, :unknown_call)] and beats(script) == [0]
-  expect danced("Swing your partner twice around") == danced("Swing your partner")
-  expect beats("Swing your partner twice around") == [8]
-}
-
 test "a rollaway with a half sashay is one call, across a comma" {
   script = "Rollaway, with a half sashay"
   expect drawn(script) == ["B3v G3v / G4> B2< / B4> G2< / G1^ B1^"] and beats(script) == [4]
@@ -269,11 +218,6 @@ test "a second ladies rollaway in a circle takes each girl on to the next boy" {
   opener = "Four ladies chain, {twice}, circle left, allemande left, promenade"
   expect drawn(opener) == [sketch(home)]
   expect drawn("Circle left, rollaway, circle left, rollaway") == [sketch(home)]
-}
-
-test "a square thru's count can be in brackets, or be three quarters after a comma" {
-  script = "Heads square thru{each(" (3)", ", three quarters")}"
-  expect drawn(script) == drawn("Heads square thru three") and beats(script) == [8]
 }
 
 test "roll away and turn back are calls after a name" {

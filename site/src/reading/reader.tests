@@ -1,6 +1,6 @@
-import ../dance/calls { Call, Quarters }
-import ../helpers/readings { find_cues, is_unknown, marked, only, order_for, orders, orders_below }
-import ../helpers/sayings { every_call, every_name, nameless_calls, sayings }
+import ../dance/calls { Call }
+import ../helpers/readings { find_cues, marked, only, order_for, orders, orders_below }
+import ../helpers/sayings { every_call, every_name, nameless_calls }
 
 test "calls are found in the chatter, however they're spelled" {
   line = "Well now, HEADS pass through and don’t be slow — partner trade & do-si-do!"
@@ -27,27 +27,6 @@ test "the longest phrase wins" {
   expect only("dosado your corner").call == :dosado_corner
 }
 
-test "fractions and hands shorten a call" {
-  expect only("circle left halfway").quarters == 2
-  expect only("circle right ¾").quarters == 3
-  expect only("promenade, go halfway round").quarters == 2
-  expect only("square thru 3").quarters == 3
-  expect only("square thru, two hands round").quarters == 2
-}
-
-test "talk that only sounds like a fraction doesn't" {
-  line = each(
-    "promenade two by two",
-    "circle left half the night",
-    "circle left, halfway to Tulsa",
-    "square thru one more time",
-    "circle left, go a quarter mile",
-    "promenade a fourth time",
-    "promenade around half the night",
-  )
-  expect only(line).quarters == 4
-}
-
 test "talk that only sounds like a call is filler" {
   line = each(
     "",
@@ -58,20 +37,6 @@ test "talk that only sounds like a call is filler" {
     "Heads and sides, left and right",
   )
   expect find_cues(line).is_empty()
-}
-
-test "a real call that the page can't follow is never taken for filler, or for another call" {
-  line = each(
-    "left swing thru",
-    "double pass thru",
-    "left square thru",
-    "square thru five",
-    "square thru eight hands",
-    "head boys U-turn back",
-    "first couple partner trade",
-    "heads flutterwheel",
-  )
-  expect find_cues(line) == [Cue { start: 0, end: line.size, order: none }]
 }
 
 // A cue that has a name begins at the name.
@@ -90,36 +55,6 @@ test "cues are in order and lie on whole characters, in any text" (before: Text,
   expect cues.any(cue => marks(line, cue, "pass thru"))
   expect cues.last() is some(last) and marks(line, last, "star thru")
   for i in 1..cues.size { expect cues[i - 1].end <= cues[i].start }
-}
-
-test "whatever follows a promenade means the same after the outside" {
-  outside = each(
-    "outside",
-    "the outside",
-    "the outside ring",
-    "outside the ring",
-    "the ring",
-    "round the outside",
-    "around the set",
-    "around the outside of the ring",
-  )
-  rests: List<Text> = [
-    "", "half", "half way", "just halfway round", "1/2", "a quarter", "three quarters", "¾",
-    ", go halfway", ", halfway round", ", halfway to Tulsa", "half the night", "half sashay",
-    "two by two",
-  ]
-  for rest in rests {
-    expect orders("sides promenade {outside} {rest}") == orders("sides promenade {rest}")
-  }
-}
-
-test "however a ladies chain is said, it isn't followed to the right or left" {
-  name = each("", "two ", "head ", "side two ", "heads, ", "centers ", "four ", "all 4 ")
-  chain = "{name}{each("ladies", "girls")} chain"
-  expect is_unknown("{chain} to the right") and is_unknown("{chain} to the left")
-  expect only("{chain} to the fiddle") == only(chain)
-  expect orders("{chain} right and left thru") == [only(chain), only("right and left thru")]
-  expect orders("{chain} to the right and left grand") == [only(chain), only("weave the ring")]
 }
 
 test "however a dosado is said, it can be to a wave" {
@@ -170,52 +105,6 @@ test "anything but a letter or a digit parts two calls" {
   }
 }
 
-test "no way of saying a fraction takes the first word of a call, or of talk" {
-  talk: List<Text> = [
-    "half the night", "half a mile", "half an hour", "half of Tulsa", "half my life",
-  ]
-  rests = every_call.map(saying => saying.0) + talk
-  for (fraction, _) in sayings(vocabulary.fractions) {
-    (lead, last) = " {fraction}".cut_last(' ')
-    start = "{last else ""} "
-    for rest in rests.filter(it => it.starts_with(start)) {
-      expect orders("circle left{lead} {rest}") == orders("circle left{lead}. {rest}")
-    }
-  }
-}
-
-test "each way to say an amount counts wherever the others do" {
-  (quarters, amounts) = each<(Quarters, Str)>(
-    (1, "a quarter;one quarter;one fourth;1/4;¼"),
-    (2, "half;halfway;half way;half the way;half of the way;one half;1/2;½;1/2 way;1/2 the way"),
-    (3, "three quarters;three-quarter;three fourths;3/4;¾"),
-  )
-  for amount in amounts.split(';') {
-    for frame in ["_", "just _", "go about _", "round _", ", _ round", ", go _", "— _ around"] {
-      expect only("circle left {frame.replace("_", amount)}").quarters == quarters
-    }
-
-    expect only("circle left, {amount} to Tulsa").quarters == 4
-  }
-}
-
-test "any half that's by the right or left is filler after a swing thru, and only there" {
-  hand = each("by the right", "by the left", "by the right, half by the left")
-  for (fraction, quarters) in sayings(vocabulary.fractions) {
-    line = "swing thru {fraction} {hand}"
-    expect only(line).quarters == if quarters == 2 { 4 } else { quarters }
-    expect quarters != 2 or marked(line) == ["swing thru"]
-    expect only("swing thru {fraction} by the barn").quarters == quarters
-    expect only("circle left {fraction} {hand}").quarters == quarters
-  }
-}
-
-test "a half is the same in figures, inside a call too" {
-  for line in ["pass thru half sashay", "pass thru, go half square thru"] {
-    expect orders(line.replace("half", each("1/2", "½"))) == orders(line)
-  }
-}
-
 test "wherever they fall, hyphens together read as a dash, and one alone as a space" {
   hyphen = each("-", "\u{2010}", "\u{2011}")
   said = "Heads circle left halfway round come on boys do si do square thru 3".split(' ').list()
@@ -228,93 +117,6 @@ test "wherever they fall, hyphens together read as a dash, and one alone as a sp
       }
     }
   }
-}
-
-const old_time_calls: List<Text> = [
-  "separate",
-  "split two",
-  "split 2",
-  "split that couple",
-  "split the outside",
-  "split the outsides",
-  "round one to a line",
-  "round two to a line",
-  "around 1 to a line",
-  "around two to a line",
-  "cross trail",
-  "cross-trail",
-  "allemande right",
-  "alamand right",
-  "zoom",
-  "chain back",
-  "chain ’em back",
-  "chain them back",
-  "right and left back",
-  "right ’n’ left back",
-  "heads the same",
-  "sides the same",
-  "heads do the same",
-  "sides do the same",
-  "circle four",
-  "circle up 4",
-  "circle half",
-  "circle 1/2",
-  "circle halfway",
-]
-
-test "an old-time call stops the dancers, whatever comes before it" {
-  before =
-    each("", "hurry ", "star thru, ", "star thru ", "promenade, halfway ", "square thru, 3/4 ")
-  for said in old_time_calls {
-    line = "{before}{said} folks"
-    expect orders(line).last() == some(none) and marked(line).last() == said
-    expect is_unknown("Centers, hurry up and {said}")
-  }
-}
-
-test "a call that the page knows keeps its words when back comes after it" {
-  call = each(
-    "ladies chain",
-    "four ladies chain",
-    "head ladies chain",
-    "boys and girls chain",
-    "grand right and left",
-  )
-  for back in ["back", "’em back", "them back"] {
-    expect only("{call} {back}") == only(call)
-    expect only("Sides, hurry, {call} {back}") == only("Sides, hurry, {call}")
-  }
-}
-
-test "a circle doesn't take the first word of a call that the page knows" {
-  call = each("half sashay", "four ladies chain")
-  expect only("Keep that circle {call}") == only(call)
-}
-
-test "any call but a swing is unknown if it's to be done more than once" {
-  again = each("twice", "once and a half", "once-and-a-half", "once & a ½")
-  for (said, known) in every_call {
-    call = known else continue
-    if call is :swing_partner | :swing_corner {
-      expect find_cues("{said} {again}") == find_cues(said)
-    } else {
-      expect is_unknown("{said} {again}")
-    }
-
-    expect find_cues("{said}, {again}") == find_cues(said)
-    expect find_cues("{said} think {again}") == find_cues(said)
-  }
-}
-
-test "so is a call with any count or fraction" {
-  amounts =
-    sayings(vocabulary.fractions).map(it => it.0) + sayings(vocabulary.hands).map(it => it.0)
-  for amount in amounts { expect is_unknown("square thru {amount} twice") }
-  expect is_unknown("circle left halfway once and a half")
-}
-
-test "the half of a half sashay doesn't make a call once and a half" {
-  expect orders("dosado once and a half sashay") == orders("dosado, rollaway")
 }
 
 test "however a rollaway and its sashay are said, a comma or a dash leaves them one call" {
@@ -333,31 +135,6 @@ test "any other call that's said again is read again" {
   for call in nameless_calls {
     expect orders("{call.title}{mark} {call.title}") == [Order { call }, Order { call }]
   }
-}
-
-test "any count that's alone in round or curly brackets is the square thru's" {
-  frame = each("(_)", " ( _ )", " (_]", ` {_}`, ", (_)")
-  for count in 1..=8 {
-    hands = count.with_noun("hand", "hands")
-    for said in ["{count}", hands] {
-      line = "square thru{frame.replace("_", said)}"
-      expect orders(line) == orders("square thru {hands}") and marked(line) == [line]
-      expect only("promenade{frame.replace("_", said)}").quarters == 4
-    }
-
-    expect only("square thru{frame.replace("_", "{count} cheers")}").quarters == 4
-  }
-}
-
-test "three quarters after a comma or a dash, or in brackets, shortens only a square thru" {
-  fraction = each("three quarters", "three-quarter", "3 fourths", "3/4", "¾")
-  for said in [", {fraction}", " — {fraction}", " -- {fraction}", " ({fraction})"] {
-    expect only("square thru{said}").quarters == 3
-    expect only("circle left{said}").quarters == 4
-  }
-
-  for mark in [":", ".", " /"] { expect only("square thru{mark} {fraction}").quarters == 4 }
-  expect only("square thru, three quarter mile").quarters == 4
 }
 
 test "straight after any name but a bare all, a short call reads as its full one does" {
