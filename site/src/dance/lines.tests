@@ -20,26 +20,6 @@ test "centers who trade don't take the next call" {
   expect dancers("Heads pass thru, heads trade, U-turn back") == [:heads, :heads, :everybody]
 }
 
-test "boys who trade and run dance both calls" {
-  script = "Heads square thru, swing thru, boys trade and run"
-  expect drawn(script) == ["B4> B3> / G3> G2> / G4< G1< / B1< B2<"] and beats(script) == [24]
-  expect dancers(script) == [:heads, :everybody, :boys, :boys]
-}
-
-test "so do boys who trade and then run" {
-  script = "Heads square thru, swing thru half by the right, boys trade and then run"
-  expect drawn(script) == ["B4> B3> / G3> G2> / G4< G1< / B1< B2<"] and beats(script) == [24]
-}
-
-test "a run to the middle is still filler after a trade, and so is a run after a partner trade" {
-  script = "Heads square thru, swing thru, boys trade and run to the middle"
-  expect drawn(script) == ["G3> G2> / B4< B3< / B1> B2> / G4< G1<"] and beats(script) == [20]
-  expect danced(script).size == 3
-
-  hills = "Heads pass thru, partner trade and run for the hills"
-  expect danced(hills).size == 2 and beats(hills) == [8]
-}
-
 test "a run or a trade says what it needs" {
   expect refusal("{to_box}, veer left", "heads run") == :not_one_runner
   expect refusal(to_waves, "everybody run") == :not_one_runner

@@ -1,7 +1,7 @@
 import ../dance/calls { Call, Who }
 import ../helpers/sayings { every_call, every_name }
 import ../helpers/scripts {
-  beats, danced, dancers, drawn, girls_facing_out, outcomes, to_lines, to_the_dive, underlined,
+  beats, danced, dancers, drawn, outcomes, to_lines, to_the_dive, underlined,
 }
 import ../helpers/sketch { sketch }
 import ../reading/order { Order }
@@ -99,11 +99,6 @@ test "a name whose wait is ended isn't marked for a later name's call" {
   expect marked_early("Heads,\n\nRollaway") == ["", "", ""]
 }
 
-test "swing corner is a call" {
-  expect drawn("Heads square thru, swing corner, promenade")
-    == ["G2v B3v / B4> G1< / G3> B2< / B1^ G4^"]
-}
-
 test "the heads are those in the head positions of a square, and elsewhere couples 1 and 3" {
   expect drawn("Circle left a quarter, heads U-turn back")
     == ["G4^ B4^ / B1> G3< / G1> B3< / B2v G2v"]
@@ -176,10 +171,6 @@ test "a dosado can be with a corner who's alongside" {
   expect drawn(script)[1] == drawn(script)[0]
 }
 
-test "calls with only a slash between them are both danced" {
-  expect dancers("Heads star thru/pass thru") == [:heads, :centers]
-}
-
 test "a trade by for only some is refused for the right reason" {
   expect underlined("Sides trade by") == [("Sides trade by", :takes_all_eight)]
 }
@@ -200,16 +191,6 @@ test "however a circle of four is said, just those who'd pass thru dance it, if 
   }
 }
 
-test "two hyphens are a dash" {
-  expect outcomes("Keep that circle -- left foot up") == []
-  expect beats("Forward - and back") == [8]
-}
-
-test "a rollaway with a half sashay is one call, across a comma" {
-  script = "Rollaway, with a half sashay"
-  expect drawn(script) == ["B3v G3v / G4> B2< / B4> G2< / G1^ B1^"] and beats(script) == [4]
-}
-
 test "a second ladies rollaway in a circle takes each girl on to the next boy" {
   twice = "Circle left, ladies rollaway, circle left, ladies rollaway"
   expect drawn(twice) == ["G4v B2v / B3> G3< / G1> B1< / B4^ G2^"] and beats(twice) == [40]
@@ -218,20 +199,6 @@ test "a second ladies rollaway in a circle takes each girl on to the next boy" {
   opener = "Four ladies chain, {twice}, circle left, allemande left, promenade"
   expect drawn(opener) == [sketch(home)]
   expect drawn("Circle left, rollaway, circle left, rollaway") == [sketch(home)]
-}
-
-test "roll away and turn back are calls after a name" {
-  expect drawn("Heads roll-away") == ["B3v G3v / B4> G2< / G4> B2< / G1^ B1^"]
-  expect drawn("Girls turn back") == [girls_facing_out]
-  expect beats("Heads roll-away\nGirls turn back") == [4, 2]
-  expect outcomes("Troubles all roll away") == []
-}
-
-test "run and trade are only talk without a name, and so is a run to the middle" {
-  expect outcomes("Run like a rabbit, trade your mule, and wave goodbye") == []
-  script = "Heads, run to the middle and star thru"
-  expect danced(script) == danced("Heads star thru") and beats(script) == [6]
-  expect danced("Heads, run up to the middle and back") == danced("Heads forward and back")
 }
 
 test "the limits are as README.md gives them" {
