@@ -1,6 +1,33 @@
+// Who the heads, sides, centers and ends are.
 import ../helpers/reachable { ways_to_each_likeness }
+import ../helpers/scripts { beats, drawn, underlined }
 import ../helpers/steps { every_step, verdict }
 import ./perform { perform }
+
+test "the heads are those in the head positions of a square, and elsewhere couples 1 and 3" {
+  expect drawn("Circle left a quarter, heads U-turn back")
+    == ["G4^ B4^ / B1> G3< / G1> B3< / B2v G2v"]
+  expect drawn("Heads lead right, circle to a line, heads U-turn back")
+    == ["B3< G2< / G3< B2< / B4> G1> / G4> B1>"]
+}
+
+test "after the centers star thru, their name still means them, until all eight take a call" {
+  name = each("sides", "centers")
+  script = "Heads square thru, dive thru, {name} star thru, {name} right and left thru"
+  expect drawn(script) == ["G4v B2v / B1> G1< / G3> B3< / B4^ G2^"] and beats(script) == [28]
+  expect drawn("{script}, circle left, heads pass thru")
+    == ["B4^ G2^ / B1> G1< / G3> B3< / G4v B2v"]
+}
+
+test "a square has centers and ends if the centers made it, but not if the heads did" {
+  wheeled = "Heads square thru, right and left thru, veer left, ferris wheel"
+  expect drawn("{wheeled}, centers star thru, centers pass thru")
+    == ["B1^ G1^ / B4> G2< / G4> B2< / G3v B3v"]
+  expect drawn("Heads square thru, pass thru, centers star thru, ends partner trade")
+    == ["G2v B4v / B1> G1< / G3> B3< / B2^ G4^"]
+  expect underlined("Heads pass thru, centers partner trade")
+    == [("centers partner trade", :no_centers)]
+}
 
 fn named(set: Formation, who: Who) -> List<Dancer> {
   Dancer.all.filter(dancer => is_named(set, dancer, who))

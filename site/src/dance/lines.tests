@@ -1,6 +1,6 @@
 import ../helpers/formations { all_lines, every_facing }
 import ../helpers/scripts {
-  beats, danced, dancers, drawn, refusal, to_box, to_lines, to_two_faced, to_waves, two_faced,
+  beats, dancers, drawn, refusal, to_box, to_lines, to_two_faced, to_waves, two_faced,
 }
 import ../helpers/steps { verdict }
 import ../patter/endings { ends_at_home }
@@ -11,13 +11,6 @@ test "a swing thru and a run make two-faced lines, and after a ferris wheel the 
   script = "Heads square thru, swing thru, boys run\nFerris wheel, pass thru"
   expect drawn(script) == [two_faced, drawn(to_box)[0]] and beats(script) == [20, 8]
   expect dancers(script) == [:heads, :everybody, :boys, :everybody, :centers]
-}
-
-test "centers who trade don't take the next call" {
-  script = "{to_waves}, centers trade, pass thru"
-  expect drawn(script) == ["G4< B4> G1< B3> / B1< G3> B2< G2>"] and beats(script) == [18]
-  expect dancers("{to_lines}, centers trade, U-turn back")[2..] == [:centers, :everybody]
-  expect dancers("Heads pass thru, heads trade, U-turn back") == [:heads, :heads, :everybody]
 }
 
 test "a run or a trade says what it needs" {
@@ -44,11 +37,6 @@ test "only those who are named circulate, and the next call is everybody's" {
     == ["B1> B4> / G3< G2< / G4> G1> / B2< B3<"]
   expect drawn("{to_waves}, centers circulate") == ["B4> B3> / G2< G1< / G3> G4> / B1< B2<"]
   expect dancers("{to_waves}, centers circulate, pass thru")[2..] == [:centers, :everybody]
-}
-
-test "a new call that names nobody is for all eight, even while the centers are working" {
-  call = each("circulate", "couples circulate", "wheel and deal", "ferris wheel")
-  expect dancers("{to_waves}, centers U-turn back, {call}")[2..] == [:centers, :everybody]
 }
 
 test "a circulate says what it needs" {

@@ -1,6 +1,6 @@
 // Each sketch here was worked out by hand, from the call's definition.
 import ../helpers/reachable { ways_to_each_likeness }
-import ../helpers/scripts { danced, to_box, to_lines }
+import ../helpers/scripts { danced, to_box, to_lines, underlined }
 import ../helpers/sketch { sketch }
 import ./calls { Call }
 import ./formation { home }
@@ -101,6 +101,10 @@ test "a call that can't be done says what's missing" {
     all(:partner_trade),
   ]) fails Obstacle.not_side_by_side
   expect dance([Step { ..heads(:ladies_chain), quarters: 3 }]) fails Obstacle.odd_amount
+}
+
+test "a trade by for only some is refused because it takes all eight" {
+  expect underlined("Sides trade by") == [("Sides trade by", :takes_all_eight)]
 }
 
 test "it takes two more beats to dance across the square" {
