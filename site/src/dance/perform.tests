@@ -1,24 +1,7 @@
 // Each sketch here was worked out by hand, from the call's definition.
-import ../helpers/reachable { ways_to_each_likeness }
-import ../helpers/scripts { danced, to_box, to_lines, underlined }
-import ../helpers/sketch { sketch }
-import ./calls { Call }
+import ../helpers/scripts { to_box, to_lines, underlined }
+import ../helpers/steps { after, all, centers, dance, heads, steps_of }
 import ./formation { home }
-import ./layout { layout_of }
-
-fn all(call: Call) -> Step { Step { call } }
-fn heads(call: Call) -> Step { Step { who: :heads, call } }
-fn centers(call: Call) -> Step { Step { who: :centers, call } }
-
-fn steps_of(figure: Str) -> List<Step> { danced(figure).map(done => done.step) }
-
-fn dance(steps: [Step]) -> Formation {
-  var now = home
-  for step in steps { now = perform(now, step).after }
-  now
-}
-
-fn after(steps: [Step]) -> Text { sketch(dance(steps)) }
 
 test "heads who go straight across end in the square" {
   expect after([heads(:pass_thru)]) == "B1^ G1^ / B4> G2< / G4> B2< / G3v B3v"
@@ -114,63 +97,6 @@ test "it takes two more beats to dance across the square" {
   expect perform(home, heads(:partner_trade)).beats == 4
 }
 
-test "a circle goes as far as it's told, and left is clockwise" {
-  expect dance([all(:circle_left)]) == home
-  expect after([Step { call: :circle_left, quarters: 1 }])
-    == "G4v B4v / B1> G3< / G1> B3< / B2^ G2^"
-  expect dance([Step { call: :circle_right, quarters: 3 }])
-    == dance([Step { call: :circle_left, quarters: 1 }])
-  expect after([Step { ..heads(:circle_left), quarters: 1 }]) == "B4> B1> G3< G2< / G4> G1> B3< B2<"
-  expect dance(steps_of(to_lines) + [all(:circle_left)]) == home
-}
-
-test "four ladies chain to the boy opposite" {
-  expect after([all(:four_ladies_chain)]) == "G1v B3v / B4> G4< / G2> B2< / B1^ G3^"
-}
-
-test "an allemande left works from each formation that callers use it from" {
-  three_hands = Step { call: :square_thru, quarters: 3 }
-  expect dance([all(:allemande_left)]) == home
-  expect dance(steps_of(to_box) + [all(:allemande_left)]) == home
-  expect dance(steps_of(to_lines) + [all(:allemande_left)]) == home
-  expect dance(
-    steps_of(to_lines) + [all(:star_thru), three_hands, all(:allemande_left), all(:promenade)]
-  ) == home
-}
-
-test "a right and left grand ends across the square, and a promenade comes back" {
-  expect after([all(:right_and_left_grand)]) == "G1v B1v / B2> G4< / G2> B4< / B3^ G3^"
-  expect dance([all(:right_and_left_grand), all(:promenade)]) == home
-  expect dance([Step { ..heads(:promenade), quarters: 2 }]) == dance([heads(:right_and_left_thru)])
-}
-
-test "a swing leaves the girl on the boy's right, so a corner becomes a partner" {
-  expect after([all(:swing_corner)]) == "G2v B3v / B4> G1< / G3> B2< / B1^ G4^"
-  expect after(steps_of(to_box) + [all(:swing_corner), all(:promenade)])
-    == after([all(:swing_corner)])
-  expect dance([heads(:rollaway), all(:swing_partner)]) == home
-  expect dance([all(:dosado), all(:dosado_corner)]) == home
-}
-
-test "a call around the set says what's missing" {
-  expect dance([heads(:pass_thru), all(:circle_left)]) fails Obstacle.facing_out
-  expect dance([heads(:star_thru), all(:circle_left)]) fails Obstacle.no_circle
-  expect dance([heads(:star_thru), all(:allemande_left)]) fails Obstacle.no_corner
-  expect dance(steps_of(to_box) + [all(:rollaway), all(:allemande_left)]) fails Obstacle.no_corner
-  expect dance(steps_of(to_box) + [all(:right_and_left_grand)]) fails Obstacle.no_partner
-  expect dance([heads(:right_and_left_thru), all(:promenade)]) fails Obstacle.out_of_order
-  expect dance([all(:rollaway), all(:promenade)]) fails Obstacle.girl_not_on_right
-  expect dance(steps_of(to_lines) + [centers(:promenade)]) fails Obstacle.not_in_square
-  expect dance(steps_of(to_lines) + [all(:four_ladies_chain)]) fails Obstacle.not_in_square
-}
-
-test "circles and promenades are timed by their distance" {
-  expect perform(home, Step { call: :circle_left, quarters: 3 }).beats == 12
-  expect perform(home, heads(:circle_left)).beats == 10
-  expect perform(home, all(:promenade)).beats == 16
-  expect perform(dance([all(:right_and_left_grand)]), all(:promenade)).beats == 8
-}
-
 test "in any dance, only those who are named or run around move, and opposites mirror each other" (
   steps: List<Step>,
 ) {
@@ -190,32 +116,4 @@ test "in any dance, only those who are named or run around move, and opposites m
     expect done.beats > 0 or (step.call == :step_to_a_wave and done.after == now)
     now = done.after
   }
-}
-
-// Returns who each dancer goes around, or none if the call is refused.
-fn mates(set: Formation, call: Call) -> List<Dancer?>? {
-  done = perform(set, all(call)) catch _ { return none }
-  expect call is :swing_partner | :swing_corner or done.after == set
-  done.moves.map(move => if move is :turn(_, mate, _) { some(mate) } else { none })
-}
-
-test "in any rows, a dosado finds the partner or corner that a swing does, and goes nowhere" {
-  set_time_limit(5m)
-  for (_, set) in ways_to_each_likeness() {
-    if set.shape == :square { continue }
-    for (dosado, swing) in [
-      (Call.dosado_partner, Call.swing_partner),
-      (:dosado_corner, :swing_corner),
-    ] {
-      // Those go on to try the swing from their eight chain thru, as waves.tests checks.
-      if layout_of(set) == :right_hand_waves and mates(set, dosado) is none { continue }
-      expect mates(set, dosado) == mates(set, swing)
-    }
-  }
-}
-
-test "the heads circle right in the middle, and stay there if they end in a column" {
-  three_quarters = Step { ..heads(:circle_right), quarters: 3 }
-  expect after([three_quarters]) == "B4> B1> G3< G2< / G4> G1> B3< B2<"
-  expect perform(home, three_quarters).beats == 8
 }

@@ -1,8 +1,25 @@
-// Helpers that try steps, without reading any words.
+// Helpers that dance steps.
 import ../dance/calls { Call, Step, Who, can_shorten }
-import ../dance/formation { Formation }
+import ../dance/formation { Formation, home }
 import ../dance/obstacles { Obstacle }
 import ../dance/perform { perform }
+import ./scripts { danced }
+import ./sketch { sketch }
+
+pub fn all(call: Call) -> Step { Step { call } }
+pub fn heads(call: Call) -> Step { Step { who: :heads, call } }
+pub fn centers(call: Call) -> Step { Step { who: :centers, call } }
+
+pub fn steps_of(figure: Str) -> List<Step> { danced(figure).map(done => done.step) }
+
+// Dances the steps from home.
+pub fn dance(steps: [Step]) -> Formation {
+  var now = home
+  for step in steps { now = perform(now, step).after }
+  now
+}
+
+pub fn after(steps: [Step]) -> Text { sketch(dance(steps)) }
 
 pub const every_step: List<Step> = list_every_step()
 

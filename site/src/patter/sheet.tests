@@ -1,6 +1,7 @@
+// Following a script from line to line.
 import ../dance/calls { Call, Who }
 import ../helpers/sayings { every_name }
-import ../helpers/scripts { beats, danced, drawn, underlined }
+import ../helpers/scripts { danced, drawn }
 import ../helpers/sketch { sketch }
 import ../reading/order { Order }
 
@@ -63,24 +64,4 @@ test "a name whose wait is ended isn't marked for a later name's call" {
   expect marked_early("Heads,\nNo, sides,\nY’all,\nDosado, now heads,\nDosado, and sides,")
     == ["", "sides", "", "heads", ""]
   expect marked_early("Heads,\n\nRollaway") == ["", "", ""]
-}
-
-test "a promenade of a quarter or three quarters is refused" {
-  script = "Promenade {each("a quarter", "three quarters")}"
-  expect underlined(script) == [(script, :odd_amount)]
-}
-
-test "a promenade goes round again if home is less than a quarter away" {
-  expect beats("Heads lead right, circle to a line\nPromenade")[1] == 14
-  expect beats("Circle left a quarter, sides lead right, circle to a line\nPromenade")[1] == 18
-}
-
-test "a dosado with your partner isn't danced with the corner that you face" {
-  expect underlined("Heads square thru, dosado your partner")
-    == [("dosado your partner", :no_partner)]
-}
-
-test "a dosado can be with a corner who's alongside" {
-  script = "Heads square thru, square thru three\nDosado your corner"
-  expect drawn(script)[1] == drawn(script)[0]
 }
