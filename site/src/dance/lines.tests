@@ -52,7 +52,8 @@ fn line_and_place(set: Formation, spot: Spot) -> (Int, Int) {
   if set.shape == :wide { (spot.y, spot.x) } else { (spot.x, spot.y) }
 }
 
-// A run or a trade, in the ticket's words.
+// A run or a trade, straight from its definition: two dancers swap spots, and those who are named
+// turn around.
 fn model(set: Formation, step: Step) -> Formation? {
   var stances = Dancer.all.map(dancer => set.stance(dancer))
   named = Dancer.all.filter(dancer => group.is_named(set, dancer, step.who))

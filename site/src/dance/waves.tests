@@ -1,4 +1,5 @@
-// Each picture here is from the ticket, or was worked out by hand from the call's definition.
+// Each picture here was given by the page's owner, or worked out by hand from the call's
+// definition.
 import ../helpers/reachable { ways_to_each_likeness }
 import ../helpers/scripts {
   beats, danced, drawn, refusal, to_box, to_lines, to_two_faced, to_waves, two_faced, underlined,
@@ -117,7 +118,7 @@ test "left-hand waves can't swing a corner who's out of reach" {
   expect underlined(script) == [("swing your corner", :no_corner)]
 }
 
-test "that isn't so for other calls, for half the set or for left-hand waves" {
+test "waves don't step back for other calls or for half the set, and left-hand waves never do" {
   for call in ["star thru", "dosado", "ladies chain", "boys pass thru", "centers pass thru"] {
     expect refusal(to_waves, call) == :not_face_to_face
   }

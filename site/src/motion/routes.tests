@@ -77,7 +77,7 @@ test "nobody walks through anybody else" {
     == []
 }
 
-test "nor do they in a call along lines, whichever way they face and whoever is named" {
+test "nobody walks through anybody along lines, whichever way they face and whoever is named" {
   set_time_limit(5m)
   for set in all_lines() {
     for call in Call.all.filter(it => it.reach == :along_lines) {

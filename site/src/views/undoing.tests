@@ -1,7 +1,97 @@
 import test_tabs { BrowserTab, css, open_tab, wait }
+import ../helpers/page { open_with }
 import ../patter/samples { Sample }
 
 with test_tabs
+
+test "a burst of typing is undone at once, and so is an ending" {
+  tab = open_with("Heads")
+  wait(2s)
+  tab.paste("Patter", " square")
+  tab.paste("Patter", " thru")
+  tab.click("Find a way home")
+  tab.click("Use ending 1")
+  tab.click("Undo typing")
+  expect tab.value("Patter") == "Heads square thru" and tab.is_visible("Dance")
+  tab.press_in("Patter", "ctrl+z")
+  expect tab.value("Patter") == "Heads"
+  tab.press_in("Patter", "ctrl+shift+z")
+  tab.click("Redo typing")
+  expect tab.is_visible("Everybody’s home") and tab.count(css(".line")) == 3
+}
+
+test "a verse that's typed over by accident can be brought back" {
+  tab = open_with("Heads")
+  wait(2s)
+  tab.type("Patter", "Heads square thru, that’s what you do")
+  tab.type("Patter", "n")
+  tab.click("Undo typing")
+  expect tab.value("Patter") == "Heads square thru, that’s what you do"
+}
+
+type Keystroke = letter | backspace | delete | left | select_all | pause
+type Keystrokes = List<Keystroke> where it.size <= 26
+
+test "Undo can reach every letter that was ever typed" (keystrokes: Keystrokes) {
+  set_time_limit(10m)
+  letters = "abcdefghijklmnopqrstuvwxyz"
+  tab = open_with("")
+  var used = 0
+  for keystroke in keystrokes {
+    match keystroke {
+      :letter => {
+        tab.press(letters[used..used + 1])
+        used += 1
+      }
+      :backspace | :delete | :left => tab.press(keystroke.name)
+      :select_all => tab.press("ctrl+a")
+      :pause => wait(2s)
+    }
+  }
+
+  var reached = tab.value("Patter")
+  while not tab.is_disabled("Undo typing") {
+    tab.click("Undo typing")
+
+    // The last step goes back to the sample, which has nearly every letter.
+    if not tab.is_disabled("Undo typing") { reached.add(tab.value("Patter")) }
+  }
+
+  expect letters[..used].bytes.all(letter => reached.bytes.has(letter))
+}
+
+test "Undo outlasts another tab's work on another script" {
+  first = open_with("Circle left")
+  first.type("Patter", "")
+  open_tab("/").click("New")
+  first.press_in("Patter", "ctrl+z")
+  expect first.value("Patter") == "Circle left"
+}
+
+type Errand = nothing | rename | write | delete | create
+
+test "Undo is emptied just when the words on the page change some other way" {
+  set_time_limit(5m)
+  tab = open_with("Circle left")
+  is_elsewhere = each(false, true)
+  errand = Errand.all[each(0..Errand.all.size)]
+  other = if is_elsewhere { open_tab("/") } else { tab }
+  other.click("Scripts")
+  other.click(each("Tulsa Saturday Night", "The Chicken Plucker"))
+  has_left = tab.value("Patter") != "Circle left"
+  match errand {
+    :nothing => {}
+    :rename => other.type("Title", "Enid")
+    :write => if is_elsewhere { other.type("Patter", "Dosado") }
+    :delete => {
+      other.click("More")
+      other.click("Delete")
+    }
+    :create => other.click("New")
+  }
+
+  expect tab.is_disabled("Undo typing") == (has_left or tab.value("Patter") != "Circle left")
+}
 
 // The simulated browser has no Undo of its own, and asking for a size moves a test to Chromium.
 fn first_visit(browser: Str = "tab") -> BrowserTab {
@@ -77,7 +167,7 @@ const presses: List<(Text, Text)> = [
   ("ctrl+shift+z", "Redo typing"),
 ]
 
-test "the keys do just what the buttons do, whatever was done and wherever the last click was" {
+test "the Undo keys do just what the buttons do, whatever was done and wherever the last click was" {
   set_time_limit(5m)
   past = Past.all[each(0..Past.all.size)]
   (by_key, by_button) = (first_visit(), first_visit(browser: "other"))
@@ -94,7 +184,7 @@ test "the keys do just what the buttons do, whatever was done and wherever the l
   }
 }
 
-test "in the title the keys leave the patter alone, and in a dialog the title too" {
+test "in the title the Undo keys leave the patter alone, and in a dialog the title too" {
   set_time_limit(5m)
   tab = first_visit()
   live_through(tab, Past.all[each(0..Past.all.size)])
@@ -117,7 +207,7 @@ test "in the title, Ctrl+Z takes back what was typed there" {
   expect tab.value("Title") == "Tulsa Saturday Night"
 }
 
-test "but it never brings words from another script's title" {
+test "in the title, Ctrl+Z never brings words from another script's title" {
   tab = first_visit()
   for key in ["ctrl+a", "backspace"] { tab.press_in("Title", key) }
   open_script(tab, :chicken_plucker)
