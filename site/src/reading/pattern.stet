@@ -88,8 +88,6 @@ pub fn Pattern.measure(self, words: [Word]) -> Size {
   claim result <= words.size
   claim every size in 1..=words.size { (result == size) == @is_said(words, size) }
 
-  // Every phrase is tried at every word on each keystroke, and nearly all of them stop here.
-  if words.is_empty() or not @openers.has(words[0].text) { return 0 }
   size = fill(@slots, words)
   if size > 0 and fill(@unless, words[size..]) > 0 { 0 } else { size }
 }
@@ -168,12 +166,15 @@ pub fn longest<T: Copy>(known: [Phrase<T>], words: [Word]) -> (T, Size)? {
     }
   }
 
+  first = (try words.first()).text
   var best: (T, Size)? = none, most = 0
   for at, phrase in known {
     invariant (best is none) == (most == 0) and most >= 0
     invariant if best is some((_, size)) { size == most }
     invariant every tried in 0..at { known[tried].pattern.measure(words) <= most }
 
+    // Every phrase is tried at every word on each keystroke, and nearly all of them stop here.
+    if not phrase.pattern.openers.has(first) { continue }
     size = phrase.pattern.measure(words)
     if size > most {
       best = (phrase.meaning, size)
