@@ -96,6 +96,7 @@ fn read_words(said: [Word], carried: Name?) -> Reading {
   spec first_waiting = waiting
   prove if is_chatter(said) { not has_short_call(said, false) }
   while at < said.size {
+    invariant at <= said.size
     invariant if is_chatter(said) { waiting == first_waiting }
     invariant identical(
       Gist { orders: cues.map(cue => cue.order), waiting }.read_on(said, at),
