@@ -1,70 +1,142 @@
 # Square Dance Patter Writer
 
-A script editor for square dance callers. Write your patter, and the page finds the calls in it, follows eight dancers through them, and draws the formation beside each line. It runs in the browser with no server. It's written in Stet, whose pages are experimental.
+This is an editor for patter, the rhyming talk in which a square dance caller gives the calls. It finds the calls, follows eight dancers through them, and draws their formation beside each line. It counts the beats, underlines a call that the dancers can't do, and can suggest an ending that brings everyone home.
 
-    stet run --watch    # serves it on this computer, and prints the address
-    stet test           # runs the tests, some of them in Chromium, in about three minutes
-    stet test --scripts # also gives Chromium's own Undo and Redo commands, which needs Python
-    stet prove          # proves the claims
-    stet release        # writes the site to site/dist
+It runs in the browser with no server, and is written in Stet, whose pages are experimental.
 
-## Using it
+## Try it
 
-- **Write.** Calls are highlighted, with their beats and a running total. One that the dancers can't do is underlined in red, with the reason. A name that takes a call on a later line is marked as that call is.
-- **Leave yourself notes** in square brackets. They're gray, and nobody dances them.
-- **Watch.** The dance floor follows your caret. **Dance** plays the script at your tempo, and a line's picture plays just that line.
+Run this in the project's folder, and open the address that it prints.
+
+    stet run --watch
+
+Click **New**, and write this figure.
+
+    Heads square thru four hands around,
+    Right and left thru with the ones you found.
+
+The page highlights "Heads square thru four hands" and "Right and left thru", which take 10 beats and 6. It draws this beside the second line, where B1> is boy 1 facing right and G4< is girl 4 facing left.
+
+    B1> G4< B2> G1<
+    G3> B4< G2> B3<
+
+The summary says "Not home yet". Click **Find a way home**, and then **Use ending 1**. The page adds these lines and dances them, and the summary says "Everybody’s home", after 46 beats in all.
+
+    Right and left thru while the sky is blue
+    Allemande left, now quick and deft
+    Promenade home where the buffalo roam
+
+## What is proved, and what is only tested
+
+What's **proved** holds for every script, unless the page panics or never finishes. What's **only tested** has been tried on examples. No caller has reviewed the page.
+
+### Proved
+
+- **Every formation holds all eight dancers on separate spots.** That's checked each time one is made, and no code can skip the check.
+- **Filler never moves anyone.** Filler is any wording that the page doesn't know, so a real call in other words is filler too.
+  - A line with no call in it leaves everyone where they were.
+  - A call is danced only if its words are on that line, and is shortened only by a count or fraction straight after them. A name is read only if it's on that line, or was left waiting.
+  - Swapping one stretch of plain words for another, or adding some at the end of a line, doesn't change that line's calls, names or fractions. A plain word is one that the page never listens for, such as "hurry", but not "the", "and", "go" or a mark.
+  - A name waits for the next line only if its line ends in a comma. The boys, girls and ends never wait, and chatter with no name never starts a wait.
+  - A name that's waiting through chatter goes on waiting past any line that ends in a comma and has no call, name or end of a sentence.
+- **The words inside a note never change a picture or a beat.** Each note is turned into spaces before the script is read, and nothing else is changed. Scripts that are then the same have the same calls, beats and formations.
+- **No formations are drawn past an impossible call,** if the page hears that call. A line has a formation exactly when no call on it or above it is refused, and that formation is where its calls lead, one after another. After a refused call, no other is danced or counted.
+- **Any suggested ending returns each dancer to their starting place and partner.** The page checks each one by dancing the whole script again, and offers none that fails. An ending keeps all that you wrote, and is shown with the calls, beats and formations that it'll have there.
+- **A run, a trade or a swing thru from lines** leaves everyone in their own line.
+- **A square keeps its centers.** If a call that isn't for all eight ends in a square, its centers are those who were the centers before.
+- **Adding, saving or deleting one script** leaves the others on the list as they were, and a new script never takes another's place.
+
+### Only tested
+
+Every proof leans on the first three of these.
+
+- **Hearing the calls** covers splitting a line into words, which wordings are known, hearing each once and in order, when a name starts to wait, and which call it takes. Chatter can split a call, or part it from its name or count.
+- **Dancing them** covers who takes a call, whether it's refused, where it leads, and its beats. The tests use formations worked out by hand, figures that callers know come out even, and a plain model of run and trade. Every call is tried from all 75,264 formations that can be reached, and only a promenade, or a circulate for the heads, sides, boys or girls, ever collides.
+- **Showing them** covers the pictures, highlights, totals, dance floor and dialogs.
+- **An ending of nine calls at most is found** from each of the 10,112 kinds of formation but home. Those of one kind differ only in how the set is turned, and which couple is counted first. An ending adds only its own lines, and any "]" that an open note needs.
+- **A note's length changes nothing,** and a note is never highlighted. Its gray was checked by eye.
+- **Saving the open script, Undo and "What can they do next?"** are tested too. The Undo keys, the browser's own Undo and typing at the caret are tested in Chromium alone.
+
+## The rules
+
+Talk that's worded just like a name or a call is taken for one, so the highlights and the small print under each line show how it was understood.
+
+### The page
+
+- Each line shows its beats and a running total. An impossible call is underlined in red, with the reason. A name that takes a call on a later line is marked as that call is.
+- The dance floor follows your caret. **Dance** plays the script at your tempo, and a line's picture plays just that line.
 - **Find a way home** offers up to three short endings, in rhyme. They aren't always the shortest possible.
 - **What can they do next?** lists the calls that will work at the end of the script, and the **Call book** shows all 38 that the page knows.
-- **Undo** takes back a run of typing or a run of deleting. It's emptied by opening another script, or when another tab changes these words. Ctrl+Z, and Ctrl+Shift+Z or Ctrl+Y, do just what the Undo and Redo buttons do, wherever you last clicked. In the title they're for the title alone, and with a dialog open they do nothing. The browser's own Undo and Redo commands never change the patter.
+- A line that the page adds below a waiting name says who it's for, even if that's everybody.
 - Scripts are saved in this browser, and can be printed or downloaded.
+- **Undo** takes back a run of typing or a run of deleting. It's emptied by opening another script, or when another tab changes these words.
+- Ctrl+Z, and Ctrl+Shift+Z or Ctrl+Y, do just what the Undo and Redo buttons do, wherever you last clicked. In the title they're for the title alone, and with a dialog open they do nothing. The browser's own Undo and Redo commands never change the patter.
 
-## How it reads and dances
+### Words and marks
 
-The brief leaves these open, so the page decides them.
-
-- A call's own words are never read across a line break, nor across punctuation unless a rule below says so. One hyphen counts as a space, and two or more together as a dash. Capitals, "thru" or "through" and "4" or "four" make no difference.
-- A sentence ends at ".", "!", "?", ";" or "…", unless that comes straight after a name, as in "Heads! Pass thru". Other marks, such as a dash, a colon or a slash, only end a clause.
-- "Heads", "sides", "centers" or "everybody" at the start of a clause takes the sentence's next call, whatever chatter comes between, unless someone else is named first. A bare "all", as in "Heads, y'all pass thru", isn't someone else, but "all join hands" at the start of a clause is "everybody join hands". Anywhere else, and for "ends", "boys" and "girls", the name has to come right before the call. Talk that's worded just like a name or a call is taken for one, so the highlight and the small print under each line show how it was understood.
-- When "boys", "girls" or "ends", or another name for them, begins its line or sentence, one comma, colon, dash or "!" straight after it makes no difference. So "Girls, U-turn back" turns only the girls, and "Ladies, chain" and "Boys, run" are calls, but "Come on, boys, U-turn back" is for all eight. The one exception is "Boys, promenade", which is for all eight with any mark, and by any name for the boys.
-- A name straight after "with the", "meet the" or "face the" is filler. It takes no call, and neither starts nor ends a wait. Its words still count where they're a call's own, as in "with the outside ladies chain" or "with the sides the same".
-- Any name for half the set, then "and" or "and the", then any name for the other half, is everybody, as in "heads and side couples". So are "head and side couples" and "inside and outside couples", in either order. "Inside couples" are the centers, and "outside couples" the ends. A name that the page can't follow waits as "heads" does, and stops the dancers at the call that it takes. Such names are "first couple", "head couple", "center boys", "the other two couples", and "head" or "side" before "lady", "gent", "girl" or "boy".
-- "Couples 1 and 3" are the heads, and "couples 2 and 4" the sides. Any other two couples by number are a name that the page can't follow. In a name, "1st" to "4th" are "first" to "fourth", a "#" before a couple's number makes no difference, and two numbers may come in either order. Without the word "couples", "one and two" and the like are only counting if a mark, "and", another number, "ladies" or "girls" comes next.
-- "Roll away", "turn back", "run" and "trade" are calls only straight after a name, and not after a bare "all". A name that reaches past its comma does so here too, as in "Heads, turn back". "Run to the middle" or "to the center" is filler even there, and "trade by" is always itself.
-- "And run" or "and then run" straight after a named trade, with no mark between, is a run for the same dancers, as in "Boys trade and run". It's filler after a partner trade or any other call, and so is "and run to the middle" or "to the center".
-- "Rollaway, with a half sashay" is one call, with a comma or a dash, and so is "Rollaway, half sashay". Any other call that's said again is danced again.
-- Boys or girls who are told to swing or roll away bring their partners. An allemande left, or a dosado with a corner or partner, takes all eight in the same way.
-- When the girls are named for a rollaway of all eight, in a square facing in with every girl on her couple's left, each changes places with the boy on her left, across the corner. So a second "ladies rollaway" in a circle takes her on to the next boy, and its small print names the girls. In any other rollaway, the one on the right of each couple rolls.
-- A line that ends in a comma carries its sentence on, so a name that's still waiting takes its call on the next line, by those same rules. Any other line ending, or a blank line, ends the wait. "Ends", "boys" and "girls" never wait through chatter or past the end of a line. Only names are carried, so a fraction has to be on its call's line. A line that the page adds below a waiting name says who it's for, even if that's everybody.
-- Two couples who are named take the following calls too, as in "Heads pass thru, partner trade". That lasts until they face the other two, someone else is named, or a call is for the whole ring. Outside the square, it holds only for the four in the middle. It doesn't hold for the calls under "Waves and two-faced lines".
-- When the centers are face to face with each other, and none of the other four is with anyone, a call that names nobody goes to the centers if it's danced with those you face, as in "Dive thru, pass thru". It's then just as if "centers" had been said. Those calls are dosado (but not with a corner or partner), pass thru, star thru, right and left thru, ladies chain, square thru and lead right. "Everybody pass thru" there is refused.
-- In the square, the heads are whoever stands in the head positions. Elsewhere they're couples 1 and 3. A square has no centers or ends.
-- But when a call for the four centers ends in a square, as a star thru can, "centers" goes on meaning those four, and "ends" the others. If those four are couples 1 and 3, or 2 and 4, "heads" and "sides" go on by couple number. This lasts until they leave the square or all eight take a call. The small print, next calls and endings name dancers the same way.
-- A circle goes all the way around, and a square thru is four hands, unless you say otherwise. After a comma or a dash, a fraction needs "go" before it or "round" after it, but a square thru's "three quarters" or "3/4" needs neither. A count that's alone in round or curly brackets, as in "square thru (3)", is the square thru's count.
-- "Twice" or "once and a half" straight after any call but a swing, or after its count or fraction, stops the dancers at that call.
-- "Circle four" goes to whoever would take a pass thru. If that's everybody, it stops the dancers, since the page can't dance two circles at once.
-- A promenade goes all the way or halfway, and a quarter or three quarters is refused. "Outside", "the outside", "the outside ring", "around the ring" and the like may come before the fraction. After other talk, as in "promenade that gal halfway", the fraction is filler.
-- After "swing" or "dosado", "corner" and "partner" mean the same with or without "your". But without it, "partner trade" is always a trade, as in "dosado partner trade". Other words, such as "honey", still need "your" or "that".
-- "Partner" and "corner" go by where dancers stand now, and can't be behind them. A dosado leaves everyone where they were, and any other call around the set ends with the couples squared up on the nearest side. A promenade ends at the boy's home, and is refused if the couples are out of order.
-- Beats are a usual timing for each call, plus two to step in from the square. Filler takes none, since it's said over the dancing.
-- Some common calls that the page can't dance, such as "spin the top", stop the dancers as an impossible call does. So does any ladies chain "to the right" or "to the left", if those words come straight after the call. "Four ladies chain to the right and left grand" is two calls. These stop them too:
-  - "separate", but not "separate ways", and "cross trail", "allemande right" and "zoom";
-  - "split two", "split that couple", "split the outside" or "outsides", and "round" or "around" before "one to a line" or "two to a line";
-  - "chain back", "chain 'em back", "chain them back" and "right and left back", unless their words are part of a known call, as in "ladies chain back";
-  - "left swing thru", "cross run", and a "split", "box", "half", "reverse" or "cross over" circulate;
-  - "couples trade" and "couples run", even in "head couples trade";
-  - "heads the same" and "sides the same", with or without "do";
-  - "circle four", "circle up four", "circle half" and "circle halfway", unless their words are part of a known call.
+- Capitals, "thru" or "through", and "4" or "four" make no difference. One hyphen counts as a space, and two or more together as a dash.
+- A sentence ends at ".", "!", "?", ";" or "…". Other marks only end a clause.
+- A call and its count or fraction are never read across a line break, nor across a mark unless a rule below says so.
 
 ### Notes
 
-- A note begins at "[" and ends at the next "]", on that line or a later one. If there's none, it runs to the end of the script. Another "[" inside it is just part of the note.
-- Nothing in a note is a call, a name, a count or a fraction. It's never highlighted or underlined, even in the middle of a call that is.
-- The rest is read as if the note, with its brackets, were spaces. Its line breaks still count, so a line that's all note is like a blank line, and ends a name's wait.
-- A note is shown in gray. It's saved, printed and downloaded as it was typed.
-- Round and curly brackets don't make a note, and a "]" outside a note is read as ")" is. So "square thru (3)" is three hands, but "square thru [3]" is four.
-- If the script ends in a note that's still open, the page closes it with a "]" before it adds an ending or a next call. Those go below the note, where they're danced.
+- A note begins at "[" and ends at the next "]", on that line or a later one, or else at the end of the script. Another "[" inside it is just part of the note.
+- The script is read as if each note, with its brackets, were spaces. Its line breaks still count, so a line that's all note is a blank line.
+- A note is gray, and is never highlighted or underlined, even in the middle of a call. It's saved, printed and downloaded as it was typed.
+- Only square brackets make a note, so "square thru (3)" is three hands, but "square thru [3]" is four. A "]" outside a note is read as ")".
+- If the script ends in an open note, the page closes it with a "]" before it adds an ending or a next call below.
+
+### Who a name means
+
+- In the square, the heads are whoever stands in the head positions, and elsewhere they're couples 1 and 3. "Couples 1 and 3" always means the heads, and "couples 2 and 4" the sides. "Inside couples" are the centers, and "outside couples" the ends.
+- A square has no centers or ends, unless a call for the four centers made it, as a star thru can. Then "centers" goes on meaning those four and "ends" the others, until they leave the square or all eight take a call. If those four are couples 1 and 3, or 2 and 4, "heads" and "sides" go by couple number for as long. The small print, next calls and endings name dancers the same way.
+- Any name for half the set, then "and" or "and the", then any name for the other half, is everybody. So are "head and side couples" and "inside and outside couples", in either order.
+- A name that the page can't follow stops the dancers at the call that it takes. Such names are any other two couples by number, "first couple", "head couple", "center boys", "the other two couples", and "head" or "side" before "lady", "gent", "girl" or "boy".
+- In a name, "1st" to "4th" are "first" to "fourth", a "#" before a couple's number makes no difference, and two numbers may come in either order. Without the word "couples", "one and two" and the like are only counting if a mark, "and", another number, "ladies" or "girls" comes next.
+- A name straight after "with the", "meet the" or "face the" is filler, so it takes no call and neither starts nor ends a wait. Its words still count where they're a call's own, as in "with the outside ladies chain" or "with the sides the same".
+
+### Which call a name takes
+
+Any name takes a call that comes right after it, and some reach further.
+
+- At the start of a clause, "heads", "sides", "centers", "everybody" or a name that the page can't follow waits through any chatter for the sentence's next call, unless someone else is named first. A mark straight after it doesn't end the sentence, as in "Heads! Pass thru".
+- At the start of a line or a sentence, a name for the boys, girls or ends reaches past one comma, colon, dash or "!". So "Girls, U-turn back" turns only the girls, and "Ladies, chain" and "Boys, run" are calls, but "Come on, boys, U-turn back" is for all eight. So is "Boys, promenade", with any mark and by any name for the boys.
+- A line that ends in a comma carries its sentence on, so a name that's still waiting takes its call on the next line. Any other line ending, or a blank line, ends the wait. The boys, girls and ends never wait past the end of a line.
+- "All" counts for less than "everybody". It doesn't wait through chatter, and by itself it doesn't end another name's wait, so "Heads, y'all pass thru" is for the heads. Only "all join hands", at the start of a clause, is read as "everybody join hands" is.
+
+### Who dances
+
+- Two couples who are named take the following calls too, as in "Heads pass thru, partner trade". That lasts until they face the other two, someone else is named, or a call is for the whole ring. Outside the square, it holds only for the four in the middle.
+- When the centers are face to face with each other, and none of the other four is with anyone, a call that names nobody goes to the centers if it's danced with those you face. So "Dive thru, pass thru" is just as if "centers" had been said, and "Everybody pass thru" there is refused. Those calls are dosado (but not with a corner or partner), pass thru, star thru, right and left thru, ladies chain, square thru and lead right.
+- "Circle four" to the left or right goes to whoever would take a pass thru. If that's everybody, it stops the dancers, since the page can't dance two circles at once.
+- Boys or girls bring their partners to a swing, a rollaway, an allemande left, or a dosado with a corner or partner.
+- The calls under "Waves and two-faced lines" are for all eight if they name nobody. Of those, only run, trade and circulate can be given to half the set, and that name doesn't carry to the next call.
+
+### How calls are worded
+
+- "Roll away", "turn back", "run" and "trade" are calls only straight after a name other than a bare "all". A name that reaches past its comma does so here too, as in "Heads, turn back". "Trade by" is always a call of its own.
+- "And run" or "and then run" straight after a named trade, with no mark between, is a run for the same dancers, as in "Boys trade and run". After a partner trade or any other call it's filler. Any "run to the middle" or "to the center" is filler.
+- "Rollaway, with a half sashay" and "Rollaway, half sashay" are each one call, with a comma or a dash. Any other call that's said again is danced again.
+- After "swing" or "dosado", "your" can be left out before "corner" or "partner", though "dosado partner trade" is then a dosado and a trade. Other words, such as "honey", need "your" or "that".
+- In a step to a wave, "make a wave" or a dosado to a wave, "into" is the same as "to", and the wave may be an "ocean" or a "right-hand" one. In the dosado, "all the way around" or "all the way round" may come just before the "to", with no mark between.
+
+### Counts, fractions and beats
+
+- A circle goes all the way around, and a square thru is four hands, unless you say otherwise.
+- After a comma or a dash, a fraction needs "go" before it or "round" after it, but a square thru's "three quarters" or "3/4" needs neither. A count that's alone in round or curly brackets is the square thru's count.
+- A promenade goes all the way or halfway, and a quarter or three quarters is refused. "Outside", "the outside", "the outside ring", "around the ring" and the like may come before the fraction. After other talk, as in "promenade that gal halfway", the fraction is filler.
+- "Half by the right" or "half by the left" after a swing thru is filler, however the half is said.
+- Beats are a usual timing for each call, plus two to step in from the square. Filler takes none.
+
+### Calls around the set
+
+- "Partner" and "corner" go by where dancers stand now, and can't be behind them.
+- A dosado leaves everyone where they were, and any other call around the set ends with the couples squared up on the nearest side. A promenade ends at the boy's home, and is refused if the couples are out of order.
+- In a rollaway, the one on the right of each couple rolls. But when the girls are named for a rollaway of all eight, in a square facing in with every girl on her couple's left, each changes places with the boy on her left, across the corner. So a second "ladies rollaway" in a circle takes her on to the next boy, and its small print names the girls.
 
 ### Waves and two-faced lines
+
+From anywhere else, these calls are underlined, with what they need.
 
 | Call | Beats | Where it's danced from |
 |-|-|-|
@@ -79,30 +151,37 @@ The brief leaves these open, so the page decides them.
 | Wheel and deal | 4 | Two-faced lines, or lines facing out |
 | Ferris wheel | 6 | Two-faced lines |
 
-- From anywhere else they're underlined, with what the call needs.
-- "Half by the right" or "half by the left" after a swing thru is filler, however the half is said.
-- In a step to a wave, "make a wave" or a dosado to a wave, "into" is the same as "to", and "an ocean wave" as "a wave". "Right-hand" may come before "wave" or "ocean wave", and changes nothing. "Left-hand" there stops the dancers, as a call that the page doesn't know. In the dosado, "all the way around" or "all the way round" may come just before the "to", with no mark between.
-- Only run, trade and circulate can be given to half the set, and that name doesn't carry to the next call, except in "trade and run". Any of these calls that names nobody is for all eight.
 - From right-hand waves, all eight can pass thru, right and left thru, square thru or right and left grand just when they could from the eight chain thru that steps to those waves, with the same result and beats. A swing that can't be danced from those waves is danced as from that eight chain thru, if it can be.
-- From two-faced lines, right-hand or left-hand, all eight promenade as they would from facing lines with each couple on the same two spots. The finish and the beats are the same, and so is any refusal.
+- From two-faced lines, right-hand or left-hand, all eight promenade as they would from facing lines with each couple on the same two spots, with the same finish, beats or refusal.
 
-### Limits
+### Calls that stop the dancers
 
-A wave of eight, as from a swing thru in facing lines, is good dancing that the page can't draw. So is one wave between waiting couples, as in "Heads pass the ocean". The dancers stop there, with a reason that says so.
+Some common calls that the page can't dance, such as "spin the top", stop the dancers as an impossible call does. So do these:
 
-In each of these the picture may not be what the caller meant.
+- any call but a swing, if "twice" or "once and a half" comes straight after it, or after its count or fraction;
+- any ladies chain with "to the right" or "to the left" straight after it, though "four ladies chain to the right and left grand" is two calls;
+- "separate", but not "separate ways", and "cross trail", "allemande right" and "zoom";
+- "split two", "split that couple", "split the outside" or "outsides", and "round" or "around" before "one to a line" or "two to a line";
+- a step or a dosado to a "left-hand" wave, or making one, and "left swing thru";
+- "cross run", and a "split", "box", "half", "reverse" or "cross over" circulate;
+- "couples trade" and "couples run", even in "head couples trade";
+- "heads the same" and "sides the same", with or without "do";
+- "chain back", "chain 'em back", "chain them back", "right and left back", "circle four", "circle up four", "circle half" and "circle halfway", unless their words are part of a known call, as in "ladies chain back".
 
-- Any other call or change to a call that the page doesn't know is read as filler, and isn't highlighted. Such calls are "courtesy turn", "extend", "hinge", "circle into a line", "circle slowly left" and "four gals chain". Such changes are "a third", "over and back", the "half" in "half swing thru" or "promenade a half", and the "left" in "boys run left".
-- A count in other words is dropped, so "square thru, go three", "square thru 3/4ths" and "3/4 square thru" are four hands.
-- No other wording makes a wave. "Step up to a wave" and "make a left-handed wave" are filler, and "dosado, all the way around to a wave" is a plain dosado.
-- Left-hand waves that are told to "step to a right-hand wave" stay as they are.
-- A mark or a word in the way makes filler of "Sides, do the same", "Heads! Turn back", "Centers: trade", "four ladies, chain", the "run" in "boys trade, and run", and the "twice" in "star thru, twice" or "square thru four hands around twice".
-- A name can be lost, so that all eight dance. That's so in "Boys only U-turn back", "Now girls, U-turn back", "Heads, wave at the girls and partner trade", "Side two partner trade" and the trade of "Heads pass thru, y'all partner trade". A line that's all note ends a name's wait too.
-- Couples' numbers mean the heads or the sides, and go by position when those do. So "Circle left a quarter, couples 1 and 3 pass thru" moves couples 2 and 4.
+## Limits
+
+In these the picture may be wrong, with no underline.
+
+- Any other call that the page doesn't know is filler. Such calls are "courtesy turn", "extend", "hinge", "circle into a line", "four gals chain", "step up to a wave" and "make a left-handed wave".
+- A change that it doesn't know is dropped. Such changes are "a third", "over and back", the "half" in "half swing thru" or "promenade a half", and the "left" in "boys run left". "Square thru, go three", "square thru 3/4ths" and "3/4 square thru" are all four hands. Left-hand waves that are told to "step to a right-hand wave" stay as they are.
+- A mark or a word in the way makes filler of "circle slowly left", "Sides, do the same", "Heads! Turn back", "Centers: trade" and "four ladies, chain". It also loses the wave in "dosado, all the way around to a wave", the "run" in "boys trade, and run", and the "twice" in "star thru, twice" or "square thru four hands around twice".
+- A name can be lost, so that all eight dance. That's so in "Boys only U-turn back", "Now girls, U-turn back", "Heads, wave at the girls and partner trade", "Side two partner trade" and the trade of "Heads pass thru, y'all partner trade". It's also so if a word follows the last comma on the line of a waiting name.
+- Since couples' numbers mean the heads or the sides, "Circle left a quarter, couples 1 and 3 pass thru" moves couples 2 and 4.
 - After a rollaway at home, a boy's own girl is both his partner and his corner for a swing, but a right and left grand starts with the girl on his right.
 
 These are good dancing, but are underlined.
 
+- The page can't draw a wave of eight, as from a swing thru in facing lines. Nor can it draw one wave between waiting couples, as in "Heads pass the ocean". The reason says so.
 - "Circle left a quarter, heads promenade" is a collision, since heads who promenade all the way aim for home.
 - "Right and left grand, go halfway round" is taken for half of that call.
 - After "ends star thru" from facing lines, a partner trade or rollaway is refused for all eight, though the ends and the centers can each be given it.
@@ -112,78 +191,31 @@ The page has these limits too.
 - Delete doesn't ask first, and its Undo is gone within 15 seconds, or on a reload. If the saved scripts can't be read, the samples appear with no notice.
 - Dance plays from the end of the caret's line, so it skips the first line of a script that's just been opened.
 
-## The rules that it keeps
-
-What's **proved** holds for every script, unless the page panics or never finishes. What's **only tested** has been tried on examples. These are only tested, and every rule below leans on them:
-
-- **Hearing the calls:** how a line is split into words, which wordings the page knows, and that each call, name and fraction on a line is heard, once and in order. So are when a name starts to wait, and which call it takes.
-- **Dancing them:** which calls are refused, where each takes the dancers, and its beats. So is who takes a call that names nobody, or that names the boys or girls. The tests use formations worked out by hand, and figures that callers know come out even. No caller has reviewed the page.
-- **Showing them:** the pictures, highlights, totals, dance floor and dialogs.
-
-REVIEWS.md has what reviews found in these. Whatever of that still holds is under "Limits".
-
-### Every formation holds all eight dancers on separate spots
-
-- **Checked** each time a formation is made, and **proved** of every formation, so no code can skip the check.
-- **Tested:** every call is tried from all 75,264 formations that the calls can reach. None is refused for a collision but a promenade, or a circulate for the heads, sides, boys or girls.
-
-### The words inside a note never change a picture or a beat
-
-- **Proved:** each note, with its brackets, is turned into spaces before the script is read. Its line breaks stay, and nothing else is changed. Two scripts that are then the same have the same calls, beats and formations. A script with no "[" is read just as it was typed.
-- **Only tested:** that making a note longer or shorter changes nothing, and that a note is never highlighted or underlined. Its gray was checked by eye.
-
-### Filler words never move anyone
-
-Filler is whatever isn't a wording that the page knows, so a real call in other words is filler too.
-
-- **Proved:**
-  - A line with no call in it leaves everyone where they were. Words such as "run" and "turn back" count as calls only after a name, as "How it reads and dances" says.
-  - A call is danced only if its words are on that line, and is shortened only if the count or fraction comes straight after them. A name is read only if it's on that line, or was left waiting.
-  - Swapping one stretch of plain words for another, or adding some at the end of a line, doesn't change that line's calls, names or fractions. A plain word is one that the page never listens for. "Hurry" is plain, but "the", "and", "go" and punctuation aren't.
-  - A name waits for the next line only if its line ends in a comma. The boys, girls and ends never wait, and chatter with no name never starts a wait.
-  - A name that's already waiting through chatter, as in "Heads, hurry up,", goes on waiting past another line of it. That line has to end in a comma, and have no call, name or end of a sentence.
-- **Other chatter can change the dance,** and is only tested. It can split a call, as in "circle slowly left", or part a call from its name or count. A word after the comma of "Heads," at the end of a line ends their wait, so the next line's call may go to all eight.
-
-### No formations are drawn past an impossible call
-
-- **Proved:** a line has a formation exactly when no call on it, or above it, is refused. That formation is where its calls lead, each starting where the last one ended. After a refused call, no other is danced or counted in the beats, even on the same line.
-- This covers only the calls that the page hears. It goes on drawing past one that it takes for filler.
-
-### Any suggested ending returns each dancer to their starting place and partner
-
-- **Checked** for each ending, by having the page dance the whole script again with the ending on it.
-- **Proved:** no ending is offered without passing that check, and "home" means each dancer's own spot, with their own partner alongside. An ending keeps all that you wrote. The lines that are offered are the last lines of the new script, with the calls, beats and formations that they'll have there.
-- **Only tested:** that nothing else is added but a line break, and a "]" to close an open note. That an ending is found is only tested too. One of nine calls at most is found from each of the 10,112 kinds of formation, except at home, and from each way that the centers can have made one that's a square. Formations of one kind differ only in how the set is turned, and which couple is counted first.
-
-### A run or trade in lines, or a swing thru from waves, keeps everyone in their own line
-
-- **Proved:** whenever one of these is danced from lines that face any way, all eight end in the line that they began in.
-- **Only tested:** where in that line they end. Run and trade are compared with a plain model of their definitions, for every name and every way that lines can face.
-
-### A square keeps its centers
-
-- **Proved:** if a call that isn't for all eight ends in a square, its centers are just those who were the centers before that call.
-- **Only tested,** from every kind of formation: that a call for all eight leaves a square with no centers, who "heads" and "sides" then mean, and that those who are named are the ones who dance.
-
-### The rest
-
-- **Proved:** adding, saving or deleting one script leaves the others on the list as they were, and a new script never takes another's place.
-- **Only tested:** that the page saves or deletes the script that's open, and keeps the list in the browser. So are Undo and "What can they do next?". The Undo keys, the browser's own Undo, and that typing goes where the caret is, are tested in Chromium alone. A promenade from each of the 1,536 two-faced lines is compared with the one from its facing lines.
-
 ## The code
 
-All of it is in site/src. The first three folders have no vars or views.
+    stet test           # runs the tests, some of them in Chromium, in a few minutes
+    stet test --scripts # also gives Chromium's own Undo and Redo commands, which needs Python
+    stet prove          # proves the claims
+    stet release        # writes the site to site/dist
+
+All of it is in site/src. The first four folders have no vars or views.
 
 | Folder | What it has |
 |-|-|
-| dance/ | The floor, formations, each dancer's part in each call, and the search |
-| patter/ | Finding notes, reading calls from text, following a script, rhymes, endings, edits and saved scripts. talk.stet defines the words that the claims use, and proofs/ has the longer proofs |
+| dance/ | Formations, each dancer's part in each call, and the search |
+| reading/ | Finding the calls, names and amounts in one line. vocabulary/ has the words, talk.stet the claims' terms, and proofs/ the longer proofs |
+| patter/ | Following a whole script, with its notes, rhymes, endings and edits, and the saved scripts |
 | motion/ | The paths that dancers are drawn along, and the timeline |
-| state/ | The open script, and playback |
-| views/ | The editor, the dance floor and the dialogs |
+| state/ | The open script with its history, and playback |
+| views/ | The editor, the dance floor and the dialogs. undoing.stet has the Undo buttons, keys and guards |
+| helpers/ | What the tests share |
 
-The page uses Stet's look, icons, dialog, menus, toasts, tooltips and extra/undo. It leaves out these:
+`read_line` in reading/reader.stet turns its words into orders. `Standing.step_for` in patter/standing.stet decides who each order is for, which makes it a step. `perform` in dance/perform.stet dances that step, or says why it can't be danced.
 
-- extra/code_view's `CodeField`, whose lines don't wrap and have no place for a picture beside them.
-- extra/data_table, since the script's rows lie under one text field, and the call book is a set of pictures.
-- widgets/shortcuts, since the only keys are Undo and Redo, which in a text field it leaves to the browser.
+Tests are filed by subject, beside the code. patter/limits.tests has the limits of reading and dancing, and app.tests runs the example above. Keep spec functions and test models apart from the code that they check, even where they look alike.
+
+The page uses Stet's look, icons, dialog, menus, toasts, tooltips and extra/undo. It leaves out these parts.
+
+- extra/code_view's `CodeField` has lines that don't wrap, and no place for a picture beside them.
+- extra/data_table doesn't fit, since the script's rows lie under one text field, and the call book is a set of pictures.
+- widgets/shortcuts isn't needed, since the only keys are Undo and Redo, which in a text field it leaves to the browser.
